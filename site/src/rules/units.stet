@@ -1,0 +1,66 @@
+// Lengths and weights. They're compared in ticks, which are so small that every amount of every
+// unit is a whole number of them. So a comparison never rounds, and only what's shown does.
+import json { Json }
+import ./amount { Amount, parts_in_one }
+
+pub type Dimension = length | weight
+
+// `ticks` is the size of a ten-thousandth of the unit. By definition, an inch is 25.4 mm, a pound
+// is 0.45359237 kg and a stone is 14 pounds.
+pub table Unit | dimension: Dimension | ticks: Int {
+  mm           | :length              | 10
+  cm           | :length              | 100
+  m            | :length              | 10_000
+  inch         | :length              | 254
+  kg           | :weight              | 100_000_000
+  lb           | :weight              | 45_359_237
+  st           | :weight              | 635_029_318
+}
+
+claim Unit.cm.ticks == 10 * Unit.mm.ticks and Unit.m.ticks == 100 * Unit.cm.ticks
+claim 10 * Unit.inch.ticks == 254 * Unit.mm.ticks
+claim 100_000_000 * Unit.lb.ticks == 45_359_237 * Unit.kg.ticks
+claim Unit.st.ticks == 14 * Unit.lb.ticks
+
+pub fn Unit.symbol(self) -> Str {
+  if self == :inch { "in" } else { @name }
+}
+
+pub type System = metric | imperial
+
+pub table usual_unit(system: System, dimension: Dimension) -> Unit {
+  :metric   | :length => :cm
+  :metric   | :weight => :kg
+  :imperial | :length => :inch
+  :imperial | :weight => :lb
+}
+
+// A measurement, in the unit that it was given in.
+pub data Figure is Json { amount: Amount, unit: Unit }
+
+pub fn Figure.ticks(self) -> Int { @amount.parts * @unit.ticks }
+
+pub fn Figure.text(self) -> Text { "{@amount} {@unit.symbol()}" }
+
+pub type Rounding = down | up
+
+fn Unit.tenth(self) -> Int { @ticks * parts_in_one / 10 }
+
+// Converts to tenths of a unit. There's no "nearest", so each caller has to pick the safe side.
+pub fn to_tenths(ticks: Int, unit: Unit, rounding: Rounding) -> Int {
+  claim if rounding == :down { result * unit.tenth() <= ticks < (result + 1) * unit.tenth() }
+  claim if rounding == :up { (result - 1) * unit.tenth() < ticks <= result * unit.tenth() }
+
+  match rounding {
+    :down => ticks.floor_div(unit.tenth())
+    :up => ticks.ceil_div(unit.tenth())
+  }
+}
+
+// Writes 815 tenths as "81.5 cm".
+pub fn write_tenths(tenths: Int, unit: Unit) -> Text {
+  require tenths >= 0
+
+  decimal = if tenths % 10 == 0 { "" } else { ".{tenths % 10}" }
+  "{tenths / 10}{decimal} {unit.symbol()}"
+}

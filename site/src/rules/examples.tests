@@ -1,5 +1,6 @@
 // Short ways to write the values that tests need.
 import ./amount { Amount }
+import ./traveler { Traveler }
 import ./units { Figure, Unit }
 
 // Reads a figure such as "31 7/8 in".
@@ -8,5 +9,17 @@ pub fn figure(text: Str) -> Figure {
   Figure {
     amount: Amount.read(number) else panic("not an amount"),
     unit: Unit.all.first_where(unit => unit.symbol() == symbol) else panic("not a unit"),
+  }
+}
+
+// She needs doors of 75 cm, steps of 4 cm at most, and lifts that take 210 kg.
+pub fn ada() -> Traveler {
+  Traveler {
+    name: "Ada Quill",
+    chair_width: figure("70 cm"),
+    clearance: figure("5 cm"),
+    step_tolerance: figure("4 cm"),
+    chair_weight: figure("148 kg"),
+    body_weight: figure("62 kg"),
   }
 }

@@ -1,0 +1,91 @@
+// Whether one measurement suits the traveler, and how to show it without flattering it.
+import ./traveler { Gauge, Traveler }
+import ./units { Figure, System, Unit, to_tenths, usual_unit, write_tenths }
+
+// The amounts are in ticks.
+pub type Verdict = fits(spare: Int) | misfit(shortfall: Int) | unknown
+
+pub fn judge(traveler: Traveler, gauge: Gauge, figure: Figure?) -> Verdict {
+  claim (result is :fits(_)) == suits(traveler, gauge, figure)
+  claim if figure is none or traveler.need(gauge) is none { result == :unknown }
+
+  measured = figure else return :unknown
+  need = traveler.need(gauge) else return :unknown
+  if measured.unit.dimension != gauge.dimension { return :unknown }
+
+  spare = if gauge == :step { need - measured.ticks() } else { measured.ticks() - need }
+  if spare >= 0 { :fits(spare) } else { :misfit(-spare) }
+}
+
+// What it means to fit, said from the recorded figures and without `Traveler.need`.
+pub spec fn suits(traveler: Traveler, gauge: Gauge, figure: Figure?) -> Bool {
+  measured = figure else return false
+  match gauge {
+    :width => {
+      chair = traveler.chair_width else return false
+      clearance = traveler.clearance else return false
+      measured.unit.dimension == :length and chair.ticks() + clearance.ticks() <= measured.ticks()
+    }
+    :step => {
+      tolerance = traveler.step_tolerance else return false
+      measured.unit.dimension == :length and measured.ticks() <= tolerance.ticks()
+    }
+    :load => {
+      chair = traveler.chair_weight else return false
+      body = traveler.body_weight else return false
+      measured.unit.dimension == :weight and chair.ticks() + body.ticks() <= measured.ticks()
+    }
+  }
+}
+
+// Nobody is sent to a door that their chair would scrape.
+pub proof fn never_wedged(traveler: Traveler, door: Figure) {
+  claim if judge(traveler, :width, door) is :fits(_) {
+    traveler.chair_width is some(chair) and chair.ticks() < door.ticks()
+  }
+}
+
+// A door or a limit is never shown as more than it is, nor a step as less.
+fn measured_tenths(ticks: Int, gauge: Gauge, unit: Unit) -> Int {
+  to_tenths(ticks, unit, if gauge == :step { :up } else { :down })
+}
+
+// The traveler is never shown as narrower, lighter or better at steps than they are.
+fn need_tenths(ticks: Int, gauge: Gauge, unit: Unit) -> Int {
+  to_tenths(ticks, unit, if gauge == :step { :down } else { :up })
+}
+
+// Someone who compares the rounded figures by eye is never led to think that a misfit fits.
+pub proof fn rounding_never_flatters(measured: Int, need: Int, gauge: Gauge, unit: Unit) {
+  spec shown = measured_tenths(measured, gauge, unit)
+  spec wanted = need_tenths(need, gauge, unit)
+  claim if gauge == :step and measured > need { shown > wanted }
+  claim if gauge != :step and measured < need { shown < wanted }
+}
+
+pub fn write_measured(figure: Figure, gauge: Gauge, system: System) -> Text {
+  unit = usual_unit(system, figure.unit.dimension)
+  if figure.unit == unit { return figure.text() }
+  write_tenths(measured_tenths(figure.ticks(), gauge, unit), unit)
+}
+
+pub fn write_need(ticks: Int, gauge: Gauge, system: System) -> Text {
+  unit = usual_unit(system, gauge.dimension)
+  write_tenths(need_tenths(ticks, gauge, unit), unit)
+}
+
+table fault(gauge: Gauge) -> Str {
+  :width => "too narrow"
+  :step  => "too high"
+  :load  => "over the limit"
+}
+
+// Room to spare is rounded down, and a shortfall is rounded up.
+pub fn Verdict.text(self, gauge: Gauge, system: System) -> Text {
+  unit = usual_unit(system, gauge.dimension)
+  match self {
+    :fits(spare) => "{write_tenths(to_tenths(spare, unit, :down), unit)} to spare"
+    :misfit(shortfall) => "{write_tenths(to_tenths(shortfall, unit, :up), unit)} {fault(gauge)}"
+    :unknown => "not known"
+  }
+}

@@ -1,0 +1,44 @@
+import ./examples { ada, figure }
+
+fn verdict(gauge: Gauge, measured: Str, system: System = :metric) -> Text {
+  judge(ada(), gauge, figure(measured)).text(gauge, system)
+}
+
+test "a door needs the chair's width and its clearance" {
+  expect verdict(:width, "82 cm") == "7 cm to spare"
+  expect verdict(:width, "750 mm") == "0 cm to spare"
+  expect verdict(:width, "72 cm") == "3 cm too narrow"
+}
+
+test "a step may be as high as the tolerance" {
+  expect verdict(:step, "0 cm") == "4 cm to spare"
+  expect verdict(:step, "40 mm") == "0 cm to spare"
+  expect verdict(:step, "6 cm") == "2 cm too high"
+}
+
+test "a lift has to carry both the traveler and the chair" {
+  expect verdict(:load, "200 kg") == "10 kg over the limit"
+  expect verdict(:load, "210 kg") == "0 kg to spare"
+}
+
+test "a near miss that ordinary rounding would pass is a miss" {
+  expect verdict(:width, "29.52 in") == "0.1 cm too narrow"     // It's 74.98 cm.
+  expect verdict(:step, "1.58 in") == "0.1 cm too high"         // It's 4.01 cm.
+  expect verdict(:load, "462.9 lb") == "0.1 kg over the limit"  // It's 209.97 kg.
+}
+
+test "every converted figure is rounded against the trip" {
+  expect write_measured(figure("80 cm"), :width, :imperial) == "31.4 in"
+  expect write_measured(figure("2.6 cm"), :step, :imperial) == "1.1 in"
+  expect write_measured(figure("500 lb"), :load, :metric) == "226.7 kg"
+  expect write_need(figure("75 cm").ticks(), :width, :imperial) == "29.6 in"
+  expect write_need(figure("4 cm").ticks(), :step, :imperial) == "1.5 in"
+  expect write_need(figure("200 kg").ticks(), :load, :imperial) == "441 lb"
+  expect verdict(:width, "80 cm", system: :imperial) == "1.9 in to spare"
+}
+
+test "a figure that's missing on either side is unknown" {
+  expect judge(ada(), each(Gauge.width, :step, :load), none) == :unknown
+  expect judge(Traveler { ..ada(), body_weight: none }, :load, figure("900 kg")) == :unknown
+  expect judge(ada(), :width, figure("90 kg")) == :unknown
+}

@@ -1,5 +1,8 @@
 // Short ways to write the values that tests need.
+import time { Date }
 import ./amount { Amount }
+import ./card { Card, CardId, DayIndex }
+import ./spots { Kind }
 import ./traveler { Traveler }
 import ./units { Figure, Unit }
 
@@ -22,4 +25,20 @@ pub fn ada() -> Traveler {
     chair_weight: figure("148 kg"),
     body_weight: figure("62 kg"),
   }
+}
+
+pub fn date(text: Str) -> Date { Date.parse(text) else panic("not a date") }
+
+// A card with every spot measured, and plenty of room for Ada.
+pub fn roomy(id: CardId, kind: Kind, title: Str = "", day: DayIndex = 0) -> Card {
+  var card = Card { id, kind, title, day }
+  for spot in card.spots() {
+    card.figures[spot] = figure(match spot.gauge() {
+      :width => "100 cm"
+      :step => "0 cm"
+      :load => "400 kg"
+    })
+  }
+
+  card
 }

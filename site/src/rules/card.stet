@@ -1,0 +1,59 @@
+// One part of a trip, with all that its supplier has said. A card doesn't store its stage, which
+// part.stet works out afresh from these facts.
+import json { Json }
+import time { Date }
+import ./spots { ExtraSpot, Kind, Spot, usual_spots }
+import ./units { Figure }
+
+pub const max_days = 365
+
+pub type CardId = Int
+pub type DayIndex = Int where 0 <= it < max_days
+pub type Nights = Int where 1 <= it < max_days, "A stay is from 1 to 364 nights."
+
+// What a supplier is asked to confirm. If any of it changes, the confirmation lapses.
+pub data Terms {
+  supplier: Text,
+  first_date: Date,
+  last_date: Date,
+  // For a transfer, these are the rooms or outings at its two ends.
+  from: CardId? = none,
+  to: CardId? = none,
+}
+
+pub data Card is Json {
+  key id: CardId,
+  kind: Kind,
+  day: DayIndex,
+  title: Text = "",
+  supplier: Text = "",
+  // Only a room has nights.
+  nights: Nights = 1,
+  // The supplier's own words, such as "fully accessible". No rule reads them.
+  claimed: Text = "",
+  // True once the supplier has said that no lift or boarding ramp is needed.
+  has_no_lift: Bool = false,
+  extra_spots: List<ExtraSpot> = [],
+  figures: Map<Spot, Figure> = Map(),
+  asked_on: Date? = none,
+  agreed: Terms? = none,
+}
+
+pub fn Card.spots(self) -> List<Spot> {
+  // No card can pass by having nothing to measure.
+  claim any spot in result { spot.gauge() == :width }
+  claim any spot in result { spot.gauge() == :step }
+  claim @has_no_lift or any spot in result { spot.gauge() == :load }
+
+  usual_spots(@kind, @has_no_lift) + @extra_spots.map(spot => Spot.extra(spot))
+}
+
+pub fn Card.is_place(self) -> Bool { @kind != :transfer }
+
+// A room is still in use on the morning that the traveler leaves it.
+pub fn Card.last_day(self) -> Int {
+  if @kind == :room { @day + @nights } else { @day }
+}
+
+// The night that follows a day has that day's index.
+pub fn Card.is_bed_for(self, night: Int) -> Bool { @day <= night < @last_day() }

@@ -4,6 +4,7 @@ import ./amount { Amount }
 import ./card { Card, CardId, DayIndex }
 import ./spots { Kind }
 import ./traveler { Traveler }
+import ./trip { DayCount, Details, Trip }
 import ./units { Figure, Unit }
 
 // Reads a figure such as "31 7/8 in".
@@ -41,4 +42,24 @@ pub fn roomy(id: CardId, kind: Kind, title: Str = "", day: DayIndex = 0) -> Card
   }
 
   card
+}
+
+// Ada's trip from May 3, to which every supplier has agreed.
+pub fn agreed_trip(cards: [Card], days: DayCount = 1) -> Trip {
+  var trip = Trip(Details { title: "Porto", start: date("2027-05-03"), planned_days: days }, ada())
+  for card in cards { trip.put(card) }
+  for card in cards { trip.agree(card.id) }
+  trip
+}
+
+// She arrives on the first day, sees a museum on the second, and leaves on the third.
+pub fn city_break() -> Trip {
+  agreed_trip([
+    roomy(1, :transfer, "Van in"),
+    Card { ..roomy(2, :room, "Hotel"), nights: 2 },
+    roomy(3, :transfer, "Tram out", day: 1),
+    roomy(4, :outing, "Museum", day: 1),
+    roomy(5, :transfer, "Tram back", day: 1),
+    roomy(6, :transfer, "Van out", day: 2),
+  ])
 }

@@ -1,0 +1,131 @@
+// A trip's cards, and the order in which the traveler meets them.
+import json { Json }
+import time { Date }
+import ./card { Card, CardId, DayIndex, Terms, max_days }
+import ./part { Part }
+import ./spots { Kind }
+import ./traveler { Traveler }
+
+// The bounds catch a year that's only half typed.
+pub type StartDate = Date where 2000 <= it.year <= 2999, "Give a year from 2000 to 2999."
+pub type DayCount = Int where 1 <= it <= max_days, "A trip is from 1 to 365 days."
+
+pub data Details { title: Text, start: StartDate, planned_days: DayCount, agent: Text = "" }
+
+pub type Trip {
+  pub details: Details,
+  pub traveler: Traveler,
+  // The cards of one day are in the order that they happen.
+  pub readonly cards: List<Card>,
+  next_id: CardId,
+}
+  // A confirmed transfer names its ends by their ids, so an id is never shared or used again.
+  claim every card in @cards { card.id < @next_id }
+  // allow(slow-guard): A trip has tens of cards.
+  claim every later in 0..@cards.size {
+    every earlier in 0..later { @cards[earlier].id != @cards[later].id }
+  }
+
+pub Trip is Json { is_saved = true }
+
+pub fn Trip.new(details: Details, traveler: Traveler) -> Trip {
+  Trip { details, traveler, cards: [], next_id: 1 }
+}
+
+pub fn Trip.card(self, id: CardId) -> Card? { @cards.first_where(card => card.id == id) }
+
+// The card isn't part of the trip until it's `put` there.
+pub fn Trip.blank_card(self, kind: Kind, day: DayIndex) -> Card { Card { id: @next_id, kind, day } }
+
+// Replaces the card that has this id, or else adds it at the end of its day.
+pub fn Trip.put(edit self, card: Card) {
+  if @cards.find_where(other => other.id == card.id) is some(position) {
+    @cards[position] = card
+  } else {
+    @cards.push(card)
+    @next_id = max(@next_id, card.id + 1)
+  }
+}
+
+pub fn Trip.remove(edit self, id: CardId) {
+  position = @cards.find_where(card => card.id == id) else return
+  _ = @cards.remove(position)
+}
+
+// Puts a card just before another, or else at the end of the day.
+pub fn Trip.move(edit self, id: CardId, day: DayIndex, before: CardId?) {
+  position = @cards.find_where(card => card.id == id) else return
+  moved = Card { ..@cards.remove(position), day }
+  @cards.insert(@cards.find_where(card => card.id == before) else @cards.size, moved)
+}
+
+// The trip grows to hold its cards, so shortening it can't hide one.
+pub fn Trip.day_count(self) -> Int {
+  claim result >= @details.planned_days
+  claim every card in @cards { card.last_day() < result }
+
+  max(@details.planned_days, @cards.map(card => card.last_day() + 1).max() else 0)
+}
+
+pub fn Trip.date_of(self, day: Int) -> Date {
+  @details.start.plus_days(day) else panic("a trip ends within two years of its start")
+}
+
+// A room is met three times: on waking, where the agent planned the check-in, and at bedtime.
+pub type Visit = morning | planned | evening
+pub data Stop { card: Card, visit: Visit }
+
+// Everywhere that the traveler goes on a day, from last night's room to tonight's.
+pub fn Trip.stops(self, day: Int) -> List<Stop> {
+  claim every card in @cards {
+    if card.day <= day <= card.last_day() {
+      any stop in result { stop.card == card }
+    }
+  }
+
+  waking = @cards.filter(card => card.is_bed_for(day - 1))
+  planned = @cards.filter(card => card.day == day)
+  last_id = (waking + planned).last()?.id
+  returning = @cards.filter(card => card.is_bed_for(day) and card.id != last_id)
+  visits(waking, :morning) + visits(planned, :planned) + visits(returning, :evening)
+}
+
+fn visits(cards: [Card], visit: Visit) -> List<Stop> { cards.map(card => Stop { card, visit }) }
+
+// What the plan, as it now stands, needs this card's supplier to agree to.
+pub fn Trip.terms(self, card: Card) -> Terms {
+  (from, to) = @ends(card)
+  Terms {
+    supplier: card.supplier,
+    first_date: @date_of(card.day),
+    last_date: @date_of(card.last_day()),
+    from,
+    to,
+  }
+}
+
+// The nearest place on each side of a transfer. A trip's first transfer has none before it.
+fn Trip.ends(self, card: Card) -> (CardId?, CardId?) {
+  if card.is_place() { return (none, none) }
+
+  stops = @stops(card.day)
+  position = stops.find_where(stop => stop.card.id == card.id) else return (none, none)
+  from = stops[..position].last_where(stop => stop.card.is_place())?.card.id
+  to = stops[position..].first_where(stop => stop.card.is_place())?.card.id
+  (from, to)
+}
+
+pub fn Trip.part(self, card: Card) -> Part {
+  Part { card, traveler: @traveler, terms: @terms(card) }
+}
+
+// Every card, in the order of the trip.
+pub fn Trip.parts(self) -> List<Part> {
+  @cards.sorted_by(card => card.day).map(card => @part(card))
+}
+
+// Records that the supplier has agreed to the plan as it now stands.
+pub fn Trip.agree(edit self, id: CardId) {
+  card = @card(id) else return
+  @put(Card { ..card, agreed: @terms(card) })
+}

@@ -1,0 +1,50 @@
+import ./examples { city_break, date, roomy }
+
+fn route(trip: Trip, day: Int) -> List<Text> { trip.stops(day).map(stop => stop.card.title) }
+
+fn lapsed(trip: Trip) -> List<Text> {
+  trip.parts().filter(part => part.has_lapsed()).map(part => part.card.title)
+}
+
+test "a day runs from last night's room to tonight's" {
+  trip = city_break()
+  expect trip.day_count() == 3
+  expect route(trip, 0) == ["Van in", "Hotel"]
+  expect route(trip, 1) == ["Hotel", "Tram out", "Museum", "Tram back", "Hotel"]
+  expect route(trip, 2) == ["Hotel", "Van out"]
+}
+
+test "a day of rest is just the room" {
+  var trip = city_break()
+  for id in 3..=5 { trip.remove(id) }
+  expect route(trip, 1) == ["Hotel"]
+}
+
+test "moving the whole trip lapses every confirmation" {
+  var trip = city_break()
+  expect lapsed(trip).is_empty()
+  trip.details.start = date("2027-05-04")
+  expect lapsed(trip).size == 6
+}
+
+test "a card that moves to another day lapses, and so do the transfers that led to it" {
+  var trip = city_break()
+  trip.move(4, 2, 6)
+  expect route(trip, 2) == ["Hotel", "Museum", "Van out"]
+  expect lapsed(trip) == ["Tram out", "Tram back", "Museum", "Van out"]
+}
+
+test "a transfer to the museum doesn't count as one to the zoo" {
+  var trip = city_break()
+  trip.remove(4)
+  zoo = roomy(trip.blank_card(:outing, 1).id, :outing, "Zoo", day: 1)
+  trip.put(zoo)
+  trip.move(zoo.id, 1, 5)
+  expect lapsed(trip) == ["Tram out", "Tram back"]
+}
+
+test "a trip reads back from JSON, unless two of its cards share an id" {
+  text = json.encode(city_break())
+  expect json.try_decode<Trip>(text) == city_break()
+  expect json.try_decode<Trip>(text.replace(`"id":3`, `"id":4`)) is none
+}

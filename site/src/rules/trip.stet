@@ -79,7 +79,7 @@ pub data Stop { card: Card, visit: Visit }
 pub fn Trip.stops(self, day: Int) -> List<Stop> {
   claim every card in @cards {
     if card.day <= day <= card.last_day() {
-      any stop in result { stop.card == card }
+      any stop in result { identical(stop.card, card) }
     }
   }
 

@@ -1,0 +1,66 @@
+// One day of a trip, as a chain of parts that holds only if every link does.
+import time { Date }
+import ./card { Card }
+import ./part { Part, suits_everywhere }
+import ./trip { Trip, Visit }
+
+// `stranded_at` is the place before this one, if no transfer leads here from there.
+pub data Link { part: Part, visit: Visit, stranded_at: Card? }
+
+pub data Day { key index: Int, date: Date, links: List<Link>, lacks_room: Bool }
+
+pub fn Day.of(trip: Trip, index: Int) -> Day {
+  claim result.is_confirmed() == holds_together(trip, index)
+
+  // Nothing that's planned for a confirmed day is unmeasured or too tight, wherever it comes.
+  claim if result.is_confirmed() {
+    every card in trip.cards {
+      if card.day <= index <= card.last_day() { suits_everywhere(trip.traveler, card) }
+    }
+  }
+
+  stops = trip.stops(index)
+  links = List.filled_by(stops.size, i => Link {
+    part: trip.part(stops[i].card),
+    visit: stops[i].visit,
+    stranded_at: if i > 0 and needs_transfer(stops[i - 1].card, stops[i].card) {
+      stops[i - 1].card
+    } else {
+      none
+    },
+  })
+
+  needs_room = index + 1 < trip.day_count()
+  has_room = trip.cards.any(card => card.is_bed_for(index))
+  Day { index, date: trip.date_of(index), links, lacks_room: needs_room and not has_room }
+}
+
+fn needs_transfer(from: Card, to: Card) -> Bool {
+  from.is_place() and to.is_place() and from.id != to.id
+}
+
+pub fn Day.is_confirmed(self) -> Bool {
+  not @links.is_empty()
+    and not @lacks_room
+    and @links.all(link => link.stranded_at is none and link.part.stage() == :confirmed)
+}
+
+// The brief's rule: every part is confirmed, and so is a transfer between each two places.
+spec fn holds_together(trip: Trip, day: Int) -> Bool {
+  stops = trip.stops(day)
+  are_confirmed = every stop in stops { trip.part(stop.card).stage() == :confirmed }
+  are_joined = every i in 1..stops.size {
+    (from, to) = (stops[i - 1].card, stops[i].card)
+    from.kind == :transfer or to.kind == :transfer or from.id == to.id
+  }
+
+  has_bed = any card in trip.cards {
+    card.kind == :room and card.day <= day < card.day + card.nights
+  }
+
+  stops.size > 0 and are_confirmed and are_joined and (has_bed or day >= trip.day_count() - 1)
+}
+
+pub fn days_of(trip: Trip) -> List<Day> {
+  List.filled_by(trip.day_count(), index => Day.of(trip, index))
+}

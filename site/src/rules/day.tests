@@ -1,12 +1,6 @@
-import ./examples { agreed_trip, city_break, figure, roomy }
+import ./examples { agreed_trip, change, city_break, figure, roomy }
 
 fn confirmed(trip: Trip) -> List<Bool> { days_of(trip).map(day => day.is_confirmed()) }
-
-fn change(edit trip: Trip, id: Int, make_change: fn(edit Card)) {
-  var card = trip.card(id) else panic("no such card")
-  make_change(edit card)
-  trip.put(card)
-}
 
 test "one transfer that isn't confirmed holds back its day alone" {
   var trip = city_break()

@@ -63,3 +63,9 @@ pub fn city_break() -> Trip {
     roomy(6, :transfer, "Van out", day: 2),
   ])
 }
+
+pub fn change(edit trip: Trip, id: Int, make_change: fn(edit Card)) {
+  var card = trip.card(id) else panic("no such card")
+  make_change(edit card)
+  trip.put(card)
+}

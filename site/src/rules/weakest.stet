@@ -1,0 +1,100 @@
+// Finds the one thing that's most likely to spoil a day.
+import ./card { Card }
+import ./day { Day, Link }
+import ./part { Finding, Part }
+
+pub type Risk =
+  | measurement(part: Part, finding: Finding)
+  | no_transfer(from: Card, to: Card)
+  | no_room
+  | not_agreed(part: Part)
+
+// From the worst to the best.
+pub type Severity = misfit | gap | unknown | not_agreed | sound
+
+pub fn Risk.severity(self) -> Severity {
+  match self {
+    :measurement(_, finding) => match finding.verdict {
+      :misfit(_) => :misfit
+      :unknown => :unknown
+      :fits(_) => :sound
+    }
+    :no_transfer(_, _) | :no_room => :gap
+    :not_agreed(_) => :not_agreed
+  }
+}
+
+const million = 1_000_000
+
+// The margin, in millionths of the larger figure, so that a door can be ranked against a lift.
+fn Risk.ease(self) -> i128 {
+  :measurement(part, finding) = self else return 0
+  measured = finding.figure?.ticks() else return 0
+  need = part.traveler.need(finding.spot.gauge()) else return 0
+  larger = max(measured, need)
+
+  // A level floor is no risk, even to a chair that can take no step at all.
+  if larger == 0 { return million }
+  match finding.verdict {
+    :fits(spare) => i128(spare) * million / larger
+    :misfit(shortfall) => -i128(shortfall) * million / larger
+    :unknown => 0
+  }
+}
+
+spec fn are_sound(risks: [Risk]) -> Bool { risks.all(risk => risk.severity() == :sound) }
+
+spec fn has_misfit(risks: [Risk]) -> Bool { risks.any(risk => risk.severity() == :misfit) }
+
+fn risks_in_part(part: Part) -> List<Risk> {
+  claim are_sound(result) == (part.stage() == :confirmed)
+  claim has_misfit(result) == part.has_misfit()
+
+  var risks = part.findings().map(finding => Risk.measurement(part, finding))
+  if not part.is_agreed() { risks.push(:not_agreed(part)) }
+  risks
+}
+
+fn risks_in_link(link: Link) -> List<Risk> {
+  claim are_sound(result) == (link.stranded_at is none and link.part.stage() == :confirmed)
+  claim has_misfit(result) == link.part.has_misfit()
+
+  var risks = risks_in_part(link.part)
+  if link.stranded_at is some(from) { risks.push(:no_transfer(from, link.part.card)) }
+  risks
+}
+
+// Of two equal risks, this picks the one that the traveler meets first.
+fn worst(risks: [Risk]) -> Risk? {
+  claim (result is none) == risks.is_empty()
+  claim if result is some(found) {
+    any risk in risks { identical(risk, found) }
+  }
+
+  claim if result is some(found) {
+    every risk in risks {
+      (Int(found.severity()), found.ease()) <= (Int(risk.severity()), risk.ease())
+    }
+  }
+
+  risks.min_by(risk => (Int(risk.severity()), risk.ease()))
+}
+
+pub fn weakest_in_part(part: Part) -> Risk {
+  claim (result.severity() == :sound) == (part.stage() == :confirmed)
+
+  worst(risks_in_part(part)) else panic("every card has something to measure")
+}
+
+// This is none for a last day that has nothing planned.
+pub fn weakest_in_day(day: Day) -> Risk? {
+  // The page never shows a comfortable margin while something is still open.
+  claim (result?.severity() == :sound) == day.is_confirmed()
+
+  // Nor does a missing answer hide something that's known not to fit.
+  claim (result?.severity() == :misfit) == any link in day.links { link.part.has_misfit() }
+
+  var risks = day.links.flat_map(risks_in_link)
+  if day.lacks_room { risks.push(:no_room) }
+  worst(risks)
+}

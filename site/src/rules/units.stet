@@ -27,6 +27,7 @@ pub fn Unit.symbol(self) -> Str {
 }
 
 pub type System = metric | imperial
+pub System is Json
 
 pub table usual_unit(system: System, dimension: Dimension) -> Unit {
   :metric   | :length => :cm

@@ -1,0 +1,35 @@
+import test_tabs { css, open_tab }
+
+with test_tabs
+
+test "each day of the sample says where it stands" {
+  tab = open_tab("/")
+  expect tab.texts(css(".day .verdict")) == ["Confirmed", "Doesn't fit", "Has a gap", "Needs dates"]
+  expect tab.texts(css(".gap-words")) == ["No transfer from Tile museum to Fado dinner"]
+  expect tab.has_text(css("#day-2"), "Tuesday, May 11, 2027")
+}
+
+test "each card shows its stage and its own weakest point" {
+  tab = open_tab("/")
+  expect tab.texts(css("#day-3 .stage")) == ["Confirmed", "Asked", "Suggested", "Suggested"]
+
+  // The ramp is 80 cm for a need of 71. The lift's 440 lb is 199.58 kg, for a load of 220.
+  expect tab.texts(css("#day-2 .part-risk")) == [
+    "Ramp or lift width: 9 cm to spare",
+    "Lift limit: 20.5 kg over the limit",
+    "Narrowest door or gate: not measured",
+  ]
+  expect tab.count(css("#day-2 .pips .tone-good")) == 8
+  expect tab.count(css("#day-2 .pips .tone-bad")) == 1
+  expect tab.count(css("#day-2 .pips .tone-open")) == 4
+}
+
+test "inches and pounds are rounded against the trip, and outlast a reload" {
+  tab = open_tab("/")
+  tab.click("in · lb")
+  tab.reload()
+
+  // 9 cm is 3.54 in, and 220 kg is 485.02 lb.
+  expect tab.texts(css("#day-2 .part-risk"))[..2]
+    == ["Ramp or lift width: 3.5 in to spare", "Lift limit: 45.1 lb over the limit"]
+}

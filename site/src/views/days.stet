@@ -1,0 +1,59 @@
+// The trip day by day, each as a route from one bed to the next.
+import icons { Icon }
+import locale
+import ../rules/day { Day, Link }
+import ../rules/weakest { weakest_in_day, weakest_in_part }
+import ../store
+import ./part_card { PartCard }
+import ./wording { day_status, tone }
+
+pub view Days() {
+  <div class="days">
+    for day in store.days { <DaySection day={day}/> }
+  </div>
+}
+
+view DaySection(day: Day) {
+  live severity = weakest_in_day(day)?.severity()
+
+  <section class="day" id="day-{day.index + 1}" aria-label="Day {day.index + 1}">
+    <header>
+      <h2>"Day {day.index + 1}"</h2>
+      <span class="muted">{locale.date(day.date, :full)}</span>
+      <span class="verdict {tone(@severity)}">{day_status(@severity)}</span>
+    </header>
+    <div class="route">
+      for link in day.links key (link.part.card.id, link.visit) { <RouteLink link={link}/> }
+      if day.lacks_room { <Gap>"No room for the night"</Gap> }
+    </div>
+  </section>
+}
+
+view RouteLink(link: Link) {
+  if link.stranded_at is some(from) {
+    <Gap>"No transfer from {from.title} to {link.part.card.title}"</Gap>
+  }
+  match link.visit {
+    :planned => <PartCard part={link.part}/>
+    :morning => <Bed link={link} icon={icons.sunrise} words="Wake up in"/>
+    :evening => <Bed link={link} icon={icons.moon} words="Back to"/>
+  }
+}
+
+// A room that has its full card at check-in, and is only passed through here.
+view Bed(link: Link, icon: icons.Drawing, words: Str) {
+  <p class="bed {tone(weakest_in_part(link.part).severity())}">
+    <span class="node"><Icon name={icon}/></span>
+    <span>
+      "{words} {link.part.card.title}"
+      if link.part.stage() != :confirmed { <em>", which isn't confirmed"</em> }
+    </span>
+  </p>
+}
+
+view Gap(children: view()) {
+  <p class="gap tone-open">
+    <span class="node"><Icon name={icons.unlink}/></span>
+    <span class="gap-words">children()</span>
+  </p>
+}

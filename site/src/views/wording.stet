@@ -1,0 +1,60 @@
+// The page's words for what the rules have found.
+import icons
+import locale
+import time { Date }
+import ../rules/fit { write_measured }
+import ../rules/part { Finding }
+import ../rules/spots { Kind }
+import ../rules/units { System }
+import ../rules/weakest { Risk, Severity }
+
+pub table kind_icon(kind: Kind) -> icons.Drawing {
+  :transfer => icons.bus_front
+  :room     => icons.bed_double
+  :outing   => icons.ticket
+}
+
+// This names the class that gives an element its color.
+pub table tone(severity: Severity?) -> Literal {
+  some(:sound)      => "tone-good"
+  some(:misfit)     => "tone-bad"
+  some(:not_agreed) => "tone-near"
+  _                 => "tone-open"
+}
+
+pub table day_status(severity: Severity?) -> Str {
+  some(:sound)      => "Confirmed"
+  some(:misfit)     => "Doesn't fit"
+  some(:gap)        => "Has a gap"
+  some(:unknown)    => "Needs answers"
+  some(:not_agreed) => "Needs dates"
+  none              => "Nothing planned"
+}
+
+// Writes a date as "Mon, May 10".
+pub fn short_date(date: Date) -> Text {
+  "{locale.date(date, :short_weekday)}, {locale.date(date, :month_and_day)}"
+}
+
+pub fn verdict_text(finding: Finding, system: System) -> Text {
+  if finding.figure is none { return "not measured" }
+  if finding.verdict == :unknown { return "needs the traveler's figures" }
+  finding.verdict.text(finding.spot.gauge(), system)
+}
+
+// The figure in the agent's units, followed by the supplier's own if that's different.
+pub fn figure_text(finding: Finding, system: System) -> Text {
+  figure = finding.figure else return "Unknown"
+  shown = write_measured(figure, finding.spot.gauge(), system)
+  if shown == figure.text() { shown } else { "{shown} ({figure.text()})" }
+}
+
+pub fn headline(risk: Risk, system: System) -> Text {
+  match risk {
+    :measurement(_, finding) => "{finding.spot.label()}: {verdict_text(finding, system)}"
+    :no_transfer(_, _) => "No transfer is planned"
+    :no_room => "No room for the night"
+    :not_agreed(part) if part.has_lapsed() => "The plan changed, so confirm it again"
+    :not_agreed(_) => "It fits, but the date isn't confirmed"
+  }
+}

@@ -1,0 +1,34 @@
+.days { display: grid; gap: 1.25rem }
+
+.day {
+  display: grid;
+  gap: .5rem 1.5rem;
+  padding: 1.125rem 1.25rem;
+  border: 1px solid var(--rule);
+  border-radius: 1rem;
+  background: var(--sheet);
+  scroll-margin-top: 1rem;
+  break-inside: avoid;
+
+  > header { display: flex; flex-wrap: wrap; align-items: baseline; gap: .25rem .75rem }
+  > header .verdict { margin-inline-start: auto }
+  h2 { font-size: 1.4rem }
+}
+
+/* The line runs behind the middle of each node. */
+.route {
+  background: linear-gradient(var(--rule) 0 0) calc(1.625rem - 1.5px) 50% / 3px calc(100% - 3.75rem) no-repeat;
+}
+
+.bed, .gap { display: flex; align-items: center; gap: .75rem; padding: .375rem .5rem; overflow-wrap: anywhere }
+
+.bed {
+  color: var(--muted-foreground);
+  font-size: .8125rem;
+
+  .node { width: 1.625rem; height: 1.625rem; margin-inline: .3125rem }
+  em { color: var(--tone); font-style: normal }
+}
+
+.gap { border-radius: var(--radius); background: var(--wash); color: var(--tone); font-size: .875rem }
+.gap-words { flex: 1 }

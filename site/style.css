@@ -2,6 +2,7 @@
 @import "./styles/frame.css";
 @import "./styles/cards.css";
 @import "./styles/days.css";
+@import "./styles/drawings.css";
 
 @palette { color: #24508f; gray: warm }
 
@@ -19,6 +20,8 @@
 .tone-near { --tone: light-dark(#24508f, #93b8f2); --wash: light-dark(#e7eef9, #1b283d) }
 .tone-open { --tone: light-dark(#855300, #edbd62); --wash: light-dark(#fcf1d9, #332914) }
 .tone-bad { --tone: light-dark(#b0281c, #ff9a8d); --wash: light-dark(#fce9e5, #3b1e1b) }
+
+.eyebrow { font-size: .6875rem; font-weight: 700; letter-spacing: .09em; text-transform: uppercase }
 
 .verdict {
   padding: .15rem .65rem;

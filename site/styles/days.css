@@ -2,6 +2,8 @@
 
 .day {
   display: grid;
+  grid-template-columns: minmax(0, 1fr) 19rem;
+  align-items: start;
   gap: .5rem 1.5rem;
   padding: 1.125rem 1.25rem;
   border: 1px solid var(--rule);
@@ -10,7 +12,7 @@
   scroll-margin-top: 1rem;
   break-inside: avoid;
 
-  > header { display: flex; flex-wrap: wrap; align-items: baseline; gap: .25rem .75rem }
+  > header { display: flex; flex-wrap: wrap; grid-column: 1 / -1; align-items: baseline; gap: .25rem .75rem }
   > header .verdict { margin-inline-start: auto }
   h2 { font-size: 1.4rem }
 }
@@ -32,3 +34,39 @@
 
 .gap { border-radius: var(--radius); background: var(--wash); color: var(--tone); font-size: .875rem }
 .gap-words { flex: 1 }
+
+.weakest {
+  display: grid;
+  gap: .25rem;
+  padding: .875rem 1rem;
+  border-radius: .75rem;
+  background: var(--wash);
+  font-size: .8125rem;
+  overflow-wrap: anywhere;
+
+  .eyebrow { color: var(--tone) }
+  h3 { font-size: .9375rem }
+  q { font-style: italic }
+}
+
+.comparison {
+  display: flex;
+  justify-content: space-between;
+  gap: 1rem;
+
+  dt { font-size: .75rem; font-weight: 400 }
+  dd { margin: 0; font-weight: 600 }
+  div:last-child { text-align: end }
+}
+
+.reason {
+  display: flex;
+  gap: .75rem;
+  margin-top: .375rem;
+
+  svg { flex: none; width: 2rem; height: 2rem; color: var(--tone) }
+}
+
+@media (max-width: 44rem) {
+  .day { grid-template-columns: minmax(0, 1fr); padding: .875rem .625rem }
+}

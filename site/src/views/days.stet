@@ -5,6 +5,7 @@ import ../rules/day { Day, Link }
 import ../rules/weakest { weakest_in_day, weakest_in_part }
 import ../store
 import ./part_card { PartCard }
+import ./weakest_link { WeakestLink }
 import ./wording { day_status, tone }
 
 pub view Days() {
@@ -14,7 +15,8 @@ pub view Days() {
 }
 
 view DaySection(day: Day) {
-  live severity = weakest_in_day(day)?.severity()
+  live weakest = weakest_in_day(day)
+  live severity = @weakest?.severity()
 
   <section class="day" id="day-{day.index + 1}" aria-label="Day {day.index + 1}">
     <header>
@@ -26,6 +28,7 @@ view DaySection(day: Day) {
       for link in day.links key (link.part.card.id, link.visit) { <RouteLink link={link}/> }
       if day.lacks_room { <Gap>"No room for the night"</Gap> }
     </div>
+    if @weakest is some(risk) { <WeakestLink risk={risk}/> }
   </section>
 }
 

@@ -2,9 +2,10 @@
 import icons
 import locale
 import time { Date }
-import ../rules/fit { write_measured }
+import ../rules/fit { write_measured, write_need }
 import ../rules/part { Finding }
 import ../rules/spots { Kind }
+import ../rules/traveler { Gauge, Traveler }
 import ../rules/units { System }
 import ../rules/weakest { Risk, Severity }
 
@@ -47,6 +48,12 @@ pub fn figure_text(finding: Finding, system: System) -> Text {
   figure = finding.figure else return "Unknown"
   shown = write_measured(figure, finding.spot.gauge(), system)
   if shown == figure.text() { shown } else { "{shown} ({figure.text()})" }
+}
+
+pub fn need_text(traveler: Traveler, gauge: Gauge, system: System) -> Text {
+  need = traveler.need(gauge) else return "Not recorded"
+  bound = if gauge == :step { "or less" } else { "or more" }
+  "{write_need(need, gauge, system)} {bound}"
 }
 
 pub fn headline(risk: Risk, system: System) -> Text {

@@ -1,0 +1,40 @@
+import test_tabs { BrowserTab, css, open_tab }
+
+with test_tabs
+
+fn drawn(tab: BrowserTab, selector: Str, attribute: Str) -> Text? {
+  (try (try tab.attribute(css(selector), attribute)).to_float()).to_fixed(1)
+}
+
+test "each day names its weakest link" {
+  tab = open_tab("/")
+  expect tab.texts(css(".weakest h3")) == [
+    "Bathroom door: 5 cm to spare",
+    "Lift limit: 20.5 kg over the limit",
+    "No transfer is planned",
+    "It fits, but the date isn't confirmed",
+  ]
+  expect tab.texts(css("#day-1 .comparison dd")) == ["76 cm (760 mm)", "71 cm or more"]
+  expect tab.texts(css("#day-2 .comparison dd")) == ["199.5 kg (440 lb)", "220 kg or more"]
+  expect tab.has_text(css("#day-3 .reason"), "from Tile museum to Fado dinner")
+  expect tab.has_text(css("#day-4 .reason"), "Van to the airport")
+}
+
+test "the door and the chair are drawn to one scale" {
+  tab = open_tab("/")
+
+  // The door's 76 cm are 90 pixels, so 71 cm are 84.1, and the chair's 66 are 78.16.
+  expect drawn(tab, "#day-1 .jamb", "x") == "45.0"
+  expect drawn(tab, "#day-1 .clearance", "width") == "84.1"
+  expect tab.attribute(css("#day-1 .chair"), "transform")?.starts_with("scale(0.7815") == true
+}
+
+test "the traveler is drawn on top of the chair, and crosses the lift's limit" {
+  tab = open_tab("/")
+  expect tab.texts(css("#day-2 text")) == ["Chair 152 kg", "Traveler 68 kg", "199.5 kg", "limit"]
+
+  // 220 kg are 120 pixels.
+  expect drawn(tab, "#day-2 .chair-load", "height") == "82.9"
+  expect drawn(tab, "#day-2 .body-load", "y") == "-120.0"
+  expect drawn(tab, "#day-2 .limit", "y1") == "-108.9"
+}

@@ -3,6 +3,8 @@
 @import "./styles/cards.css";
 @import "./styles/days.css";
 @import "./styles/drawings.css";
+@import "./styles/overview.css";
+@import "./styles/forms.css";
 
 @palette { color: #24508f; gray: warm }
 

@@ -1,8 +1,13 @@
 import icons { Icon }
+import widgets/dialog
+import widgets/toasts
 import widgets/tooltips
+import ./editor
+import ./forms/traveler_form { TravelerForm }
 import ./rules/units { System, usual_unit }
 import ./store
 import ./views/days { Days }
+import ./views/traveler_panel { TravelerPanel }
 
 view Page() {
   <div class="app">
@@ -10,10 +15,14 @@ view Page() {
       <span class="wordmark"><Icon name={icons.accessibility}/>"Clearway"</span>
       <UnitSwitch/>
     </header>
+    <aside class="overview"><TravelerPanel/></aside>
     <main>
       <h1>{store.trip.details.title}</h1>
       <Days/>
     </main>
+    if editor.form is some(:traveler) { <TravelerForm/> }
+    <dialog.ConfirmDialog/>
+    <toasts.ToastList/>
     <tooltips.Tooltips/>
   </div>
 }

@@ -1,9 +1,17 @@
 body { background: var(--paper) }
 h1, h2 { font-family: var(--font-display); letter-spacing: -.01em }
 
-.app { max-width: 90rem; margin-inline: auto; padding: 0 clamp(.75rem, 2.5vw, 2rem) 4rem }
+.app {
+  display: grid;
+  grid-template-columns: 17.5rem minmax(0, 1fr);
+  align-items: start;
+  gap: .5rem 1.75rem;
+  max-width: 90rem;
+  margin-inline: auto;
+  padding: 0 clamp(.75rem, 2.5vw, 2rem) 4rem;
+}
 
-.top-bar { display: flex; align-items: center; gap: .5rem; padding-block: .875rem }
+.top-bar { display: flex; grid-column: 1 / -1; align-items: center; gap: .5rem; padding-block: .875rem }
 
 .wordmark {
   display: flex;
@@ -12,4 +20,8 @@ h1, h2 { font-family: var(--font-display); letter-spacing: -.01em }
   margin-inline-end: auto;
   color: var(--primary-text);
   font: 700 1.4rem var(--font-display);
+}
+
+@media (max-width: 66rem) {
+  .app { grid-template-columns: minmax(0, 1fr); row-gap: 1rem }
 }

@@ -1,0 +1,31 @@
+// A number and its unit, so that a figure can be entered just as it was given.
+import ../rules/amount { Amount }
+import ../rules/units { Dimension, Figure, Unit, usual_unit }
+import ../store
+
+// It sends none while the number is blank or can't be read. In the second case, the form around
+// it can't be saved.
+pub view FigureField(label: Str, dimension: Dimension, initial: Figure?, on.change: Figure?) {
+  var amount: Amount? = initial?.amount
+  var unit: Unit = initial?.unit else usual_unit(store.system, dimension)
+
+  fn send() {
+    on.change(@amount.map(typed => Figure { amount: typed, unit: @unit }))
+  }
+
+  <span class="figure-field">
+    <input
+      aria-label={label}
+      placeholder="Unknown"
+      autocomplete="off"
+      inputmode="decimal"
+      value={edit @amount}
+      on.input={send()}
+    />
+    <select aria-label="{label}, unit" value={edit @unit} on.change={send()}>
+      for choice in Unit.all.filter(it => it.dimension == dimension) {
+        <option value={choice.name}>{choice.symbol()}</option>
+      }
+    </select>
+  </span>
+}

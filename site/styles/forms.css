@@ -1,0 +1,46 @@
+/* The dialog hangs from the top, so that its fields stay still when what's below them grows. */
+.form-dialog {
+  width: min(42rem, 100vw - 1rem);
+  max-width: none;
+  max-height: none;
+  margin: 3dvh auto auto;
+  padding: 0;
+
+  form { display: flex; flex-direction: column; gap: 0; max-width: none; max-height: 93dvh }
+  h2 { padding: 1.125rem 1.25rem .5rem; font-size: 1.4rem }
+  footer { justify-content: end; margin: 0; padding: .75rem 1.25rem; border-top: 1px solid var(--border) }
+  input:user-invalid { border-color: var(--destructive) }
+}
+
+.form-body { display: grid; gap: 1rem; padding: .5rem 1.25rem 1.25rem; overflow-y: auto }
+
+.field-row {
+  display: flex;
+  flex-wrap: wrap;
+  align-items: start;
+  gap: .75rem;
+
+  > * { flex: 1 1 11rem; min-width: 0 }
+}
+
+.measure-row {
+  display: flex;
+  align-items: center;
+  gap: .5rem;
+  padding-block: .375rem;
+  border-top: 1px solid var(--border);
+
+  > div { display: grid; flex: 1; overflow-wrap: anywhere }
+  strong { font-weight: 600 }
+}
+
+.figure-field {
+  display: flex;
+  flex: none;
+
+  input { width: 5.75rem; border-start-end-radius: 0; border-end-end-radius: 0; text-align: end }
+  select { width: 4.5rem; border-inline-start: 0; border-start-start-radius: 0; border-end-start-radius: 0 }
+}
+
+.effects { display: grid; gap: .375rem; padding: .875rem 1rem; border-radius: var(--radius); background: var(--paper) }
+.effect { display: flex; flex-wrap: wrap; justify-content: space-between; gap: 0 1rem }

@@ -16,7 +16,7 @@ pub data Terms {
   supplier: Text,
   first_date: Date,
   last_date: Date,
-  // For a transfer, these are the rooms or outings at its two ends.
+  // For a transfer, these are the cards just before and after it.
   from: CardId? = none,
   to: CardId? = none,
 }

@@ -104,15 +104,13 @@ pub fn Trip.terms(self, card: Card) -> Terms {
   }
 }
 
-// The nearest place on each side of a transfer. A trip's first transfer has none before it.
+// The stops on each side of a transfer. A trip's first transfer has none before it.
 fn Trip.ends(self, card: Card) -> (CardId?, CardId?) {
   if card.is_place() { return (none, none) }
 
   stops = @stops(card.day)
   position = stops.find_where(stop => stop.card.id == card.id) else return (none, none)
-  from = stops[..position].last_where(stop => stop.card.is_place())?.card.id
-  to = stops[position..].first_where(stop => stop.card.is_place())?.card.id
-  (from, to)
+  (stops[..position].last()?.card.id, stops.get(position + 1)?.card.id)
 }
 
 pub fn Trip.part(self, card: Card) -> Part {

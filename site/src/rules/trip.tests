@@ -1,4 +1,4 @@
-import ./examples { city_break, date, roomy }
+import ./examples { agreed_trip, city_break, date, roomy }
 
 fn route(trip: Trip, day: Int) -> List<Text> { trip.stops(day).map(stop => stop.card.title) }
 
@@ -41,6 +41,12 @@ test "a transfer to the museum doesn't count as one to the zoo" {
   trip.put(zoo)
   trip.move(zoo.id, 1, 5)
   expect lapsed(trip) == ["Tram out", "Tram back"]
+}
+
+test "a train doesn't reach the hotel just because the taxi after it was deleted" {
+  var trip = agreed_trip([roomy(1, :transfer, "Train"), roomy(2, :transfer), roomy(3, :room)])
+  trip.remove(2)
+  expect lapsed(trip) == ["Train"]
 }
 
 test "a trip reads back from JSON, unless two of its cards share an id" {

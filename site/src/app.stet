@@ -3,6 +3,7 @@ import widgets/dialog
 import widgets/toasts
 import widgets/tooltips
 import ./editor
+import ./forms/card_form { CardForm }
 import ./forms/traveler_form { TravelerForm }
 import ./rules/units { System, usual_unit }
 import ./store
@@ -20,11 +21,20 @@ view Page() {
       <h1>{store.trip.details.title}</h1>
       <Days/>
     </main>
-    if editor.form is some(:traveler) { <TravelerForm/> }
+    <OpenForm/>
     <dialog.ConfirmDialog/>
     <toasts.ToastList/>
     <tooltips.Tooltips/>
   </div>
+}
+
+view OpenForm() {
+  form = editor.form else return
+
+  match form {
+    :traveler => <TravelerForm/>
+    :card(card, before) => <CardForm key={card.id} original={card} before={before}/>
+  }
 }
 
 view UnitSwitch() {

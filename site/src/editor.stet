@@ -1,9 +1,19 @@
 // Which form is open. Each works on a draft of its own, and changes nothing until it's saved.
+import ./rules/card { Card, CardId, DayIndex }
+import ./rules/spots { Kind }
+import ./store
 
-pub type Form = traveler
+// A new card goes just before the card `before`, or else at the end of its day.
+pub type Form = traveler | card(card: Card, before: CardId?)
 
 pub var form: Form? = none
 
 pub fn open(next: Form) { @form = next }
+
+pub fn edit_card(card: Card) { open(:card(card, none)) }
+
+pub fn add_card(kind: Kind, day: DayIndex, before: CardId? = none) {
+  open(:card(store.trip.blank_card(kind, day), before))
+}
 
 pub fn close() { @form = none }

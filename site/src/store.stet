@@ -1,5 +1,6 @@
 // What the browser keeps. Other files can change it only through the functions here.
 import storage
+import ./rules/card { Card, CardId }
 import ./rules/day { days_of }
 import ./rules/traveler { Traveler }
 import ./rules/trip { Trip }
@@ -19,3 +20,7 @@ pub fn set_system(system: System) { @saved_system.set(system) }
 fn change_trip(make_change: pure fn(edit Trip)) { @saved.change(it => make_change(edit it)) }
 
 pub fn set_traveler(traveler: Traveler) { change_trip(it => it.traveler = traveler) }
+
+pub fn put_card(card: Card, before: CardId? = none) {
+  change_trip(it => it.put(card, before: before))
+}

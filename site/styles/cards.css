@@ -24,7 +24,11 @@
 
   .node { grid-area: node }
   h3 { font-size: .9375rem }
+  &:hover { background: color-mix(in srgb, var(--tone) 6%, transparent) }
 }
+
+/* A card's title opens it, and is stretched over the whole card. */
+.open-card::after { content: ""; position: absolute; inset: 0; cursor: pointer }
 
 .part-name {
   display: flex;

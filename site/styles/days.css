@@ -3,6 +3,7 @@
 .day {
   display: grid;
   grid-template-columns: minmax(0, 1fr) 19rem;
+  grid-template-rows: auto auto 1fr;
   align-items: start;
   gap: .5rem 1.5rem;
   padding: 1.125rem 1.25rem;
@@ -14,6 +15,7 @@
 
   > header { display: flex; flex-wrap: wrap; grid-column: 1 / -1; align-items: baseline; gap: .25rem .75rem }
   > header .verdict { margin-inline-start: auto }
+  > footer { display: flex; flex-wrap: wrap; grid-column: 1; color: var(--muted-foreground) }
   h2 { font-size: 1.4rem }
 }
 
@@ -37,6 +39,7 @@
 
 .weakest {
   display: grid;
+  grid-area: 2 / 2 / span 2;
   gap: .25rem;
   padding: .875rem 1rem;
   border-radius: .75rem;
@@ -69,4 +72,5 @@
 
 @media (max-width: 44rem) {
   .day { grid-template-columns: minmax(0, 1fr); padding: .875rem .625rem }
+  .weakest { grid-area: 4 / 1 }
 }

@@ -44,3 +44,33 @@
 
 .effects { display: grid; gap: .375rem; padding: .875rem 1rem; border-radius: var(--radius); background: var(--paper) }
 .effect { display: flex; flex-wrap: wrap; justify-content: space-between; gap: 0 1rem }
+
+.field-row .short-field { flex: 0 0 4.5rem }
+.measurements, .agreement { display: grid; gap: .5rem }
+.asked-on { display: flex; align-items: center; gap: .75rem; input { width: auto } }
+
+.progress {
+  display: grid;
+  grid-template-columns: repeat(4, 1fr);
+  gap: .25rem;
+  margin: 0;
+  padding: 0;
+  color: var(--muted-foreground);
+  font-size: .8125rem;
+  list-style: none;
+
+  li { margin: 0; padding-top: .25rem; border-top: 5px solid var(--rule) }
+  .reached { border-color: var(--tone) }
+  [aria-current="true"] { color: var(--tone); font-weight: 700 }
+}
+
+@media (max-width: 34rem) {
+  .measurements .measure-row {
+    display: grid;
+    grid-template-columns: minmax(0, 1fr) auto;
+    row-gap: .125rem;
+
+    .verdict { grid-row: 2; justify-self: start; white-space: normal }
+    .figure-field { grid-area: 1 / 2 / span 2 }
+  }
+}

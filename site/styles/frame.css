@@ -1,5 +1,6 @@
 body { background: var(--paper) }
 h1, h2 { font-family: var(--font-display); letter-spacing: -.01em }
+h1, h2, h3, p, small, dl { margin: 0 }
 
 .app {
   display: grid;

@@ -57,3 +57,11 @@ pub fn Card.last_day(self) -> Int {
 
 // The night that follows a day has that day's index.
 pub fn Card.is_bed_for(self, night: Int) -> Bool { @day <= night < @last_day() }
+
+// Recording none makes a spot unknown again.
+pub fn Card.record(edit self, spot: Spot, figure: Figure?) {
+  match figure {
+    some(known) => @figures[spot] = known
+    none => _ = @figures.swap_remove(spot)
+  }
+}

@@ -37,12 +37,12 @@ pub fn Trip.card(self, id: CardId) -> Card? { @cards.first_where(card => card.id
 // The card isn't part of the trip until it's `put` there.
 pub fn Trip.blank_card(self, kind: Kind, day: DayIndex) -> Card { Card { id: @next_id, kind, day } }
 
-// Replaces the card that has this id, or else adds it at the end of its day.
-pub fn Trip.put(edit self, card: Card) {
+// Replaces the card that has this id, or else adds it, just before another or at the day's end.
+pub fn Trip.put(edit self, card: Card, before: CardId? = none) {
   if @cards.find_where(other => other.id == card.id) is some(position) {
     @cards[position] = card
   } else {
-    @cards.push(card)
+    @cards.insert(@cards.find_where(other => other.id == before) else @cards.size, card)
     @next_id = max(@next_id, card.id + 1)
   }
 }
@@ -126,4 +126,13 @@ pub fn Trip.parts(self) -> List<Part> {
 pub fn Trip.agree(edit self, id: CardId) {
   card = @card(id) else return
   @put(Card { ..card, agreed: @terms(card) })
+}
+
+pub fn Trip.suppliers(self) -> List<Text> {
+  var names = List<Text>()
+  for card in @cards {
+    if not card.supplier.is_empty() and not names.has(card.supplier) { names.push(card.supplier) }
+  }
+
+  names
 }

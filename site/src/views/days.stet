@@ -1,7 +1,10 @@
 // The trip day by day, each as a route from one bed to the next.
 import icons { Icon }
 import locale
+import ../editor
+import ../rules/card { CardId, DayIndex }
 import ../rules/day { Day, Link }
+import ../rules/spots { Kind }
 import ../rules/weakest { weakest_in_day, weakest_in_part }
 import ../store
 import ./part_card { PartCard }
@@ -25,16 +28,35 @@ view DaySection(day: Day) {
       <span class="verdict {tone(@severity)}">{day_status(@severity)}</span>
     </header>
     <div class="route">
-      for link in day.links key (link.part.card.id, link.visit) { <RouteLink link={link}/> }
-      if day.lacks_room { <Gap>"No room for the night"</Gap> }
+      for link in day.links key (link.part.card.id, link.visit) {
+        <RouteLink link={link} day={day.index}/>
+      }
+      if day.lacks_room {
+        <Gap kind={:room} day={day.index}>"No room for the night"</Gap>
+      }
     </div>
     if @weakest is some(risk) { <WeakestLink risk={risk}/> }
+    <footer>
+      for kind in Kind.all {
+        <AddButton
+          kind={kind}
+          day={day.index}
+          class="ghost small"
+          aria-label="Add {kind.name} to day {day.index + 1}"
+        >
+          <Icon name={icons.plus}/>{kind.label}
+        </AddButton>
+      }
+    </footer>
   </section>
 }
 
-view RouteLink(link: Link) {
+view RouteLink(link: Link, day: Int) {
   if link.stranded_at is some(from) {
-    <Gap>"No transfer from {from.title} to {link.part.card.title}"</Gap>
+    before = if link.visit == :planned { some(link.part.card.id) } else { none }
+    <Gap kind={:transfer} day={day} before={before}>
+      "No transfer from {from.title} to {link.part.card.title}"
+    </Gap>
   }
   match link.visit {
     :planned => <PartCard part={link.part}/>
@@ -54,9 +76,17 @@ view Bed(link: Link, icon: icons.Drawing, words: Str) {
   </p>
 }
 
-view Gap(children: view()) {
+view Gap(kind: Kind, day: Int, before: CardId? = none, children: view()) {
   <p class="gap tone-open">
     <span class="node"><Icon name={icons.unlink}/></span>
     <span class="gap-words">children()</span>
+    <AddButton kind={kind} day={day} before={before} class="small">"Add the {kind.name}"</AddButton>
   </p>
+}
+
+view AddButton(kind: Kind, day: Int, before: CardId? = none, children: view(), ...button) {
+  // A long stay can run on past the last day that a card may begin on.
+  index = DayIndex.of(day) else return
+
+  <button on.click={editor.add_card(kind, index, before: before)} ...>children()</button>
 }

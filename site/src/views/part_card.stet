@@ -1,5 +1,6 @@
 // A card, as the days and the board both show it.
 import icons { Icon }
+import ../editor
 import ../rules/part { Part, Stage }
 import ../rules/weakest { Risk, weakest_in_part }
 import ../store
@@ -13,7 +14,11 @@ pub view PartCard(part: Part) {
       <Icon name={kind_icon(part.card.kind)}/>
     </span>
     <div class="part-name">
-      <h3>{part.card.title}</h3>
+      <h3>
+        <button class="plain open-card" on.click={editor.edit_card(part.card)}>
+          {part.card.title}
+        </button>
+      </h3>
       <small class="muted">{part.card.supplier}</small>
     </div>
     <span class="stage">

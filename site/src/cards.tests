@@ -1,0 +1,87 @@
+import test_tabs { BrowserTab, css, open_tab, role }
+
+with test_tabs
+
+fn stage_in_form(tab: BrowserTab) -> Text {
+  tab.texts(css(".progress [aria-current=true]")).join("")
+}
+
+fn verdicts(tab: BrowserTab) -> List<Text> { tab.texts(css(".day .verdict")) }
+
+test "a gap is filled by a transfer, which moves through all four stages" {
+  tab = open_tab("/")
+  tab.click("Add the transfer")
+  tab.type("Title", "Roll to dinner")
+  expect stage_in_form(tab) == "Suggested"
+  tab.type("Asked on", "2027-01-08")
+  expect stage_in_form(tab) == "Asked"
+  tab.type("Narrowest door or gate, unit", "in")
+  tab.type("Narrowest door or gate", "31 1/2")
+  tab.type("Highest step or curb", "0")
+  expect tab.texts(css("output"))
+    == ["9 cm to spare", "4 cm to spare", "not measured", "not measured"]
+  tab.click("They say that no ramp or lift is needed")
+  expect stage_in_form(tab) == "Measured"
+  tab.click("The supplier has confirmed May 12, 2027, from Tile museum to Fado dinner")
+  expect stage_in_form(tab) == "Confirmed"
+  tab.click("Save")
+
+  expect tab.texts(css("#day-3 .part h3"))[1..4] == ["Tile museum", "Roll to dinner", "Fado dinner"]
+  expect tab.texts(css("#day-3 .stage"))[2] == "Confirmed"
+  expect tab.texts(css("#day-3 .weakest h3")) == ["Narrowest passage: not measured"]
+  expect tab.texts(css("#day-3 text")) == ["?"]
+}
+
+test "the last date confirms its day" {
+  tab = open_tab("/")
+  tab.click("Van to the airport")
+  tab.click(css("#agreed"))
+  tab.click("Save")
+  expect verdicts(tab)[3] == "Confirmed"
+}
+
+test "a supplier's yes doesn't confirm what doesn't fit" {
+  tab = open_tab("/")
+  tab.click("Six bridges cruise")
+  tab.click(css("#agreed"))
+  expect stage_in_form(tab) == "Measured"
+  expect tab.is_visible("The card still isn't confirmed until every measurement fits.")
+}
+
+test "erasing a figure takes the day's confirmation away" {
+  tab = open_tab("/")
+  tab.click("Garden room")
+  tab.type("Shower lip", "")
+  tab.click("Save")
+  expect verdicts(tab) == ["Needs answers", "Doesn't fit", "Has a gap", "Needs answers"]
+}
+
+test "a shorter stay has to be confirmed again, and leaves a night with no room" {
+  tab = open_tab("/")
+  tab.click("Garden room")
+  tab.type("Nights", "2")
+  expect not tab.is_checked(css("#agreed"))
+  tab.click("Save")
+  expect tab.texts(css("#day-1 .weakest h3")) == ["The plan changed, so confirm it again"]
+  expect tab.texts(css("#day-3 .gap-words")).last() == "No room for the night"
+}
+
+test "a card needs a title, and one that's canceled leaves nothing behind" {
+  tab = open_tab("/")
+  tab.click("Add outing to day 4")
+  tab.type("Title", each("", "  "))
+  tab.type("Entrance", "90")
+  tab.click("Save")
+  tab.click("Cancel")
+  expect tab.texts(css("#day-4 .part h3")) == ["Van to the airport"]
+  tab.click("Add outing to day 4")
+  expect tab.value("Entrance") == ""
+}
+
+test "a supplier can be picked from those on the trip" {
+  tab = open_tab("/")
+  tab.click("Add the transfer")
+  tab.type("Supplier", "rota")
+  tab.click(role(:option, "Rota Livre Vans"))
+  expect tab.value("Supplier") == "Rota Livre Vans"
+}

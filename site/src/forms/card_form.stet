@@ -1,0 +1,120 @@
+// Makes or changes a card, and shows its stage as the supplier's answers are typed.
+import text_search
+import unicode
+import widgets/combobox
+import ../editor
+import ../rules/card { Card, CardId }
+import ../rules/part { Part, Stage }
+import ../rules/trip { Trip }
+import ../rules/weakest { weakest_in_part }
+import ../store
+import ../views/wording { short_date, terms_text, tone }
+import ./form_dialog { FormDialog }
+import ./measurements { Measurements }
+
+pub view CardForm(original: Card, before: CardId?) {
+  var draft = original
+
+  live card = Card {
+    ..@draft,
+    title: unicode.trim(@draft.title),
+    supplier: unicode.trim(@draft.supplier),
+  }
+
+  live part = preview(store.trip, @card, before)
+  live is_new = store.trip.card(original.id) is none
+
+  fn save() {
+    store.put_card(@card, before)
+    editor.close()
+  }
+
+  <FormDialog
+    title={if @is_new { "New {original.kind.name}" } else { original.title }}
+    has_changes={@draft != original}
+    on.save={save()}
+  >
+    <Progress part={@part}/>
+    <Description card={edit @draft}/>
+    <Measurements card={edit @draft} part={@part}/>
+    <Agreement card={edit @draft} part={@part}/>
+  </FormDialog>
+}
+
+fn preview(take trip: Trip, card: Card, before: CardId?) -> Part {
+  trip.put(card, before: before)
+  trip.part(card)
+}
+
+view Progress(part: Part) {
+  <ol class="progress {tone(weakest_in_part(part).severity())}" aria-label="Stage">
+    for stage in Stage.all {
+      <li class.reached={Int(stage) <= Int(part.stage())} aria-current={stage == part.stage()}>
+        {stage.label}
+      </li>
+    }
+  </ol>
+}
+
+view Description(edit card: Card) {
+  live suppliers = store.trip.suppliers()
+    .filter(name => name != @card.supplier and text_search.contains(name, @card.supplier))
+
+  <div class="field-row">
+    <label>"Title" <input required pattern={`.*\S.*`} value={edit @card.title}/></label>
+    <label>
+      "Supplier"
+      <combobox.Combobox
+        aria-label="Supplier"
+        text={@card.supplier}
+        options={@suppliers}
+        no_options=""
+        on.input={@card.supplier = value}
+        on.pick={@card.supplier = value}
+      >
+        view row(name) { {name} }
+      </combobox.Combobox>
+    </label>
+  </div>
+  <div class="field-row">
+    <label>
+      "Day"
+      <select value={edit @card.day}>
+        for day in store.days {
+          <option value="{day.index}">"Day {day.index + 1} · {short_date(day.date)}"</option>
+        }
+      </select>
+    </label>
+    if @card.kind == :room {
+      <label class="short-field">
+        "Nights" <input required inputmode="numeric" value={edit @card.nights}/>
+      </label>
+    }
+    <label>
+      "What they claim" <input placeholder="Noted, but never counted" value={edit @card.claimed}/>
+    </label>
+  </div>
+}
+
+view Agreement(edit card: Card, part: Part) {
+  <section class="agreement">
+    <h3>"Dates"</h3>
+    <label class="asked-on">"Asked on" <input type="date" value={edit @card.asked_on}/></label>
+    <label>
+      <input
+        id="agreed"
+        type="checkbox"
+        checked={part.is_agreed()}
+        on.change={@card.agreed = if checked { part.terms } else { none }}
+      />
+      "The supplier has confirmed {terms_text(store.trip, part.terms)}"
+    </label>
+    if part.has_lapsed() {
+      <small class="warning">
+        "The date, route or supplier has changed since this was confirmed."
+      </small>
+    } else if part.is_agreed() and not part.fits() {
+      <small class="warning">"The card still isn't confirmed until every measurement fits."</small>
+    }
+  </section>
+}

@@ -85,3 +85,36 @@ test "a supplier can be picked from those on the trip" {
   tab.click(role(:option, "Rota Livre Vans"))
   expect tab.value("Supplier") == "Rota Livre Vans"
 }
+
+test "a spot of the agent's own has to be measured too, even if she forgets to press Add" {
+  tab = open_tab("/")
+  tab.click("Garden room")
+  tab.type("Something else to measure", "Terrace sill")
+  tab.type("What to measure about it", "Step")
+  if each(true, false) { tab.press_in("Something else to measure", "enter") }
+  tab.click("Save")
+  expect tab.texts(css("#day-1 .weakest h3")) == ["Terrace sill: not measured"]
+
+  tab.click("Garden room")
+  tab.type("Terrace sill", "7")
+  expect tab.texts(css("output")).last() == "3 cm too high"
+  tab.click("Remove Terrace sill")
+  expect stage_in_form(tab) == "Confirmed"
+}
+
+test "a second ride in the same van can copy its figures, but not its confirmation" {
+  tab = open_tab("/")
+  tab.click("Taxi back from the quay")
+  tab.type("Supplier", "Rota Livre Vans")
+  tab.click("Copy its figures")
+  expect tab.value("Ramp or lift limit") == "350" and stage_in_form(tab) == "Measured"
+}
+
+test "a new supplier has to confirm, and the old one's figures can be cleared" {
+  tab = open_tab("/")
+  tab.click("Garden room")
+  tab.type("Supplier", "Another hotel")
+  expect stage_in_form(tab) == "Measured"
+  tab.click("Clear them")
+  expect tab.value("Entrance") == "" and tab.texts(css("output")) == List.filled(7, "not measured")
+}

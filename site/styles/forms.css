@@ -49,6 +49,20 @@
 .measurements, .agreement { display: grid; gap: .5rem }
 .asked-on { display: flex; align-items: center; gap: .75rem; input { width: auto } }
 
+.spot-adder { display: grid; grid-template-columns: minmax(0, 1fr) auto auto; gap: .5rem }
+
+.offer {
+  display: flex;
+  flex-wrap: wrap;
+  align-items: center;
+  justify-content: space-between;
+  gap: .5rem;
+  padding: .375rem .75rem;
+  border-radius: var(--radius);
+  background: var(--wash);
+  color: var(--tone);
+}
+
 .progress {
   display: grid;
   grid-template-columns: repeat(4, 1fr);

@@ -5,6 +5,7 @@ import widgets/combobox
 import ../editor
 import ../rules/card { Card, CardId }
 import ../rules/part { Part, Stage }
+import ../rules/spots { ExtraSpot }
 import ../rules/trip { Trip }
 import ../rules/weakest { weakest_in_part }
 import ../store
@@ -14,6 +15,7 @@ import ./measurements { Measurements }
 
 pub view CardForm(original: Card, before: CardId?) {
   var draft = original
+  var new_spot = ExtraSpot { label: "", gauge: :width }
 
   live card = Card {
     ..@draft,
@@ -25,18 +27,19 @@ pub view CardForm(original: Card, before: CardId?) {
   live is_new = store.trip.card(original.id) is none
 
   fn save() {
+    @draft.add_spot(@new_spot)
     store.put_card(@card, before)
     editor.close()
   }
 
   <FormDialog
     title={if @is_new { "New {original.kind.name}" } else { original.title }}
-    has_changes={@draft != original}
+    has_changes={@draft != original or not @new_spot.label.is_blank()}
     on.save={save()}
   >
     <Progress part={@part}/>
     <Description card={edit @draft}/>
-    <Measurements card={edit @draft} part={@part}/>
+    <Measurements card={edit @draft} new_spot={edit @new_spot} part={@part}/>
     <Agreement card={edit @draft} part={@part}/>
   </FormDialog>
 }

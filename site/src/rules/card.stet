@@ -2,6 +2,7 @@
 // part.stet works out afresh from these facts.
 import json { Json }
 import time { Date }
+import unicode
 import ./spots { ExtraSpot, Kind, Spot, usual_spots }
 import ./units { Figure }
 
@@ -64,4 +65,15 @@ pub fn Card.record(edit self, spot: Spot, figure: Figure?) {
     some(known) => @figures[spot] = known
     none => _ = @figures.swap_remove(spot)
   }
+}
+
+// A spot that has no name, or that the card has already, is ignored.
+pub fn Card.add_spot(edit self, spot: ExtraSpot) {
+  trimmed = ExtraSpot { ..spot, label: unicode.trim(spot.label) }
+  if not trimmed.label.is_empty() and not @extra_spots.has(trimmed) { @extra_spots.push(trimmed) }
+}
+
+pub fn Card.remove_spot(edit self, spot: ExtraSpot) {
+  @extra_spots.retain(other => other != spot)
+  @record(:extra(spot), none)
 }

@@ -1,21 +1,36 @@
-import icons { Icon }
 import widgets/dialog
+import widgets/shortcuts
 import widgets/toasts
 import widgets/tooltips
 import ./editor
 import ./forms/card_form { CardForm }
 import ./forms/traveler_form { TravelerForm }
-import ./rules/units { System, usual_unit }
 import ./store
 import ./views/days { Days }
+import ./views/top_bar { TopBar }
 import ./views/traveler_panel { TravelerPanel }
 
+type Shortcut = undo | redo
+
+const commands = [
+  shortcuts.Command { id: Shortcut.undo, label: "Undo", keys: "mod+z" },
+  shortcuts.Command { id: Shortcut.redo, label: "Redo", keys: "mod+shift+z" },
+]
+
+var listener = shortcuts.Listener()
+
+fn press(key: KeyEvent) {
+  if editor.form is not none { return }
+  shortcut = @listener.press(key, commands) else return
+  match shortcut {
+    :undo => store.step_back()
+    :redo => store.step_forward()
+  }
+}
+
 view Page() {
-  <div class="app">
-    <header class="top-bar">
-      <span class="wordmark"><Icon name={icons.accessibility}/>"Clearway"</span>
-      <UnitSwitch/>
-    </header>
+  <div class="app" on.keydown={press(event)}>
+    <TopBar/>
     <aside class="overview"><TravelerPanel/></aside>
     <main>
       <h1>{store.trip.details.title}</h1>
@@ -35,14 +50,4 @@ view OpenForm() {
     :traveler => <TravelerForm/>
     :card(card, before) => <CardForm key={card.id} original={card} before={before}/>
   }
-}
-
-view UnitSwitch() {
-  <div class="segmented" role="group" aria-label="Units">
-    for system in System.all {
-      <button aria-pressed={system == store.system} on.click={store.set_system(system)}>
-        "{usual_unit(system, :length).symbol()} · {usual_unit(system, :weight).symbol()}"
-      </button>
-    }
-  </div>
 }

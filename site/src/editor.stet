@@ -1,4 +1,5 @@
 // Which form is open. Each works on a draft of its own, and changes nothing until it's saved.
+import widgets/toasts
 import ./rules/card { Card, CardId, DayIndex }
 import ./rules/spots { Kind }
 import ./store
@@ -17,3 +18,13 @@ pub fn add_card(kind: Kind, day: DayIndex, before: CardId? = none) {
 }
 
 pub fn close() { @form = none }
+
+pub fn interrupt() {
+  if @form is none { return }
+  close()
+  toasts.show(
+    "The trip was changed in another tab, so the form was closed.",
+    kind: :warning,
+    duration: 0s,
+  )
+}

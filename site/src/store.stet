@@ -1,5 +1,7 @@
 // What the browser keeps. Other files can change it only through the functions here.
 import storage
+import extra/undo
+import ./editor
 import ./rules/card { Card, CardId }
 import ./rules/day { days_of }
 import ./rules/traveler { Traveler }
@@ -7,20 +9,45 @@ import ./rules/trip { Trip }
 import ./rules/units { System }
 import ./sample { sample_trip }
 
-live saved = storage.slot("trip", sample_trip())
+live saved = storage.slot("trip", sample_trip(), on.outside_change: follow_other_tab())
 live saved_system = storage.slot("units", System.metric)
+var history = undo.History<Trip>.new(max_steps: 100)
 
 pub live trip = @saved.value
 pub live days = days_of(@trip)
 pub live confirmed_days = @days.count(day => day.is_confirmed())
 pub live system = @saved_system.value
+pub live can_undo = @history.can_undo()
+pub live can_redo = @history.can_redo()
 
 pub fn set_system(system: System) { @saved_system.set(system) }
 
-fn change_trip(make_change: pure fn(edit Trip)) { @saved.change(it => make_change(edit it)) }
+// An old step or an old draft would erase what the other tab has just done.
+fn follow_other_tab() {
+  @history.clear()
+  editor.interrupt()
+}
+
+fn change_trip(make_change: pure fn(edit Trip)) {
+  before = copy @saved.value
+  @saved.change(it => make_change(edit it))
+  if @saved.value != before { @history.record(before) }
+}
+
+pub fn step_back() {
+  var value = copy @saved.value
+  if @history.undo(edit value) { @saved.set(value) }
+}
+
+pub fn step_forward() {
+  var value = copy @saved.value
+  if @history.redo(edit value) { @saved.set(value) }
+}
 
 pub fn set_traveler(traveler: Traveler) { change_trip(it => it.traveler = traveler) }
 
 pub fn put_card(card: Card, before: CardId? = none) {
   change_trip(it => it.put(card, before: before))
 }
+
+pub fn remove_card(id: CardId) { change_trip(it => it.remove(id)) }

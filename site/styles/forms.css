@@ -9,6 +9,7 @@
   form { display: flex; flex-direction: column; gap: 0; max-width: none; max-height: 93dvh }
   h2 { padding: 1.125rem 1.25rem .5rem; font-size: 1.4rem }
   footer { justify-content: end; margin: 0; padding: .75rem 1.25rem; border-top: 1px solid var(--border) }
+  footer .danger { margin-inline-end: auto }
   input:user-invalid { border-color: var(--destructive) }
 }
 

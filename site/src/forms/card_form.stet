@@ -2,6 +2,7 @@
 import text_search
 import unicode
 import widgets/combobox
+import widgets/toasts
 import ../editor
 import ../rules/card { Card, CardId }
 import ../rules/part { Part, Stage }
@@ -32,6 +33,12 @@ pub view CardForm(original: Card, before: CardId?) {
     editor.close()
   }
 
+  fn delete() {
+    toasts.show("Deleted {original.title}. Undo brings it back.")
+    store.remove_card(original.id)
+    editor.close()
+  }
+
   <FormDialog
     title={if @is_new { "New {original.kind.name}" } else { original.title }}
     has_changes={@draft != original or not @new_spot.label.is_blank()}
@@ -41,6 +48,11 @@ pub view CardForm(original: Card, before: CardId?) {
     <Description card={edit @draft}/>
     <Measurements card={edit @draft} new_spot={edit @new_spot} part={@part}/>
     <Agreement card={edit @draft} part={@part}/>
+    view other_buttons() {
+      if not @is_new {
+        <button type="button" class="ghost danger" on.click={delete()}>"Delete"</button>
+      }
+    }
   </FormDialog>
 }
 

@@ -7,6 +7,7 @@ pub view FormDialog(
   has_changes: Bool,
   on.save,
   children: view(),
+  other_buttons: view(),
   save_label: Str = "Save",
 ) {
   // Escape and a stray click are easy accidents, so they ask before losing what was typed.
@@ -31,6 +32,7 @@ pub view FormDialog(
       <h2>{title}</h2>
       <div class="form-body">children()</div>
       <footer>
+        other_buttons()
         <button type="button" on.click={editor.close()}>"Cancel"</button>
         <button class="primary">{save_label}</button>
       </footer>

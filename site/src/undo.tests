@@ -1,0 +1,40 @@
+import test_tabs { BrowserTab, css, open_tab }
+
+with test_tabs
+
+fn delete(tab: BrowserTab, title: Str) {
+  tab.click(title)
+  tab.click("Delete")
+}
+
+test "deleting a transfer leaves a gap, which Undo closes again" {
+  tab = open_tab("/")
+  delete(tab, "Van to the quay")
+  gap: List<Text> = ["No transfer from Garden room to Six bridges cruise"]
+  expect tab.texts(css("#day-2 .gap-words")) == gap
+  tab.click("Undo")
+  expect tab.count(css("#day-2 .gap")) == 0 and tab.texts(css("#day-2 .stage"))[0] == "Confirmed"
+  tab.click("Redo")
+  expect tab.texts(css("#day-2 .gap-words")) == gap
+  tab.press("ctrl+z")
+  expect tab.count(css("#day-2 .gap")) == 0
+}
+
+test "saving a card unchanged isn't a step to undo" {
+  tab = open_tab("/")
+  tab.click("Garden room")
+  tab.click("Save")
+  expect tab.is_disabled("Undo")
+}
+
+test "neither Undo nor an open form can erase another tab's work" {
+  (first, second) = (open_tab("/"), open_tab("/"))
+  delete(first, "Fado dinner")
+  first.click("Garden room")
+  second.click("Garden room")
+  second.type("Room door", "60")
+  second.click("Save")
+  expect first.is_visible("The trip was changed in another tab, so the form was closed.")
+  expect first.is_disabled("Undo")
+  expect first.texts(css("#day-1 .weakest h3")) == ["Room door: 11 cm too narrow"]
+}

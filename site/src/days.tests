@@ -33,3 +33,15 @@ test "inches and pounds are rounded against the trip, and outlast a reload" {
   expect tab.texts(css("#day-2 .part-risk"))[..2]
     == ["Ramp or lift width: 3.5 in to spare", "Lift limit: 45.1 lb over the limit"]
 }
+
+test "two rooms for one night are pointed out" {
+  tab = open_tab("/")
+  tab.click("Add room to day 1")
+  tab.type("Title", "Attic")
+  tab.click("Save")
+
+  // Both are beds for the night, so the route goes to the attic and then back.
+  expect tab.texts(css("#day-1 .gap-words"))
+    == ["Garden room and Attic overlap", "Attic and Garden room overlap"]
+  expect tab.texts(css("#day-1 .weakest h3")) == ["Two rooms share a night"]
+}

@@ -13,7 +13,7 @@ const asked_on = Date { year: 2027, month: 1, day: 4 }
 pub fn sample_trip() -> Trip {
   start = Date { year: 2027, month: 5, day: 10 }
   var trip = Trip(Details { title: "Four days in Porto", start, planned_days: 4 }, maya())
-  cards = [
+  var cards: List<Card> = [
     van("Van from the airport", 0),
     hotel(),
     van("Van to the quay", 1),
@@ -26,7 +26,11 @@ pub fn sample_trip() -> Trip {
     van("Van to the airport", 3),
   ]
 
-  for i, card in cards { trip.put(Card { ..card, id: i + 1 }) }
+  for i in 0..cards.size {
+    cards[i].id = i + 1
+    trip.put(cards[i])
+  }
+
   for id in [1, 2, 3, 6] { trip.agree(id) }
   trip
 }

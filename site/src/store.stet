@@ -2,7 +2,7 @@
 import storage
 import extra/undo
 import ./editor
-import ./rules/card { Card, CardId }
+import ./rules/card { Card, CardId, DayIndex }
 import ./rules/day { days_of }
 import ./rules/traveler { Traveler }
 import ./rules/trip { Trip }
@@ -51,3 +51,7 @@ pub fn put_card(card: Card, before: CardId? = none) {
 }
 
 pub fn remove_card(id: CardId) { change_trip(it => it.remove(id)) }
+
+pub fn move_card(id: CardId, day: DayIndex, before: CardId?) {
+  change_trip(it => it.move(id, day, before))
+}

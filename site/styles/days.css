@@ -24,6 +24,17 @@
   background: linear-gradient(var(--rule) 0 0) calc(1.625rem - 1.5px) 50% / 3px calc(100% - 3.75rem) no-repeat;
 }
 
+.planned {
+  gap: 0;
+
+  .sortable-row { flex-direction: row-reverse; align-items: end; gap: 0; padding: 0; border: 0; background: none }
+  .sortable-handle { margin-bottom: 1rem }
+}
+
+.planned-link { flex: 1; min-width: 0 }
+.route:has(.nothing-planned) { background: none }
+.nothing-planned { padding: 0 .5rem .75rem }
+
 .bed, .gap { display: flex; align-items: center; gap: .75rem; padding: .375rem .5rem; overflow-wrap: anywhere }
 
 .bed {

@@ -59,6 +59,10 @@ pub fn Card.last_day(self) -> Int {
 // The night that follows a day has that day's index.
 pub fn Card.is_bed_for(self, night: Int) -> Bool { @day <= night < @last_day() }
 
+pub fn Card.shares_a_night_with(self, other: Card) -> Bool {
+  max(@day, other.day) < min(@last_day(), other.last_day())
+}
+
 // Recording none makes a spot unknown again.
 pub fn Card.record(edit self, spot: Spot, figure: Figure?) {
   match figure {

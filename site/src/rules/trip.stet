@@ -54,6 +54,8 @@ pub fn Trip.remove(edit self, id: CardId) {
 
 // Puts a card just before another, or else at the end of the day.
 pub fn Trip.move(edit self, id: CardId, day: DayIndex, before: CardId?) {
+  claim is_permutation(@cards.map(card => card.id), (old @cards).map(card => card.id))
+
   position = @cards.find_where(card => card.id == id) else return
   moved = Card { ..@cards.remove(position), day }
   @cards.insert(@cards.find_where(card => card.id == before) else @cards.size, moved)

@@ -1,10 +1,12 @@
 // The trip day by day, each as a route from one bed to the next.
 import icons { Icon }
 import locale
+import extra/sortable
 import ../editor
 import ../rules/card { CardId, DayIndex }
 import ../rules/day { Day, Link }
 import ../rules/spots { Kind }
+import ../rules/trip { Visit }
 import ../rules/weakest { weakest_in_day, weakest_in_part }
 import ../store
 import ./part_card { PartCard }
@@ -12,12 +14,25 @@ import ./weakest_link { WeakestLink }
 import ./wording { day_status, tone }
 
 pub view Days() {
+  live lists = store.days.map(day => day.links.filter(link => link.visit == :planned))
+  live board = sortable.board(
+    @lists,
+    link => link.part.card.id,
+    link => link.part.card.title,
+    on.move: move_card(value),
+  )
+
   <div class="days">
-    for day in store.days { <DaySection day={day}/> }
+    for day in store.days { <DaySection day={day} board={@board}/> }
   </div>
 }
 
-view DaySection(day: Day) {
+fn move_card(move: sortable.Move<CardId>) {
+  day = DayIndex.of(move.to.list) else return
+  store.move_card(move.id, day, move.before)
+}
+
+view DaySection(day: Day, board: sortable.board<Link, CardId>) {
   live weakest = weakest_in_day(day)
   live severity = @weakest?.severity()
 
@@ -28,8 +43,15 @@ view DaySection(day: Day) {
       <span class="verdict {tone(@severity)}">{day_status(@severity)}</span>
     </header>
     <div class="route">
-      for link in day.links key (link.part.card.id, link.visit) {
-        <RouteLink link={link} day={day.index}/>
+      <Beds day={day} visit={:morning}/>
+      <sortable.Column board={board} index={day.index} label="Day {day.index + 1}" class="planned">
+        view row(link) {
+          <div class="planned-link"><RouteLink link={link} day={day.index}/></div>
+        }
+      </sortable.Column>
+      <Beds day={day} visit={:evening}/>
+      if day.links.is_empty() {
+        <p class="nothing-planned muted">"Nothing is planned yet. Add a card, or drag one here."</p>
       }
       if day.lacks_room {
         <Gap kind={:room} day={day.index}>"No room for the night"</Gap>
@@ -51,8 +73,20 @@ view DaySection(day: Day) {
   </section>
 }
 
+view Beds(day: Day, visit: Visit) {
+  for link in day.links.filter(it => it.visit == visit) key link.part.card.id {
+    <RouteLink link={link} day={day.index}/>
+  }
+}
+
 view RouteLink(link: Link, day: Int) {
-  if link.stranded_at is some(from) {
+  if link.stranded_at is some(from) and from.shares_a_night_with(link.part.card) {
+    // No transfer would mend this, so none is offered.
+    <p class="gap tone-open">
+      <span class="node"><Icon name={icons.bed_double}/></span>
+      <span class="gap-words">"{from.title} and {link.part.card.title} overlap"</span>
+    </p>
+  } else if link.stranded_at is some(from) {
     before = if link.visit == :planned { some(link.part.card.id) } else { none }
     <Gap kind={:transfer} day={day} before={before}>
       "No transfer from {from.title} to {link.part.card.title}"

@@ -12,6 +12,9 @@ pub view WeakestLink(risk: Risk) {
     <h3>{headline(risk, store.system)}</h3>
     match risk {
       :measurement(part, finding) => <Measurement part={part} finding={finding}/>
+      :no_transfer(from, to) if from.shares_a_night_with(to) => <Reason icon={icons.bed_double}>
+        "Shorten or delete either {from.title} or {to.title}."
+      </Reason>
       :no_transfer(from, to) => <Reason icon={icons.unlink}>
         "Nothing takes the traveler from {from.title} to {to.title}. "
         "Even a short roll along the street has curbs to measure."

@@ -61,6 +61,7 @@ pub fn need_text(traveler: Traveler, gauge: Gauge, system: System) -> Text {
 pub fn headline(risk: Risk, system: System) -> Text {
   match risk {
     :measurement(_, finding) => "{finding.spot.label()}: {verdict_text(finding, system)}"
+    :no_transfer(from, to) if from.shares_a_night_with(to) => "Two rooms share a night"
     :no_transfer(_, _) => "No transfer is planned"
     :no_room => "No room for the night"
     :not_agreed(part) if part.has_lapsed() => "The plan changed, so confirm it again"

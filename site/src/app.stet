@@ -6,9 +6,9 @@ import ./editor
 import ./forms/card_form { CardForm }
 import ./forms/traveler_form { TravelerForm }
 import ./store
-import ./views/days { Days }
 import ./views/top_bar { TopBar }
 import ./views/traveler_panel { TravelerPanel }
+import ./views/workspace { Workspace }
 
 type Shortcut = undo | redo
 
@@ -32,10 +32,7 @@ view Page() {
   <div class="app" on.keydown={press(event)}>
     <TopBar/>
     <aside class="overview"><TravelerPanel/></aside>
-    <main>
-      <h1>{store.trip.details.title}</h1>
-      <Days/>
-    </main>
+    <Workspace/>
     <OpenForm/>
     <dialog.ConfirmDialog/>
     <toasts.ToastList/>

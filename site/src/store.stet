@@ -1,9 +1,11 @@
 // What the browser keeps. Other files can change it only through the functions here.
+import locale
 import storage
 import extra/undo
 import ./editor
 import ./rules/card { Card, CardId, DayIndex }
 import ./rules/day { days_of }
+import ./rules/questions
 import ./rules/traveler { Traveler }
 import ./rules/trip { Trip }
 import ./rules/units { System }
@@ -14,6 +16,8 @@ live saved_system = storage.slot("units", System.metric)
 var history = undo.History<Trip>.new(max_steps: 100)
 
 pub live trip = @saved.value
+pub live parts = @trip.parts()
+pub live inquiries = questions.inquiries(@parts)
 pub live days = days_of(@trip)
 pub live confirmed_days = @days.count(day => day.is_confirmed())
 pub live system = @saved_system.value
@@ -54,4 +58,13 @@ pub fn remove_card(id: CardId) { change_trip(it => it.remove(id)) }
 
 pub fn move_card(id: CardId, day: DayIndex, before: CardId?) {
   change_trip(it => it.move(id, day, before))
+}
+
+pub fn set_asked(ids: [CardId], is_asked: Bool) {
+  asked_on = if is_asked { locale.local_date(Clock.now()) } else { none }
+  change_trip(it => {
+    for id in ids {
+      if it.card(id) is some(card) { it.put(Card { ..card, asked_on }) }
+    }
+  })
 }

@@ -23,6 +23,14 @@ h1, h2, h3, p, small, dl { margin: 0 }
   font: 700 1.4rem var(--font-display);
 }
 
+.workspace {
+  h1 { font-size: 2rem; overflow-wrap: anywhere }
+  [role="tablist"] { margin-top: .5rem }
+  [role="tabpanel"] { margin: 0; padding-top: 1rem }
+}
+
+.count { padding: 0 .4rem; border-radius: 1rem; background: var(--tone); color: var(--sheet); font-size: .75rem }
+
 @media (max-width: 66rem) {
   .app { grid-template-columns: minmax(0, 1fr); row-gap: 1rem }
 }

@@ -1,0 +1,61 @@
+import test_tabs { BrowserTab, css, in_row, open_tab }
+
+with test_tabs
+
+fn show_questions(tab: BrowserTab) { tab.click(css("[role=tab]:has(.count)")) }
+
+fn letter_to(tab: BrowserTab, supplier: Str) -> Text {
+  show_questions(tab)
+  tab.click(in_row(supplier, "Copy"))
+  tab.copied() else panic("nothing was copied")
+}
+
+test "each supplier who owes an answer has a letter, so the confirmed hotel has none" {
+  tab = open_tab("/")
+  show_questions(tab)
+  expect tab.texts(css(".count")) == ["21"]
+  expect tab.texts(css(".inquiry header > *")).chunks(3).map(row => row.join(", ")) == [
+    "Gaivota Cruises, 1 question, Last asked Jan 4",
+    "Andorinha Taxis, 10 questions, Not asked yet",
+    "Casa do Azulejo Azul, 3 questions, Last asked Jan 4",
+    "Taberna da Viela, 6 questions, Not asked yet",
+    "Rota Livre Vans, 1 question, Last asked Jan 4",
+  ]
+}
+
+test "a letter asks only for what's missing, and doesn't name the traveler" {
+  tab = open_tab("/")
+  expect letter_to(tab, "Casa do Azulejo Azul") == """
+    Dear Casa do Azulejo Azul,
+
+    I'm planning a trip for a client who uses a wheelchair.
+    - Doors and ramps must be at least 71 cm (28 in) wide.
+    - No step can be higher than 4 cm (1.5 in).
+    - Lifts and ramps must carry 220 kg (485.1 lb), for the client and chair together.
+
+    Tile museum (May 12, 2027)
+    1. What is the measured clear width of the narrowest door or passage inside?
+    2. What is the weight limit of the lift? If it isn't needed, please say so.
+    3. Can you confirm this booking as given here?
+
+    Thank you.
+    """
+}
+
+test "a misfit is quoted in the supplier's own unit, in the email too" {
+  tab = open_tab("/")
+  expect letter_to(tab, "Gaivota Cruises")
+    .contains("1. You gave 440 lb for the lift, which won't do.")
+  link = tab.attribute(in_row("Gaivota Cruises", "Email"), "href") else ""
+  expect link.starts_with("mailto:?subject=Measurements%20") and link.contains("440%20lb")
+}
+
+test "marking a letter as asked moves all its cards, and no others" {
+  tab = open_tab("/")
+  show_questions(tab)
+  tab.click(in_row("Andorinha Taxis", "Mark as asked today"))
+  expect tab.count(css(".inquiry .tone-open")) == 1
+  tab.click("Days")
+  expect tab.texts(css("#day-2 .stage")) == ["Confirmed", "Measured", "Asked"]
+  expect tab.texts(css("#day-3 .stage")) == ["Confirmed", "Asked", "Suggested", "Asked"]
+}

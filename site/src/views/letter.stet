@@ -1,0 +1,59 @@
+// Writes a supplier's questions as a message. It gives neither the traveler's name nor their own
+// weight, since a supplier needs only the total.
+import ../rules/fit { write_need }
+import ../rules/part { Part }
+import ../rules/questions { Inquiry, Question, questions }
+import ../rules/spots { Spot }
+import ../rules/traveler { Gauge }
+import ../rules/trip { Trip }
+import ./wording { terms_text }
+
+pub const subject = "Measurements for a guest who uses a wheelchair"
+
+pub fn write_letter(trip: Trip, inquiry: Inquiry) -> Text {
+  greeting = if inquiry.supplier.is_empty() { "Hello," } else { "Dear {inquiry.supplier}," }
+  var lines: List<Text> = [greeting, "", "I'm planning a trip for a client who uses a wheelchair."]
+  for gauge in Gauge.all {
+    if trip.traveler.need(gauge) is some(need) { lines.push(state_need(gauge, need)) }
+  }
+
+  var number = 0
+  for part in inquiry.parts {
+    lines.push("\n{part.card.title} ({terms_text(trip, part.terms)})")
+    for question in questions(part) {
+      number += 1
+      lines.push("{number}. {ask(question, part)}")
+    }
+  }
+
+  lines.push("\nThank you.")
+  if not trip.details.agent.is_blank() { lines.push(trip.details.agent) }
+  lines.join("\n")
+}
+
+fn state_need(gauge: Gauge, ticks: Int) -> Text {
+  need = "{write_need(ticks, gauge, :metric)} ({write_need(ticks, gauge, :imperial)})"
+  match gauge {
+    :width => "- Doors and ramps must be at least {need} wide."
+    :step => "- No step can be higher than {need}."
+    :load => "- Lifts and ramps must carry {need}, for the client and chair together."
+  }
+}
+
+fn ask(question: Question, part: Part) -> Text {
+  match question {
+    :measure(spot) => ask_for_figure(spot)
+    :alternative(spot, figure) =>
+      "You gave {figure.text()} for {spot.subject()}, which won't do. Is there another way?"
+    :dates if part.has_lapsed() => "Our plans have changed. Can you confirm it as given here?"
+    :dates => "Can you confirm this booking as given here?"
+  }
+}
+
+fn ask_for_figure(spot: Spot) -> Text {
+  match spot.gauge() {
+    :width => "What is the measured clear width of {spot.subject()}?"
+    :step => "What is the measured height of {spot.subject()}?"
+    :load => "What is the weight limit of {spot.subject()}? If it isn't needed, please say so."
+  }
+}

@@ -1,0 +1,42 @@
+// The open trip, and the tabs that show it in different ways.
+import icons { Icon }
+import widgets/tabs
+import ../store
+import ./days { Days }
+import ./inquiries { Inquiries }
+
+table Section | label: Str  | icon: icons.Drawing {
+  days        | "Days"      | icons.route
+  questions   | "Questions" | icons.mail
+}
+
+var section = Section.days
+
+live question_count = store.inquiries.sum(inquiry => inquiry.question_count())
+
+pub view Workspace() {
+  <main class="workspace">
+    <h1>{store.trip.details.title}</h1>
+    <tabs.Tabs
+      id="sections"
+      aria-label="Views of the trip"
+      items={Section.all}
+      selected={@section}
+      on.select={@section = value}
+    >
+      view label(item) {
+        <Icon name={item.icon}/>
+        {item.label}
+        if item == :questions and @question_count > 0 {
+          <span class="count tone-open">"{@question_count}"</span>
+        }
+      }
+    </tabs.Tabs>
+    <tabs.Panel id="sections">
+      match @section {
+        :days => <Days/>
+        :questions => <Inquiries/>
+      }
+    </tabs.Panel>
+  </main>
+}

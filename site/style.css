@@ -5,6 +5,7 @@
 @import "./styles/drawings.css";
 @import "./styles/overview.css";
 @import "./styles/forms.css";
+@import "./styles/board.css";
 @import "./styles/inquiries.css";
 
 @palette { color: #24508f; gray: warm }

@@ -44,3 +44,57 @@ test "the keys put a day in another order" {
   expect tab.texts(css("#day-2 .gap-words"))
     == ["No transfer from Garden room to Six bridges cruise"]
 }
+
+fn open_board() -> BrowserTab {
+  tab = open_tall_tab()
+  tab.click("Board")
+  tab
+}
+
+fn lane(tab: BrowserTab, stage: Str) -> List<Text> { tab.texts(css("#lane-{stage} h3")) }
+
+fn drag_to_lane(tab: BrowserTab, title: Str, stage: Str) {
+  tab.drag("Move {title}", css("#lane-{stage} ul"))
+  wait(500ms)
+}
+
+test "the board has each card in its stage, in the order of the trip" {
+  tab = open_board()
+  expect tab.texts(css(".lane-count")) == ["3", "1", "2", "4"]
+  expect lane(tab, "suggested")
+    == ["Taxi back from the quay", "Fado dinner", "Taxi back from dinner"]
+  expect lane(tab, "measured") == ["Six bridges cruise", "Van to the airport"]
+  expect tab.texts(css("#lane-measured .eyebrow")).map(text => text.lower_ascii())
+    == ["day 2", "day 4"]
+}
+
+test "a suggestion can be dragged to Asked and back" {
+  tab = open_board()
+  drag_to_lane(tab, "Fado dinner", "asked")
+  expect lane(tab, "asked") == ["Tile museum", "Fado dinner"]
+  drag_to_lane(tab, "Fado dinner", "suggested")
+  expect lane(tab, "asked") == ["Tile museum"]
+}
+
+test "a card can't be dragged past its facts, and the page says why" {
+  tab = open_board()
+  drag_to_lane(tab, "Six bridges cruise", "confirmed")
+  expect tab.is_visible(
+    "Six bridges cruise can't be confirmed yet. Lift limit: 20.5 kg over the limit."
+  )
+  drag_to_lane(tab, "Tile museum", "measured")
+  expect tab.is_visible("Tile museum can't be measured yet. Narrowest passage: not measured.")
+  drag_to_lane(tab, "Garden room", "asked")
+  expect tab.texts(css(".lane-count")) == ["3", "1", "2", "4"] and tab.is_disabled("Undo")
+}
+
+test "a card that fits is confirmed only on the supplier's word" {
+  tab = open_board()
+  drag_to_lane(tab, "Van to the airport", "confirmed")
+  expect tab.is_visible("Van to the airport: May 13, 2027, from Hotel das Camélias.")
+  tab.click("Not yet")
+  expect lane(tab, "confirmed").size == 4
+  drag_to_lane(tab, "Van to the airport", "confirmed")
+  tab.click("They have")
+  expect lane(tab, "confirmed").last() == "Van to the airport"
+}

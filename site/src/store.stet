@@ -1,6 +1,7 @@
 // What the browser keeps. Other files can change it only through the functions here.
 import locale
 import storage
+import time { Date }
 import extra/undo
 import ./editor
 import ./rules/card { Card, CardId, DayIndex }
@@ -60,8 +61,10 @@ pub fn move_card(id: CardId, day: DayIndex, before: CardId?) {
   change_trip(it => it.move(id, day, before))
 }
 
-pub fn set_asked(ids: [CardId], is_asked: Bool) {
-  asked_on = if is_asked { locale.local_date(Clock.now()) } else { none }
+pub fn today() -> Date { locale.local_date(Clock.now()) else time.date(Clock.now()) }
+
+pub fn mark_as_asked(ids: [CardId]) {
+  asked_on = today()
   change_trip(it => {
     for id in ids {
       if it.card(id) is some(card) { it.put(Card { ..card, asked_on }) }

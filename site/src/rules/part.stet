@@ -1,5 +1,6 @@
 // A card, held up against today's chair and today's plan. Nothing here is saved, so no verdict can
 // outlive a change to either.
+import time { Date }
 import ./card { Card, Terms }
 import ./fit { Verdict, judge, suits }
 import ./spots { Spot }
@@ -54,4 +55,24 @@ pub fn Part.stage(self) -> Stage {
 
   has_answered = spots.any(spot => @card.figures.has(spot))
   if has_answered or @card.asked_on is not none { :asked } else { :suggested }
+}
+
+// Returns the card as it would be in another stage, or none if its facts don't allow that. A move
+// can record that the supplier was asked or has agreed, but it can't measure anything.
+pub fn Part.moved_to(self, stage: Stage, today: Date) -> Card? {
+  claim if result is some(card) {
+    identical(card, Card { ..@card, asked_on: card.asked_on, agreed: card.agreed })
+  }
+
+  claim if stage == :confirmed { (result is not none) == suits_everywhere(@traveler, @card) }
+
+  var moved = copy self
+  match stage {
+    :suggested => moved.card.asked_on = none
+    :asked => moved.card.asked_on = today
+    :measured => moved.card.agreed = none
+    :confirmed => moved.card.agreed = @terms
+  }
+
+  if moved.stage() == stage { moved.card } else { none }
 }

@@ -24,10 +24,6 @@ view Letter(inquiry: Inquiry) {
     none
   }
 
-  fn mark_as_asked() {
-    store.set_asked(inquiry.parts.map(part => part.card.id), true)
-  }
-
   <article class="inquiry">
     <header>
       <h2>{@name}</h2>
@@ -44,7 +40,12 @@ view Letter(inquiry: Inquiry) {
       <a class="button" href="mailto:?subject={subject}&body={@text.replace("\n", "\r\n")}">
         <Icon name={icons.mail}/>"Email"
       </a>
-      <button class="primary" on.click={mark_as_asked()}>"Mark as asked today"</button>
+      <button
+        class="primary"
+        on.click={store.mark_as_asked(inquiry.parts.map(part => part.card.id))}
+      >
+        "Mark as asked today"
+      </button>
     </footer>
   </article>
 }

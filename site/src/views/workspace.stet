@@ -2,11 +2,13 @@
 import icons { Icon }
 import widgets/tabs
 import ../store
+import ./board { Board }
 import ./days { Days }
 import ./inquiries { Inquiries }
 
 table Section | label: Str  | icon: icons.Drawing {
   days        | "Days"      | icons.route
+  board       | "Board"     | icons.square_kanban
   questions   | "Questions" | icons.mail
 }
 
@@ -35,6 +37,7 @@ pub view Workspace() {
     <tabs.Panel id="sections">
       match @section {
         :days => <Days/>
+        :board => <Board/>
         :questions => <Inquiries/>
       }
     </tabs.Panel>

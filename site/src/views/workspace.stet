@@ -4,12 +4,14 @@ import widgets/tabs
 import ../store
 import ./board { Board }
 import ./days { Days }
+import ./evidence { Evidence }
 import ./inquiries { Inquiries }
 
 table Section | label: Str  | icon: icons.Drawing {
   days        | "Days"      | icons.route
   board       | "Board"     | icons.square_kanban
   questions   | "Questions" | icons.mail
+  figures     | "Figures"   | icons.ruler
 }
 
 var section = Section.days
@@ -39,6 +41,7 @@ pub view Workspace() {
         :days => <Days/>
         :board => <Board/>
         :questions => <Inquiries/>
+        :figures => <Evidence/>
       }
     </tabs.Panel>
   </main>

@@ -1,0 +1,15 @@
+import test_tabs { css, open_tab, wait }
+
+test "the table has each of a card's figures beside what's needed" with test_tabs {
+  tab = open_tab("/")
+  tab.click("Figures")
+  tab.type(css(".evidence input[type=search]"), "cruise")
+  wait(1s)
+  expect tab.texts(css("tbody tr > *")).chunks(6).map(row => row[1..].join(", ")) == [
+    "2, Entrance, 91.4 cm (36 in), 71 cm or more, 20.4 cm to spare",
+    "2, Narrowest passage, 81.2 cm (32 in), 71 cm or more, 10.2 cm to spare",
+    "2, Highest step, 2.6 cm (1 in), 4 cm or less, 1.4 cm to spare",
+    "2, Lift door, 78.7 cm (31 in), 71 cm or more, 7.7 cm to spare",
+    "2, Lift limit, 199.5 kg (440 lb), 220 kg or more, 20.5 kg over the limit",
+  ]
+}

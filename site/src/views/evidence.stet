@@ -1,0 +1,79 @@
+// Every measurement of the trip in one table, to search, sort and filter.
+import fields
+import extra/data_table
+import ../rules/fit { Verdict }
+import ../rules/part { Part }
+import ../rules/units { System }
+import ../store
+import ./wording { figure_text, need_text, verdict_text }
+
+data Row {
+  id: Text,
+  card: Text,
+  day: Int,
+  spot: Text,
+  measured: Text,
+  needed: Text,
+  margin: Text,
+  outcome: Outcome,
+}
+
+pub Row is fields.Fields
+
+table Outcome | tone: Literal {
+  misfit      | "tone-bad"
+  unknown     | "tone-open"
+  fits        | "tone-good"
+}
+
+table outcome_of(verdict: Verdict) -> Outcome {
+  :misfit(_) => :misfit
+  :unknown   => :unknown
+  :fits(_)   => :fits
+}
+
+fn rows_of(part: Part, system: System) -> List<Row> {
+  var rows = List<Row>()
+  for i, finding in part.findings() {
+    rows.push(Row {
+      id: "{part.card.id}-{i}",
+      card: part.card.title,
+      day: part.card.day + 1,
+      spot: finding.spot.label(),
+      measured: figure_text(finding, system),
+      needed: need_text(part.traveler, finding.spot.gauge(), system),
+      margin: verdict_text(finding, system),
+      outcome: outcome_of(finding.verdict),
+    })
+  }
+
+  rows
+}
+
+pub view Evidence() {
+  live rows = store.parts.flat_map(part => rows_of(part, store.system))
+  live columns = [
+    data_table.column("card", "Card"),
+    data_table.column("day", "Day", filter: true),
+    data_table.column("spot", "Spot"),
+    data_table.column("measured", "Measured", sortable: false),
+    data_table.column("needed", "Needed", sortable: false),
+    data_table.column("outcome", "Result", filter: true),
+  ]
+  live table = data_table.table(@rows, row => row.id, @columns)
+
+  <div class="evidence">
+    <data_table.DataTable
+      table={@table}
+      label="Measurements"
+      empty="Add a card to see what has to be measured."
+    >
+      view cell(row, field) {
+        match field {
+          "outcome" => <span class="verdict {row.outcome.tone}">{row.margin}</span>
+          else => "{@table.cell_text(row, field)}"
+        }
+      }
+    </data_table.DataTable>
+  </div>
+}

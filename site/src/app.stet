@@ -5,6 +5,7 @@ import widgets/tooltips
 import ./editor
 import ./forms/card_form { CardForm }
 import ./forms/traveler_form { TravelerForm }
+import ./forms/trip_form { NewTripForm, TripForm }
 import ./store
 import ./views/top_bar { TopBar }
 import ./views/traveler_panel { TravelerPanel }
@@ -44,6 +45,8 @@ view OpenForm() {
   form = editor.form else return
 
   match form {
+    :new_trip => <NewTripForm/>
+    :trip => <TripForm/>
     :traveler => <TravelerForm/>
     :card(card, before) => <CardForm key={card.id} original={card} before={before}/>
   }

@@ -1,12 +1,11 @@
 // The trip that a first visit shows. Its people and suppliers are made up. Each of its four days
 // is in a different state: confirmed, blocked, missing a transfer, and waiting for a date.
 import time { Date }
-import ./rules/amount { Amount, parts_in_one }
 import ./rules/card { Card, DayIndex }
 import ./rules/spots { Kind }
 import ./rules/traveler { Traveler }
 import ./rules/trip { Details, Trip }
-import ./rules/units { Figure, Unit }
+import ./rules/units { Figure }
 
 const asked_on = Date { year: 2027, month: 1, day: 4 }
 
@@ -35,19 +34,15 @@ pub fn sample_trip() -> Trip {
   trip
 }
 
-fn whole(amount: u16, unit: Unit) -> Figure {
-  Figure { amount: Amount { parts: Int(amount) * parts_in_one }, unit }
-}
-
 fn maya() -> Traveler {
   Traveler {
     name: "Maya Okafor",
     chair_name: "Power chair",
-    chair_width: whole(66, :cm),
-    clearance: whole(5, :cm),
-    step_tolerance: whole(4, :cm),
-    chair_weight: whole(152, :kg),
-    body_weight: whole(68, :kg),
+    chair_width: Figure.whole(66, :cm),
+    clearance: Figure.whole(5, :cm),
+    step_tolerance: Figure.whole(4, :cm),
+    chair_weight: Figure.whole(152, :kg),
+    body_weight: Figure.whole(68, :kg),
   }
 }
 
@@ -57,10 +52,10 @@ fn suggestion(kind: Kind, title: Str, supplier: Str, day: DayIndex, claimed: Str
 
 fn van(title: Str, day: DayIndex) -> Card {
   var card = suggestion(:transfer, title, "Rota Livre Vans", day, "Adapted van with a rear ramp")
-  card.figures[:usual(:gate)] = whole(84, :cm)
-  card.figures[:usual(:curb)] = whole(2, :cm)
-  card.figures[:usual(:ramp_width)] = whole(80, :cm)
-  card.figures[:usual(:ramp_limit)] = whole(350, :kg)
+  card.figures[:usual(:gate)] = Figure.whole(84, :cm)
+  card.figures[:usual(:curb)] = Figure.whole(2, :cm)
+  card.figures[:usual(:ramp_width)] = Figure.whole(80, :cm)
+  card.figures[:usual(:ramp_limit)] = Figure.whole(350, :kg)
   Card { ..card, asked_on }
 }
 
@@ -70,13 +65,13 @@ fn taxi(title: Str, day: DayIndex) -> Card {
 
 fn hotel() -> Card {
   var card = suggestion(:room, "Garden room", "Hotel das Camélias", 0, "Fully accessible")
-  card.figures[:usual(:entrance)] = whole(120, :cm)
-  card.figures[:usual(:room_door)] = whole(85, :cm)
-  card.figures[:usual(:bathroom_door)] = whole(760, :mm)
-  card.figures[:usual(:highest_step)] = whole(2, :cm)
-  card.figures[:usual(:shower_lip)] = whole(0, :cm)
-  card.figures[:usual(:lift_door)] = whole(80, :cm)
-  card.figures[:usual(:lift_limit)] = whole(630, :kg)
+  card.figures[:usual(:entrance)] = Figure.whole(120, :cm)
+  card.figures[:usual(:room_door)] = Figure.whole(85, :cm)
+  card.figures[:usual(:bathroom_door)] = Figure.whole(760, :mm)
+  card.figures[:usual(:highest_step)] = Figure.whole(2, :cm)
+  card.figures[:usual(:shower_lip)] = Figure.whole(0, :cm)
+  card.figures[:usual(:lift_door)] = Figure.whole(80, :cm)
+  card.figures[:usual(:lift_limit)] = Figure.whole(630, :kg)
   Card { ..card, nights: 3, asked_on }
 }
 
@@ -84,19 +79,19 @@ fn hotel() -> Card {
 fn cruise() -> Card {
   var card =
     suggestion(:outing, "Six bridges cruise", "Gaivota Cruises", 1, "Our lift takes any wheelchair")
-  card.figures[:usual(:entrance)] = whole(36, :inch)
-  card.figures[:usual(:passage)] = whole(32, :inch)
-  card.figures[:usual(:highest_step)] = whole(1, :inch)
-  card.figures[:usual(:lift_door)] = whole(31, :inch)
-  card.figures[:usual(:lift_limit)] = whole(440, :lb)
+  card.figures[:usual(:entrance)] = Figure.whole(36, :inch)
+  card.figures[:usual(:passage)] = Figure.whole(32, :inch)
+  card.figures[:usual(:highest_step)] = Figure.whole(1, :inch)
+  card.figures[:usual(:lift_door)] = Figure.whole(31, :inch)
+  card.figures[:usual(:lift_limit)] = Figure.whole(440, :lb)
   Card { ..card, asked_on }
 }
 
 fn museum() -> Card {
   var card = suggestion(:outing, "Tile museum", "Casa do Azulejo Azul", 2, "Step-free throughout")
-  card.figures[:usual(:entrance)] = whole(140, :cm)
-  card.figures[:usual(:highest_step)] = whole(3, :cm)
-  card.figures[:usual(:lift_door)] = whole(90, :cm)
+  card.figures[:usual(:entrance)] = Figure.whole(140, :cm)
+  card.figures[:usual(:highest_step)] = Figure.whole(3, :cm)
+  card.figures[:usual(:lift_door)] = Figure.whole(90, :cm)
   Card { ..card, asked_on }
 }
 

@@ -7,16 +7,21 @@ import ./editor
 import ./rules/card { Card, CardId, DayIndex }
 import ./rules/day { days_of }
 import ./rules/questions
+import ./rules/shelf { Shelf }
 import ./rules/traveler { Traveler }
-import ./rules/trip { Trip }
-import ./rules/units { System }
+import ./rules/trip { Details, StartDate, Trip }
+import ./rules/units { Figure, System }
 import ./sample { sample_trip }
 
-live saved = storage.slot("trip", sample_trip(), on.outside_change: follow_other_tab())
-live saved_system = storage.slot("units", System.metric)
-var history = undo.History<Trip>.new(max_steps: 100)
+live saved =
+  storage.slot("trips", Shelf { open: sample_trip() }, on.outside_change: follow_other_tab())
 
-pub live trip = @saved.value
+live saved_system = storage.slot("units", System.metric)
+var history = undo.History<Shelf>.new(max_steps: 100)
+
+pub live trip = @saved.value.open
+pub live other_trips = @saved.value.others
+pub live is_unreadable = @saved.is_unreadable
 pub live parts = @trip.parts()
 pub live inquiries = questions.inquiries(@parts)
 pub live days = days_of(@trip)
@@ -33,7 +38,9 @@ fn follow_other_tab() {
   editor.interrupt()
 }
 
-fn change_trip(make_change: pure fn(edit Trip)) {
+fn change_trip(make_change: pure fn(edit Trip)) { change_shelf(it => make_change(edit it.open)) }
+
+fn change_shelf(make_change: pure fn(edit Shelf)) {
   before = copy @saved.value
   @saved.change(it => make_change(edit it))
   if @saved.value != before { @history.record(before) }
@@ -70,4 +77,26 @@ pub fn mark_as_asked(ids: [CardId]) {
       if it.card(id) is some(card) { it.put(Card { ..card, asked_on }) }
     }
   })
+}
+
+pub fn set_details(details: Details) { change_trip(it => it.details = details) }
+
+pub fn blank_details(title: Str) -> Details {
+  start = StartDate.of(today()) else @trip.details.start
+  Details { title, start, planned_days: 3, agent: @trip.details.agent }
+}
+
+// The clearance is the only figure that's suggested, since it's a preference and not a fact.
+pub fn blank_trip(details: Details) -> Trip {
+  clearance = if @system == :metric { Figure.whole(5, :cm) } else { Figure.whole(2, :inch) }
+  Trip(details, Traveler { clearance })
+}
+
+pub fn add_trip(trip: Trip) { change_shelf(it => it.add(trip)) }
+
+pub fn switch_to(position: Size) { change_shelf(it => it.switch_to(position)) }
+
+pub fn delete_trip() {
+  blank = blank_trip(blank_details("Untitled trip"))
+  change_shelf(it => it.delete_open(blank))
 }

@@ -29,6 +29,8 @@ h1, h2, h3, p, small, dl { margin: 0 }
   [role="tabpanel"] { margin: 0; padding-top: 1rem }
 }
 
+.trip-heading { display: flex; flex-wrap: wrap; align-items: baseline; gap: .25rem 1rem }
+
 .evidence { padding: 1rem; border: 1px solid var(--rule); border-radius: 1rem; background: var(--background) }
 
 .count { padding: 0 .4rem; border-radius: 1rem; background: var(--tone); color: var(--sheet); font-size: .75rem }

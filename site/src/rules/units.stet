@@ -39,6 +39,10 @@ pub table usual_unit(system: System, dimension: Dimension) -> Unit {
 // A measurement, in the unit that it was given in.
 pub data Figure is Json { amount: Amount, unit: Unit }
 
+pub fn Figure.whole(amount: u16, unit: Unit) -> Figure {
+  Figure { amount: Amount { parts: Int(amount) * parts_in_one }, unit }
+}
+
 pub fn Figure.ticks(self) -> Int { @amount.parts * @unit.ticks }
 
 pub fn Figure.text(self) -> Text { "{@amount} {@unit.symbol()}" }

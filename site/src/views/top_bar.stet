@@ -1,6 +1,7 @@
 import icons { Icon }
 import ../rules/units { System, usual_unit }
 import ../store
+import ./trip_menu { TripMenu }
 
 pub view TopBar() {
   <header class="top-bar">
@@ -26,6 +27,7 @@ pub view TopBar() {
       <Icon name={icons.redo_2}/>
     </button>
     <UnitSwitch/>
+    <TripMenu/>
   </header>
 }
 

@@ -1,6 +1,8 @@
 // The open trip, and the tabs that show it in different ways.
 import icons { Icon }
+import locale
 import widgets/tabs
+import ../editor
 import ../store
 import ./board { Board }
 import ./days { Days }
@@ -20,7 +22,12 @@ live question_count = store.inquiries.sum(inquiry => inquiry.question_count())
 
 pub view Workspace() {
   <main class="workspace">
-    <h1>{store.trip.details.title}</h1>
+    if store.is_unreadable {
+      <p class="alert danger" role="alert">
+        "The trips in this browser couldn't be read, so this is the sample."
+      </p>
+    }
+    <TripHeading/>
     <tabs.Tabs
       id="sections"
       aria-label="Views of the trip"
@@ -45,4 +52,14 @@ pub view Workspace() {
       }
     </tabs.Panel>
   </main>
+}
+
+view TripHeading() {
+  live last_date = store.trip.date_of(store.days.size - 1)
+
+  <header class="trip-heading">
+    <h1>{store.trip.details.title}</h1>
+    <p class="muted">"{locale.date(store.trip.details.start)} to {locale.date(@last_date)}"</p>
+    <button class="link" on.click={editor.open(:trip)}>"Edit trip"</button>
+  </header>
 }

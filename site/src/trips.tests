@@ -1,0 +1,87 @@
+import test_tabs { BrowserTab, css, open_blank_tab, open_tab }
+
+with test_tabs
+
+fn start_trip(tab: BrowserTab) {
+  tab.click("Trips")
+  tab.click("New trip")
+  tab.type("Trip's name", "Oslo")
+  tab.type("First day", "2027-06-30")
+  tab.type("Number of days", "2")
+  tab.click("Next: the traveler")
+}
+
+test "a new trip goes from nothing to confirmed" {
+  tab = open_tab("/")
+  start_trip(tab)
+  for (field, figure) in [
+    ("Chair's width", "62"), ("Step tolerance", "2"), ("Chair's weight", "14"),
+    ("Traveler's weight", "80"),
+  ] {
+    expect tab.value(field) == ""
+    tab.type(field, figure)
+  }
+
+  tab.click("Save and recheck")
+  expect tab.is_visible("Jun 30, 2027 to Jul 1, 2027")
+  expect tab.texts(css(".day .verdict")) == ["Has a gap", "Nothing planned"]
+
+  tab.click("Add the room")
+  tab.type("Title", "Room 4")
+  for door in ["Entrance", "Room door", "Bathroom door"] { tab.type(door, "67") }
+  for step in ["Highest step", "Shower lip"] { tab.type(step, "2") }
+  tab.click("They say that no lift is needed")
+  tab.click("The supplier has confirmed June 30, 2027 to July 1, 2027")
+  tab.click("Save")
+  expect tab.texts(css(".day .verdict")) == ["Confirmed", "Confirmed"]
+}
+
+test "each trip keeps its own traveler" {
+  tab = open_tab("/")
+  start_trip(tab)
+  tab.click("Cancel")
+  tab.reload()
+  expect tab.texts(css(".need")) == List.filled(3, "Not recorded")
+  tab.click("Trips")
+  tab.click("Go to Four days in Porto")
+  expect tab.texts(css(".need"))[0] == "71 cm or more"
+}
+
+test "moving the trip warns first, and then nothing is confirmed" {
+  tab = open_tab("/")
+  tab.click("Edit trip")
+  tab.type("First day", "2027-05-17")
+  expect tab.is_visible("On new dates, 4 cards will have to be confirmed again.")
+  tab.click("Save")
+  expect tab.texts(css("#day-1 .stage")) == ["Measured", "Measured"]
+  expect tab.texts(css(".count")) == ["25"]
+}
+
+test "shortening a trip hides no card" {
+  tab = open_tab("/")
+  tab.click("Edit trip")
+  tab.type("Number of days", "1")
+  tab.click("Save")
+  expect tab.count(css(".part")) == 10
+}
+
+test "deleting the last trip leaves an empty one" {
+  tab = open_tab("/")
+  tab.click("Trips")
+  tab.click("Delete this trip")
+  tab.click("Delete")
+  expect tab.texts(css("h1")) == ["Untitled trip"]
+  tab.click("Questions")
+  expect tab.is_visible("There's nothing to ask any supplier.")
+  tab.click("Board")
+  expect tab.texts(css(".lane-count")) == ["0", "0", "0", "0"]
+  tab.click("Figures")
+  expect tab.is_visible("Add a card to see what has to be measured.")
+}
+
+test "damaged storage is reported" {
+  tab = open_tab("/")
+  tab.store(:local, "trips", "not a trip")
+  tab.reload()
+  expect tab.is_visible("The trips in this browser couldn't be read, so this is the sample.")
+}

@@ -5,6 +5,7 @@ import widgets/tooltips
 import ./editor
 import ./forms/card_form { CardForm }
 import ./forms/traveler_form { TravelerForm }
+import ./forms/trip_file { OpenFileForm }
 import ./forms/trip_form { NewTripForm, TripForm }
 import ./store
 import ./views/top_bar { TopBar }
@@ -46,6 +47,7 @@ view OpenForm() {
 
   match form {
     :new_trip => <NewTripForm/>
+    :file => <OpenFileForm/>
     :trip => <TripForm/>
     :traveler => <TravelerForm/>
     :card(card, before) => <CardForm key={card.id} original={card} before={before}/>

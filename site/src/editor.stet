@@ -5,7 +5,7 @@ import ./rules/spots { Kind }
 import ./store
 
 // A new card goes just before the card `before`, or else at the end of its day.
-pub type Form = new_trip | trip | traveler | card(card: Card, before: CardId?)
+pub type Form = new_trip | file | trip | traveler | card(card: Card, before: CardId?)
 
 pub var form: Form? = none
 

@@ -85,3 +85,34 @@ test "damaged storage is reported" {
   tab.reload()
   expect tab.is_visible("The trips in this browser couldn't be read, so this is the sample.")
 }
+
+fn open_file(tab: BrowserTab, bytes: [u8]) {
+  tab.click("Trips")
+  tab.click("Open a file")
+  tab.add_file("trip.json", "application/json", bytes)
+  tab.type("Trip's file", "trip.json")
+}
+
+test "a saved file opens in another browser, beside the trip that's there" {
+  tab = open_tab("/")
+  tab.click("Van to the airport")
+  tab.click(css("#agreed"))
+  tab.click("Save")
+  tab.click("Trips")
+  tab.click("Save as a file")
+
+  colleague = open_tab("/", browser: "colleague")
+  open_file(colleague, tab.downloads()[0].body)
+  expect colleague.texts(css(".day .verdict"))
+    == ["Confirmed", "Doesn't fit", "Has a gap", "Confirmed"]
+  colleague.click("Trips")
+  expect colleague.is_visible("Go to Four days in Porto")
+}
+
+test "a file that isn't a trip changes nothing" {
+  tab = open_tab("/")
+  open_file(tab, `{"cards": []}`)
+  expect tab.is_visible("That file isn't a saved trip.")
+  tab.click("Cancel")
+  expect tab.is_disabled("Undo")
+}

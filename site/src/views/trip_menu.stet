@@ -2,6 +2,7 @@ import icons { Icon }
 import widgets/dialog
 import widgets/menus
 import ../editor
+import ../forms/trip_file { download_trip }
 import ../store
 
 pub view TripMenu() {
@@ -16,6 +17,12 @@ pub view TripMenu() {
       </menus.MenuItem>
     }
     <hr/>
+    <menus.MenuItem on.click={download_trip()}>
+      <Icon name={icons.download}/>"Save as a file"
+    </menus.MenuItem>
+    <menus.MenuItem on.click={editor.open(:file)}>
+      <Icon name={icons.folder_open}/>"Open a file"
+    </menus.MenuItem>
     <menus.MenuItem on.click={delete_trip()}>
       <Icon name={icons.trash}/>"Delete this trip"
     </menus.MenuItem>

@@ -8,6 +8,7 @@ import ./forms/traveler_form { TravelerForm }
 import ./forms/trip_file { OpenFileForm }
 import ./forms/trip_form { NewTripForm, TripForm }
 import ./store
+import ./views/day_index { DayIndex }
 import ./views/top_bar { TopBar }
 import ./views/traveler_panel { TravelerPanel }
 import ./views/workspace { Workspace }
@@ -33,7 +34,7 @@ fn press(key: KeyEvent) {
 view Page() {
   <div class="app" on.keydown={press(event)}>
     <TopBar/>
-    <aside class="overview"><TravelerPanel/></aside>
+    <aside class="overview"><TravelerPanel/><DayIndex/></aside>
     <Workspace/>
     <OpenForm/>
     <dialog.ConfirmDialog/>

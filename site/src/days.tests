@@ -45,3 +45,12 @@ test "two rooms for one night are pointed out" {
     == ["Garden room and Attic overlap", "Attic and Garden room overlap"]
   expect tab.texts(css("#day-1 .weakest h3")) == ["Two rooms share a night"]
 }
+
+test "the index counts the confirmed days, and jumps to one from any tab" {
+  tab = open_tab("/")
+  expect tab.is_visible("1 of 4 days confirmed")
+  expect tab.texts(css(".day-index .verdict")) == tab.texts(css(".day .verdict"))
+  tab.click("Board")
+  tab.click(css(".day-index .tone-near"))
+  expect tab.is_focused(css("#day-4"))
+}

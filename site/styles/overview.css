@@ -27,3 +27,26 @@
 }
 
 .incomplete { padding: .5rem .75rem; border-radius: .5rem; background: var(--wash); color: var(--tone) }
+
+.day-index {
+  display: grid;
+  align-content: start;
+  gap: 0;
+  padding: 1rem .625rem .625rem;
+  border: 1px solid var(--rule);
+  border-radius: 1rem;
+  background: var(--sheet);
+
+  h2 { padding: 0 .5rem .375rem; font-size: 1.15rem }
+  button { display: flex; align-items: center; gap: .5rem; padding: .375rem .5rem; border-radius: .5rem; font-size: .8125rem }
+  button:hover { background: var(--paper) }
+  .verdict { margin-inline-start: auto; font-size: .75rem }
+}
+
+@media screen and (width > 66rem) {
+  .overview { position: sticky; top: 1rem; max-height: calc(100dvh - 2rem); overflow-y: auto }
+}
+
+@media (44rem < width <= 66rem) {
+  .overview { grid-template-columns: minmax(0, 1fr) 17.5rem }
+}

@@ -36,7 +36,7 @@ view DaySection(day: Day, board: sortable.board<Link, CardId>) {
   live weakest = weakest_in_day(day)
   live severity = @weakest?.severity()
 
-  <section class="day" id="day-{day.index + 1}" aria-label="Day {day.index + 1}">
+  <section class="day" tabindex="-1" id="day-{day.index + 1}" aria-label="Day {day.index + 1}">
     <header>
       <h2>"Day {day.index + 1}"</h2>
       <span class="muted">{locale.date(day.date, :full)}</span>

@@ -20,6 +20,11 @@ var section = Section.days
 
 live question_count = store.inquiries.sum(inquiry => inquiry.question_count())
 
+pub fn show_day(index: Int) {
+  @section = :days
+  Window.focus("day-{index + 1}")
+}
+
 pub view Workspace() {
   <main class="workspace">
     if store.is_unreadable {

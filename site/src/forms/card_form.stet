@@ -122,7 +122,7 @@ view Agreement(edit card: Card, part: Part) {
         checked={part.is_agreed()}
         on.change={@card.agreed = if checked { part.terms } else { none }}
       />
-      "The supplier has confirmed {terms_text(store.trip, part.terms)}"
+      "The supplier has confirmed {terms_text(part.terms)}"
     </label>
     if part.has_lapsed() {
       <small class="warning">

@@ -12,14 +12,17 @@ pub type CardId = Int
 pub type DayIndex = Int where 0 <= it < max_days
 pub type Nights = Int where 1 <= it < max_days, "A stay is from 1 to 364 nights."
 
+// One end of a transfer. Another card there, or another name, makes it a different journey.
+pub data End { id: CardId, name: Text }
+
 // What a supplier is asked to confirm. If any of it changes, the confirmation lapses.
 pub data Terms {
   supplier: Text,
   first_date: Date,
   last_date: Date,
   // For a transfer, these are the cards just before and after it.
-  from: CardId? = none,
-  to: CardId? = none,
+  from: End? = none,
+  to: End? = none,
 }
 
 pub data Card is Json {
@@ -50,6 +53,14 @@ pub fn Card.spots(self) -> List<Spot> {
 }
 
 pub fn Card.is_place(self) -> Bool { @kind != :transfer }
+
+// A driver knows a room by its hotel.
+pub fn Card.as_end(self) -> End {
+  End {
+    id: @id,
+    name: if @kind == :room and not @supplier.is_empty() { @supplier } else { @title },
+  }
+}
 
 // A room is still in use on the morning that the traveler leaves it.
 pub fn Card.last_day(self) -> Int {

@@ -1,7 +1,7 @@
 // A trip's cards, and the order in which the traveler meets them.
 import json { Json }
 import time { Date }
-import ./card { Card, CardId, DayIndex, Terms, max_days }
+import ./card { Card, CardId, DayIndex, End, Terms, max_days }
 import ./part { Part }
 import ./spots { Kind }
 import ./traveler { Traveler }
@@ -107,12 +107,12 @@ pub fn Trip.terms(self, card: Card) -> Terms {
 }
 
 // The stops on each side of a transfer. A trip's first transfer has none before it.
-fn Trip.ends(self, card: Card) -> (CardId?, CardId?) {
+fn Trip.ends(self, card: Card) -> (End?, End?) {
   if card.is_place() { return (none, none) }
 
   stops = @stops(card.day)
   position = stops.find_where(stop => stop.card.id == card.id) else return (none, none)
-  (stops[..position].last()?.card.id, stops.get(position + 1)?.card.id)
+  (stops[..position].last()?.card.as_end(), stops.get(position + 1)?.card.as_end())
 }
 
 pub fn Trip.part(self, card: Card) -> Part {

@@ -1,4 +1,4 @@
-import ./examples { agreed_trip, city_break, date, roomy }
+import ./examples { agreed_trip, change, city_break, date, roomy }
 
 fn route(trip: Trip, day: Int) -> List<Text> { trip.stops(day).map(stop => stop.card.title) }
 
@@ -41,6 +41,12 @@ test "a transfer to the museum doesn't count as one to the zoo" {
   trip.put(zoo)
   trip.move(zoo.id, 1, 5)
   expect lapsed(trip) == ["Tram out", "Tram back"]
+}
+
+test "a transfer to one hotel doesn't count as one to another" {
+  var trip = city_break()
+  change(edit trip, 2, card => card.supplier = "Another hotel")
+  expect lapsed(trip) == ["Van in", "Hotel", "Tram out", "Tram back", "Van out"]
 }
 
 test "a train doesn't reach the hotel just because the taxi after it was deleted" {

@@ -54,7 +54,7 @@ action move_card(id: CardId, stage: Stage) {
   }
 
   if stage == :confirmed {
-    detail = "{part.card.title}: {terms_text(store.trip, part.terms)}."
+    detail = "{part.card.title}: {terms_text(part.terms)}."
     has_agreed = await dialog.confirm(
       "Has the supplier confirmed this?",
       detail: detail,

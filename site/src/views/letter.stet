@@ -19,7 +19,7 @@ pub fn write_letter(trip: Trip, inquiry: Inquiry) -> Text {
 
   var number = 0
   for part in inquiry.parts {
-    lines.push("\n{part.card.title} ({terms_text(trip, part.terms)})")
+    lines.push("\n{part.card.title} ({terms_text(part.terms)})")
     for question in questions(part) {
       number += 1
       lines.push("{number}. {ask(question, part)}")

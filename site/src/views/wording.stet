@@ -7,7 +7,6 @@ import ../rules/fit { write_measured, write_need }
 import ../rules/part { Finding }
 import ../rules/spots { Kind }
 import ../rules/traveler { Gauge, Traveler }
-import ../rules/trip { Trip }
 import ../rules/units { System }
 import ../rules/weakest { Risk, Severity }
 
@@ -70,22 +69,12 @@ pub fn headline(risk: Risk, system: System) -> Text {
 }
 
 // Writes "May 10, 2027 to May 13, 2027" for a room, or "May 11, 2027, from A to B" for a transfer.
-pub fn terms_text(trip: Trip, terms: Terms) -> Text {
+pub fn terms_text(terms: Terms) -> Text {
   var dates = locale.date(terms.first_date, :long)
   if terms.last_date != terms.first_date { dates.add(" to {locale.date(terms.last_date, :long)}") }
 
-  route = end_text(trip, "from", terms.from) + end_text(trip, "to", terms.to)
+  var route = ""
+  if terms.from is some(end) { route.add(" from {end.name}") }
+  if terms.to is some(end) { route.add(" to {end.name}") }
   if route.is_empty() { dates } else { "{dates},{route}" }
-}
-
-// A driver knows a room by its hotel.
-fn end_text(trip: Trip, preposition: Str, id: CardId?) -> Text {
-  card = trip.card(id else return "") else return ""
-  name = if card.kind == :room and not card.supplier.is_empty() {
-    card.supplier
-  } else {
-    card.title
-  }
-
-  " {preposition} {name}"
 }

@@ -118,3 +118,11 @@ test "a new supplier has to confirm, and the old one's figures can be cleared" {
   tab.click("Clear them")
   expect tab.value("Entrance") == "" and tab.texts(css("output")) == List.filled(7, "not measured")
 }
+
+test "a card that's given another day goes at the end of it" {
+  tab = open_tab("/")
+  tab.click("Tile museum")
+  tab.type("Day", "Day 4 · Thu, May 13")
+  tab.click("Save")
+  expect tab.texts(css("#day-4 .part h3")) == ["Van to the airport", "Tile museum"]
+}

@@ -37,10 +37,12 @@ pub fn Trip.card(self, id: CardId) -> Card? { @cards.first_where(card => card.id
 // The card isn't part of the trip until it's `put` there.
 pub fn Trip.blank_card(self, kind: Kind, day: DayIndex) -> Card { Card { id: @next_id, kind, day } }
 
-// Replaces the card that has this id, or else adds it, just before another or at the day's end.
+// Adds a card or replaces it. One that's new to its day goes just before another, or at the end.
 pub fn Trip.put(edit self, card: Card, before: CardId? = none) {
   if @cards.find_where(other => other.id == card.id) is some(position) {
+    has_moved = @cards[position].day != card.day
     @cards[position] = card
+    if has_moved { @move(card.id, card.day, before) }
   } else {
     @cards.insert(@cards.find_where(other => other.id == before) else @cards.size, card)
     @next_id = max(@next_id, card.id + 1)

@@ -126,3 +126,13 @@ test "a card that's given another day goes at the end of it" {
   tab.click("Save")
   expect tab.texts(css("#day-4 .part h3")) == ["Van to the airport", "Tile museum"]
 }
+
+test "millimeters that are typed as centimeters are questioned" {
+  tab = open_tab("/")
+  tab.click("Fado dinner")
+  tab.type("Entrance", "680")
+  expect tab.is_visible("That's very wide. Is the unit right?")
+  tab.type("Entrance, unit", "mm")
+  expect not tab.is_visible("That's very wide. Is the unit right?")
+  expect tab.texts(css("output"))[0] == "3 cm too narrow"
+}

@@ -59,7 +59,7 @@ test "a weight that's blank or zero lets no lift pass" {
   tab.type("Traveler's weight", weight)
   expect tab.is_visible("This can't be zero, so it counts as unknown.") == (weight == "0")
   tab.click("Save and recheck")
-  expect tab.texts(css(".need"))[1] == "Not recorded" and tab.is_visible(css(".incomplete"))
+  expect tab.texts(css(".need"))[1] == "Not recorded" and tab.is_visible(css(".caution"))
   expect tab.texts(css("#day-1 .weakest h3"))
     == ["Ramp or lift limit: needs the traveler's figures"]
 }
@@ -82,4 +82,12 @@ test "Escape asks before it loses what was typed" {
   tab.press("escape")
   tab.click("Discard")
   expect tab.count(css("dialog")) == 0 and tab.texts(css(".need")) == first_needs
+}
+
+test "inches that are typed as centimeters are questioned" {
+  tab = open_form()
+  expect not tab.is_visible(css(".caution"))
+  tab.type("Chair's width", "26")
+  tab.click("Save and recheck")
+  expect tab.texts(css(".caution")) == ["That's a very narrow chair. Is the unit right?"]
 }

@@ -26,7 +26,7 @@
   button:focus-visible { outline-color: #fff }
 }
 
-.incomplete { padding: .5rem .75rem; border-radius: .5rem; background: var(--wash); color: var(--tone) }
+.caution { padding: .5rem .75rem; border-radius: .5rem; background: var(--wash); color: var(--tone) }
 
 .day-index {
   display: grid;

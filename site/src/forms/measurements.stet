@@ -1,5 +1,6 @@
 // The part of a card's form that takes the supplier's figures.
 import ../rules/card { Card }
+import ../rules/doubts { is_oddly_wide }
 import ../rules/part { Finding, Part }
 import ../rules/spots { ExtraSpot }
 import ../rules/weakest { Risk }
@@ -86,6 +87,9 @@ view Row(edit card: Card, part: Part, finding: Finding) {
           </button>
         }
       </small>
+      if is_oddly_wide(@spot.gauge(), finding.figure) {
+        <small class="warning" role="status">"That's very wide. Is the unit right?"</small>
+      }
     </div>
     <output class="verdict">{verdict_text(finding, store.system)}</output>
     <FigureField

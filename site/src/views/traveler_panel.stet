@@ -1,6 +1,7 @@
 // The three figures that everything on the trip is held against.
 import icons { Icon }
 import ../editor
+import ../rules/doubts { is_oddly_narrow }
 import ../rules/fit { write_need }
 import ../rules/traveler { Gauge }
 import ../rules/units { Figure }
@@ -32,9 +33,12 @@ pub view TravelerPanel() {
       <Need gauge={:step} label="Steps" icon={icons.arrow_up_to_line}>"Sills and curbs too"</Need>
     </dl>
     if not @traveler.is_complete() {
-      <p class="incomplete tone-open">
+      <p class="caution tone-open">
         "A figure is missing. Nothing that depends on it can count as a fit."
       </p>
+    }
+    if is_oddly_narrow(@traveler.chair_width) {
+      <p class="caution tone-open">"That's a very narrow chair. Is the unit right?"</p>
     }
     <button on.click={editor.open(:traveler)}><Icon name={icons.ruler}/>"Change the chair"</button>
   </section>

@@ -21,6 +21,7 @@ var history = undo.History<Shelf>.new(max_steps: 100)
 
 pub live trip = @saved.value.open
 pub live other_trips = @saved.value.others
+pub live is_first_visit = @saved.found is none
 pub live is_unreadable = @saved.is_unreadable
 pub live parts = @trip.parts()
 pub live inquiries = questions.inquiries(@parts)

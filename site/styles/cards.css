@@ -50,7 +50,7 @@
 
   i { position: relative; width: 10px; height: 10px; border: 1.5px solid var(--tone); border-radius: 50% }
   .tone-good { background: var(--tone) }
-  .tone-bad { border-radius: 1px; background: var(--tone); rotate: 45deg }
+  .tone-bad { border-radius: 1px; background: var(--tone); rotate: 45deg; scale: .85 }
 }
 
 .stage {

@@ -47,6 +47,7 @@
 
 .gap { border-radius: var(--radius); background: var(--wash); color: var(--tone); font-size: .875rem }
 .gap-words { flex: 1 }
+.gap button { background: var(--sheet) }
 
 .weakest {
   display: grid;
@@ -84,4 +85,5 @@
 @media (max-width: 44rem) {
   .day { grid-template-columns: minmax(0, 1fr); padding: .875rem .625rem }
   .weakest { grid-area: 4 / 1 }
+  .stage-track { display: none }
 }

@@ -1,4 +1,4 @@
-body { background: var(--paper) }
+html, body { background: var(--paper) }
 h1, h2 { font-family: var(--font-display); letter-spacing: -.01em }
 h1, h2, h3, p, small, dl { margin: 0 }
 
@@ -29,6 +29,7 @@ h1, h2, h3, p, small, dl { margin: 0 }
   [role="tabpanel"] { margin: 0; padding-top: 1rem }
 }
 
+.welcome { margin-bottom: 1rem; padding: .5rem .5rem .5rem 1rem; border: 1px solid color-mix(in srgb, var(--tone) 25%, transparent) }
 .trip-heading { display: flex; flex-wrap: wrap; align-items: baseline; gap: .25rem 1rem }
 
 .evidence { padding: 1rem; border: 1px solid var(--rule); border-radius: 1rem; background: var(--background) }
@@ -37,4 +38,10 @@ h1, h2, h3, p, small, dl { margin: 0 }
 
 @media (max-width: 66rem) {
   .app { grid-template-columns: minmax(0, 1fr); row-gap: 1rem }
+}
+
+@media print {
+  .app { print-color-adjust: exact }
+  .app :is(.top-bar, .welcome, [role="tablist"], footer, .sortable-handle) { display: none }
+  :is(.traveler, .trip-heading, .gap) button { display: none }
 }

@@ -1,4 +1,4 @@
-.inquiries { display: grid; gap: 1.25rem; max-width: 52rem }
+.inquiries { display: grid; gap: 1.25rem }
 
 .inquiry {
   display: grid;
@@ -9,7 +9,7 @@
   background: var(--sheet);
   overflow-wrap: anywhere;
 
-  header, footer { display: flex; flex-wrap: wrap; gap: .5rem .75rem }
+  header, footer, .answers { display: flex; flex-wrap: wrap; gap: .5rem .75rem }
   header { align-items: baseline }
   h2 { font-size: 1.25rem }
   .verdict, .primary { margin-inline-start: auto }

@@ -23,6 +23,8 @@
   .need { font: 700 1.3rem/1.35 var(--font-display) }
   .sum { font-size: .75rem }
   .drawing { --tire: #fff; --frame: #7f97bf; --person: #f0bd5e; margin: 0 }
+  button { background: #fff; color: var(--navy) }
+  button:hover { background: var(--faint) }
   button:focus-visible { outline-color: #fff }
 }
 
@@ -49,4 +51,16 @@
 
 @media (44rem < width <= 66rem) {
   .overview { grid-template-columns: minmax(0, 1fr) 17.5rem }
+}
+
+@media (width <= 34rem) {
+  .traveler {
+    grid-template-columns: minmax(0, 1fr) 3rem;
+    padding: 1rem;
+
+    dl { grid-template-columns: minmax(0, 1fr); gap: .25rem }
+    dl > div { display: flex; justify-content: space-between; padding-top: .25rem }
+    .need { font-size: 1.1rem }
+    .sum { display: none }
+  }
 }

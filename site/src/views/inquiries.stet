@@ -5,6 +5,7 @@ import widgets/toasts
 import ../rules/questions { Inquiry }
 import ../store
 import ./letter { subject, write_letter }
+import ./part_card { CardLink }
 
 pub view Inquiries() {
   <div class="inquiries">
@@ -19,7 +20,7 @@ view Letter(inquiry: Inquiry) {
 
   // This is none if any of the cards hasn't been asked about.
   live asked_on = if inquiry.parts.all(part => part.card.asked_on is not none) {
-    inquiry.parts.filter_map(part => part.card.asked_on).min()
+    inquiry.parts.filter_map(part => part.card.asked_on).max()
   } else {
     none
   }
@@ -47,6 +48,10 @@ view Letter(inquiry: Inquiry) {
         "Mark as asked today"
       </button>
     </footer>
+    <p class="answers">
+      <span class="muted">"Record their answer in"</span>
+      for part in inquiry.parts key part.card.id { <CardLink card={part.card}/> }
+    </p>
   </article>
 }
 

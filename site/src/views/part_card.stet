@@ -1,6 +1,7 @@
 // A card, as the days and the board both show it.
 import icons { Icon }
 import ../editor
+import ../rules/card { Card }
 import ../rules/part { Part, Stage }
 import ../rules/weakest { Risk, weakest_in_part }
 import ../store
@@ -40,4 +41,10 @@ pub view PartCard(part: Part) {
       <span class="part-risk">{headline(@risk, store.system)}</span>
     </p>
   </article>
+}
+
+pub view CardLink(card: Card) {
+  <button class="link" aria-label="Open {card.title}" on.click={editor.edit_card(card)}>
+    {card.title}
+  </button>
 }

@@ -4,6 +4,7 @@ import ../rules/part { Finding, Part }
 import ../rules/weakest { Risk }
 import ../store
 import ./drawings { FindingDrawing }
+import ./part_card { CardLink }
 import ./wording { figure_text, headline, need_text, tone }
 
 pub view WeakestLink(risk: Risk) {
@@ -23,7 +24,8 @@ pub view WeakestLink(risk: Risk) {
         "The trip goes on tomorrow, and no room covers tonight."
       </Reason>
       :not_agreed(part) => <Reason icon={icons.calendar_clock}>
-        "{part.card.title} has every measurement that it needs. Now its supplier has to say yes."
+        <CardLink card={part.card}/>
+        " has every measurement that it needs. Now its supplier has to say yes."
       </Reason>
     }
   </div>
@@ -31,7 +33,7 @@ pub view WeakestLink(risk: Risk) {
 
 view Measurement(part: Part, finding: Finding) {
   <p class="weakest-card">
-    {part.card.title}
+    <CardLink card={part.card}/>
     if not part.card.claimed.is_empty() { " · " <q>{part.card.claimed}</q> }
   </p>
   <FindingDrawing finding={finding} traveler={part.traveler}/>

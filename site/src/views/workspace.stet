@@ -31,6 +31,8 @@ pub view Workspace() {
       <p class="alert danger" role="alert">
         "The trips in this browser couldn't be read, so this is the sample."
       </p>
+    } else if store.is_first_visit {
+      <Welcome/>
     }
     <TripHeading/>
     <tabs.Tabs
@@ -57,6 +59,16 @@ pub view Workspace() {
       }
     </tabs.Panel>
   </main>
+}
+
+view Welcome() {
+  <p class="offer welcome tone-near">
+    <span>
+      <strong>"“Accessible” isn't a measurement. "</strong>
+      "In this sample, open a card or change the chair."
+    </span>
+    <button class="primary small" on.click={editor.open(:new_trip)}>"Start your own trip"</button>
+  </p>
 }
 
 view TripHeading() {

@@ -1,0 +1,36 @@
+import test_tabs { css, open_tab }
+
+with test_tabs
+
+test "the welcome goes once the agent has a trip of her own" {
+  tab = open_tab("/")
+  tab.click("Start your own trip")
+  tab.type("Trip's name", "Oslo")
+  tab.click("Next: the traveler")
+  expect tab.count(css(".welcome")) == 0
+}
+
+test "a weakest link opens its card" {
+  tab = open_tab("/")
+  tab.click("Open Six bridges cruise")
+  expect tab.value("Lift limit") == "440"
+}
+
+test "every view fits a phone" {
+  set_time_limit(120s)
+  tab = open_tab("/")
+  tab.resize(360, 740)
+  for position in 1..=4 {
+    tab.click(css("[role=tab]:nth-of-type({position})"))
+    expect not tab.overflows_horizontally(css("html"))
+  }
+
+  tab.click("Days")
+  tab.click("Garden room")
+  expect not tab.overflows_horizontally(css(".form-body"))
+}
+
+test "random use never breaks the page" {
+  set_time_limit(120s)
+  open_tab("/").run_random_steps(80)
+}

@@ -30,6 +30,16 @@ test "every view fits a phone" {
   expect not tab.overflows_horizontally(css(".form-body"))
 }
 
+test "a toast doesn't cover the Save button" {
+  tab = open_tab("/")
+  tab.resize(each(390, 1280), 700)
+  tab.click("Change the chair")
+  tab.click("Save and recheck")
+  tab.click("Garden room")
+  toast = tab.bounding_box(css(".toast"))
+  expect toast.y + toast.height < tab.bounding_box("Save").y
+}
+
 test "random use never breaks the page" {
   set_time_limit(120s)
   open_tab("/").run_random_steps(80)

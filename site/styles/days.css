@@ -21,18 +21,30 @@
 
 /* The line runs behind the middle of each node. */
 .route {
-  background: linear-gradient(var(--rule) 0 0) calc(1.625rem - 1.5px) 50% / 3px calc(100% - 3.75rem) no-repeat;
+  position: relative;
+  isolation: isolate;
+
+  &::before {
+    content: "";
+    position: absolute;
+    z-index: 1;
+    inset: 1.75rem auto 1.75rem calc(1.625rem - 1.5px);
+    border-left: 3px solid var(--rule);
+    pointer-events: none;
+  }
+
+  &:has(.nothing-planned)::before { content: none }
+  .node { z-index: 2; pointer-events: none }
 }
 
 .planned {
   gap: 0;
 
-  .sortable-row { flex-direction: row-reverse; align-items: end; gap: 0; padding: 0; border: 0; background: none }
+  .sortable-row { flex-direction: row-reverse; align-items: end; gap: 0; padding: 0; border: 0; background: var(--sheet) }
   .sortable-handle { margin-bottom: 1rem }
 }
 
 .planned-link { flex: 1; min-width: 0 }
-.route:has(.nothing-planned) { background: none }
 .nothing-planned { padding: 0 .5rem .75rem }
 
 .bed, .gap { display: flex; align-items: center; gap: .75rem; padding: .375rem .5rem; overflow-wrap: anywhere }

@@ -13,6 +13,9 @@
   input:user-invalid { border-color: var(--destructive) }
 }
 
+/* In its usual corner, a toast would cover a tall form's Save button. */
+:root:has(.form-dialog) .toasts { --toasts-inset: .5rem .5rem auto auto }
+
 .form-body { display: grid; gap: 1rem; padding: .5rem 1.25rem 1.25rem; overflow-y: auto }
 
 .field-row {
@@ -47,7 +50,7 @@
 .effect { display: flex; flex-wrap: wrap; justify-content: space-between; gap: 0 1rem }
 
 .field-row .short-field { flex: 0 0 4.5rem }
-.measurements, .agreement { display: grid; gap: .5rem }
+.measurements, .agreement { display: grid; align-self: start; gap: .5rem }
 .asked-on { display: flex; align-items: center; gap: .75rem; input { width: auto } }
 
 .spot-adder { display: grid; grid-template-columns: minmax(0, 1fr) auto auto; gap: .5rem }
@@ -77,6 +80,18 @@
   li { margin: 0; padding-top: .25rem; border-top: 5px solid var(--rule) }
   .reached { border-color: var(--tone) }
   [aria-current="true"] { color: var(--tone); font-weight: 700 }
+}
+
+/* Where there's room, a card's measurements go beside the rest, so that all of it is in sight. */
+@media (width > 66rem) {
+  .form-dialog:has(.measurements) {
+    width: 64rem;
+
+    .form-body { grid-template: auto auto auto 1fr / 22rem minmax(0, 1fr); column-gap: 2.5rem }
+    .progress { grid-column: 1 / -1 }
+    .measurements { grid-area: 2 / 2 / span 3 }
+    .agreement { padding: 1rem; border-radius: var(--radius); background: var(--paper) }
+  }
 }
 
 @media (max-width: 34rem) {

@@ -16,7 +16,8 @@ pub view TravelerForm() {
   fn save() {
     store.set_traveler(@draft)
     editor.close()
-    toasts.show("Rechecked {store.trip.cards.size.with_noun("card", "cards")}.")
+    count = store.trip.cards.size
+    if count > 0 { toasts.show("Rechecked {count.with_noun("card", "cards")}.") }
   }
 
   <FormDialog

@@ -98,3 +98,21 @@ test "a card that fits is confirmed only on the supplier's word" {
   tab.click("They have")
   expect lane(tab, "confirmed").last() == "Van to the airport"
 }
+
+test "dragging a card out of Confirmed withdraws its dates" {
+  tab = open_board()
+  drag_to_lane(tab, "Garden room", "measured")
+  expect lane(tab, "measured").first() == "Garden room" and tab.is_visible("0 of 4 days confirmed")
+}
+
+test "a late yes doesn't overwrite a figure that another tab has corrected" {
+  tab = open_board()
+  drag_to_lane(tab, "Van to the airport", "confirmed")
+  other = open_tab("/")
+  other.click("Van to the airport")
+  other.type("Ramp or lift limit", "200")
+  other.click("Save")
+  tab.click("They have")
+  expect tab.texts(css("#lane-measured .part-risk")).last()
+    == "Ramp or lift limit: 20 kg over the limit"
+}

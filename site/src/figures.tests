@@ -12,4 +12,5 @@ test "the table has each of a card's figures beside what's needed" with test_tab
     "2, Lift door, 78.7 cm (31 in), 71 cm or more, 7.7 cm to spare",
     "2, Lift limit, 199.5 kg (440 lb), 220 kg or more, 20.5 kg over the limit",
   ]
+  expect tab.texts(css("tbody .tone-bad")) == ["20.5 kg over the limit"]
 }

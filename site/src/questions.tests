@@ -59,3 +59,33 @@ test "marking a letter as asked moves all its cards, and no others" {
   expect tab.texts(css("#day-2 .stage")) == ["Confirmed", "Measured", "Asked"]
   expect tab.texts(css("#day-3 .stage")) == ["Confirmed", "Asked", "Suggested", "Asked"]
 }
+
+test "a supplier was last asked on the latest of their cards' dates" {
+  tab = open_tab("/")
+  for (title, date) in [
+    ("Taxi back from the quay", "2027-01-07"),
+    ("Taxi back from dinner", "2027-01-05"),
+  ] {
+    tab.click(title)
+    tab.type("Asked on", date)
+    tab.click("Save")
+  }
+
+  show_questions(tab)
+  expect tab.texts(css(".inquiry .verdict"))[1] == "Last asked Jan 7"
+}
+
+test "when the trip moves, the hotel is asked again, over the agent's name" {
+  tab = open_tab("/")
+  tab.click("Edit trip")
+  tab.type("First day", "2027-05-17")
+  tab.type("Sign letters as", "Ines")
+  tab.click("Save")
+  expect letter_to(tab, "Hotel das Camélias").ends_with("""
+    Garden room (May 17, 2027 to May 20, 2027)
+    1. Our plans have changed. Can you confirm it as given here?
+
+    Thank you.
+    Ines
+    """)
+}

@@ -1,4 +1,4 @@
-import test_tabs { BrowserTab, css, open_blank_tab, open_tab }
+import test_tabs { BrowserTab, css, open_tab }
 
 with test_tabs
 
@@ -63,6 +63,16 @@ test "shortening a trip hides no card" {
   tab.type("Number of days", "1")
   tab.click("Save")
   expect tab.count(css(".part")) == 10
+}
+
+test "deleting a trip opens the next" {
+  tab = open_tab("/")
+  start_trip(tab)
+  tab.click("Cancel")
+  tab.click("Trips")
+  tab.click("Delete this trip")
+  tab.click("Delete")
+  expect tab.texts(css("h1")) == ["Four days in Porto"]
 }
 
 test "deleting the last trip leaves an empty one" {

@@ -30,6 +30,7 @@ test "a gap is filled by a transfer, which moves through all four stages" {
   expect tab.texts(css("#day-3 .stage"))[2] == "Confirmed"
   expect tab.texts(css("#day-3 .weakest h3")) == ["Narrowest passage: not measured"]
   expect tab.texts(css("#day-3 text")) == ["?"]
+  expect tab.attribute(css("#day-3 .clearance"), "width")?.to_float()?.round() == 90.0
 }
 
 test "the last date confirms its day" {

@@ -22,9 +22,9 @@ pub view FindingDrawing(finding: Finding, traveler: Traveler) {
 }
 
 // Gives the pixels in a tick, so that the larger figure fills `room`, and the measurement's size
-// in pixels. An unknown one is drawn as an empty outline that fills the room.
+// in pixels. An unknown one is outlined just at the need, so it never seems to have room to spare.
 fn fit_to(room: F64, figure: Figure?, need: Int) -> (F64, F64) {
-  measured = figure?.ticks() else return (room * 0.8 / F64(max(need, 1)), room)
+  measured = figure?.ticks() else need
   scale = room / F64(max(max(measured, need), 1))
   (scale, F64(measured) * scale)
 }

@@ -1,4 +1,8 @@
+import json
 import test_tabs { css, open_tab }
+import ./rules/card { Card }
+import ./rules/examples { agreed_trip, roomy }
+import ./rules/shelf { Shelf }
 
 with test_tabs
 
@@ -43,4 +47,21 @@ test "a toast doesn't cover the Save button" {
 test "random use never breaks the page" {
   set_time_limit(120s)
   open_tab("/").run_random_steps(80)
+}
+
+test "a month's trip of 120 cards is rechecked in full" {
+  set_time_limit(120s)
+  var cards: List<Card> = [Card { ..roomy(0, :room, "Hotel"), nights: 29 }]
+  for id in 1..120 {
+    cards.push(roomy(id, if id % 4 == 2 { :outing } else { :transfer }, "Card {id}", day: id / 4))
+  }
+
+  tab = open_tab("/")
+  tab.store(:local, "trips", json.encode(Shelf { open: agreed_trip(cards) }))
+  expect tab.is_visible("30 of 30 days confirmed")
+  tab.click("Change the chair")
+  tab.type("Traveler's weight", "253")
+  expect tab.count(css(".effect")) == 120
+  tab.click("Save and recheck")
+  expect tab.is_visible("0 of 30 days confirmed")
 }

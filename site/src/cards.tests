@@ -137,3 +137,10 @@ test "millimeters that are typed as centimeters are questioned" {
   expect not tab.is_visible("That's very wide. Is the unit right?")
   expect tab.texts(css("output"))[0] == "3 cm too narrow"
 }
+
+test "a figure that's typed over with words stops counting at once" {
+  tab = open_tab("/")
+  tab.click("Garden room")
+  tab.type("Entrance", "wide enough")
+  expect tab.texts(css("output"))[0] == "not measured" and stage_in_form(tab) == "Asked"
+}

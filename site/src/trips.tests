@@ -100,7 +100,7 @@ fn open_file(tab: BrowserTab, bytes: [u8]) {
   tab.click("Trips")
   tab.click("Open a file")
   tab.add_file("trip.json", "application/json", bytes)
-  tab.type("Trip's file", "trip.json")
+  tab.drop_files(css(".drop-zone"), ["trip.json"])
 }
 
 test "a saved file opens in another browser, beside the trip that's there" {

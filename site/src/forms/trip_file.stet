@@ -1,6 +1,7 @@
 // Saves a trip as a file and opens one, for a backup or to hand it to a colleague.
 import browser
 import json
+import uploads
 import widgets/dialog
 import ../editor
 import ../rules/trip { Trip }
@@ -11,7 +12,7 @@ pub fn download_trip() {
 }
 
 pub view OpenFileForm() {
-  var refusals = 0
+  var was_refused = false
 
   action open_file(file: File) {
     skip if running
@@ -20,7 +21,7 @@ pub view OpenFileForm() {
       store.add_trip(trip)
       editor.close()
     } else {
-      @refusals += 1
+      @was_refused = true
     }
   }
 
@@ -28,16 +29,17 @@ pub view OpenFileForm() {
     <div class="stack">
       <h2>"Open a file"</h2>
       <p>"It's added beside your other trips, and replaces none of them."</p>
-      // A new key replaces the field, so that the same file can be chosen again.
-      <input
-        type="file"
-        accept=".json"
-        aria-label="Trip's file"
-        autofocus
-        key={@refusals}
-        on.change={for file in event.files { open_file(file) }}
-      />
-      if @refusals > 0 {
+      <uploads.DropZone class="empty" on.files={for file in value { open_file(file) }}>
+        <p>"Drop a saved trip here."</p>
+        <uploads.FileButton
+          accept=".json"
+          multiple={false}
+          on.files={for file in value { open_file(file) }}
+        >
+          "Choose a file"
+        </uploads.FileButton>
+      </uploads.DropZone>
+      if @was_refused {
         <p class="alert danger" role="alert">"That file isn't a saved trip."</p>
       }
       <button type="button" on.click={editor.close()}>"Cancel"</button>

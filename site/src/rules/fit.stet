@@ -8,6 +8,9 @@ pub type Verdict = fits(spare: Int) | misfit(shortfall: Int) | unknown
 pub fn judge(traveler: Traveler, gauge: Gauge, figure: Figure?) -> Verdict {
   claim (result is :fits(_)) == suits(traveler, gauge, figure)
   claim if figure is none or traveler.need(gauge) is none { result == :unknown }
+  claim if figure?.unit.dimension == gauge.dimension and traveler.need(gauge) is not none {
+    result != :unknown
+  }
 
   measured = figure else return :unknown
   need = traveler.need(gauge) else return :unknown

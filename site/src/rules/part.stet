@@ -36,7 +36,13 @@ pub spec fn suits_everywhere(traveler: Traveler, card: Card) -> Bool {
   every spot in card.spots() { suits(traveler, spot.gauge(), card.figures.get(spot)) }
 }
 
-pub fn Part.has_misfit(self) -> Bool { @findings().any(finding => finding.verdict is :misfit(_)) }
+pub fn Part.has_misfit(self) -> Bool {
+  claim result == any spot in @card.spots() {
+    judge(@traveler, spot.gauge(), @card.figures.get(spot)) is :misfit(_)
+  }
+
+  @findings().any(finding => finding.verdict is :misfit(_))
+}
 
 pub fn Part.is_agreed(self) -> Bool { @card.agreed == @terms }
 

@@ -82,7 +82,7 @@ pub data Stop { card: Card, visit: Visit }
 // Everywhere that the traveler goes on a day, from last night's room to tonight's.
 pub fn Trip.stops(self, day: Int) -> List<Stop> {
   claim every card in @cards {
-    if card.day <= day <= card.last_day() {
+    if card.day == day or (card.kind == :room and card.day <= day <= card.day + card.nights) {
       any stop in result { identical(stop.card, card) }
     }
   }

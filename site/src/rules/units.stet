@@ -43,7 +43,12 @@ pub fn Figure.whole(amount: u16, unit: Unit) -> Figure {
   Figure { amount: Amount { parts: Int(amount) * parts_in_one }, unit }
 }
 
-pub fn Figure.ticks(self) -> Int { @amount.parts * @unit.ticks }
+pub fn Figure.ticks(self) -> Int {
+  // The amount can be had back exactly, so nothing was rounded away.
+  claim result % @unit.ticks == 0 and result / @unit.ticks == @amount.parts
+
+  @amount.parts * @unit.ticks
+}
 
 pub fn Figure.text(self) -> Text { "{@amount} {@unit.symbol()}" }
 

@@ -1,0 +1,161 @@
+import test_tabs { BrowserTab, css, in_row, open_tab }
+
+with test_tabs
+
+fn swap(tab: BrowserTab, title: Str, supplier: Str) {
+  tab.click(title)
+  tab.type("Supplier", supplier)
+  tab.click("Save")
+}
+
+fn verdicts(tab: BrowserTab) -> List<Text> { tab.texts(css(".day-index .verdict")) }
+
+fn room_status(tab: BrowserTab) -> Text {
+  "{tab.texts(css("#day-1 .stage"))[1]}, {tab.texts(css("#day-1 .part-risk"))[1]}"
+}
+
+// The figures in a room's open form, with a dash for each blank.
+fn room_figures(tab: BrowserTab) -> Text {
+  [
+    "Entrance", "Room door", "Bathroom door", "Highest step", "Shower lip", "Lift door",
+    "Lift limit",
+  ]
+    .map(spot => if tab.value(spot) == "" { "-" } else { tab.value(spot) })
+    .join(" ")
+}
+
+// Returns what the page says of a supplier's letter, and then its text.
+fn letter_to(tab: BrowserTab, supplier: Str) -> (Text, Text) {
+  tab.click(css("[role=tab]:has(.count)"))
+  tab.click(in_row(supplier, "Copy"))
+  position = tab.texts(css(".inquiry h2")).find(supplier) else panic("they have no letter")
+  heading = tab.texts(css(".inquiry header > span")).chunks(2).list()[position].join(", ")
+  (heading, tab.copied() else panic("nothing was copied"))
+}
+
+test "a new hotel starts from nothing, and one Undo brings the old one back" {
+  tab = open_tab("/")
+  swap(tab, "Garden room", "Hotel Miramar")
+  expect room_status(tab) == "Suggested, Entrance: not measured"
+  expect verdicts(tab) == ["Needs answers", "Doesn't fit", "Has a gap", "Needs answers"]
+
+  (heading, letter) = letter_to(tab, "Hotel Miramar")
+  expect heading == "8 questions, Not asked yet"
+  expect letter.contains("Garden room (May 10, 2027 to May 13, 2027)")
+  expect letter.contains("8. Can you confirm this booking as given here?")
+  tab.click("Undo")
+  expect verdicts(tab)[0] == "Confirmed"
+}
+
+test "a new hotel's booking doesn't confirm it on the old one's figures" {
+  tab = open_tab("/")
+  swap(tab, "Garden room", "Hotel Miramar")
+  for title in ["Garden room", "Van from the airport"] {
+    tab.click(title)
+    tab.click(css("#agreed"))
+    tab.click("Save")
+  }
+
+  expect verdicts(tab)[0] == "Needs answers"
+  tab.reload()
+  expect verdicts(tab)[0] == "Needs answers"
+}
+
+test "what's typed before or after the new name is kept, even if it equals the old figure" {
+  tab = open_tab("/")
+  tab.click("Garden room")
+  is_named_first = each(true, false)
+  if is_named_first { tab.type("Supplier", "Hotel Miramar") }
+  tab.type("Entrance", "120")
+  tab.type("Room door", "90")
+  if not is_named_first { tab.type("Supplier", "Hotel Miramar") }
+  expect room_figures(tab) == "120 90 - - - - -"
+  tab.click("Save")
+
+  expect room_status(tab) == "Asked, Bathroom door: not measured"
+  expect letter_to(tab, "Hotel Miramar").0 == "6 questions, Not asked yet"
+  tab.click("Open Garden room")
+  expect room_figures(tab) == "120 90 - - - - -"
+}
+
+test "a new boat isn't told of the old one's lift, or quoted in its words" {
+  tab = open_tab("/")
+  expect tab.texts(css("#day-2 q")) == ["Our lift takes any wheelchair"]
+  swap(tab, "Six bridges cruise", "Douro Boats")
+  expect verdicts(tab)[1] == "Needs answers" and tab.count(css("#day-2 q")) == 0
+  (heading, letter) = letter_to(tab, "Douro Boats")
+  expect heading == "6 questions, Not asked yet" and not letter.contains("440")
+}
+
+test "a new boat is asked about its lift, though the old one needed none" {
+  tab = open_tab("/")
+  tab.click("Six bridges cruise")
+  tab.click("They say that no lift is needed")
+  tab.click("Save")
+  swap(tab, "Six bridges cruise", "Douro Boats")
+  (heading, letter) = letter_to(tab, "Douro Boats")
+  expect heading == "6 questions, Not asked yet"
+  expect letter.contains("4. What is the measured clear width of the lift's door?")
+  expect letter.contains("5. What is the weight limit of the lift?")
+}
+
+test "figures can't reach a new hotel by way of no supplier" {
+  tab = open_tab("/")
+  swap(tab, "Garden room", "")
+  swap(tab, "Garden room", "Hotel Miramar")
+  tab.click("Garden room")
+  expect room_figures(tab) == "- - - - - - -"
+}
+
+test "a card that had no supplier keeps its figures when it's given one" {
+  tab = open_tab("/")
+  tab.click("Add outing to day 4")
+  tab.type("Title", "Market")
+  tab.type("Entrance", "90")
+  tab.click("Save")
+  swap(tab, "Market", "Mercado Velho")
+  tab.click("Market")
+  expect tab.value("Entrance") == "90"
+}
+
+test "typing the old name back loses nothing, and nor does Cancel" {
+  tab = open_tab("/")
+  tab.click("Garden room")
+  tab.type("Supplier", "Hotel Miramar")
+  if each(false, true) { tab.type("Bathroom door", "95") }
+  if each(true, false) {
+    tab.type("Supplier", "Hotel das Camélias")
+    expect room_figures(tab) == "120 85 760 2 0 80 630"
+    expect tab.value("Bathroom door, unit") == "mm"
+    tab.click("Save")
+  } else {
+    tab.click("Cancel")
+  }
+
+  expect room_status(tab) == "Confirmed, Bathroom door: 5 cm to spare"
+  expect verdicts(tab)[0] == "Confirmed" and tab.is_disabled("Undo")
+}
+
+test "figures that were copied from one firm's van don't go to another firm" {
+  tab = open_tab("/")
+  tab.click(each("Add the transfer", "Taxi back from dinner"))
+  tab.type("Title", "Ride")
+  tab.type("Supplier", "Rota Livre Vans")
+  tab.click("Copy its figures")
+  tab.type("Supplier", each("Andorinha Taxis", "Ribeira Cabs"))
+  tab.click("Save")
+  tab.click("Ride")
+  expect tab.texts(css("output")) == List.filled(4, "not measured")
+}
+
+test "the agent's own spot stays, and has to be measured again" {
+  tab = open_tab("/")
+  tab.click("Garden room")
+  tab.type("Something else to measure", "Terrace door")
+  tab.click("Add")
+  tab.type("Terrace door", "90")
+  tab.click("Save")
+  swap(tab, "Garden room", "Hotel Miramar")
+  expect letter_to(tab, "Hotel Miramar").1
+    .contains("8. What is the measured clear width of “Terrace door”?")
+}

@@ -1,0 +1,164 @@
+// Uses a card's form in any order, beside a model that keeps a separate sheet of answers for each
+// name that the card could be saved with. The form and the saved card have to match that one sheet.
+import json
+import test_tabs { BrowserTab, css, open_tab }
+import ./rules/card { Card }
+import ./rules/shelf { Shelf }
+import ./rules/spots { UsualSpot }
+
+with test_tabs
+
+const title = "Van from the airport"
+const no_lift = "They say that no ramp or lift is needed"
+
+// The last two are hidden while no lift is needed.
+const van_spots = [UsualSpot.gate, :curb, :ramp_width, :ramp_limit]
+const rota_figures: List<Text> = ["84", "2", "80", "350"]
+
+table Name | typed: Str        | firm: Str {
+  rota     | "Rota Livre Vans" | "rota"
+  capitals | "ROTA LIVRE VANS" | "rota"
+  cabs     | "Ribeira Cabs"    | "cabs"
+  buses    | "Foz Buses"       | "buses"
+  nobody   | ""                | ""
+}
+
+type Position = Int where 0 <= it < 4
+type Answer = figure(Position, is_as_before: Bool) | no_lift | claimed | asked_on | agreed
+type Step = name(Name) | enter(Answer) | copy_figures | save
+type Steps = List<Step> where it.size <= 16
+
+data Sheet {
+  figures: List<Text> = ["", "", "", ""],
+  has_no_lift: Bool = false,
+  claimed: Text = "",
+  asked_on: Text = "",
+  is_agreed: Bool = false,
+}
+
+data Model { saved_name: Name, name: Name, sheets: Map<Name, Sheet> }
+
+fn Model.new(name: Name, saved: Sheet) -> Model {
+  var sheets = Map<Name, Sheet>()
+  for other in Name.all {
+    is_theirs = name == :nobody or other.firm == name.firm
+    sheets[other] = if is_theirs { Sheet { ..saved, is_agreed: false } } else { Sheet {} }
+  }
+
+  sheets[name] = saved
+  Model { saved_name: name, name, sheets }
+}
+
+fn Model.sheet(self) -> Sheet { @sheets.get(@name) else panic("every name has a sheet") }
+
+// What's entered goes on every sheet, except that a new supplier's never goes on the old one's.
+fn Model.enter(edit self, write: fn(edit Sheet)) {
+  old_firm = @saved_name.firm
+  is_new = @saved_name != :nobody and @name.firm != old_firm
+  for name, edit sheet in @sheets {
+    if not (is_new and name.firm == old_firm) { write(edit sheet) }
+  }
+}
+
+fn enter(tab: BrowserTab, edit model: Model, answer: Answer) {
+  shown = model.sheet()
+  match answer {
+    :figure(position, is_as_before) => if position < 2 or not shown.has_no_lift {
+      number: Text = if is_as_before { rota_figures[position] } else { "99" }
+      tab.type(van_spots[position].label, number)
+      model.enter(it => it.figures[position] = number)
+    }
+    :no_lift => {
+      tab.click(no_lift)
+      model.enter(it => it.has_no_lift = not shown.has_no_lift)
+    }
+    :claimed => {
+      tab.type("What they claim", "Roomy")
+      model.enter(it => it.claimed = "Roomy")
+    }
+    :asked_on => {
+      tab.type("Asked on", "2027-01-07")
+      model.enter(it => it.asked_on = "2027-01-07")
+    }
+    :agreed => {
+      tab.click(css("#agreed"))
+      model.enter(it => it.is_agreed = not shown.is_agreed)
+    }
+  }
+}
+
+fn check_form(tab: BrowserTab, sheet: Sheet) {
+  for position in 0..if sheet.has_no_lift { 2 } else { 4 } {
+    expect tab.value(van_spots[position].label) == sheet.figures[position]
+  }
+
+  expect tab.is_checked(no_lift) == sheet.has_no_lift
+  expect tab.value("What they claim") == sheet.claimed
+  expect tab.value("Asked on") == sheet.asked_on
+  expect tab.is_checked(css("#agreed")) == sheet.is_agreed
+}
+
+fn saved_card(tab: BrowserTab) -> Card? {
+  (try json.try_decode<Shelf>(try tab.stored(:local, "trips"))).open.card(1)
+}
+
+// Looks at what the form can't show: a hidden figure, and whose confirmation has lapsed.
+fn check_saved(card: Card, model: Model) {
+  figures = van_spots.map(spot => card.figures.get(:usual(spot)).map(it => "{it.amount}") else "")
+  expect figures == model.sheet().figures
+  if card.agreed is some(terms) and not terms.supplier.is_empty() {
+    expect terms.supplier.lower_ascii() == card.supplier.lower_ascii()
+  }
+}
+
+fn take_step(tab: BrowserTab, edit model: Model, step: Step) {
+  match step {
+    :name(name) => {
+      tab.type("Supplier", name.typed)
+      model.name = name
+    }
+    :enter(answer) => enter(tab, edit model, answer)
+    :copy_figures => if model.name.firm == "rota" and model.sheet().figures.all(it => it == "") {
+      tab.click("Copy its figures")
+      for name, edit sheet in model.sheets {
+        if name.firm == "rota" {
+          sheet = Sheet { ..sheet, figures: rota_figures, has_no_lift: false }
+        }
+      }
+    }
+    :save => {
+      tab.click("Save")
+      if saved_card(tab) is some(card) { check_saved(card, model) }
+      model = Model(model.name, model.sheet())
+      tab.click(title)
+    }
+  }
+
+  check_form(tab, model.sheet())
+}
+
+// Drawn steps seldom reach a copy by themselves.
+table Opening   | steps: List<Step> {
+  as_it_is      | []
+  swapped       | [:name(:cabs)]
+  copied        | [:name(:cabs), :enter(:figure(0, false)), :save, :name(:rota), :copy_figures]
+  copied_to_new | [:name(:nobody), :save, :name(:capitals), :copy_figures]
+}
+
+test "a card shows and saves just the answers of the supplier that it names" (
+  opening: Opening,
+  steps: Steps,
+  last_name: Name,
+) {
+  set_time_limit(120s)
+  tab = open_tab("/")
+  tab.click(title)
+  var model = Model(:rota, Sheet {
+    figures: rota_figures,
+    claimed: "Adapted van with a rear ramp",
+    asked_on: "2027-01-04",
+    is_agreed: true,
+  })
+
+  for step in opening.steps + steps + [:name(last_name), :save] { take_step(tab, edit model, step) }
+}

@@ -22,6 +22,22 @@ It opens on a made-up trip. Start your own from **Trips**, which also saves and 
 
 **Change the chair** shows which cards a new chair would change, before you save it.
 
+## Changing a supplier
+
+A card's figures, its no-lift tick, what they claim, the date asked and the confirmation belong to
+the supplier that they came from. The form always shows what Save will store.
+
+- **Saving with another supplier, or with none,** drops all of those. The title, the place in the
+  trip, the nights and your own spots stay.
+- **What you enter before that Save** is the new supplier's, whether you enter it before or after
+  the name. Figures that you copy from another ride count only for that ride's supplier.
+- **Cancel, Undo or typing the old name back** restores the old answers. What you entered for the
+  new supplier doesn't go to the old one.
+- **Names that share a letter,** such as those that differ only in capitals, are one supplier.
+  Naming a supplier on a card that had none keeps its answers.
+- **Changing only a title keeps the answers.** So another room or vehicle from the same supplier
+  needs a new card.
+
 ## Its rules
 
 A card saves only facts. Its stage is worked out from those and the current chair each time, so a

@@ -111,12 +111,14 @@ test "a second ride in the same van can copy its figures, but not its confirmati
   expect tab.value("Ramp or lift limit") == "350" and stage_in_form(tab) == "Measured"
 }
 
-test "a new supplier has to confirm, and the old one's figures can be cleared" {
+test "the form shows that a new supplier has none of the old one's answers" {
   tab = open_tab("/")
   tab.click("Garden room")
   tab.type("Supplier", "Another hotel")
-  expect stage_in_form(tab) == "Measured"
-  tab.click("Clear them")
+  expect stage_in_form(tab) == "Suggested"
+  expect tab.is_visible(
+    "Saving drops the answers from Hotel das Camélias. What you enter now is kept."
+  )
   expect tab.value("Entrance") == "" and tab.texts(css("output")) == List.filled(7, "not measured")
 }
 

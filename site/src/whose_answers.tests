@@ -1,10 +1,11 @@
 // Uses a card's form in any order, beside a model that keeps a separate sheet of answers for each
 // name that the card could be saved with. The form and the saved card have to match that one sheet.
 import json
-import test_tabs { BrowserTab, css, open_tab }
+import test_tabs { BrowserTab, css, open_blank_tab }
 import ./rules/card { Card }
 import ./rules/shelf { Shelf }
 import ./rules/spots { UsualSpot }
+import ./sample { sample_trip }
 
 with test_tabs
 
@@ -33,7 +34,8 @@ data Sheet {
   has_no_lift: Bool = false,
   claimed: Text = "",
   asked_on: Text = "",
-  is_agreed: Bool = false,
+  // A confirmation holds for one spelling of the name.
+  agreed_by: Name? = none,
 }
 
 data Model { saved_name: Name, name: Name, sheets: Map<Name, Sheet> }
@@ -42,21 +44,20 @@ fn Model.new(name: Name, saved: Sheet) -> Model {
   var sheets = Map<Name, Sheet>()
   for other in Name.all {
     is_theirs = name == :nobody or other.firm == name.firm
-    sheets[other] = if is_theirs { Sheet { ..saved, is_agreed: false } } else { Sheet {} }
+    sheets[other] = if is_theirs { saved } else { Sheet {} }
   }
 
-  sheets[name] = saved
   Model { saved_name: name, name, sheets }
 }
 
 fn Model.sheet(self) -> Sheet { @sheets.get(@name) else panic("every name has a sheet") }
 
 // What's entered goes on every sheet, except that a new supplier's never goes on the old one's.
-fn Model.enter(edit self, write: fn(edit Sheet)) {
+fn Model.enter(edit self, write: fn(edit Sheet, Name)) {
   old_firm = @saved_name.firm
   is_new = @saved_name != :nobody and @name.firm != old_firm
   for name, edit sheet in @sheets {
-    if not (is_new and name.firm == old_firm) { write(edit sheet) }
+    if not (is_new and name.firm == old_firm) { write(edit sheet, name) }
   }
 }
 
@@ -66,28 +67,30 @@ fn enter(tab: BrowserTab, edit model: Model, answer: Answer) {
     :figure(position, is_as_before) => if position < 2 or not shown.has_no_lift {
       number: Text = if is_as_before { rota_figures[position] } else { "99" }
       tab.type(van_spots[position].label, number)
-      model.enter(it => it.figures[position] = number)
+      model.enter((it, _) => it.figures[position] = number)
     }
     :no_lift => {
       tab.click(no_lift)
-      model.enter(it => it.has_no_lift = not shown.has_no_lift)
+      model.enter((it, _) => it.has_no_lift = not shown.has_no_lift)
     }
     :claimed => {
       tab.type("What they claim", "Roomy")
-      model.enter(it => it.claimed = "Roomy")
+      model.enter((it, _) => it.claimed = "Roomy")
     }
     :asked_on => {
       tab.type("Asked on", "2027-01-07")
-      model.enter(it => it.asked_on = "2027-01-07")
+      model.enter((it, _) => it.asked_on = "2027-01-07")
     }
     :agreed => {
       tab.click(css("#agreed"))
-      model.enter(it => it.is_agreed = not shown.is_agreed)
+      was_ticked = shown.agreed_by == model.name
+      model.enter((it, name) => it.agreed_by = if was_ticked { none } else { name })
     }
   }
 }
 
-fn check_form(tab: BrowserTab, sheet: Sheet) {
+fn check_form(tab: BrowserTab, model: Model) {
+  sheet = model.sheet()
   for position in 0..if sheet.has_no_lift { 2 } else { 4 } {
     expect tab.value(van_spots[position].label) == sheet.figures[position]
   }
@@ -95,7 +98,7 @@ fn check_form(tab: BrowserTab, sheet: Sheet) {
   expect tab.is_checked(no_lift) == sheet.has_no_lift
   expect tab.value("What they claim") == sheet.claimed
   expect tab.value("Asked on") == sheet.asked_on
-  expect tab.is_checked(css("#agreed")) == sheet.is_agreed
+  expect tab.is_checked(css("#agreed")) == (sheet.agreed_by == model.name)
 }
 
 fn saved_card(tab: BrowserTab) -> Card? {
@@ -128,13 +131,13 @@ fn take_step(tab: BrowserTab, edit model: Model, step: Step) {
     }
     :save => {
       tab.click("Save")
-      if saved_card(tab) is some(card) { check_saved(card, model) }
+      check_saved(saved_card(tab) else panic("the card is lost"), model)
       model = Model(model.name, model.sheet())
       tab.click(title)
     }
   }
 
-  check_form(tab, model.sheet())
+  check_form(tab, model)
 }
 
 // Drawn steps seldom reach a copy by themselves.
@@ -151,13 +154,20 @@ test "a card shows and saves just the answers of the supplier that it names" (
   last_name: Name,
 ) {
   set_time_limit(120s)
-  tab = open_tab("/")
+
+  // Two vans are enough, and are quicker to draw.
+  var trip = sample_trip()
+  for id in 2..=9 { trip.remove(id) }
+  trip.agree(1)
+  tab = open_blank_tab()
+  tab.store(:local, "trips", json.encode(Shelf { open: trip }))
+  tab.visit("/")
   tab.click(title)
   var model = Model(:rota, Sheet {
     figures: rota_figures,
     claimed: "Adapted van with a rear ramp",
     asked_on: "2027-01-04",
-    is_agreed: true,
+    agreed_by: :rota,
   })
 
   for step in opening.steps + steps + [:name(last_name), :save] { take_step(tab, edit model, step) }

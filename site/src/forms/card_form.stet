@@ -1,10 +1,10 @@
 // Makes or changes a card, and shows its stage as the supplier's answers are typed.
 import text_search
-import unicode
 import widgets/combobox
 import widgets/toasts
 import ../editor
 import ../rules/card { Card, CardId }
+import ../rules/draft { Draft }
 import ../rules/part { Part, Stage }
 import ../rules/spots { ExtraSpot }
 import ../rules/trip { Trip }
@@ -15,15 +15,10 @@ import ./form_dialog { FormDialog }
 import ./measurements { Measurements }
 
 pub view CardForm(original: Card, before: CardId?) {
-  var draft = original
+  var draft = Draft(original)
   var new_spot = ExtraSpot { label: "", gauge: :width }
 
-  live card = Card {
-    ..@draft,
-    title: unicode.trim(@draft.title),
-    supplier: unicode.trim(@draft.supplier),
-  }
-
+  live card = @draft.card()
   live part = preview(store.trip, @card, before)
   live is_new = store.trip.card(original.id) is none
 
@@ -41,13 +36,13 @@ pub view CardForm(original: Card, before: CardId?) {
 
   <FormDialog
     title={if @is_new { "New {original.kind.name}" } else { original.title }}
-    has_changes={@draft != original or not @new_spot.label.is_blank()}
+    has_changes={@card != original or not @new_spot.label.is_blank()}
     on.save={save()}
   >
     <Progress part={@part}/>
-    <Description card={edit @draft}/>
-    <Measurements card={edit @draft} new_spot={edit @new_spot} part={@part}/>
-    <Agreement card={edit @draft} part={@part}/>
+    <Description draft={edit @draft} claimed={@card.claimed}/>
+    <Measurements draft={edit @draft} new_spot={edit @new_spot} part={@part}/>
+    <Agreement draft={edit @draft} part={@part}/>
     view other_buttons() {
       if not @is_new {
         <button type="button" class="ghost danger" on.click={delete()}>"Delete"</button>
@@ -71,56 +66,69 @@ view Progress(part: Part) {
   </ol>
 }
 
-view Description(edit card: Card) {
+view Description(edit draft: Draft, claimed: Str) {
   live suppliers = store.trip.suppliers()
-    .filter(name => name != @card.supplier and text_search.contains(name, @card.supplier))
+    .filter(name => name != @draft.supplier and text_search.contains(name, @draft.supplier))
 
   <div class="field-row">
-    <label>"Title" <input required pattern={`.*\S.*`} value={edit @card.title}/></label>
+    <label>"Title" <input required pattern={`.*\S.*`} value={edit @draft.title}/></label>
     <label>
       "Supplier"
       <combobox.Combobox
         aria-label="Supplier"
-        text={@card.supplier}
+        text={@draft.supplier}
         options={@suppliers}
         no_options=""
-        on.input={@card.supplier = value}
-        on.pick={@card.supplier = value}
+        on.input={@draft.supplier = value}
+        on.pick={@draft.supplier = value}
       >
         view row(name) { {name} }
       </combobox.Combobox>
     </label>
   </div>
+  if @draft.is_swap() {
+    <p class="offer tone-open" role="status">
+      "Saving drops the answers from {@draft.original.supplier}. What you enter now is kept."
+    </p>
+  }
   <div class="field-row">
     <label>
       "Day"
-      <select value={edit @card.day}>
+      <select value={edit @draft.day}>
         for day in store.days {
           <option value="{day.index}">"Day {day.index + 1} · {short_date(day.date)}"</option>
         }
       </select>
     </label>
-    if @card.kind == :room {
+    if @draft.original.kind == :room {
       <label class="short-field">
-        "Nights" <input required inputmode="numeric" value={edit @card.nights}/>
+        "Nights" <input required inputmode="numeric" value={edit @draft.nights}/>
       </label>
     }
     <label>
-      "What they claim" <input placeholder="Noted, but never counted" value={edit @card.claimed}/>
+      "What they claim"
+      <input
+        placeholder="Noted, but never counted"
+        value={claimed}
+        on.input={@draft.enter(:claimed(value))}
+      />
     </label>
   </div>
 }
 
-view Agreement(edit card: Card, part: Part) {
+view Agreement(edit draft: Draft, part: Part) {
   <section class="agreement">
     <h3>"Dates"</h3>
-    <label class="asked-on">"Asked on" <input type="date" value={edit @card.asked_on}/></label>
+    <label class="asked-on">
+      "Asked on"
+      <input type="date" value={part.card.asked_on} on.input={@draft.enter(:asked_on(value))}/>
+    </label>
     <label>
       <input
         id="agreed"
         type="checkbox"
         checked={part.is_agreed()}
-        on.change={@card.agreed = if checked { part.terms } else { none }}
+        on.change={@draft.enter(:agreed(if checked { part.terms } else { none }))}
       />
       "The supplier has confirmed {terms_text(part.terms)}"
     </label>

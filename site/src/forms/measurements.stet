@@ -1,6 +1,7 @@
 // The part of a card's form that takes the supplier's figures.
-import ../rules/card { Card }
+import ../rules/card { Card, is_same_supplier }
 import ../rules/doubts { is_oddly_wide }
+import ../rules/draft { Draft }
 import ../rules/part { Finding, Part }
 import ../rules/spots { ExtraSpot }
 import ../rules/weakest { Risk }
@@ -9,66 +10,62 @@ import ../views/wording { need_text, tone, verdict_text }
 import ./figure_field { FigureField }
 
 // `new_spot` belongs to the form, so that saving keeps one that was named but not yet added.
-pub view Measurements(edit card: Card, edit new_spot: ExtraSpot, part: Part) {
-  // Each field keeps its own text, so they all start over when the answers are replaced.
-  var replacements = 0
-
-  fn take_answers(source: Card?) {
-    @card.figures = source?.figures else Map()
-    @card.has_no_lift = source?.has_no_lift else false
-    if source is some(other) {
-      for spot in other.extra_spots { @card.add_spot(spot) }
-    }
-
-    @replacements += 1
-  }
-
+pub view Measurements(edit draft: Draft, edit new_spot: ExtraSpot, part: Part) {
   <section class="measurements">
     <h3>"Measurements"</h3>
     <small class="muted">
       "Enter each as the supplier gave it, in their unit. Enter 0 where there's no step."
     </small>
-    <Offers card={part.card} on.replace={take_answers(value)}/>
-    <div key={@replacements}>
-      for finding in part.findings() { <Row card={edit @card} part={part} finding={finding}/> }
+    <CopyOffer card={part.card} on.accept={@draft.copy_figures(value)}/>
+    <div>
+      for finding in part.findings() {
+        <Row draft={edit @draft} part={part} finding={finding}/>
+      }
     </div>
     <label>
-      <input type="checkbox" checked={edit @card.has_no_lift}/>
-      "They say that no {if @card.is_place() { "lift" } else { "ramp or lift" }} is needed"
+      <input
+        type="checkbox"
+        checked={part.card.has_no_lift}
+        on.change={@draft.enter(:no_lift(checked))}
+      />
+      "They say that no {if part.card.is_place() { "lift" } else { "ramp or lift" }} is needed"
     </label>
-    <SpotAdder card={edit @card} spot={edit @new_spot}/>
+    <SpotAdder draft={edit @draft} spot={edit @new_spot}/>
   </section>
 }
 
-// Offers to clear a former supplier's figures, or to copy those of another ride with this one.
-view Offers(card: Card, on.replace: Card?) {
-  if store.trip.card(card.id) is some(saved) and has_inherited_figures(card, saved) {
-    <p class="offer tone-open">
-      "These figures came from {saved.supplier}."
-      <button type="button" class="small" on.click={on.replace(none)}>"Clear them"</button>
-    </p>
-  } else if card.figures.is_empty()
+// Offers to copy the figures of another ride with the same supplier.
+view CopyOffer(card: Card, on.accept: Card) {
+  if card.figures.is_empty()
       and store.trip.cards.first_where(it => can_lend_figures(it, card)) is some(ride) {
     <p class="offer tone-near">
       "Is it the same vehicle as {ride.title}?"
-      <button type="button" class="small" on.click={on.replace(ride)}>"Copy its figures"</button>
+      <button type="button" class="small" on.click={on.accept(ride)}>"Copy its figures"</button>
     </p>
   }
 }
 
-fn has_inherited_figures(card: Card, saved: Card) -> Bool {
-  has_new_supplier = not saved.supplier.is_empty() and saved.supplier != card.supplier
-  has_new_supplier and not card.figures.is_empty() and card.figures == saved.figures
-}
-
 fn can_lend_figures(ride: Card, card: Card) -> Bool {
   are_transfers = ride.id != card.id and not ride.is_place() and not card.is_place()
-  share_supplier = not ride.supplier.is_empty() and ride.supplier == card.supplier
+  share_supplier = not ride.supplier.is_empty() and is_same_supplier(ride.supplier, card.supplier)
   are_transfers and share_supplier and not ride.figures.is_empty()
 }
 
-view Row(edit card: Card, part: Part, finding: Finding) {
+view Row(edit draft: Draft, part: Part, finding: Finding) {
+  var shown = finding.figure
+  var replacements = 0
+
   live spot = finding.spot
+
+  // The field keeps its own text, so it starts over when anything else changes its figure.
+  task follow_figure {
+    restart on finding.figure
+
+    if finding.figure != @shown {
+      @shown = finding.figure
+      @replacements += 1
+    }
+  }
 
   <div class="measure-row {tone(Risk.measurement(part, finding).severity())}">
     <div>
@@ -81,7 +78,7 @@ view Row(edit card: Card, part: Part, finding: Finding) {
             type="button"
             class="link"
             aria-label="Remove {extra.label}"
-            on.click={@card.remove_spot(extra)}
+            on.click={@draft.remove_spot(extra)}
           >
             "Remove"
           </button>
@@ -93,17 +90,21 @@ view Row(edit card: Card, part: Part, finding: Finding) {
     </div>
     <output class="verdict">{verdict_text(finding, store.system)}</output>
     <FigureField
+      key={@replacements}
       label={@spot.label()}
       dimension={@spot.gauge().dimension}
       initial={finding.figure}
-      on.change={@card.record(@spot, value)}
+      on.change={
+        @shown = value
+        @draft.enter(:figure(@spot, value))
+      }
     />
   </div>
 }
 
-view SpotAdder(edit card: Card, edit spot: ExtraSpot) {
+view SpotAdder(edit draft: Draft, edit spot: ExtraSpot) {
   fn add() {
-    @card.add_spot(@spot)
+    @draft.add_spot(@spot)
     @spot.label = ""
   }
 

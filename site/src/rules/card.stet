@@ -43,6 +43,9 @@ pub data Card is Json {
   agreed: Terms? = none,
 }
 
+// Names that share a letter are one supplier.
+pub fn is_same_supplier(a: Str, b: Str) -> Bool { unicode.name_key(a) == unicode.name_key(b) }
+
 pub fn Card.spots(self) -> List<Spot> {
   // No card can pass by having nothing to measure.
   claim any spot in result { spot.gauge() == :width }
@@ -80,15 +83,4 @@ pub fn Card.record(edit self, spot: Spot, figure: Figure?) {
     some(known) => @figures[spot] = known
     none => _ = @figures.swap_remove(spot)
   }
-}
-
-// A spot that has no name, or that the card has already, is ignored.
-pub fn Card.add_spot(edit self, spot: ExtraSpot) {
-  trimmed = ExtraSpot { ..spot, label: unicode.trim(spot.label) }
-  if not trimmed.label.is_empty() and not @extra_spots.has(trimmed) { @extra_spots.push(trimmed) }
-}
-
-pub fn Card.remove_spot(edit self, spot: ExtraSpot) {
-  @extra_spots.retain(other => other != spot)
-  @record(:extra(spot), none)
 }

@@ -1,0 +1,109 @@
+// A card while its form is open. Answers belong to the supplier that they came from, and the name
+// can change until the card is saved. So a draft overwrites nothing, and works out which answers
+// go with the name that it has now.
+import time { Date }
+import unicode
+import ./card { Card, DayIndex, Nights, Terms, is_same_supplier }
+import ./spots { ExtraSpot, Spot }
+import ./units { Figure }
+
+// Giving none erases an answer.
+pub type Answer =
+  | figure(Spot, Figure?)
+  | no_lift(Bool)
+  | claimed(Text)
+  | asked_on(Date?)
+  | agreed(Terms?)
+
+// Whose an answer is. What the agent enters goes with whichever supplier she saves, except that
+// what she entered for a newcomer never goes back to the supplier that it was to replace.
+type Owner = whoever | newcomer | only(supplier: Text)
+
+data Entry { answer: Answer, owner: Owner }
+
+pub type Draft {
+  pub readonly original: Card,
+  pub title: Text,
+  pub supplier: Text,
+  pub day: DayIndex,
+  pub nights: Nights,
+  extra_spots: List<ExtraSpot>,
+  entries: List<Entry> = [],
+}
+
+pub fn Draft.new(original: Card) -> Draft {
+  Draft {
+    original,
+    title: original.title,
+    supplier: original.supplier,
+    day: original.day,
+    nights: original.nights,
+    extra_spots: original.extra_spots,
+  }
+}
+
+// Whether the card had a supplier, and now has another or none.
+pub fn Draft.is_swap(self) -> Bool {
+  not @original.supplier.is_empty() and not is_same_supplier(@original.supplier, @supplier)
+}
+
+fn Draft.is_for(self, owner: Owner) -> Bool {
+  match owner {
+    :whoever => true
+    :newcomer => @is_swap()
+    :only(supplier) => is_same_supplier(supplier, @supplier)
+  }
+}
+
+// The card that the form shows, and that Save stores.
+pub fn Draft.card(self) -> Card {
+  blank = Card { id: @original.id, kind: @original.kind, day: @day }
+  var card = Card {
+    ..if @is_swap() { blank } else { @original },
+    title: unicode.trim(@title),
+    supplier: unicode.trim(@supplier),
+    day: @day,
+    nights: @nights,
+    extra_spots: @extra_spots,
+  }
+
+  for entry in @entries {
+    if not @is_for(entry.owner) { continue }
+    match entry.answer {
+      :figure(spot, figure) => card.record(spot, figure)
+      :no_lift(has_no_lift) => card.has_no_lift = has_no_lift
+      :claimed(words) => card.claimed = words
+      :asked_on(date) => card.asked_on = date
+      // She may have ticked it before she had typed the name.
+      :agreed(terms) => card.agreed = terms.map(it => Terms { ..it, supplier: card.supplier })
+    }
+  }
+
+  card
+}
+
+pub fn Draft.enter(edit self, answer: Answer) {
+  @entries.push(Entry { answer, owner: if @is_swap() { :newcomer } else { :whoever } })
+}
+
+// The agent didn't enter these, so they stay with the other card's supplier.
+pub fn Draft.copy_figures(edit self, other: Card) {
+  owner = Owner.only(other.supplier)
+  for spot, figure in other.figures {
+    @entries.push(Entry { answer: :figure(spot, figure), owner })
+  }
+
+  @entries.push(Entry { answer: :no_lift(other.has_no_lift), owner })
+  for spot in other.extra_spots { @add_spot(spot) }
+}
+
+// A spot that has no name, or that the card has already, is ignored.
+pub fn Draft.add_spot(edit self, spot: ExtraSpot) {
+  trimmed = ExtraSpot { ..spot, label: unicode.trim(spot.label) }
+  if not trimmed.label.is_empty() and not @extra_spots.has(trimmed) { @extra_spots.push(trimmed) }
+}
+
+pub fn Draft.remove_spot(edit self, spot: ExtraSpot) {
+  @extra_spots.retain(other => other != spot)
+  @entries.push(Entry { answer: :figure(:extra(spot), none), owner: :whoever })
+}

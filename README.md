@@ -35,6 +35,9 @@ the supplier that they came from. The form always shows what Save will store.
   new supplier doesn't go to the old one.
 - **Names that share a letter,** such as those that differ only in capitals, are one supplier.
   Naming a supplier on a card that had none keeps its answers.
+- **For a mended typo or a new name,** tick "It's the same supplier, renamed". That keeps the
+  answers, though the confirmation lapses, as it does for a change of capitals. The tick holds only
+  for the name that was typed, and never for a blank.
 - **Changing only a title keeps the answers.** So another room or vehicle from the same supplier
   needs a new card.
 

@@ -2,6 +2,8 @@ import test_tabs { BrowserTab, css, in_row, open_tab }
 
 with test_tabs
 
+const renamed = "It's the same supplier, renamed"
+
 fn swap(tab: BrowserTab, title: Str, supplier: Str) {
   tab.click(title)
   tab.type("Supplier", supplier)
@@ -97,6 +99,42 @@ test "a new boat is asked about its lift, though the old one needed none" {
   expect heading == "6 questions, Not asked yet"
   expect letter.contains("4. What is the measured clear width of the lift's door?")
   expect letter.contains("5. What is the weight limit of the lift?")
+}
+
+test "a hotel that's only renamed keeps its answers, and has to confirm again" {
+  tab = open_tab("/")
+  tab.click("Garden room")
+  tab.type("Supplier", "Hotel Camélias")
+  tab.click(renamed)
+  expect tab.is_visible(
+    "Saving keeps the answers from Hotel das Camélias, but not an earlier confirmation."
+  )
+  expect room_figures(tab) == "120 85 760 2 0 80 630"
+  tab.click("Save")
+  expect room_status(tab) == "Measured, The plan changed, so confirm it again"
+  expect letter_to(tab, "Hotel Camélias").0 == "1 question, Last asked Jan 4"
+  tab.click("Open Garden room")
+  expect room_figures(tab) == "120 85 760 2 0 80 630"
+}
+
+test "saying that one name is a renaming says nothing of the next, or of none" {
+  tab = open_tab("/")
+  tab.click("Garden room")
+  tab.type("Supplier", "Hotel Camélias")
+  tab.click(renamed)
+  tab.type("Supplier", each("Hotel Miramar", " "))
+  tab.click("Save")
+  expect room_status(tab) == "Suggested, Entrance: not measured"
+}
+
+test "a new title keeps the answers, and so do new capitals" {
+  tab = open_tab("/")
+  tab.click("Garden room")
+  tab.type("Title", "Room 12")
+  tab.click("Save")
+  expect room_status(tab) == "Confirmed, Bathroom door: 5 cm to spare"
+  swap(tab, "Room 12", " HOTEL DAS CAMÉLIAS")
+  expect room_status(tab) == "Measured, The plan changed, so confirm it again"
 }
 
 test "figures can't reach a new hotel by way of no supplier" {

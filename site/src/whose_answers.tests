@@ -10,6 +10,7 @@ import ./sample { sample_trip }
 with test_tabs
 
 const title = "Van from the airport"
+const renamed = "It's the same supplier, renamed"
 const no_lift = "They say that no ramp or lift is needed"
 
 // The last two are hidden while no lift is needed.
@@ -26,7 +27,7 @@ table Name | typed: Str        | firm: Str {
 
 type Position = Int where 0 <= it < 4
 type Answer = figure(Position, is_as_before: Bool) | no_lift | claimed | asked_on | agreed
-type Step = name(Name) | enter(Answer) | copy_figures | save
+type Step = name(Name) | enter(Answer) | copy_figures | renamed | save
 type Steps = List<Step> where it.size <= 16
 
 data Sheet {
@@ -38,26 +39,38 @@ data Sheet {
   agreed_by: Name? = none,
 }
 
-data Model { saved_name: Name, name: Name, sheets: Map<Name, Sheet> }
+// A name, and whether the agent says that it's the old supplier's new one.
+type Choice = (Name, Bool)
+
+data Model { saved_name: Name, name: Name, renamed_to: Name?, sheets: Map<Choice, Sheet> }
 
 fn Model.new(name: Name, saved: Sheet) -> Model {
-  var sheets = Map<Name, Sheet>()
+  var sheets = Map<Choice, Sheet>()
   for other in Name.all {
-    is_theirs = name == :nobody or other.firm == name.firm
-    sheets[other] = if is_theirs { saved } else { Sheet {} }
+    for choice in [(other, false), (other, true)] {
+      sheets[choice] = if is_still(name, choice) { saved } else { Sheet {} }
+    }
   }
 
-  Model { saved_name: name, name, sheets }
+  Model { saved_name: name, name, renamed_to: none, sheets }
 }
 
-fn Model.sheet(self) -> Sheet { @sheets.get(@name) else panic("every name has a sheet") }
+fn is_still(saved_name: Name, choice: Choice) -> Bool {
+  (name, is_renamed) = choice
+  saved_name == :nobody or name.firm == saved_name.firm or is_renamed
+}
+
+fn Model.choice(self) -> Choice { (@name, @renamed_to?.firm == @name.firm) }
+
+fn Model.sheet(self) -> Sheet {
+  @sheets.get(@choice()) else panic("every choice has a sheet")
+}
 
 // What's entered goes on every sheet, except that a new supplier's never goes on the old one's.
 fn Model.enter(edit self, write: fn(edit Sheet, Name)) {
-  old_firm = @saved_name.firm
-  is_new = @saved_name != :nobody and @name.firm != old_firm
-  for name, edit sheet in @sheets {
-    if not (is_new and name.firm == old_firm) { write(edit sheet, name) }
+  is_for_old = is_still(@saved_name, @choice())
+  for choice, edit sheet in @sheets {
+    if is_for_old or not is_still(@saved_name, choice) { write(edit sheet, choice.0) }
   }
 }
 
@@ -109,9 +122,7 @@ fn saved_card(tab: BrowserTab) -> Card? {
 fn check_saved(card: Card, model: Model) {
   figures = van_spots.map(spot => card.figures.get(:usual(spot)).map(it => "{it.amount}") else "")
   expect figures == model.sheet().figures
-  if card.agreed is some(terms) and not terms.supplier.is_empty() {
-    expect terms.supplier.lower_ascii() == card.supplier.lower_ascii()
-  }
+  expect card.agreed?.supplier == model.sheet().agreed_by.map(name => "{name.typed}")
 }
 
 fn take_step(tab: BrowserTab, edit model: Model, step: Step) {
@@ -123,11 +134,18 @@ fn take_step(tab: BrowserTab, edit model: Model, step: Step) {
     :enter(answer) => enter(tab, edit model, answer)
     :copy_figures => if model.name.firm == "rota" and model.sheet().figures.all(it => it == "") {
       tab.click("Copy its figures")
-      for name, edit sheet in model.sheets {
-        if name.firm == "rota" {
+      for choice, edit sheet in model.sheets {
+        (name, is_renamed) = choice
+        if name.firm == "rota" or (is_renamed and model.saved_name.firm == "rota") {
           sheet = Sheet { ..sheet, figures: rota_figures, has_no_lift: false }
         }
       }
+    }
+    :renamed => if model.name == :nobody or is_still(model.saved_name, (model.name, false)) {
+      expect not tab.is_visible(renamed)
+    } else {
+      tab.click(renamed)
+      model.renamed_to = if model.choice().1 { none } else { model.name }
     }
     :save => {
       tab.click("Save")
@@ -140,10 +158,11 @@ fn take_step(tab: BrowserTab, edit model: Model, step: Step) {
   check_form(tab, model)
 }
 
-// Drawn steps seldom reach a copy by themselves.
+// Drawn steps seldom reach a copy or a renaming by themselves.
 table Opening   | steps: List<Step> {
   as_it_is      | []
   swapped       | [:name(:cabs)]
+  renamed       | [:name(:cabs), :renamed]
   copied        | [:name(:cabs), :enter(:figure(0, false)), :save, :name(:rota), :copy_figures]
   copied_to_new | [:name(:nobody), :save, :name(:capitals), :copy_figures]
 }

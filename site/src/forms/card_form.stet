@@ -86,11 +86,7 @@ view Description(edit draft: Draft, claimed: Str) {
       </combobox.Combobox>
     </label>
   </div>
-  if @draft.is_swap() {
-    <p class="offer tone-open" role="status">
-      "Saving drops the answers from {@draft.original.supplier}. What you enter now is kept."
-    </p>
-  }
+  <SupplierChange draft={edit @draft}/>
   <div class="field-row">
     <label>
       "Day"
@@ -113,6 +109,30 @@ view Description(edit draft: Draft, claimed: Str) {
         on.input={@draft.enter(:claimed(value))}
       />
     </label>
+  </div>
+}
+
+view SupplierChange(edit draft: Draft) {
+  if not @draft.is_swap() and not @draft.is_renamed() { return }
+
+  <div class="offer {if @draft.is_swap() { "tone-open" } else { "tone-near" }}">
+    <p role="status">
+      if @draft.is_swap() {
+        "Saving drops the answers from {@draft.original.supplier}. What you enter now is kept."
+      } else {
+        "Saving keeps the answers from {@draft.original.supplier}, but not an earlier confirmation."
+      }
+    </p>
+    if @draft.could_be_renamed() {
+      <label>
+        <input
+          type="checkbox"
+          checked={@draft.is_renamed()}
+          on.change={@draft.renamed_to = if checked { @draft.supplier } else { none }}
+        />
+        "It's the same supplier, renamed"
+      </label>
+    }
   </div>
 }
 

@@ -29,6 +29,8 @@ pub type Draft {
   pub nights: Nights,
   extra_spots: List<ExtraSpot>,
   entries: List<Entry> = [],
+  // The agent vouches for one name, so that her word doesn't pass to the next that she types.
+  pub renamed_to: Text? = none,
 }
 
 pub fn Draft.new(original: Card) -> Draft {
@@ -42,16 +44,27 @@ pub fn Draft.new(original: Card) -> Draft {
   }
 }
 
-// Whether the card had a supplier, and now has another or none.
-pub fn Draft.is_swap(self) -> Bool {
+fn Draft.has_lost_name(self) -> Bool {
   not @original.supplier.is_empty() and not is_same_supplier(@original.supplier, @supplier)
 }
+
+pub fn Draft.could_be_renamed(self) -> Bool {
+  @has_lost_name() and not unicode.trim(@supplier).is_empty()
+}
+
+pub fn Draft.is_renamed(self) -> Bool {
+  @could_be_renamed() and @renamed_to is some(name) and is_same_supplier(name, @supplier)
+}
+
+// Whether the card had a supplier, and now has another or none.
+pub fn Draft.is_swap(self) -> Bool { @has_lost_name() and not @is_renamed() }
 
 fn Draft.is_for(self, owner: Owner) -> Bool {
   match owner {
     :whoever => true
     :newcomer => @is_swap()
     :only(supplier) => is_same_supplier(supplier, @supplier)
+      or (is_same_supplier(supplier, @original.supplier) and not @is_swap())
   }
 }
 

@@ -32,6 +32,8 @@ test "every view fits a phone" {
   tab.click("Days")
   tab.click("Garden room")
   expect not tab.overflows_horizontally(css(".form-body"))
+  tab.type("Supplier", "Hotel Miramar")
+  expect not tab.overflows_horizontally(css(".form-body"))
 }
 
 test "a toast doesn't cover the Save button" {

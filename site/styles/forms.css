@@ -50,6 +50,7 @@
 .effect { display: flex; flex-wrap: wrap; justify-content: space-between; gap: 0 1rem }
 
 .field-row .short-field { flex: 0 0 4.5rem }
+.field-row .offer { flex-basis: 100% }
 .measurements, .agreement { display: grid; align-self: start; gap: .5rem }
 .asked-on { display: flex; align-items: center; gap: .75rem; input { width: auto } }
 

@@ -85,8 +85,8 @@ view Description(edit draft: Draft, claimed: Str) {
         view row(name) { {name} }
       </combobox.Combobox>
     </label>
+    <SupplierChange draft={edit @draft}/>
   </div>
-  <SupplierChange draft={edit @draft}/>
   <div class="field-row">
     <label>
       "Day"

@@ -1,6 +1,7 @@
 // Uses a card's form in any order, beside a model that keeps a separate sheet of answers for each
 // name that the card could be saved with. The form and the saved card have to match that one sheet.
 import json
+import random
 import test_tabs { BrowserTab, css, open_blank_tab }
 import ./rules/card { Card }
 import ./rules/shelf { Shelf }
@@ -28,7 +29,6 @@ table Name | typed: Str        | firm: Str {
 type Position = Int where 0 <= it < 4
 type Answer = figure(Position, is_as_before: Bool) | no_lift | claimed | asked_on | agreed
 type Step = name(Name) | enter(Answer) | copy_figures | renamed | save
-type Steps = List<Step> where it.size <= 16
 
 data Sheet {
   figures: List<Text> = ["", "", "", ""],
@@ -167,11 +167,21 @@ table Opening   | steps: List<Step> {
   copied_to_new | [:name(:nobody), :save, :name(:capitals), :copy_figures]
 }
 
-test "a card shows and saves just the answers of the supplier that it names" (
-  opening: Opening,
-  steps: Steps,
-  last_name: Name,
-) {
+fn draw_step(edit rng: random.Rng) -> Step {
+  match rng.below(14) {
+    0..=3 => :name(Name.all[rng.below(Name.all.size)])
+    4..=5 => :enter(:figure(rng.below(4), rng.chance(0.5)))
+    6 => :enter(:no_lift)
+    7 => :enter(:claimed)
+    8 => :enter(:asked_on)
+    9 => :enter(:agreed)
+    10 => :copy_figures
+    11 => :renamed
+    else => :save
+  }
+}
+
+test "a card shows and saves just the answers of the supplier that it names" {
   set_time_limit(120s)
 
   // Two vans are enough, and are quicker to draw.
@@ -189,5 +199,9 @@ test "a card shows and saves just the answers of the supplier that it names" (
     agreed_by: :rota,
   })
 
-  for step in opening.steps + steps + [:name(last_name), :save] { take_step(tab, edit model, step) }
+  opening = Opening.all[each(0..Opening.all.size)]
+  for step in opening.steps { take_step(tab, edit model, step) }
+
+  var rng = random.new(Int(opening))
+  for _ in 0..80 { take_step(tab, edit model, draw_step(edit rng)) }
 }

@@ -57,7 +57,17 @@ pub fn Draft.is_renamed(self) -> Bool {
 }
 
 // Whether the card had a supplier, and now has another or none.
-pub fn Draft.is_swap(self) -> Bool { @has_lost_name() and not @is_renamed() }
+pub fn Draft.is_swap(self) -> Bool {
+  spec name = unicode.name_key(@supplier)
+  spec is_vouched_for = @renamed_to is some(vouched) and unicode.name_key(vouched) == name
+  claim if @original.supplier.is_empty() or unicode.name_key(@original.supplier) == name {
+    not result
+  } else {
+    result == (unicode.trim(@supplier).is_empty() or not is_vouched_for)
+  }
+
+  @has_lost_name() and not @is_renamed()
+}
 
 fn Draft.is_for(self, owner: Owner) -> Bool {
   match owner {
@@ -68,8 +78,45 @@ fn Draft.is_for(self, owner: Owner) -> Bool {
   }
 }
 
+spec fn have_same_answers(a: Card, b: Card) -> Bool {
+  identical(a.figures, b.figures)
+    and (a.has_no_lift, a.claimed, a.asked_on, a.agreed)
+      == (b.has_no_lift, b.claimed, b.asked_on, b.agreed)
+}
+
+// The agent entered this answer herself, or took it from a card of the supplier that's now named.
+spec fn Draft.was_given(self, answer: Answer) -> Bool {
+  any entry in @entries {
+    entry.answer == answer and match entry.owner {
+      :only(supplier) => unicode.name_key(supplier) == unicode.name_key(@supplier)
+      else => true
+    }
+  }
+}
+
 // The card that the form shows, and that Save stores.
 pub fn Draft.card(self) -> Card {
+  // A new supplier is never credited with another's answer.
+  claim if @is_swap() {
+    every spot, figure in result.figures { @was_given(:figure(spot, figure)) }
+  }
+
+  claim if @is_swap() and result.has_no_lift { @was_given(:no_lift(true)) }
+  claim if @is_swap() and result.claimed != "" { @was_given(:claimed(result.claimed)) }
+  claim if @is_swap() and result.asked_on is not none { @was_given(:asked_on(result.asked_on)) }
+  claim if @is_swap() and result.agreed is some(terms) {
+    terms.supplier == result.supplier and any entry in @entries { entry.answer is :agreed(some(_)) }
+  }
+
+  // The old supplier loses nothing to a swap that's called off, and gains nothing from it.
+  claim if not @is_swap() and @entries.all(entry => entry.owner == :newcomer) {
+    have_same_answers(result, @original)
+  }
+
+  claim result.id == @original.id and result.kind == @original.kind
+  claim result.title == unicode.trim(@title) and result.supplier == unicode.trim(@supplier)
+  claim result.day == @day and result.nights == @nights and result.extra_spots == @extra_spots
+
   blank = Card { id: @original.id, kind: @original.kind, day: @day }
   var card = Card {
     ..if @is_swap() { blank } else { @original },

@@ -197,3 +197,21 @@ test "the agent's own spot stays, and has to be measured again" {
   expect letter_to(tab, "Hotel Miramar").1
     .contains("8. What is the measured clear width of “Terrace door”?")
 }
+
+test "picking another unit doesn't give one supplier's number to the next" {
+  tab = open_tab("/")
+  is_copied = each(false, true)
+  tab.click(if is_copied { "Taxi back from dinner" } else { "Van to the airport" })
+  if is_copied {
+    tab.type("Supplier", "Rota Livre Vans")
+    tab.click("Copy its figures")
+  }
+
+  tab.type("Highest step or curb", "1")
+  tab.type("Highest step or curb, unit", "in")
+  for unit in ["st", "lb"] { tab.type("Ramp or lift limit, unit", unit) }
+  expect tab.texts(css("output"))[3] == "61.3 kg over the limit"
+  tab.type("Supplier", "Ribeira Cabs")
+  expect tab.texts(css("output"))
+    == ["not measured", "1.4 cm to spare", "not measured", "not measured"]
+}

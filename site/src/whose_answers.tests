@@ -28,7 +28,7 @@ table Name | typed: Str        | firm: Str {
 
 type Position = Int where 0 <= it < 4
 type Answer = figure(Position, is_as_before: Bool) | no_lift | claimed | asked_on | agreed
-type Step = name(Name) | enter(Answer) | copy_figures | renamed | save
+type Step = name(Name) | enter(Answer) | pick_units | copy_figures | renamed | save
 
 data Sheet {
   figures: List<Text> = ["", "", "", ""],
@@ -132,6 +132,11 @@ fn take_step(tab: BrowserTab, edit model: Model, step: Step) {
       model.name = name
     }
     :enter(answer) => enter(tab, edit model, answer)
+    // This enters no number, so no sheet changes.
+    :pick_units => for spot in van_spots[..2] {
+      field = "{spot.label}, unit"
+      tab.type(field, if tab.value(field) == "mm" { "cm" } else { "mm" })
+    }
     :copy_figures => if model.name.firm == "rota" and model.sheet().figures.all(it => it == "") {
       tab.click("Copy its figures")
       for choice, edit sheet in model.sheets {
@@ -158,17 +163,18 @@ fn take_step(tab: BrowserTab, edit model: Model, step: Step) {
   check_form(tab, model)
 }
 
-// Drawn steps seldom reach a copy or a renaming by themselves.
+// Each walk begins with one of these, since drawn steps seldom reach them by themselves.
 table Opening   | steps: List<Step> {
   as_it_is      | []
   swapped       | [:name(:cabs)]
   renamed       | [:name(:cabs), :renamed]
+  other_units   | [:pick_units, :name(:cabs)]
   copied        | [:name(:cabs), :enter(:figure(0, false)), :save, :name(:rota), :copy_figures]
   copied_to_new | [:name(:nobody), :save, :name(:capitals), :copy_figures]
 }
 
 fn draw_step(edit rng: random.Rng) -> Step {
-  match rng.below(14) {
+  match rng.below(15) {
     0..=3 => :name(Name.all[rng.below(Name.all.size)])
     4..=5 => :enter(:figure(rng.below(4), rng.chance(0.5)))
     6 => :enter(:no_lift)
@@ -177,6 +183,7 @@ fn draw_step(edit rng: random.Rng) -> Step {
     9 => :enter(:agreed)
     10 => :copy_figures
     11 => :renamed
+    12 => :pick_units
     else => :save
   }
 }

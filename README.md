@@ -30,7 +30,8 @@ the supplier that they came from. The form always shows what Save will store.
 - **Saving with another supplier, or with none,** drops all of those. The title, the place in the
   trip, the nights and your own spots stay.
 - **What you enter before that Save** is the new supplier's, whether you enter it before or after
-  the name. Figures that you copy from another ride count only for that ride's supplier.
+  the name. Picking a unit doesn't make an old number theirs, and figures that you copy from another
+  ride count only for that ride's supplier.
 - **Cancel, Undo or typing the old name back** restores the old answers. What you entered for the
   new supplier doesn't go to the old one.
 - **Names that share a letter,** such as those that differ only in capitals, are one supplier.
@@ -40,6 +41,8 @@ the supplier that they came from. The form always shows what Save will store.
   for the name that was typed, and never for a blank.
 - **Changing only a title keeps the answers.** So another room or vehicle from the same supplier
   needs a new card.
+- **Saved trips open as they are.** They don't record who gave a figure, so the page takes each
+  card's answers to be those of the supplier that it names.
 
 ## Its rules
 
@@ -55,6 +58,7 @@ new chair rechecks everything. The rules are in site/src/rules, and the proofs c
 | A confirmed card | It's confirmed exactly when every spot fits and the supplier has agreed to its current terms. A move on the board changes no figure, and reaches Confirmed only if all of them fit. | Working out the terms, which are the supplier, the dates and a transfer's two ends |
 | A confirmed day | It's confirmed exactly when it has stops, all of them are confirmed, a transfer joins each two places, and it has a room for the night or is the last. Its stops include every card that touches it. | The order of the stops |
 | The weakest link | It's a misfit whenever the day has one, and it's a fit only if the day is confirmed. | The ranking between those, and among margins |
+| Answers stay with their supplier | When a supplier is replaced or erased, and not marked as renamed, each answer on the card was entered in that form or copied from the new supplier, and any confirmation is in the new name. An answer is on the card as soon as it's entered. Calling a swap off restores the old answers, if all that was entered was for the new supplier. | Noting whom each typed or copied answer is for, keeping it through later edits, and that the form shows and saves that card |
 | Questions | A card asks for each missing figure, and for none that was given. It asks for dates exactly when they aren't agreed and nothing is known not to fit. | Grouping by supplier, and the letters |
 
 What the page draws, its forms, dragging, undo, storage and files are only tested. Printing isn't

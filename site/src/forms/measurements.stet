@@ -4,6 +4,7 @@ import ../rules/doubts { is_oddly_wide }
 import ../rules/draft { Draft }
 import ../rules/part { Finding, Part }
 import ../rules/spots { ExtraSpot }
+import ../rules/units { Figure }
 import ../rules/weakest { Risk }
 import ../store
 import ../views/wording { need_text, tone, verdict_text }
@@ -57,6 +58,19 @@ view Row(edit draft: Draft, part: Part, finding: Finding) {
 
   live spot = finding.spot
 
+  fn record(figure: Figure?) {
+    if figure is some(now)
+        and @shown is some(before)
+        and now.amount == before.amount
+        and now.unit != before.unit {
+      @draft.change_unit(@spot, now)
+    } else {
+      @draft.enter(:figure(@spot, figure))
+    }
+
+    @shown = figure
+  }
+
   // The field keeps its own text, so it starts over when anything else changes its figure.
   task follow_figure {
     restart on finding.figure
@@ -94,10 +108,7 @@ view Row(edit draft: Draft, part: Part, finding: Finding) {
       label={@spot.label()}
       dimension={@spot.gauge().dimension}
       initial={finding.figure}
-      on.change={
-        @shown = value
-        @draft.enter(:figure(@spot, value))
-      }
+      on.change={record(value)}
     />
   </div>
 }

@@ -1,5 +1,5 @@
 // A card while its form is open. Answers belong to the supplier that they came from, and the name
-// can change until the card is saved. So a draft overwrites nothing, and works out which answers
+// can change until the card is saved. So a draft keeps them all, and works out which of them
 // go with the name that it has now.
 import time { Date }
 import unicode
@@ -84,6 +84,16 @@ spec fn have_same_answers(a: Card, b: Card) -> Bool {
       == (b.has_no_lift, b.claimed, b.asked_on, b.agreed)
 }
 
+spec fn has_answer(card: Card, answer: Answer) -> Bool {
+  match answer {
+    :figure(spot, figure) => card.figures.get(spot) == figure
+    :no_lift(has_no_lift) => card.has_no_lift == has_no_lift
+    :claimed(words) => card.claimed == words
+    :asked_on(date) => card.asked_on == date
+    :agreed(terms) => (card.agreed is none) == (terms is none)
+  }
+}
+
 // The agent entered this answer herself, or took it from a card of the supplier that's now named.
 spec fn Draft.was_given(self, answer: Answer) -> Bool {
   any entry in @entries {
@@ -111,6 +121,10 @@ pub fn Draft.card(self) -> Card {
   // The old supplier loses nothing to a swap that's called off, and gains nothing from it.
   claim if not @is_swap() and @entries.all(entry => entry.owner == :newcomer) {
     have_same_answers(result, @original)
+  }
+
+  claim if @entries.last() is some(entry) and @is_for(entry.owner) {
+    has_answer(result, entry.answer)
   }
 
   claim result.id == @original.id and result.kind == @original.kind
@@ -143,7 +157,23 @@ pub fn Draft.card(self) -> Card {
 }
 
 pub fn Draft.enter(edit self, answer: Answer) {
+  claim has_answer(@card(), answer)
+
   @entries.push(Entry { answer, owner: if @is_swap() { :newcomer } else { :whoever } })
+}
+
+// Picking a unit isn't entering a number, so the figure keeps its owner.
+pub fn Draft.change_unit(edit self, spot: Spot, figure: Figure) {
+  answer = Answer.figure(spot, figure)
+  source = @entries.find_last_where(entry => {
+    @is_for(entry.owner) and entry.answer is :figure(other, _) and other == spot
+  })
+
+  match source {
+    some(position) => @entries[position].answer = answer
+    // It goes first, so that it covers nothing that was entered for a newcomer.
+    none => @entries.insert(0, Entry { answer, owner: :only(@original.supplier) })
+  }
 }
 
 // The agent didn't enter these, so they stay with the other card's supplier.

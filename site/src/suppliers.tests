@@ -1,4 +1,8 @@
+import json
 import test_tabs { BrowserTab, css, in_row, open_tab }
+import ./rules/examples { change }
+import ./rules/shelf { Shelf }
+import ./sample { sample_trip }
 
 with test_tabs
 
@@ -214,4 +218,16 @@ test "picking another unit doesn't give one supplier's number to the next" {
   tab.type("Supplier", "Ribeira Cabs")
   expect tab.texts(css("output"))
     == ["not measured", "1.4 cm to spare", "not measured", "not measured"]
+}
+
+test "a saved card keeps its answers, even if it was confirmed under another name" {
+  var trip = sample_trip()
+  change(edit trip, 2, card => card.supplier = "Hotel Camélias")
+  tab = open_tab("/")
+  tab.store(:local, "trips", json.encode(Shelf { open: trip }))
+  tab.reload()
+  tab.click("Garden room")
+  tab.click("Save")
+  expect room_status(tab) == "Measured, The plan changed, so confirm it again"
+  expect tab.is_disabled("Undo")
 }

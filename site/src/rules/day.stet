@@ -2,7 +2,7 @@
 import time { Date }
 import ./card { Card }
 import ./part { Part, suits_everywhere }
-import ./trip { Trip, Visit }
+import ./trip { Trip, Visit, sleeps_in }
 
 // `stranded_at` is the place before this one, if no transfer leads here from there.
 pub data Link { part: Part, visit: Visit, stranded_at: Card? }
@@ -54,11 +54,40 @@ spec fn holds_together(trip: Trip, day: Int) -> Bool {
     from.kind == :transfer or to.kind == :transfer or from.id == to.id
   }
 
-  has_bed = any card in trip.cards {
-    card.kind == :room and card.day <= day < card.day + card.nights
+  is_last = day >= trip.day_count() - 1
+  stops.size > 0 and are_confirmed and are_joined and (has_bed(trip, day) or is_last)
+}
+
+spec fn has_bed(trip: Trip, night: Int) -> Bool {
+  any card in trip.cards {
+    card.kind == :room and card.day <= night < card.day + card.nights
+  }
+}
+
+// On a confirmed day nobody is stranded: in last night's room, between two places, or at the last
+// outing. This goes by the agent's own order of the cards, and not by `Trip.stops`.
+pub proof fn never_stranded(trip: Trip, index: Int) {
+  require trip.stops(index) returns _
+  require holds_together(trip, index)
+
+  spec planned = trip.planned(index)
+  claim if has_bed(trip, index - 1) and planned.first() is some(card) { card.kind == :transfer }
+  claim every i in 1..planned.size {
+    planned[i - 1].kind == :transfer or planned[i].kind == :transfer
   }
 
-  stops.size > 0 and are_confirmed and are_joined and (has_bed or day >= trip.day_count() - 1)
+  claim if has_bed(trip, index) and planned.last() is some(card) { card.kind != :outing }
+
+  spec stops = trip.stops(index)
+  spec woken = trip.beds(index - 1).size
+  prove stops.size >= woken + planned.size
+  prove every i, card in planned { identical(stops[woken + i].card, card) }
+  prove every i in 0..woken { identical(stops[i].card, trip.beds(index - 1)[i]) }
+  prove every i in 1..planned.size { planned[i - 1].id != planned[i].id }
+  prove not has_bed(trip, index) or not trip.beds(index).is_empty()
+  prove every i in woken + planned.size..stops.size {
+    sleeps_in(stops[i].card, index) and stops[i].card.id != planned.last()?.id
+  }
 }
 
 pub fn days_of(trip: Trip) -> List<Day> {

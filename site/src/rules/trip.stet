@@ -79,6 +79,15 @@ pub fn Trip.date_of(self, day: Int) -> Date {
 pub type Visit = morning | planned | evening
 pub data Stop { card: Card, visit: Visit }
 
+// Says what `Card.is_bed_for` should, without calling it.
+pub spec fn sleeps_in(card: Card, night: Int) -> Bool {
+  card.kind == :room and card.day <= night < card.day + card.nights
+}
+
+pub spec fn Trip.beds(self, night: Int) -> [Card] { @cards.filter(card => sleeps_in(card, night)) }
+
+pub spec fn Trip.planned(self, day: Int) -> [Card] { @cards.filter(card => card.day == day) }
+
 // Everywhere that the traveler goes on a day, from last night's room to tonight's.
 pub fn Trip.stops(self, day: Int) -> List<Stop> {
   claim every card in @cards {
@@ -87,10 +96,27 @@ pub fn Trip.stops(self, day: Int) -> List<Stop> {
     }
   }
 
+  // Last night's room comes first, and then the day's own cards in the agent's order. Last comes
+  // the way back to tonight's room, unless the traveler is there already.
+  spec left = @beds(day - 1)
+  spec by_day = left + @planned(day)
+  spec way_back = @cards.filter(card => sleeps_in(card, day) and card.id != by_day.last()?.id)
+  claim identical(result.map(stop => stop.card), by_day + way_back)
+  claim every i, stop in result {
+    stop.visit
+      == if i < left.size { :morning } else if i < by_day.size { :planned } else { :evening }
+  }
+
+  // The traveler is never left out for the night.
+  claim if not @beds(day).is_empty() { result.last() is some(stop) and sleeps_in(stop.card, day) }
+
   waking = @cards.filter(card => card.is_bed_for(day - 1))
   planned = @cards.filter(card => card.day == day)
   last_id = (waking + planned).last()?.id
   returning = @cards.filter(card => card.is_bed_for(day) and card.id != last_id)
+  prove identical(waking, left)
+  prove last_id == by_day.last()?.id
+  prove identical(returning, way_back)
   visits(waking, :morning) + visits(planned, :planned) + visits(returning, :evening)
 }
 

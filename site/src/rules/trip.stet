@@ -72,6 +72,9 @@ pub fn Trip.day_count(self) -> Int {
 }
 
 pub fn Trip.date_of(self, day: Int) -> Date {
+  claim time.epoch_day(result) == time.epoch_day(@details.start) + day
+
+  proof time.date_round_trip_from_day(time.epoch_day(@details.start) + day)
   @details.start.plus_days(day) else panic("a trip ends within two years of its start")
 }
 
@@ -122,8 +125,18 @@ pub fn Trip.stops(self, day: Int) -> List<Stop> {
 
 fn visits(cards: [Card], visit: Visit) -> List<Stop> { cards.map(card => Stop { card, visit }) }
 
+// A card's first and last dates, in days since 1970.
+spec fn Trip.dates_of(self, card: Card) -> (Int, Int) {
+  first = time.epoch_day(@details.start) + card.day
+  (first, first + if card.kind == :room { card.nights } else { 0 })
+}
+
 // What the plan, as it now stands, needs this card's supplier to agree to.
 pub fn Trip.terms(self, card: Card) -> Terms {
+  claim result.supplier == card.supplier
+  claim (time.epoch_day(result.first_date), time.epoch_day(result.last_date)) == @dates_of(card)
+  claim (result.from, result.to) == @ends(card)
+
   (from, to) = @ends(card)
   Terms {
     supplier: card.supplier,
@@ -134,8 +147,28 @@ pub fn Trip.terms(self, card: Card) -> Terms {
   }
 }
 
+// Whether `end` names the stop at this position, or is none where there's no stop.
+spec fn is_end(end: End?, stops: [Stop], position: Int) -> Bool {
+  if position < 0 or position >= stops.size { return end is none }
+  card = stops[position].card
+  end is some(it) and it.id == card.id and it.name == known_as(card)
+}
+
+spec fn known_as(card: Card) -> [u8] {
+  if card.kind == :room and card.supplier != "" { card.supplier } else { card.title }
+}
+
 // The stops on each side of a transfer. A trip's first transfer has none before it.
 fn Trip.ends(self, card: Card) -> (End?, End?) {
+  claim if card.kind != :transfer { result == (none, none) }
+  claim if card.kind == :transfer {
+    every i, stop in @stops(card.day) {
+      if identical(stop.card, card) {
+        is_end(result.0, @stops(card.day), i - 1) and is_end(result.1, @stops(card.day), i + 1)
+      }
+    }
+  }
+
   if card.is_place() { return (none, none) }
 
   stops = @stops(card.day)
@@ -143,7 +176,39 @@ fn Trip.ends(self, card: Card) -> (End?, End?) {
   (stops[..position].last()?.card.as_end(), stops.get(position + 1)?.card.as_end())
 }
 
+// A supplier's yes is never taken for other dates, for another supplier, or for another journey,
+// however the trip has changed since it was given.
+pub proof fn yes_is_for_one_booking(before: Trip, agreed: Card, after: Trip, card: Card) {
+  require card.agreed == before.terms(agreed)
+  require after.part(card).stage() == :confirmed
+
+  claim card.supplier == agreed.supplier
+  claim after.dates_of(card) == before.dates_of(agreed)
+  claim if agreed.kind == :transfer and card.kind == :transfer {
+    (was, now) = (before.stops(agreed.day), after.stops(card.day))
+    every i in 0..was.size {
+      every j in 0..now.size {
+        if identical(was[i].card, agreed) and identical(now[j].card, card) {
+          are_alike(was, i - 1, now, j - 1) and are_alike(was, i + 1, now, j + 1)
+        }
+      }
+    }
+  }
+}
+
+// Either neither day has a stop there, or both have the same card under the same name.
+spec fn are_alike(was: [Stop], i: Int, now: [Stop], j: Int) -> Bool {
+  if not 0 <= i < was.size { return not 0 <= j < now.size }
+  0 <= j < now.size
+    and was[i].card.id == now[j].card.id
+    and known_as(was[i].card) == known_as(now[j].card)
+}
+
 pub fn Trip.part(self, card: Card) -> Part {
+  claim identical(result.card, card)
+    and result.traveler == @traveler
+    and result.terms == @terms(card)
+
   Part { card, traveler: @traveler, terms: @terms(card) }
 }
 

@@ -49,6 +49,21 @@ test "a transfer to one hotel doesn't count as one to another" {
   expect lapsed(trip) == ["Van in", "Hotel", "Tram out", "Tram back", "Van out"]
 }
 
+test "a transfer knows an outing by its title, and a room by its hotel" {
+  var trip = agreed_trip([
+    roomy(1, :outing, "Museum"),
+    roomy(2, :transfer, "Tram"),
+    Card { ..roomy(3, :room, "Room 4"), supplier: "Miramar" },
+  ])
+
+  change(edit trip, 3, card => card.title = "Room 5")
+  expect lapsed(trip).is_empty()
+  change(edit trip, 1, card => card.supplier = "City Guides")
+  expect lapsed(trip) == ["Museum"]
+  change(edit trip, 1, card => card.title = "Zoo")
+  expect lapsed(trip) == ["Zoo", "Tram"]
+}
+
 test "a train doesn't reach the hotel just because the taxi after it was deleted" {
   var trip = agreed_trip([roomy(1, :transfer, "Train"), roomy(2, :transfer), roomy(3, :room)])
   trip.remove(2)

@@ -37,8 +37,23 @@ pub fn Trip.card(self, id: CardId) -> Card? { @cards.first_where(card => card.id
 // The card isn't part of the trip until it's `put` there.
 pub fn Trip.blank_card(self, kind: Kind, day: DayIndex) -> Card { Card { id: @next_id, kind, day } }
 
+// All the other cards, in their order.
+spec fn without(cards: [Card], id: CardId) -> [Card] { cards.filter(card => card.id != id) }
+
 // Adds a card or replaces it. One that's new to its day goes just before another, or at the end.
 pub fn Trip.put(edit self, card: Card, before: CardId? = none) {
+  claim any other in @cards { identical(other, card) }
+  claim identical(without(@cards, card.id), without(old @cards, card.id))
+
+  // A card that stays on its day keeps its place.
+  claim every i, other in old @cards {
+    if other.id == card.id and other.day == card.day {
+      identical(@cards, (old @cards).with_item_at(i, card))
+    }
+  }
+
+  claim @details == old @details and @traveler == old @traveler
+
   if @cards.find_where(other => other.id == card.id) is some(position) {
     has_moved = @cards[position].day != card.day
     @cards[position] = card
@@ -50,6 +65,8 @@ pub fn Trip.put(edit self, card: Card, before: CardId? = none) {
 }
 
 pub fn Trip.remove(edit self, id: CardId) {
+  claim identical(@cards, without(old @cards, id))
+
   position = @cards.find_where(card => card.id == id) else return
   _ = @cards.remove(position)
 }
@@ -57,10 +74,32 @@ pub fn Trip.remove(edit self, id: CardId) {
 // Puts a card just before another, or else at the end of the day.
 pub fn Trip.move(edit self, id: CardId, day: DayIndex, before: CardId?) {
   claim is_permutation(@cards.map(card => card.id), (old @cards).map(card => card.id))
+  claim identical(without(@cards, id), without(old @cards, id))
+  claim every card in old @cards {
+    if card.id == id {
+      any moved in @cards { identical(moved, Card { ..card, day }) }
+    }
+  }
+
+  claim every i, card in @cards {
+    if card.id == id {
+      @cards.get(i + 1)?.id
+        == if before != id and @cards.any(other => other.id == before) { before } else { none }
+    }
+  }
 
   position = @cards.find_where(card => card.id == id) else return
   moved = Card { ..@cards.remove(position), day }
-  @cards.insert(@cards.find_where(card => card.id == before) else @cards.size, moved)
+  spec others = @cards
+  prove identical(others, without(old @cards, id))
+  landing = @cards.find_where(card => card.id == before) else @cards.size
+  proof leaves_out(others[..landing], moved, others[landing..])
+  @cards.insert(landing, moved)
+}
+
+proof fn leaves_out(earlier: [Card], card: Card, later: [Card]) {
+  require every other in earlier + later { other.id != card.id }
+  claim identical(without(earlier + [card] + later, card.id), earlier + later)
 }
 
 // The trip grows to hold its cards, so shortening it can't hide one.
@@ -214,7 +253,14 @@ pub fn Trip.part(self, card: Card) -> Part {
 
 // Every card, in the order of the trip.
 pub fn Trip.parts(self) -> List<Part> {
-  @cards.sorted_by(card => card.day).map(card => @part(card))
+  claim is_permutation(result.map(part => part.card), @cards)
+  claim every part in result { identical(part, @part(part.card)) }
+  claim every i in 1..result.size { result[i - 1].card.day <= result[i].card.day }
+
+  in_order = @cards.sorted_by(card => card.day)
+  parts = in_order.map(card => @part(card))
+  prove identical(parts.map(part => part.card), in_order)
+  parts
 }
 
 // Records that the supplier has agreed to the plan as it now stands.

@@ -1,6 +1,6 @@
 // Whether one measurement suits the traveler, and how to show it without flattering it.
 import ./traveler { Gauge, Traveler }
-import ./units { Figure, System, Unit, to_tenths, usual_unit, write_tenths }
+import ./units { Figure, System, Unit, ticks_meant, to_tenths, usual_unit, write_tenths }
 
 // The amounts are in ticks.
 pub type Verdict = fits(spare: Int) | misfit(shortfall: Int) | unknown
@@ -10,6 +10,15 @@ pub fn judge(traveler: Traveler, gauge: Gauge, figure: Figure?) -> Verdict {
   claim if figure is none or traveler.need(gauge) is none { result == :unknown }
   claim if figure?.unit.dimension == gauge.dimension and traveler.need(gauge) is not none {
     result != :unknown
+  }
+
+  // The margin is the whole distance between the figure and the need.
+  claim if figure is some(measured) and traveler.need(gauge) is some(need) {
+    match result {
+      :fits(spare) => spare == (measured.ticks() - need).abs()
+      :misfit(shortfall) => shortfall == (measured.ticks() - need).abs()
+      :unknown => true
+    }
   }
 
   measured = figure else return :unknown
@@ -66,15 +75,55 @@ pub proof fn rounding_never_flatters(measured: Int, need: Int, gauge: Gauge, uni
   claim if gauge != :step and measured < need { shown < wanted }
 }
 
+// The text is in this unit, and says no more than the true size, but is within a tenth of it.
+spec fn is_rounded_down(text: [u8], ticks: Int, unit: Unit) -> Bool {
+  ticks_meant(text, unit) is some(shown) and shown <= ticks and 10 * (ticks - shown) < one(unit)
+}
+
+spec fn is_rounded_up(text: [u8], ticks: Int, unit: Unit) -> Bool {
+  ticks_meant(text, unit) is some(shown) and shown >= ticks and 10 * (shown - ticks) < one(unit)
+}
+
+spec fn one(unit: Unit) -> Int { 10_000 * unit.ticks }
+
 pub fn write_measured(figure: Figure, gauge: Gauge, system: System) -> Text {
+  spec shown_in = usual_unit(system, figure.unit.dimension)
+  claim if gauge == :step {
+    is_rounded_up(result, figure.ticks(), shown_in)
+  } else {
+    is_rounded_down(result, figure.ticks(), shown_in)
+  }
+
   unit = usual_unit(system, figure.unit.dimension)
   if figure.unit == unit { return figure.text() }
   write_tenths(measured_tenths(figure.ticks(), gauge, unit), unit)
 }
 
 pub fn write_need(ticks: Int, gauge: Gauge, system: System) -> Text {
+  spec shown_in = usual_unit(system, gauge.dimension)
+  claim if gauge == :step {
+    is_rounded_down(result, ticks, shown_in)
+  } else {
+    is_rounded_up(result, ticks, shown_in)
+  }
+
   unit = usual_unit(system, gauge.dimension)
   write_tenths(need_tenths(ticks, gauge, unit), unit)
+}
+
+// The same holds of the very words that the page shows, in either system.
+pub proof fn misfit_never_reads_as_fit(
+  traveler: Traveler,
+  gauge: Gauge,
+  figure: Figure,
+  system: System,
+) {
+  claim if judge(traveler, gauge, figure) is :misfit(_) and traveler.need(gauge) is some(need) {
+    unit = usual_unit(system, gauge.dimension)
+    ticks_meant(write_measured(figure, gauge, system), unit) is some(shown)
+      and ticks_meant(write_need(need, gauge, system), unit) is some(wanted)
+      and if gauge == :step { shown > wanted } else { shown < wanted }
+  }
 }
 
 table fault(gauge: Gauge) -> Str {
@@ -85,6 +134,15 @@ table fault(gauge: Gauge) -> Str {
 
 // Room to spare is rounded down, and a shortfall is rounded up.
 pub fn Verdict.text(self, gauge: Gauge, system: System) -> Text {
+  spec shown_in = usual_unit(system, gauge.dimension)
+  claim match self {
+    :fits(spare) => result.bytes.strip_suffix(" to spare") is some(size)
+      and is_rounded_down(size, spare, shown_in)
+    :misfit(shortfall) => result.bytes.strip_suffix(" " + fault(gauge).bytes) is some(size)
+      and is_rounded_up(size, shortfall, shown_in)
+    :unknown => result == "not known"
+  }
+
   unit = usual_unit(system, gauge.dimension)
   match self {
     :fits(spare) => "{write_tenths(to_tenths(spare, unit, :down), unit)} to spare"

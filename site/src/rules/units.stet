@@ -1,7 +1,7 @@
 // Lengths and weights. They're compared in ticks, which are so small that every amount of every
 // unit is a whole number of them. So a comparison never rounds, and only what's shown does.
 import json { Json }
-import ./amount { Amount, parts_in_one }
+import ./amount { Amount, parts_in_one, parts_meant, point_is_read }
 
 pub type Dimension = length | weight
 
@@ -50,7 +50,18 @@ pub fn Figure.ticks(self) -> Int {
   @amount.parts * @unit.ticks
 }
 
-pub fn Figure.text(self) -> Text { "{@amount} {@unit.symbol()}" }
+// The size that a person reads in a text such as "81.5 cm". It's none for a text in another unit.
+pub spec fn ticks_meant(text: [u8], unit: Unit) -> Int? {
+  opaque
+  number = try text.strip_suffix(" " + unit.symbol().bytes)
+  (try parts_meant(number)) * unit.ticks
+}
+
+pub fn Figure.text(self) -> Text {
+  claim ticks_meant(result, @unit) == @amount.parts * @unit.ticks
+
+  "{@amount} {@unit.symbol()}"
+}
 
 pub type Rounding = down | up
 
@@ -70,7 +81,13 @@ pub fn to_tenths(ticks: Int, unit: Unit, rounding: Rounding) -> Int {
 // Writes 815 tenths as "81.5 cm".
 pub fn write_tenths(tenths: Int, unit: Unit) -> Text {
   require tenths >= 0
+  claim ticks_meant(result, unit) == tenths * unit.tenth()
 
+  proof point_is_read(
+    tenths / 10,
+    if tenths % 10 == 0 { "" } else { signed_decimal(tenths % 10) },
+    tenths * 1000,
+  )
   decimal = if tenths % 10 == 0 { "" } else { ".{tenths % 10}" }
   "{tenths / 10}{decimal} {unit.symbol()}"
 }

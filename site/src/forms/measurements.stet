@@ -63,7 +63,7 @@ view Row(edit draft: Draft, part: Part, finding: Finding) {
         and @shown is some(before)
         and now.amount == before.amount
         and now.unit != before.unit {
-      @draft.change_unit(@spot, now)
+      @draft.change_unit(@spot, now.unit)
     } else {
       @draft.enter(:figure(@spot, figure))
     }

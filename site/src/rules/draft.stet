@@ -1,11 +1,13 @@
 // A card while its form is open. Answers belong to the supplier that they came from, and the name
 // can change until the card is saved. So a draft keeps them all, and works out which of them
 // go with the name that it has now.
+part proofs/draft
+
 import time { Date }
 import unicode
 import ./card { Card, DayIndex, Nights, Terms, is_same_supplier }
 import ./spots { ExtraSpot, Spot }
-import ./units { Figure }
+import ./units { Figure, Unit }
 
 // Giving none erases an answer.
 pub type Answer =
@@ -17,7 +19,7 @@ pub type Answer =
 
 // Whose an answer is. What the agent enters goes with whichever supplier she saves, except that
 // what she entered for a newcomer never goes back to the supplier that it was to replace.
-type Owner = whoever | newcomer | only(supplier: Text)
+type Owner = whoever | newcomer | only(name_key: Text)
 
 data Entry { answer: Answer, owner: Owner }
 
@@ -34,6 +36,11 @@ pub type Draft {
 }
 
 pub fn Draft.new(original: Card) -> Draft {
+  // Opening a card and saving it changes no answer.
+  claim every topic: Topic {
+    result.answer(result.naming(), topic) == answer_in(original, topic)
+  }
+
   Draft {
     original,
     title: original.title,
@@ -73,8 +80,8 @@ fn Draft.is_for(self, owner: Owner) -> Bool {
   match owner {
     :whoever => true
     :newcomer => @is_swap()
-    :only(supplier) => is_same_supplier(supplier, @supplier)
-      or (is_same_supplier(supplier, @original.supplier) and not @is_swap())
+    :only(name) => name == unicode.name_key(@supplier)
+      or (name == unicode.name_key(@original.supplier) and not @is_swap())
   }
 }
 
@@ -98,14 +105,93 @@ spec fn has_answer(card: Card, answer: Answer) -> Bool {
 spec fn Draft.was_given(self, answer: Answer) -> Bool {
   any entry in @entries {
     entry.answer == answer and match entry.owner {
-      :only(supplier) => unicode.name_key(supplier) == unicode.name_key(@supplier)
+      :only(name) => name == unicode.name_key(@supplier)
       else => true
     }
   }
 }
 
+// What an answer is about. A card has one answer on each topic.
+type Topic = figure(Spot) | no_lift | claimed | asked_on | agreed
+
+spec fn Answer.topic(self) -> Topic {
+  match self {
+    :figure(spot, _) => :figure(spot)
+    :no_lift(_) => :no_lift
+    :claimed(_) => :claimed
+    :asked_on(_) => :asked_on
+    :agreed(_) => :agreed
+  }
+}
+
+spec fn answer_in(card: Card, topic: Topic) -> Answer {
+  match topic {
+    :figure(spot) => :figure(spot, card.figures.get(spot))
+    :no_lift => :no_lift(card.has_no_lift)
+    :claimed => :claimed(card.claimed)
+    :asked_on => :asked_on(card.asked_on)
+    :agreed => :agreed(card.agreed)
+  }
+}
+
+// The agent can go on to type any name, and to say that it's only a renaming.
+data Naming { supplier: Text, renamed_to: Text? }
+
+spec fn Draft.naming(self) -> Naming { Naming { supplier: @supplier, renamed_to: @renamed_to } }
+
+// The answers that would be saved under one name.
+data Sheet { original: Card, name: Text, key: Text, is_swap: Bool, original_key: Text }
+
+spec fn sheet_for(original: Card, naming: Naming) -> Sheet {
+  (key, original_key) = (unicode.name_key(naming.supplier), unicode.name_key(original.supplier))
+  name = unicode.trim(naming.supplier)
+  is_renamed =
+    name != "" and naming.renamed_to is some(vouched) and unicode.name_key(vouched) == key
+  is_swap = original.supplier != "" and key != original_key and not is_renamed
+  Sheet { original, name, key, is_swap, original_key }
+}
+
+spec fn Draft.sheet(self, naming: Naming) -> Sheet { sheet_for(@original, naming) }
+
+// Whether the sheet is this supplier's, under their own name or a new one.
+spec fn Sheet.is_of(self, key: Text) -> Bool {
+  key == @key or (key == @original_key and not @is_swap)
+}
+
+spec fn Sheet.counts(self, entry: Entry, topic: Topic) -> Bool {
+  entry.answer.topic() == topic and match entry.owner {
+    :whoever => true
+    :newcomer => @is_swap
+    :only(key) => @is_of(key)
+  }
+}
+
+// A confirmation is saved in the name that the card then has.
+spec fn Sheet.signed(self, answer: Answer) -> Answer {
+  :agreed(some(terms)) = answer else return answer
+  :agreed(Terms { ..terms, supplier: @name })
+}
+
+spec fn Sheet.first_answer(self, topic: Topic) -> Answer {
+  answer_in(if @is_swap { Card { id: 0, kind: :room, day: 0 } } else { @original }, topic)
+}
+
+spec fn Sheet.answer_after(self, entries: [Entry], topic: Topic) -> Answer {
+  entry = entries.last() else return @first_answer(topic)
+  if @counts(entry, topic) { return @signed(entry.answer) }
+  @answer_after(entries[..entries.size - 1], topic)
+}
+
+// What Save would store on a topic, under this name. The claims about edits cover every name, so
+// they'd be false if an edit noted the wrong owner.
+spec fn Draft.answer(self, naming: Naming, topic: Topic) -> Answer {
+  @sheet(naming).answer_after(@entries, topic)
+}
+
 // The card that the form shows, and that Save stores.
 pub fn Draft.card(self) -> Card {
+  claim every topic: Topic { answer_in(result, topic) == @answer(@naming(), topic) }
+
   // A new supplier is never credited with another's answer.
   claim if @is_swap() {
     every spot, figure in result.figures { @was_given(:figure(spot, figure)) }
@@ -141,7 +227,11 @@ pub fn Draft.card(self) -> Card {
     extra_spots: @extra_spots,
   }
 
-  for entry in @entries {
+  for at, entry in @entries {
+    invariant every topic: Topic {
+      answer_in(card, topic) == @sheet(@naming()).answer_after(@entries[..at], topic)
+    }
+
     if not @is_for(entry.owner) { continue }
     match entry.answer {
       :figure(spot, figure) => card.record(spot, figure)
@@ -158,42 +248,125 @@ pub fn Draft.card(self) -> Card {
 
 pub fn Draft.enter(edit self, answer: Answer) {
   claim has_answer(@card(), answer)
+  claim identical(self, Draft { ..old self, entries: @entries })
+
+  // No other answer changes, and what's entered for a new supplier never reaches the old one.
+  claim every naming: Naming {
+    every topic: Topic {
+      @answer(naming, topic)
+        == if topic != answer.topic() or (@is_swap() and not @sheet(naming).is_swap) {
+          (old self).answer(naming, topic)
+        } else {
+          @sheet(naming).signed(answer)
+        }
+    }
+  }
 
   @entries.push(Entry { answer, owner: if @is_swap() { :newcomer } else { :whoever } })
 }
 
+spec fn in_unit(answer: Answer, unit: Unit) -> Answer {
+  :figure(spot, some(figure)) = answer else return answer
+  :figure(spot, Figure { ..figure, unit })
+}
+
 // Picking a unit isn't entering a number, so the figure keeps its owner.
-pub fn Draft.change_unit(edit self, spot: Spot, figure: Figure) {
-  answer = Answer.figure(spot, figure)
+pub fn Draft.change_unit(edit self, spot: Spot, unit: Unit) {
+  claim identical(self, Draft { ..old self, entries: @entries })
+  claim @answer(@naming(), :figure(spot))
+    == in_unit((old self).answer(@naming(), :figure(spot)), unit)
+
+  // Whichever supplier is saved, no number has come, gone or changed.
+  claim every naming: Naming {
+    every topic: Topic {
+      (was, now) = ((old self).answer(naming, topic), @answer(naming, topic))
+      now == was or (topic == :figure(spot) and now == in_unit(was, unit))
+    }
+  }
+
+  shown = @card().figures.get(spot) else return
+  answer = Answer.figure(spot, Figure { ..shown, unit })
   source = @entries.find_last_where(entry => {
     @is_for(entry.owner) and entry.answer is :figure(other, _) and other == spot
   })
 
+  proof unit_is_picked(self, spot, shown, unit, source)
   match source {
     some(position) => @entries[position].answer = answer
     // It goes first, so that it covers nothing that was entered for a newcomer.
-    none => @entries.insert(0, Entry { answer, owner: :only(@original.supplier) })
+    none => @entries.insert(0, Entry { answer, owner: :only(unicode.name_key(@original.supplier)) })
   }
+}
+
+spec fn is_lent(other: Card, topic: Topic) -> Bool {
+  topic == :no_lift or (topic is :figure(spot) and other.figures.has(spot))
 }
 
 // The agent didn't enter these, so they stay with the other card's supplier.
 pub fn Draft.copy_figures(edit self, other: Card) {
-  owner = Owner.only(other.supplier)
+  claim identical(self, Draft { ..old self, entries: @entries, extra_spots: @extra_spots })
+
+  // The figures and the no-lift tick are copied, and only for that card's supplier.
+  claim every naming: Naming {
+    every topic: Topic {
+      @answer(naming, topic)
+        == if @sheet(naming).is_of(unicode.name_key(other.supplier)) and is_lent(other, topic) {
+          answer_in(other, topic)
+        } else {
+          (old self).answer(naming, topic)
+        }
+    }
+  }
+
+  owner = Owner.only(unicode.name_key(other.supplier))
   for spot, figure in other.figures {
+    invariant identical(self, Draft { ..old self, entries: @entries })
+    invariant every naming: Naming {
+      every topic: Topic {
+        @answer(naming, topic)
+          == if @sheet(naming).is_of(unicode.name_key(other.supplier))
+              and topic is :figure(done)
+              and other.figures.has(done)
+              and not _rest.has(done) {
+                answer_in(other, topic)
+              } else {
+                (old self).answer(naming, topic)
+              }
+      }
+    }
+
     @entries.push(Entry { answer: :figure(spot, figure), owner })
   }
 
   @entries.push(Entry { answer: :no_lift(other.has_no_lift), owner })
-  for spot in other.extra_spots { @add_spot(spot) }
+  spec copied = self
+  for spot in other.extra_spots {
+    invariant identical(self, Draft { ..copied, extra_spots: @extra_spots })
+
+    @add_spot(spot)
+  }
 }
 
 // A spot that has no name, or that the card has already, is ignored.
 pub fn Draft.add_spot(edit self, spot: ExtraSpot) {
+  claim identical(self, Draft { ..old self, extra_spots: @extra_spots })
+
   trimmed = ExtraSpot { ..spot, label: unicode.trim(spot.label) }
   if not trimmed.label.is_empty() and not @extra_spots.has(trimmed) { @extra_spots.push(trimmed) }
 }
 
 pub fn Draft.remove_spot(edit self, spot: ExtraSpot) {
+  claim every naming: Naming {
+    every topic: Topic {
+      @answer(naming, topic)
+        == if topic == :figure(:extra(spot)) {
+          :figure(:extra(spot), none)
+        } else {
+          (old self).answer(naming, topic)
+        }
+    }
+  }
+
   @extra_spots.retain(other => other != spot)
   @entries.push(Entry { answer: :figure(:extra(spot), none), owner: :whoever })
 }

@@ -1,6 +1,7 @@
 // What's still to be asked, and of whom.
 import unicode
 import ./card { Card, CardId }
+import ./fit { judge }
 import ./part { Finding, Part }
 import ./spots { Spot }
 import ./units { Figure }
@@ -21,6 +22,14 @@ pub fn questions(part: Part) -> List<Question> {
   // Nobody is asked to hold a date for something that's known not to fit.
   claim result.has(:dates) == not (part.is_agreed() or part.has_misfit())
 
+  // Another way is asked for wherever a figure doesn't fit.
+  claim every spot in part.card.spots() {
+    if part.card.figures.get(spot) is some(figure) {
+      result.has(:alternative(spot, figure))
+        == (judge(part.traveler, spot.gauge(), figure) is :misfit(_))
+    }
+  }
+
   var open = part.findings().filter_map(question_about)
   if not part.is_agreed() and not part.has_misfit() { open.push(:dates) }
   open
@@ -33,12 +42,47 @@ fn recipient_of(card: Card) -> Recipient {
   if card.supplier.is_empty() { :unnamed(card.id) } else { :named(unicode.name_key(card.supplier)) }
 }
 
+pub proof fn one_recipient_a_supplier(a: Card, b: Card) {
+  claim (recipient_of(a) == recipient_of(b)) == share_a_letter(a, b)
+}
+
 // One supplier's cards that have open questions.
 pub data Inquiry { key recipient: Recipient, supplier: Text, parts: List<Part> }
 
+// Two cards go in one letter if they name the same supplier.
+spec fn share_a_letter(a: Card, b: Card) -> Bool {
+  if a.supplier == "" or b.supplier == "" { return a.supplier == b.supplier and a.id == b.id }
+  unicode.name_key(a.supplier) == unicode.name_key(b.supplier)
+}
+
 pub fn inquiries(parts: [Part]) -> List<Inquiry> {
+  spec open = parts.filter(part => not questions(part).is_empty())
+
+  // Each card with open questions has a letter, and no supplier has two.
+  claim every part in open {
+    any inquiry in result { inquiry.recipient == recipient_of(part.card) }
+  }
+
+  claim every later in 0..result.size {
+    every earlier in 0..later { result[earlier].recipient != result[later].recipient }
+  }
+
+  // A letter has all of its supplier's open cards, in order, and no others.
+  claim every inquiry in result {
+    identical(inquiry.parts, open.filter(part => recipient_of(part.card) == inquiry.recipient))
+  }
+
+  claim every inquiry in result { inquiry.parts.first()?.card.supplier == inquiry.supplier }
+
   var found = Map<Recipient, Inquiry>()
-  for part in parts.filter(it => not questions(it).is_empty()) {
+  for at, part in parts.filter(it => not questions(it).is_empty()) {
+    invariant every done in open[..at] { found.has(recipient_of(done.card)) }
+    invariant every key, inquiry in found {
+      inquiry.recipient == key
+        and inquiry.parts.first()?.card.supplier == inquiry.supplier
+        and identical(inquiry.parts, open[..at].filter(done => recipient_of(done.card) == key))
+    }
+
     recipient = recipient_of(part.card)
     blank = Inquiry { recipient, supplier: part.card.supplier, parts: [] }
     found.get_or_insert(recipient, blank).parts.push(part)

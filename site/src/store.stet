@@ -57,7 +57,7 @@ pub fn step_forward() {
   if @history.redo(edit value) { @saved.set(value) }
 }
 
-pub fn set_traveler(traveler: Traveler) { change_trip(it => it.traveler = traveler) }
+pub fn set_traveler(traveler: Traveler) { change_trip(it => it = it.with_traveler(traveler)) }
 
 pub fn put_card(card: Card, before: CardId? = none) {
   change_trip(it => it.put(card, before: before))

@@ -46,7 +46,7 @@ pub fn Day.is_confirmed(self) -> Bool {
 }
 
 // The brief's rule: every part is confirmed, and so is a transfer between each two places.
-spec fn holds_together(trip: Trip, day: Int) -> Bool {
+pub spec fn holds_together(trip: Trip, day: Int) -> Bool {
   stops = trip.stops(day)
   are_confirmed = every stop in stops { trip.part(stop.card).stage() == :confirmed }
   are_joined = every i in 1..stops.size {
@@ -91,5 +91,8 @@ pub proof fn never_stranded(trip: Trip, index: Int) {
 }
 
 pub fn days_of(trip: Trip) -> List<Day> {
+  claim result.size == trip.day_count()
+  claim every index, day in result { day.is_confirmed() == holds_together(trip, index) }
+
   List.filled_by(trip.day_count(), index => Day.of(trip, index))
 }

@@ -1,4 +1,5 @@
 // What a different chair would do to a trip.
+import ./card { Card }
 import ./day { days_of }
 import ./part { Part }
 import ./traveler { Traveler }
@@ -7,13 +8,53 @@ import ./weakest { weakest_in_part }
 
 pub data Recheck { changed_parts: List<Part>, confirmed_days: Int }
 
+spec fn Recheck.lists(self, card: Card) -> Bool {
+  any part in @changed_parts { identical(part.card, card) }
+}
+
 pub fn recheck(trip: Trip, traveler: Traveler) -> Recheck {
-  var tried = copy trip
-  tried.traveler = traveler
+  spec saved = trip.with_traveler(traveler)
+  claim result.confirmed_days == days_of(saved).count(day => day.is_confirmed())
+
+  // It lists just the cards whose standing would change, each as it would then be.
+  claim every part in result.changed_parts {
+    identical(part, saved.part(part.card))
+      and trip.cards.any(card => identical(card, part.card))
+      and weakest_in_part(part).severity() != weakest_in_part(trip.part(part.card)).severity()
+  }
+
+  claim every card in trip.cards {
+    if weakest_in_part(saved.part(card)).severity() != weakest_in_part(trip.part(card)).severity() {
+      result.lists(card)
+    }
+  }
+
+  // No card stops fitting, or loses or gains its confirmation, without a warning.
+  claim every card in trip.cards {
+    (before, after) = (trip.part(card), saved.part(card))
+    result.lists(card)
+      or (after.has_misfit() == before.has_misfit()
+        and (after.stage() == :confirmed) == (before.stage() == :confirmed))
+  }
+
+  tried = trip.with_traveler(traveler)
   Recheck {
-    changed_parts: tried.parts().filter(part => not stand_alike(part, trip.part(part.card))),
+    changed_parts: changed(tried.parts(), trip),
     confirmed_days: days_of(tried).count(day => day.is_confirmed()),
   }
+}
+
+fn changed(parts: [Part], trip: Trip) -> List<Part> {
+  claim every part in result {
+    parts.any(it => identical(it, part))
+      and weakest_in_part(part).severity() != weakest_in_part(trip.part(part.card)).severity()
+  }
+
+  claim every part in parts {
+    stand_alike(part, trip.part(part.card)) or result.any(it => identical(it, part))
+  }
+
+  parts.filter(part => not stand_alike(part, trip.part(part.card)))
 }
 
 fn stand_alike(a: Part, b: Part) -> Bool {

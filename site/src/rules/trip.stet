@@ -32,6 +32,15 @@ pub fn Trip.new(details: Details, traveler: Traveler) -> Trip {
   Trip { details, traveler, cards: [], next_id: 1 }
 }
 
+// The trip as saving a new chair leaves it.
+pub fn Trip.with_traveler(take self, traveler: Traveler) -> Trip {
+  claim result.traveler == traveler
+    and result.details == old @details
+    and identical(result.cards, old @cards)
+
+  Trip { ..self, traveler }
+}
+
 pub fn Trip.card(self, id: CardId) -> Card? { @cards.first_where(card => card.id == id) }
 
 // The card isn't part of the trip until it's `put` there.
@@ -255,6 +264,14 @@ pub fn Trip.part(self, card: Card) -> Part {
 pub fn Trip.parts(self) -> List<Part> {
   claim is_permutation(result.map(part => part.card), @cards)
   claim every part in result { identical(part, @part(part.card)) }
+  claim every part in result {
+    any card in @cards { identical(card, part.card) }
+  }
+
+  claim every card in @cards {
+    any part in result { identical(part.card, card) }
+  }
+
   claim every i in 1..result.size { result[i - 1].card.day <= result[i].card.day }
 
   in_order = @cards.sorted_by(card => card.day)

@@ -82,6 +82,7 @@ fn worst(risks: [Risk]) -> Risk? {
 
 pub fn weakest_in_part(part: Part) -> Risk {
   claim (result.severity() == :sound) == (part.stage() == :confirmed)
+  claim (result.severity() == :misfit) == part.has_misfit()
 
   worst(risks_in_part(part)) else panic("every card has something to measure")
 }

@@ -51,6 +51,7 @@ pub fn Card.spots(self) -> List<Spot> {
   claim any spot in result { spot.gauge() == :width }
   claim any spot in result { spot.gauge() == :step }
   claim @has_no_lift or any spot in result { spot.gauge() == :load }
+  claim every spot in @extra_spots { result.has(:extra(spot)) }
 
   usual_spots(@kind, @has_no_lift) + @extra_spots.map(spot => Spot.extra(spot))
 }

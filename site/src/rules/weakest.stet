@@ -46,7 +46,13 @@ spec fn are_sound(risks: [Risk]) -> Bool { risks.all(risk => risk.severity() == 
 
 spec fn has_misfit(risks: [Risk]) -> Bool { risks.any(risk => risk.severity() == :misfit) }
 
+spec fn has_any(risks: [Risk], severity: Severity) -> Bool {
+  risks.any(risk => risk.severity() == severity)
+}
+
 fn risks_in_part(part: Part) -> List<Risk> {
+  claim not has_any(result, :gap)
+  claim part.fits() or has_any(result, :misfit) or has_any(result, :unknown)
   claim are_sound(result) == (part.stage() == :confirmed)
   claim has_misfit(result) == part.has_misfit()
 
@@ -56,6 +62,8 @@ fn risks_in_part(part: Part) -> List<Risk> {
 }
 
 fn risks_in_link(link: Link) -> List<Risk> {
+  claim has_any(result, :gap) == (link.stranded_at is not none)
+  claim link.part.fits() or has_any(result, :misfit) or has_any(result, :unknown)
   claim are_sound(result) == (link.stranded_at is none and link.part.stage() == :confirmed)
   claim has_misfit(result) == link.part.has_misfit()
 
@@ -94,6 +102,17 @@ pub fn weakest_in_day(day: Day) -> Risk? {
 
   // Nor does a missing answer hide something that's known not to fit.
   claim (result?.severity() == :misfit) == any link in day.links { link.part.has_misfit() }
+
+  // Short of a misfit, a missing transfer or room comes before any missing answer.
+  claim if result?.severity() != :misfit {
+    (result?.severity() == :gap)
+      == (day.lacks_room or any link in day.links { link.stranded_at is not none })
+  }
+
+  // A day is said to need only its dates when every measurement fits.
+  claim if result?.severity() == :not_agreed {
+    every link in day.links { link.part.fits() }
+  }
 
   var risks = day.links.flat_map(risks_in_link)
   if day.lacks_room { risks.push(:no_room) }

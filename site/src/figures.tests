@@ -14,3 +14,14 @@ test "the table has each of a card's figures beside what's needed" with test_tab
   ]
   expect tab.texts(css("tbody .tone-bad")) == ["20.5 kg over the limit"]
 }
+
+test "printing shows every row, and then goes back to the page that was open" with test_tabs {
+  tab = open_tab("/")
+  tab.click("Figures")
+  tab.click("Next page")
+  expect tab.count(css("tbody tr")) == 21
+  tab.set_printing(true)
+  expect tab.count(css("tbody tr")) == 46
+  tab.set_printing(false)
+  expect tab.count(css("tbody tr")) == 21
+}

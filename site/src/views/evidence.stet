@@ -51,6 +51,9 @@ fn rows_of(part: Part, system: System) -> List<Row> {
 }
 
 pub view Evidence() {
+  var query = data_table.Query {}
+  var is_printing = false
+
   live rows = store.parts.flat_map(part => rows_of(part, store.system))
   live columns = [
     data_table.column("card", "Card"),
@@ -60,7 +63,24 @@ pub view Evidence() {
     data_table.column("needed", "Needed", sortable: false),
     data_table.column("outcome", "Result", filter: true),
   ]
-  live table = data_table.table(@rows, row => row.id, @columns)
+
+  // Paper has no next page to click on, so it gets every row that the search and filters leave.
+  live shown = if @is_printing {
+    @query.with_page_size(max(@rows.size, 1)).with_page(1)
+  } else {
+    @query
+  }
+
+  live table = data_table.table(@rows, row => row.id, @columns, @shown, on.query: @query = value)
+
+  task follow_printing {
+    loop {
+      await Window.wait_for(["beforeprint"])
+      @is_printing = true
+      await Window.wait_for(["afterprint"])
+      @is_printing = false
+    }
+  }
 
   <div class="evidence">
     <data_table.DataTable

@@ -54,3 +54,51 @@ test "the index counts the confirmed days, and jumps to one from any tab" {
   tab.click(css(".day-index .tone-near"))
   expect tab.is_focused(css("#day-4"))
 }
+
+test "a day's colors agree with its words" {
+  tab = open_tab("/")
+  for day, tone in ["good", "bad", "open", "near"] {
+    expect tab.count(css("#day-{day + 1} > header .tone-{tone}")) == 1
+    expect tab.count(css("#day-{day + 1} .weakest.tone-{tone}")) == 1
+  }
+}
+
+test "the index gives each day its own date" {
+  expect open_tab("/").texts(css(".day-index .muted"))
+    == ["Mon, May 10", "Tue, May 11", "Wed, May 12", "Thu, May 13"]
+}
+
+test "a card names its supplier, and its marks go only as far as its facts" {
+  tab = open_tab("/")
+  expect tab.texts(css("#day-2 .part-name small"))
+    == ["Rota Livre Vans", "Gaivota Cruises", "Andorinha Taxis"]
+
+  // They're confirmed, measured and suggested.
+  expect tab.count(css("#day-2 .stage-track .reached")) == 4 + 3 + 1
+  expect tab.attribute(css("#day-2 .part.tone-bad .pips i:first-child"), "data-tip")
+    == "Entrance: 20.4 cm to spare"
+}
+
+test "a room that's only passed through shows whether it's confirmed" {
+  tab = open_tab("/")
+  expect tab.texts(css("#day-2 .bed.tone-good"))
+    == ["Wake up in Garden room", "Back to Garden room"]
+  tab.click("Garden room")
+  tab.click(css("#agreed"))
+  tab.click("Save")
+  expect tab.texts(css("#day-4 .bed.tone-near"))
+    == ["Wake up in Garden room, which isn't confirmed"]
+}
+
+test "a missing way back is added at the end of the day" {
+  tab = open_tab("/")
+  tab.click("Taxi back from the quay")
+  tab.click("Delete")
+  expect tab.texts(css("#day-2 .gap-words"))
+    == ["No transfer from Six bridges cruise to Garden room"]
+  tab.click(css("#day-2 .gap button"))
+  tab.type("Title", "Tram back")
+  tab.click("Save")
+  expect tab.texts(css("#day-2 .part h3")) == ["Van to the quay", "Six bridges cruise", "Tram back"]
+  expect tab.count(css("#day-2 .gap")) == 0
+}

@@ -25,3 +25,14 @@ test "printing shows every row, and then goes back to the page that was open" wi
   tab.set_printing(false)
   expect tab.count(css("tbody tr")) == 21
 }
+
+test "the table follows the agent's units, and doesn't color an unknown as a fit" with test_tabs {
+  tab = open_tab("/")
+  tab.click("in · lb")
+  tab.click("Figures")
+  tab.type(css(".evidence input[type=search]"), "Tile")
+  wait(1s)
+  expect tab.texts(css("tbody .tone-good"))
+    == ["27.1 in to spare", "0.3 in to spare", "7.4 in to spare"]
+  expect tab.texts(css("tbody .tone-open")) == ["not measured", "not measured"]
+}

@@ -38,3 +38,28 @@ test "the traveler is drawn on top of the chair, and crosses the lift's limit" {
   expect drawn(tab, "#day-2 .body-load", "y") == "-120.0"
   expect drawn(tab, "#day-2 .limit", "y1") == "-108.9"
 }
+
+test "a door and a step are rounded against the trip, in the drawing and below it" {
+  tab = open_tab("/")
+  tab.click("in · lb")
+
+  // The door is 29.92 in, and the need is 27.95.
+  expect tab.texts(css("#day-1 text")) == ["29.9 in"]
+  expect tab.texts(css("#day-1 .comparison dd")) == ["29.9 in (760 mm)", "28 in or more"]
+  tab.click("Change the chair")
+  tab.type("Step tolerance", "1.5")
+  tab.click("Save and recheck")
+
+  // The step is 0.79 in, and the tolerance is 0.59.
+  expect tab.texts(css("#day-1 text")) == ["Step 0.8 in", "Chair takes 0.5 in"]
+  expect tab.texts(css("#day-1 .comparison dd")) == ["0.8 in (2 cm)", "0.5 in or less"]
+}
+
+test "a door that hasn't been measured is only outlined" {
+  tab = open_tab("/")
+  expect tab.count(css("#day-1 .obstacle.unknown")) == 0
+  tab.click("Garden room")
+  tab.type("Room door", "")
+  tab.click("Save")
+  expect tab.count(css("#day-1 .obstacle.unknown")) == 1
+}

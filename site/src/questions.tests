@@ -1,4 +1,4 @@
-import test_tabs { BrowserTab, css, in_row, open_tab }
+import test_tabs { BrowserTab, css, in_row, open_blank_tab, open_tab }
 
 with test_tabs
 
@@ -88,4 +88,61 @@ test "when the trip moves, the hotel is asked again, over the agent's name" {
     Thank you.
     Ines
     """)
+}
+
+test "a letter has all of its supplier's cards, and is shown just as it's copied" {
+  tab = open_tab("/")
+  letter = letter_to(tab, "Andorinha Taxis")
+  expect letter.ends_with("""
+    5. Can you confirm this booking as given here?
+
+    Taxi back from dinner (May 12, 2027, from Fado dinner to Hotel das Camélias)
+    6. What is the measured clear width of the narrowest door, gate or aisle on the way?
+    7. What is the measured height of the highest step or curb that has no ramp?
+    8. What is the measured clear width of the boarding ramp or lift?
+    9. What is the weight limit of the boarding ramp or lift? If it isn't needed, please say so.
+    10. Can you confirm this booking as given here?
+
+    Thank you.
+    """)
+  expect tab.texts(css(".letter"))[1] == letter.words().list().join(" ")
+  expect tab.texts(css(".inquiry:nth-child(2) .answers button"))
+    == ["Taxi back from the quay", "Taxi back from dinner"]
+}
+
+test "no letter changes with the traveler's name, or with their share of the weight" {
+  tab = open_tab("/")
+  tab.click("Fado dinner")
+  tab.type("Supplier", "")
+  tab.click("Save")
+  show_questions(tab)
+  letters = tab.texts(css(".letter"))
+  expect letters.size == 5 and letters[3].starts_with("Hello")
+
+  tab.click("Change the chair")
+  tab.type("Traveler's name", "Ada Quill")
+  tab.type("Chair's weight", "120")
+  tab.type("Traveler's weight", "100")
+  tab.click("Save and recheck")
+  expect tab.is_visible("120 kg chair + 100 kg traveler") and tab.texts(css(".letter")) == letters
+}
+
+test "a supplier counts as asked only once all of their cards are" {
+  tab = open_tab("/")
+  tab.click("Taxi back from dinner")
+  tab.type("Asked on", "2027-01-05")
+  tab.click("Save")
+  show_questions(tab)
+  expect tab.texts(css(".inquiry .verdict"))[1] == "Not asked yet"
+}
+
+test "asking records the agent's own date, and confirms nothing" {
+  // It's March 1 in UTC.
+  tab = open_blank_tab()
+  tab.set_time_zone("Pacific/Honolulu")
+  tab.visit("/")
+  show_questions(tab)
+  tab.click(in_row("Rota Livre Vans", "Mark as asked today"))
+  expect tab.texts(css(".inquiry .verdict")).last() == "Last asked Feb 28"
+  expect tab.texts(css(".count")) == ["21"] and tab.is_visible("1 of 4 days confirmed")
 }

@@ -146,3 +146,73 @@ test "a figure that's typed over with words stops counting at once" {
   tab.type("Entrance", "wide enough")
   expect tab.texts(css("output"))[0] == "not measured" and stage_in_form(tab) == "Asked"
 }
+
+test "a transfer that's given another day is confirmed for its new route" {
+  tab = open_tab("/")
+  tab.click("Van to the quay")
+  tab.type("Day", "Day 1 · Mon, May 10")
+  expect tab.is_visible("The date, route or supplier has changed since this was confirmed.")
+  tab.click(
+    "The supplier has confirmed May 10, 2027, from Hotel das Camélias to Hotel das Camélias"
+  )
+  tab.click("Save")
+  expect tab.texts(css("#day-1 .stage")) == ["Confirmed", "Confirmed", "Confirmed"]
+}
+
+test "each row of the form says what its spot needs, and is colored by its own verdict" {
+  tab = open_tab("/")
+  tab.click("Six bridges cruise")
+  tab.type("Entrance", "")
+  expect tab.texts(css(".measure-row small"))
+    == ["71 cm or more", "71 cm or more", "4 cm or less", "71 cm or more", "220 kg or more"]
+  expect tab.texts(css(".measure-row.tone-open strong")) == ["Entrance"]
+  expect tab.texts(css(".measure-row.tone-bad strong")) == ["Lift limit"]
+}
+
+test "a blank field is in the agent's units" {
+  tab = open_tab("/")
+  tab.click("in · lb")
+  tab.click("Fado dinner")
+  tab.type("Highest step", "2")
+  tab.type("Lift limit", "400")
+  expect tab.texts(css(".tone-bad > output")) == ["0.5 in too high", "85.1 lb over the limit"]
+}
+
+test "a spot of the agent's own is checked as what she picked" {
+  tab = open_tab("/")
+  tab.click("Garden room")
+  (choice, verdict) = each(("Width", "1 cm too narrow"), ("Weight limit", "150 kg over the limit"))
+  tab.type("Something else to measure", "Pool hoist")
+  tab.type("What to measure about it", choice)
+  tab.click("Add")
+  tab.type("Pool hoist", "70")
+  expect tab.texts(css("output")).last() == verdict
+}
+
+test "figures are offered only from one ride to another, with the same named supplier" {
+  tab = open_tab("/")
+  tab.click("Add transfer to day 4")
+  tab.type("Title", "Shuttle")
+  tab.type("Narrowest door or gate", "90")
+  tab.click("Save")
+
+  tab.click("Add transfer to day 4")
+  for supplier in ["", "Andorinha Taxis", "Hotel das Camélias", "Rota Livre Vans"] {
+    tab.type("Supplier", supplier)
+    expect tab.is_visible("Copy its figures") == (supplier == "Rota Livre Vans")
+  }
+
+  tab.click("Cancel")
+  tab.click("Add outing to day 4")
+  tab.type("Supplier", "Rota Livre Vans")
+  expect not tab.is_visible("Copy its figures")
+}
+
+test "Escape asks before it loses a figure" {
+  tab = open_tab("/")
+  tab.click("Garden room")
+  tab.type("Room door", "60")
+  tab.press("escape")
+  tab.click("Keep editing")
+  expect tab.value("Room door") == "60"
+}

@@ -92,3 +92,25 @@ test "inches that are typed as centimeters are questioned" {
   tab.click("Save and recheck")
   expect tab.texts(css(".caution")) == ["That's a very narrow chair. Is the unit right?"]
 }
+
+test "each field sets its own figure, and a chair may take no step at all" {
+  tab = open_form()
+  tab.type("Clearance", "8")
+  tab.type("Step tolerance", "0")
+  tab.type("Chair's weight", "")
+  tab.click("Save and recheck")
+  expect tab.texts(css(".need")) == ["74 cm or more", "Not recorded", "0 cm or less"]
+  expect tab.texts(css(".sum"))[..2] == ["66 cm chair + 8 cm clearance", "? chair + 68 kg traveler"]
+}
+
+test "going back to the old chair is previewed, and restores what was confirmed" {
+  tab = open_form()
+  tab.type("Chair's width", "90")
+  tab.click("Save and recheck")
+  expect tab.is_visible("0 of 4 days confirmed")
+  tab.click("Change the chair")
+  tab.type("Chair's width", "66")
+  expect tab.is_visible("With these figures, 1 of 4 days would be confirmed.")
+  tab.click("Save and recheck")
+  expect tab.is_visible("1 of 4 days confirmed")
+}

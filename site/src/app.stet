@@ -13,6 +13,9 @@ import ./views/top_bar { TopBar }
 import ./views/traveler_panel { TravelerPanel }
 import ./views/workspace { Workspace }
 
+// No handler deletes a trip unless the agent has just said yes.
+claim before store.delete_trip() { dialog.confirm returned true }
+
 type Shortcut = undo | redo
 
 const commands = [

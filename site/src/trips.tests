@@ -1,4 +1,4 @@
-import test_tabs { BrowserTab, css, open_tab }
+import test_tabs { BrowserTab, css, open_tab, role }
 
 with test_tabs
 
@@ -62,7 +62,7 @@ test "shortening a trip hides no card" {
   tab.click("Edit trip")
   tab.type("Number of days", "1")
   tab.click("Save")
-  expect tab.count(css(".part")) == 10
+  expect tab.count(css(".part")) == 10 and tab.is_visible("May 10, 2027 to May 13, 2027")
 }
 
 test "deleting a trip opens the next" {
@@ -125,4 +125,51 @@ test "a file that isn't a trip changes nothing" {
   expect tab.is_visible("That file isn't a saved trip.")
   tab.click("Cancel")
   expect tab.is_disabled("Undo")
+}
+
+test "a trip in inches starts with 2 in of clearance" {
+  tab = open_tab("/")
+  tab.click("in · lb")
+  start_trip(tab)
+  expect tab.value("Clearance") == "2" and tab.value("Clearance, unit") == "inch"
+}
+
+test "any of several trips can be opened, and none is lost" {
+  tab = open_tab("/")
+  for _ in 0..2 {
+    start_trip(tab)
+    tab.click("Cancel")
+  }
+
+  tab.click("Trips")
+  tab.click("Go to Four days in Porto")
+  expect tab.texts(css("h1")) == ["Four days in Porto"]
+  tab.click("Trips")
+  expect tab.count(role(:menuitem, "Go to Oslo")) == 2
+}
+
+test "a trip isn't deleted on a no, or if another tab has opened a different one" {
+  tab = open_tab("/")
+  tab.click("Trips")
+  tab.click("Delete this trip")
+  tab.click("Cancel")
+  expect tab.texts(css("h1")) == ["Four days in Porto"]
+
+  tab.click("Trips")
+  tab.click("Delete this trip")
+  start_trip(open_tab("/"))
+  tab.click("Delete")
+  expect tab.texts(css("h1")) == ["Oslo"]
+}
+
+test "the trip's form opens with what was saved, and Escape asks before it loses a change" {
+  tab = open_tab("/")
+  tab.click("Edit trip")
+  tab.type("Sign letters as", "Ines")
+  tab.type("Number of days", "6")
+  tab.press("escape")
+  tab.click("Keep editing")
+  tab.click("Save")
+  tab.click("Edit trip")
+  expect tab.value("Sign letters as") == "Ines" and tab.value("Number of days") == "6"
 }

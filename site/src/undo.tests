@@ -18,6 +18,17 @@ test "deleting a transfer leaves a gap, which Undo closes again" {
   expect tab.texts(css("#day-2 .gap-words")) == gap
   tab.press("ctrl+z")
   expect tab.count(css("#day-2 .gap")) == 0
+  tab.press("ctrl+shift+z")
+  expect tab.texts(css("#day-2 .gap-words")) == gap
+}
+
+test "the keys undo nothing behind an open form" {
+  tab = open_tab("/")
+  delete(tab, "Van to the quay")
+  tab.click("Garden room")
+  tab.press_in("Cancel", "ctrl+z")
+  tab.click("Cancel")
+  expect tab.count(css("#day-2 .gap")) == 1
 }
 
 test "saving a card unchanged isn't a step to undo" {

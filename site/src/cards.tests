@@ -111,6 +111,20 @@ test "a second ride in the same van can copy its figures, but not its confirmati
   expect tab.value("Ramp or lift limit") == "350" and stage_in_form(tab) == "Measured"
 }
 
+test "a copied ride brings the agent's own spots, so a misfit there isn't lost" {
+  tab = open_tab("/")
+  tab.click("Van from the airport")
+  tab.type("Something else to measure", "Floor space")
+  tab.click("Add")
+  tab.type("Floor space", "60")
+  tab.click("Save")
+  tab.click("Taxi back from the quay")
+  tab.type("Supplier", "Rota Livre Vans")
+  tab.click("Copy its figures")
+  tab.click("Save")
+  expect tab.texts(css("#day-2 .part-risk")).last() == "Floor space: 11 cm too narrow"
+}
+
 test "the form shows that a new supplier has none of the old one's answers" {
   tab = open_tab("/")
   tab.click("Garden room")

@@ -1,0 +1,305 @@
+# Each mistake has its file and its check, then the right code and the wrong.
+
+# These were worked out from the tests that were added after the first planting.
+
+src/views/board.stet, caught by dragging.tests
+- if not has_agreed or store.trip.card(id) != part.card { return }
++ if not has_agreed { return }
+
+src/rules/part.stet, caught by dragging.tests
+- :measured => moved.card.agreed = none
++ :measured => moved.card.asked_on = none
+
+src/views/evidence.stet, caught by figures.tests
+- :misfit(_) => :misfit
++ :misfit(_) => :fits
+
+src/views/inquiries.stet, caught by questions.tests
+- part.card.asked_on).max()
++ part.card.asked_on).min()
+
+src/views/letter.stet, caught by questions.tests
+- :dates if part.has_lapsed() =>
++ :dates if part.is_agreed() =>
+
+src/views/letter.stet, caught by questions.tests
+- if not trip.details.agent.is_blank()
++ if trip.details.agent.is_blank()
+
+src/views/traveler_panel.stet, caught by traveler.tests
+- {shown(@traveler.chair_width, :width)} chair
++ {shown(@traveler.chair_width, :step)} chair
+
+src/rules/shelf.stet, caught by trips.tests
+- { blank } else { @others.remove(0) }
++ { blank } else { _ = @others.remove(0); blank }
+
+# These are in the views and handlers.
+
+src/app.stet, caught by undo.tests
+- :redo => store.step_forward()
++ :redo => store.step_back()
+
+src/store.stet, caught by questions.tests
+- it.put(Card { ..card, asked_on })
++ it.put(Card { ..card, asked_on, agreed: it.terms(card) })
+
+src/store.stet, caught by questions.tests
+- locale.local_date(Clock.now()) else time.date(Clock.now())
++ time.date(Clock.now())
+
+src/store.stet, caught by trips.tests
+- Figure.whole(2, :inch)
++ Figure.whole(2, :cm)
+
+src/store.stet, caught by dragging.tests
+- it.move(id, day, before)
++ it.move(id, day, none)
+
+src/store.stet, caught by trips.tests
+- it.switch_to(position)
++ it.switch_to(min(position, 0))
+
+src/views/trip_menu.stet, caught by trips.tests
+- if is_sure and store.trip == doomed
++ if is_sure
+
+src/views/trip_menu.stet, caught by trips.tests
+- if is_sure and store.trip == doomed
++ if is_sure or store.trip == doomed
+
+src/views/days.stet, caught by days.tests
+- if link.visit == :planned { some(link.part.card.id) } else { none }
++ some(link.part.card.id)
+
+src/views/days.stet, caught by days.tests
+- if link.part.stage() != :confirmed { <em>
++ if link.part.has_misfit() { <em>
+
+src/views/days.stet, caught by days.tests
+- words="Back to"
++ words="Wake up in"
+
+src/views/days.stet, caught by days.tests
+- class="bed {tone(weakest_in_part(link.part).severity())}"
++ class="bed {tone(some(:sound))}"
+
+src/views/days.stet, caught by days.tests
+- <span class="verdict {tone(@severity)}">
++ <span class="verdict {tone(some(:sound))}">
+
+src/views/day_index.stet, caught by days.tests
+- {short_date(day.date)}
++ {short_date(store.trip.details.start)}
+
+src/views/part_card.stet, caught by days.tests
+- class.reached={Int(stage) <= Int(part.stage())}
++ class.reached={Int(stage) <= Int(part.stage()) + 1}
+
+src/views/part_card.stet, caught by days.tests
+- {part.card.supplier}</small>
++ {part.card.claimed}</small>
+
+src/views/part_card.stet, caught by days.tests
+- data-tip={headline(measurement, store.system)}
++ data-tip={headline(@risk, store.system)}
+
+src/views/drawings.stet, caught by weakest_link.tests
+- {caption(door, :width)}
++ {caption(door, :step)}
+
+src/views/drawings.stet, caught by weakest_link.tests
+- {caption(step, :step)}
++ {caption(step, :width)}
+
+src/views/drawings.stet, caught by weakest_link.tests
+- write_need(tolerance, :step, store.system)
++ write_need(tolerance, :width, store.system)
+
+src/views/drawings.stet, caught by weakest_link.tests
+- class.unknown={door is none}
++ class.unknown={false}
+
+src/views/evidence.stet, caught by figures.tests
+- :unknown   => :unknown
++ :unknown   => :fits
+
+src/views/evidence.stet, caught by figures.tests
+- rows_of(part, store.system)
++ rows_of(part, :metric)
+
+src/views/inquiries.stet, caught by questions.tests
+- if inquiry.parts.all(part => part.card.asked_on is not none)
++ if inquiry.parts.any(part => part.card.asked_on is not none)
+
+src/views/inquiries.stet, caught by questions.tests
+- <p class="letter">{@text}</p>
++ <p class="letter">{subject}</p>
+
+src/views/inquiries.stet, caught by questions.tests
+- for part in inquiry.parts key
++ for part in inquiry.parts[..1] key
+
+src/views/letter.stet, caught by questions.tests
+- for part in inquiry.parts {
++ for part in inquiry.parts[..1] {
+
+src/views/letter.stet, caught by questions.tests
+- :step => "What is the measured height
++ :step => "What is the measured clear width
+
+src/views/letter.stet, caught by questions.tests
+- "Hello,"
++ "Hello from {trip.traveler.name},"
+
+src/views/wording.stet, caught by figures.tests
+- write_measured(figure, finding.spot.gauge(), system)
++ write_measured(figure, :width, system)
+
+src/views/wording.stet, caught by days.tests
+- some(:not_agreed) => "tone-near"
++ some(:not_agreed) => "tone-good"
+
+src/views/weakest_link.stet, caught by weakest_link.tests
+- need_text(part.traveler, finding.spot.gauge(), store.system)
++ need_text(part.traveler, finding.spot.gauge(), :metric)
+
+src/views/weakest_link.stet, caught by days.tests
+- class="weakest {tone(risk.severity())}"
++ class="weakest {tone(some(:sound))}"
+
+src/views/traveler_panel.stet, caught by traveler.tests
+- write_need(figure?.ticks() else return "?", gauge, store.system)
++ write_need(figure?.ticks() else 0, gauge, store.system)
+
+src/views/workspace.stet, caught by trips.tests
+- store.trip.date_of(store.days.size - 1)
++ store.trip.date_of(store.trip.details.planned_days - 1)
+
+src/forms/card_form.stet, caught by cards.tests
+- trip.put(card, before: before)
++ if trip.card(card.id) is none { trip.put(card, before: before) }
+
+src/forms/card_form.stet, caught by cards.tests
+- has_changes={@card != original or not @new_spot.label.is_blank()}
++ has_changes={@card.title != original.title}
+
+src/forms/card_form.stet, caught by cards.tests
+- if part.has_lapsed() {
++ if part.has_lapsed() and part.has_misfit() {
+
+src/forms/figure_field.stet, caught by cards.tests
+- usual_unit(store.system, dimension)
++ usual_unit(:metric, dimension)
+
+src/forms/measurements.stet, caught by cards.tests
+- ride.id != card.id and not ride.is_place() and not card.is_place()
++ ride.id != card.id and not ride.is_place()
+
+src/forms/measurements.stet, caught by cards.tests
+- ride.id != card.id and not ride.is_place() and not card.is_place()
++ ride.id != card.id and not card.is_place()
+
+src/forms/measurements.stet, caught by cards.tests
+- not ride.supplier.is_empty() and is_same_supplier(ride.supplier, card.supplier)
++ is_same_supplier(ride.supplier, card.supplier)
+
+src/forms/measurements.stet, caught by cards.tests
+- not ride.supplier.is_empty() and is_same_supplier(ride.supplier, card.supplier)
++ not ride.supplier.is_empty()
+
+src/forms/measurements.stet, caught by cards.tests
+- {need_text(part.traveler, @spot.gauge(), store.system)}
++ {need_text(part.traveler, :width, store.system)}
+
+src/forms/measurements.stet, caught by cards.tests
+- tone(Risk.measurement(part, finding).severity())
++ tone(Risk.measurement(part, part.findings()[0]).severity())
+
+src/forms/measurements.stet, caught by cards.tests
+- <option value="load">"Weight limit"</option>
++ <option value="step">"Weight limit"</option>
+
+src/forms/traveler_form.stet, caught by traveler.tests
+- on.change={@draft.clearance = as_width(value)}
++ on.change={@draft.chair_width = as_width(value)}
+
+src/forms/traveler_form.stet, caught by traveler.tests
+- Height.of(try figure)
++ Height.of(try as_width(figure))
+
+src/forms/traveler_form.stet, caught by traveler.tests
+- {@outcome.confirmed_days} of
++ {min(@outcome.confirmed_days, store.confirmed_days)} of
+
+src/forms/trip_form.stet, caught by trips.tests
+- var agent = original.agent
++ var agent = ""
+
+src/forms/trip_form.stet, caught by trips.tests
+- var days: DayCount? = original.planned_days
++ var days: DayCount? = 1
+
+src/forms/trip_form.stet, caught by trips.tests
+- has_changes={@details != original}
++ has_changes={false}
+
+src/rules/draft.stet, caught by cards.tests
+- for spot in other.extra_spots {
++ for spot in other.extra_spots[..0] {
+
+# These would spoil a printout.
+
+styles/frame.css, caught by print.py
+- .app .sortable-row { break-inside: avoid }
++ .app .sortable-row { break-inside: avoid; content-visibility: hidden }
+
+styles/frame.css, caught by print.py
+- .inquiry { break-before: page }
++ .inquiry { break-before: page; max-height: 90vh; overflow: hidden }
+
+src/views/evidence.stet, caught by print.py
+- @is_printing = true
++ @is_printing = false
+
+# These are in the rules, where a claim has to be refused.
+
+src/rules/trip.stet, caught by the proof of Trip.terms
+- last_date: @date_of(card.last_day())
++ last_date: @date_of(card.day)
+
+src/rules/trip.stet, caught by the proof of Trip.ends
+- stops.get(position + 1)?.card.as_end()
++ stops.last()?.card.as_end()
+
+src/rules/trip.stet, caught by the proof of Trip.stops
+- card.is_bed_for(day) and card.id != last_id
++ card.is_bed_for(day) and card.day < day and card.id != last_id
+
+src/rules/fit.stet, caught by the proof of Verdict.text
+- to_tenths(spare, unit, :down)
++ to_tenths(spare, unit, :up)
+
+src/rules/fit.stet, caught by the proof of write_need
+- write_tenths(need_tenths(ticks, gauge, unit), unit)
++ write_tenths(measured_tenths(ticks, gauge, unit), unit)
+
+src/rules/draft.stet, caught by the proof of Draft.enter
+- if @is_swap() { :newcomer } else { :whoever }
++ :whoever
+
+src/rules/draft.stet, caught by the proof of Draft.copy_figures
+- @entries.push(Entry { answer: :no_lift(other.has_no_lift), owner })
++ @entries.push(Entry { answer: :no_lift(other.has_no_lift), owner: :whoever })
+
+src/rules/draft.stet, caught by the proof of Draft.change_unit
+- owner: :only(unicode.name_key(@original.supplier))
++ owner: :whoever
+
+src/rules/questions.stet, caught by the proof of one_recipient_a_supplier
+- :unnamed(card.id)
++ :unnamed(0)
+
+src/rules/recheck.stet, caught by the proof of recheck
+- days_of(tried)
++ days_of(trip)

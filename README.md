@@ -5,9 +5,17 @@ outing from suggested to confirmed by comparing real measurements with that one 
 the browser, with no server, and keeps its trips there. It's written in Stet, whose pages are
 experimental, and has only been tried in Chromium.
 
-    stet run --watch    # serves it, with Node 22.15 or later
-    stet prove          # proves the claims
-    stet test           # runs the tests, some of which need Chromium
+    stet run --watch          # serves it, with Node 22.15 or later
+    stet prove                # proves the claims
+    stet test --scripts       # runs the tests, some of which need Chromium and Python 3
+    slow/plant_mistakes.py    # sees that they catch some 70 planted mistakes, in about ten minutes
+
+## An open question
+
+Should a transfer's confirmation lapse when the outing beside it gets a new supplier but keeps its
+title? Today it doesn't, since a driver is told an outing's title and never its supplier. That's
+right for a new guide, but not for another restaurant that's still called "Dinner". Saved
+confirmations don't record that supplier, so changing the rule would lapse them or need a new format.
 
 ## Using it
 
@@ -21,6 +29,10 @@ It opens on a made-up trip. Start your own from **Trips**, which also saves and 
 5. **Board** shows the cards by stage, and **Figures** lists every measurement.
 
 **Change the chair** shows which cards a new chair would change, before you save it.
+
+**Printing** gives the view that's open. No card is cut in two, and Figures prints every row that its
+search and filters leave. Each letter has sheets of its own, which don't show the traveler's name or
+own weight.
 
 ## Changing a supplier
 
@@ -48,26 +60,37 @@ the supplier that they came from. The form always shows what Save will store.
 
 A card saves only facts. Its stage is worked out from those and the current chair each time, so a
 new chair rechecks everything. The rules are in site/src/rules, and the proofs cover calls that return.
+Which two spellings are one supplier is left to Stet's `unicode.name_key`.
 
 | Rule | Proved | Only tested |
 |-|-|-|
-| An unknown never fits | A measurement is unknown if the supplier's figure or the traveler's is missing. Every card needs a width and a step, and a weight limit unless it's marked as having no lift. | The list of spots for each kind of card |
+| An unknown never fits | A measurement is unknown if the supplier's figure or the traveler's is missing. Every card needs a width, a step, each of the agent's own spots, and a weight limit unless it's marked as having no lift. | The list of spots for each kind of card |
 | Weight counts both | A limit fits exactly when it's at least the chair plus the traveler. | |
 | Doors and steps | A door fits exactly when it takes the chair plus its clearance, and so is wider than the chair. A step fits exactly when it's within the tolerance. | |
-| Conversion never favors the trip | The units have their exact ratios, and comparisons don't round. A misfit still looks like one when its figure and the need are both rounded. | Reading typed numbers, writing the rounded ones, and which way a margin is rounded |
-| A confirmed card | It's confirmed exactly when every spot fits and the supplier has agreed to its current terms. A move on the board changes no figure, and reaches Confirmed only if all of them fit. | Working out the terms, which are the supplier, the dates and a transfer's two ends |
-| A confirmed day | It's confirmed exactly when it has stops, all of them are confirmed, a transfer joins each two places, and it has a room for the night or is the last. Its stops include every card that touches it. | The order of the stops |
-| The weakest link | It's a misfit whenever the day has one, and it's a fit only if the day is confirmed. | The ranking between those, and among margins |
-| Answers stay with their supplier | When a supplier is replaced or erased, and not marked as renamed, each answer on the card was entered in that form or copied from the new supplier, and any confirmation is in the new name. An answer is on the card as soon as it's entered. Calling a swap off restores the old answers, if all that was entered was for the new supplier. | Noting whom each typed or copied answer is for, keeping it through later edits, and that the form shows and saves that card |
-| Questions | A card asks for each missing figure, and for none that was given. It asks for dates exactly when they aren't agreed and nothing is known not to fit. | Grouping by supplier, and the letters |
+| A typed number is kept | A decimal or a fraction that's accepted is kept exactly, and written back exactly. Any number below 100,000, in digits with up to four after a point, is accepted. | Which commas and fractions are accepted |
+| Conversion never favors the trip | The units have their exact ratios, and comparisons don't round. The words for a figure, a need and a margin are within a tenth of a unit of the truth, and never on the trip's side of it. So a misfit still reads as one. | The units' symbols, and that each view passes the right figure and says rightly whether it's a door, a step or a load |
+| A confirmed card | It's confirmed exactly when every spot fits and the supplier has agreed to its current terms. A move on the board changes no figure, and reaches Confirmed only if all of them fit. | That the form and the board record the terms that they showed |
+| A confirmation lapses | The terms are just the supplier, the first and last dates, and the stops on each side of a transfer, by card and by name. A card is never confirmed on a yes that was given for others. | How the terms are worded |
+| A confirmed day | It's confirmed exactly when it has stops, all of them are confirmed, a transfer joins each two places, and it has a room for the night or is the last. Its stops are last night's room, its own cards in their order, and the way back to tonight's room. So a confirmed day has a transfer out of the room, between each two places, and after its last outing if a room follows. | |
+| Editing the plan | Saving, moving or deleting a card leaves the others as they were, and in their order. A moved card changes only its day, and lands where it was sent. | Where a new card goes, or one that's given another day in its form |
+| The weakest link | It's a misfit whenever the day has one, and otherwise a gap whenever it has one. It's an unconfirmed date only if every measurement fits, and a fit only if the day is confirmed. | The ranking among margins |
+| Answers stay with their supplier | A replaced or erased supplier's answers are dropped, unless it's marked as renamed, and typing the old name back restores them. An answer is on the card as soon as it's entered. Whatever name is typed afterward, entering or correcting an answer changes no other, what's entered for a new supplier doesn't reach the old one, copied figures count only for their ride's supplier, and picking a unit adds or changes no number. A confirmation that's ticked is in the name that's saved. | That the form tells a typed number from a picked unit, which rides it offers to copy, that their own spots come too, and that it shows and saves that card |
+| Questions | A card asks for each missing figure, and for none that was given. It asks for another way at each misfit, and for dates exactly when they aren't agreed and nothing is known not to fit. Each card with open questions is in exactly one letter, which is its own supplier's. | The letters' words, and that they give away neither the traveler's name nor their own weight |
+| A new chair | The preview counts the days that the trip with that chair has confirmed. It lists just the cards whose standing changes, each as it would then be. So no card starts or stops being a misfit or confirmed without being listed. | That the form previews and saves the same chair |
+| Deleting a trip | The page calls its function for that only after a yes. This rests on Stet's experimental model of a page. | That it's the trip which was asked about |
 
-What the page draws, its forms, dragging, undo, storage and files are only tested. Printing isn't
-tested. Nothing can check that a supplier measured correctly.
+When a saved trip is read, it's checked at run time that its figures are in range and that no two of
+its cards share an id.
+
+What the page draws, its forms, dragging, undo, storage and files are only tested. So is printing,
+by reading the text back from Chromium's PDF of each view of a 60-card trip. Nothing can check that a
+supplier measured correctly.
 
 ## Where the brief was silent
 
 - **Dates** means that the supplier has confirmed the booking for the card's dates. That lapses if
-  the dates or the supplier change. A transfer's also lapses if a stop beside it is replaced or renamed.
+  the dates or the supplier change. A transfer's also lapses if a stop beside it becomes another card,
+  or gets another name. A room goes by its hotel, if it names one, and any other stop by its title.
 - **A door needs clearance** beyond the chair's width. It starts at 5 cm or 2 in, and can't be zero.
 - **A day runs from last night's room to tonight's,** so the way back needs a transfer, as does a short
   roll along the street. An overnight train or flight needs a room card. No transfer is demanded

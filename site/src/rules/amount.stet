@@ -80,7 +80,6 @@ pub Amount is Shown {
     var decimals = (@parts % parts_in_one).zero_pad(places)
     proof number_reads_back(@parts % parts_in_one, places)
     while decimals.ends_with("0") {
-      invariant are_digits(decimals) and decimals.size <= places
       invariant value_of_digits(decimals, 10) * parts_in_one
         == @parts % parts_in_one * 10.power(decimals.size)
 

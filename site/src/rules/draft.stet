@@ -227,12 +227,22 @@ pub fn Draft.card(self) -> Card {
     extra_spots: @extra_spots,
   }
 
+  spec sheet = @sheet(@naming())
+  prove sheet.is_swap == @is_swap()
   for at, entry in @entries {
+    invariant card.supplier == sheet.name
     invariant every topic: Topic {
-      answer_in(card, topic) == @sheet(@naming()).answer_after(@entries[..at], topic)
+      answer_in(card, topic) == sheet.answer_after(@entries[..at], topic)
     }
 
-    if not @is_for(entry.owner) { continue }
+    invariant at == 0
+      or not sheet.counts(@entries[at - 1], @entries[at - 1].answer.topic())
+      or has_answer(card, @entries[at - 1].answer)
+
+    proof one_more_entry(sheet, @entries, at)
+    counts = @is_for(entry.owner)
+    prove sheet.counts(entry, entry.answer.topic()) == counts
+    if not counts { continue }
     match entry.answer {
       :figure(spot, figure) => card.record(spot, figure)
       :no_lift(has_no_lift) => card.has_no_lift = has_no_lift
@@ -320,7 +330,6 @@ pub fn Draft.copy_figures(edit self, other: Card) {
 
   owner = Owner.only(unicode.name_key(other.supplier))
   for spot, figure in other.figures {
-    invariant identical(self, Draft { ..old self, entries: @entries })
     invariant every naming: Naming {
       every topic: Topic {
         @answer(naming, topic)
@@ -339,12 +348,7 @@ pub fn Draft.copy_figures(edit self, other: Card) {
   }
 
   @entries.push(Entry { answer: :no_lift(other.has_no_lift), owner })
-  spec copied = self
-  for spot in other.extra_spots {
-    invariant identical(self, Draft { ..copied, extra_spots: @extra_spots })
-
-    @add_spot(spot)
-  }
+  for spot in other.extra_spots { @add_spot(spot) }
 }
 
 // A spot that has no name, or that the card has already, is ignored.

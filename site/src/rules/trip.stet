@@ -122,7 +122,6 @@ pub fn Trip.day_count(self) -> Int {
 pub fn Trip.date_of(self, day: Int) -> Date {
   claim time.epoch_day(result) == time.epoch_day(@details.start) + day
 
-  proof time.date_round_trip_from_day(time.epoch_day(@details.start) + day)
   @details.start.plus_days(day) else panic("a trip ends within two years of its start")
 }
 

@@ -18,14 +18,10 @@ proof fn padding_keeps_value(whole: Int, decimals: [u8]) {
       and is_exactly(with_decimals(whole, decimals), whole * parts_in_one + fraction)
   }
 
-  prove every i, c in decimals { padded[i] == c }
   if are_digits(decimals) {
     prove decimals.char_count() == decimals.size
     with_zeros(decimals, places - decimals.size)
     prove fraction < parts_in_one by { unfold value_of_digits(padded, 10) 5 }
-    prove is_exactly(with_decimals(whole, decimals), whole * parts_in_one + fraction) by {
-      cases decimals.size
-    }
   }
 }
 
@@ -37,13 +33,8 @@ pub proof fn point_is_read(whole: Int, decimals: [u8], parts: Int) {
   claim parts_meant(decimal(whole) + "." + decimals) == parts
   claim if decimals.size == 0 { parts_meant(decimal(whole)) == parts }
 
-  decimal_back(whole)
   spec text = decimal(whole) + "." + decimals
-  prove not text.has('/') and not text.has(',')
-  prove text.find('.') == decimal(whole).size
-  prove text.cut('.') == (decimal(whole), some(decimals))
   exact_is_meant(text, parts)
-  if decimals.size == 0 { exact_is_meant(decimal(whole), parts) }
 }
 
 // Each zero at the end makes a number ten times as large.

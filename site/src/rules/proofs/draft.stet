@@ -1,5 +1,17 @@
-// Lemmas for the claim that a change of unit moves no number to another supplier.
+// Lemmas about how a sheet's answers follow its entries, mostly for a change of unit.
 part of draft
+
+proof fn one_more_entry(sheet: Sheet, entries: [Entry], at: Int) {
+  require 0 <= at < entries.size
+  claim every topic: Topic {
+    sheet.answer_after(entries[..at + 1], topic)
+      == if sheet.counts(entries[at], topic) {
+        sheet.signed(entries[at].answer)
+      } else {
+        sheet.answer_after(entries[..at], topic)
+      }
+  }
+}
 
 proof fn last_entry_counts(sheet: Sheet, entries: [Entry], position: Int, topic: Topic) {
   require -1 <= position < entries.size
@@ -26,15 +38,7 @@ proof fn replacing(sheet: Sheet, entries: [Entry], position: Int, entry: Entry, 
       and now == sheet.signed(entry.answer))
 
   spec earlier = entries[..entries.size - 1]
-  if position < earlier.size {
-    replacing(sheet, earlier, position, entry, topic)
-    prove identical(
-      entries.with_item_at(position, entry)[..earlier.size],
-      earlier.with_item_at(position, entry),
-    )
-  } else {
-    prove identical(entries.with_item_at(position, entry)[..earlier.size], earlier)
-  }
+  if position < earlier.size { replacing(sheet, earlier, position, entry, topic) }
 }
 
 proof fn putting_first(sheet: Sheet, entries: [Entry], entry: Entry, topic: Topic) {
@@ -47,7 +51,6 @@ proof fn putting_first(sheet: Sheet, entries: [Entry], entry: Entry, topic: Topi
 
   if entries.size > 0 {
     putting_first(sheet, entries[..entries.size - 1], entry, topic)
-    prove identical(([entry] + entries)[..entries.size], [entry] + entries[..entries.size - 1])
   }
 }
 

@@ -220,6 +220,17 @@ test "picking another unit doesn't give one supplier's number to the next" {
     == ["not measured", "1.4 cm to spare", "not measured", "not measured"]
 }
 
+test "picking a unit beside a blank doesn't erase what another supplier gave" {
+  tab = open_tab("/")
+  tab.click("Tile museum")
+  tab.type("Supplier", "Museu do Vinho")
+  tab.type("Lift limit", "200")
+  tab.type("Supplier", "Casa do Azulejo Azul")
+  tab.type("Lift limit, unit", "lb")
+  tab.type("Supplier", "Museu do Vinho")
+  expect tab.texts(css("output")).last() == "20 kg over the limit"
+}
+
 test "a saved card keeps its answers, even if it was confirmed under another name" {
   var trip = sample_trip()
   change(edit trip, 2, card => card.supplier = "Hotel Camélias")

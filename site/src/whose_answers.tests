@@ -188,9 +188,7 @@ fn draw_step(edit rng: random.Rng) -> Step {
   }
 }
 
-test "a card shows and saves just the answers of the supplier that it names" {
-  set_time_limit(120s)
-
+fn open_form(opening: Opening) -> (BrowserTab, Model) {
   // Two vans are enough, and are quicker to draw.
   var trip = sample_trip()
   for id in 2..=9 { trip.remove(id) }
@@ -206,9 +204,25 @@ test "a card shows and saves just the answers of the supplier that it names" {
     agreed_by: :rota,
   })
 
-  opening = Opening.all[each(0..Opening.all.size)]
   for step in opening.steps { take_step(tab, edit model, step) }
+  (tab, model)
+}
 
+test "a card shows and saves just the answers of the supplier that it names" {
+  set_time_limit(120s)
+  opening = Opening.all[each(0..Opening.all.size)]
+  var (tab, model) = open_form(opening)
   var rng = random.new(Int(opening))
   for _ in 0..80 { take_step(tab, edit model, draw_step(edit rng)) }
+}
+
+test "units that are picked under one name change no number under any" {
+  set_time_limit(120s)
+  var (tab, model) = open_form(Opening.all[each(0..Opening.all.size)])
+  take_step(tab, edit model, :enter(:figure(1, false)))
+  for name in Name.all {
+    for step in [Step.name(name), :pick_units] { take_step(tab, edit model, step) }
+  }
+
+  for name in Name.all { take_step(tab, edit model, :name(name)) }
 }

@@ -22,7 +22,12 @@ pub view FigureField(label: Str, dimension: Dimension, initial: Figure?, on.chan
       value={edit @amount}
       on.input={send()}
     />
-    <select aria-label="{label}, unit" value={edit @unit} on.change={send()}>
+    // Beside a blank, a new unit has nothing to send, and none would be taken for an erased number.
+    <select
+      aria-label="{label}, unit"
+      value={edit @unit}
+      on.change={if @amount is not none { send() }}
+    >
       for choice in Unit.all.filter(it => it.dimension == dimension) {
         <option value={choice.name}>{choice.symbol()}</option>
       }

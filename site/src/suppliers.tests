@@ -121,6 +121,19 @@ test "a hotel that's only renamed keeps its answers, and has to confirm again" {
   expect room_figures(tab) == "120 85 760 2 0 80 630"
 }
 
+test "a figure that's entered before the renaming is ticked isn't replaced by the old one" {
+  tab = open_tab("/")
+  tab.click("Garden room")
+  tab.type("Supplier", each("Hotel Camélias", "Hotel Camélais"))
+  tab.type("Bathroom door", "68")
+  tab.type("Supplier", "Hotel Camélias")
+  tab.click(renamed)
+  expect room_figures(tab) == "120 85 68 2 0 80 630"
+  tab.click(css("#agreed"))
+  tab.click("Save")
+  expect room_status(tab) == "Measured, Bathroom door: 3 cm too narrow"
+}
+
 test "saying that one name is a renaming says nothing of the next, or of none" {
   tab = open_tab("/")
   tab.click("Garden room")

@@ -66,12 +66,15 @@ fn Model.sheet(self) -> Sheet {
   @sheets.get(@choice()) else panic("every choice has a sheet")
 }
 
-// What's entered goes on every sheet, except that a new supplier's never goes on the old one's.
+// What's entered goes on every sheet, except that a new supplier's never goes under the old name.
+// Nor does it go to the old supplier on a tick that was made before it was entered.
 fn Model.enter(edit self, write: fn(edit Sheet, Name)) {
   is_for_old = is_still(@saved_name, @choice())
   for choice, edit sheet in @sheets {
-    if is_for_old or not is_still(@saved_name, choice) { write(edit sheet, choice.0) }
+    if is_for_old or not is_still(@saved_name, (choice.0, false)) { write(edit sheet, choice.0) }
   }
+
+  if not is_for_old { @renamed_to = none }
 }
 
 fn enter(tab: BrowserTab, edit model: Model, answer: Answer) {

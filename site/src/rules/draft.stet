@@ -260,6 +260,12 @@ pub fn Draft.enter(edit self, answer: Answer) {
   claim has_answer(@card(), answer)
   claim identical(self, Draft { ..old self, entries: @entries })
 
+  // Only going back to the old supplier's own name can drop what the agent has entered.
+  claim every naming: Naming {
+    is_same_supplier(naming.supplier, @original.supplier)
+      or @answer(naming, answer.topic()) == @sheet(naming).signed(answer)
+  }
+
   // No other answer changes, and what's entered for a new supplier never reaches the old one.
   claim every naming: Naming {
     every topic: Topic {

@@ -49,8 +49,9 @@ the supplier that they came from. The form always shows what Save will store.
 - **Names that share a letter,** such as those that differ only in capitals, are one supplier.
   Naming a supplier on a card that had none keeps its answers.
 - **For a mended typo or a new name,** tick "It's the same supplier, renamed". That keeps the
-  answers, though the confirmation lapses, as it does for a change of capitals. The tick holds only
-  for the name that was typed, and never for a blank.
+  old answers, apart from those that you've just entered afresh. An earlier confirmation lapses, as
+  it does for a change of capitals. The tick holds only for the name that was typed, and never for a
+  blank. If you go on to enter an answer under another name, it has to be ticked again.
 - **Changing only a title keeps the answers.** So another room or vehicle from the same supplier
   needs a new card.
 - **Saved trips open as they are.** They don't record who gave a figure, so the page takes each
@@ -74,7 +75,7 @@ Which two spellings are one supplier is left to Stet's `unicode.name_key`.
 | A confirmed day | It's confirmed exactly when it has stops, all of them are confirmed, a transfer joins each two places, and it has a room for the night or is the last. Its stops are last night's room, its own cards in their order, and the way back to tonight's room. So a confirmed day has a transfer out of the room, between each two places, and after its last outing if a room follows. | |
 | Editing the plan | Saving, moving or deleting a card leaves the others as they were, and in their order. A moved card changes only its day, and lands where it was sent. | Where a new card goes, or one that's given another day in its form |
 | The weakest link | It's a misfit whenever the day has one, and otherwise a gap whenever it has one. It's an unconfirmed date only if every measurement fits, and a fit only if the day is confirmed. | The ranking among margins |
-| Answers stay with their supplier | A replaced or erased supplier's answers are dropped, unless it's marked as renamed, and typing the old name back restores them. An answer is on the card as soon as it's entered. Whatever name is typed afterward, entering or correcting an answer changes no other, what's entered for a new supplier doesn't reach the old one, copied figures count only for their ride's supplier, and picking a unit adds or changes no number. A confirmation that's ticked is in the name that's saved. | That the form tells a typed number from a picked unit, which rides it offers to copy, that their own spots come too, and that it shows and saves that card |
+| Answers stay with their supplier | A replaced or erased supplier's answers are dropped, unless it's marked as renamed, and typing the old name back restores them. An answer is on the card as soon as it's entered. Whatever name is typed afterward, entering or correcting an answer changes no other, what's entered under a new name is kept under any but the old one, copied figures count only for their ride's supplier, and picking a unit adds or changes no number. A confirmation that's ticked is in the name that's saved. | That the form tells a typed number from a picked unit, which rides it offers to copy, that their own spots come too, and that it shows and saves that card |
 | Questions | A card asks for each missing figure, and for none that was given. It asks for another way at each misfit, and for dates exactly when they aren't agreed and nothing is known not to fit. Each card with open questions is in exactly one letter, which is its own supplier's. | The letters' words, and that they give away neither the traveler's name nor their own weight |
 | A new chair | The preview counts the days that the trip with that chair has confirmed. It lists just the cards whose standing changes, each as it would then be. So no card starts or stops being a misfit or confirmed without being listed. | That the form previews and saves the same chair |
 | Deleting a trip | The page calls its function for that only after a yes. This rests on Stet's experimental model of a page. | That it's the trip which was asked about |

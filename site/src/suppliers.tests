@@ -134,6 +134,17 @@ test "a figure that's entered before the renaming is ticked isn't replaced by th
   expect room_status(tab) == "Measured, Bathroom door: 3 cm too narrow"
 }
 
+test "an earlier tick doesn't give the old hotel what was entered for another" {
+  tab = open_tab("/")
+  tab.click("Garden room")
+  tab.type("Supplier", "Hotel Camélias")
+  tab.click(renamed)
+  tab.type("Supplier", "Hotel Miramar")
+  tab.type("Bathroom door", "95")
+  tab.type("Supplier", "Hotel Camélias")
+  expect not tab.is_checked(renamed) and room_figures(tab) == "- - 95 - - - -"
+}
+
 test "saying that one name is a renaming says nothing of the next, or of none" {
   tab = open_tab("/")
   tab.click("Garden room")

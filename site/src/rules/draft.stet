@@ -18,7 +18,8 @@ pub type Answer =
   | agreed(Terms?)
 
 // Whose an answer is. What the agent enters goes with whichever supplier she saves, except that
-// what she entered for a newcomer never goes back to the supplier that it was to replace.
+// what she entered for a newcomer never goes under the name that it was to replace. It's kept if
+// she goes on to say that the newcomer is the old supplier, renamed.
 type Owner = whoever | newcomer | only(name_key: Text)
 
 data Entry { answer: Answer, owner: Owner }
@@ -79,7 +80,7 @@ pub fn Draft.is_swap(self) -> Bool {
 fn Draft.is_for(self, owner: Owner) -> Bool {
   match owner {
     :whoever => true
-    :newcomer => @is_swap()
+    :newcomer => @has_lost_name()
     :only(name) => name == unicode.name_key(@supplier)
       or (name == unicode.name_key(@original.supplier) and not @is_swap())
   }
@@ -140,15 +141,29 @@ data Naming { supplier: Text, renamed_to: Text? }
 spec fn Draft.naming(self) -> Naming { Naming { supplier: @supplier, renamed_to: @renamed_to } }
 
 // The answers that would be saved under one name.
-data Sheet { original: Card, name: Text, key: Text, is_swap: Bool, original_key: Text }
+data Sheet {
+  original: Card,
+  name: Text,
+  key: Text,
+  has_new_name: Bool,
+  is_swap: Bool,
+  original_key: Text,
+}
 
 spec fn sheet_for(original: Card, naming: Naming) -> Sheet {
   (key, original_key) = (unicode.name_key(naming.supplier), unicode.name_key(original.supplier))
   name = unicode.trim(naming.supplier)
   is_renamed =
     name != "" and naming.renamed_to is some(vouched) and unicode.name_key(vouched) == key
-  is_swap = original.supplier != "" and key != original_key and not is_renamed
-  Sheet { original, name, key, is_swap, original_key }
+  has_new_name = original.supplier != "" and key != original_key
+  Sheet {
+    original,
+    name,
+    key,
+    has_new_name,
+    is_swap: has_new_name and not is_renamed,
+    original_key,
+  }
 }
 
 spec fn Draft.sheet(self, naming: Naming) -> Sheet { sheet_for(@original, naming) }
@@ -161,7 +176,7 @@ spec fn Sheet.is_of(self, key: Text) -> Bool {
 spec fn Sheet.counts(self, entry: Entry, topic: Topic) -> Bool {
   entry.answer.topic() == topic and match entry.owner {
     :whoever => true
-    :newcomer => @is_swap
+    :newcomer => @has_new_name
     :only(key) => @is_of(key)
   }
 }
@@ -205,9 +220,12 @@ pub fn Draft.card(self) -> Card {
   }
 
   // The old supplier loses nothing to a swap that's called off, and gains nothing from it.
-  claim if not @is_swap() and @entries.all(entry => entry.owner == :newcomer) {
+  claim if not @has_lost_name() and @entries.all(entry => entry.owner == :newcomer) {
     have_same_answers(result, @original)
   }
+
+  // Nor does a renaming change any answer by itself.
+  claim if @is_renamed() and @entries.is_empty() { have_same_answers(result, @original) }
 
   claim if @entries.last() is some(entry) and @is_for(entry.owner) {
     has_answer(result, entry.answer)
@@ -228,7 +246,7 @@ pub fn Draft.card(self) -> Card {
   }
 
   spec sheet = @sheet(@naming())
-  prove sheet.is_swap == @is_swap()
+  prove sheet.is_swap == @is_swap() and sheet.has_new_name == @has_lost_name()
   for at, entry in @entries {
     invariant card.supplier == sheet.name
     invariant every topic: Topic {
@@ -258,19 +276,22 @@ pub fn Draft.card(self) -> Card {
 
 pub fn Draft.enter(edit self, answer: Answer) {
   claim has_answer(@card(), answer)
-  claim identical(self, Draft { ..old self, entries: @entries })
+  claim identical(self, Draft { ..old self, entries: @entries, renamed_to: @renamed_to })
+
+  // A tick for a name that was typed earlier can't hand a newcomer's answer to the old supplier.
+  claim @renamed_to == if (old self).is_swap() { none } else { old @renamed_to }
 
   // Only going back to the old supplier's own name can drop what the agent has entered.
   claim every naming: Naming {
-    is_same_supplier(naming.supplier, @original.supplier)
+    unicode.name_key(naming.supplier) == unicode.name_key(@original.supplier)
       or @answer(naming, answer.topic()) == @sheet(naming).signed(answer)
   }
 
-  // No other answer changes, and what's entered for a new supplier never reaches the old one.
+  // No other answer changes, and what's entered for a new supplier never goes under the old name.
   claim every naming: Naming {
     every topic: Topic {
       @answer(naming, topic)
-        == if topic != answer.topic() or (@is_swap() and not @sheet(naming).is_swap) {
+        == if topic != answer.topic() or (@is_swap() and not @sheet(naming).has_new_name) {
           (old self).answer(naming, topic)
         } else {
           @sheet(naming).signed(answer)
@@ -279,6 +300,7 @@ pub fn Draft.enter(edit self, answer: Answer) {
   }
 
   @entries.push(Entry { answer, owner: if @is_swap() { :newcomer } else { :whoever } })
+  if @is_swap() { @renamed_to = none }
 }
 
 spec fn in_unit(answer: Answer, unit: Unit) -> Answer {

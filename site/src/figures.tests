@@ -36,3 +36,11 @@ test "the table follows the agent's units, and doesn't color an unknown as a fit
     == ["27.1 in to spare", "0.3 in to spare", "7.4 in to spare"]
   expect tab.texts(css("tbody .tone-open")) == ["not measured", "not measured"]
 }
+
+test "a search for a misfit's words finds it" with test_tabs {
+  tab = open_tab("/")
+  tab.click("Figures")
+  tab.type(css(".evidence input[type=search]"), "over the limit")
+  wait(1s)
+  expect tab.texts(css("tbody .verdict")) == ["20.5 kg over the limit"]
+}

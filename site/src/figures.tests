@@ -1,4 +1,8 @@
-import test_tabs { css, open_tab, wait }
+import test_tabs { BrowserTab, css, open_tab, wait }
+
+fn shown_rows(tab: BrowserTab) -> List<List<Text>> {
+  tab.texts(css("tbody tr > *")).chunks(6).map(cells => cells.list())
+}
 
 test "the table has each of a card's figures beside what's needed" with test_tabs {
   tab = open_tab("/")
@@ -43,4 +47,21 @@ test "a search for a misfit's words finds it" with test_tabs {
   tab.type(css(".evidence input[type=search]"), "over the limit")
   wait(1s)
   expect tab.texts(css("tbody .verdict")) == ["20.5 kg over the limit"]
+}
+
+test "every row is found by the words in any of its cells" with test_tabs {
+  set_time_limit(120s)
+  tab = open_tab("/")
+  tab.click("Figures")
+
+  // Printing lists the rows of every page.
+  tab.set_printing(true)
+  rows = shown_rows(tab)
+  expect rows.size == 46
+  for words in Set.of(rows.flat_map(row => row)) {
+    tab.type(css(".evidence input[type=search]"), words)
+    wait(1s)
+    found = shown_rows(tab)
+    for row in rows.filter(it => it.has(words)) { expect found.has(row) }
+  }
 }

@@ -61,7 +61,7 @@ pub view Evidence() {
     data_table.column("spot", "Spot"),
     data_table.column("measured", "Measured", sortable: false),
     data_table.column("needed", "Needed", sortable: false),
-    data_table.column("outcome", "Result", filter: true),
+    data_table.column("outcome", "Result", filter: true, also_shows: ["margin"]),
   ]
 
   // Paper has no next page to click on, so it gets every row that the search and filters leave.

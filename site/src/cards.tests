@@ -144,6 +144,15 @@ test "a card that's given another day goes at the end of it" {
   expect tab.texts(css("#day-4 .part h3")) == ["Van to the airport", "Tile museum"]
 }
 
+test "a card that's begun in one day's gap goes at the end of another day" {
+  tab = open_tab("/")
+  tab.click("Add the transfer")
+  tab.type("Title", "Flight home")
+  tab.type("Day", "Day 4 · Thu, May 13")
+  tab.click("Save")
+  expect tab.texts(css("#day-4 .part h3")) == ["Van to the airport", "Flight home"]
+}
+
 test "millimeters that are typed as centimeters are questioned" {
   tab = open_tab("/")
   tab.click("Fado dinner")

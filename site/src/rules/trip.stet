@@ -49,6 +49,10 @@ pub fn Trip.blank_card(self, kind: Kind, day: DayIndex) -> Card { Card { id: @ne
 // All the other cards, in their order.
 spec fn without(cards: [Card], id: CardId) -> [Card] { cards.filter(card => card.id != id) }
 
+spec fn Trip.has_on_day(self, id: CardId?, day: Int) -> Bool {
+  any card in @cards { card.id == id and card.day == day }
+}
+
 // Adds a card or replaces it. One that's new to its day goes just before another, or at the end.
 pub fn Trip.put(edit self, card: Card, before: CardId? = none) {
   claim any other in @cards { identical(other, card) }
@@ -58,6 +62,13 @@ pub fn Trip.put(edit self, card: Card, before: CardId? = none) {
   claim every i, other in old @cards {
     if other.id == card.id and other.day == card.day {
       identical(@cards, (old @cards).with_item_at(i, card))
+    }
+  }
+
+  // Any other comes last, unless it's to go before a card of the same day.
+  claim every i, placed in @cards {
+    if placed.id == card.id and not (old self).has_on_day(card.id, card.day) {
+      @cards.get(i + 1)?.id == if (old self).has_on_day(before, card.day) { before } else { none }
     }
   }
 

@@ -74,12 +74,19 @@ pub fn Trip.put(edit self, card: Card, before: CardId? = none) {
 
   claim @details == old @details and @traveler == old @traveler
 
+  // The form can change a card's day after its place was picked.
+  next = if @cards.any(other => other.id == before and other.day == card.day) {
+    before
+  } else {
+    none
+  }
+
   if @cards.find_where(other => other.id == card.id) is some(position) {
     has_moved = @cards[position].day != card.day
     @cards[position] = card
-    if has_moved { @move(card.id, card.day, before) }
+    if has_moved { @move(card.id, card.day, next) }
   } else {
-    @cards.insert(@cards.find_where(other => other.id == before) else @cards.size, card)
+    @cards.insert(@cards.find_where(other => other.id == next) else @cards.size, card)
     @next_id = max(@next_id, card.id + 1)
   }
 }

@@ -102,3 +102,15 @@ test "a missing way back is added at the end of the day" {
   expect tab.texts(css("#day-2 .part h3")) == ["Van to the quay", "Six bridges cruise", "Tram back"]
   expect tab.count(css("#day-2 .gap")) == 0
 }
+
+test "on the day of check-in, a missing way back isn't added before the check-in" {
+  tab = open_tab("/")
+  tab.click("Add outing to day 1")
+  tab.type("Title", "Concert")
+  tab.click("Save")
+  tab.click(css("#day-1 .route > .gap button"))
+  tab.type("Title", "Tram back")
+  tab.click("Save")
+  expect tab.texts(css("#day-1 .part h3"))
+    == ["Van from the airport", "Garden room", "Concert", "Tram back"]
+}

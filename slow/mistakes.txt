@@ -303,3 +303,21 @@ src/rules/questions.stet, caught by the proof of one_recipient_a_supplier
 src/rules/recheck.stet, caught by the proof of recheck
 - days_of(tried)
 + days_of(trip)
+
+# These were real bugs.
+
+src/rules/draft.stet, caught by suppliers.tests
+- :newcomer => @has_lost_name()
++ :newcomer => @is_swap()
+
+src/forms/figure_field.stet, caught by suppliers.tests
+- on.change={if @amount is not none { send() }}
++ on.change={send()}
+
+src/views/evidence.stet, caught by figures.tests
+- also_shows: ["margin"]
++ also_shows: []
+
+src/rules/trip.stet, caught by the proof of Trip.put
+- other.id == before and other.day == card.day
++ other.id == before

@@ -8,14 +8,25 @@ experimental, and has only been tried in Chromium.
     stet run --watch          # serves it, with Node 22.15 or later
     stet prove                # proves the claims
     stet test --scripts       # runs the tests, some of which need Chromium and Python 3
-    slow/plant_mistakes.py    # sees that they catch some 70 planted mistakes, in about ten minutes
+    slow/plant_mistakes.py    # sees that they catch some 80 planted mistakes, in about ten minutes
 
-## An open question
+## Open questions
 
-Should a transfer's confirmation lapse when the outing beside it gets a new supplier but keeps its
-title? Today it doesn't, since a driver is told an outing's title and never its supplier. That's
-right for a new guide, but not for another restaurant that's still called "Dinner". Saved
-confirmations don't record that supplier, so changing the rule would lapse them or need a new format.
+In each of these, a day can show as confirmed when it may not be.
+
+1. **Should a transfer's curb and gate be measured again for a new route?** Today a new hotel only
+   lapses the van's confirmation. The curb that was measured for the old hotel still counts as a fit,
+   and no letter asks for it. "Copy its figures" also copies both to another route. That's right if
+   they describe the vehicle, but not if they describe the street. Dropping them would mean more
+   questions whenever a card is moved.
+2. **Should a transfer's confirmation lapse when the outing beside it gets a new supplier but keeps
+   its title?** Today it doesn't, since a driver is told an outing's title and never its supplier.
+   That's right for a new guide, but not for another restaurant that's still called "Dinner". Saved
+   confirmations don't record that supplier, so changing the rule would lapse them or need a new format.
+3. **Should a lapsed confirmation come back when the plan is changed back?** Today it does. That's
+   right after a slip, but not if the supplier was told of the change and let the booking go.
+4. **Should a new title drop a card's answers?** Today "Garden room" can become "Attic suite" and
+   stay confirmed on the old room's figures, since the page can't tell that from a mended typo.
 
 ## Using it
 
@@ -44,9 +55,10 @@ the supplier that they came from. The form always shows what Save will store.
 - **What you enter before that Save** is the new supplier's, whether you enter it before or after
   the name. Picking a unit doesn't make an old number theirs, and figures that you copy from another
   ride count only for that ride's supplier.
-- **Cancel, Undo or typing the old name back** restores the old answers. What you entered for the
-  new supplier doesn't go to the old one.
-- **Names that share a letter,** such as those that differ only in capitals, are one supplier.
+- **Cancel, Undo or typing the old name back** restores the old answers. What you entered under
+  the new name doesn't go to the old one. But typing the old name back keeps what you entered before
+  you changed it, so use Cancel to be rid of that.
+- **Names that differ only in capitals** are one supplier, and get one letter. Accents count.
   Naming a supplier on a card that had none keeps its answers.
 - **For a mended typo or a new name,** tick "It's the same supplier, renamed". That keeps the
   old answers, apart from those that you've just entered afresh. An earlier confirmation lapses, as
@@ -71,11 +83,11 @@ Which two spellings are one supplier is left to Stet's `unicode.name_key`.
 | A typed number is kept | A decimal or a fraction that's accepted is kept exactly, and written back exactly. Any number below 100,000, in digits with up to four after a point, is accepted. | Which commas and fractions are accepted |
 | Conversion never favors the trip | The units have their exact ratios, and comparisons don't round. The words for a figure, a need and a margin are within a tenth of a unit of the truth, and never on the trip's side of it. So a misfit still reads as one. | The units' symbols, and that each view passes the right figure and says rightly whether it's a door, a step or a load |
 | A confirmed card | It's confirmed exactly when every spot fits and the supplier has agreed to its current terms. A move on the board changes no figure, and reaches Confirmed only if all of them fit. | That the form and the board record the terms that they showed |
-| A confirmation lapses | The terms are just the supplier, the first and last dates, and the stops on each side of a transfer, by card and by name. A card is never confirmed on a yes that was given for others. | How the terms are worded |
+| A confirmation lapses | The terms are just the supplier, the first and last dates, and the stops on each side of a transfer, by card and by name. A card is never confirmed on a yes that was given for other terms. The yes counts again if its own come back. | How the terms are worded |
 | A confirmed day | It's confirmed exactly when it has stops, all of them are confirmed, a transfer joins each two places, and it has a room for the night or is the last. Its stops are last night's room, its own cards in their order, and the way back to tonight's room. So a confirmed day has a transfer out of the room, between each two places, and after its last outing if a room follows. | |
-| Editing the plan | Saving, moving or deleting a card leaves the others as they were, and in their order. A moved card changes only its day, and lands where it was sent. | Where a new card goes, or one that's given another day in its form |
+| Editing the plan | Saving, moving or deleting a card leaves the others as they were, and in their order. A moved card changes only its day, and lands where it was sent. A new card, or one that's given another day in its form, goes last, or just before the card of that day that it was meant to precede. | That a drag or a gap's button names the right place |
 | The weakest link | It's a misfit whenever the day has one, and otherwise a gap whenever it has one. It's an unconfirmed date only if every measurement fits, and a fit only if the day is confirmed. | The ranking among margins |
-| Answers stay with their supplier | A replaced or erased supplier's answers are dropped, unless it's marked as renamed, and typing the old name back restores them. An answer is on the card as soon as it's entered. Whatever name is typed afterward, entering or correcting an answer changes no other, what's entered under a new name is kept under any but the old one, copied figures count only for their ride's supplier, and picking a unit adds or changes no number. A confirmation that's ticked is in the name that's saved. | That the form tells a typed number from a picked unit, which rides it offers to copy, that their own spots come too, and that it shows and saves that card |
+| Answers stay with their supplier | A replaced or erased supplier's answers are dropped, unless it's marked as renamed, and typing the old name back restores those that weren't changed under it. An answer is on the card as soon as it's entered. Whatever name is typed afterward, entering or correcting an answer changes no other, what's entered under a new name is kept under any but the old one, copied figures count only for their ride's supplier, and picking a unit adds or changes no number. A confirmation that's ticked is in the name that's saved. | That the form tells a typed number from a picked unit, which rides it offers to copy, that their own spots come too, and that it shows and saves that card |
 | Questions | A card asks for each missing figure, and for none that was given. It asks for another way at each misfit, and for dates exactly when they aren't agreed and nothing is known not to fit. Each card with open questions is in exactly one letter, which is its own supplier's. | The letters' words, and that they give away neither the traveler's name nor their own weight |
 | A new chair | The preview counts the days that the trip with that chair has confirmed. It lists just the cards whose standing changes, each as it would then be. So no card starts or stops being a misfit or confirmed without being listed. | That the form previews and saves the same chair |
 | Deleting a trip | The page calls its function for that only after a yes. This rests on Stet's experimental model of a page. | That it's the trip which was asked about |
@@ -99,7 +111,8 @@ supplier measured correctly.
 - **"No lift is needed"** is an answer that the agent has to tick. A blank limit is unknown.
 - **The weakest link** is a misfit, or else a gap, an unknown, or an unconfirmed date, or else the
   tightest fit. Margins are compared in proportion, so that a door can be ranked against a lift.
-- **Letters** give the total weight, and neither the traveler's own weight nor their name.
+- **Letters** give the total weight, and neither the traveler's own weight nor their name. They do
+  quote titles, and a driver's names the stops on each side, so keep the name out of those.
 - **Slopes, turning space and bed heights aren't checked.** A card can have more widths, steps and
   limits of its own.
 - **A change in another tab** closes an open form and clears Undo, so that neither can erase it.

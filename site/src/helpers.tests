@@ -1,0 +1,56 @@
+// Steps and readings that the tests of a changed plan share.
+import test_tabs { BrowserTab, css }
+
+pub const gate = "Narrowest door or gate"
+pub const curb = "Highest step or curb"
+pub const renamed = "It's the same supplier, renamed"
+
+// Opens a card, types in these fields in this order, and saves it.
+pub fn fill_in(tab: BrowserTab, title: Str, fields: [(Str, Str)]) {
+  tab.click(title)
+  for (field, text) in fields { tab.type(field, text) }
+  tab.click("Save")
+}
+
+pub fn rename_supplier(tab: BrowserTab, title: Str, name: Str) {
+  tab.click(title)
+  tab.type("Supplier", name)
+  tab.click(renamed)
+  tab.click("Save")
+}
+
+pub fn tick_confirmation(tab: BrowserTab, title: Str) {
+  tab.click(title)
+  tab.click(css("#agreed"))
+  tab.click("Save")
+}
+
+pub fn set_first_day(tab: BrowserTab, date: Str) {
+  fill_in(tab, "Edit trip", [("First day", date)])
+}
+
+pub fn verdicts(tab: BrowserTab) -> List<Text> { tab.texts(css(".day-index .verdict")) }
+
+// A card's stage and its weakest point.
+pub fn status(tab: BrowserTab, title: Str) -> Text {
+  position = tab.texts(css(".part h3")).find(title) else panic("there's no such card")
+  "{tab.texts(css(".part .stage"))[position]}, {tab.texts(css(".part .part-risk"))[position]}"
+}
+
+// The figures in a transfer's form, with a dash for each blank.
+pub fn ride_figures(tab: BrowserTab, title: Str) -> Text {
+  tab.click(title)
+  figures = [gate, curb, "Ramp or lift width", "Ramp or lift limit"].map(spot => tab.value(spot))
+  tab.click("Cancel")
+  figures.map(it => if it == "" { "-" } else { it }).join(" ")
+}
+
+// Returns how many questions the page says that a supplier's letter has, and its text.
+pub fn letter_to(tab: BrowserTab, supplier: Str) -> (Text, Text) {
+  tab.click(css("[role=tab]:has(.count)"))
+  position = tab.texts(css(".inquiry h2")).find(supplier) else panic("they have no letter")
+  count = tab.texts(css(".inquiry header .muted"))[position]
+  letter = tab.texts(css(".letter"))[position]
+  tab.click("Days")
+  (count, letter)
+}

@@ -1,0 +1,222 @@
+// Changes the plan around one van in any order, beside a model of where the van really goes. After
+// each step, the van's form has to show just the answers that are about the plan as it then stands.
+import json
+import random
+import test_tabs { BrowserTab, open_blank_tab }
+import ./helpers { curb, fill_in, gate, rename_supplier, set_first_day }
+import ./rules/card { Card }
+import ./rules/examples { agreed_trip, figure, roomy }
+import ./rules/shelf { Shelf }
+import ./rules/spots { ExtraSpot }
+
+with test_tabs
+
+const street_spots: List<Text> = [gate, curb, "Driveway"]
+const day_choices = ["Day 1 · Mon, May 3", "Day 2 · Tue, May 4"]
+const later_day_choices = ["Day 1 · Mon, May 10", "Day 2 · Tue, May 11"]
+
+type Who = museum | van | ferry
+
+// `firm` says who the supplier really is, whatever they're called.
+data Stop {
+  who: Who,
+  day: Int = 0,
+  title: Text,
+  supplier: Text,
+  firm: Int = 0,
+  former_firms: Map<Text, Int> = Map(),
+}
+
+data Model {
+  stops: List<Stop>,
+  is_a_week_later: Bool = false,
+  street_figures: List<Text> = ["100", "0", "100"],
+  measured_between: List<(Who, Int)?> = [],
+}
+
+// What's done in the van's form before it's given its day and saved.
+type Entry = nothing | street_figure(Int, Text) | ramp_figure | unit
+
+type Step =
+  | send(Who)
+  | swap(Who, Text)
+  | rename(Who)
+  | retitle(Who)
+  | move_dates
+  | van_form(Entry, is_sent: Bool)
+  | undo
+  | reload
+
+fn Model.position(self, who: Who) -> Int {
+  @stops.find_where(stop => stop.who == who) else panic("no card is ever deleted")
+}
+
+fn Model.neighbors(self) -> List<Stop?> {
+  day = @stops.filter(stop => stop.day == @stops[@position(:van)].day)
+  position = day.find_where(stop => stop.who == :van) else panic("the van is on its own day")
+  [day[..position].last(), day.get(position + 1)]
+}
+
+fn Model.route(self) -> List<(Who, Int)?> {
+  @neighbors().map(stop => stop.map(it => (it.who, it.firm)))
+}
+
+fn Model.shown_figures(self) -> List<Text> {
+  if @measured_between == @route() { @street_figures } else { ["", "", ""] }
+}
+
+// Gives a card the other day in its open form, which puts it last there.
+fn send(tab: BrowserTab, edit model: Model, who: Who) {
+  var stop = model.stops.remove(model.position(who))
+  stop.day = 1 - stop.day
+  choices = if model.is_a_week_later { later_day_choices } else { day_choices }
+  tab.type("Day", choices[stop.day])
+  model.stops.push(stop)
+}
+
+fn use_van_form(tab: BrowserTab, edit model: Model, entry: Entry, is_sent: Bool) {
+  tab.click("Van")
+  match entry {
+    :nothing => {}
+    :street_figure(position, number) => tab.type(street_spots[position], number)
+    :ramp_figure => tab.type("Ramp or lift width", "100")
+    :unit => for unit in ["mm", "cm"] { tab.type("{gate}, unit", unit) }
+  }
+
+  if is_sent { send(tab, edit model, :van) }
+  tab.click("Save")
+  if entry is :street_figure(position, number) {
+    model.street_figures = model.shown_figures()
+    model.street_figures[position] = number
+    model.measured_between = model.route()
+  }
+}
+
+// `serial` is a number that no other step has.
+fn change_plan(tab: BrowserTab, edit model: Model, step: Step, serial: Int) {
+  match step {
+    :send(who) => {
+      tab.click(model.stops[model.position(who)].title)
+      send(tab, edit model, who)
+      tab.click("Save")
+    }
+    :swap(who, name) => {
+      edit stop = model.stops[model.position(who)]
+      fill_in(tab, stop.title, [("Supplier", name)])
+      if stop.supplier != "" and stop.supplier != name {
+        stop.former_firms[stop.supplier] = stop.firm
+        stop.firm = stop.former_firms.swap_remove(name) else serial
+      }
+
+      stop.supplier = name
+    }
+    :rename(who) => {
+      edit stop = model.stops[model.position(who)]
+      if stop.supplier == "" { return }
+      stop.supplier = "Firm {serial}"
+      rename_supplier(tab, stop.title, stop.supplier)
+    }
+    :retitle(who) => {
+      edit stop = model.stops[model.position(who)]
+      title: Text = if stop.title == who.name { "New {who.name}" } else { who.name }
+      fill_in(tab, stop.title, [("Title", title)])
+      stop.title = title
+    }
+    :move_dates => {
+      model.is_a_week_later = not model.is_a_week_later
+      set_first_day(tab, if model.is_a_week_later { "2027-05-10" } else { "2027-05-03" })
+    }
+    :van_form(entry, is_sent) => use_van_form(tab, edit model, entry, is_sent)
+    :undo | :reload => panic("these change no plan")
+  }
+}
+
+fn take_step(tab: BrowserTab, edit model: Model, edit past: List<Model>, step: Step, serial: Int) {
+  match step {
+    :undo => if past.pop() is some(earlier) {
+      tab.click("Undo")
+      model = earlier
+    }
+    :reload => {
+      tab.reload()
+      past.clear()
+    }
+    else => {
+      (earlier, stored) = (copy model, tab.stored(:local, "trips"))
+      change_plan(tab, edit model, step, serial)
+      if tab.stored(:local, "trips") != stored { past.push(earlier) }
+    }
+  }
+
+  tab.click("Van")
+  expect street_spots.map(spot => tab.value(spot)) == model.shown_figures()
+  expect tab.value("Ramp or lift width") == "100" and tab.value("Ramp or lift limit") == "400"
+  tab.click("Cancel")
+}
+
+fn draw_step(edit rng: random.Rng) -> Step {
+  who = [Who.museum, :ferry][rng.below(2)]
+  match rng.below(16) {
+    0..=1 => :send(who)
+    2..=4 => :swap(who, ["Alfa", "Bravo", ""][rng.below(3)])
+    5 => :rename(who)
+    6 => :retitle(who)
+    7 => :move_dates
+    8..=10 => :van_form(:street_figure(rng.below(3), ["100", "99"][rng.below(2)]), rng.chance(0.4))
+    11 => :van_form(:ramp_figure, rng.chance(0.4))
+    12 => :van_form(:unit, rng.chance(0.6))
+    13 => :van_form(:nothing, true)
+    14 => :undo
+    else => :reload
+  }
+}
+
+// The step that would put the cards back, or come near to it.
+fn way_back(model: Model, step: Step) -> Step? {
+  match step {
+    :swap(who, _) => :swap(who, model.stops[model.position(who)].supplier)
+    :send(_) | :retitle(_) | :move_dates => step
+    :van_form(_, true) => :van_form(:nothing, true)
+    else => none
+  }
+}
+
+fn open_trip() -> (BrowserTab, Model) {
+  driveway = ExtraSpot { label: "Driveway", gauge: :width }
+  var van = Card { ..roomy(2, :transfer, "Van"), supplier: "Vans", extra_spots: [driveway] }
+  van.figures[:extra(driveway)] = figure("100 cm")
+  cards = [
+    Card { ..roomy(1, :outing, "museum"), supplier: "Alfa" },
+    van,
+    Card { ..roomy(3, :transfer, "ferry"), supplier: "Alfa" },
+  ]
+
+  tab = open_blank_tab()
+  tab.store(:local, "trips", json.encode(Shelf { open: agreed_trip(cards, days: 2) }))
+  tab.visit("/")
+  stops = Who.all.map(who => Stop {
+    who,
+    title: cards[Int(who)].title,
+    supplier: cards[Int(who)].supplier,
+  })
+
+  model = Model { stops }
+  (tab, Model { ..model, measured_between: model.route() })
+}
+
+test "a van has just the answers that are about the plan as it stands" {
+  set_time_limit(120s)
+  var rng = random.new(each(0..12))
+  var (tab, model) = open_trip()
+  var past = List<Model>(), ways_back = List<Step>()
+  for serial in 1..=25 {
+    var step = draw_step(edit rng)
+    if rng.chance(0.4) and ways_back.pop() is some(back) {
+      step = back
+    } else if way_back(model, step) is some(back) {
+      ways_back.push(back)
+    }
+
+    take_step(tab, edit model, edit past, step, serial)
+  }
+}

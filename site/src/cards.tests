@@ -103,15 +103,18 @@ test "a spot of the agent's own has to be measured too, even if she forgets to p
   expect stage_in_form(tab) == "Confirmed"
 }
 
-test "a second ride in the same van can copy its figures, but not its confirmation" {
+test "a second ride in the same van can copy its ramp, but not its confirmation" {
   tab = open_tab("/")
   tab.click("Taxi back from the quay")
   tab.type("Supplier", "Rota Livre Vans")
   tab.click("Copy its figures")
-  expect tab.value("Ramp or lift limit") == "350" and stage_in_form(tab) == "Measured"
+  expect tab.value("Ramp or lift limit") == "350" and stage_in_form(tab) == "Asked"
+  tab.type("Narrowest door or gate", "84")
+  tab.type("Highest step or curb", "2")
+  expect stage_in_form(tab) == "Measured"
 }
 
-test "a copied ride brings the agent's own spots, so a misfit there isn't lost" {
+test "a copied ride brings the agent's own spots, which have to be measured again" {
   tab = open_tab("/")
   tab.click("Van from the airport")
   tab.type("Something else to measure", "Floor space")
@@ -121,8 +124,10 @@ test "a copied ride brings the agent's own spots, so a misfit there isn't lost" 
   tab.click("Taxi back from the quay")
   tab.type("Supplier", "Rota Livre Vans")
   tab.click("Copy its figures")
+  tab.type("Narrowest door or gate", "84")
+  tab.type("Highest step or curb", "2")
   tab.click("Save")
-  expect tab.texts(css("#day-2 .part-risk")).last() == "Floor space: 11 cm too narrow"
+  expect tab.texts(css("#day-2 .part-risk")).last() == "Floor space: not measured"
 }
 
 test "the form shows that a new supplier has none of the old one's answers" {
@@ -178,6 +183,8 @@ test "a transfer that's given another day is confirmed for its new route" {
   tab.click(
     "The supplier has confirmed May 10, 2027, from Hotel das Camélias to Hotel das Camélias"
   )
+  tab.type("Narrowest door or gate", "84")
+  tab.type("Highest step or curb", "2")
   tab.click("Save")
   expect tab.texts(css("#day-1 .stage")) == ["Confirmed", "Confirmed", "Confirmed"]
 }

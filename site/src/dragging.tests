@@ -1,4 +1,5 @@
 import test_tabs { BrowserTab, css, open_tab, wait }
+import ./helpers { curb, fill_in, gate }
 
 with test_tabs
 
@@ -24,8 +25,11 @@ test "a card that's dragged to another day rechecks both days" {
   expect tab.texts(css("#day-4 .part h3")).sorted() == ["Six bridges cruise", "Van to the airport"]
   expect tab.texts(css(".day .verdict"))
     == ["Confirmed", "Needs answers", "Has a gap", "Doesn't fit"]
-  expect tab.texts(css("#day-2 .part-risk"))[0] == "The plan changed, so confirm it again"
+  expect tab.texts(css("#day-2 .part-risk"))[0] == "Narrowest door or gate: not measured"
   expect tab.count(css("dialog")) == 0
+  wait(500ms)
+  fill_in(tab, "Van to the quay", [(gate, "84"), (curb, "2")])
+  expect tab.texts(css("#day-2 .part-risk"))[0] == "The plan changed, so confirm it again"
 }
 
 test "a drag that's ended by Escape changes nothing" {

@@ -5,6 +5,15 @@ pub const gate = "Narrowest door or gate"
 pub const curb = "Highest step or curb"
 pub const renamed = "It's the same supplier, renamed"
 
+pub const vans = [
+  "Van from the airport",
+  "Van to the quay",
+  "Van to the museum",
+  "Van to the airport",
+]
+
+pub const unmeasured = "Asked, Narrowest door or gate: not measured"
+
 // Opens a card, types in these fields in this order, and saves it.
 pub fn fill_in(tab: BrowserTab, title: Str, fields: [(Str, Str)]) {
   tab.click(title)
@@ -53,4 +62,26 @@ pub fn letter_to(tab: BrowserTab, supplier: Str) -> (Text, Text) {
   letter = tab.texts(css(".letter"))[position]
   tab.click("Days")
   (count, letter)
+}
+
+// Gives the sample a new hotel, and sees that day 1 waits for the way there to be measured.
+pub fn confirm_day_one_at_miramar(tab: BrowserTab) {
+  fill_in(tab, "Garden room", [("Supplier", "Hotel Miramar")])
+  for van in vans { expect status(tab, van) == unmeasured }
+  (count, letter) = letter_to(tab, "Rota Livre Vans")
+  expect count == "12 questions"
+  for words in ["narrowest door, gate or aisle", "highest step or curb", "Can you confirm"] {
+    expect letter.split_text(words).list().size == 5
+  }
+
+  fill_in(tab, "Garden room", [
+    ("Entrance", "90"), ("Room door", "90"), ("Bathroom door", "90"), ("Highest step", "0"),
+    ("Shower lip", "0"), ("Lift door", "90"), ("Lift limit", "400"),
+  ])
+  for title in ["Garden room", "Van from the airport"] { tick_confirmation(tab, title) }
+  expect verdicts(tab)[0] == "Needs answers"
+  tab.reload()
+  expect verdicts(tab)[0] == "Needs answers"
+  fill_in(tab, "Van from the airport", [(gate, "84"), (curb, "2")])
+  expect verdicts(tab)[0] == "Confirmed"
 }

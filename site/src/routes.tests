@@ -1,35 +1,14 @@
 // A transfer's gate, its curb and the agent's own spots count only on the route they're for.
 import test_tabs { css, open_tab }
 import ./helpers {
-  curb, fill_in, gate, letter_to, rename_supplier, ride_figures, set_first_day, status,
-  tick_confirmation, verdicts,
+  confirm_day_one_at_miramar, curb, fill_in, gate, letter_to, rename_supplier, ride_figures,
+  set_first_day, status, unmeasured, vans,
 }
 
 with test_tabs
 
-const vans = ["Van from the airport", "Van to the quay", "Van to the museum", "Van to the airport"]
-const unmeasured = "Asked, Narrowest door or gate: not measured"
-
 test "the curb at the old hotel doesn't confirm a day at the new one" {
-  tab = open_tab("/")
-  fill_in(tab, "Garden room", [("Supplier", "Hotel Miramar")])
-  for van in vans { expect status(tab, van) == unmeasured }
-  (count, letter) = letter_to(tab, "Rota Livre Vans")
-  expect count == "12 questions"
-  for words in ["narrowest door, gate or aisle", "highest step or curb", "Can you confirm"] {
-    expect letter.split_text(words).list().size == 5
-  }
-
-  fill_in(tab, "Garden room", [
-    ("Entrance", "90"), ("Room door", "90"), ("Bathroom door", "90"), ("Highest step", "0"),
-    ("Shower lip", "0"), ("Lift door", "90"), ("Lift limit", "400"),
-  ])
-  for title in ["Garden room", "Van from the airport"] { tick_confirmation(tab, title) }
-  expect verdicts(tab)[0] == "Needs answers"
-  tab.reload()
-  expect verdicts(tab)[0] == "Needs answers"
-  fill_in(tab, "Van from the airport", [(gate, "84"), (curb, "2")])
-  expect verdicts(tab)[0] == "Confirmed"
+  confirm_day_one_at_miramar(open_tab("/"))
 }
 
 test "a renamed hotel and new dates leave the routes as they were" {
@@ -94,4 +73,55 @@ test "a letter doesn't quote the old route's curb" {
   expect letter_to(tab, "Rota Livre Vans").1.contains("You gave 17 cm")
   fill_in(tab, "Garden room", [("Supplier", "Hotel Miramar")])
   expect not letter_to(tab, "Rota Livre Vans").1.contains("You gave")
+}
+
+test "a route's figures count again when the old hotel is named again, or on Undo" {
+  tab = open_tab("/")
+  fill_in(tab, "Garden room", [("Supplier", "Hotel Miramar")])
+  if each(true, false) {
+    fill_in(tab, "Garden room", [("Supplier", "Hotel das Camélias")])
+  } else {
+    tab.click("Undo")
+  }
+
+  expect status(tab, "Van from the airport").starts_with("Confirmed")
+}
+
+test "one figure for a new route replaces all of the old route's, but one for the ramp doesn't" {
+  tab = open_tab("/")
+  (spot, figures) = each((gate, "- - 80 350"), ("Ramp or lift width", "84 2 84 350"))
+  fill_in(tab, "Garden room", [("Supplier", "Hotel Miramar")])
+  fill_in(tab, "Van from the airport", [(spot, "84")])
+  fill_in(tab, "Garden room", [("Supplier", "Hotel das Camélias")])
+  expect ride_figures(tab, "Van from the airport") == figures
+}
+
+test "what's typed is for the route that's saved, but a number whose unit was picked isn't" {
+  tab = open_tab("/")
+  fill_in(tab, "Van to the quay", [
+    (gate, "84"),
+    ("{curb}, unit", "mm"),
+    ("Day", "Day 1 · Mon, May 10"),
+  ])
+  expect ride_figures(tab, "Van to the quay") == "84 - 80 350"
+}
+
+test "opening a card on a changed route and saving it changes nothing" {
+  tab = open_tab("/")
+  fill_in(tab, "Garden room", [("Supplier", "Hotel Miramar")])
+  tab.reload()
+  fill_in(tab, "Van from the airport", [])
+  expect tab.is_disabled("Undo")
+}
+
+test "a ride that needs no ramp lends that answer, once" {
+  tab = open_tab("/")
+  tab.click("Taxi back from the quay")
+  tab.type(gate, "90")
+  tab.click("They say that no ramp or lift is needed")
+  tab.click("Save")
+  tab.click("Taxi back from dinner")
+  tab.click("Copy its figures")
+  expect tab.texts(css("output")) == ["not measured", "not measured"]
+  expect not tab.is_visible("Copy its figures")
 }

@@ -31,7 +31,7 @@ pub fn sample_trip() -> Trip {
   }
 
   for id in [1, 2, 3, 6] { trip.agree(id) }
-  trip
+  trip.measured_as_planned()
 }
 
 fn maya() -> Traveler {

@@ -1,5 +1,6 @@
 import json
 import test_tabs { BrowserTab, css, in_row, open_tab }
+import ./helpers { curb, fill_in, gate }
 import ./rules/examples { change }
 import ./rules/shelf { Shelf }
 import ./sample { sample_trip }
@@ -88,6 +89,9 @@ test "a new boat isn't told of the old one's lift, or quoted in its words" {
   tab = open_tab("/")
   expect tab.texts(css("#day-2 q")) == ["Our lift takes any wheelchair"]
   swap(tab, "Six bridges cruise", "Douro Boats")
+
+  // The van comes first, so it would be the weakest link until its new route is measured.
+  fill_in(tab, "Van to the quay", [(gate, "84"), (curb, "2")])
   expect verdicts(tab)[1] == "Needs answers" and tab.count(css("#day-2 q")) == 0
   (heading, letter) = letter_to(tab, "Douro Boats")
   expect heading == "6 questions, Not asked yet" and not letter.contains("440")

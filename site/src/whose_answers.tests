@@ -145,7 +145,8 @@ fn take_step(tab: BrowserTab, edit model: Model, step: Step) {
       for choice, edit sheet in model.sheets {
         (name, is_renamed) = choice
         if name.firm == "rota" or (is_renamed and model.saved_name.firm == "rota") {
-          sheet = Sheet { ..sheet, figures: rota_figures, has_no_lift: false }
+          figures = sheet.figures[..2] + rota_figures[2..]
+          sheet = Sheet { ..sheet, figures, has_no_lift: false }
         }
       }
     }
@@ -195,6 +196,7 @@ fn open_form(opening: Opening) -> (BrowserTab, Model) {
   // Two vans are enough, and are quicker to draw.
   var trip = sample_trip()
   for id in 2..=9 { trip.remove(id) }
+  trip = trip.measured_as_planned()
   trip.agree(1)
   tab = open_blank_tab()
   tab.store(:local, "trips", json.encode(Shelf { open: trip }))

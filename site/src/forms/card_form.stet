@@ -18,8 +18,8 @@ pub view CardForm(original: Card, before: CardId?) {
   var draft = Draft(original)
   var new_spot = ExtraSpot { label: "", gauge: :width }
 
-  live card = @draft.card()
-  live part = preview(store.trip, @card, before)
+  live part = preview(store.trip, @draft, before)
+  live card = @part.card
   live is_new = store.trip.card(original.id) is none
 
   fn save() {
@@ -51,9 +51,10 @@ pub view CardForm(original: Card, before: CardId?) {
   </FormDialog>
 }
 
-fn preview(take trip: Trip, card: Card, before: CardId?) -> Part {
+fn preview(take trip: Trip, draft: Draft, before: CardId?) -> Part {
+  card = draft.card()
   trip.put(card, before: before)
-  trip.part(card)
+  draft.settled(trip.part(card))
 }
 
 view Progress(part: Part) {

@@ -17,7 +17,7 @@ pub view Measurements(edit draft: Draft, edit new_spot: ExtraSpot, part: Part) {
     <small class="muted">
       "Enter each as the supplier gave it, in their unit. Enter 0 where there's no step."
     </small>
-    <CopyOffer card={part.card} on.accept={@draft.copy_figures(value)}/>
+    <CopyOffer part={part} on.accept={@draft.copy_figures(value)}/>
     <div>
       for finding in part.findings() {
         <Row draft={edit @draft} part={part} finding={finding}/>
@@ -35,10 +35,11 @@ pub view Measurements(edit draft: Draft, edit new_spot: ExtraSpot, part: Part) {
   </section>
 }
 
-// Offers to copy the figures of another ride with the same supplier.
-view CopyOffer(card: Card, on.accept: Card) {
-  if card.figures.is_empty()
-      and store.trip.cards.first_where(it => can_lend_figures(it, card)) is some(ride) {
+// Offers to copy the vehicle's answers from another ride with the same supplier.
+view CopyOffer(part: Part, on.accept: Card) {
+  if part.card.figures.all((spot, _) => part.figure(spot) is none)
+      and store.trip.cards.first_where(it => can_lend_figures(it, part.card)) is some(ride)
+      and not (ride.has_no_lift and part.card.has_no_lift) {
     <p class="offer tone-near">
       "Is it the same vehicle as {ride.title}?"
       <button type="button" class="small" on.click={on.accept(ride)}>"Copy its figures"</button>
@@ -49,7 +50,8 @@ view CopyOffer(card: Card, on.accept: Card) {
 fn can_lend_figures(ride: Card, card: Card) -> Bool {
   are_transfers = ride.id != card.id and not ride.is_place() and not card.is_place()
   share_supplier = not ride.supplier.is_empty() and is_same_supplier(ride.supplier, card.supplier)
-  are_transfers and share_supplier and not ride.figures.is_empty()
+  knows_vehicle = ride.has_no_lift or ride.figures.any((spot, _) => spot.is_on_vehicle())
+  are_transfers and share_supplier and knows_vehicle
 }
 
 view Row(edit draft: Draft, part: Part, finding: Finding) {

@@ -3,6 +3,7 @@
 import json { Json }
 import time { Date }
 import unicode
+import ./route { Route, Venue, Waypoint }
 import ./spots { ExtraSpot, Kind, Spot, usual_spots }
 import ./units { Figure }
 
@@ -31,6 +32,7 @@ pub data Card is Json {
   day: DayIndex,
   title: Text = "",
   supplier: Text = "",
+  venue: Venue = Venue {},
   // Only a room has nights.
   nights: Nights = 1,
   // The supplier's own words, such as "fully accessible". No rule reads them.
@@ -38,7 +40,9 @@ pub data Card is Json {
   // True once the supplier has said that no lift or boarding ramp is needed.
   has_no_lift: Bool = false,
   extra_spots: List<ExtraSpot> = [],
+  // Some of these may be for an earlier route, so judge and show them by `Part.figure`.
   figures: Map<Spot, Figure> = Map(),
+  measured_for: Route = Route {},
   asked_on: Date? = none,
   agreed: Terms? = none,
 }
@@ -65,6 +69,10 @@ pub fn Card.as_end(self) -> End {
     name: if @kind == :room and not @supplier.is_empty() { @supplier } else { @title },
   }
 }
+
+pub fn Card.as_waypoint(self) -> Waypoint { Waypoint { id: @id, venue: @venue.number } }
+
+pub fn Card.is_on_route(self, spot: Spot) -> Bool { not @is_place() and not spot.is_on_vehicle() }
 
 // A room is still in use on the morning that the traveler leaves it.
 pub fn Card.last_day(self) -> Int {

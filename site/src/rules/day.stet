@@ -15,7 +15,7 @@ pub fn Day.of(trip: Trip, index: Int) -> Day {
   // Nothing that's planned for a confirmed day is unmeasured or too tight, wherever it comes.
   claim if result.is_confirmed() {
     every card in trip.cards {
-      if card.day <= index <= card.last_day() { suits_everywhere(trip.traveler, card) }
+      if card.day <= index <= card.last_day() { suits_everywhere(trip.part(card)) }
     }
   }
 

@@ -6,6 +6,7 @@ part proofs/draft
 import time { Date }
 import unicode
 import ./card { Card, DayIndex, Nights, Terms, is_same_supplier }
+import ./part { Part }
 import ./spots { ExtraSpot, Spot }
 import ./units { Figure, Unit }
 
@@ -203,7 +204,7 @@ spec fn Draft.answer(self, naming: Naming, topic: Topic) -> Answer {
   @sheet(naming).answer_after(@entries, topic)
 }
 
-// The card that the form shows, and that Save stores.
+// The card with the answers of the supplier that it now names. `Draft.settled` finishes it.
 pub fn Draft.card(self) -> Card {
   claim every topic: Topic { answer_in(result, topic) == @answer(@naming(), topic) }
 
@@ -235,11 +236,20 @@ pub fn Draft.card(self) -> Card {
   claim result.title == unicode.trim(@title) and result.supplier == unicode.trim(@supplier)
   claim result.day == @day and result.nights == @nights and result.extra_spots == @extra_spots
 
+  // The transfers beside it get a new route just when it loses its answers.
+  claim (result.venue.number != @original.venue.number) == @is_swap()
+  claim @is_swap() or result.measured_for == @original.measured_for
+
   blank = Card { id: @original.id, kind: @original.kind, day: @day }
   var card = Card {
     ..if @is_swap() { blank } else { @original },
     title: unicode.trim(@title),
     supplier: unicode.trim(@supplier),
+    venue: if @is_swap() {
+      @original.venue.replaced(@original.supplier, @supplier)
+    } else {
+      @original.venue
+    },
     day: @day,
     nights: @nights,
     extra_spots: @extra_spots,
@@ -274,8 +284,51 @@ pub fn Draft.card(self) -> Card {
   card
 }
 
+// Whether the agent typed this spot's number herself, and didn't just copy it or pick its unit.
+fn Draft.has_typed(self, spot: Spot) -> Bool {
+  @entries.any(entry => {
+    entry.answer is :figure(other, _)
+      and other == spot
+      and entry.owner is not :only(_)
+      and @is_for(entry.owner)
+  })
+}
+
+// What the form shows, and the card that Save stores. `part` is `@card()` in its place in the trip.
+pub fn Draft.settled(self, take part: Part) -> Part {
+  claim identical(result, Part { ..old part, card: result.card })
+  claim identical(result.card, Card {
+    ..old part.card,
+    figures: result.card.figures,
+    measured_for: result.card.measured_for,
+  })
+
+  // What she typed is for the route that the card has now. No other figure starts to count.
+  claim every spot: Spot {
+    result.figure(spot)
+      == if @has_typed(spot) { (old part).card.figures.get(spot) } else { (old part).figure(spot) }
+  }
+
+  // The old route's figures are kept until she enters one for the new route.
+  spec has_new_figure = any spot, _ in old part.card.figures {
+    (old part).card.is_on_route(spot) and @has_typed(spot)
+  }
+
+  claim has_new_figure or identical(result.card, old part.card)
+
+  card = copy part.card
+  if card.measured_for != part.route
+      and card.figures.any((spot, _) => card.is_on_route(spot) and @has_typed(spot)) {
+    part.card.figures.retain((spot, _) => not card.is_on_route(spot) or @has_typed(spot))
+    part.card.measured_for = part.route
+  }
+
+  part
+}
+
 pub fn Draft.enter(edit self, answer: Answer) {
   claim has_answer(@card(), answer)
+  claim if answer is :figure(spot, _) { @has_typed(spot) }
   claim identical(self, Draft { ..old self, entries: @entries, renamed_to: @renamed_to })
 
   // A tick for a name that was typed earlier can't hand a newcomer's answer to the old supplier.
@@ -311,6 +364,7 @@ spec fn in_unit(answer: Answer, unit: Unit) -> Answer {
 // Picking a unit isn't entering a number, so the figure keeps its owner.
 pub fn Draft.change_unit(edit self, spot: Spot, unit: Unit) {
   claim identical(self, Draft { ..old self, entries: @entries })
+  claim every other: Spot { @has_typed(other) == (old self).has_typed(other) }
   claim @answer(@naming(), :figure(spot))
     == in_unit((old self).answer(@naming(), :figure(spot)), unit)
 
@@ -337,14 +391,14 @@ pub fn Draft.change_unit(edit self, spot: Spot, unit: Unit) {
 }
 
 spec fn is_lent(other: Card, topic: Topic) -> Bool {
-  topic == :no_lift or (topic is :figure(spot) and other.figures.has(spot))
+  topic == :no_lift or (topic is :figure(spot) and spot.is_on_vehicle() and other.figures.has(spot))
 }
 
 // The agent didn't enter these, so they stay with the other card's supplier.
 pub fn Draft.copy_figures(edit self, other: Card) {
   claim identical(self, Draft { ..old self, entries: @entries, extra_spots: @extra_spots })
 
-  // The figures and the no-lift tick are copied, and only for that card's supplier.
+  // The vehicle's figures and the no-lift tick are copied, and only for that card's supplier.
   claim every naming: Naming {
     every topic: Topic {
       @answer(naming, topic)
@@ -363,7 +417,7 @@ pub fn Draft.copy_figures(edit self, other: Card) {
         @answer(naming, topic)
           == if @sheet(naming).is_of(unicode.name_key(other.supplier))
               and topic is :figure(done)
-              and other.figures.has(done)
+              and is_lent(other, topic)
               and not _rest.has(done) {
                 answer_in(other, topic)
               } else {
@@ -372,7 +426,9 @@ pub fn Draft.copy_figures(edit self, other: Card) {
       }
     }
 
-    @entries.push(Entry { answer: :figure(spot, figure), owner })
+    if spot.is_on_vehicle() {
+      @entries.push(Entry { answer: :figure(spot, figure), owner })
+    }
   }
 
   @entries.push(Entry { answer: :no_lift(other.has_no_lift), owner })

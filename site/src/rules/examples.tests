@@ -49,7 +49,7 @@ pub fn agreed_trip(cards: [Card], days: DayCount = 1) -> Trip {
   var trip = Trip(Details { title: "Porto", start: date("2027-05-03"), planned_days: days }, ada())
   for card in cards { trip.put(card) }
   for card in cards { trip.agree(card.id) }
-  trip
+  trip.measured_as_planned()
 }
 
 // She arrives on the first day, sees a museum on the second, and leaves on the third.

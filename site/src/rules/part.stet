@@ -3,6 +3,7 @@
 import time { Date }
 import ./card { Card, Terms }
 import ./fit { Verdict, judge, suits }
+import ./route { Route }
 import ./spots { Spot }
 import ./traveler { Traveler }
 import ./units { Figure }
@@ -16,30 +17,43 @@ pub table Stage | label: Str {
 
 pub data Finding { key spot: Spot, figure: Figure?, verdict: Verdict }
 
-// `terms` is what the plan now needs the supplier to agree to.
-pub data Part { card: Card, traveler: Traveler, terms: Terms }
+// `terms` is what the plan now needs the supplier to agree to, and `route` is where it now goes.
+pub data Part { card: Card, traveler: Traveler, terms: Terms, route: Route }
+
+// The figure that counts. One for another route stays on the card, in case that route comes back.
+pub fn Part.figure(self, spot: Spot) -> Figure? {
+  spec goes_anywhere = @card.kind != :transfer or spot is :usual(:ramp_width) | :usual(:ramp_limit)
+  claim result
+    == if goes_anywhere or @card.measured_for == @route { @card.figures.get(spot) } else { none }
+
+  if @card.is_on_route(spot) and @card.measured_for != @route { return none }
+  @card.figures.get(spot)
+}
 
 fn Part.finding(self, spot: Spot) -> Finding {
-  figure = @card.figures.get(spot)
+  figure = @figure(spot)
   Finding { spot, figure, verdict: judge(@traveler, spot.gauge(), figure) }
 }
 
-pub fn Part.findings(self) -> List<Finding> { @card.spots().map(spot => @finding(spot)) }
+pub fn Part.findings(self) -> List<Finding> {
+  claim every finding in result { finding.figure == @figure(finding.spot) }
+
+  @card.spots().map(spot => @finding(spot))
+}
 
 pub fn Part.fits(self) -> Bool {
-  claim result == suits_everywhere(@traveler, @card)
+  claim result == suits_everywhere(self)
 
   @findings().all(finding => finding.verdict is :fits(_))
 }
 
-pub spec fn suits_everywhere(traveler: Traveler, card: Card) -> Bool {
-  every spot in card.spots() { suits(traveler, spot.gauge(), card.figures.get(spot)) }
+pub spec fn suits_everywhere(part: Part) -> Bool {
+  every spot in part.card.spots() { suits(part.traveler, spot.gauge(), part.figure(spot)) }
 }
 
 pub fn Part.has_misfit(self) -> Bool {
-  claim result == any spot in @card.spots() {
-    judge(@traveler, spot.gauge(), @card.figures.get(spot)) is :misfit(_)
-  }
+  claim result
+    == any spot in @card.spots() { judge(@traveler, spot.gauge(), @figure(spot)) is :misfit(_) }
 
   @findings().any(finding => finding.verdict is :misfit(_))
 }
@@ -50,16 +64,16 @@ pub fn Part.is_agreed(self) -> Bool { @card.agreed == @terms }
 pub fn Part.has_lapsed(self) -> Bool { @card.agreed is not none and not @is_agreed() }
 
 pub fn Part.stage(self) -> Stage {
-  claim (result == :confirmed) == (suits_everywhere(@traveler, @card) and @card.agreed == @terms)
+  claim (result == :confirmed) == (suits_everywhere(self) and @card.agreed == @terms)
   claim (result is :measured | :confirmed)
-    == every spot in @card.spots() { @card.figures.has(spot) }
+    == every spot in @card.spots() { @figure(spot) is not none }
 
   if @fits() and @is_agreed() { return :confirmed }
 
   spots = @card.spots()
-  if spots.all(spot => @card.figures.has(spot)) { return :measured }
+  if spots.all(spot => @figure(spot) is not none) { return :measured }
 
-  has_answered = spots.any(spot => @card.figures.has(spot))
+  has_answered = spots.any(spot => @figure(spot) is not none)
   if has_answered or @card.asked_on is not none { :asked } else { :suggested }
 }
 
@@ -70,7 +84,7 @@ pub fn Part.moved_to(self, stage: Stage, today: Date) -> Card? {
     identical(card, Card { ..@card, asked_on: card.asked_on, agreed: card.agreed })
   }
 
-  claim if stage == :confirmed { (result is not none) == suits_everywhere(@traveler, @card) }
+  claim if stage == :confirmed { (result is not none) == suits_everywhere(self) }
 
   var moved = copy self
   match stage {

@@ -3,7 +3,8 @@ import ./spots { ExtraSpot }
 
 fn part_for(card: Card) -> Part {
   day = date("2027-05-03")
-  Part { card, traveler: ada(), terms: Terms { supplier: "", first_date: day, last_date: day } }
+  terms = Terms { supplier: "", first_date: day, last_date: day }
+  Part { card, traveler: ada(), terms, route: card.measured_for }
 }
 
 fn confirmed_room() -> Part {

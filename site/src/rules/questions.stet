@@ -16,7 +16,7 @@ fn question_about(finding: Finding) -> Question? {
 pub fn questions(part: Part) -> List<Question> {
   // Every missing figure is asked for, and none that has been given.
   claim every spot in part.card.spots() {
-    result.has(:measure(spot)) == not part.card.figures.has(spot)
+    result.has(:measure(spot)) == (part.figure(spot) is none)
   }
 
   // Nobody is asked to hold a date for something that's known not to fit.
@@ -24,10 +24,15 @@ pub fn questions(part: Part) -> List<Question> {
 
   // Another way is asked for wherever a figure doesn't fit.
   claim every spot in part.card.spots() {
-    if part.card.figures.get(spot) is some(figure) {
+    if part.figure(spot) is some(figure) {
       result.has(:alternative(spot, figure))
         == (judge(part.traveler, spot.gauge(), figure) is :misfit(_))
     }
+  }
+
+  // No figure is quoted unless it counts.
+  claim every question in result {
+    if question is :alternative(spot, figure) { part.figure(spot) == figure }
   }
 
   var open = part.findings().filter_map(question_about)

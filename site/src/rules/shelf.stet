@@ -2,7 +2,9 @@
 import json { Json }
 import ./trip { Trip }
 
-pub data Shelf is Json { open: Trip, others: List<Trip> = [] }
+pub data Shelf { open: Trip, others: List<Trip> = [] }
+
+pub Shelf is Json { is_saved = true }
 
 // Opens a trip, and shelves the one that was open.
 pub fn Shelf.add(edit self, take trip: Trip) {

@@ -57,6 +57,10 @@ pub fn Spot.gauge(self) -> Gauge {
   }
 }
 
+// On a transfer, any other spot describes the route. The page can't tell that one of the agent's
+// own doesn't.
+pub fn Spot.is_on_vehicle(self) -> Bool { self is :usual(:ramp_width) | :usual(:ramp_limit) }
+
 // What the spot is called in the middle of a question.
 pub fn Spot.subject(self) -> Text {
   match self {

@@ -1,9 +1,10 @@
 // A trip's cards, and the order in which the traveler meets them.
 import json { Json }
 import time { Date }
-import ./card { Card, CardId, DayIndex, End, Terms, max_days }
+import ./card { Card, CardId, DayIndex, Terms, max_days }
 import ./part { Part }
-import ./spots { Kind }
+import ./route { Route }
+import ./spots { Kind, Spot }
 import ./traveler { Traveler }
 
 // The bounds catch a year that's only half typed.
@@ -26,7 +27,36 @@ pub type Trip {
     every earlier in 0..later { @cards[earlier].id != @cards[later].id }
   }
 
-pub Trip is Json { is_saved = true }
+pub Trip is Json {
+  is_saved = true
+  version = 2
+
+  fn upgrade(take old: TripV1) -> Trip {
+    trip = Trip {
+      details: old.details,
+      traveler: old.traveler,
+      cards: old.cards,
+      next_id: old.next_id,
+    }
+
+    trip.measured_as_planned()
+  }
+}
+
+// A trip from before cards recorded the route that their figures are for.
+type TripV1 { details: Details, traveler: Traveler, cards: List<Card>, next_id: CardId }
+  claim every card in @cards { card.id < @next_id }
+  // allow(slow-guard): A trip has tens of cards.
+  claim every later in 0..@cards.size {
+    every earlier in 0..later { @cards[earlier].id != @cards[later].id }
+  }
+
+pub TripV1 is Json
+
+// Takes each card's figures to be for the route that it has now.
+pub fn Trip.measured_as_planned(self) -> Trip {
+  Trip { ..self, cards: @cards.map(card => Card { ..card, measured_for: @route(card) }) }
+}
 
 pub fn Trip.new(details: Details, traveler: Traveler) -> Trip {
   Trip { details, traveler, cards: [], next_id: 1 }
@@ -200,23 +230,31 @@ spec fn Trip.dates_of(self, card: Card) -> (Int, Int) {
 pub fn Trip.terms(self, card: Card) -> Terms {
   claim result.supplier == card.supplier
   claim (time.epoch_day(result.first_date), time.epoch_day(result.last_date)) == @dates_of(card)
-  claim (result.from, result.to) == @ends(card)
+  claim result.from == @ends(card).0?.as_end() and result.to == @ends(card).1?.as_end()
 
-  (from, to) = @ends(card)
+  @terms_between(card, @ends(card))
+}
+
+fn Trip.terms_between(self, card: Card, ends: (Card?, Card?)) -> Terms {
   Terms {
     supplier: card.supplier,
     first_date: @date_of(card.day),
     last_date: @date_of(card.last_day()),
-    from,
-    to,
+    from: ends.0?.as_end(),
+    to: ends.1?.as_end(),
   }
 }
 
-// Whether `end` names the stop at this position, or is none where there's no stop.
-spec fn is_end(end: End?, stops: [Stop], position: Int) -> Bool {
+fn Trip.route(self, card: Card) -> Route { route_between(@ends(card)) }
+
+fn route_between(ends: (Card?, Card?)) -> Route {
+  Route { from: ends.0?.as_waypoint(), to: ends.1?.as_waypoint() }
+}
+
+// Whether `end` is the stop at this position, or is none where there's no stop.
+spec fn is_end(end: Card?, stops: [Stop], position: Int) -> Bool {
   if position < 0 or position >= stops.size { return end is none }
-  card = stops[position].card
-  end is some(it) and it.id == card.id and it.name == known_as(card)
+  end is some(card) and identical(card, stops[position].card)
 }
 
 spec fn known_as(card: Card) -> [u8] {
@@ -224,7 +262,7 @@ spec fn known_as(card: Card) -> [u8] {
 }
 
 // The stops on each side of a transfer. A trip's first transfer has none before it.
-fn Trip.ends(self, card: Card) -> (End?, End?) {
+fn Trip.ends(self, card: Card) -> (Card?, Card?) {
   claim if card.kind != :transfer { result == (none, none) }
   claim if card.kind == :transfer {
     every i, stop in @stops(card.day) {
@@ -238,7 +276,7 @@ fn Trip.ends(self, card: Card) -> (End?, End?) {
 
   stops = @stops(card.day)
   position = stops.find_where(stop => stop.card.id == card.id) else return (none, none)
-  (stops[..position].last()?.card.as_end(), stops.get(position + 1)?.card.as_end())
+  (stops[..position].last()?.card, stops.get(position + 1)?.card)
 }
 
 // A supplier's yes is never taken for other dates, for another supplier, or for another journey,
@@ -269,12 +307,40 @@ spec fn are_alike(was: [Stop], i: Int, now: [Stop], j: Int) -> Bool {
     and known_as(was[i].card) == known_as(now[j].card)
 }
 
+// A figure of one route never counts on another, however the trip has changed since it was entered.
+pub proof fn figure_is_for_one_route(before: Trip, measured: Card, after: Trip, card: Card) {
+  require measured.kind == :transfer and card.kind == :transfer
+  require card.measured_for == before.part(measured).route
+  require any spot: Spot {
+    spot is :usual(:gate) | :usual(:curb) | :extra(_) and after.part(card).figure(spot) is not none
+  }
+
+  spec was = before.stops(measured.day)
+  spec now = after.stops(card.day)
+  claim every i in 0..was.size {
+    every j in 0..now.size {
+      if identical(was[i].card, measured) and identical(now[j].card, card) {
+        place_at(was, i - 1) == place_at(now, j - 1)
+          and place_at(was, i + 1) == place_at(now, j + 1)
+      }
+    }
+  }
+}
+
+// Which card is there, and which of its suppliers it has.
+spec fn place_at(stops: [Stop], position: Int) -> (CardId, Size)? {
+  if not 0 <= position < stops.size { return none }
+  (stops[position].card.id, stops[position].card.venue.number)
+}
+
 pub fn Trip.part(self, card: Card) -> Part {
   claim identical(result.card, card)
     and result.traveler == @traveler
     and result.terms == @terms(card)
+    and result.route == @route(card)
 
-  Part { card, traveler: @traveler, terms: @terms(card) }
+  ends = @ends(card)
+  Part { card, traveler: @traveler, terms: @terms_between(card, ends), route: route_between(ends) }
 }
 
 // Every card, in the order of the trip.

@@ -1,0 +1,51 @@
+// Trips that were saved in the first format, whose cards didn't record their routes.
+import test_tabs { BrowserTab, css, open_blank_tab, open_tab }
+import ./helpers { confirm_day_one_at_miramar, fill_in, status, verdicts }
+
+with test_tabs
+
+// The sample, just as that version of the page saved it as a file.
+const old_sample: [u8] = embed "golden/sample_v1.json"
+
+fn open_old_sample(is_from_file: Bool) -> BrowserTab {
+  tab = open_blank_tab()
+  if not is_from_file {
+    tab.store(:local, "trips", "\{\"open\":{old_sample.utf8_lossy()},\"others\":[]}")
+  }
+
+  tab.visit("/")
+  if is_from_file { open_file(tab, old_sample) }
+  expect tab.count(css(".welcome")) == 0 and tab.count(css("[role=alert]")) == 0
+  tab
+}
+
+fn open_file(tab: BrowserTab, bytes: [u8]) {
+  tab.click("Trips")
+  tab.click("Open a file")
+  tab.add_file("trip.json", "application/json", bytes)
+  tab.drop_files(css(".drop-zone"), ["trip.json"])
+}
+
+test "an old trip opens with every card and every day as they were" {
+  tab = open_old_sample(each(false, true))
+  expect verdicts(tab) == ["Confirmed", "Doesn't fit", "Has a gap", "Needs dates"]
+  expect tab.texts(css(".part .stage")) == [
+    "Confirmed", "Confirmed", "Confirmed", "Measured", "Suggested", "Confirmed", "Asked",
+    "Suggested", "Suggested", "Measured",
+  ]
+  expect tab.texts(css(".count")) == ["21"]
+}
+
+test "an old trip's figures are for the routes that it was saved with" {
+  confirm_day_one_at_miramar(open_old_sample(each(false, true)))
+}
+
+test "a file that's saved now isn't taken for an old one, whose figures would count" {
+  tab = open_old_sample(false)
+  fill_in(tab, "Garden room", [("Supplier", "Hotel Miramar")])
+  tab.click("Trips")
+  tab.click("Save as a file")
+  colleague = open_tab("/", browser: "colleague")
+  open_file(colleague, tab.downloads()[0].body)
+  expect status(colleague, "Van from the airport") == "Asked, Narrowest door or gate: not measured"
+}

@@ -12,6 +12,7 @@ pub const vans = [
   "Van to the airport",
 ]
 
+pub const lapsed = "Measured, The plan changed, so confirm it again"
 pub const unmeasured = "Asked, Narrowest door or gate: not measured"
 
 // Opens a card, types in these fields in this order, and saves it.
@@ -84,4 +85,15 @@ pub fn confirm_day_one_at_miramar(tab: BrowserTab) {
   expect verdicts(tab)[0] == "Needs answers"
   fill_in(tab, "Van from the airport", [(gate, "84"), (curb, "2")])
   expect verdicts(tab)[0] == "Confirmed"
+}
+
+// Gives the sample's cruise a new supplier, and sees that the driver has to say yes again.
+pub fn lapse_the_van_to_the_quay(tab: BrowserTab) {
+  fill_in(tab, "Six bridges cruise", [("Supplier", "Lisbon Ferries")])
+  expect status(tab, "Van to the quay") == unmeasured
+  (count, letter) = letter_to(tab, "Rota Livre Vans")
+  expect count == "4 questions"
+  expect letter.contains("from Hotel das Camélias to Six bridges cruise (Lisbon Ferries)")
+  fill_in(tab, "Van to the quay", [(gate, "84"), (curb, "2")])
+  expect status(tab, "Van to the quay") == lapsed
 }

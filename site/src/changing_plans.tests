@@ -2,8 +2,8 @@
 // each step, the van's form has to show just the answers that are about the plan as it then stands.
 import json
 import random
-import test_tabs { BrowserTab, open_blank_tab }
-import ./helpers { curb, fill_in, gate, rename_supplier, set_first_day }
+import test_tabs { BrowserTab, css, open_blank_tab }
+import ./helpers { curb, fill_in, gate, rename_supplier, set_first_day, tick_confirmation }
 import ./rules/card { Card }
 import ./rules/examples { agreed_trip, figure, roomy }
 import ./rules/shelf { Shelf }
@@ -27,11 +27,15 @@ data Stop {
   former_firms: Map<Text, Int> = Map(),
 }
 
+// All that the driver is told.
+data Booking { day: Int, is_a_week_later: Bool, stops: List<(Who, Text, Text)?> }
+
 data Model {
   stops: List<Stop>,
   is_a_week_later: Bool = false,
   street_figures: List<Text> = ["100", "0", "100"],
   measured_between: List<(Who, Int)?> = [],
+  yes: Booking? = none,
 }
 
 // What's done in the van's form before it's given its day and saved.
@@ -44,6 +48,7 @@ type Step =
   | retitle(Who)
   | move_dates
   | van_form(Entry, is_sent: Bool)
+  | tick
   | undo
   | reload
 
@@ -59,6 +64,14 @@ fn Model.neighbors(self) -> List<Stop?> {
 
 fn Model.route(self) -> List<(Who, Int)?> {
   @neighbors().map(stop => stop.map(it => (it.who, it.firm)))
+}
+
+fn Model.booking(self) -> Booking {
+  Booking {
+    day: @stops[@position(:van)].day,
+    is_a_week_later: @is_a_week_later,
+    stops: @neighbors().map(stop => stop.map(it => (it.who, it.title, it.supplier))),
+  }
 }
 
 fn Model.shown_figures(self) -> List<Text> {
@@ -127,6 +140,10 @@ fn change_plan(tab: BrowserTab, edit model: Model, step: Step, serial: Int) {
       set_first_day(tab, if model.is_a_week_later { "2027-05-10" } else { "2027-05-03" })
     }
     :van_form(entry, is_sent) => use_van_form(tab, edit model, entry, is_sent)
+    :tick => {
+      tick_confirmation(tab, "Van")
+      model.yes = if model.yes == model.booking() { none } else { model.booking() }
+    }
     :undo | :reload => panic("these change no plan")
   }
 }
@@ -151,12 +168,13 @@ fn take_step(tab: BrowserTab, edit model: Model, edit past: List<Model>, step: S
   tab.click("Van")
   expect street_spots.map(spot => tab.value(spot)) == model.shown_figures()
   expect tab.value("Ramp or lift width") == "100" and tab.value("Ramp or lift limit") == "400"
+  expect tab.is_checked(css("#agreed")) == (model.yes == model.booking())
   tab.click("Cancel")
 }
 
 fn draw_step(edit rng: random.Rng) -> Step {
   who = [Who.museum, :ferry][rng.below(2)]
-  match rng.below(16) {
+  match rng.below(19) {
     0..=1 => :send(who)
     2..=4 => :swap(who, ["Alfa", "Bravo", ""][rng.below(3)])
     5 => :rename(who)
@@ -166,7 +184,8 @@ fn draw_step(edit rng: random.Rng) -> Step {
     11 => :van_form(:ramp_figure, rng.chance(0.4))
     12 => :van_form(:unit, rng.chance(0.6))
     13 => :van_form(:nothing, true)
-    14 => :undo
+    14..=16 => :tick
+    17 => :undo
     else => :reload
   }
 }
@@ -201,7 +220,7 @@ fn open_trip() -> (BrowserTab, Model) {
   })
 
   model = Model { stops }
-  (tab, Model { ..model, measured_between: model.route() })
+  (tab, Model { ..model, measured_between: model.route(), yes: model.booking() })
 }
 
 test "a van has just the answers that are about the plan as it stands" {

@@ -299,12 +299,13 @@ pub proof fn yes_is_for_one_booking(before: Trip, agreed: Card, after: Trip, car
   }
 }
 
-// Either neither day has a stop there, or both have the same card under the same name.
+// Either neither day has a stop there, or both have the same card, name and supplier.
 spec fn are_alike(was: [Stop], i: Int, now: [Stop], j: Int) -> Bool {
   if not 0 <= i < was.size { return not 0 <= j < now.size }
   0 <= j < now.size
     and was[i].card.id == now[j].card.id
     and known_as(was[i].card) == known_as(now[j].card)
+    and was[i].card.supplier == now[j].card.supplier
 }
 
 // A figure of one route never counts on another, however the trip has changed since it was entered.

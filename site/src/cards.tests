@@ -22,7 +22,9 @@ test "a gap is filled by a transfer, which moves through all four stages" {
     == ["9 cm to spare", "4 cm to spare", "not measured", "not measured"]
   tab.click("They say that no ramp or lift is needed")
   expect stage_in_form(tab) == "Measured"
-  tab.click("The supplier has confirmed May 12, 2027, from Tile museum to Fado dinner")
+  tab.click(
+    "The supplier has confirmed May 12, 2027, from Tile museum (Casa do Azulejo Azul) to Fado dinner (Taberna da Viela)"
+  )
   expect stage_in_form(tab) == "Confirmed"
   tab.click("Save")
 

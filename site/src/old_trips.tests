@@ -1,20 +1,23 @@
 // Trips that were saved in the first format, whose cards didn't record their routes.
 import test_tabs { BrowserTab, css, open_blank_tab, open_tab }
-import ./helpers { confirm_day_one_at_miramar, fill_in, status, verdicts }
+import ./helpers {
+  confirm_day_one_at_miramar, fill_in, lapse_the_van_to_the_quay, lapsed, rename_supplier, status,
+  verdicts,
+}
 
 with test_tabs
 
 // The sample, just as that version of the page saved it as a file.
 const old_sample: [u8] = embed "golden/sample_v1.json"
 
-fn open_old_sample(is_from_file: Bool) -> BrowserTab {
+fn open_old_sample(is_from_file: Bool, saved: [u8] = old_sample) -> BrowserTab {
   tab = open_blank_tab()
   if not is_from_file {
-    tab.store(:local, "trips", "\{\"open\":{old_sample.utf8_lossy()},\"others\":[]}")
+    tab.store(:local, "trips", "\{\"open\":{saved.utf8_lossy()},\"others\":[]}")
   }
 
   tab.visit("/")
-  if is_from_file { open_file(tab, old_sample) }
+  if is_from_file { open_file(tab, saved) }
   expect tab.count(css(".welcome")) == 0 and tab.count(css("[role=alert]")) == 0
   tab
 }
@@ -38,6 +41,18 @@ test "an old trip opens with every card and every day as they were" {
 
 test "an old trip's figures are for the routes that it was saved with" {
   confirm_day_one_at_miramar(open_old_sample(each(false, true)))
+}
+
+test "an old trip's confirmations are for the suppliers that it was saved with" {
+  lapse_the_van_to_the_quay(open_old_sample(each(false, true)))
+}
+
+test "an old yes that had lapsed stays so, until its hotel is back" {
+  saved = old_sample.replace(`"Hotel das Camélias","nights"`, `"Hotel Miramar","nights"`)
+  tab = open_old_sample(false, saved)
+  expect status(tab, "Van to the quay") == lapsed
+  rename_supplier(tab, "Garden room", "Hotel das Camélias")
+  expect status(tab, "Van to the quay").starts_with("Confirmed")
 }
 
 test "a file that's saved now isn't taken for an old one, whose figures would count" {

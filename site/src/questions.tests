@@ -96,7 +96,7 @@ test "a letter has all of its supplier's cards, and is shown just as it's copied
   expect letter.ends_with("""
     5. Can you confirm this booking as given here?
 
-    Taxi back from dinner (May 12, 2027, from Fado dinner to Hotel das Camélias)
+    Taxi back from dinner (May 12, 2027, from Fado dinner (Taberna da Viela) to Hotel das Camélias)
     6. What is the measured clear width of the narrowest door, gate or aisle on the way?
     7. What is the measured height of the highest step or curb that has no ramp?
     8. What is the measured clear width of the boarding ramp or lift?

@@ -13,8 +13,8 @@ pub type CardId = Int
 pub type DayIndex = Int where 0 <= it < max_days
 pub type Nights = Int where 1 <= it < max_days, "A stay is from 1 to 364 nights."
 
-// One end of a transfer. Another card there, or another name, makes it a different journey.
-pub data End { id: CardId, name: Text }
+// One end of a transfer. Another card there, or another name or supplier, needs another yes.
+pub data End { id: CardId, name: Text, supplier: Text = "" }
 
 // What a supplier is asked to confirm. If any of it changes, the confirmation lapses.
 pub data Terms {
@@ -67,6 +67,7 @@ pub fn Card.as_end(self) -> End {
   End {
     id: @id,
     name: if @kind == :room and not @supplier.is_empty() { @supplier } else { @title },
+    supplier: @supplier,
   }
 }
 

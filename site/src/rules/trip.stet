@@ -1,7 +1,7 @@
 // A trip's cards, and the order in which the traveler meets them.
 import json { Json }
 import time { Date }
-import ./card { Card, CardId, DayIndex, Terms, max_days }
+import ./card { Card, CardId, DayIndex, End, Terms, max_days }
 import ./part { Part }
 import ./route { Route }
 import ./spots { Kind, Spot }
@@ -35,7 +35,7 @@ pub Trip is Json {
     trip = Trip {
       details: old.details,
       traveler: old.traveler,
-      cards: old.cards,
+      cards: old.cards.map(card => Card { ..card, agreed: old.yes_of(card) }),
       next_id: old.next_id,
     }
 
@@ -43,7 +43,7 @@ pub Trip is Json {
   }
 }
 
-// A trip from before cards recorded the route that their figures are for.
+// A trip from before cards recorded the route of their figures, or the suppliers at its ends.
 type TripV1 { details: Details, traveler: Traveler, cards: List<Card>, next_id: CardId }
   claim every card in @cards { card.id < @next_id }
   // allow(slow-guard): A trip has tens of cards.
@@ -52,6 +52,32 @@ type TripV1 { details: Details, traveler: Traveler, cards: List<Card>, next_id: 
   }
 
 pub TripV1 is Json
+
+fn TripV1.yes_of(self, card: Card) -> Terms? {
+  terms = try card.agreed
+  Terms {
+    ..terms,
+    from: terms.from.map(end => @with_supplier(end)),
+    to: terms.to.map(end => @with_supplier(end)),
+  }
+}
+
+fn TripV1.with_supplier(self, end: End) -> End {
+  // A yes that had lapsed still has, and one that stood still does.
+  claim result.id == end.id and result.name == end.name
+  claim every card in @cards {
+    if card.id == end.id and card.as_end().name == end.name { result == card.as_end() }
+  }
+
+  card = @cards.first_where(it => it.id == end.id) else return end
+
+  // A room went by its hotel, or else its title, so its name tells of a hotel that has since gone.
+  if card.kind != :room or end.name == card.supplier {
+    return End { ..end, supplier: card.supplier }
+  }
+
+  End { ..end, supplier: if end.name == card.title { "" } else { end.name } }
+}
 
 // Takes each card's figures to be for the route that it has now.
 pub fn Trip.measured_as_planned(self) -> Trip {

@@ -49,7 +49,7 @@ test "a transfer to one hotel doesn't count as one to another" {
   expect lapsed(trip) == ["Van in", "Hotel", "Tram out", "Tram back", "Van out"]
 }
 
-test "a transfer knows an outing by its title, and a room by its hotel" {
+test "a transfer knows an outing by its title and its supplier, and a room by its hotel" {
   var trip = agreed_trip([
     roomy(1, :outing, "Museum"),
     roomy(2, :transfer, "Tram"),
@@ -59,7 +59,8 @@ test "a transfer knows an outing by its title, and a room by its hotel" {
   change(edit trip, 3, card => card.title = "Room 5")
   expect lapsed(trip).is_empty()
   change(edit trip, 1, card => card.supplier = "City Guides")
-  expect lapsed(trip) == ["Museum"]
+  expect lapsed(trip) == ["Museum", "Tram"]
+  trip.agree(2)
   change(edit trip, 1, card => card.title = "Zoo")
   expect lapsed(trip) == ["Zoo", "Tram"]
 }

@@ -2,7 +2,7 @@
 import icons
 import locale
 import time { Date }
-import ../rules/card { CardId, Terms }
+import ../rules/card { End, Terms }
 import ../rules/fit { write_measured, write_need }
 import ../rules/part { Finding }
 import ../rules/spots { Kind }
@@ -68,13 +68,18 @@ pub fn headline(risk: Risk, system: System) -> Text {
   }
 }
 
+fn end_text(end: End) -> Text {
+  if end.supplier.is_empty() or end.supplier == end.name { return end.name }
+  "{end.name} ({end.supplier})"
+}
+
 // Writes "May 10, 2027 to May 13, 2027" for a room, or "May 11, 2027, from A to B" for a transfer.
 pub fn terms_text(terms: Terms) -> Text {
   var dates = locale.date(terms.first_date, :long)
   if terms.last_date != terms.first_date { dates.add(" to {locale.date(terms.last_date, :long)}") }
 
   var route = ""
-  if terms.from is some(end) { route.add(" from {end.name}") }
-  if terms.to is some(end) { route.add(" to {end.name}") }
+  if terms.from is some(end) { route.add(" from {end_text(end)}") }
+  if terms.to is some(end) { route.add(" to {end_text(end)}") }
   if route.is_empty() { dates } else { "{dates},{route}" }
 }

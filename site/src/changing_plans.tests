@@ -3,7 +3,9 @@
 import json
 import random
 import test_tabs { BrowserTab, css, open_blank_tab }
-import ./helpers { curb, fill_in, gate, rename_supplier, set_first_day, tick_confirmation }
+import ./helpers {
+  curb, fill_in, gate, mark_as_asked, rename_supplier, set_first_day, tick_confirmation,
+}
 import ./rules/card { Card }
 import ./rules/examples { agreed_trip, figure, roomy }
 import ./rules/shelf { Shelf }
@@ -39,7 +41,7 @@ data Model {
 }
 
 // What's done in the van's form before it's given its day and saved.
-type Entry = nothing | street_figure(Int, Text) | ramp_figure | unit
+type Entry = nothing | street_figure(Int, Text) | ramp_figure | unit | asked_on
 
 type Step =
   | send(Who)
@@ -49,6 +51,7 @@ type Step =
   | move_dates
   | van_form(Entry, is_sent: Bool)
   | tick
+  | mark_letter
   | undo
   | reload
 
@@ -88,16 +91,19 @@ fn send(tab: BrowserTab, edit model: Model, who: Who) {
 }
 
 fn use_van_form(tab: BrowserTab, edit model: Model, entry: Entry, is_sent: Bool) {
+  stood = model.yes == model.booking()
   tab.click("Van")
   match entry {
     :nothing => {}
     :street_figure(position, number) => tab.type(street_spots[position], number)
     :ramp_figure => tab.type("Ramp or lift width", "100")
     :unit => for unit in ["mm", "cm"] { tab.type("{gate}, unit", unit) }
+    :asked_on => tab.type("Asked on", "2027-01-08")
   }
 
   if is_sent { send(tab, edit model, :van) }
   tab.click("Save")
+  if entry == :asked_on and not (stood and model.yes == model.booking()) { model.yes = none }
   if entry is :street_figure(position, number) {
     model.street_figures = model.shown_figures()
     model.street_figures[position] = number
@@ -144,6 +150,12 @@ fn change_plan(tab: BrowserTab, edit model: Model, step: Step, serial: Int) {
       tick_confirmation(tab, "Van")
       model.yes = if model.yes == model.booking() { none } else { model.booking() }
     }
+    :mark_letter => if model.yes != model.booking() {
+      mark_as_asked(tab, "Vans")
+      model.yes = none
+    } else if model.shown_figures().has("") {
+      mark_as_asked(tab, "Vans")
+    }
     :undo | :reload => panic("these change no plan")
   }
 }
@@ -174,7 +186,7 @@ fn take_step(tab: BrowserTab, edit model: Model, edit past: List<Model>, step: S
 
 fn draw_step(edit rng: random.Rng) -> Step {
   who = [Who.museum, :ferry][rng.below(2)]
-  match rng.below(19) {
+  match rng.below(24) {
     0..=1 => :send(who)
     2..=4 => :swap(who, ["Alfa", "Bravo", ""][rng.below(3)])
     5 => :rename(who)
@@ -185,7 +197,9 @@ fn draw_step(edit rng: random.Rng) -> Step {
     12 => :van_form(:unit, rng.chance(0.6))
     13 => :van_form(:nothing, true)
     14..=16 => :tick
-    17 => :undo
+    17..=19 => :mark_letter
+    20..=21 => :van_form(:asked_on, rng.chance(0.4))
+    22 => :undo
     else => :reload
   }
 }
@@ -237,5 +251,29 @@ test "a van has just the answers that are about the plan as it stands" {
     }
 
     take_step(tab, edit model, edit past, step, serial)
+  }
+}
+
+// Drawn steps seldom do all three of these in a row.
+test "whatever is done between a change and its way back, only the right answers return" {
+  set_time_limit(120s)
+  change: Step = each(:move_dates, :swap(:museum, "Bravo"), :van_form(:nothing, true))
+  between: Step = each(
+    :reload,
+    :mark_letter,
+    :van_form(:asked_on, false),
+    :van_form(:street_figure(1, "0"), false),
+  )
+  var (tab, model) = open_trip()
+  var past = List<Model>()
+
+  // The van has to be last on its day, since that's where it's put back.
+  for step in [Step.send(:ferry), :tick, :van_form(:street_figure(0, "99"), false)] {
+    take_step(tab, edit model, edit past, step, 1)
+  }
+
+  back = way_back(model, change) else panic("each of these has one")
+  for step in [change, between, back, :undo, :undo, back] {
+    take_step(tab, edit model, edit past, step, 1)
   }
 }

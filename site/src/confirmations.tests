@@ -1,7 +1,7 @@
 // A supplier's yes counts only for the plan that it was given for.
-import test_tabs { BrowserTab, css, in_row, open_tab, wait }
+import test_tabs { css, open_tab, wait }
 import ./helpers {
-  fill_in, lapse_the_van_to_the_quay, lapsed, letter_to, rename_supplier, set_first_day, status,
+  fill_in, lapse_the_van_to_the_quay, lapsed, letter_to, mark_as_asked, rename_supplier, set_first_day, status,
   tick_confirmation, verdicts,
 }
 
@@ -31,12 +31,6 @@ test "the tick names each stop's supplier, if it has one, and a hotel only once"
   expect tab.is_visible(
     "The supplier has confirmed May 11, 2027, from Hotel das Camélias to {stop}"
   )
-}
-
-fn mark_as_asked(tab: BrowserTab, supplier: Str) {
-  tab.click(css("[role=tab]:has(.count)"))
-  tab.click(in_row(supplier, "Mark as asked today"))
-  tab.click("Days")
 }
 
 test "a booking that the hotel was asked to change doesn't come back with the plan" {

@@ -1,5 +1,5 @@
 // Steps and readings that the tests of a changed plan share.
-import test_tabs { BrowserTab, css }
+import test_tabs { BrowserTab, css, in_row }
 
 pub const gate = "Narrowest door or gate"
 pub const curb = "Highest step or curb"
@@ -33,6 +33,12 @@ pub fn tick_confirmation(tab: BrowserTab, title: Str) {
   tab.click(title)
   tab.click(css("#agreed"))
   tab.click("Save")
+}
+
+pub fn mark_as_asked(tab: BrowserTab, supplier: Str) {
+  tab.click(css("[role=tab]:has(.count)"))
+  tab.click(in_row(supplier, "Mark as asked today"))
+  tab.click("Days")
 }
 
 pub fn set_first_day(tab: BrowserTab, date: Str) {

@@ -1,8 +1,8 @@
 // A supplier's yes counts only for the plan that it was given for.
 import test_tabs { css, open_tab, wait }
 import ./helpers {
-  fill_in, lapse_the_van_to_the_quay, lapsed, letter_to, mark_as_asked, rename_supplier, set_first_day, status,
-  tick_confirmation, verdicts,
+  fill_in, lapse_the_van_to_the_quay, lapsed, letter_to, mark_as_asked, rename_supplier,
+  set_first_day, status, tick_confirmation, verdicts,
 }
 
 with test_tabs

@@ -75,7 +75,7 @@ pub fn mark_as_asked(ids: [CardId]) {
   asked_on = today()
   change_trip(it => {
     for id in ids {
-      if it.card(id) is some(card) { it.put(Card { ..card, asked_on }) }
+      if it.card(id) is some(card) { it.put(it.part(card).asked(asked_on)) }
     }
   })
 }

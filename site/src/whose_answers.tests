@@ -37,6 +37,27 @@ data Sheet {
   asked_on: Text = "",
   // A confirmation holds for one spelling of the name.
   agreed_by: Name? = none,
+  // What has become of that yes, and whether the date asked has been entered since the last save.
+  yes: Yes = :standing,
+  is_newly_asked: Bool = false,
+}
+
+type Yes = standing | saved_as_lapsed | let_go
+
+fn Sheet.is_agreed(self, name: Name) -> Bool {
+  @agreed_by == name and (@yes == :standing or (@yes == :saved_as_lapsed and not @is_newly_asked))
+}
+
+fn Sheet.saved(self, name: Name) -> Sheet {
+  yes = if @is_agreed(name) {
+    Yes.standing
+  } else if @is_newly_asked or @yes == :let_go {
+    :let_go
+  } else {
+    :saved_as_lapsed
+  }
+
+  Sheet { ..self, yes, is_newly_asked: false }
 }
 
 // A name, and whether the agent says that it's the old supplier's new one.
@@ -95,12 +116,15 @@ fn enter(tab: BrowserTab, edit model: Model, answer: Answer) {
     }
     :asked_on => {
       tab.type("Asked on", "2027-01-07")
-      model.enter((it, _) => it.asked_on = "2027-01-07")
+      model.enter((it, _) => it = Sheet { ..it, asked_on: "2027-01-07", is_newly_asked: true })
     }
     :agreed => {
       tab.click(css("#agreed"))
-      was_ticked = shown.agreed_by == model.name
-      model.enter((it, name) => it.agreed_by = if was_ticked { none } else { name })
+      was_ticked = shown.is_agreed(model.name)
+      model.enter((it, name) => {
+        it.agreed_by = if was_ticked { none } else { name }
+        it.yes = :standing
+      })
     }
   }
 }
@@ -114,7 +138,7 @@ fn check_form(tab: BrowserTab, model: Model) {
   expect tab.is_checked(no_lift) == sheet.has_no_lift
   expect tab.value("What they claim") == sheet.claimed
   expect tab.value("Asked on") == sheet.asked_on
-  expect tab.is_checked(css("#agreed")) == (sheet.agreed_by == model.name)
+  expect tab.is_checked(css("#agreed")) == sheet.is_agreed(model.name)
 }
 
 fn saved_card(tab: BrowserTab) -> Card? {
@@ -159,7 +183,7 @@ fn take_step(tab: BrowserTab, edit model: Model, step: Step) {
     :save => {
       tab.click("Save")
       check_saved(saved_card(tab) else panic("the card is lost"), model)
-      model = Model(model.name, model.sheet())
+      model = Model(model.name, model.sheet().saved(model.name))
       tab.click(title)
     }
   }

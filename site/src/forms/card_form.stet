@@ -52,9 +52,10 @@ pub view CardForm(original: Card, before: CardId?) {
 }
 
 fn preview(take trip: Trip, draft: Draft, before: CardId?) -> Part {
+  had_lapsed = trip.part(draft.original).has_lapsed()
   card = draft.card()
   trip.put(card, before: before)
-  draft.settled(trip.part(card))
+  draft.settle_yes(draft.settle_figures(trip.part(card)), had_lapsed)
 }
 
 view Progress(part: Part) {

@@ -24,6 +24,8 @@ pub data Terms {
   // For a transfer, these are the cards just before and after it.
   from: End? = none,
   to: End? = none,
+  // True of a yes that the supplier has since been asked to change. No plan has such terms.
+  is_withdrawn: Bool = false,
 }
 
 pub data Card is Json {
@@ -85,6 +87,10 @@ pub fn Card.is_bed_for(self, night: Int) -> Bool { @day <= night < @last_day() }
 
 pub fn Card.shares_a_night_with(self, other: Card) -> Bool {
   max(@day, other.day) < min(@last_day(), other.last_day())
+}
+
+pub fn Card.withdraw_yes(edit self) {
+  if edit @agreed is some(terms) { terms.is_withdrawn = true }
 }
 
 // Recording none makes a spot unknown again.

@@ -204,7 +204,8 @@ spec fn Draft.answer(self, naming: Naming, topic: Topic) -> Answer {
   @sheet(naming).answer_after(@entries, topic)
 }
 
-// The card with the answers of the supplier that it now names. `Draft.settled` finishes it.
+// The card with the answers of the supplier that it now names. The form shows it, and Save stores
+// it, once `settle_figures` and `settle_yes` have held it up against the rest of the plan.
 pub fn Draft.card(self) -> Card {
   claim every topic: Topic { answer_in(result, topic) == @answer(@naming(), topic) }
 
@@ -294,8 +295,8 @@ fn Draft.has_typed(self, spot: Spot) -> Bool {
   })
 }
 
-// What the form shows, and the card that Save stores. `part` is `@card()` in its place in the trip.
-pub fn Draft.settled(self, take part: Part) -> Part {
+// Says which route the figures are for. `part` is `@card()` in its place in the trip.
+pub fn Draft.settle_figures(self, take part: Part) -> Part {
   claim identical(result, Part { ..old part, card: result.card })
   claim identical(result.card, Card {
     ..old part.card,
@@ -326,9 +327,41 @@ pub fn Draft.settled(self, take part: Part) -> Part {
   part
 }
 
+fn Draft.has_entered_date_asked(self) -> Bool {
+  @entries.any(entry => entry.answer is :asked_on(_) and @is_for(entry.owner))
+}
+
+fn Draft.has_entered_yes(self) -> Bool {
+  @entries.any(entry => entry.answer is :agreed(_) and @is_for(entry.owner))
+}
+
+// Entering the date asked withdraws a yes that has lapsed. The page can't tell which plan the
+// supplier was asked about, so it also withdraws one that `had_lapsed` when the form was opened.
+pub fn Draft.settle_yes(self, take part: Part, had_lapsed: Bool) -> Part {
+  spec was = old part
+  claim identical(result, Part { ..was, card: Card { ..was.card, agreed: result.card.agreed } })
+
+  spec is_old_and_lapsed = had_lapsed and was.card.agreed is not none and not @has_entered_yes()
+  claim if @has_entered_date_asked()
+      and was.card.asked_on is not none
+      and (was.has_lapsed() or is_old_and_lapsed) {
+    result.card.agreed?.is_withdrawn == true
+  } else {
+    result.card.agreed == was.card.agreed
+  }
+
+  is_asked = @has_entered_date_asked() and part.card.asked_on is not none
+  if is_asked and (part.has_lapsed() or (had_lapsed and not @has_entered_yes())) {
+    part.card.withdraw_yes()
+  }
+
+  part
+}
+
 pub fn Draft.enter(edit self, answer: Answer) {
   claim has_answer(@card(), answer)
   claim if answer is :figure(spot, _) { @has_typed(spot) }
+  claim if answer is :asked_on(_) { @has_entered_date_asked() }
   claim identical(self, Draft { ..old self, entries: @entries, renamed_to: @renamed_to })
 
   // A tick for a name that was typed earlier can't hand a newcomer's answer to the old supplier.

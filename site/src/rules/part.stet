@@ -63,6 +63,20 @@ pub fn Part.is_agreed(self) -> Bool { @card.agreed == @terms }
 // Whether the supplier did confirm, but for a plan that has since changed.
 pub fn Part.has_lapsed(self) -> Bool { @card.agreed is not none and not @is_agreed() }
 
+// Returns the card once its supplier has been asked about the plan as it now stands.
+pub fn Part.asked(self, today: Date) -> Card {
+  claim identical(result, Card { ..@card, asked_on: today, agreed: result.agreed })
+  claim if @has_lapsed() {
+    result.agreed?.is_withdrawn == true
+  } else {
+    result.agreed == @card.agreed
+  }
+
+  var card = Card { ..@card, asked_on: today }
+  if @has_lapsed() { card.withdraw_yes() }
+  card
+}
+
 pub fn Part.stage(self) -> Stage {
   claim (result == :confirmed) == (suits_everywhere(self) and @card.agreed == @terms)
   claim (result is :measured | :confirmed)
@@ -86,10 +100,12 @@ pub fn Part.moved_to(self, stage: Stage, today: Date) -> Card? {
 
   claim if stage == :confirmed { (result is not none) == suits_everywhere(self) }
 
+  claim if stage == :asked and result is some(card) { identical(card, @asked(today)) }
+
   var moved = copy self
   match stage {
     :suggested => moved.card.asked_on = none
-    :asked => moved.card.asked_on = today
+    :asked => moved.card = @asked(today)
     :measured => moved.card.agreed = none
     :confirmed => moved.card.agreed = @terms
   }

@@ -254,7 +254,7 @@ spec fn Trip.dates_of(self, card: Card) -> (Int, Int) {
 
 // What the plan, as it now stands, needs this card's supplier to agree to.
 pub fn Trip.terms(self, card: Card) -> Terms {
-  claim result.supplier == card.supplier
+  claim result.supplier == card.supplier and not result.is_withdrawn
   claim (time.epoch_day(result.first_date), time.epoch_day(result.last_date)) == @dates_of(card)
   claim result.from == @ends(card).0?.as_end() and result.to == @ends(card).1?.as_end()
 
@@ -332,6 +332,14 @@ spec fn are_alike(was: [Stop], i: Int, now: [Stop], j: Int) -> Bool {
     and was[i].card.id == now[j].card.id
     and known_as(was[i].card) == known_as(now[j].card)
     and was[i].card.supplier == now[j].card.supplier
+}
+
+// A yes that its supplier was asked to change confirms nothing, whatever the plan becomes.
+pub proof fn let_go_for_good(lapsed: Part, today: Date, after: Trip, card: Card) {
+  require lapsed.has_lapsed()
+  require card.agreed == lapsed.asked(today).agreed
+
+  claim after.part(card).stage() != :confirmed
 }
 
 // A figure of one route never counts on another, however the trip has changed since it was entered.

@@ -1,4 +1,7 @@
+import json
 import test_tabs { BrowserTab, css, open_tab, role }
+import ./rules/shelf { Shelf }
+import ./sample { sample_trip }
 
 with test_tabs
 
@@ -172,4 +175,37 @@ test "the trip's form opens with what was saved, and Escape asks before it loses
   tab.click("Save")
   tab.click("Edit trip")
   expect tab.value("Sign letters as") == "Ines" and tab.value("Number of days") == "6"
+}
+
+// Drops these files at once. One that ends in .json is a saved trip, which has that name.
+fn drop_at_once(tab: BrowserTab, names: [Str]) {
+  for name in names {
+    var trip = sample_trip()
+    trip.details.title = name
+    bytes = if name.ends_with(".json") { json.encode(trip).into_bytes() } else { [0xff, 'a'] }
+    tab.add_file(name, "text/plain", if name == "notes.txt" { "Call Maya".bytes } else { bytes })
+  }
+
+  tab.click("Trips")
+  tab.click("Open a file")
+  tab.drop_files(css(".drop-zone"), names)
+}
+
+fn stored_titles(tab: BrowserTab) -> List<Text> {
+  shelf = json.decode<Shelf>(tab.stored(:local, "trips") else return ["Four days in Porto"])
+  ([shelf.open] + shelf.others).map(trip => trip.details.title)
+}
+
+test "two trips that are dropped at once are both added" {
+  tab = open_tab("/")
+  drop_at_once(tab, ["Oslo.json", "Rome.json"])
+  expect stored_titles(tab) == ["Rome.json", "Oslo.json", "Four days in Porto"]
+  expect tab.count(css("dialog")) == 0
+}
+
+test "a trip that's dropped with another file is added, and the other is named" {
+  tab = open_tab("/")
+  drop_at_once(tab, ["Oslo.json", "notes.txt"])
+  expect stored_titles(tab) == ["Oslo.json", "Four days in Porto"]
+  expect tab.texts(role(:alert)) == ["notes.txt isn't a saved trip."]
 }

@@ -209,3 +209,17 @@ test "a trip that's dropped with another file is added, and the other is named" 
   expect stored_titles(tab) == ["Oslo.json", "Four days in Porto"]
   expect tab.texts(role(:alert)) == ["notes.txt isn't a saved trip."]
 }
+
+test "every dropped file is either added or named, wherever it comes among the others" {
+  names: List<Str> = [
+    each("Oslo.json", "notes.txt"),
+    each("Rome.json", "photo.png"),
+    each("Bern.json", "scan.pdf"),
+  ]
+  tab = open_tab("/")
+  drop_at_once(tab, names)
+  expect stored_titles(tab).reversed()[1..].join(", ")
+    == names.filter(name => name.ends_with(".json")).join(", ")
+  expect tab.texts(role(:alert))
+    == names.filter(name => not name.ends_with(".json")).map(name => "{name} isn't a saved trip.")
+}

@@ -125,7 +125,7 @@ test "a saved file opens in another browser, beside the trip that's there" {
 test "a file that isn't a trip changes nothing" {
   tab = open_tab("/")
   open_file(tab, `{"cards": []}`)
-  expect tab.is_visible("That file isn't a saved trip.")
+  expect tab.is_visible("trip.json isn't a saved trip.")
   tab.click("Cancel")
   expect tab.is_disabled("Undo")
 }
@@ -208,6 +208,7 @@ test "a trip that's dropped with another file is added, and the other is named" 
   drop_at_once(tab, ["Oslo.json", "notes.txt"])
   expect stored_titles(tab) == ["Oslo.json", "Four days in Porto"]
   expect tab.texts(role(:alert)) == ["notes.txt isn't a saved trip."]
+  expect tab.is_visible("Oslo.json was added.")
 }
 
 test "every dropped file is either added or named, wherever it comes among the others" {

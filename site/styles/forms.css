@@ -18,6 +18,8 @@
 
 .form-body { display: grid; gap: 1rem; padding: .5rem 1.25rem 1.25rem; overflow-y: auto }
 
+.open-file p { overflow-wrap: anywhere }
+
 .field-row {
   display: flex;
   flex-wrap: wrap;

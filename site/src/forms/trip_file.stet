@@ -12,35 +12,44 @@ pub fn download_trip() {
 }
 
 pub view OpenFileForm() {
-  var was_refused = false
+  // These are the names of the files that were last dropped or chosen.
+  var added = List<Text>()
+  var refused = List<Text>()
 
-  action open_file(file: File) {
-    skip if running
+  action open_files(files: List<File>) {
+    queue if running
 
-    if await Files.read_text(file) is some(text) and json.try_decode<Trip>(text) is some(trip) {
-      store.add_trip(trip)
-      editor.close()
-    } else {
-      @was_refused = true
+    @added.clear()
+    @refused.clear()
+    for file in files {
+      if await Files.read_text(file) is some(text) and json.try_decode<Trip>(text) is some(trip) {
+        store.add_trip(trip)
+        @added.push(Files.name(file))
+      } else {
+        @refused.push(Files.name(file))
+      }
     }
+
+    if @refused.is_empty() { editor.close() }
   }
 
   <dialog.Dialog aria-label="Open a file" on.close={editor.close()}>
-    <div class="stack">
+    <div class="stack open-file">
       <h2>"Open a file"</h2>
       <p>"It's added beside your other trips, and replaces none of them."</p>
-      <uploads.DropZone class="empty" on.files={for file in value { open_file(file) }}>
+      <uploads.DropZone class="empty" on.files={open_files(value)}>
         <p>"Drop a saved trip here."</p>
         <uploads.FileButton
           accept=".json"
           multiple={false}
-          on.files={for file in value { open_file(file) }}
+          on.files={open_files(value)}
         >
           "Choose a file"
         </uploads.FileButton>
       </uploads.DropZone>
-      if @was_refused {
-        <p class="alert danger" role="alert">"That file isn't a saved trip."</p>
+      for i, name in @added key i { <p role="status">"{name} was added."</p> }
+      for i, name in @refused key i {
+        <p class="alert danger" role="alert">"{name} isn't a saved trip."</p>
       }
       <button type="button" on.click={editor.close()}>"Cancel"</button>
     </div>

@@ -256,7 +256,7 @@ spec fn Trip.dates_of(self, card: Card) -> (Int, Int) {
 pub fn Trip.terms(self, card: Card) -> Terms {
   claim result.supplier == card.supplier and not result.is_withdrawn
   claim (time.epoch_day(result.first_date), time.epoch_day(result.last_date)) == @dates_of(card)
-  claim result.from == @ends(card).0?.as_end() and result.to == @ends(card).1?.as_end()
+  claim names(result.from, @ends(card).0) and names(result.to, @ends(card).1)
 
   @terms_between(card, @ends(card))
 }
@@ -281,6 +281,14 @@ fn route_between(ends: (Card?, Card?)) -> Route {
 spec fn is_end(end: Card?, stops: [Stop], position: Int) -> Bool {
   if position < 0 or position >= stops.size { return end is none }
   end is some(card) and identical(card, stops[position].card)
+}
+
+spec fn names(end: End?, stop: Card?) -> Bool {
+  card = stop else return end is none
+  end is some(it)
+    and it.id == card.id
+    and it.name == known_as(card)
+    and it.supplier == card.supplier
 }
 
 spec fn known_as(card: Card) -> [u8] {

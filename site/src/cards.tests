@@ -225,6 +225,14 @@ test "figures are offered only from one ride to another, with the same named sup
   tab = open_tab("/")
   tab.click("Add transfer to day 4")
   tab.type("Title", "Shuttle")
+  tab.type("Ramp or lift width", "90")
+  tab.click("Save")
+  tab.click("Garden room")
+  tab.click("They say that no lift is needed")
+  tab.click("Save")
+
+  // A gate says nothing of the vehicle, so this ride has nothing to lend.
+  tab.click("Taxi back from dinner")
   tab.type("Narrowest door or gate", "90")
   tab.click("Save")
 

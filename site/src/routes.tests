@@ -106,6 +106,28 @@ test "what's typed is for the route that's saved, but a number whose unit was pi
   expect ride_figures(tab, "Van to the quay") == "84 - 80 350"
 }
 
+test "the form blanks the old route's figures as soon as the day changes, and takes them retyped" {
+  tab = open_tab("/")
+  tab.click("Van to the quay")
+  tab.type("Day", "Day 1 · Mon, May 10")
+  expect tab.value(gate) == "" and tab.value(curb) == ""
+  tab.type(curb, "2")
+  tab.type("Day", "Day 2 · Tue, May 11")
+  expect tab.value(gate) == "84"
+  tab.type("Day", "Day 1 · Mon, May 10")
+  tab.click("Save")
+  expect ride_figures(tab, "Van to the quay") == "- 2 80 350"
+}
+
+test "a first supplier leaves a route as it was, though erasing the last one didn't" {
+  tab = open_tab("/")
+  fill_in(tab, "Tile museum", [("Supplier", "")])
+  expect status(tab, "Van to the museum") == unmeasured
+  fill_in(tab, "Van to the museum", [(gate, "90"), (curb, "1")])
+  fill_in(tab, "Tile museum", [("Supplier", "Museu do Vinho")])
+  expect ride_figures(tab, "Van to the museum") == "90 1 80 350"
+}
+
 test "opening a card on a changed route and saving it changes nothing" {
   tab = open_tab("/")
   fill_in(tab, "Garden room", [("Supplier", "Hotel Miramar")])

@@ -39,11 +39,7 @@ pub view OpenFileForm() {
       <p>"It's added beside your other trips, and replaces none of them."</p>
       <uploads.DropZone class="empty" on.files={open_files(value)}>
         <p>"Drop a saved trip here."</p>
-        <uploads.FileButton
-          accept=".json"
-          multiple={false}
-          on.files={open_files(value)}
-        >
+        <uploads.FileButton accept=".json" multiple={false} on.files={open_files(value)}>
           "Choose a file"
         </uploads.FileButton>
       </uploads.DropZone>

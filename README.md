@@ -8,29 +8,12 @@ experimental, and has only been tried in Chromium.
     stet run --watch          # serves it, with Node 22.15 or later
     stet prove                # proves the claims
     stet test --scripts       # runs the tests, some of which need Chromium and Python 3
-    slow/plant_mistakes.py    # sees that they catch some 80 planted mistakes, in about ten minutes
-
-## Open questions
-
-In each of these, a day can show as confirmed when it may not be.
-
-1. **Should a transfer's curb and gate be measured again for a new route?** Today a new hotel only
-   lapses the van's confirmation. The curb that was measured for the old hotel still counts as a fit,
-   and no letter asks for it. "Copy its figures" also copies both to another route. That's right if
-   they describe the vehicle, but not if they describe the street. Dropping them would mean more
-   questions whenever a card is moved.
-2. **Should a transfer's confirmation lapse when the outing beside it gets a new supplier but keeps
-   its title?** Today it doesn't, since a driver is told an outing's title and never its supplier.
-   That's right for a new guide, but not for another restaurant that's still called "Dinner". Saved
-   confirmations don't record that supplier, so changing the rule would lapse them or need a new format.
-3. **Should a lapsed confirmation come back when the plan is changed back?** Today it does. That's
-   right after a slip, but not if the supplier was told of the change and let the booking go.
-4. **Should a new title drop a card's answers?** Today "Garden room" can become "Attic suite" and
-   stay confirmed on the old room's figures, since the page can't tell that from a mended typo.
+    slow/plant_mistakes.py    # sees that they catch some 90 planted mistakes, which is slow
 
 ## Using it
 
 It opens on a made-up trip. Start your own from **Trips**, which also saves and opens files.
+Drop several at once, and it adds each saved trip and names each file that isn't one.
 
 1. Record the chair's width, its step tolerance, and the weights of the chair and the traveler.
 2. In **Days**, add a card for each part of the trip, and drag them into order. Each day shows its
@@ -64,10 +47,45 @@ the supplier that they came from. The form always shows what Save will store.
   old answers, apart from those that you've just entered afresh. An earlier confirmation lapses, as
   it does for a change of capitals. The tick holds only for the name that was typed, and never for a
   blank. If you go on to enter an answer under another name, it has to be ticked again.
-- **Changing only a title keeps the answers.** So another room or vehicle from the same supplier
-  needs a new card.
-- **Saved trips open as they are.** They don't record who gave a figure, so the page takes each
-  card's answers to be those of the supplier that it names.
+
+## Changing a route
+
+A transfer's gate, its curb and your own spots on it describe its route. The ramp's width, its limit
+and the no-lift tick describe the vehicle, and stay.
+
+- **The route changes** when a stop on either side comes, goes, becomes another card, or loses its
+  answers to a change of supplier. New dates, a new title, a renamed supplier or a stop's first
+  supplier leave it as it was. A stop can be another transfer.
+- **On a changed route,** its figures are not measured, and the letter asks for them again.
+- **They count again** on Undo, or if you put the cards back. That includes replacing a stop's new
+  supplier with its old one, but not by way of a saved blank or the renaming tick.
+- **What you enter** is for the route that the card has when you save. One figure for a new route
+  replaces all of the old route's, and erasing a spot's figure erases it for both. Picking a unit
+  doesn't enter a number.
+- **"Copy its figures"** brings the vehicle's answers and the names of your own spots. It's offered
+  from a ride that has an answer about its vehicle.
+
+## Changing a booking
+
+- **A confirmation lapses** if the card's dates or supplier change. A transfer's also lapses if a stop
+  beside it becomes another card, or gets another name or supplier, even by renaming. A room goes by
+  its hotel, if it names one, and any other stop by its title. The letter and the tick give both the
+  name and the supplier.
+- **Changing the plan back restores it,** unless you've recorded that the supplier was asked about
+  that card meanwhile, on the letter, the board or the form. Then only Undo or a new yes confirms it.
+- **In the form,** entering the date asked counts if the confirmation had lapsed when you opened it,
+  or has when you save. Erasing the date doesn't count.
+
+## Limits
+
+- **A new title keeps a card's answers,** since the page can't tell it from a mended typo. So another
+  room or vehicle from the same supplier needs a new card.
+- **Figures lists a room under its check-in day** alone.
+- **"1.000" reads as one,** and not as a thousand.
+- **Trips that an earlier version saved open as they were.** They don't record who gave a figure, for
+  which route, or whether a supplier was asked after a lapse. So the page takes each card's answers to
+  be for the supplier and the plan that it was saved with, and a lapsed yes can still come back.
+- **An earlier version can't read what this one saves,** so reload any tab that still has it open.
 
 ## Its rules
 
@@ -83,27 +101,27 @@ Which two spellings are one supplier is left to Stet's `unicode.name_key`.
 | A typed number is kept | A decimal or a fraction that's accepted is kept exactly, and written back exactly. Any number below 100,000, in digits with up to four after a point, is accepted. | Which commas and fractions are accepted |
 | Conversion never favors the trip | The units have their exact ratios, and comparisons don't round. The words for a figure, a need and a margin are within a tenth of a unit of the truth, and never on the trip's side of it. So a misfit still reads as one. | The units' symbols, and that each view passes the right figure and says rightly whether it's a door, a step or a load |
 | A confirmed card | It's confirmed exactly when every spot fits and the supplier has agreed to its current terms. A move on the board changes no figure, and reaches Confirmed only if all of them fit. | That the form and the board record the terms that they showed |
-| A confirmation lapses | The terms are just the supplier, the first and last dates, and the stops on each side of a transfer, by card and by name. A card is never confirmed on a yes that was given for other terms. The yes counts again if its own come back. | How the terms are worded |
+| A confirmation lapses | The terms are just the supplier, the first and last dates, and the stops on each side of a transfer, by card, name and supplier. A card is never confirmed on a yes that was given for other terms. The yes counts again if its own come back, unless it was withdrawn. | How the terms are worded |
+| A booking that's let go | Recording that a supplier was asked withdraws a yes that has lapsed, and leaves one that stands. A withdrawn yes confirms nothing, whatever the plan becomes. | That the letter's button and the form use those rules, and that the form knows whether the yes had lapsed when it opened |
+| Figures stay with their route | A transfer's gate, curb and own spots count only between the cards and suppliers that are recorded with them. Stages, verdicts and questions use only the figures that count. Saving a stop gives it another supplier for this purpose exactly when it loses its answers. A figure that's typed counts on the route that's saved, and none from another route counts along with it. Copying brings no figure but the ramp's. | That new dates and titles leave a route as it was, that putting the cards back restores it, and that the form previews the route that it saves |
 | A confirmed day | It's confirmed exactly when it has stops, all of them are confirmed, a transfer joins each two places, and it has a room for the night or is the last. Its stops are last night's room, its own cards in their order, and the way back to tonight's room. So a confirmed day has a transfer out of the room, between each two places, and after its last outing if a room follows. | |
 | Editing the plan | Saving, moving or deleting a card leaves the others as they were, and in their order. A moved card changes only its day, and lands where it was sent. A new card, or one that's given another day in its form, goes last, or just before the card of that day that it was meant to precede. | That a drag or a gap's button names the right place |
 | The weakest link | It's a misfit whenever the day has one, and otherwise a gap whenever it has one. It's an unconfirmed date only if every measurement fits, and a fit only if the day is confirmed. | The ranking among margins |
 | Answers stay with their supplier | A replaced or erased supplier's answers are dropped, unless it's marked as renamed, and typing the old name back restores those that weren't changed under it. An answer is on the card as soon as it's entered. Whatever name is typed afterward, entering or correcting an answer changes no other, what's entered under a new name is kept under any but the old one, copied figures count only for their ride's supplier, and picking a unit adds or changes no number. A confirmation that's ticked is in the name that's saved. | That the form tells a typed number from a picked unit, which rides it offers to copy, that their own spots come too, and that it shows and saves that card |
-| Questions | A card asks for each missing figure, and for none that was given. It asks for another way at each misfit, and for dates exactly when they aren't agreed and nothing is known not to fit. Each card with open questions is in exactly one letter, which is its own supplier's. | The letters' words, and that they give away neither the traveler's name nor their own weight |
+| Questions | A card asks for each missing figure, and for none that was given and still counts. It asks for another way at each misfit, and for dates exactly when they aren't agreed and nothing is known not to fit. Each card with open questions is in exactly one letter, which is its own supplier's. | The letters' words, and that they give away neither the traveler's name nor their own weight |
 | A new chair | The preview counts the days that the trip with that chair has confirmed. It lists just the cards whose standing changes, each as it would then be. So no card starts or stops being a misfit or confirmed without being listed. | That the form previews and saves the same chair |
 | Deleting a trip | The page calls its function for that only after a yes. This rests on Stet's experimental model of a page. | That it's the trip which was asked about |
 
 When a saved trip is read, it's checked at run time that its figures are in range and that no two of
 its cards share an id.
 
-What the page draws, its forms, dragging, undo, storage and files are only tested. So is printing,
+What the page draws, its forms, dragging, undo, storage, files and old trips are only tested. So is printing,
 by reading the text back from Chromium's PDF of each view of a 60-card trip. Nothing can check that a
 supplier measured correctly.
 
 ## Where the brief was silent
 
-- **Dates** means that the supplier has confirmed the booking for the card's dates. That lapses if
-  the dates or the supplier change. A transfer's also lapses if a stop beside it becomes another card,
-  or gets another name. A room goes by its hotel, if it names one, and any other stop by its title.
+- **Dates** means that the supplier has confirmed the booking for the card's dates.
 - **A door needs clearance** beyond the chair's width. It starts at 5 cm or 2 in, and can't be zero.
 - **A day runs from last night's room to tonight's,** so the way back needs a transfer, as does a short
   roll along the street. An overnight train or flight needs a room card. No transfer is demanded
@@ -112,7 +130,8 @@ supplier measured correctly.
 - **The weakest link** is a misfit, or else a gap, an unknown, or an unconfirmed date, or else the
   tightest fit. Margins are compared in proportion, so that a door can be ranked against a lift.
 - **Letters** give the total weight, and neither the traveler's own weight nor their name. They do
-  quote titles, and a driver's names the stops on each side, so keep the name out of those.
+  quote titles, and a driver's names the stops on each side and their suppliers, so keep the name
+  out of those.
 - **Slopes, turning space and bed heights aren't checked.** A card can have more widths, steps and
   limits of its own.
 - **A change in another tab** closes an open form and clears Undo, so that neither can erase it.

@@ -94,9 +94,9 @@ def check_letters(sheets, browser):
         if letter not in "".join(sheets):
             yield f"the letter that begins {letter[:10]} isn't printed in full"
 
-    # A sheet can be handed to its supplier as it is.
+    # A sheet can be handed to its supplier as it is. A firm in parentheses only supplies a stop.
     for number, sheet in enumerate(sheets, 1):
-        if len(set(re.findall(r"Firm\d\d", sheet))) > 1:
+        if len(set(re.findall(r"(?<!\()Firm\d\d", sheet))) > 1:
             yield f"sheet {number} has two suppliers' letters"
         if "Firm" in sheet and ("AdaQuill" in sheet or "62kg" in sheet):
             yield f"sheet {number} has a letter beside the traveler's name or weight"

@@ -41,7 +41,7 @@ src/app.stet, caught by undo.tests
 + :redo => store.step_back()
 
 src/store.stet, caught by questions.tests
-- it.put(Card { ..card, asked_on })
+- it.put(it.part(card).asked(asked_on))
 + it.put(Card { ..card, asked_on, agreed: it.terms(card) })
 
 src/store.stet, caught by questions.tests
@@ -269,8 +269,8 @@ src/rules/trip.stet, caught by the proof of Trip.terms
 + last_date: @date_of(card.day)
 
 src/rules/trip.stet, caught by the proof of Trip.ends
-- stops.get(position + 1)?.card.as_end()
-+ stops.last()?.card.as_end()
+- stops.get(position + 1)?.card)
++ stops.last()?.card)
 
 src/rules/trip.stet, caught by the proof of Trip.stops
 - card.is_bed_for(day) and card.id != last_id
@@ -321,3 +321,49 @@ src/views/evidence.stet, caught by figures.tests
 src/rules/trip.stet, caught by the proof of Trip.put
 - other.id == before and other.day == card.day
 + other.id == before
+
+# These would confirm a changed plan on answers about the old one.
+
+src/rules/part.stet, caught by the proof of Part.figure
+- and @card.measured_for != @route { return none }
++ and @card.measured_for.from != @route.from { return none }
+
+src/rules/card.stet, caught by the proof of figure_is_for_one_route
+- venue: @venue.number }
++ venue: 0 }
+
+src/rules/draft.stet, caught by the proof of Draft.change_unit
+- and entry.owner is not :only(_)
++ and entry.owner is not :newcomer
+
+src/rules/draft.stet, caught by routes.tests
+- @original.venue.replaced(@original.supplier, @supplier)
++ @original.venue.replaced(@original.supplier, "")
+
+src/forms/measurements.stet, caught by cards.tests
+- ride.figures.any((spot, _) => spot.is_on_vehicle())
++ not ride.figures.is_empty()
+
+src/rules/trip.stet, caught by old_trips.tests
+- trip.measured_as_planned()
++ trip
+
+src/rules/trip.stet, caught by old_trips.tests
+- if end.name == card.title { "" } else { end.name }
++ card.supplier
+
+src/rules/card.stet, caught by the proof of Trip.terms
+- supplier: @supplier,
++ supplier: "",
+
+src/store.stet, caught by confirmations.tests
+- it.put(it.part(card).asked(asked_on))
++ it.put(Card { ..card, asked_on })
+
+src/forms/card_form.stet, caught by confirmations.tests
+- trip.part(draft.original).has_lapsed()
++ false
+
+src/forms/trip_file.stet, caught by trips.tests
+- if @refused.is_empty() { editor.close() }
++ if not @added.is_empty() { editor.close() }

@@ -54,7 +54,9 @@ def main():
     caught = 0
     with tempfile.TemporaryDirectory() as top:
         folder = pathlib.Path(top) / "project"
-        shutil.copytree(".", folder, ignore=shutil.ignore_patterns(".git", "tmp"))
+
+        # With saved/, a mistake that changes how old trips open wouldn't get as far as its check.
+        shutil.copytree(".", folder, ignore=shutil.ignore_patterns(".git", "tmp", "saved"))
         for heading, right, wrong in mistakes:
             if fault := plant(folder, heading, right, wrong):
                 print(f"{heading}: {fault}\n- {right}\n+ {wrong}\n", flush=True)

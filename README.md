@@ -10,6 +10,16 @@ experimental, and has only been tried in Chromium.
     stet test --scripts       # runs the tests, some of which need Chromium and Python 3
     slow/plant_mistakes.py    # sees that they catch some 90 planted mistakes, which is slow
 
+## Open questions
+
+1. **Should a request to cancel a ride name a stop that's no longer in use?** Drivers' letters name
+   only the stops in use, but a cancellation gives the booking as it was agreed. Where those clash,
+   it gives the agreed stops, which that driver already knows.
+2. **Should switching wait until the card in use names a supplier?** Today it doesn't, so that card
+   becomes a backup with none. It keeps its answers, and its form can't be saved until it has one.
+3. **Should a backup's supplier be replaceable while their booking is still to be canceled?** Today it
+   is, and that drops the request with their other answers. The form warns of it before Save.
+
 ## Using it
 
 It opens on a made-up trip. Start your own from **Trips**, which also saves and opens files.
@@ -76,10 +86,35 @@ and the no-lift tick describe the vehicle, and stay.
 - **In the form,** entering the date asked counts if the confirmation had lapsed when you opened it,
   or has when you save. Erasing the date doesn't count.
 
+## Backups
+
+**Add backup,** on a card in Days, keeps another supplier beside it, or another room or vehicle from
+the same one. A backup's title opens its form.
+
+- **It has to name a supplier.** It starts with the card's title and the names of your own spots, and
+  no answers. After that they're all its own, and the rules above on suppliers and routes apply.
+- **It shares the card's kind, day, nights and place,** so it moves and is deleted with the card.
+- **It's judged against the current chair,** and goes no further than Measured. It never affects a
+  day, or another card's route or booking, and "Copy its figures" never copies from it or from its card.
+- **Days** shows it under its card, and **Board** only counts it. **Figures** and **Change the chair**
+  list it, marked as a backup.
+- **Its questions go in its own supplier's letter,** which doesn't say that it's a backup. They ask for
+  its missing figures, unless it has a misfit, and never for a booking.
+- **A weakest link that's a card's misfit offers a backup** that fits everywhere. Of several, it's the
+  one whose tightest fit has most to spare, in proportion, and on a tie the first listed.
+- **"Use this one" trades its place with the card's,** as one step of Undo. Each keeps its title, spots
+  and answers. For the transfers beside it the stop has become another card, even with the same
+  supplier, and switching back is putting the cards back.
+- **A backup with a yes on record is still to be canceled,** even if the yes had lapsed or been
+  withdrawn. Its one question asks for that, and gives the booking as it was agreed. Days says so, and
+  deleting the backup or its card warns you first.
+- **Recording that they were asked ends that,** on the letter or by entering the date in the backup's
+  form. Then only Undo brings the yes back. Until then, switching back restores it if its terms stand.
+
 ## Limits
 
 - **A new title keeps a card's answers,** since the page can't tell it from a mended typo. So another
-  room or vehicle from the same supplier needs a new card.
+  room or vehicle from the same supplier needs a backup or a new card.
 - **Figures lists a room under its check-in day** alone.
 - **"1.000" reads as one,** and not as a thousand.
 - **Trips that an earlier version saved open as they were.** They don't record who gave a figure, for

@@ -224,3 +224,17 @@ test "every dropped file is either added or named, wherever it comes among the o
   expect tab.texts(role(:alert))
     == names.filter(name => not name.ends_with(".json")).map(name => "{name} isn't a saved trip.")
 }
+
+test "once a file has added a trip, the button says Close, whatever is dropped next" {
+  tab = open_tab("/")
+  drop_at_once(tab, ["notes.txt"])
+  expect tab.is_visible("Cancel") and not tab.is_visible("Close")
+  tab.click("Cancel")
+
+  drop_at_once(tab, ["Oslo.json", "photo.png"])
+  expect tab.is_visible("Close") and not tab.is_visible("Cancel")
+  tab.drop_files(css(".drop-zone"), ["notes.txt"])
+  expect tab.texts(role(:alert)) == ["notes.txt isn't a saved trip."]
+  tab.click("Close")
+  expect tab.count(css("dialog")) == 0 and stored_titles(tab).size == 2
+}

@@ -16,6 +16,9 @@ pub view OpenFileForm() {
   var added = List<Text>()
   var refused = List<Text>()
 
+  // This outlasts those names, since a later drop undoes nothing.
+  var has_added = false
+
   action open_files(files: List<File>) {
     queue if running
 
@@ -25,6 +28,7 @@ pub view OpenFileForm() {
       if await Files.read_text(file) is some(text) and json.try_decode<Trip>(text) is some(trip) {
         store.add_trip(trip)
         @added.push(Files.name(file))
+        @has_added = true
       } else {
         @refused.push(Files.name(file))
       }
@@ -47,7 +51,7 @@ pub view OpenFileForm() {
       for i, name in @refused key i {
         <p class="alert danger" role="alert">"{name} isn't a saved trip."</p>
       }
-      <button type="button" on.click={editor.close()}>"Cancel"</button>
+      <button type="button" on.click={editor.close()}>{if @has_added { "Close" } else { "Cancel" }}</button>
     </div>
   </dialog.Dialog>
 }

@@ -90,6 +90,15 @@ pub proof fn never_stranded(trip: Trip, index: Int) {
   }
 }
 
+// A day is judged only on the cards in use, whatever their backups hold.
+pub proof fn backups_change_no_day(trip: Trip, other: Trip, index: Int) {
+  require trip.details == other.details and trip.traveler == other.traveler
+  require identical(trip.cards, other.cards)
+
+  claim identical(Day.of(trip, index), Day.of(other, index))
+  claim trip.day_count() == other.day_count()
+}
+
 pub fn days_of(trip: Trip) -> List<Day> {
   claim result.size == trip.day_count()
   claim every index, day in result { day.is_confirmed() == holds_together(trip, index) }

@@ -1,7 +1,8 @@
 // A card, held up against today's chair and today's plan. Nothing here is saved, so no verdict can
 // outlive a change to either.
 import time { Date }
-import ./card { Card, Terms }
+import ./backup { Backup }
+import ./card { Card, CardId, Terms }
 import ./fit { Verdict, judge, suits }
 import ./route { Route }
 import ./spots { Spot }
@@ -18,7 +19,31 @@ pub table Stage | label: Str {
 pub data Finding { key spot: Spot, figure: Figure?, verdict: Verdict }
 
 // `terms` is what the plan now needs the supplier to agree to, and `route` is where it now goes.
-pub data Part { card: Card, traveler: Traveler, terms: Terms, route: Route }
+pub data Part {
+  card: Card,
+  traveler: Traveler,
+  terms: Terms,
+  route: Route,
+  // For a backup, this is the card in use.
+  backup_of: CardId? = none,
+}
+
+pub fn Part.is_backup(self) -> Bool { @backup_of is not none }
+
+// One of this card's backups, held up against the same chair, dates and route.
+pub fn Part.for_backup(self, backup: Backup) -> Part {
+  claim identical(result.card, backup.as_card(@card)) and result.backup_of == @card.id
+  claim result.traveler == @traveler and result.route == @route
+  claim not result.is_agreed() and result.stage() != :confirmed
+
+  Part {
+    card: backup.as_card(@card),
+    traveler: @traveler,
+    terms: Terms { ..@terms, supplier: backup.supplier },
+    route: @route,
+    backup_of: @card.id,
+  }
+}
 
 // The figure that counts. One for another route stays on the card, in case that route comes back.
 pub fn Part.figure(self, spot: Spot) -> Figure? {
@@ -58,7 +83,7 @@ pub fn Part.has_misfit(self) -> Bool {
   @findings().any(finding => finding.verdict is :misfit(_))
 }
 
-pub fn Part.is_agreed(self) -> Bool { @card.agreed == @terms }
+pub fn Part.is_agreed(self) -> Bool { not @is_backup() and @card.agreed == @terms }
 
 // Whether the supplier did confirm, but for a plan that has since changed.
 pub fn Part.has_lapsed(self) -> Bool { @card.agreed is not none and not @is_agreed() }
@@ -78,7 +103,9 @@ pub fn Part.asked(self, today: Date) -> Card {
 }
 
 pub fn Part.stage(self) -> Stage {
-  claim (result == :confirmed) == (suits_everywhere(self) and @card.agreed == @terms)
+  claim (result == :confirmed)
+    == (@backup_of is none and suits_everywhere(self) and @card.agreed == @terms)
+
   claim (result is :measured | :confirmed)
     == every spot in @card.spots() { @figure(spot) is not none }
 
@@ -98,7 +125,9 @@ pub fn Part.moved_to(self, stage: Stage, today: Date) -> Card? {
     identical(card, Card { ..@card, asked_on: card.asked_on, agreed: card.agreed })
   }
 
-  claim if stage == :confirmed { (result is not none) == suits_everywhere(self) }
+  claim if stage == :confirmed {
+    (result is not none) == (not @is_backup() and suits_everywhere(self))
+  }
 
   claim if stage == :asked and result is some(card) { identical(card, @asked(today)) }
 

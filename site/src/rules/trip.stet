@@ -1,6 +1,7 @@
 // A trip's cards, and the order in which the traveler meets them.
 import json { Json }
 import time { Date }
+import ./backup { Backup }
 import ./card { Card, CardId, DayIndex, End, Terms, max_days }
 import ./part { Part }
 import ./route { Route }
@@ -18,6 +19,8 @@ pub type Trip {
   pub traveler: Traveler,
   // The cards of one day are in the order that they happen.
   pub readonly cards: List<Card>,
+  // These are kept apart from the cards in use, so that no rule about a day meets them.
+  pub readonly backups: List<Backup> = [],
   next_id: CardId,
 }
   // A confirmed transfer names its ends by their ids, so an id is never shared or used again.
@@ -26,6 +29,16 @@ pub type Trip {
   claim every later in 0..@cards.size {
     every earlier in 0..later { @cards[earlier].id != @cards[later].id }
   }
+  // A backup keeps its id when it's put to use, so the same goes for those.
+  claim every backup in @backups { backup.id < @next_id }
+  // allow(slow-guard): A card has a few backups.
+  claim every later in 0..@backups.size {
+    every earlier in 0..later { @backups[earlier].id != @backups[later].id }
+  }
+  // allow(slow-guard): A card has a few backups.
+  claim every backup in @backups { has_id(@cards, backup.of) and not has_id(@cards, backup.id) }
+
+fn has_id(cards: [Card], id: CardId) -> Bool { cards.any(card => card.id == id) }
 
 pub Trip is Json {
   is_saved = true
@@ -93,6 +106,7 @@ pub fn Trip.with_traveler(take self, traveler: Traveler) -> Trip {
   claim result.traveler == traveler
     and result.details == old @details
     and identical(result.cards, old @cards)
+    and identical(result.backups, old @backups)
 
   Trip { ..self, traveler }
 }
@@ -111,6 +125,8 @@ spec fn Trip.has_on_day(self, id: CardId?, day: Int) -> Bool {
 
 // Adds a card or replaces it. One that's new to its day goes just before another, or at the end.
 pub fn Trip.put(edit self, card: Card, before: CardId? = none) {
+  require @backups.all(backup => backup.id != card.id)
+  claim identical(@backups, old @backups)
   claim any other in @cards { identical(other, card) }
   claim identical(without(@cards, card.id), without(old @cards, card.id))
 
@@ -147,15 +163,19 @@ pub fn Trip.put(edit self, card: Card, before: CardId? = none) {
   }
 }
 
+// Deletes a backup, or a card with all of its backups.
 pub fn Trip.remove(edit self, id: CardId) {
   claim identical(@cards, without(old @cards, id))
+  claim identical(@backups, (old @backups).filter(backup => backup.id != id and backup.of != id))
 
+  @backups.retain(backup => backup.id != id and backup.of != id)
   position = @cards.find_where(card => card.id == id) else return
   _ = @cards.remove(position)
 }
 
 // Puts a card just before another, or else at the end of the day.
 pub fn Trip.move(edit self, id: CardId, day: DayIndex, before: CardId?) {
+  claim identical(@backups, old @backups)
   claim is_permutation(@cards.map(card => card.id), (old @cards).map(card => card.id))
   claim identical(without(@cards, id), without(old @cards, id))
   claim every card in old @cards {
@@ -381,6 +401,7 @@ pub fn Trip.part(self, card: Card) -> Part {
     and result.traveler == @traveler
     and result.terms == @terms(card)
     and result.route == @route(card)
+    and not result.is_backup()
 
   ends = @ends(card)
   Part { card, traveler: @traveler, terms: @terms_between(card, ends), route: route_between(ends) }
@@ -404,6 +425,43 @@ pub fn Trip.parts(self) -> List<Part> {
   parts = in_order.map(card => @part(card))
   prove identical(parts.map(part => part.card), in_order)
   parts
+}
+
+// It has the card's title and the agent's own spots, and isn't part of the trip until it's put
+// there.
+pub fn Trip.blank_backup(self, card: Card) -> Card {
+  Backup {
+    id: @next_id,
+    of: card.id,
+    title: card.title,
+    supplier: "",
+    extra_spots: card.extra_spots,
+  }.as_card(card)
+}
+
+// Replaces a backup where it's listed, or adds it last.
+pub fn Trip.put_backup(edit self, backup: Backup) {
+  require has_id(@cards, backup.of) and not has_id(@cards, backup.id)
+  claim identical(self, Trip { ..old self, backups: @backups, next_id: @next_id })
+  claim every i, other in old @backups {
+    if other.id == backup.id { identical(@backups, (old @backups).with_item_at(i, backup)) }
+  }
+
+  claim if (old @backups).all(other => other.id != backup.id) {
+    identical(@backups, old @backups + [backup])
+  }
+
+  if @backups.find_where(other => other.id == backup.id) is some(position) {
+    @backups[position] = backup
+  } else {
+    @backups.push(backup)
+    @next_id = max(@next_id, backup.id + 1)
+  }
+}
+
+// A card's backups, in the order that they're listed.
+pub fn Trip.backups_of(self, in_use: Part) -> List<Part> {
+  @backups.filter(backup => backup.of == in_use.card.id).map(backup => in_use.for_backup(backup))
 }
 
 // Records that the supplier has agreed to the plan as it now stands.

@@ -50,13 +50,17 @@ spec fn has_any(risks: [Risk], severity: Severity) -> Bool {
   risks.any(risk => risk.severity() == severity)
 }
 
+fn measurements(part: Part) -> List<Risk> {
+  part.findings().map(finding => Risk.measurement(part, finding))
+}
+
 fn risks_in_part(part: Part) -> List<Risk> {
   claim not has_any(result, :gap)
   claim part.fits() or has_any(result, :misfit) or has_any(result, :unknown)
   claim are_sound(result) == (part.stage() == :confirmed)
   claim has_misfit(result) == part.has_misfit()
 
-  var risks = part.findings().map(finding => Risk.measurement(part, finding))
+  var risks = measurements(part)
   if not part.is_agreed() { risks.push(:not_agreed(part)) }
   risks
 }
@@ -88,11 +92,15 @@ fn worst(risks: [Risk]) -> Risk? {
   risks.min_by(risk => (Int(risk.severity()), risk.ease()))
 }
 
+// A backup has no date to confirm, so its weakest point is always a measurement.
 pub fn weakest_in_part(part: Part) -> Risk {
-  claim (result.severity() == :sound) == (part.stage() == :confirmed)
+  claim (result.severity() == :sound)
+    == if part.is_backup() { part.fits() } else { part.stage() == :confirmed }
+
   claim (result.severity() == :misfit) == part.has_misfit()
 
-  worst(risks_in_part(part)) else panic("every card has something to measure")
+  risks = if part.is_backup() { measurements(part) } else { risks_in_part(part) }
+  worst(risks) else panic("every card has something to measure")
 }
 
 // This is none for a last day that has nothing planned.

@@ -1,0 +1,67 @@
+// Another supplier for a card, or another room or vehicle from the same one. A backup has no kind,
+// day or nights of its own, so it can't fall out of step with its card.
+import time { Date }
+import ./card { Card, CardId, Terms }
+import ./route { Route, Venue }
+import ./spots { ExtraSpot, Spot }
+import ./units { Figure }
+
+// `of` is the card in use. Each other field means what it does on a card.
+pub data Backup {
+  key id: CardId,
+  of: CardId,
+  title: Text,
+  supplier: Text,
+  venue: Venue = Venue {},
+  claimed: Text = "",
+  has_no_lift: Bool = false,
+  extra_spots: List<ExtraSpot> = [],
+  figures: Map<Spot, Figure> = Map(),
+  measured_for: Route = Route {},
+  asked_on: Date? = none,
+  agreed: Terms? = none,
+}
+
+pub fn Backup.new(card: Card, of: CardId) -> Backup {
+  // Nothing is lost, even if cards get another field.
+  claim identical(result.as_card(card), card) and result.of == of
+
+  Backup {
+    id: card.id,
+    of,
+    title: card.title,
+    supplier: card.supplier,
+    venue: card.venue,
+    claimed: card.claimed,
+    has_no_lift: card.has_no_lift,
+    extra_spots: card.extra_spots,
+    figures: card.figures,
+    measured_for: card.measured_for,
+    asked_on: card.asked_on,
+    agreed: card.agreed,
+  }
+}
+
+// The card that this would be, in the place of the one in use.
+pub fn Backup.as_card(self, in_use: Card) -> Card {
+  // It takes these three from that card, and nothing else.
+  claim (result.kind, result.day, result.nights) == (in_use.kind, in_use.day, in_use.nights)
+  claim identical(Backup(result, @of), self)
+
+  Card {
+    id: @id,
+    kind: in_use.kind,
+    day: in_use.day,
+    nights: in_use.nights,
+    title: @title,
+    supplier: @supplier,
+    venue: @venue,
+    claimed: @claimed,
+    has_no_lift: @has_no_lift,
+    extra_spots: @extra_spots,
+    figures: @figures,
+    measured_for: @measured_for,
+    asked_on: @asked_on,
+    agreed: @agreed,
+  }
+}

@@ -1,0 +1,61 @@
+import json
+import ./day { days_of }
+import ./examples { change, city_break, figure, roomy }
+import ./part { Part }
+import ./trip { Trip }
+import ./weakest { weakest_in_part }
+
+// Ada's city break, with a zoo in case the museum won't do, and a taxi in case the tram won't.
+fn with_backups() -> Trip {
+  var trip = city_break()
+  route = trip.part(trip.cards[2]).route
+  trip.put_backup(Backup(Card { ..roomy(7, :outing, "Zoo"), supplier: "City Zoo" }, 4))
+  trip.put_backup(Backup(Card { ..roomy(8, :transfer, "Taxi"), measured_for: route }, 3))
+  trip
+}
+
+fn backups(trip: Trip, id: CardId) -> List<Part> {
+  trip.backups_of(trip.part(trip.card(id) else panic("no such card")))
+}
+
+test "a new backup has the card's title and own spots, and none of its answers" {
+  trip = city_break()
+  extra_spots: List<ExtraSpot> = [ExtraSpot { label: "Terrace", gauge: :step }]
+  card = Card { ..trip.cards[1], supplier: "Miramar", has_no_lift: true, extra_spots }
+  expect trip.blank_backup(card)
+    == Card { id: 7, kind: :room, day: 0, nights: 2, title: "Hotel", extra_spots }
+}
+
+test "a backup that fits is only measured, even with a yes for its terms" {
+  var trip = with_backups()
+  trip.put_backup(Backup { ..trip.backups[0], agreed: backups(trip, 4)[0].terms })
+  expect backups(trip, 4).map(part => (part.stage(), weakest_in_part(part).severity()))
+    == [(:measured, :sound)]
+}
+
+test "a backup that doesn't fit changes no day" {
+  var trip = with_backups()
+  var zoo = copy trip.backups[0]
+  zoo.figures[:usual(:entrance)] = figure("60 cm")
+  trip.put_backup(zoo)
+  expect backups(trip, 4)[0].has_misfit() and days_of(trip) == days_of(city_break())
+}
+
+test "a backup has its card's day and route, and is deleted with it" {
+  var trip = with_backups()
+  expect backups(trip, 3)[0].stage() == :measured
+  change(edit trip, 4, card => card.day = 2)
+  expect backups(trip, 4)[0].card.day == 2 and backups(trip, 3)[0].stage() == :asked
+  trip.remove(4)
+  expect trip.backups.map(backup => backup.title) == ["Taxi"]
+  trip.remove(8)
+  expect trip.backups.is_empty() and trip.cards.size == 5
+}
+
+test "backups read back from JSON, unless one shares an id or has no card" {
+  text = json.encode(with_backups())
+  expect json.try_decode<Trip>(text) == with_backups()
+  (right, wrong) =
+    each((`"id":8`, `"id":7`), (`"id":8`, `"id":1`), (`"id":8`, `"id":9`), (`"of":3`, `"of":7`))
+  expect json.try_decode<Trip>(text.replace(right, wrong)) is none
+}

@@ -2,6 +2,7 @@
 @import "./styles/frame.css";
 @import "./styles/cards.css";
 @import "./styles/days.css";
+@import "./styles/backups.css";
 @import "./styles/drawings.css";
 @import "./styles/overview.css";
 @import "./styles/forms.css";

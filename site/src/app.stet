@@ -55,5 +55,6 @@ view OpenForm() {
     :trip => <TripForm/>
     :traveler => <TravelerForm/>
     :card(card, before) => <CardForm key={card.id} original={card} before={before}/>
+    :backup(card, in_use) => <CardForm key={card.id} original={card} in_use={in_use}/>
   }
 }

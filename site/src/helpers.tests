@@ -45,6 +45,13 @@ pub fn set_first_day(tab: BrowserTab, date: Str) {
   fill_in(tab, "Edit trip", [("First day", date)])
 }
 
+pub fn open_file(tab: BrowserTab, bytes: [u8]) {
+  tab.click("Trips")
+  tab.click("Open a file")
+  tab.add_file("trip.json", "application/json", bytes)
+  tab.drop_files(css(".drop-zone"), ["trip.json"])
+}
+
 pub fn verdicts(tab: BrowserTab) -> List<Text> { tab.texts(css(".day-index .verdict")) }
 
 // A card's stage and its weakest point.
@@ -103,3 +110,29 @@ pub fn lapse_the_van_to_the_quay(tab: BrowserTab) {
   fill_in(tab, "Van to the quay", [(gate, "84"), (curb, "2")])
   expect status(tab, "Van to the quay") == lapsed
 }
+
+pub const cruise = "Six bridges cruise"
+pub const douro = "River cruise (backup from Douro Boats)"
+pub const sample_verdicts: List<Text> = ["Confirmed", "Doesn't fit", "Has a gap", "Needs dates"]
+
+pub const douro_figures: List<(Str, Str)> = [
+  ("Entrance", "90"), ("Narrowest passage", "85"), ("Highest step", "2"), ("Lift door", "80"),
+  ("Lift limit", "300"),
+]
+
+pub fn add_backup(tab: BrowserTab, card: Str, title: Str, supplier: Str, figures: [(Str, Str)]) {
+  fill_in(tab, "Add backup for {card}", [("Title", title), ("Supplier", supplier)] + figures)
+}
+
+pub fn add_douro(tab: BrowserTab, figures: [(Str, Str)] = douro_figures) {
+  add_backup(tab, cruise, "River cruise", "Douro Boats", figures)
+}
+
+// Each backup that Days shows, by its title, supplier, stage and weakest measurement.
+pub fn backups(tab: BrowserTab) -> List<Text> {
+  tab.texts(css(".backup .open-card, .backup-name small, .backup-stage, .backup-risk"))
+    .chunks(4)
+    .map(pieces => pieces.join(", "))
+}
+
+pub fn question_count(tab: BrowserTab) -> Text { tab.texts(css(".count")).join("") }

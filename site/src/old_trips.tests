@@ -1,8 +1,8 @@
 // Trips that were saved in the first format, whose cards didn't record their routes.
 import test_tabs { BrowserTab, css, open_blank_tab, open_tab }
 import ./helpers {
-  confirm_day_one_at_miramar, fill_in, lapse_the_van_to_the_quay, lapsed, rename_supplier, status,
-  verdicts,
+  confirm_day_one_at_miramar, fill_in, lapse_the_van_to_the_quay, lapsed, open_file,
+  rename_supplier, status, verdicts,
 }
 
 with test_tabs
@@ -22,13 +22,6 @@ fn open_old_sample(is_from_file: Bool, saved: [u8] = old_sample) -> BrowserTab {
   tab
 }
 
-fn open_file(tab: BrowserTab, bytes: [u8]) {
-  tab.click("Trips")
-  tab.click("Open a file")
-  tab.add_file("trip.json", "application/json", bytes)
-  tab.drop_files(css(".drop-zone"), ["trip.json"])
-}
-
 test "an old trip opens with every card and every day as they were" {
   tab = open_old_sample(each(false, true))
   expect verdicts(tab) == ["Confirmed", "Doesn't fit", "Has a gap", "Needs dates"]
@@ -36,7 +29,7 @@ test "an old trip opens with every card and every day as they were" {
     "Confirmed", "Confirmed", "Confirmed", "Measured", "Suggested", "Confirmed", "Asked",
     "Suggested", "Suggested", "Measured",
   ]
-  expect tab.texts(css(".count")) == ["21"]
+  expect tab.texts(css(".count")) == ["21"] and tab.count(css(".backup")) == 0
 }
 
 test "an old trip's figures are for the routes that it was saved with" {

@@ -4,6 +4,7 @@ import storage
 import time { Date }
 import extra/undo
 import ./editor
+import ./rules/backup { Backup }
 import ./rules/card { Card, CardId, DayIndex }
 import ./rules/day { days_of }
 import ./rules/questions
@@ -62,6 +63,8 @@ pub fn set_traveler(traveler: Traveler) { change_trip(it => it = it.with_travele
 pub fn put_card(card: Card, before: CardId? = none) {
   change_trip(it => it.put(card, before: before))
 }
+
+pub fn put_backup(backup: Backup) { change_trip(it => it.put_backup(backup)) }
 
 pub fn remove_card(id: CardId) { change_trip(it => it.remove(id)) }
 

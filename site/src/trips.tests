@@ -1,5 +1,6 @@
 import json
 import test_tabs { BrowserTab, css, open_tab, role }
+import ./helpers { open_file }
 import ./rules/shelf { Shelf }
 import ./sample { sample_trip }
 
@@ -97,13 +98,6 @@ test "damaged storage is reported" {
   tab.store(:local, "trips", "not a trip")
   tab.reload()
   expect tab.is_visible("The trips in this browser couldn't be read, so this is the sample.")
-}
-
-fn open_file(tab: BrowserTab, bytes: [u8]) {
-  tab.click("Trips")
-  tab.click("Open a file")
-  tab.add_file("trip.json", "application/json", bytes)
-  tab.drop_files(css(".drop-zone"), ["trip.json"])
 }
 
 test "a saved file opens in another browser, beside the trip that's there" {

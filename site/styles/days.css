@@ -40,11 +40,23 @@
 .planned {
   gap: 0;
 
-  .sortable-row { flex-direction: row-reverse; align-items: end; gap: 0; padding: 0; border: 0; background: var(--sheet) }
-  .sortable-handle { margin-bottom: 1rem }
+  /* The handle stays beside the card, whatever is above or below it. */
+  .sortable-row {
+    display: grid;
+    grid-template: "gap ." "part handle" "backups ." / minmax(0, 1fr) auto;
+    align-items: end;
+    gap: 0;
+    padding: 0;
+    border: 0;
+    background: var(--sheet);
+  }
+
+  .sortable-handle { grid-area: handle; margin-bottom: 1rem }
+  .gap { grid-area: gap }
+  .part { grid-area: part }
+  .backups { grid-area: backups }
 }
 
-.planned-link { flex: 1; min-width: 0 }
 .nothing-planned { padding: 0 .5rem .75rem }
 
 .bed, .gap { display: flex; align-items: center; gap: .75rem; padding: .375rem .5rem; overflow-wrap: anywhere }

@@ -43,8 +43,9 @@ h1, h2, h3, p, small, dl { margin: 0 }
 @media print {
   .app { padding-bottom: 0; print-color-adjust: exact }
   .app :is(.top-bar, .welcome, [role="tablist"], footer, .sortable-handle) { display: none }
-  :is(.traveler, .trip-heading, .gap) button { display: none }
+  :is(.traveler, .trip-heading, .gap) button, .app .add-backup { display: none }
   .app .sortable-row { break-inside: avoid }
+  .part, .backup { break-inside: avoid }
 
   /* A letter may be handed over, so its sheets have nothing about the traveler or anyone else. */
   .inquiry { break-before: page }

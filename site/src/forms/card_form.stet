@@ -1,8 +1,9 @@
-// Makes or changes a card, and shows its stage as the supplier's answers are typed.
+// Makes or changes a card or a backup, and shows its stage as the supplier's answers are typed.
 import text_search
 import widgets/combobox
 import widgets/toasts
 import ../editor
+import ../rules/backup { Backup }
 import ../rules/card { Card, CardId }
 import ../rules/draft { Draft }
 import ../rules/part { Part, Stage }
@@ -14,17 +15,33 @@ import ../views/wording { short_date, terms_text, tone }
 import ./form_dialog { FormDialog }
 import ./measurements { Measurements }
 
-pub view CardForm(original: Card, before: CardId?) {
+// `in_use` is given for a backup, and is the card that it stands beside.
+pub view CardForm(original: Card, before: CardId? = none, in_use: Part? = none) {
   var draft = Draft(original)
   var new_spot = ExtraSpot { label: "", gauge: :width }
 
-  live part = preview(store.trip, @draft, before)
+  live part = match in_use {
+    some(other) => preview_backup(other, @draft)
+    none => preview(store.trip, @draft, before)
+  }
+
   live card = @part.card
-  live is_new = store.trip.card(original.id) is none
+  live is_new = store.trip.card(original.id) is none and store.trip.backup(original.id) is none
+  live noun: Text = if in_use is some(other) {
+    "backup for {other.card.title}"
+  } else {
+    original.kind.name
+  }
 
   fn save() {
     @draft.add_spot(@new_spot)
-    store.put_card(@card, before)
+    match @part.backup_of {
+      // The field's own check misses a few kinds of white space.
+      some(_) if @card.supplier.is_empty() => return
+      some(id) => store.put_backup(Backup(@card, id))
+      none => store.put_card(@card, before)
+    }
+
     editor.close()
   }
 
@@ -35,12 +52,12 @@ pub view CardForm(original: Card, before: CardId?) {
   }
 
   <FormDialog
-    title={if @is_new { "New {original.kind.name}" } else { original.title }}
+    title={if @is_new { "New {@noun}" } else { original.title }}
     has_changes={@card != original or not @new_spot.label.is_blank()}
     on.save={save()}
   >
     <Progress part={@part}/>
-    <Description draft={edit @draft} claimed={@card.claimed}/>
+    <Description draft={edit @draft} part={@part}/>
     <Measurements draft={edit @draft} new_spot={edit @new_spot} part={@part}/>
     <Agreement draft={edit @draft} part={@part}/>
     view other_buttons() {
@@ -58,6 +75,10 @@ fn preview(take trip: Trip, draft: Draft, before: CardId?) -> Part {
   draft.settle_yes(draft.settle_figures(trip.part(card)), had_lapsed)
 }
 
+fn preview_backup(in_use: Part, draft: Draft) -> Part {
+  draft.settle_figures(in_use.for_backup(Backup(draft.card(), in_use.card.id)))
+}
+
 view Progress(part: Part) {
   <ol class="progress {tone(weakest_in_part(part).severity())}" aria-label="Stage">
     for stage in Stage.all {
@@ -68,7 +89,7 @@ view Progress(part: Part) {
   </ol>
 }
 
-view Description(edit draft: Draft, claimed: Str) {
+view Description(edit draft: Draft, part: Part) {
   live suppliers = store.trip.suppliers()
     .filter(name => name != @draft.supplier and text_search.contains(name, @draft.supplier))
 
@@ -78,6 +99,8 @@ view Description(edit draft: Draft, claimed: Str) {
       "Supplier"
       <combobox.Combobox
         aria-label="Supplier"
+        required={part.is_backup()}
+        pattern={if part.is_backup() { `.*\S.*` } else { none }}
         text={@draft.supplier}
         options={@suppliers}
         no_options=""
@@ -90,28 +113,32 @@ view Description(edit draft: Draft, claimed: Str) {
     <SupplierChange draft={edit @draft}/>
   </div>
   <div class="field-row">
-    <label>
-      "Day"
-      <select value={edit @draft.day}>
-        for day in store.days {
-          <option value="{day.index}">"Day {day.index + 1} · {short_date(day.date)}"</option>
-        }
-      </select>
-    </label>
-    if @draft.original.kind == :room {
-      <label class="short-field">
-        "Nights" <input required inputmode="numeric" value={edit @draft.nights}/>
-      </label>
-    }
+    if not part.is_backup() { <Timing draft={edit @draft}/> }
     <label>
       "What they claim"
       <input
         placeholder="Noted, but never counted"
-        value={claimed}
+        value={part.card.claimed}
         on.input={@draft.enter(:claimed(value))}
       />
     </label>
   </div>
+}
+
+view Timing(edit draft: Draft) {
+  <label>
+    "Day"
+    <select value={edit @draft.day}>
+      for day in store.days {
+        <option value="{day.index}">"Day {day.index + 1} · {short_date(day.date)}"</option>
+      }
+    </select>
+  </label>
+  if @draft.original.kind == :room {
+    <label class="short-field">
+      "Nights" <input required inputmode="numeric" value={edit @draft.nights}/>
+    </label>
+  }
 }
 
 view SupplierChange(edit draft: Draft) {
@@ -145,21 +172,31 @@ view Agreement(edit draft: Draft, part: Part) {
       "Asked on"
       <input type="date" value={part.card.asked_on} on.input={@draft.enter(:asked_on(value))}/>
     </label>
-    <label>
-      <input
-        id="agreed"
-        type="checkbox"
-        checked={part.is_agreed()}
-        on.change={@draft.enter(:agreed(if checked { part.terms } else { none }))}
-      />
-      "The supplier has confirmed {terms_text(part.terms)}"
-    </label>
-    if part.has_lapsed() {
-      <small class="warning">
-        "The date, route or supplier has changed since this was confirmed."
+    if part.is_backup() {
+      <small class="muted">
+        "This is a backup for {terms_text(part.terms)}. It can't be confirmed until it's in use."
       </small>
-    } else if part.is_agreed() and not part.fits() {
-      <small class="warning">"The card still isn't confirmed until every measurement fits."</small>
+    } else {
+      <Confirmation draft={edit @draft} part={part}/>
     }
   </section>
+}
+
+view Confirmation(edit draft: Draft, part: Part) {
+  <label>
+    <input
+      id="agreed"
+      type="checkbox"
+      checked={part.is_agreed()}
+      on.change={@draft.enter(:agreed(if checked { part.terms } else { none }))}
+    />
+    "The supplier has confirmed {terms_text(part.terms)}"
+  </label>
+  if part.has_lapsed() {
+    <small class="warning">
+      "The date, route or supplier has changed since this was confirmed."
+    </small>
+  } else if part.is_agreed() and not part.fits() {
+    <small class="warning">"The card still isn't confirmed until every measurement fits."</small>
+  }
 }

@@ -38,7 +38,7 @@ pub view Measurements(edit draft: Draft, edit new_spot: ExtraSpot, part: Part) {
 // Offers to copy the vehicle's answers from another ride with the same supplier.
 view CopyOffer(part: Part, on.accept: Card) {
   if part.card.figures.all((spot, _) => part.figure(spot) is none)
-      and store.trip.cards.first_where(it => can_lend_figures(it, part.card)) is some(ride)
+      and store.trip.cards.first_where(it => can_lend_figures(it, part)) is some(ride)
       and not (ride.has_no_lift and part.card.has_no_lift) {
     <p class="offer tone-near">
       "Is it the same vehicle as {ride.title}?"
@@ -47,7 +47,11 @@ view CopyOffer(part: Part, on.accept: Card) {
   }
 }
 
-fn can_lend_figures(ride: Card, card: Card) -> Bool {
+fn can_lend_figures(ride: Card, part: Part) -> Bool {
+  // A backup from its card's own supplier is for another vehicle.
+  if part.backup_of == ride.id { return false }
+
+  card = part.card
   are_transfers = ride.id != card.id and not ride.is_place() and not card.is_place()
   share_supplier = not ride.supplier.is_empty() and is_same_supplier(ride.supplier, card.supplier)
   knows_vehicle = ride.has_no_lift or ride.figures.any((spot, _) => spot.is_on_vehicle())

@@ -51,7 +51,9 @@ pub view OpenFileForm() {
       for i, name in @refused key i {
         <p class="alert danger" role="alert">"{name} isn't a saved trip."</p>
       }
-      <button type="button" on.click={editor.close()}>{if @has_added { "Close" } else { "Cancel" }}</button>
+      <button type="button" on.click={editor.close()}>
+        {if @has_added { "Close" } else { "Cancel" }}
+      </button>
     </div>
   </dialog.Dialog>
 }

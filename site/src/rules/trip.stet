@@ -113,6 +113,8 @@ pub fn Trip.with_traveler(take self, traveler: Traveler) -> Trip {
 
 pub fn Trip.card(self, id: CardId) -> Card? { @cards.first_where(card => card.id == id) }
 
+pub fn Trip.backup(self, id: CardId) -> Backup? { @backups.first_where(backup => backup.id == id) }
+
 // The card isn't part of the trip until it's `put` there.
 pub fn Trip.blank_card(self, kind: Kind, day: DayIndex) -> Card { Card { id: @next_id, kind, day } }
 
@@ -472,8 +474,8 @@ pub fn Trip.agree(edit self, id: CardId) {
 
 pub fn Trip.suppliers(self) -> List<Text> {
   var names = List<Text>()
-  for card in @cards {
-    if not card.supplier.is_empty() and not names.has(card.supplier) { names.push(card.supplier) }
+  for name in @cards.map(card => card.supplier) + @backups.map(backup => backup.supplier) {
+    if not name.is_empty() and not names.has(name) { names.push(name) }
   }
 
   names

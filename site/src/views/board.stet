@@ -35,12 +35,20 @@ pub view Board() {
         <sortable.Column board={@board} index={index} label={stage.label}>
           view row(part) {
             <span class="eyebrow">"Day {part.card.day + 1}"</span>
-            <PartCard part={part}/>
+            <PartCard part={part}><BackupCount id={part.card.id}/></PartCard>
           }
         </sortable.Column>
       </section>
     }
   </div>
+}
+
+view BackupCount(id: CardId) {
+  live count = store.trip.backups.count(backup => backup.of == id)
+
+  if @count > 0 {
+    <small class="backup-count muted">{@count.with_noun("backup", "backups")}</small>
+  }
 }
 
 action move_card(id: CardId, stage: Stage) {

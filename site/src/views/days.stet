@@ -5,10 +5,12 @@ import extra/sortable
 import ../editor
 import ../rules/card { CardId, DayIndex }
 import ../rules/day { Day, Link }
+import ../rules/part { Part }
 import ../rules/spots { Kind }
 import ../rules/trip { Visit }
 import ../rules/weakest { weakest_in_day, weakest_in_part }
 import ../store
+import ./backups { Backups }
 import ./part_card { PartCard }
 import ./weakest_link { WeakestLink }
 import ./wording { day_status, tone }
@@ -45,9 +47,7 @@ view DaySection(day: Day, board: sortable.board<Link, CardId>) {
     <div class="route">
       <Beds day={day} visit={:morning}/>
       <sortable.Column board={board} index={day.index} label="Day {day.index + 1}" class="planned">
-        view row(link) {
-          <div class="planned-link"><RouteLink link={link} day={day.index}/></div>
-        }
+        view row(link) { <RouteLink link={link} day={day.index}/> }
       </sortable.Column>
       <Beds day={day} visit={:evening}/>
       if day.links.is_empty() {
@@ -93,10 +93,23 @@ view RouteLink(link: Link, day: Int) {
     </Gap>
   }
   match link.visit {
-    :planned => <PartCard part={link.part}/>
+    :planned => <Planned part={link.part}/>
     :morning => <Bed link={link} icon={icons.sunrise} words="Wake up in"/>
     :evening => <Bed link={link} icon={icons.moon} words="Back to"/>
   }
+}
+
+view Planned(part: Part) {
+  <PartCard part={part}>
+    <button
+      class="link add-backup"
+      aria-label="Add backup for {part.card.title}"
+      on.click={editor.add_backup(part)}
+    >
+      "Add backup"
+    </button>
+  </PartCard>
+  <Backups in_use={part}/>
 }
 
 // A room that has its full card at check-in, and is only passed through here.

@@ -50,7 +50,7 @@ view Letter(inquiry: Inquiry) {
     </footer>
     <p class="answers">
       <span class="muted">"Record their answer in"</span>
-      for part in inquiry.parts key part.card.id { <CardLink card={part.card}/> }
+      for part in inquiry.parts key part.card.id { <CardLink part={part}/> }
     </p>
   </article>
 }

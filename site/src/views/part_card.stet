@@ -1,13 +1,12 @@
 // A card, as the days and the board both show it.
 import icons { Icon }
 import ../editor
-import ../rules/card { Card }
 import ../rules/part { Part, Stage }
 import ../rules/weakest { Risk, weakest_in_part }
 import ../store
-import ./wording { headline, kind_icon, tone }
+import ./wording { full_title, headline, kind_icon, tone }
 
-pub view PartCard(part: Part) {
+pub view PartCard(part: Part, children: view()) {
   live risk = weakest_in_part(part)
 
   <article class="part {tone(@risk.severity())}">
@@ -16,9 +15,7 @@ pub view PartCard(part: Part) {
     </span>
     <div class="part-name">
       <h3>
-        <button class="plain open-card" on.click={editor.edit_card(part.card)}>
-          {part.card.title}
-        </button>
+        <button class="plain open-card" on.click={editor.edit_card(part)}>{part.card.title}</button>
       </h3>
       <small class="muted">{part.card.supplier}</small>
     </div>
@@ -39,12 +36,13 @@ pub view PartCard(part: Part) {
         }
       </span>
       <span class="part-risk">{headline(@risk, store.system)}</span>
+      children()
     </p>
   </article>
 }
 
-pub view CardLink(card: Card) {
-  <button class="link" aria-label="Open {card.title}" on.click={editor.edit_card(card)}>
-    {card.title}
+pub view CardLink(part: Part) {
+  <button class="link" aria-label="Open {full_title(part)}" on.click={editor.edit_card(part)}>
+    {part.card.title}
   </button>
 }

@@ -24,7 +24,7 @@ pub view WeakestLink(risk: Risk) {
         "The trip goes on tomorrow, and no room covers tonight."
       </Reason>
       :not_agreed(part) => <Reason icon={icons.calendar_clock}>
-        <CardLink card={part.card}/>
+        <CardLink part={part}/>
         " has every measurement that it needs. Now its supplier has to say yes."
       </Reason>
     }
@@ -33,7 +33,7 @@ pub view WeakestLink(risk: Risk) {
 
 view Measurement(part: Part, finding: Finding) {
   <p class="weakest-card">
-    <CardLink card={part.card}/>
+    <CardLink part={part}/>
     if not part.card.claimed.is_empty() { " · " <q>{part.card.claimed}</q> }
   </p>
   <FindingDrawing finding={finding} traveler={part.traveler}/>

@@ -4,7 +4,7 @@ import locale
 import time { Date }
 import ../rules/card { End, Terms }
 import ../rules/fit { write_measured, write_need }
-import ../rules/part { Finding }
+import ../rules/part { Finding, Part }
 import ../rules/spots { Kind }
 import ../rules/traveler { Gauge, Traveler }
 import ../rules/units { System }
@@ -36,6 +36,13 @@ pub table day_status(severity: Severity?) -> Str {
 // Writes a date as "Mon, May 10".
 pub fn short_date(date: Date) -> Text {
   "{locale.date(date, :short_weekday)}, {locale.date(date, :month_and_day)}"
+}
+
+// A backup may have the same title as its card, so this tells them apart. It's not for a letter.
+pub fn full_title(part: Part) -> Text {
+  if not part.is_backup() { return part.card.title }
+  if part.card.supplier.is_empty() { return "{part.card.title} (backup)" }
+  "{part.card.title} (backup from {part.card.supplier})"
 }
 
 pub fn verdict_text(finding: Finding, system: System) -> Text {

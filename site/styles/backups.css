@@ -1,0 +1,24 @@
+.add-backup { position: relative; margin-inline-start: auto; color: var(--muted-foreground); font-size: .75rem }
+
+/* A backup is set in from the day's line, since the traveler doesn't pass through it. */
+.backup {
+  position: relative;
+  display: grid;
+  grid-template-columns: minmax(0, 1fr) auto;
+  align-items: baseline;
+  gap: 0 .75rem;
+  margin: 0 .5rem .375rem 3.5rem;
+  padding: .3125rem .625rem;
+  border: 1px dashed var(--rule);
+  border-radius: var(--radius);
+  font-size: .8125rem;
+  overflow-wrap: anywhere;
+
+  .eyebrow { color: var(--muted-foreground) }
+  .open-card { font-weight: 600 }
+  &:hover { background: color-mix(in srgb, var(--tone) 6%, transparent) }
+}
+
+.backup-name { display: flex; flex-wrap: wrap; align-items: baseline; gap: 0 .5rem }
+.backup-stage { justify-self: end; font-size: .75rem }
+.backup-risk { color: var(--tone) }

@@ -1,5 +1,5 @@
 // Adding, changing and deleting backups, and where they show.
-import test_tabs { css, open_tab }
+import test_tabs { css, open_tab, wait }
 import ./helpers {
   add_backup, add_douro, backups, cruise, curb, douro, fill_in, gate, open_file, rename_supplier,
   ride_figures, sample_verdicts, status, verdicts,
@@ -147,4 +147,32 @@ test "a backup's form closes when another tab deletes its card" {
   second.click(cruise)
   second.click("Delete")
   expect first.count(css(".form-dialog")) == 0 and backups(first).is_empty()
+}
+
+test "Figures lists a backup's measurements after its card's, and marks them" {
+  tab = open_tab("/")
+  add_douro(tab, figures: [("Lift door", "80")])
+  tab.click("Figures")
+  tab.set_printing(true)
+  expect tab.count(css("tbody tr")) == 46 + 5
+  tab.type(css(".evidence input[type=search]"), "cruise")
+  wait(1s)
+  rows = tab.texts(css("tbody tr > *")).chunks(6).map(row => row.join(", "))
+  expect rows.size == 10 and rows[..5].all(row => row.starts_with("{cruise}, 2,"))
+  expect rows[5] == "{douro}, 2, Entrance, Unknown, 71 cm or more, not measured"
+  expect rows[8] == "{douro}, 2, Lift door, 80 cm, 71 cm or more, 9 cm to spare"
+}
+
+test "a new chair's preview lists just the backups that it would change, and marks them" {
+  tab = open_tab("/")
+  add_douro(tab)
+  add_backup(tab, cruise, "Ferry", "Ribeira Boats", [("Entrance", "90")])
+  tab.click("Change the chair")
+  tab.type("Chair's width", "75")
+  expect not tab.has_text(css(".effects"), "backup")
+  tab.type("Chair's width", "76")
+  expect tab.texts(css(".effect strong")).filter(title => title.contains("backup")) == [douro]
+  expect tab.texts(css(".effect .part-risk")).last() == "Lift door: 1 cm too narrow"
+  tab.click("Save and recheck")
+  expect backups(tab)[0] == "River cruise, Douro Boats, Measured, Lift door: 1 cm too narrow"
 }

@@ -25,6 +25,7 @@ pub live other_trips = @saved.value.others
 pub live is_first_visit = @saved.found is none
 pub live is_unreadable = @saved.is_unreadable
 pub live parts = @trip.parts()
+pub live parts_and_backups = @trip.with_backups(@parts)
 pub live inquiries = questions.inquiries(@parts)
 pub live days = days_of(@trip)
 pub live confirmed_days = @days.count(day => day.is_confirmed())

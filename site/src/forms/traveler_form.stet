@@ -6,7 +6,7 @@ import ../rules/traveler { Height, Traveler, Weight, Width }
 import ../rules/units { Dimension, Figure }
 import ../rules/weakest { weakest_in_part }
 import ../store
-import ../views/wording { headline, tone }
+import ../views/wording { full_title, headline, tone }
 import ./figure_field { FigureField }
 import ./form_dialog { FormDialog }
 
@@ -108,18 +108,19 @@ view Row(label: Str, dimension: Dimension, figure: Figure?, on.change: Figure?, 
 
 view Effects(traveler: Traveler) {
   live outcome = recheck(store.trip, traveler)
+  live changed = @outcome.changed_parts + @outcome.changed_backups
 
   <div class="effects">
     <p role="status">
       "With these figures, {@outcome.confirmed_days} of {store.days.size.with_noun("day", "days")} would be confirmed."
     </p>
-    if @outcome.changed_parts.is_empty() {
+    if @changed.is_empty() {
       <small class="muted">"Any card that they change will be listed here."</small>
     }
-    for part in @outcome.changed_parts key part.card.id {
+    for part in @changed key part.card.id {
       risk = weakest_in_part(part)
       <p class="effect {tone(risk.severity())}">
-        <strong>{part.card.title}</strong>
+        <strong>{full_title(part)}</strong>
         <span class="part-risk">{headline(risk, store.system)}</span>
       </p>
     }

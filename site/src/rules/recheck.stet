@@ -6,7 +6,7 @@ import ./traveler { Traveler }
 import ./trip { Trip }
 import ./weakest { weakest_in_part }
 
-pub data Recheck { changed_parts: List<Part>, confirmed_days: Int }
+pub data Recheck { changed_parts: List<Part>, changed_backups: List<Part>, confirmed_days: Int }
 
 spec fn Recheck.lists(self, card: Card) -> Bool {
   any part in @changed_parts { identical(part.card, card) }
@@ -37,9 +37,26 @@ pub fn recheck(trip: Trip, traveler: Traveler) -> Recheck {
         and (after.stage() == :confirmed) == (before.stage() == :confirmed))
   }
 
+  // The same goes for backups.
+  claim every part in result.changed_backups {
+    part.is_backup() and part.traveler == traveler and has_changed(part, trip.traveler)
+  }
+
+  claim every card in trip.cards {
+    every backup in trip.backups {
+      part = saved.part(card).for_backup(backup)
+      if backup.of == card.id and has_changed(part, trip.traveler) {
+        any it in result.changed_backups { identical(it, part) }
+      }
+    }
+  }
+
   tried = trip.with_traveler(traveler)
+  parts = tried.parts()
   Recheck {
-    changed_parts: changed(tried.parts(), trip),
+    changed_parts: changed(parts, trip),
+    changed_backups: tried.with_backups(parts)
+      .filter(part => part.is_backup() and has_changed(part, trip.traveler)),
     confirmed_days: days_of(tried).count(day => day.is_confirmed()),
   }
 }
@@ -55,6 +72,14 @@ fn changed(parts: [Part], trip: Trip) -> List<Part> {
   }
 
   parts.filter(part => not stand_alike(part, trip.part(part.card)))
+}
+
+// Whether its standing was different with the old chair.
+fn has_changed(part: Part, traveler: Traveler) -> Bool {
+  spec was = Part { ..part, traveler }
+  claim result == (weakest_in_part(part).severity() != weakest_in_part(was).severity())
+
+  not stand_alike(part, Part { ..part, traveler })
 }
 
 fn stand_alike(a: Part, b: Part) -> Bool {

@@ -466,6 +466,21 @@ pub fn Trip.backups_of(self, in_use: Part) -> List<Part> {
   @backups.filter(backup => backup.of == in_use.card.id).map(backup => in_use.for_backup(backup))
 }
 
+// Each of these cards, followed by its backups.
+pub fn Trip.with_backups(self, parts: [Part]) -> List<Part> {
+  claim every part in parts {
+    any it in result { identical(it, part) }
+  }
+
+  claim every part in parts {
+    every backup in @backups {
+      backup.of != part.card.id or any it in result { identical(it, part.for_backup(backup)) }
+    }
+  }
+
+  parts.flat_map(part => [part] + @backups_of(part))
+}
+
 // Records that the supplier has agreed to the plan as it now stands.
 pub fn Trip.agree(edit self, id: CardId) {
   card = @card(id) else return

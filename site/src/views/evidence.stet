@@ -5,7 +5,7 @@ import ../rules/fit { Verdict }
 import ../rules/part { Part }
 import ../rules/units { System }
 import ../store
-import ./wording { figure_text, need_text, verdict_text }
+import ./wording { figure_text, full_title, need_text, verdict_text }
 
 data Row {
   id: Text,
@@ -37,7 +37,7 @@ fn rows_of(part: Part, system: System) -> List<Row> {
   for i, finding in part.findings() {
     rows.push(Row {
       id: "{part.card.id}-{i}",
-      card: part.card.title,
+      card: full_title(part),
       day: part.card.day + 1,
       spot: finding.spot.label(),
       measured: figure_text(finding, system),
@@ -54,7 +54,7 @@ pub view Evidence() {
   var query = data_table.Query {}
   var is_printing = false
 
-  live rows = store.parts.flat_map(part => rows_of(part, store.system))
+  live rows = store.parts_and_backups.flat_map(part => rows_of(part, store.system))
   live columns = [
     data_table.column("card", "Card"),
     data_table.column("day", "Day", filter: true),

@@ -135,4 +135,16 @@ pub fn backups(tab: BrowserTab) -> List<Text> {
     .map(pieces => pieces.join(", "))
 }
 
+// The header of each supplier's letter.
+pub fn letters(tab: BrowserTab) -> List<Text> {
+  tab.click(css("[role=tab]:has(.count)"))
+  headers = tab.texts(css(".inquiry header > *")).chunks(3).map(pieces => pieces.join(", "))
+  tab.click("Days")
+  headers
+}
+
+pub fn has_letter(tab: BrowserTab, supplier: Str) -> Bool {
+  letters(tab).any(header => header.starts_with("{supplier},"))
+}
+
 pub fn question_count(tab: BrowserTab) -> Text { tab.texts(css(".count")).join("") }

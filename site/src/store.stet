@@ -26,7 +26,7 @@ pub live is_first_visit = @saved.found is none
 pub live is_unreadable = @saved.is_unreadable
 pub live parts = @trip.parts()
 pub live parts_and_backups = @trip.with_backups(@parts)
-pub live inquiries = questions.inquiries(@parts)
+pub live inquiries = questions.inquiries(@parts_and_backups)
 pub live days = days_of(@trip)
 pub live confirmed_days = @days.count(day => day.is_confirmed())
 pub live system = @saved_system.value
@@ -78,9 +78,7 @@ pub fn today() -> Date { locale.local_date(Clock.now()) else time.date(Clock.now
 pub fn mark_as_asked(ids: [CardId]) {
   asked_on = today()
   change_trip(it => {
-    for id in ids {
-      if it.card(id) is some(card) { it.put(it.part(card).asked(asked_on)) }
-    }
+    for id in ids { it.mark_as_asked(id, asked_on) }
   })
 }
 

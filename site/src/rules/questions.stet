@@ -14,19 +14,23 @@ fn question_about(finding: Finding) -> Question? {
 }
 
 pub fn questions(part: Part) -> List<Question> {
-  // Every missing figure is asked for, and none that has been given.
+  // Every missing figure is asked for, and none that has been given. A backup that's known not to
+  // fit isn't worth the trouble.
+  spec is_given_up = part.is_backup() and part.has_misfit()
   claim every spot in part.card.spots() {
-    result.has(:measure(spot)) == (part.figure(spot) is none)
+    result.has(:measure(spot)) == (part.figure(spot) is none and not is_given_up)
   }
 
-  // Nobody is asked to hold a date for something that's known not to fit.
-  claim result.has(:dates) == not (part.is_agreed() or part.has_misfit())
+  claim if is_given_up { result.is_empty() }
 
-  // Another way is asked for wherever a figure doesn't fit.
+  // Nobody is asked to hold a date for a backup, or for something that's known not to fit.
+  claim result.has(:dates) == not (part.is_backup() or part.is_agreed() or part.has_misfit())
+
+  // On a card in use, another way is asked for wherever a figure doesn't fit.
   claim every spot in part.card.spots() {
     if part.figure(spot) is some(figure) {
       result.has(:alternative(spot, figure))
-        == (judge(part.traveler, spot.gauge(), figure) is :misfit(_))
+        == (not part.is_backup() and judge(part.traveler, spot.gauge(), figure) is :misfit(_))
     }
   }
 
@@ -35,8 +39,10 @@ pub fn questions(part: Part) -> List<Question> {
     if question is :alternative(spot, figure) { part.figure(spot) == figure }
   }
 
+  if part.is_backup() and part.has_misfit() { return [] }
+
   var open = part.findings().filter_map(question_about)
-  if not part.is_agreed() and not part.has_misfit() { open.push(:dates) }
+  if not part.is_backup() and not part.is_agreed() and not part.has_misfit() { open.push(:dates) }
   open
 }
 

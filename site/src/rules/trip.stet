@@ -466,6 +466,16 @@ pub fn Trip.backups_of(self, in_use: Part) -> List<Part> {
   @backups.filter(backup => backup.of == in_use.card.id).map(backup => in_use.for_backup(backup))
 }
 
+// Records that the supplier was asked about this card or backup.
+pub fn Trip.mark_as_asked(edit self, id: CardId, today: Date) {
+  if @card(id) is some(card) {
+    @put(@part(card).asked(today))
+  } else if @backup(id) is some(backup) {
+    in_use = @card(backup.of) else panic("a backup is deleted with its card")
+    @put_backup(Backup(@part(in_use).for_backup(backup).asked(today), backup.of))
+  }
+}
+
 // Each of these cards, followed by its backups.
 pub fn Trip.with_backups(self, parts: [Part]) -> List<Part> {
   claim every part in parts {

@@ -113,6 +113,7 @@ pub fn lapse_the_van_to_the_quay(tab: BrowserTab) {
 
 pub const cruise = "Six bridges cruise"
 pub const douro = "River cruise (backup from Douro Boats)"
+pub const garden = "Garden room (backup from Hotel das Camélias)"
 pub const sample_verdicts: List<Text> = ["Confirmed", "Doesn't fit", "Has a gap", "Needs dates"]
 
 pub const douro_figures: List<(Str, Str)> = [
@@ -127,6 +128,17 @@ pub fn add_backup(tab: BrowserTab, card: Str, title: Str, supplier: Str, figures
 pub fn add_douro(tab: BrowserTab, figures: [(Str, Str)] = douro_figures) {
   add_backup(tab, cruise, "River cruise", "Douro Boats", figures)
 }
+
+// Gives Garden room a backup that fits, and switches to it.
+pub fn use_sea_room(tab: BrowserTab) {
+  add_backup(tab, "Garden room", "Sea room", "Hotel Miramar", [
+    ("Entrance", "90"), ("Room door", "90"), ("Bathroom door", "90"), ("Highest step", "0"),
+    ("Shower lip", "0"), ("Lift door", "90"), ("Lift limit", "400"),
+  ])
+  use_backup(tab, "Sea room (backup from Hotel Miramar)")
+}
+
+pub fn use_backup(tab: BrowserTab, backup: Str) { tab.click("Use this one: {backup}") }
 
 // Each backup that Days shows, by its title, supplier, stage and weakest measurement.
 pub fn backups(tab: BrowserTab) -> List<Text> {

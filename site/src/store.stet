@@ -67,6 +67,8 @@ pub fn put_card(card: Card, before: CardId? = none) {
 
 pub fn put_backup(backup: Backup) { change_trip(it => it.put_backup(backup)) }
 
+pub fn use_backup(id: CardId) { change_trip(it => it = it.switched_to(id)) }
+
 pub fn remove_card(id: CardId) { change_trip(it => it.remove(id)) }
 
 pub fn move_card(id: CardId, day: DayIndex, before: CardId?) {

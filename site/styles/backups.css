@@ -16,6 +16,7 @@
 
   .eyebrow { color: var(--muted-foreground) }
   .open-card { font-weight: 600 }
+  .link { position: relative; font-size: .75rem }
   &:hover { background: color-mix(in srgb, var(--tone) 6%, transparent) }
 }
 

@@ -65,3 +65,10 @@ pub fn Backup.as_card(self, in_use: Card) -> Card {
     agreed: @agreed,
   }
 }
+
+// The backups of a card that's switched away from go on to stand beside the one that replaces it.
+pub fn Backup.following(self, leaving: CardId, coming: CardId) -> Backup {
+  claim identical(result, Backup { ..self, of: if @of == leaving { coming } else { @of } })
+
+  if @of == leaving { Backup { ..self, of: coming } } else { self }
+}

@@ -466,6 +466,52 @@ pub fn Trip.backups_of(self, in_use: Part) -> List<Part> {
   @backups.filter(backup => backup.of == in_use.card.id).map(backup => in_use.for_backup(backup))
 }
 
+// Whether some card or backup has just this id, title, supplier, spots and answers.
+spec fn Trip.holds(self, offer: Backup) -> Bool {
+  @cards.any(card => identical(Backup(card, offer.of), offer))
+    or @backups.any(backup => identical(Backup { ..backup, of: offer.of }, offer))
+}
+
+// The trip once this backup has traded places with its card. Each takes its id along, so to the
+// transfers beside it the stop has become another card.
+pub fn Trip.switched_to(self, id: CardId) -> Trip {
+  claim identical(result, Trip { ..self, cards: result.cards, backups: result.backups })
+  claim result.cards.size == @cards.size and result.backups.size == @backups.size
+  claim if @backups.all(backup => backup.id != id) { identical(result, self) }
+  claim every slot, chosen in @backups {
+    every position, card in @cards {
+      if chosen.id == id and chosen.of == card.id {
+        identical(result.cards, @cards.with_item_at(position, chosen.as_card(card)))
+          and identical(result.backups[slot], Backup(card, id))
+          and every i, other in @backups {
+            i == slot or identical(result.backups[i], other.following(card.id, id))
+          }
+      }
+    }
+  }
+
+  // No answer is lost, made up, or handed to another supplier or room.
+  claim every offer: Backup { result.holds(offer) == @holds(offer) }
+
+  slot = @backups.find_where(backup => backup.id == id) else return self
+  chosen = @backups[slot]
+  position =
+    @cards.find_where(card => card.id == chosen.of) else panic("a backup is deleted with its card")
+
+  card = @cards[position]
+  var cards = copy @cards, backups = @backups.map(other => other.following(card.id, id))
+  cards[position] = chosen.as_card(card)
+  backups[slot] = Backup(card, id)
+  Trip { ..self, cards, backups }
+}
+
+// Switching back leaves every card, route and yes as it was.
+pub proof fn switching_back_restores(trip: Trip, backup: Backup) {
+  require any other in trip.backups { identical(other, backup) }
+
+  claim identical(trip.switched_to(backup.id).switched_to(backup.of), trip)
+}
+
 // Records that the supplier was asked about this card or backup.
 pub fn Trip.mark_as_asked(edit self, id: CardId, today: Date) {
   if @card(id) is some(card) {

@@ -1,4 +1,5 @@
 // A card's backups, as they're listed under it in its day.
+import widgets/toasts
 import ../editor
 import ../rules/part { Part }
 import ../rules/weakest { weakest_in_part }
@@ -31,5 +32,22 @@ view BackupRow(part: Part) {
     </p>
     <small class="backup-stage muted">{part.stage().label}</small>
     <p class="backup-risk">{headline(@risk, store.system)}</p>
+    <UseButton
+      part={part}
+      day={part.card.day}
+      class="link"
+      aria-label="Use this one: {full_title(part)}"
+    />
   </article>
+}
+
+// The button goes when it's pressed, so the focus passes to the day that it's shown in.
+pub view UseButton(part: Part, day: Int, ...button) {
+  fn use() {
+    toasts.show("{part.card.title} is now in use. Undo switches back.")
+    store.use_backup(part.card.id)
+    Window.focus("day-{day + 1}")
+  }
+
+  <button on.click={use()} ...>"Use this one"</button>
 }

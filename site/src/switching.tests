@@ -1,0 +1,96 @@
+// Putting a backup to use, and going back.
+import test_tabs { css, open_tab }
+import ./helpers {
+  add_backup, add_douro, backups, cruise, curb, douro, fill_in, garden, gate, has_letter, lapsed,
+  letter_to, question_count, ride_figures, sample_verdicts, status, unmeasured, use_backup,
+  use_sea_room, vans, verdicts,
+}
+
+with test_tabs
+
+const gaivota = "Six bridges cruise (backup from Gaivota Cruises)"
+
+test "a backup trades places with its card, and switching back puts the cards back" {
+  tab = open_tab("/")
+  add_douro(tab)
+  use_backup(tab, douro)
+  expect status(tab, "River cruise") == "Measured, It fits, but the date isn't confirmed"
+  expect backups(tab)
+    == ["Six bridges cruise, Gaivota Cruises, Measured, Lift limit: 20.5 kg over the limit"]
+  tab.click(gaivota)
+  expect tab.value("Lift limit") == "440" and tab.value("Lift limit, unit") == "lb"
+  tab.click("Cancel")
+  expect status(tab, "Van to the quay") == unmeasured and verdicts(tab)[1] == "Needs answers"
+  expect question_count(tab) == "24" and not has_letter(tab, "Gaivota Cruises")
+  expect letter_to(tab, "Douro Boats").0 == "1 question"
+  (count, letter) = letter_to(tab, "Rota Livre Vans")
+  expect count == "4 questions" and letter.contains("to River cruise (Douro Boats)")
+  expect not letter.contains("Gaivota")
+
+  tab.reload()
+  use_backup(tab, gaivota)
+  expect status(tab, "Van to the quay").starts_with("Confirmed")
+  expect verdicts(tab) == sample_verdicts and question_count(tab) == "21"
+}
+
+test "a switch keeps the order of the other backups, and is one step of Undo" {
+  tab = open_tab("/")
+  add_backup(tab, cruise, "Ferry", "Ribeira Boats", [])
+  add_douro(tab)
+  add_backup(tab, cruise, "Barge", "Rabelo Tours", [])
+  stored = tab.stored(:local, "trips")
+  use_backup(tab, douro)
+  expect tab.texts(css("#day-2 .part h3, #day-2 .backup .open-card"))
+    == ["Van to the quay", "River cruise", "Ferry", cruise, "Barge", "Taxi back from the quay"]
+  expect tab.is_focused(css("#day-2"))
+  tab.press("ctrl+z")
+  expect tab.stored(:local, "trips") == stored
+}
+
+test "another room in the same hotel has none of its answers, and is another stop" {
+  tab = open_tab("/")
+  add_backup(tab, "Garden room", "Room 12", "Hotel das Camélias", [])
+  fill_in(tab, "Room 12 (backup from Hotel das Camélias)", [("Asked on", "2027-01-08")])
+  use_backup(tab, "Room 12 (backup from Hotel das Camélias)")
+  expect status(tab, "Room 12") == "Asked, Entrance: not measured"
+  for van in vans { expect status(tab, van) == unmeasured }
+  fill_in(tab, "Van from the airport", [(gate, "84"), (curb, "2")])
+  expect status(tab, "Van from the airport") == lapsed
+}
+
+test "switching back restores a yes only if its terms still stand" {
+  tab = open_tab("/")
+  use_sea_room(tab)
+  expect backups(tab) == ["Garden room, Hotel das Camélias, Measured, Bathroom door: 5 cm to spare"]
+  fill_in(tab, "Sea room", [("Nights", "2")])
+  use_backup(tab, garden)
+  expect status(tab, "Garden room") == lapsed
+  fill_in(tab, "Garden room", [("Nights", "3")])
+  expect verdicts(tab) == sample_verdicts
+}
+
+test "a transfer's backup brings no figure from a route that has gone" {
+  tab = open_tab("/")
+  add_backup(tab, "Van to the quay", "Cab", "Andorinha Taxis", [(gate, "90"), (curb, "1")])
+  is_changed = each(true, false)
+  if is_changed { fill_in(tab, cruise, [("Supplier", "Lisbon Ferries")]) }
+  use_backup(tab, "Cab (backup from Andorinha Taxis)")
+  expect ride_figures(tab, "Cab") == if is_changed { "- - - -" } else { "90 1 - -" }
+}
+
+test "a card that names no supplier keeps its answers as a backup, and when it's given one" {
+  tab = open_tab("/")
+  fill_in(tab, cruise, [("Supplier", ""), ("Entrance", "60")])
+  add_douro(tab)
+  use_backup(tab, douro)
+  fill_in(tab, "Six bridges cruise (backup)", [("Supplier", "Lisbon Ferries")])
+  expect backups(tab) == ["Six bridges cruise, Lisbon Ferries, Asked, Entrance: 11 cm too narrow"]
+}
+
+test "a card's form closes when another tab switches away from it" {
+  (first, second) = (open_tab("/"), open_tab("/"))
+  add_douro(first)
+  first.click(cruise)
+  use_backup(second, douro)
+  expect first.count(css(".form-dialog")) == 0 and backups(first) == backups(second)
+}

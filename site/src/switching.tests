@@ -1,9 +1,9 @@
 // Putting a backup to use, and going back.
-import test_tabs { css, open_tab }
+import test_tabs { BrowserTab, css, open_tab }
 import ./helpers {
-  add_backup, add_douro, backups, cruise, curb, douro, fill_in, garden, gate, has_letter, lapsed,
-  letter_to, question_count, ride_figures, sample_verdicts, status, unmeasured, use_backup,
-  use_sea_room, vans, verdicts,
+  add_backup, add_douro, backups, cruise, curb, douro, douro_figures, fill_in, garden, gate,
+  has_letter, lapsed, letter_to, question_count, ride_figures, sample_verdicts, status, unmeasured,
+  use_backup, use_sea_room, vans, verdicts,
 }
 
 with test_tabs
@@ -93,4 +93,46 @@ test "a card's form closes when another tab switches away from it" {
   first.click(cruise)
   use_backup(second, douro)
   expect first.count(css(".form-dialog")) == 0 and backups(first) == backups(second)
+}
+
+fn offers(tab: BrowserTab) -> List<Text> { tab.texts(css(".weakest .switch-offer strong")) }
+
+test "a misfit offers the backup with most to spare, of those that fit everywhere" {
+  tab = open_tab("/")
+  ribeira = "River cruise (backup from Ribeira Boats)"
+  add_douro(tab)
+  expect verdicts(tab)[1] == "Doesn't fit" and offers(tab) == [douro]
+  add_backup(tab, cruise, "River cruise", "Ribeira Boats", douro_figures)
+  expect offers(tab) == [douro]
+  fill_in(tab, ribeira, [("Lift door", "100")])
+  expect offers(tab) == [ribeira]
+  fill_in(tab, ribeira, [("Entrance", "")])
+  expect offers(tab) == [douro]
+  fill_in(tab, ribeira, [("Lift limit", "485"), ("Lift limit, unit", "lb")])
+  expect backups(tab)[1] == "River cruise, Ribeira Boats, Asked, Lift limit: 0.1 kg over the limit"
+  expect offers(tab) == [douro] and not has_letter(tab, "Ribeira Boats")
+
+  tab.click(css(".switch-offer button"))
+  expect status(tab, "River cruise").starts_with("Measured") and offers(tab).is_empty()
+}
+
+test "a backup that the new chair doesn't fit isn't offered" {
+  tab = open_tab("/")
+  add_douro(tab)
+  tab.click("Change the chair")
+  tab.type("Chair's width", "76")
+  tab.click("Save and recheck")
+  expect offers(tab).is_empty()
+  tab.click("Undo")
+  expect offers(tab) == [douro]
+}
+
+test "a room's backup is offered on each day that the room is the weakest link, and a misfit" {
+  tab = open_tab("/")
+  use_sea_room(tab)
+  expect offers(tab).is_empty()
+
+  // Day 2's lift is a worse misfit than this door.
+  fill_in(tab, "Sea room", [("Room door", "70")])
+  expect offers(tab) == [garden, garden, garden] and tab.count(css("#day-2 .switch-offer")) == 0
 }

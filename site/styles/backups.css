@@ -23,3 +23,14 @@
 .backup-name { display: flex; flex-wrap: wrap; align-items: baseline; gap: 0 .5rem }
 .backup-stage { justify-self: end; font-size: .75rem }
 .backup-risk { color: var(--tone) }
+
+.switch-offer {
+  display: grid;
+  justify-items: start;
+  gap: .375rem;
+  margin-top: .375rem;
+  padding: .5rem .75rem;
+  border-radius: var(--radius);
+  background: var(--sheet);
+  color: var(--tone);
+}

@@ -43,7 +43,7 @@ h1, h2, h3, p, small, dl { margin: 0 }
 @media print {
   .app { padding-bottom: 0; print-color-adjust: exact }
   .app :is(.top-bar, .welcome, [role="tablist"], footer, .sortable-handle) { display: none }
-  :is(.traveler, .trip-heading, .gap) button, .app :is(.add-backup, .backup .link) { display: none }
+  :is(.traveler, .trip-heading, .gap, .switch-offer) button, .app :is(.add-backup, .backup .link) { display: none }
   .app .sortable-row { break-inside: avoid }
   .part, .backup { break-inside: avoid }
 

@@ -3,7 +3,7 @@ import ./day { days_of }
 import ./examples { change, city_break, figure, roomy }
 import ./part { Part }
 import ./trip { Trip }
-import ./weakest { weakest_in_part }
+import ./weakest { backup_to_offer, weakest_in_part }
 
 // Ada's city break, with a zoo in case the museum won't do, and a taxi in case the tram won't.
 fn with_backups() -> Trip {
@@ -58,4 +58,20 @@ test "backups read back from JSON, unless one shares an id or has no card" {
   (right, wrong) =
     each((`"id":8`, `"id":7`), (`"id":8`, `"id":1`), (`"id":8`, `"id":9`), (`"of":3`, `"of":7`))
   expect json.try_decode<Trip>(text.replace(right, wrong)) is none
+}
+
+test "the backup that's offered has most to spare in proportion, and not in its own units" {
+  var trip = city_break()
+  change(edit trip, 4, card => card.record(:usual(:entrance), figure("60 cm")))
+
+  // The lift has 20 kg to spare, which is under a tenth. The door's 10 cm is over a tenth.
+  for (id, spot, text) in [
+    (7, Spot.usual(:lift_limit), "230 kg"), (8, :usual(:entrance), "85 cm"),
+  ] {
+    var card = roomy(id, :outing)
+    card.record(spot, figure(text))
+    trip.put_backup(Backup(card, 4))
+  }
+
+  expect backup_to_offer(trip, weakest_in_part(trip.part(trip.cards[3])))?.card.id == 8
 }

@@ -2,6 +2,7 @@
 import ./card { Card }
 import ./day { Day, Link }
 import ./part { Finding, Part }
+import ./trip { Trip }
 
 pub type Risk =
   | measurement(part: Part, finding: Finding)
@@ -125,4 +126,38 @@ pub fn weakest_in_day(day: Day) -> Risk? {
   var risks = day.links.flat_map(risks_in_link)
   if day.lacks_room { risks.push(:no_room) }
   worst(risks)
+}
+
+// If this risk is a card's misfit, returns the best of that card's backups that fit everywhere.
+pub fn backup_to_offer(trip: Trip, risk: Risk) -> Part? {
+  claim if risk.severity() != :misfit { result is none }
+  claim if risk is :measurement(part, _) and risk.severity() == :misfit {
+    identical(result, roomiest(trip.backups_of(part)))
+  }
+
+  // The page never offers a way out that's unmeasured or too tight, or that's another card's.
+  claim if result is some(offered) {
+    offered.fits() and risk is :measurement(part, _) and offered.backup_of == part.card.id
+  }
+
+  :measurement(part, finding) = risk else return none
+  if finding.verdict is not :misfit(_) { return none }
+  roomiest(trip.backups_of(part))
+}
+
+fn tightest_fit(part: Part) -> i128 { weakest_in_part(part).ease() }
+
+// Of those that fit, the one whose tightest fit has most to spare, and on a tie the first.
+fn roomiest(parts: [Part]) -> Part? {
+  spec fitting = parts.filter(part => part.fits())
+  claim (result is none) == fitting.is_empty()
+  claim if result is some(best) {
+    any i, part in fitting {
+      identical(part, best)
+        and fitting.all(other => tightest_fit(other) <= tightest_fit(best))
+        and fitting[..i].all(other => tightest_fit(other) < tightest_fit(best))
+    }
+  }
+
+  parts.filter(part => part.fits()).max_by(tightest_fit)
 }

@@ -57,7 +57,7 @@ view DaySection(day: Day, board: sortable.board<Link, CardId>) {
         <Gap kind={:room} day={day.index}>"No room for the night"</Gap>
       }
     </div>
-    if @weakest is some(risk) { <WeakestLink risk={risk}/> }
+    if @weakest is some(risk) { <WeakestLink risk={risk} day={day.index}/> }
     <footer>
       for kind in Kind.all {
         <AddButton

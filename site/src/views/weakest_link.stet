@@ -1,13 +1,14 @@
 // The panel beside each day, which shows what's most likely to go wrong.
 import icons { Icon }
 import ../rules/part { Finding, Part }
-import ../rules/weakest { Risk }
+import ../rules/weakest { Risk, backup_to_offer }
 import ../store
+import ./backups { UseButton }
 import ./drawings { FindingDrawing }
 import ./part_card { CardLink }
-import ./wording { figure_text, headline, need_text, tone }
+import ./wording { figure_text, full_title, headline, need_text, tone }
 
-pub view WeakestLink(risk: Risk) {
+pub view WeakestLink(risk: Risk, day: Int) {
   <div class="weakest {tone(risk.severity())}">
     <p class="eyebrow">"Weakest link"</p>
     <h3>{headline(risk, store.system)}</h3>
@@ -28,7 +29,17 @@ pub view WeakestLink(risk: Risk) {
         " has every measurement that it needs. Now its supplier has to say yes."
       </Reason>
     }
+    <Offer risk={risk} day={day}/>
   </div>
+}
+
+view Offer(risk: Risk, day: Int) {
+  part = backup_to_offer(store.trip, risk) else return
+
+  <p class="switch-offer tone-good">
+    <span><strong>{full_title(part)}</strong>" fits everywhere."</span>
+    <UseButton part={part} day={day} class="small"/>
+  </p>
 }
 
 view Measurement(part: Part, finding: Finding) {

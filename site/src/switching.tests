@@ -2,8 +2,8 @@
 import test_tabs { BrowserTab, css, open_tab }
 import ./helpers {
   add_backup, add_douro, backups, cruise, curb, douro, douro_figures, fill_in, garden, gate,
-  has_letter, lapsed, letter_to, question_count, ride_figures, sample_verdicts, status, unmeasured,
-  use_backup, use_sea_room, vans, verdicts,
+  has_letter, lapsed, letter_to, mark_as_asked, question_count, ride_figures, sample_verdicts,
+  status, unmeasured, use_backup, use_sea_room, vans, verdicts,
 }
 
 with test_tabs
@@ -50,10 +50,14 @@ test "a switch keeps the order of the other backups, and is one step of Undo" {
 test "another room in the same hotel has none of its answers, and is another stop" {
   tab = open_tab("/")
   add_backup(tab, "Garden room", "Room 12", "Hotel das Camélias", [])
-  fill_in(tab, "Room 12 (backup from Hotel das Camélias)", [("Asked on", "2027-01-08")])
+  mark_as_asked(tab, "Hotel das Camélias")
   use_backup(tab, "Room 12 (backup from Hotel das Camélias)")
   expect status(tab, "Room 12") == "Asked, Entrance: not measured"
   for van in vans { expect status(tab, van) == unmeasured }
+  (count, letter) = letter_to(tab, "Hotel das Camélias")
+  expect count == "9 questions" and letter.contains("Doors and ramps must be")
+  expect letter.contains("8. Can you confirm this booking as given here? Garden room (")
+  expect letter.contains("9. Our plans have changed. Can you cancel Garden room for May 10")
   fill_in(tab, "Van from the airport", [(gate, "84"), (curb, "2")])
   expect status(tab, "Van from the airport") == lapsed
 }

@@ -23,6 +23,7 @@
 .backup-name { display: flex; flex-wrap: wrap; align-items: baseline; gap: 0 .5rem }
 .backup-stage { justify-self: end; font-size: .75rem }
 .backup-risk { color: var(--tone) }
+.to-cancel { grid-column: 1 / -1; color: var(--tone); font-weight: 600 }
 
 .switch-offer {
   display: grid;

@@ -76,7 +76,8 @@ fn preview(take trip: Trip, draft: Draft, before: CardId?) -> Part {
 }
 
 fn preview_backup(in_use: Part, draft: Draft) -> Part {
-  draft.settle_figures(in_use.for_backup(Backup(draft.card(), in_use.card.id)))
+  part = in_use.for_backup(Backup(draft.card(), in_use.card.id))
+  draft.settle_yes(draft.settle_figures(part), false)
 }
 
 view Progress(part: Part) {
@@ -176,10 +177,26 @@ view Agreement(edit draft: Draft, part: Part) {
       <small class="muted">
         "This is a backup for {terms_text(part.terms)}. It can't be confirmed until it's in use."
       </small>
+      <Cancellation draft={@draft} part={part}/>
     } else {
       <Confirmation draft={edit @draft} part={part}/>
     }
   </section>
+}
+
+// Says what Save will do about a booking that the backup's supplier may still hold.
+view Cancellation(draft: Draft, part: Part) {
+  booking = terms_text(draft.original.agreed else return)
+
+  <small class="warning" role="status">
+    if part.to_cancel() is not none {
+      "Their booking for {booking} is still to be canceled. Enter the date once you've asked them."
+    } else if draft.is_swap() {
+      "Saving drops the request to cancel {booking}, so write to {draft.original.supplier} first."
+    } else {
+      "Saving records that you've asked them to cancel {booking}."
+    }
+  </small>
 }
 
 view Confirmation(edit draft: Draft, part: Part) {

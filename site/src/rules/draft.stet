@@ -337,21 +337,25 @@ fn Draft.has_entered_yes(self) -> Bool {
 
 // Entering the date asked withdraws a yes that has lapsed. The page can't tell which plan the
 // supplier was asked about, so it also withdraws one that `had_lapsed` when the form was opened.
+// On a backup it drops any yes, since that supplier was asked to cancel.
 pub fn Draft.settle_yes(self, take part: Part, had_lapsed: Bool) -> Part {
   spec was = old part
   claim identical(result, Part { ..was, card: Card { ..was.card, agreed: result.card.agreed } })
 
   spec is_old_and_lapsed = had_lapsed and was.card.agreed is not none and not @has_entered_yes()
-  claim if @has_entered_date_asked()
-      and was.card.asked_on is not none
-      and (was.has_lapsed() or is_old_and_lapsed) {
+  spec was_asked = @has_entered_date_asked() and was.card.asked_on is not none
+  claim if was_asked and was.is_backup() {
+    result.card.agreed is none
+  } else if was_asked and (was.has_lapsed() or is_old_and_lapsed) {
     result.card.agreed?.is_withdrawn == true
   } else {
     result.card.agreed == was.card.agreed
   }
 
   is_asked = @has_entered_date_asked() and part.card.asked_on is not none
-  if is_asked and (part.has_lapsed() or (had_lapsed and not @has_entered_yes())) {
+  if is_asked and part.is_backup() {
+    part.card.agreed = none
+  } else if is_asked and (part.has_lapsed() or (had_lapsed and not @has_entered_yes())) {
     part.card.withdraw_yes()
   }
 

@@ -86,12 +86,22 @@ pub fn Part.has_misfit(self) -> Bool {
 pub fn Part.is_agreed(self) -> Bool { not @is_backup() and @card.agreed == @terms }
 
 // Whether the supplier did confirm, but for a plan that has since changed.
-pub fn Part.has_lapsed(self) -> Bool { @card.agreed is not none and not @is_agreed() }
+pub fn Part.has_lapsed(self) -> Bool {
+  not @is_backup() and @card.agreed is not none and not @is_agreed()
+}
 
-// Returns the card once its supplier has been asked about the plan as it now stands.
+// A supplier who was switched away from may still hold this booking, even if it had lapsed.
+pub fn Part.to_cancel(self) -> Terms? {
+  if @is_backup() { @card.agreed } else { none }
+}
+
+// Returns the card once its supplier has been asked about the plan as it now stands. A backup's
+// supplier has then been asked to cancel any booking, so its yes goes.
 pub fn Part.asked(self, today: Date) -> Card {
   claim identical(result, Card { ..@card, asked_on: today, agreed: result.agreed })
-  claim if @has_lapsed() {
+  claim if @is_backup() {
+    result.agreed is none
+  } else if @has_lapsed() {
     result.agreed?.is_withdrawn == true
   } else {
     result.agreed == @card.agreed
@@ -99,6 +109,7 @@ pub fn Part.asked(self, today: Date) -> Card {
 
   var card = Card { ..@card, asked_on: today }
   if @has_lapsed() { card.withdraw_yes() }
+  if @is_backup() { card.agreed = none }
   card
 }
 

@@ -1,12 +1,12 @@
 // What's still to be asked, and of whom.
 import unicode
-import ./card { Card, CardId }
+import ./card { Card, CardId, Terms }
 import ./fit { judge }
 import ./part { Finding, Part }
 import ./spots { Spot }
 import ./units { Figure }
 
-pub type Question = measure(Spot) | alternative(Spot, Figure) | dates
+pub type Question = measure(Spot) | alternative(Spot, Figure) | dates | cancel(Terms)
 
 fn question_about(finding: Finding) -> Question? {
   figure = finding.figure else return :measure(finding.spot)
@@ -14,14 +14,22 @@ fn question_about(finding: Finding) -> Question? {
 }
 
 pub fn questions(part: Part) -> List<Question> {
+  // A backup with a yes on record is asked just to cancel it. Nobody else is asked to cancel.
+  spec is_booked_backup = part.backup_of is not none and part.card.agreed is not none
+  claim if is_booked_backup {
+    part.card.agreed is some(terms) and result == [:cancel(terms)]
+  } else {
+    result.all(question => question is not :cancel(_))
+  }
+
   // Every missing figure is asked for, and none that has been given. A backup that's known not to
   // fit isn't worth the trouble.
-  spec is_given_up = part.is_backup() and part.has_misfit()
+  spec is_given_up = is_booked_backup or (part.is_backup() and part.has_misfit())
   claim every spot in part.card.spots() {
     result.has(:measure(spot)) == (part.figure(spot) is none and not is_given_up)
   }
 
-  claim if is_given_up { result.is_empty() }
+  claim if is_given_up and not is_booked_backup { result.is_empty() }
 
   // Nobody is asked to hold a date for a backup, or for something that's known not to fit.
   claim result.has(:dates) == not (part.is_backup() or part.is_agreed() or part.has_misfit())
@@ -39,6 +47,7 @@ pub fn questions(part: Part) -> List<Question> {
     if question is :alternative(spot, figure) { part.figure(spot) == figure }
   }
 
+  if part.to_cancel() is some(terms) { return [:cancel(terms)] }
   if part.is_backup() and part.has_misfit() { return [] }
 
   var open = part.findings().filter_map(question_about)
@@ -103,3 +112,5 @@ pub fn inquiries(parts: [Part]) -> List<Inquiry> {
 }
 
 pub fn Inquiry.question_count(self) -> Int { @parts.sum(part => questions(part).size) }
+
+pub fn Inquiry.only_cancels(self) -> Bool { @parts.all(part => part.to_cancel() is not none) }

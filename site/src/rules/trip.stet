@@ -512,8 +512,30 @@ pub proof fn switching_back_restores(trip: Trip, backup: Backup) {
   claim identical(trip.switched_to(backup.id).switched_to(backup.of), trip)
 }
 
+// A backup with no yes on record is never confirmed by being put to use.
+pub proof fn canceled_for_good(trip: Trip, backup: Backup) {
+  require any other in trip.backups { identical(other, backup) }
+  require backup.agreed is none
+
+  spec after = trip.switched_to(backup.id)
+  claim every card in after.cards {
+    card.id != backup.id or after.part(card).stage() != :confirmed
+  }
+}
+
 // Records that the supplier was asked about this card or backup.
 pub fn Trip.mark_as_asked(edit self, id: CardId, today: Date) {
+  // A backup's yes is then on no card and no backup, so no switch can bring it back.
+  claim every i, backup in old @backups {
+    if backup.id == id {
+      identical(@cards, old @cards) and identical(@backups, (old @backups).with_item_at(i, Backup {
+        ..backup,
+        asked_on: today,
+        agreed: none,
+      }))
+    }
+  }
+
   if @card(id) is some(card) {
     @put(@part(card).asked(today))
   } else if @backup(id) is some(backup) {

@@ -4,7 +4,7 @@ import ../editor
 import ../rules/part { Part }
 import ../rules/weakest { weakest_in_part }
 import ../store
-import ./wording { full_title, headline, tone }
+import ./wording { full_title, headline, terms_text, tone }
 
 pub view Backups(in_use: Part) {
   live backups = store.trip.backups_of(in_use)
@@ -38,6 +38,9 @@ view BackupRow(part: Part) {
       class="link"
       aria-label="Use this one: {full_title(part)}"
     />
+    if part.to_cancel() is some(terms) {
+      <p class="to-cancel tone-open">"Still to be canceled: {terms_text(terms)}"</p>
+    }
   </article>
 }
 

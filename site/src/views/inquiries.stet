@@ -38,7 +38,10 @@ view Letter(inquiry: Inquiry) {
     <p class="letter">{@text}</p>
     <footer>
       <button on.click={copy_letter(@text)}><Icon name={icons.clipboard}/>"Copy"</button>
-      <a class="button" href="mailto:?subject={subject}&body={@text.replace("\n", "\r\n")}">
+      <a
+        class="button"
+        href="mailto:?subject={subject(inquiry)}&body={@text.replace("\n", "\r\n")}"
+      >
         <Icon name={icons.mail}/>"Email"
       </a>
       <button

@@ -8,18 +8,23 @@ import ../rules/traveler { Gauge }
 import ../rules/trip { Trip }
 import ./wording { terms_text }
 
-pub const subject = "Measurements for a guest who uses a wheelchair"
+pub fn subject(inquiry: Inquiry) -> Text {
+  if inquiry.only_cancels() { return "Canceling a booking" }
+  "Measurements for a guest who uses a wheelchair"
+}
 
 pub fn write_letter(trip: Trip, inquiry: Inquiry) -> Text {
   greeting = if inquiry.supplier.is_empty() { "Hello," } else { "Dear {inquiry.supplier}," }
   var lines: List<Text> = [greeting, "", "I'm planning a trip for a client who uses a wheelchair."]
-  for gauge in Gauge.all {
-    if trip.traveler.need(gauge) is some(need) { lines.push(state_need(gauge, need)) }
+  if not inquiry.only_cancels() {
+    for gauge in Gauge.all {
+      if trip.traveler.need(gauge) is some(need) { lines.push(state_need(gauge, need)) }
+    }
   }
 
   var number = 0
   for part in inquiry.parts {
-    lines.push("\n{part.card.title} ({terms_text(part.terms)})")
+    lines.push("\n{part.card.title} ({terms_text(part.to_cancel() else part.terms)})")
     for question in questions(part) {
       number += 1
       lines.push("{number}. {ask(question, part)}")
@@ -47,6 +52,8 @@ fn ask(question: Question, part: Part) -> Text {
       "You gave {figure.text()} for {spot.subject()}, which won't do. Is there another way?"
     :dates if part.has_lapsed() => "Our plans have changed. Can you confirm it as given here?"
     :dates => "Can you confirm this booking as given here?"
+    :cancel(terms) =>
+      "Our plans have changed. Can you cancel {part.card.title} for {terms_text(terms)}?"
   }
 }
 

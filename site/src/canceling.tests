@@ -1,0 +1,111 @@
+// A supplier who was switched away from is asked to cancel, and their yes then confirms nothing.
+import test_tabs { BrowserTab, css, open_tab }
+import ./helpers {
+  add_backup, fill_in, garden, has_letter, lapsed, letter_to, mark_as_asked, question_count,
+  rename_supplier, sample_verdicts, set_first_day, status, unmeasured, use_backup, use_sea_room,
+  vans, verdicts,
+}
+
+with test_tabs
+
+const hotel = "Hotel das Camélias"
+const stay = "May 10, 2027 to May 13, 2027"
+
+fn to_cancel(tab: BrowserTab) -> List<Text> { tab.texts(css(".to-cancel")) }
+
+fn expect_request(tab: BrowserTab, supplier: Str) {
+  expect to_cancel(tab) == ["Still to be canceled: {stay}"]
+  (count, letter) = letter_to(tab, supplier)
+  expect count == "1 question"
+  expect letter
+    == [
+      "Dear {supplier}, I'm planning a trip for a client who uses a wheelchair. Garden room ({stay})",
+      "1. Our plans have changed. Can you cancel Garden room for {stay}? Thank you.",
+    ].join(" ")
+}
+
+test "the old hotel is asked to cancel what it agreed to, and until then its yes can come back" {
+  tab = open_tab("/")
+  use_sea_room(tab)
+  for van in vans { expect status(tab, van) == unmeasured }
+  expect question_count(tab) == "34"
+  expect_request(tab, hotel)
+  set_first_day(tab, "2027-05-17")
+  expect_request(tab, hotel)
+
+  set_first_day(tab, "2027-05-10")
+  use_backup(tab, garden)
+  expect verdicts(tab) == sample_verdicts and question_count(tab) == "21"
+  expect to_cancel(tab).is_empty()
+}
+
+test "a yes that its supplier was asked to cancel doesn't come back with the card" {
+  tab = open_tab("/")
+  use_sea_room(tab)
+  if each(true, false) {
+    mark_as_asked(tab, hotel)
+  } else {
+    fill_in(tab, garden, [("Asked on", "2027-01-08")])
+  }
+
+  expect not has_letter(tab, hotel) and question_count(tab) == "33" and to_cancel(tab).is_empty()
+  tab.reload()
+  use_backup(tab, garden)
+  expect status(tab, "Garden room") == "Measured, It fits, but the date isn't confirmed"
+  for van in vans[..3] { expect status(tab, van).starts_with("Confirmed") }
+  expect verdicts(tab) == ["Needs dates", "Doesn't fit", "Has a gap", "Needs dates"]
+  expect question_count(tab) == "22"
+}
+
+test "Undo brings that yes back, and erasing the date asked doesn't let it go" {
+  tab = open_tab("/")
+  use_sea_room(tab)
+  mark_as_asked(tab, hotel)
+  tab.click("Undo")
+  fill_in(tab, garden, [("Asked on", "2027-01-08"), ("Asked on", "")])
+  expect_request(tab, hotel)
+  use_backup(tab, garden)
+  expect verdicts(tab)[0] == "Confirmed"
+}
+
+test "a yes that had lapsed or been withdrawn is still to be canceled, whatever the figures say" {
+  tab = open_tab("/")
+  fill_in(tab, "Garden room", [("Nights", "2"), ("Entrance", ""), ("Room door", "60")])
+  is_withdrawn = each(true, false)
+  if is_withdrawn { mark_as_asked(tab, hotel) }
+  use_sea_room(tab)
+  expect_request(tab, hotel)
+
+  use_backup(tab, garden)
+  fill_in(tab, "Garden room", [("Nights", "3"), ("Entrance", "90"), ("Room door", "90")])
+  expect (status(tab, "Garden room") == lapsed) == is_withdrawn
+}
+
+test "a driver is asked to cancel the journey that they agreed to" {
+  tab = open_tab("/")
+  add_backup(tab, "Van from the airport", "Cab", "Andorinha Taxis", [])
+  use_backup(tab, "Cab (backup from Andorinha Taxis)")
+  use_sea_room(tab)
+  expect letter_to(tab, "Rota Livre Vans").1
+    .contains("Can you cancel Van from the airport for May 10, 2027, to Hotel das Camélias?")
+}
+
+test "a renamed supplier is still to be asked to cancel" {
+  tab = open_tab("/")
+  use_sea_room(tab)
+  rename_supplier(tab, garden, "Hotel Camélias")
+  expect_request(tab, "Hotel Camélias")
+}
+
+test "a backup's form says what Save will do about its booking" {
+  tab = open_tab("/")
+  use_sea_room(tab)
+  tab.click(garden)
+  warning = css(".agreement .warning")
+  expect tab.has_text(warning, "Their booking for {stay} is still to be canceled.")
+  tab.type("Asked on", "2027-01-08")
+  expect tab.texts(warning) == ["Saving records that you've asked them to cancel {stay}."]
+  tab.type("Supplier", "Hotel Ribeira")
+  expect tab.texts(warning)
+    == ["Saving drops the request to cancel {stay}, so write to {hotel} first."]
+}

@@ -1,9 +1,9 @@
 // A supplier who was switched away from is asked to cancel, and their yes then confirms nothing.
 import test_tabs { BrowserTab, css, open_tab }
 import ./helpers {
-  add_backup, fill_in, garden, has_letter, lapsed, letter_to, mark_as_asked, question_count,
-  rename_supplier, sample_verdicts, set_first_day, status, unmeasured, use_backup, use_sea_room,
-  vans, verdicts,
+  add_backup, backups, fill_in, garden, has_letter, lapsed, letter_to, mark_as_asked,
+  question_count, rename_supplier, sample_verdicts, set_first_day, status, unmeasured, use_backup,
+  use_sea_room, vans, verdicts,
 }
 
 with test_tabs
@@ -108,4 +108,44 @@ test "a backup's form says what Save will do about its booking" {
   tab.type("Supplier", "Hotel Ribeira")
   expect tab.texts(warning)
     == ["Saving drops the request to cancel {stay}, so write to {hotel} first."]
+}
+
+const deletion_warning =
+  "{hotel} may still hold the booking of Garden room for {stay}, which is still to be canceled."
+
+test "deleting a backup that's still to be canceled, or its card, warns first" {
+  tab = open_tab("/")
+  use_sea_room(tab)
+  stored = tab.stored(:local, "trips")
+  (doomed, cards_left) = each((garden, 10), ("Sea room", 9))
+  tab.click(doomed)
+  tab.click("Delete")
+  expect tab.is_visible(deletion_warning)
+  tab.click("Keep it")
+  expect tab.stored(:local, "trips") == stored
+  tab.click("Delete")
+  tab.click("Delete anyway")
+  expect backups(tab).is_empty() and tab.count(css(".part")) == cards_left
+}
+
+test "there's no warning for another card, or once they've been asked to cancel" {
+  tab = open_tab("/")
+  use_sea_room(tab)
+  tab.click("Van to the quay")
+  tab.click("Delete")
+  mark_as_asked(tab, hotel)
+  tab.click("Sea room")
+  tab.click("Delete")
+  expect tab.count(css(".part")) == 8
+}
+
+test "nothing is deleted if another tab switches back while the warning shows" {
+  (first, second) = (open_tab("/"), open_tab("/"))
+  use_sea_room(first)
+  first.click(garden)
+  first.click("Delete")
+  expect first.is_visible(deletion_warning)
+  use_backup(second, garden)
+  first.click("Delete anyway")
+  expect first.count(css("dialog")) == 0 and verdicts(first) == sample_verdicts
 }

@@ -1,6 +1,7 @@
 // Makes or changes a card or a backup, and shows its stage as the supplier's answers are typed.
 import text_search
 import widgets/combobox
+import widgets/dialog
 import widgets/toasts
 import ../editor
 import ../rules/backup { Backup }
@@ -45,7 +46,24 @@ pub view CardForm(original: Card, before: CardId? = none, in_use: Part? = none) 
     editor.close()
   }
 
-  fn delete() {
+  action delete() {
+    skip if running
+
+    warnings = store.trip.booked_backups(original.id).filter_map(booking_warning)
+    if not warnings.is_empty() {
+      seen = copy store.trip
+      is_sure = await dialog.confirm(
+        "Delete {original.title}?",
+        detail: warnings.join(" "),
+        accept: "Delete anyway",
+        decline: "Keep it",
+        is_destructive: true,
+      )
+
+      // Another tab may have changed the trip while the question was showing.
+      if not is_sure or store.trip != seen { return }
+    }
+
     toasts.show("Deleted {original.title}. Undo brings it back.")
     store.remove_card(original.id)
     editor.close()
@@ -66,6 +84,12 @@ pub view CardForm(original: Card, before: CardId? = none, in_use: Part? = none) 
       }
     }
   </FormDialog>
+}
+
+fn booking_warning(backup: Backup) -> Text? {
+  supplier: Text = if backup.supplier.is_empty() { "Its supplier" } else { backup.supplier }
+  booking = "{backup.title} for {terms_text(try backup.agreed)}"
+  "{supplier} may still hold the booking of {booking}, which is still to be canceled."
 }
 
 fn preview(take trip: Trip, draft: Draft, before: CardId?) -> Part {

@@ -165,10 +165,22 @@ pub fn Trip.put(edit self, card: Card, before: CardId? = none) {
   }
 }
 
+// The backups that are still to be canceled, and that deleting this card or backup would lose.
+pub fn Trip.booked_backups(self, id: CardId) -> List<Backup> {
+  @backups.filter(backup => backup.agreed is not none and (backup.id == id or backup.of == id))
+}
+
 // Deletes a backup, or a card with all of its backups.
 pub fn Trip.remove(edit self, id: CardId) {
   claim identical(@cards, without(old @cards, id))
   claim identical(@backups, (old @backups).filter(backup => backup.id != id and backup.of != id))
+
+  // No booking that's still to be canceled goes without being among those that the page warns of.
+  claim every backup in old @backups {
+    backup.agreed is none
+      or @backups.any(it => identical(it, backup))
+      or (old self).booked_backups(id).any(it => identical(it, backup))
+  }
 
   @backups.retain(backup => backup.id != id and backup.of != id)
   position = @cards.find_where(card => card.id == id) else return

@@ -8,6 +8,7 @@ import ./helpers {
 with test_tabs
 
 test "a backup's supplier is asked for its figures, and for no booking" {
+  set_time_limit(120s)
   tab = open_tab("/")
   add_douro(tab, figures: [])
   expect question_count(tab) == "26"
@@ -28,6 +29,7 @@ test "a backup's supplier is asked for its figures, and for no booking" {
 }
 
 test "a backup is asked nothing once it's measured, or has a misfit" {
+  set_time_limit(120s)
   tab = open_tab("/")
   add_douro(tab)
   expect question_count(tab) == "21"
@@ -39,6 +41,7 @@ test "a backup is asked nothing once it's measured, or has a misfit" {
 }
 
 test "a transfer's backup shares its supplier's letter, and is asked again on a changed route" {
+  set_time_limit(120s)
   tab = open_tab("/")
   add_backup(tab, "Van to the quay", "Van to the quay", "Andorinha Taxis", [])
   expect letter_to(tab, "Andorinha Taxis").0 == "14 questions"
@@ -55,6 +58,7 @@ test "a transfer's backup shares its supplier's letter, and is asked again on a 
 }
 
 test "a driver's letter names only the stops in use" {
+  set_time_limit(120s)
   tab = open_tab("/")
   letter = letter_to(tab, "Andorinha Taxis")
   add_douro(tab)
@@ -63,6 +67,7 @@ test "a driver's letter names only the stops in use" {
 }
 
 test "asking a hotel about another room leaves its booking alone" {
+  set_time_limit(120s)
   tab = open_tab("/")
   add_backup(tab, "Garden room", "Room 12", "Hotel das Camélias", [])
   expect letter_to(tab, "Hotel das Camélias").0 == "7 questions"

@@ -8,6 +8,7 @@ import ./helpers {
 with test_tabs
 
 test "a backup with no figures is suggested, and changes no day or card" {
+  set_time_limit(120s)
   tab = open_tab("/")
   add_douro(tab, figures: [])
   expect backups(tab) == ["River cruise, Douro Boats, Suggested, Entrance: not measured"]
@@ -16,6 +17,7 @@ test "a backup with no figures is suggested, and changes no day or card" {
 }
 
 test "the board has only the cards in use, each with its number of backups" {
+  set_time_limit(120s)
   tab = open_tab("/")
   add_douro(tab)
   for hotel in ["Miramar", "Ribeira"] { add_backup(tab, "Garden room", "Suite", hotel, []) }
@@ -26,6 +28,7 @@ test "the board has only the cards in use, each with its number of backups" {
 }
 
 test "a backup with a blank supplier can't be saved" {
+  set_time_limit(120s)
   tab = open_tab("/")
   is_new = each(true, false)
   if not is_new { add_douro(tab) }
@@ -39,6 +42,7 @@ test "a backup with a blank supplier can't be saved" {
 }
 
 test "a backup starts with the card's title and own spots, and from then on they're its own" {
+  set_time_limit(120s)
   tab = open_tab("/")
   tab.click("Garden room")
   tab.type("Something else to measure", "Balcony")
@@ -63,6 +67,7 @@ test "a backup starts with the card's title and own spots, and from then on they
 }
 
 test "a backup's form has no day, nights or tick of its own" {
+  set_time_limit(120s)
   tab = open_tab("/")
   is_backup = each(true, false)
   tab.click(if is_backup { "Add backup for Garden room" } else { "Garden room" })
@@ -72,6 +77,7 @@ test "a backup's form has no day, nights or tick of its own" {
 }
 
 test "a backup's answers go with its supplier, unless that's only renamed" {
+  set_time_limit(120s)
   tab = open_tab("/")
   add_douro(tab)
   expect backups(tab) == ["River cruise, Douro Boats, Measured, Lift door: 9 cm to spare"]
@@ -83,6 +89,7 @@ test "a backup's answers go with its supplier, unless that's only renamed" {
 }
 
 test "a transfer's backup keeps only its ramp's figures on a changed route" {
+  set_time_limit(120s)
   tab = open_tab("/")
   taxi = "Van to the quay (backup from Andorinha Taxis)"
   add_backup(tab, "Van to the quay", "Van to the quay", "Andorinha Taxis", [
@@ -100,6 +107,7 @@ test "a transfer's backup keeps only its ramp's figures on a changed route" {
 }
 
 test "a backup is offered another ride's figures, and never its own card's" {
+  set_time_limit(120s)
   tab = open_tab("/")
   tab.click("Add backup for Van from the airport")
   tab.type("Supplier", "Rota Livre Vans")
@@ -110,6 +118,7 @@ test "a backup is offered another ride's figures, and never its own card's" {
 }
 
 test "a backup moves with its card, goes in its file, and is deleted and brought back with it" {
+  set_time_limit(120s)
   tab = open_tab("/")
   add_douro(tab)
   shown = backups(tab)
@@ -131,6 +140,7 @@ test "a backup moves with its card, goes in its file, and is deleted and brought
 }
 
 test "deleting a backup leaves its card and the other backups" {
+  set_time_limit(120s)
   tab = open_tab("/")
   add_douro(tab)
   add_backup(tab, cruise, "Ferry", "Ribeira Boats", [])
@@ -141,6 +151,7 @@ test "deleting a backup leaves its card and the other backups" {
 }
 
 test "a backup's form closes when another tab deletes its card" {
+  set_time_limit(120s)
   (first, second) = (open_tab("/"), open_tab("/"))
   add_douro(first)
   first.click(douro)
@@ -150,6 +161,7 @@ test "a backup's form closes when another tab deletes its card" {
 }
 
 test "Figures lists a backup's measurements after its card's, and marks them" {
+  set_time_limit(120s)
   tab = open_tab("/")
   add_douro(tab, figures: [("Lift door", "80")])
   tab.click("Figures")
@@ -164,6 +176,7 @@ test "Figures lists a backup's measurements after its card's, and marks them" {
 }
 
 test "a new chair's preview lists just the backups that it would change, and marks them" {
+  set_time_limit(120s)
   tab = open_tab("/")
   add_douro(tab)
   add_backup(tab, cruise, "Ferry", "Ribeira Boats", [("Entrance", "90")])

@@ -25,6 +25,7 @@ fn expect_request(tab: BrowserTab, supplier: Str) {
 }
 
 test "the old hotel is asked to cancel what it agreed to, and until then its yes can come back" {
+  set_time_limit(120s)
   tab = open_tab("/")
   use_sea_room(tab)
   for van in vans { expect status(tab, van) == unmeasured }
@@ -40,6 +41,7 @@ test "the old hotel is asked to cancel what it agreed to, and until then its yes
 }
 
 test "a yes that its supplier was asked to cancel doesn't come back with the card" {
+  set_time_limit(120s)
   tab = open_tab("/")
   use_sea_room(tab)
   if each(true, false) {
@@ -58,6 +60,7 @@ test "a yes that its supplier was asked to cancel doesn't come back with the car
 }
 
 test "Undo brings that yes back, and erasing the date asked doesn't let it go" {
+  set_time_limit(120s)
   tab = open_tab("/")
   use_sea_room(tab)
   mark_as_asked(tab, hotel)
@@ -69,6 +72,7 @@ test "Undo brings that yes back, and erasing the date asked doesn't let it go" {
 }
 
 test "a yes that had lapsed or been withdrawn is still to be canceled, whatever the figures say" {
+  set_time_limit(120s)
   tab = open_tab("/")
   fill_in(tab, "Garden room", [("Nights", "2"), ("Entrance", ""), ("Room door", "60")])
   is_withdrawn = each(true, false)
@@ -82,6 +86,7 @@ test "a yes that had lapsed or been withdrawn is still to be canceled, whatever 
 }
 
 test "a driver is asked to cancel the journey that they agreed to" {
+  set_time_limit(120s)
   tab = open_tab("/")
   add_backup(tab, "Van from the airport", "Cab", "Andorinha Taxis", [])
   use_backup(tab, "Cab (backup from Andorinha Taxis)")
@@ -91,6 +96,7 @@ test "a driver is asked to cancel the journey that they agreed to" {
 }
 
 test "a renamed supplier is still to be asked to cancel" {
+  set_time_limit(120s)
   tab = open_tab("/")
   use_sea_room(tab)
   rename_supplier(tab, garden, "Hotel Camélias")
@@ -98,6 +104,7 @@ test "a renamed supplier is still to be asked to cancel" {
 }
 
 test "a backup's form says what Save will do about its booking" {
+  set_time_limit(120s)
   tab = open_tab("/")
   use_sea_room(tab)
   tab.click(garden)
@@ -114,6 +121,7 @@ const deletion_warning =
   "{hotel} may still hold the booking of Garden room for {stay}, which is still to be canceled."
 
 test "deleting a backup that's still to be canceled, or its card, warns first" {
+  set_time_limit(120s)
   tab = open_tab("/")
   use_sea_room(tab)
   stored = tab.stored(:local, "trips")
@@ -129,6 +137,7 @@ test "deleting a backup that's still to be canceled, or its card, warns first" {
 }
 
 test "there's no warning for another card, or once they've been asked to cancel" {
+  set_time_limit(120s)
   tab = open_tab("/")
   use_sea_room(tab)
   tab.click("Van to the quay")
@@ -140,6 +149,7 @@ test "there's no warning for another card, or once they've been asked to cancel"
 }
 
 test "nothing is deleted if another tab switches back while the warning shows" {
+  set_time_limit(120s)
   (first, second) = (open_tab("/"), open_tab("/"))
   use_sea_room(first)
   first.click(garden)

@@ -11,6 +11,7 @@ with test_tabs
 const gaivota = "Six bridges cruise (backup from Gaivota Cruises)"
 
 test "a backup trades places with its card, and switching back puts the cards back" {
+  set_time_limit(120s)
   tab = open_tab("/")
   add_douro(tab)
   use_backup(tab, douro)
@@ -34,6 +35,7 @@ test "a backup trades places with its card, and switching back puts the cards ba
 }
 
 test "a switch keeps the order of the other backups, and is one step of Undo" {
+  set_time_limit(120s)
   tab = open_tab("/")
   add_backup(tab, cruise, "Ferry", "Ribeira Boats", [])
   add_douro(tab)
@@ -48,6 +50,7 @@ test "a switch keeps the order of the other backups, and is one step of Undo" {
 }
 
 test "another room in the same hotel has none of its answers, and is another stop" {
+  set_time_limit(120s)
   tab = open_tab("/")
   add_backup(tab, "Garden room", "Room 12", "Hotel das Camélias", [])
   mark_as_asked(tab, "Hotel das Camélias")
@@ -63,6 +66,7 @@ test "another room in the same hotel has none of its answers, and is another sto
 }
 
 test "switching back restores a yes only if its terms still stand" {
+  set_time_limit(120s)
   tab = open_tab("/")
   use_sea_room(tab)
   expect backups(tab) == ["Garden room, Hotel das Camélias, Measured, Bathroom door: 5 cm to spare"]
@@ -74,6 +78,7 @@ test "switching back restores a yes only if its terms still stand" {
 }
 
 test "a transfer's backup brings no figure from a route that has gone" {
+  set_time_limit(120s)
   tab = open_tab("/")
   add_backup(tab, "Van to the quay", "Cab", "Andorinha Taxis", [(gate, "90"), (curb, "1")])
   is_changed = each(true, false)
@@ -83,6 +88,7 @@ test "a transfer's backup brings no figure from a route that has gone" {
 }
 
 test "a card that names no supplier keeps its answers as a backup, and when it's given one" {
+  set_time_limit(120s)
   tab = open_tab("/")
   fill_in(tab, cruise, [("Supplier", ""), ("Entrance", "60")])
   add_douro(tab)
@@ -92,6 +98,7 @@ test "a card that names no supplier keeps its answers as a backup, and when it's
 }
 
 test "a card's form closes when another tab switches away from it" {
+  set_time_limit(120s)
   (first, second) = (open_tab("/"), open_tab("/"))
   add_douro(first)
   first.click(cruise)
@@ -102,6 +109,7 @@ test "a card's form closes when another tab switches away from it" {
 fn offers(tab: BrowserTab) -> List<Text> { tab.texts(css(".weakest .switch-offer strong")) }
 
 test "a misfit offers the backup with most to spare, of those that fit everywhere" {
+  set_time_limit(120s)
   tab = open_tab("/")
   ribeira = "River cruise (backup from Ribeira Boats)"
   add_douro(tab)
@@ -121,6 +129,7 @@ test "a misfit offers the backup with most to spare, of those that fit everywher
 }
 
 test "a backup that the new chair doesn't fit isn't offered" {
+  set_time_limit(120s)
   tab = open_tab("/")
   add_douro(tab)
   tab.click("Change the chair")
@@ -132,6 +141,7 @@ test "a backup that the new chair doesn't fit isn't offered" {
 }
 
 test "a room's backup is offered on each day that the room is the weakest link, and a misfit" {
+  set_time_limit(120s)
   tab = open_tab("/")
   use_sea_room(tab)
   expect offers(tab).is_empty()

@@ -150,3 +150,23 @@ test "a room's backup is offered on each day that the room is the weakest link, 
   fill_in(tab, "Sea room", [("Room door", "70")])
   expect offers(tab) == [garden, garden, garden] and tab.count(css("#day-2 .switch-offer")) == 0
 }
+
+test "backups and the offer of one fit a phone, and leave the results in sight in Figures" {
+  set_time_limit(120s)
+  tab = open_tab("/")
+  tab.resize(1280, 800)
+  add_douro(tab)
+  use_sea_room(tab)
+  tab.click("Figures")
+  (result, table) = (
+    tab.bounding_box(css("tbody tr:first-child > :last-child")),
+    tab.bounding_box(css(".evidence")),
+  )
+  expect result.x + result.width < table.x + table.width
+
+  tab.click("Days")
+  add_backup(tab, cruise, "W".repeat(60), "M".repeat(60), douro_figures)
+  tab.resize(360, 740)
+  expect tab.count(css(".backup")) == 3 and offers(tab) == [douro]
+  expect not tab.overflows_horizontally(css("html"))
+}

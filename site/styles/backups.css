@@ -15,7 +15,7 @@
   overflow-wrap: anywhere;
 
   .eyebrow { color: var(--muted-foreground) }
-  .open-card { font-weight: 600 }
+  .open-card { max-width: 100%; font-weight: 600 }
   .link { position: relative; font-size: .75rem }
   &:hover { background: color-mix(in srgb, var(--tone) 6%, transparent) }
 }
@@ -34,4 +34,9 @@
   border-radius: var(--radius);
   background: var(--sheet);
   color: var(--tone);
+}
+
+@media (max-width: 34rem) {
+  .backup-name, .backup-risk { grid-column: 1 / -1 }
+  .backup-stage { grid-row: 3; justify-self: start }
 }

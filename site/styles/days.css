@@ -43,7 +43,7 @@
   /* The handle stays beside the card, whatever is above or below it. */
   .sortable-row {
     display: grid;
-    grid-template: "gap ." "part handle" "backups ." / minmax(0, 1fr) auto;
+    grid-template: "gap ." "part handle" "backups backups" / minmax(0, 1fr) auto;
     align-items: end;
     gap: 0;
     padding: 0;

@@ -34,6 +34,11 @@ h1, h2, h3, p, small, dl { margin: 0 }
 
 .evidence { padding: 1rem; border: 1px solid var(--rule); border-radius: 1rem; background: var(--background) }
 
+/* A backup's name is long, and would push the results out of sight. */
+@media screen {
+  .card-name { display: block; width: max-content; max-width: 11.5rem; white-space: normal; overflow-wrap: anywhere }
+}
+
 .count { padding: 0 .4rem; border-radius: 1rem; background: var(--tone); color: var(--sheet); font-size: .75rem }
 
 @media (max-width: 66rem) {

@@ -47,7 +47,7 @@ view BackupRow(part: Part) {
 // The button goes when it's pressed, so the focus passes to the day that it's shown in.
 pub view UseButton(part: Part, day: Int, ...button) {
   fn use() {
-    toasts.show("{part.card.title} is now in use. Undo switches back.")
+    toasts.show("Switched to {part.card.title}.")
     store.use_backup(part.card.id)
     Window.focus("day-{day + 1}")
   }

@@ -90,6 +90,7 @@ pub view Evidence() {
     >
       view cell(row, field) {
         match field {
+          "card" => <span class="card-name">{row.card}</span>
           "outcome" => <span class="verdict {row.outcome.tone}">{row.margin}</span>
           else => "{@table.cell_text(row, field)}"
         }

@@ -23,9 +23,6 @@ pub data Backup {
 }
 
 pub fn Backup.new(card: Card, of: CardId) -> Backup {
-  // Nothing is lost, even if cards get another field.
-  claim identical(result.as_card(card), card) and result.of == of
-
   Backup {
     id: card.id,
     of,
@@ -44,9 +41,7 @@ pub fn Backup.new(card: Card, of: CardId) -> Backup {
 
 // The card that this would be, in the place of the one in use.
 pub fn Backup.as_card(self, in_use: Card) -> Card {
-  // It takes these three from that card, and nothing else.
   claim (result.kind, result.day, result.nights) == (in_use.kind, in_use.day, in_use.nights)
-  claim identical(Backup(result, @of), self)
 
   Card {
     id: @id,
@@ -64,6 +59,13 @@ pub fn Backup.as_card(self, in_use: Card) -> Card {
     asked_on: @asked_on,
     agreed: @agreed,
   }
+}
+
+// A card loses nothing as a backup, even if cards get another field. Nor does a backup take any
+// answer from the card in use.
+pub proof fn each_keeps_its_own(card: Card, backup: Backup) {
+  claim identical(Backup(card, backup.of).as_card(card), card)
+  claim identical(Backup(backup.as_card(card), backup.of), backup)
 }
 
 // The backups of a card that's switched away from go on to stand beside the one that replaces it.

@@ -94,6 +94,7 @@ pub proof fn never_stranded(trip: Trip, index: Int) {
 pub proof fn backups_change_no_day(trip: Trip, other: Trip, index: Int) {
   require trip.details == other.details and trip.traveler == other.traveler
   require identical(trip.cards, other.cards)
+  require Day.of(trip, index) returns _ and Day.of(other, index) returns _
 
   claim identical(Day.of(trip, index), Day.of(other, index))
   claim trip.day_count() == other.day_count()

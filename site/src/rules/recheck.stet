@@ -55,8 +55,7 @@ pub fn recheck(trip: Trip, traveler: Traveler) -> Recheck {
   parts = tried.parts()
   Recheck {
     changed_parts: changed(parts, trip),
-    changed_backups: tried.with_backups(parts)
-      .filter(part => part.is_backup() and has_changed(part, trip.traveler)),
+    changed_backups: changed_backups(tried, parts, trip.traveler),
     confirmed_days: days_of(tried).count(day => day.is_confirmed()),
   }
 }
@@ -72,6 +71,24 @@ fn changed(parts: [Part], trip: Trip) -> List<Part> {
   }
 
   parts.filter(part => not stand_alike(part, trip.part(part.card)))
+}
+
+fn changed_backups(tried: Trip, parts: [Part], traveler: Traveler) -> List<Part> {
+  proved require every part in parts { part.traveler == tried.traveler }
+  claim every part in result {
+    part.is_backup() and part.traveler == tried.traveler and has_changed(part, traveler)
+  }
+
+  claim every in_use in parts {
+    every backup in tried.backups {
+      part = in_use.for_backup(backup)
+      if backup.of == in_use.card.id and has_changed(part, traveler) {
+        any it in result { identical(it, part) }
+      }
+    }
+  }
+
+  tried.with_backups(parts).filter(part => part.is_backup() and has_changed(part, traveler))
 }
 
 // Whether its standing was different with the old chair.

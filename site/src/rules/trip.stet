@@ -484,37 +484,42 @@ spec fn Trip.holds(self, offer: Backup) -> Bool {
     or @backups.any(backup => identical(Backup { ..backup, of: offer.of }, offer))
 }
 
+// The card at `position` and the backup at `slot` have traded places, and nothing else has moved.
+spec fn have_traded(was: Trip, now: Trip, position: Int, slot: Int) -> Bool {
+  (card, chosen) = (was.cards[position], was.backups[slot])
+  now.cards.size == was.cards.size
+    and now.backups.size == was.backups.size
+    and identical(now.cards[position], chosen.as_card(card))
+    and identical(now.backups[slot], Backup(card, chosen.id))
+    and every i, other in was.cards { i == position or identical(now.cards[i], other) }
+    and every i, other in was.backups {
+      i == slot or identical(now.backups[i], other.following(card.id, chosen.id))
+    }
+}
+
 // The trip once this backup has traded places with its card. Each takes its id along, so to the
 // transfers beside it the stop has become another card.
 pub fn Trip.switched_to(self, id: CardId) -> Trip {
   claim identical(result, Trip { ..self, cards: result.cards, backups: result.backups })
-  claim result.cards.size == @cards.size and result.backups.size == @backups.size
   claim if @backups.all(backup => backup.id != id) { identical(result, self) }
   claim every slot, chosen in @backups {
     every position, card in @cards {
-      if chosen.id == id and chosen.of == card.id {
-        identical(result.cards, @cards.with_item_at(position, chosen.as_card(card)))
-          and identical(result.backups[slot], Backup(card, id))
-          and every i, other in @backups {
-            i == slot or identical(result.backups[i], other.following(card.id, id))
-          }
-      }
+      if chosen.id == id and chosen.of == card.id { have_traded(self, result, position, slot) }
     }
   }
 
   // No answer is lost, made up, or handed to another supplier or room.
   claim every offer: Backup { result.holds(offer) == @holds(offer) }
 
-  slot = @backups.find_where(backup => backup.id == id) else return self
-  chosen = @backups[slot]
-  position =
-    @cards.find_where(card => card.id == chosen.of) else panic("a backup is deleted with its card")
-
-  card = @cards[position]
-  var cards = copy @cards, backups = @backups.map(other => other.following(card.id, id))
-  cards[position] = chosen.as_card(card)
-  backups[slot] = Backup(card, id)
-  Trip { ..self, cards, backups }
+  chosen = @backup(id) else return self
+  card = @card(chosen.of) else panic("a backup is deleted with its card")
+  Trip {
+    ..self,
+    cards: @cards.map(other => if other.id == card.id { chosen.as_card(card) } else { other }),
+    backups: @backups.map(other => {
+      if other.id == id { Backup(card, id) } else { other.following(card.id, id) }
+    }),
+  }
 }
 
 // Switching back leaves every card, route and yes as it was.
@@ -538,13 +543,14 @@ pub proof fn canceled_for_good(trip: Trip, backup: Backup) {
 // Records that the supplier was asked about this card or backup.
 pub fn Trip.mark_as_asked(edit self, id: CardId, today: Date) {
   // A backup's yes is then on no card and no backup, so no switch can bring it back.
-  claim every i, backup in old @backups {
-    if backup.id == id {
-      identical(@cards, old @cards) and identical(@backups, (old @backups).with_item_at(i, Backup {
-        ..backup,
-        asked_on: today,
-        agreed: none,
-      }))
+  claim every i, was in old @backups {
+    if was.id == id {
+      now = @backups[i]
+      now.agreed is none
+        and now.asked_on == today
+        and identical(was, Backup { ..now, asked_on: was.asked_on, agreed: was.agreed })
+        and identical(@backups, (old @backups).with_item_at(i, now))
+        and identical(@cards, old @cards)
     }
   }
 
@@ -565,6 +571,14 @@ pub fn Trip.with_backups(self, parts: [Part]) -> List<Part> {
   claim every part in parts {
     every backup in @backups {
       backup.of != part.card.id or any it in result { identical(it, part.for_backup(backup)) }
+    }
+  }
+
+  claim every it in result {
+    any part in parts {
+      identical(it, part) or any backup in @backups {
+        backup.of == part.card.id and identical(it, part.for_backup(backup))
+      }
     }
   }
 

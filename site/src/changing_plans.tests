@@ -4,8 +4,9 @@ import json
 import random
 import test_tabs { BrowserTab, css, open_blank_tab }
 import ./helpers {
-  curb, fill_in, gate, mark_as_asked, rename_supplier, set_first_day, tick_confirmation,
+  curb, fill_in, gate, mark_as_asked, rename_supplier, set_first_day, tick_confirmation, use_backup,
 }
+import ./rules/backup { Backup }
 import ./rules/card { Card }
 import ./rules/examples { agreed_trip, figure, roomy }
 import ./rules/shelf { Shelf }
@@ -19,9 +20,11 @@ const later_day_choices = ["Day 1 · Mon, May 10", "Day 2 · Tue, May 11"]
 
 type Who = museum | van | ferry
 
-// `firm` says who the supplier really is, whatever they're called.
+// `firm` says who the supplier really is, whatever they're called. The museum and the ferry each
+// begin with a backup, which `is_second` tells from the first card.
 data Stop {
   who: Who,
+  is_second: Bool = false,
   day: Int = 0,
   title: Text,
   supplier: Text,
@@ -30,13 +33,14 @@ data Stop {
 }
 
 // All that the driver is told.
-data Booking { day: Int, is_a_week_later: Bool, stops: List<(Who, Text, Text)?> }
+data Booking { day: Int, is_a_week_later: Bool, stops: List<(Who, Bool, Text, Text)?> }
 
 data Model {
   stops: List<Stop>,
+  backups: List<Stop>,
   is_a_week_later: Bool = false,
   street_figures: List<Text> = ["100", "0", "100"],
-  measured_between: List<(Who, Int)?> = [],
+  measured_between: List<(Who, Bool, Int)?> = [],
   yes: Booking? = none,
 }
 
@@ -46,6 +50,7 @@ type Entry = nothing | street_figure(Int, Text) | ramp_figure | unit | asked_on
 type Step =
   | send(Who)
   | swap(Who, Text)
+  | switch(Who)
   | rename(Who)
   | retitle(Who)
   | move_dates
@@ -65,15 +70,15 @@ fn Model.neighbors(self) -> List<Stop?> {
   [day[..position].last(), day.get(position + 1)]
 }
 
-fn Model.route(self) -> List<(Who, Int)?> {
-  @neighbors().map(stop => stop.map(it => (it.who, it.firm)))
+fn Model.route(self) -> List<(Who, Bool, Int)?> {
+  @neighbors().map(stop => stop.map(it => (it.who, it.is_second, it.firm)))
 }
 
 fn Model.booking(self) -> Booking {
   Booking {
     day: @stops[@position(:van)].day,
     is_a_week_later: @is_a_week_later,
-    stops: @neighbors().map(stop => stop.map(it => (it.who, it.title, it.supplier))),
+    stops: @neighbors().map(stop => stop.map(it => (it.who, it.is_second, it.title, it.supplier))),
   }
 }
 
@@ -128,6 +133,13 @@ fn change_plan(tab: BrowserTab, edit model: Model, step: Step, serial: Int) {
       }
 
       stop.supplier = name
+    }
+    :switch(who) => {
+      (position, backup) = (model.position(who), copy model.backups[Int(who)])
+      source: Text = if backup.supplier == "" { "" } else { " from {backup.supplier}" }
+      use_backup(tab, "{backup.title} (backup{source})")
+      model.backups[Int(who)] = model.stops[position]
+      model.stops[position] = Stop { ..backup, day: model.stops[position].day }
     }
     :rename(who) => {
       edit stop = model.stops[model.position(who)]
@@ -186,7 +198,7 @@ fn take_step(tab: BrowserTab, edit model: Model, edit past: List<Model>, step: S
 
 fn draw_step(edit rng: random.Rng) -> Step {
   who = [Who.museum, :ferry][rng.below(2)]
-  match rng.below(24) {
+  match rng.below(27) {
     0..=1 => :send(who)
     2..=4 => :swap(who, ["Alfa", "Bravo", ""][rng.below(3)])
     5 => :rename(who)
@@ -200,6 +212,7 @@ fn draw_step(edit rng: random.Rng) -> Step {
     17..=19 => :mark_letter
     20..=21 => :van_form(:asked_on, rng.chance(0.4))
     22 => :undo
+    23..=25 => :switch(who)
     else => :reload
   }
 }
@@ -208,7 +221,7 @@ fn draw_step(edit rng: random.Rng) -> Step {
 fn way_back(model: Model, step: Step) -> Step? {
   match step {
     :swap(who, _) => :swap(who, model.stops[model.position(who)].supplier)
-    :send(_) | :retitle(_) | :move_dates => step
+    :send(_) | :switch(_) | :retitle(_) | :move_dates => step
     :van_form(_, true) => :van_form(:nothing, true)
     else => none
   }
@@ -224,8 +237,14 @@ fn open_trip() -> (BrowserTab, Model) {
     Card { ..roomy(3, :transfer, "ferry"), supplier: "Alfa" },
   ]
 
+  // Each backup has its card's own title and supplier, so only the card tells them apart.
+  var trip = agreed_trip(cards, days: 2)
+  for card in [cards[0], cards[2]] {
+    trip.put_backup(Backup(Card { ..card, id: card.id + 3 }, card.id))
+  }
+
   tab = open_blank_tab()
-  tab.store(:local, "trips", json.encode(Shelf { open: agreed_trip(cards, days: 2) }))
+  tab.store(:local, "trips", json.encode(Shelf { open: trip }))
   tab.visit("/")
   stops = Who.all.map(who => Stop {
     who,
@@ -233,7 +252,7 @@ fn open_trip() -> (BrowserTab, Model) {
     supplier: cards[Int(who)].supplier,
   })
 
-  model = Model { stops }
+  model = Model { stops, backups: stops.map(stop => Stop { ..stop, is_second: true }) }
   (tab, Model { ..model, measured_between: model.route(), yes: model.booking() })
 }
 
@@ -257,7 +276,8 @@ test "a van has just the answers that are about the plan as it stands" {
 // Drawn steps seldom do all three of these in a row.
 test "whatever is done between a change and its way back, only the right answers return" {
   set_time_limit(120s)
-  change: Step = each(:move_dates, :swap(:museum, "Bravo"), :van_form(:nothing, true))
+  change: Step =
+    each(:move_dates, :swap(:museum, "Bravo"), :switch(:museum), :van_form(:nothing, true))
   between: Step = each(
     :reload,
     :mark_letter,

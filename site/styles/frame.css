@@ -52,6 +52,10 @@ h1, h2, h3, p, small, dl { margin: 0 }
   .app .sortable-row { break-inside: avoid }
   .part, .backup { break-inside: avoid }
 
+  /* In a grid, Chromium can leave a day's sheet blank when it follows a day that only just fits. */
+  .app .days { display: block }
+  .day + .day { margin-top: 1.25rem }
+
   /* A letter may be handed over, so its sheets have nothing about the traveler or anyone else. */
   .inquiry { break-before: page }
 }

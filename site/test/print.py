@@ -43,8 +43,28 @@ def card(number):
     }
 
 
+def backup(number):
+    """Card 02 has more backups than fit on a sheet. The last five are still to be canceled."""
+    it = {key: value for key, value in card(number).items() if key not in ("kind", "day")}
+    if number <= 85:
+        return {**it, "of": 2}
+
+    yes = {"supplier": it["supplier"], "first_date": "2027-05-03", "last_date": "2027-05-03"}
+    return {**it, "of": 2 * (number - 70), "agreed": yes}
+
+
+def with_route(it):
+    """A transfer's own spots count only between the stops that it has."""
+    stops = {other["id"] for other in CARDS if other["day"] == it["day"]}
+    ends = {"from": it["id"] - 1, "to": it["id"] + 1}
+    route = {side: {"id": stop, "venue": 0} for side, stop in ends.items() if stop in stops}
+    return {**it, "measured_for": route}
+
+
 CARDS = [card(number) for number in range(1, 61)]
+BACKUPS = [backup(number) for number in range(61, 91)]
 TRIP = {
+    "stet_version": 2,
     "details": {"title": "A long trip", "start": "2027-05-03", "planned_days": 12},
     "traveler": {
         "name": "Ada Quill",
@@ -54,8 +74,9 @@ TRIP = {
         "chair_weight": figure(148, "kg"),
         "body_weight": figure(62, "kg"),
     },
-    "cards": CARDS,
-    "next_id": 61,
+    "cards": [with_route(it) for it in CARDS],
+    "backups": BACKUPS,
+    "next_id": 91,
 }
 
 
@@ -79,6 +100,16 @@ def check_cards(sheets, heading):
 
 def check_days(sheets, _):
     yield from check_cards(sheets, lambda it: f"{it['title']} {it['supplier']} Asked")
+    for it in BACKUPS:
+        number = it["id"]
+        whole = f"BACKUP {it['title']} {it['supplier']} Asked Sill {number}: {number} cm too high"
+        if "agreed" in it:
+            whole += "Still to be canceled: May 3, 2027"
+        if sum(sheet.count(squeezed(whole)) for sheet in sheets) != 1:
+            yield f"the backup {it['title']} isn't printed once and whole"
+
+    if any(squeezed(button) in "".join(sheets) for button in ["Add backup", "Use this one"]):
+        yield "a button is printed"
 
 
 def check_board(sheets, _):
@@ -87,7 +118,7 @@ def check_board(sheets, _):
 
 def check_letters(sheets, browser):
     letters = shown(browser, ".letter")
-    if len(letters) != 31:
+    if len(letters) != 36:
         yield f"there are {len(letters)} letters"
 
     for letter in letters:
@@ -100,13 +131,20 @@ def check_letters(sheets, browser):
             yield f"sheet {number} has two suppliers' letters"
         if "Firm" in sheet and ("AdaQuill" in sheet or "62kg" in sheet):
             yield f"sheet {number} has a letter beside the traveler's name or weight"
+        if "backup" in sheet.lower():
+            yield f"sheet {number} tells a supplier of a backup"
 
 
 def check_figures(sheets, _):
-    for it in CARDS:
+    headings = [(it, f"{it['title']} {it['day'] + 1}") for it in CARDS]
+    for it in BACKUPS:
+        day = CARDS[it["of"] - 1]["day"]
+        headings.append((it, f"{it['title']} (backup from {it['supplier']}) {day + 1}"))
+
+    for it, heading in headings:
         number = it["id"]
         figures = f"{4 + number} cm 4 cm or less {number} cm too high"
-        row = f"{it['title']} {it['day'] + 1} Sill {number:02} {figures}"
+        row = f"{heading} Sill {number:02} {figures}"
         if not any(squeezed(row) in sheet for sheet in sheets):
             yield f"the misfit on {it['title']} isn't printed"
 

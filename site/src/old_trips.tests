@@ -1,4 +1,4 @@
-// Trips that were saved in the first format, whose cards didn't record their routes.
+// Trips that earlier versions saved. They have no backups, and the first didn't record routes.
 import test_tabs { BrowserTab, css, open_blank_tab, open_tab }
 import ./helpers {
   confirm_day_one_at_miramar, fill_in, lapse_the_van_to_the_quay, lapsed, open_file,
@@ -9,6 +9,7 @@ with test_tabs
 
 // The sample, just as that version of the page saved it as a file.
 const old_sample: [u8] = embed "golden/sample_v1.json"
+const sample_before_backups: [u8] = embed "golden/sample_v2.json"
 
 fn open_old_sample(is_from_file: Bool, saved: [u8] = old_sample) -> BrowserTab {
   tab = open_blank_tab()
@@ -23,7 +24,7 @@ fn open_old_sample(is_from_file: Bool, saved: [u8] = old_sample) -> BrowserTab {
 }
 
 test "an old trip opens with every card and every day as they were" {
-  tab = open_old_sample(each(false, true))
+  tab = open_old_sample(each(false, true), each(old_sample, sample_before_backups))
   expect verdicts(tab) == ["Confirmed", "Doesn't fit", "Has a gap", "Needs dates"]
   expect tab.texts(css(".part .stage")) == [
     "Confirmed", "Confirmed", "Confirmed", "Measured", "Suggested", "Confirmed", "Asked",

@@ -40,9 +40,9 @@ src/app.stet, caught by undo.tests
 - :redo => store.step_forward()
 + :redo => store.step_back()
 
-src/store.stet, caught by questions.tests
-- it.put(it.part(card).asked(asked_on))
-+ it.put(Card { ..card, asked_on, agreed: it.terms(card) })
+src/rules/trip.stet, caught by questions.tests
+- @put(@part(card).asked(today))
++ @put(Card { ..card, asked_on: today, agreed: @terms(card) })
 
 src/store.stet, caught by questions.tests
 - locale.local_date(Clock.now()) else time.date(Clock.now())
@@ -134,7 +134,7 @@ src/views/inquiries.stet, caught by questions.tests
 
 src/views/inquiries.stet, caught by questions.tests
 - <p class="letter">{@text}</p>
-+ <p class="letter">{subject}</p>
++ <p class="letter">{subject(inquiry)}</p>
 
 src/views/inquiries.stet, caught by questions.tests
 - for part in inquiry.parts key
@@ -356,9 +356,9 @@ src/rules/card.stet, caught by the proof of Trip.terms
 - supplier: @supplier,
 + supplier: "",
 
-src/store.stet, caught by confirmations.tests
-- it.put(it.part(card).asked(asked_on))
-+ it.put(Card { ..card, asked_on })
+src/rules/trip.stet, caught by confirmations.tests
+- @put(@part(card).asked(today))
++ @put(Card { ..card, asked_on: today })
 
 src/forms/card_form.stet, caught by confirmations.tests
 - trip.part(draft.original).has_lapsed()
@@ -367,3 +367,45 @@ src/forms/card_form.stet, caught by confirmations.tests
 src/forms/trip_file.stet, caught by trips.tests
 - if @refused.is_empty() { editor.close() }
 + if not @added.is_empty() { editor.close() }
+
+# These would lose a backup's answers, or confirm a booking that was canceled.
+
+src/rules/backup.stet, caught by the proof of each_keeps_its_own
+- has_no_lift: @has_no_lift,
++ has_no_lift: in_use.has_no_lift,
+
+src/rules/trip.stet, caught by the proof of Trip.switched_to
+- { Backup(card, id) }
++ { Backup(Card { ..card, agreed: none }, id) }
+
+src/rules/part.stet, caught by the proof of Part.asked
+- if @is_backup() { card.agreed = none }
++ if @is_backup() { card.withdraw_yes() }
+
+src/rules/part.stet, caught by rules/switching.tests
+- if @is_backup() { @card.agreed } else { none }
++ if @card.agreed?.is_withdrawn == false and @is_backup() { @card.agreed } else { none }
+
+src/forms/card_form.stet, caught by canceling.tests
+- draft.settle_yes(draft.settle_figures(part), false)
++ draft.settle_figures(part)
+
+src/views/letter.stet, caught by canceling.tests
+- part.to_cancel() else part.terms
++ part.terms
+
+src/forms/card_form.stet, caught by canceling.tests
+- if not is_sure or store.trip != seen { return }
++ if not is_sure and store.trip == seen { return }
+
+src/forms/card_form.stet, caught by backups.tests
+- some(_) if @card.supplier.is_empty() => return
++ some(_) if @card.title.is_empty() => return
+
+src/views/part_card.stet, caught by backup_letters.tests
+- {full_title(part)}" on.click={editor.edit_card(part)}>
++ {full_title(part)}" on.click={editor.edit_card(part)}>{full_title(part)}
+
+styles/frame.css, caught by print.py
+- .app .days { display: block }
++ .app .days { display: grid }

@@ -8,7 +8,7 @@ experimental, and has only been tried in Chromium.
     stet run --watch          # serves it, with Node 22.15 or later
     stet prove                # proves the claims
     stet test --scripts       # runs the tests, some of which need Chromium and Python 3
-    slow/plant_mistakes.py    # sees that they catch some 90 planted mistakes, which is slow
+    slow/plant_mistakes.py    # sees that they catch some 100 planted mistakes, which is slow
 
 ## Open questions
 
@@ -120,7 +120,11 @@ the same one. A backup's title opens its form.
 - **Trips that an earlier version saved open as they were.** They don't record who gave a figure, for
   which route, or whether a supplier was asked after a lapse. So the page takes each card's answers to
   be for the supplier and the plan that it was saved with, and a lapsed yes can still come back.
-- **An earlier version can't read what this one saves,** so reload any tab that still has it open.
+- **An earlier version drops the backups when it saves,** or can't read the trip at all. So reload any
+  tab that still has one open.
+- **A backup's letter quotes its title,** which starts as its card's. Change one that names the card's
+  supplier, or that wouldn't tell two rooms in one hotel apart.
+- **A firm that drives to a stop and is also a backup for it** learns who's in use there, as any driver does.
 
 ## Its rules
 
@@ -135,7 +139,7 @@ Which two spellings are one supplier is left to Stet's `unicode.name_key`.
 | Doors and steps | A door fits exactly when it takes the chair plus its clearance, and so is wider than the chair. A step fits exactly when it's within the tolerance. | |
 | A typed number is kept | A decimal or a fraction that's accepted is kept exactly, and written back exactly. Any number below 100,000, in digits with up to four after a point, is accepted. | Which commas and fractions are accepted |
 | Conversion never favors the trip | The units have their exact ratios, and comparisons don't round. The words for a figure, a need and a margin are within a tenth of a unit of the truth, and never on the trip's side of it. So a misfit still reads as one. | The units' symbols, and that each view passes the right figure and says rightly whether it's a door, a step or a load |
-| A confirmed card | It's confirmed exactly when every spot fits and the supplier has agreed to its current terms. A move on the board changes no figure, and reaches Confirmed only if all of them fit. | That the form and the board record the terms that they showed |
+| A confirmed card | It's confirmed exactly when it's in use, every spot fits and the supplier has agreed to its current terms. A move on the board changes no figure, and reaches Confirmed only if all of them fit. | That the form and the board record the terms that they showed |
 | A confirmation lapses | The terms are just the supplier, the first and last dates, and the stops on each side of a transfer, by card, name and supplier. A card is never confirmed on a yes that was given for other terms. The yes counts again if its own come back, unless it was withdrawn. | How the terms are worded |
 | A booking that's let go | Recording that a supplier was asked withdraws a yes that has lapsed, and leaves one that stands. A withdrawn yes confirms nothing, whatever the plan becomes. | That the letter's button and the form use those rules, and that the form knows whether the yes had lapsed when it opened |
 | Figures stay with their route | A transfer's gate, curb and own spots count only between the cards and suppliers that are recorded with them. Stages, verdicts and questions use only the figures that count. Saving a stop gives it another supplier for this purpose exactly when it loses its answers. A figure that's typed counts on the route that's saved, and none from another route counts along with it. Copying brings no figure but the ramp's. | That new dates and titles leave a route as it was, that putting the cards back restores it, and that the form previews the route that it saves |
@@ -143,15 +147,21 @@ Which two spellings are one supplier is left to Stet's `unicode.name_key`.
 | Editing the plan | Saving, moving or deleting a card leaves the others as they were, and in their order. A moved card changes only its day, and lands where it was sent. A new card, or one that's given another day in its form, goes last, or just before the card of that day that it was meant to precede. | That a drag or a gap's button names the right place |
 | The weakest link | It's a misfit whenever the day has one, and otherwise a gap whenever it has one. It's an unconfirmed date only if every measurement fits, and a fit only if the day is confirmed. | The ranking among margins |
 | Answers stay with their supplier | A replaced or erased supplier's answers are dropped, unless it's marked as renamed, and typing the old name back restores those that weren't changed under it. An answer is on the card as soon as it's entered. Whatever name is typed afterward, entering or correcting an answer changes no other, what's entered under a new name is kept under any but the old one, copied figures count only for their ride's supplier, and picking a unit adds or changes no number. A confirmation that's ticked is in the name that's saved. | That the form tells a typed number from a picked unit, which rides it offers to copy, that their own spots come too, and that it shows and saves that card |
-| Questions | A card asks for each missing figure, and for none that was given and still counts. It asks for another way at each misfit, and for dates exactly when they aren't agreed and nothing is known not to fit. Each card with open questions is in exactly one letter, which is its own supplier's. | The letters' words, and that they give away neither the traveler's name nor their own weight |
-| A new chair | The preview counts the days that the trip with that chair has confirmed. It lists just the cards whose standing changes, each as it would then be. So no card starts or stops being a misfit or confirmed without being listed. | That the form previews and saves the same chair |
+| Questions | A card in use asks for each missing figure, and for none that was given and still counts. It asks for another way at each misfit, and for dates exactly when they aren't agreed and nothing is known not to fit. Each card or backup with open questions is in exactly one letter, which is its own supplier's. | The letters' words, and that they give away neither the traveler's name nor their own weight |
+| A new chair | The preview counts the days that the trip with that chair has confirmed. It lists just the cards whose standing changes, each as it would then be. So no card starts or stops being a misfit or confirmed without being listed. It also lists each backup whose standing changes. | That the form previews and saves the same chair |
+| Backups change no day | Two trips that differ only in their backups have the same days, link for link, and so the same verdicts, gaps, routes and bookings. Saving a backup changes no card and no other backup. | That each view draws the days from those alone |
+| A backup | It has its card's kind, day, nights and route, is judged against the same chair, and is never confirmed. Deleting a card deletes its backups, and no others. | What it starts with, and that its form demands a supplier |
+| Switching | The backup and its card trade places, and the other backups keep their order. Every title, supplier, spot and answer stays together under its own id, and none is lost or added. Switching straight back gives the very same trip. | That the transfers beside it lose and regain their answers with other changes in between, and that it's one step of Undo |
+| The offer of a switch | It's made exactly when the weakest link is a misfit and one of that card's backups fits everywhere. It's the first of those whose tightest fit ranks highest. | The ranking among margins |
+| A backup's questions | With a yes on record, its one question is to cancel those terms, and nobody else is asked to cancel. Otherwise it asks for each missing figure, or for nothing if it has a misfit. It never asks for dates. | The letters' words, and that they mention no backup and no other supplier for that card |
+| A canceled booking | Recording that a backup's supplier was asked removes their yes, by the letter's rule or the form's. A backup with no yes isn't confirmed by being put to use. Each booking that a deletion would lose is in the list to warn of. | That the letter's button and the form use those rules, and that the warning is shown first |
 | Deleting a trip | The page calls its function for that only after a yes. This rests on Stet's experimental model of a page. | That it's the trip which was asked about |
 
-When a saved trip is read, it's checked at run time that its figures are in range and that no two of
-its cards share an id.
+When a saved trip is read, it's checked at run time that its figures are in range, that no two of
+its cards or backups share an id, and that each backup has its card.
 
 What the page draws, its forms, dragging, undo, storage, files and old trips are only tested. So is printing,
-by reading the text back from Chromium's PDF of each view of a 60-card trip. Nothing can check that a
+by reading the text back from Chromium's PDF of each view of a trip with 60 cards and 30 backups. Nothing can check that a
 supplier measured correctly.
 
 ## Where the brief was silent

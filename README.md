@@ -10,16 +10,6 @@ experimental, and has only been tried in Chromium.
     stet test --scripts       # runs the tests, some of which need Chromium and Python 3
     slow/plant_mistakes.py    # sees that they catch some 100 planted mistakes, which is slow
 
-## Open questions
-
-1. **Should a request to cancel a ride name a stop that's no longer in use?** Drivers' letters name
-   only the stops in use, but a cancellation gives the booking as it was agreed. Where those clash,
-   it gives the agreed stops, which that driver already knows.
-2. **Should switching wait until the card in use names a supplier?** Today it doesn't, so that card
-   becomes a backup with none. It keeps its answers, and its form can't be saved until it has one.
-3. **Should a backup's supplier be replaceable while their booking is still to be canceled?** Today it
-   is, and that drops the request with their other answers. The form warns of it before Save.
-
 ## Using it
 
 It opens on a made-up trip. Start your own from **Trips**, which also saves and opens files.
@@ -37,6 +27,20 @@ Drop several at once, and it adds each saved trip and names each file that isn't
 **Printing** gives the view that's open. No card is cut in two, and Figures prints every row that its
 search and filters leave. Each letter has sheets of its own, which don't show the traveler's name or
 own weight.
+
+## Numbers
+
+- **What the page works out is rounded:** a converted figure, what the traveler needs, and a margin.
+  Inches go in quarters, as in "32¼ in" and "¾ in", pounds and kilograms are whole, and centimeters
+  go in tenths. That holds in every view, form and letter, and on paper.
+- **It's rounded against the trip.** A door, a limit, the step that the chair takes and room to spare
+  go down. A step, the width and weight that are needed, and a shortfall go up. So a bare fit reads
+  "0 in to spare", and a near miss "¼ in too narrow". Whether it fits is decided without rounding.
+- **A figure that's shown in the unit that you typed it in keeps all of its digits,** as a decimal.
+  So do the traveler's own figures. The step that they need is their tolerance itself, so one of
+  1.3 in reads "1.3 in or less". The door and the limit that they need are sums, and are rounded.
+- **A figure's box** takes 82, 81.5 or 31 7/8. It also takes ¼, ½ or ¾, alone or after a whole
+  number, with or without a space between. "31½" is then shown as 31.5.
 
 ## Changing a supplier
 
@@ -105,9 +109,12 @@ the same one. A backup's title opens its form.
 - **"Use this one" trades its place with the card's,** as one step of Undo. Each keeps its title, spots
   and answers. For the transfers beside it the stop has become another card, even with the same
   supplier, and switching back is putting the cards back.
+- **You can switch away from a card that names no supplier.** It becomes a backup with none, which
+  keeps its answers, and its form can't be saved until it has one.
 - **A backup with a yes on record is still to be canceled,** even if the yes had lapsed or been
   withdrawn. Its one question asks for that, and gives the booking as it was agreed. Days says so, and
-  deleting the backup or its card warns you first.
+  deleting the backup or its card warns you first. A ride's request names the agreed stops, even one
+  that's no longer in use. Replacing the supplier drops the request, and the form warns of it before Save.
 - **Recording that they were asked ends that,** on the letter or by entering the date in the backup's
   form. Then only Undo brings the yes back. Until then, switching back restores it if its terms stand.
 

@@ -45,11 +45,25 @@ spec fn fraction_meant(text: [u8]) -> Ratio? {
   Ratio { top: value_of_digits(whole, 10) * bottom + value_of_digits(above, 10), bottom }
 }
 
+// The same for "½", "31½" or "31 ½". It's none for a text that doesn't end in ¼, ½ or ¾.
+spec fn quarters_meant(text: [u8]) -> Ratio? {
+  if text.strip_suffix("¼") is some(before) { return with_quarters(before, 1) }
+  if text.strip_suffix("½") is some(before) { return with_quarters(before, 2) }
+  with_quarters(try text.strip_suffix("¾"), 3)
+}
+
+spec fn with_quarters(before: [u8], quarters: Int) -> Ratio? {
+  whole = before.strip_suffix(" ") else before
+  if not are_digits(whole) { return none }
+  Ratio { top: value_of_digits(whole, 10) * 4 + quarters, bottom: 4 }
+}
+
 spec fn is_exactly(number: Ratio?, parts: Int) -> Bool {
   number is some(it) and it.bottom > 0 and it.top * parts_in_one == parts * it.bottom
 }
 
 spec fn number_meant(text: [u8]) -> Ratio? {
+  if quarters_meant(text) is some(number) { return number }
   if text.has('/') { fraction_meant(text) } else { decimal_meant(text) }
 }
 
@@ -148,4 +162,46 @@ fn read_fraction(text: Str) -> Int? {
   // "31/2" is more likely to be a slip for "3 1/2" than to mean fifteen and a half.
   if top >= bottom or top * parts_in_one % bottom != 0 { return none }
   whole * parts_in_one + top * parts_in_one / bottom
+}
+
+// What a figure's box holds. It takes ¼, ½ and ¾ too, which a saved amount never has.
+pub data TypedAmount { amount: Amount }
+
+pub TypedAmount is Shown {
+  fn text(self) -> Text { "{@amount}" }
+}
+
+pub TypedAmount is FromText {
+  misfit = "Type a number such as 82, 81.5 or 31 7/8."
+
+  fn read(text: Str) -> TypedAmount? {
+    claim if result is some(typed) { parts_meant(text.trim()) == typed.amount.parts }
+    claim if is_plain(text.trim()) { result is not none }
+
+    if Amount.read(text) is some(amount) { return TypedAmount { amount } }
+    parts = try read_quarters(text.trim())
+    proof exact_is_meant(text.trim(), parts)
+    TypedAmount { amount: Amount { parts: try Parts.of(parts) } }
+  }
+}
+
+// Reads "½", "31½" or "31 ½".
+fn read_quarters(text: Str) -> Int? {
+  claim if result is some(parts) { is_exactly(quarters_meant(text), parts) }
+
+  for quarters in 1..=3 {
+    before = text.strip_suffix(quarter_sign(quarters)) else continue
+    digits = before.strip_suffix(" ") else before
+    whole = if digits.is_empty() { 0 } else { try read_digits(digits) }
+    return whole * parts_in_one + quarters * parts_in_one / 4
+  }
+
+  none
+}
+
+table quarter_sign(quarters: Int) -> Str {
+  1    => "¼"
+  2    => "½"
+  3    => "¾"
+  else => ""
 }

@@ -1,6 +1,6 @@
 // Whether one measurement suits the traveler, and how to show it without flattering it.
 import ./traveler { Gauge, Traveler }
-import ./units { Figure, System, Unit, ticks_meant, to_tenths, usual_unit, write_tenths }
+import ./units { Figure, Rounding, System, Unit, ticks_meant, to_tenths, usual_unit, write_tenths }
 
 // The amounts are in ticks.
 pub type Verdict = fits(spare: Int) | misfit(shortfall: Int) | unknown
@@ -75,23 +75,26 @@ pub proof fn rounding_never_flatters(measured: Int, need: Int, gauge: Gauge, uni
   claim if gauge != :step and measured < need { shown < wanted }
 }
 
-// The text is in this unit, and says no more than the true size, but is within a tenth of it.
-spec fn is_rounded_down(text: [u8], ticks: Int, unit: Unit) -> Bool {
-  ticks_meant(text, unit) is some(shown) and shown <= ticks and 10 * (ticks - shown) < one(unit)
+// The text is in this unit, and is on that side of the true size, but within a tenth of it.
+spec fn is_rounded(text: [u8], ticks: Int, unit: Unit, rounding: Rounding) -> Bool {
+  shown = ticks_meant(text, unit) else return false
+  error = if rounding == :down { ticks - shown } else { shown - ticks }
+  0 <= 10 * error < one(unit)
 }
 
-spec fn is_rounded_up(text: [u8], ticks: Int, unit: Unit) -> Bool {
-  ticks_meant(text, unit) is some(shown) and shown >= ticks and 10 * (shown - ticks) < one(unit)
+// The text says exactly this figure, in its own unit.
+spec fn is_as_typed(text: [u8], figure: Figure) -> Bool {
+  ticks_meant(text, figure.unit) == figure.ticks()
 }
 
 spec fn one(unit: Unit) -> Int { 10_000 * unit.ticks }
 
 pub fn write_measured(figure: Figure, gauge: Gauge, system: System) -> Text {
   spec shown_in = usual_unit(system, figure.unit.dimension)
-  claim if gauge == :step {
-    is_rounded_up(result, figure.ticks(), shown_in)
+  claim if figure.unit == shown_in {
+    is_as_typed(result, figure)
   } else {
-    is_rounded_down(result, figure.ticks(), shown_in)
+    is_rounded(result, figure.ticks(), shown_in, if gauge == :step { :up } else { :down })
   }
 
   unit = usual_unit(system, figure.unit.dimension)
@@ -99,16 +102,37 @@ pub fn write_measured(figure: Figure, gauge: Gauge, system: System) -> Text {
   write_tenths(measured_tenths(figure.ticks(), gauge, unit), unit)
 }
 
-pub fn write_need(ticks: Int, gauge: Gauge, system: System) -> Text {
-  spec shown_in = usual_unit(system, gauge.dimension)
-  claim if gauge == :step {
-    is_rounded_down(result, ticks, shown_in)
+// Writes one of the traveler's own figures.
+pub fn write_own(figure: Figure, gauge: Gauge, system: System) -> Text {
+  spec shown_in = usual_unit(system, figure.unit.dimension)
+  claim if figure.unit == shown_in {
+    is_as_typed(result, figure)
   } else {
-    is_rounded_up(result, ticks, shown_in)
+    is_rounded(result, figure.ticks(), shown_in, if gauge == :step { :down } else { :up })
   }
 
+  unit = usual_unit(system, figure.unit.dimension)
+  if figure.unit == unit { return figure.text() }
+  write_tenths(need_tenths(figure.ticks(), gauge, unit), unit)
+}
+
+// A width or a load is a sum, so it's always rounded. A step's need is the tolerance itself.
+pub fn write_need(traveler: Traveler, gauge: Gauge, system: System) -> Text? {
+  spec shown_in = usual_unit(system, gauge.dimension)
+  claim (result is none) == (traveler.need(gauge) is none)
+  claim if result is some(text) and traveler.need(gauge) is some(ticks) {
+    if gauge == :step
+        and traveler.step_tolerance is some(tolerance)
+        and tolerance.unit == shown_in {
+      is_as_typed(text, tolerance)
+    } else {
+      is_rounded(text, ticks, shown_in, if gauge == :step { :down } else { :up })
+    }
+  }
+
+  if gauge == :step { return write_own(try traveler.step_tolerance, gauge, system) }
   unit = usual_unit(system, gauge.dimension)
-  write_tenths(need_tenths(ticks, gauge, unit), unit)
+  write_tenths(need_tenths(try traveler.need(gauge), gauge, unit), unit)
 }
 
 // The same holds of the very words that the page shows, in either system.
@@ -118,10 +142,11 @@ pub proof fn misfit_never_reads_as_fit(
   figure: Figure,
   system: System,
 ) {
-  claim if judge(traveler, gauge, figure) is :misfit(_) and traveler.need(gauge) is some(need) {
+  claim if judge(traveler, gauge, figure) is :misfit(_) {
     unit = usual_unit(system, gauge.dimension)
     ticks_meant(write_measured(figure, gauge, system), unit) is some(shown)
-      and ticks_meant(write_need(need, gauge, system), unit) is some(wanted)
+      and write_need(traveler, gauge, system) is some(need)
+      and ticks_meant(need, unit) is some(wanted)
       and if gauge == :step { shown > wanted } else { shown < wanted }
   }
 }
@@ -137,9 +162,9 @@ pub fn Verdict.text(self, gauge: Gauge, system: System) -> Text {
   spec shown_in = usual_unit(system, gauge.dimension)
   claim match self {
     :fits(spare) => result.bytes.strip_suffix(" to spare") is some(size)
-      and is_rounded_down(size, spare, shown_in)
+      and is_rounded(size, spare, shown_in, :down)
     :misfit(shortfall) => result.bytes.strip_suffix(" " + fault(gauge).bytes) is some(size)
-      and is_rounded_up(size, shortfall, shown_in)
+      and is_rounded(size, shortfall, shown_in, :up)
     :unknown => result == "not known"
   }
 

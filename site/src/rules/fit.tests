@@ -31,10 +31,22 @@ test "every converted figure is rounded against the trip" {
   expect write_measured(figure("80 cm"), :width, :imperial) == "31.4 in"
   expect write_measured(figure("2.6 cm"), :step, :imperial) == "1.1 in"
   expect write_measured(figure("500 lb"), :load, :metric) == "226.7 kg"
-  expect write_need(figure("75 cm").ticks(), :width, :imperial) == "29.6 in"
-  expect write_need(figure("4 cm").ticks(), :step, :imperial) == "1.5 in"
-  expect write_need(figure("200 kg").ticks(), :load, :imperial) == "441 lb"
+  expect write_need(ada(), :width, :imperial) == "29.6 in"
+  expect write_need(ada(), :step, :imperial) == "1.5 in"
+  expect write_own(figure("200 kg"), :load, :imperial) == "441 lb"
   expect verdict(:width, "80 cm", system: :imperial) == "1.9 in to spare"
+}
+
+test "a figure keeps all of its digits in the unit that it was typed in" {
+  (text, gauge, system) = each(
+    ("31.3125 in", Gauge.width, System.imperial),
+    ("1.5 in", :step, :imperial),
+    ("150.05 lb", :load, :imperial),
+    ("4.25 cm", :step, :metric),
+    ("68.75 kg", :load, :metric),
+  )
+  expect write_measured(figure(text), gauge, system) == text
+  expect write_own(figure(text), gauge, system) == text
 }
 
 test "a figure that's missing on either side is unknown" {

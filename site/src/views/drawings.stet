@@ -1,6 +1,6 @@
 // Pictures of a measurement beside the traveler's own figures, with the two to the same scale.
 // They use floats, so nothing here decides whether something fits.
-import ../rules/fit { write_measured, write_need }
+import ../rules/fit { write_measured, write_own }
 import ../rules/part { Finding }
 import ../rules/traveler { Gauge, Traveler }
 import ../rules/units { Figure }
@@ -14,7 +14,7 @@ pub view FindingDrawing(finding: Finding, traveler: Traveler) {
   <svg class="drawing" viewBox="-130 -140 260 144" aria-hidden="true">
     match gauge {
       :width => <Doorway door={finding.figure} need={need} traveler={traveler}/>
-      :step => <Step step={finding.figure} tolerance={need}/>
+      :step => <Step step={finding.figure} traveler={traveler}/>
       :load => <Load limit={finding.figure} need={need} traveler={traveler}/>
     }
     <path class="floor" d="M-120 1H120"/>
@@ -65,9 +65,10 @@ pub view ChairFront(width: F64) {
   </g>
 }
 
-view Step(step: Figure?, tolerance: Int) {
-  (scale, height) = fit_to(50.0, step, tolerance)
-  limit = F64(tolerance) * scale
+view Step(step: Figure?, traveler: Traveler) {
+  tolerance = traveler.step_tolerance else return
+  (scale, height) = fit_to(50.0, step, tolerance.ticks())
+  limit = F64(tolerance.ticks()) * scale
 
   <g class="obstacle" class.unknown={step is none}>
     <rect class="riser" x="0" y={-height} width="120" height={height}/>
@@ -79,26 +80,27 @@ view Step(step: Figure?, tolerance: Int) {
   </g>
   <line class="limit" x1="0" x2="120" y1={-limit} y2={-limit}/>
   <text class="measured" x="8" y="-78">"Step {caption(step, :step)}"</text>
-  <text x="8" y="-60">"Chair takes {write_need(tolerance, :step, store.system)}"</text>
+  <text x="8" y="-60">"Chair takes {write_own(tolerance, :step, store.system)}"</text>
 }
 
 view Load(limit: Figure?, need: Int, traveler: Traveler) {
-  chair = traveler.chair_weight?.ticks() else return
+  chair = traveler.chair_weight else return
+  body = traveler.body_weight else return
   (scale, allowed) = fit_to(120.0, limit, need)
 
-  <Block name="Chair" ticks={chair} base={0} scale={scale} class="chair-load"/>
-  <Block name="Traveler" ticks={need - chair} base={chair} scale={scale} class="body-load"/>
+  <Block name="Chair" weight={chair} base={0} scale={scale} class="chair-load"/>
+  <Block name="Traveler" weight={body} base={chair.ticks()} scale={scale} class="body-load"/>
   <line class="limit" x1="-30" x2="120" y1={-allowed} y2={-allowed}/>
   <text class="measured" x="120" y={-allowed - 6.0} text-anchor="end">{caption(limit, :load)}</text>
   <text x="120" y={-allowed + 15.0} text-anchor="end">"limit"</text>
 }
 
 // One weight in a stack, which rests on `base` ticks of others.
-view Block(name: Str, ticks: Int, base: Int, scale: F64, ...rect) {
-  (top, height) = (-F64(base + ticks) * scale, F64(ticks) * scale)
+view Block(name: Str, weight: Figure, base: Int, scale: F64, ...rect) {
+  (top, height) = (-F64(base + weight.ticks()) * scale, F64(weight.ticks()) * scale)
 
   <rect x="-22" y={top} width="68" height={height} rx="3" .../>
   <text x="-34" y={top + height / 2.0 + 4.0} text-anchor="end">
-    "{name} {write_need(ticks, :load, store.system)}"
+    "{name} {write_own(weight, :load, store.system)}"
   </text>
 }

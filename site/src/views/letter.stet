@@ -4,7 +4,7 @@ import ../rules/fit { write_need }
 import ../rules/part { Part }
 import ../rules/questions { Inquiry, Question, questions }
 import ../rules/spots { Spot }
-import ../rules/traveler { Gauge }
+import ../rules/traveler { Gauge, Traveler }
 import ../rules/trip { Trip }
 import ./wording { terms_text }
 
@@ -18,7 +18,7 @@ pub fn write_letter(trip: Trip, inquiry: Inquiry) -> Text {
   var lines: List<Text> = [greeting, "", "I'm planning a trip for a client who uses a wheelchair."]
   if not inquiry.only_cancels() {
     for gauge in Gauge.all {
-      if trip.traveler.need(gauge) is some(need) { lines.push(state_need(gauge, need)) }
+      if state_need(trip.traveler, gauge) is some(line) { lines.push(line) }
     }
   }
 
@@ -36,8 +36,10 @@ pub fn write_letter(trip: Trip, inquiry: Inquiry) -> Text {
   lines.join("\n")
 }
 
-fn state_need(gauge: Gauge, ticks: Int) -> Text {
-  need = "{write_need(ticks, gauge, :metric)} ({write_need(ticks, gauge, :imperial)})"
+fn state_need(traveler: Traveler, gauge: Gauge) -> Text? {
+  metric = try write_need(traveler, gauge, :metric)
+  imperial = try write_need(traveler, gauge, :imperial)
+  need = "{metric} ({imperial})"
   match gauge {
     :width => "- Doors and ramps must be at least {need} wide."
     :step => "- No step can be higher than {need}."

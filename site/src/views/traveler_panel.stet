@@ -2,7 +2,7 @@
 import icons { Icon }
 import ../editor
 import ../rules/doubts { is_oddly_narrow }
-import ../rules/fit { write_need }
+import ../rules/fit { write_own }
 import ../rules/traveler { Gauge }
 import ../rules/units { Figure }
 import ../store
@@ -45,7 +45,7 @@ pub view TravelerPanel() {
 }
 
 fn shown(figure: Figure?, gauge: Gauge) -> Text {
-  write_need(figure?.ticks() else return "?", gauge, store.system)
+  write_own(figure else return "?", gauge, store.system)
 }
 
 view Need(gauge: Gauge, label: Str, icon: icons.Drawing, children: view()) {

@@ -59,9 +59,9 @@ pub fn figure_text(finding: Finding, system: System) -> Text {
 }
 
 pub fn need_text(traveler: Traveler, gauge: Gauge, system: System) -> Text {
-  need = traveler.need(gauge) else return "Not recorded"
+  need = write_need(traveler, gauge, system) else return "Not recorded"
   bound = if gauge == :step { "or less" } else { "or more" }
-  "{write_need(need, gauge, system)} {bound}"
+  "{need} {bound}"
 }
 
 pub fn headline(risk: Risk, system: System) -> Text {

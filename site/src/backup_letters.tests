@@ -36,7 +36,7 @@ test "a backup is asked nothing once it's measured, or has a misfit" {
   fill_in(tab, douro, [("Entrance", "")])
   expect has_letter(tab, "Douro Boats")
   fill_in(tab, douro, [("Lift limit", "485"), ("Lift limit, unit", "lb")])
-  expect backups(tab) == ["River cruise, Douro Boats, Asked, Lift limit: 0.1 kg over the limit"]
+  expect backups(tab) == ["River cruise, Douro Boats, Asked, Lift limit: 1 kg over the limit"]
   expect not has_letter(tab, "Douro Boats") and question_count(tab) == "21"
 }
 

@@ -207,7 +207,7 @@ test "a blank field is in the agent's units" {
   tab.click("Fado dinner")
   tab.type("Highest step", "2")
   tab.type("Lift limit", "400")
-  expect tab.texts(css(".tone-bad > output")) == ["0.5 in too high", "85.1 lb over the limit"]
+  expect tab.texts(css(".tone-bad > output")) == ["½ in too high", "86 lb over the limit"]
 }
 
 test "a spot of the agent's own is checked as what she picked" {

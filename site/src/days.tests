@@ -16,7 +16,7 @@ test "each card shows its stage and its own weakest point" {
   // The ramp is 80 cm for a need of 71. The lift's 440 lb is 199.58 kg, for a load of 220.
   expect tab.texts(css("#day-2 .part-risk")) == [
     "Ramp or lift width: 9 cm to spare",
-    "Lift limit: 20.5 kg over the limit",
+    "Lift limit: 21 kg over the limit",
     "Narrowest door or gate: not measured",
   ]
   expect tab.count(css("#day-2 .pips .tone-good")) == 8
@@ -31,7 +31,7 @@ test "inches and pounds are rounded against the trip, and outlast a reload" {
 
   // 9 cm is 3.54 in, and 220 kg is 485.02 lb.
   expect tab.texts(css("#day-2 .part-risk"))[..2]
-    == ["Ramp or lift width: 3.5 in to spare", "Lift limit: 45.1 lb over the limit"]
+    == ["Ramp or lift width: 3½ in to spare", "Lift limit: 46 lb over the limit"]
 }
 
 test "two rooms for one night are pointed out" {

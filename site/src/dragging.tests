@@ -84,7 +84,7 @@ test "a card can't be dragged past its facts, and the page says why" {
   tab = open_board()
   drag_to_lane(tab, "Six bridges cruise", "confirmed")
   expect tab.is_visible(
-    "Six bridges cruise can't be confirmed yet. Lift limit: 20.5 kg over the limit."
+    "Six bridges cruise can't be confirmed yet. Lift limit: 21 kg over the limit."
   )
   drag_to_lane(tab, "Tile museum", "measured")
   expect tab.is_visible("Tile museum can't be measured yet. Narrowest passage: not measured.")

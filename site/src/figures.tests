@@ -14,9 +14,9 @@ test "the table has each of a card's figures beside what's needed" with test_tab
     "2, Narrowest passage, 81.2 cm (32 in), 71 cm or more, 10.2 cm to spare",
     "2, Highest step, 2.6 cm (1 in), 4 cm or less, 1.4 cm to spare",
     "2, Lift door, 78.7 cm (31 in), 71 cm or more, 7.7 cm to spare",
-    "2, Lift limit, 199.5 kg (440 lb), 220 kg or more, 20.5 kg over the limit",
+    "2, Lift limit, 199 kg (440 lb), 220 kg or more, 21 kg over the limit",
   ]
-  expect tab.texts(css("tbody .tone-bad")) == ["20.5 kg over the limit"]
+  expect tab.texts(css("tbody .tone-bad")) == ["21 kg over the limit"]
 }
 
 test "printing shows every row, and then goes back to the page that was open" with test_tabs {
@@ -36,8 +36,7 @@ test "the table follows the agent's units, and doesn't color an unknown as a fit
   tab.click("Figures")
   tab.type(css(".evidence input[type=search]"), "Tile")
   wait(1s)
-  expect tab.texts(css("tbody .tone-good"))
-    == ["27.1 in to spare", "0.3 in to spare", "7.4 in to spare"]
+  expect tab.texts(css("tbody .tone-good")) == ["27 in to spare", "¼ in to spare", "7¼ in to spare"]
   expect tab.texts(css("tbody .tone-open")) == ["not measured", "not measured"]
 }
 
@@ -46,7 +45,7 @@ test "a search for a misfit's words finds it" with test_tabs {
   tab.click("Figures")
   tab.type(css(".evidence input[type=search]"), "over the limit")
   wait(1s)
-  expect tab.texts(css("tbody .verdict")) == ["20.5 kg over the limit"]
+  expect tab.texts(css("tbody .verdict")) == ["21 kg over the limit"]
 }
 
 test "every row is found by the words in any of its cells" with test_tabs {

@@ -1,6 +1,6 @@
 // How a figure is typed, and how it's written wherever the page shows it.
-import test_tabs { BrowserTab, css, open_tab, wait }
-import ./helpers { fill_in, letter_to }
+import test_tabs { BrowserTab, css, in_row, open_tab, wait }
+import ./helpers { cruise, fill_in, letter_to, question_count, sample_verdicts, status, verdicts }
 
 with test_tabs
 
@@ -33,8 +33,8 @@ test "a figure's box takes ¼, ½ and ¾, which are shown as decimals" {
   set_time_limit(120s)
   tab = open_in_inches()
   fill_in(tab, dinner, [("Entrance", each("31½", "31 ½")), ("Highest step", "¾")])
-  expect in_figures(tab, dinner, "Entrance") == "31.5 in, 3.5 in to spare"
-  expect in_figures(tab, dinner, "Highest step") == "0.75 in, 0.8 in to spare"
+  expect in_figures(tab, dinner, "Entrance") == "31.5 in, 3½ in to spare"
+  expect in_figures(tab, dinner, "Highest step") == "0.75 in, ¾ in to spare"
 }
 
 test "the traveler's boxes take them too" {
@@ -63,7 +63,7 @@ test "the traveler's own figures keep their digits, but their sums are rounded" 
   ])
   expect tab.texts(css(".sum"))[..2]
     == ["66.25 cm chair + 5.01 cm clearance", "152.06 kg chair + 68.75 kg traveler"]
-  expect tab.texts(css(".need"))[..2] == ["71.3 cm or more", "220.9 kg or more"]
+  expect tab.texts(css(".need"))[..2] == ["71.3 cm or more", "221 kg or more"]
   expect tab.texts(css("#day-2 text"))[..2] == ["Chair 152.06 kg", "Traveler 68.75 kg"]
 }
 
@@ -73,4 +73,86 @@ test "a step tolerance keeps its digits in the panel, the drawing and the letter
   expect tab.texts(css(".need"))[2] == "0.625 in or less"
   expect tab.texts(css("#day-1 text"))[1] == "Chair takes 0.625 in"
   expect letter_to(tab, "Andorinha Taxis").1.contains("higher than 1.5 cm (0.625 in).")
+}
+
+test "the sample reads in quarter inches, and its verdicts are what they were" {
+  tab = open_in_inches()
+  expect tab.texts(css(".need")) == ["28 in or more", "486 lb or more", "1½ in or less"]
+  expect tab.texts(css(".sum"))[..2]
+    == ["26 in chair + 2 in clearance", "336 lb chair + 150 lb traveler"]
+  expect verdicts(tab) == sample_verdicts and question_count(tab) == "21"
+  for name in ["Days", "Board"] {
+    tab.click(name)
+    at = tab.texts(css(".part h3")).find("Van from the airport") else panic("it isn't shown")
+    expect tab.texts(css(".part .part-risk"))[at] == "Ramp or lift width: 3½ in to spare"
+  }
+}
+
+test "a door, a limit and room to spare are rounded down, and a shortfall up" {
+  set_time_limit(120s)
+  tab = open_in_inches()
+  fill_in(tab, dinner, [
+    ("Entrance", "82"), ("Entrance, unit", "cm"), ("Lift limit", "300"), ("Lift limit, unit", "kg"),
+  ])
+  expect in_figures(tab, dinner, "Entrance") == "32¼ in (82 cm), 4¼ in to spare"
+  expect in_figures(tab, dinner, "Lift limit") == "661 lb (300 kg), 176 lb to spare"
+  fill_in(tab, dinner, [("Entrance", "68")])
+  expect tab.texts(css("#day-3 .weakest h3")) == ["Entrance: 1¼ in too narrow"]
+  expect tab.texts(css("#day-3 text")) == ["26¾ in"]
+}
+
+test "a step is rounded up" {
+  set_time_limit(120s)
+  tab = open_in_inches()
+  fill_in(tab, dinner, [("Highest step", "5"), ("Highest step, unit", "cm")])
+  expect status(tab, dinner) == "Asked, Highest step: ½ in too high"
+  expect in_figures(tab, dinner, "Highest step") == "2 in (5 cm), ½ in too high"
+}
+
+test "a limit is in whole kilograms, unless it was typed in them" {
+  set_time_limit(120s)
+  tab = open_tab("/")
+  fill_in(tab, cruise, [("Lift limit", "435")])
+  expect status(tab, cruise) == "Measured, Lift limit: 23 kg over the limit"
+  expect in_figures(tab, cruise, "Lift limit") == "197 kg (435 lb), 23 kg over the limit"
+  fill_in(tab, cruise, [("Lift limit", "199.3"), ("Lift limit, unit", "kg")])
+  expect status(tab, cruise) == "Measured, Lift limit: 21 kg over the limit"
+  expect in_figures(tab, cruise, "Lift limit") == "199.3 kg, 21 kg over the limit"
+  expect letter_to(tab, "Gaivota Cruises").1.contains("You gave 199.3 kg for the lift")
+}
+
+test "the load is rounded up in each unit, from the exact sum" {
+  tab = open_tab("/")
+  change_chair(tab, [("Traveler's weight", "68.7")])
+  expect tab.texts(css(".need"))[1] == "221 kg or more"
+  expect tab.texts(css(".sum"))[1] == "152 kg chair + 68.7 kg traveler"
+  (_, letter) = letter_to(tab, "Andorinha Taxis")
+  for need in ["71 cm (28 in)", "4 cm (1½ in)", "221 kg (487 lb)"] { expect letter.contains(need) }
+}
+
+test "a figure in tenths of an inch is shown and kept as it was typed" {
+  set_time_limit(120s)
+  tab = open_in_inches()
+  fill_in(tab, dinner, [("Entrance", "31.3")])
+  expect in_figures(tab, dinner, "Entrance") == "31.3 in, 3¼ in to spare"
+  tab.click("cm · kg")
+  expect in_figures(tab, dinner, "Entrance") == "79.5 cm (31.3 in), 8.5 cm to spare"
+  tab.reload()
+  tab.click(dinner)
+  expect tab.value("Entrance") == "31.3" and tab.value("Entrance, unit") == "inch"
+  tab.click("Save")
+  tab.click("Trips")
+  tab.click("Save as a file")
+  expect tab.downloads()[0].body.contains(`{"amount":"31.3","unit":"inch"}`)
+}
+
+test "a search finds a margin in quarters, and an email carries them" {
+  tab = open_in_inches()
+  tab.click("Figures")
+  tab.type(css(".evidence input[type=search]"), "3½ in")
+  wait(1s)
+  expect tab.texts(css("tbody .verdict")).count(it => it == "3½ in to spare") == 5
+  tab.click(css("[role=tab]:has(.count)"))
+  link = tab.attribute(in_row("Gaivota Cruises", "Email"), "href") else ""
+  expect link.contains("1%C2%BD%20in")
 }

@@ -30,8 +30,8 @@ test "a letter asks only for what's missing, and doesn't name the traveler" {
 
     I'm planning a trip for a client who uses a wheelchair.
     - Doors and ramps must be at least 71 cm (28 in) wide.
-    - No step can be higher than 4 cm (1.5 in).
-    - Lifts and ramps must carry 220 kg (485.1 lb), for the client and chair together.
+    - No step can be higher than 4 cm (1½ in).
+    - Lifts and ramps must carry 220 kg (486 lb), for the client and chair together.
 
     Tile museum (May 12, 2027)
     1. What is the measured clear width of the narrowest door or passage inside?

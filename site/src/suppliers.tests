@@ -242,7 +242,7 @@ test "picking another unit doesn't give one supplier's number to the next" {
   tab.type("Highest step or curb", "1")
   tab.type("Highest step or curb, unit", "in")
   for unit in ["st", "lb"] { tab.type("Ramp or lift limit, unit", unit) }
-  expect tab.texts(css("output"))[3] == "61.3 kg over the limit"
+  expect tab.texts(css("output"))[3] == "62 kg over the limit"
   tab.type("Supplier", "Ribeira Cabs")
   expect tab.texts(css("output"))
     == ["not measured", "1.4 cm to spare", "not measured", "not measured"]

@@ -17,7 +17,7 @@ test "a backup trades places with its card, and switching back puts the cards ba
   use_backup(tab, douro)
   expect status(tab, "River cruise") == "Measured, It fits, but the date isn't confirmed"
   expect backups(tab)
-    == ["Six bridges cruise, Gaivota Cruises, Measured, Lift limit: 20.5 kg over the limit"]
+    == ["Six bridges cruise, Gaivota Cruises, Measured, Lift limit: 21 kg over the limit"]
   tab.click(gaivota)
   expect tab.value("Lift limit") == "440" and tab.value("Lift limit, unit") == "lb"
   tab.click("Cancel")
@@ -121,7 +121,7 @@ test "a misfit offers the backup with most to spare, of those that fit everywher
   fill_in(tab, ribeira, [("Entrance", "")])
   expect offers(tab) == [douro]
   fill_in(tab, ribeira, [("Lift limit", "485"), ("Lift limit, unit", "lb")])
-  expect backups(tab)[1] == "River cruise, Ribeira Boats, Asked, Lift limit: 0.1 kg over the limit"
+  expect backups(tab)[1] == "River cruise, Ribeira Boats, Asked, Lift limit: 1 kg over the limit"
   expect offers(tab) == [douro] and not has_letter(tab, "Ribeira Boats")
 
   tab.click(css(".switch-offer button"))

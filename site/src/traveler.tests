@@ -16,7 +16,7 @@ test "the panel adds up what the traveler needs" {
   expect tab.texts(css(".sum"))[..2]
     == ["66 cm chair + 5 cm clearance", "152 kg chair + 68 kg traveler"]
   tab.click("in · lb")
-  expect tab.texts(css(".need")) == ["28 in or more", "485.1 lb or more", "1.5 in or less"]
+  expect tab.texts(css(".need")) == ["28 in or more", "486 lb or more", "1½ in or less"]
   expect tab.texts(css(".sum"))[0] == "26 in chair + 2 in clearance"
 }
 

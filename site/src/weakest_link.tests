@@ -10,12 +10,12 @@ test "each day names its weakest link" {
   tab = open_tab("/")
   expect tab.texts(css(".weakest h3")) == [
     "Bathroom door: 5 cm to spare",
-    "Lift limit: 20.5 kg over the limit",
+    "Lift limit: 21 kg over the limit",
     "No transfer is planned",
     "It fits, but the date isn't confirmed",
   ]
   expect tab.texts(css("#day-1 .comparison dd")) == ["76 cm (760 mm)", "71 cm or more"]
-  expect tab.texts(css("#day-2 .comparison dd")) == ["199.5 kg (440 lb)", "220 kg or more"]
+  expect tab.texts(css("#day-2 .comparison dd")) == ["199 kg (440 lb)", "220 kg or more"]
   expect tab.has_text(css("#day-3 .reason"), "from Tile museum to Fado dinner")
   expect tab.has_text(css("#day-4 .reason"), "Van to the airport")
 }
@@ -31,7 +31,7 @@ test "the door and the chair are drawn to one scale" {
 
 test "the traveler is drawn on top of the chair, and crosses the lift's limit" {
   tab = open_tab("/")
-  expect tab.texts(css("#day-2 text")) == ["Chair 152 kg", "Traveler 68 kg", "199.5 kg", "limit"]
+  expect tab.texts(css("#day-2 text")) == ["Chair 152 kg", "Traveler 68 kg", "199 kg", "limit"]
 
   // 220 kg are 120 pixels.
   expect drawn(tab, "#day-2 .chair-load", "height") == "82.9"
@@ -44,15 +44,15 @@ test "a door and a step are rounded against the trip, in the drawing and below i
   tab.click("in · lb")
 
   // The door is 29.92 in, and the need is 27.95.
-  expect tab.texts(css("#day-1 text")) == ["29.9 in"]
-  expect tab.texts(css("#day-1 .comparison dd")) == ["29.9 in (760 mm)", "28 in or more"]
+  expect tab.texts(css("#day-1 text")) == ["29¾ in"]
+  expect tab.texts(css("#day-1 .comparison dd")) == ["29¾ in (760 mm)", "28 in or more"]
   tab.click("Change the chair")
   tab.type("Step tolerance", "1.5")
   tab.click("Save and recheck")
 
   // The step is 0.79 in, and the tolerance is 0.59.
-  expect tab.texts(css("#day-1 text")) == ["Step 0.8 in", "Chair takes 0.5 in"]
-  expect tab.texts(css("#day-1 .comparison dd")) == ["0.8 in (2 cm)", "0.5 in or less"]
+  expect tab.texts(css("#day-1 text")) == ["Step 1 in", "Chair takes ½ in"]
+  expect tab.texts(css("#day-1 .comparison dd")) == ["1 in (2 cm)", "½ in or less"]
 }
 
 test "a door that hasn't been measured is only outlined" {

@@ -199,7 +199,7 @@ fn read_quarters(text: Str) -> Int? {
   none
 }
 
-table quarter_sign(quarters: Int) -> Str {
+pub table quarter_sign(quarters: Int) -> Str {
   1    => "¼"
   2    => "½"
   3    => "¾"

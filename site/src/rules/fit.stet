@@ -1,6 +1,6 @@
 // Whether one measurement suits the traveler, and how to show it without flattering it.
 import ./traveler { Gauge, Traveler }
-import ./units { Figure, Rounding, System, Unit, ticks_meant, to_tenths, usual_unit, write_tenths }
+import ./units { Figure, Rounding, System, Unit, ticks_meant, to_marks, usual_unit, write_marks }
 
 // The amounts are in ticks.
 pub type Verdict = fits(spare: Int) | misfit(shortfall: Int) | unknown
@@ -58,28 +58,28 @@ pub proof fn never_wedged(traveler: Traveler, door: Figure) {
 }
 
 // A door or a limit is never shown as more than it is, nor a step as less.
-fn measured_tenths(ticks: Int, gauge: Gauge, unit: Unit) -> Int {
-  to_tenths(ticks, unit, if gauge == :step { :up } else { :down })
+fn measured_marks(ticks: Int, gauge: Gauge, unit: Unit) -> Int {
+  to_marks(ticks, unit, if gauge == :step { :up } else { :down })
 }
 
 // The traveler is never shown as narrower, lighter or better at steps than they are.
-fn need_tenths(ticks: Int, gauge: Gauge, unit: Unit) -> Int {
-  to_tenths(ticks, unit, if gauge == :step { :down } else { :up })
+fn need_marks(ticks: Int, gauge: Gauge, unit: Unit) -> Int {
+  to_marks(ticks, unit, if gauge == :step { :down } else { :up })
 }
 
 // Someone who compares the rounded figures by eye is never led to think that a misfit fits.
 pub proof fn rounding_never_flatters(measured: Int, need: Int, gauge: Gauge, unit: Unit) {
-  spec shown = measured_tenths(measured, gauge, unit)
-  spec wanted = need_tenths(need, gauge, unit)
+  spec shown = measured_marks(measured, gauge, unit)
+  spec wanted = need_marks(need, gauge, unit)
   claim if gauge == :step and measured > need { shown > wanted }
   claim if gauge != :step and measured < need { shown < wanted }
 }
 
-// The text is in this unit, and is on that side of the true size, but within a tenth of it.
+// The text is in this unit, and gives the nearest round number on that side of the true size.
 spec fn is_rounded(text: [u8], ticks: Int, unit: Unit, rounding: Rounding) -> Bool {
   shown = ticks_meant(text, unit) else return false
   error = if rounding == :down { ticks - shown } else { shown - ticks }
-  0 <= 10 * error < one(unit)
+  shown % precision(unit) == 0 and 0 <= error < precision(unit)
 }
 
 // The text says exactly this figure, in its own unit.
@@ -87,7 +87,11 @@ spec fn is_as_typed(text: [u8], figure: Figure) -> Bool {
   ticks_meant(text, figure.unit) == figure.ticks()
 }
 
-spec fn one(unit: Unit) -> Int { 10_000 * unit.ticks }
+// A quarter of an inch, a tenth of a centimeter, or a whole pound or kilogram, in ticks.
+spec fn precision(unit: Unit) -> Int {
+  one = 10_000 * unit.ticks
+  if unit == :inch { one / 4 } else if unit == :cm { one / 10 } else { one }
+}
 
 pub fn write_measured(figure: Figure, gauge: Gauge, system: System) -> Text {
   spec shown_in = usual_unit(system, figure.unit.dimension)
@@ -99,7 +103,7 @@ pub fn write_measured(figure: Figure, gauge: Gauge, system: System) -> Text {
 
   unit = usual_unit(system, figure.unit.dimension)
   if figure.unit == unit { return figure.text() }
-  write_tenths(measured_tenths(figure.ticks(), gauge, unit), unit)
+  write_marks(measured_marks(figure.ticks(), gauge, unit), unit)
 }
 
 // Writes one of the traveler's own figures.
@@ -113,7 +117,7 @@ pub fn write_own(figure: Figure, gauge: Gauge, system: System) -> Text {
 
   unit = usual_unit(system, figure.unit.dimension)
   if figure.unit == unit { return figure.text() }
-  write_tenths(need_tenths(figure.ticks(), gauge, unit), unit)
+  write_marks(need_marks(figure.ticks(), gauge, unit), unit)
 }
 
 // A width or a load is a sum, so it's always rounded. A step's need is the tolerance itself.
@@ -132,7 +136,7 @@ pub fn write_need(traveler: Traveler, gauge: Gauge, system: System) -> Text? {
 
   if gauge == :step { return write_own(try traveler.step_tolerance, gauge, system) }
   unit = usual_unit(system, gauge.dimension)
-  write_tenths(need_tenths(try traveler.need(gauge), gauge, unit), unit)
+  write_marks(need_marks(try traveler.need(gauge), gauge, unit), unit)
 }
 
 // The same holds of the very words that the page shows, in either system.
@@ -170,8 +174,8 @@ pub fn Verdict.text(self, gauge: Gauge, system: System) -> Text {
 
   unit = usual_unit(system, gauge.dimension)
   match self {
-    :fits(spare) => "{write_tenths(to_tenths(spare, unit, :down), unit)} to spare"
-    :misfit(shortfall) => "{write_tenths(to_tenths(shortfall, unit, :up), unit)} {fault(gauge)}"
+    :fits(spare) => "{write_marks(to_marks(spare, unit, :down), unit)} to spare"
+    :misfit(shortfall) => "{write_marks(to_marks(shortfall, unit, :up), unit)} {fault(gauge)}"
     :unknown => "not known"
   }
 }

@@ -1,7 +1,7 @@
 // Lengths and weights. They're compared in ticks, which are so small that every amount of every
 // unit is a whole number of them. So a comparison never rounds, and only what's shown does.
 import json { Json }
-import ./amount { Amount, parts_in_one, parts_meant, point_is_read }
+import ./amount { Amount, parts_in_one, parts_meant, point_is_read, quarter_sign }
 
 pub type Dimension = length | weight
 
@@ -65,23 +65,43 @@ pub fn Figure.text(self) -> Text {
 
 pub type Rounding = down | up
 
-fn Unit.tenth(self) -> Int { @ticks * parts_in_one / 10 }
+// What the page works out is rounded to the marks of a tape measure or a scale.
+table marks_in_one(unit: Unit) -> Int {
+  :inch             => 4
+  :mm or :cm or :m  => 10
+  :kg or :lb or :st => 1
+}
 
-// Converts to tenths of a unit. There's no "nearest", so each caller has to pick the safe side.
-pub fn to_tenths(ticks: Int, unit: Unit, rounding: Rounding) -> Int {
-  claim if rounding == :down { result * unit.tenth() <= ticks < (result + 1) * unit.tenth() }
-  claim if rounding == :up { (result - 1) * unit.tenth() < ticks <= result * unit.tenth() }
+fn Unit.mark(self) -> Int { @ticks * parts_in_one / marks_in_one(self) }
+
+// Converts to a unit's marks. There's no "nearest", so each caller has to pick the safe side.
+pub fn to_marks(ticks: Int, unit: Unit, rounding: Rounding) -> Int {
+  claim if rounding == :down { result * unit.mark() <= ticks < (result + 1) * unit.mark() }
+  claim if rounding == :up { (result - 1) * unit.mark() < ticks <= result * unit.mark() }
 
   match rounding {
-    :down => ticks.floor_div(unit.tenth())
-    :up => ticks.ceil_div(unit.tenth())
+    :down => ticks.floor_div(unit.mark())
+    :up => ticks.ceil_div(unit.mark())
   }
 }
 
-// Writes 815 tenths as "81.5 cm".
-pub fn write_tenths(tenths: Int, unit: Unit) -> Text {
+// Writes 815 marks as "81.5 cm", "203¾ in" or "815 kg".
+pub fn write_marks(marks: Int, unit: Unit) -> Text {
+  require marks >= 0
+  claim ticks_meant(result, unit) == marks * unit.mark()
+
+  number = match marks_in_one(unit) {
+    4 => write_quarters(marks)
+    10 => write_tenths(marks)
+    else => "{marks}"
+  }
+
+  "{number} {unit.symbol()}"
+}
+
+fn write_tenths(tenths: Int) -> Text {
   require tenths >= 0
-  claim ticks_meant(result, unit) == tenths * unit.tenth()
+  claim parts_meant(result) == tenths * parts_in_one / 10
 
   proof point_is_read(
     tenths / 10,
@@ -89,5 +109,13 @@ pub fn write_tenths(tenths: Int, unit: Unit) -> Text {
     tenths * 1000,
   )
   decimal = if tenths % 10 == 0 { "" } else { ".{tenths % 10}" }
-  "{tenths / 10}{decimal} {unit.symbol()}"
+  "{tenths / 10}{decimal}"
+}
+
+fn write_quarters(quarters: Int) -> Text {
+  require quarters >= 0
+  claim parts_meant(result) == quarters * parts_in_one / 4
+
+  sign = quarter_sign(quarters % 4)
+  if 0 < quarters < 4 { sign } else { "{quarters / 4}{sign}" }
 }

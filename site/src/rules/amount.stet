@@ -87,6 +87,11 @@ spec fn is_plain(text: [u8]) -> Bool {
     and decimals.size <= 4
 }
 
+// Nor must a box refuse one below 100,000 that ends in ¼, ½ or ¾.
+spec fn is_in_quarters(text: [u8]) -> Bool {
+  quarters_meant(text) is some(number) and number.top < 100_000 * number.bottom
+}
+
 pub Amount is Shown {
   fn text(self) -> Text {
     claim parts_meant(result) == @parts
@@ -176,7 +181,7 @@ pub TypedAmount is FromText {
 
   fn read(text: Str) -> TypedAmount? {
     claim if result is some(typed) { parts_meant(text.trim()) == typed.amount.parts }
-    claim if is_plain(text.trim()) { result is not none }
+    claim if is_plain(text.trim()) or is_in_quarters(text.trim()) { result is not none }
 
     if Amount.read(text) is some(amount) { return TypedAmount { amount } }
     parts = try read_quarters(text.trim())
@@ -188,6 +193,7 @@ pub TypedAmount is FromText {
 // Reads "½", "31½" or "31 ½".
 fn read_quarters(text: Str) -> Int? {
   claim if result is some(parts) { is_exactly(quarters_meant(text), parts) }
+  claim if is_in_quarters(text) { result is not none }
 
   for quarters in 1..=3 {
     before = text.strip_suffix(quarter_sign(quarters)) else continue

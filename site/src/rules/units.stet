@@ -90,6 +90,7 @@ pub fn write_marks(marks: Int, unit: Unit) -> Text {
   require marks >= 0
   claim ticks_meant(result, unit) == marks * unit.mark()
 
+  proof point_is_read(marks, "", marks * parts_in_one)
   number = match marks_in_one(unit) {
     4 => write_quarters(marks)
     10 => write_tenths(marks)

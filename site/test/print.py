@@ -149,6 +149,20 @@ def check_figures(sheets, _):
             yield f"the misfit on {it['title']} isn't printed"
 
 
+def inches_up(centimeters):
+    whole, quarters = divmod(-(-centimeters * 400 // 254), 4)
+    return f"{whole or ''}{['', '¼', '½', '¾'][quarters]} in"
+
+
+def check_inches(sheets):
+    """Figures is in quarter inches, and each step and shortfall is rounded up."""
+    for number in range(1, 91):
+        measured = f"{inches_up(4 + number)} ({4 + number} cm)"
+        row = f"Sill {number:02} {measured} 1½ in or less {inches_up(number)} too high"
+        if not any(squeezed(row) in sheet for sheet in sheets):
+            yield f"{row} isn't printed"
+
+
 VIEWS = [
     ("Days", ".day", check_days),
     ("Board", ".lane", check_board),
@@ -188,6 +202,11 @@ def main():
             for paper, options in PAPERS.items():
                 sheets = read_sheets(browser.print_to_pdf(**options))
                 faults += [f"{view}, on {paper}: {fault}" for fault in check(sheets, browser)]
+
+        buttons = "[...document.querySelectorAll('button')]"
+        browser.run(f"{buttons}.find(it => it.textContent == 'in · lb').click()")
+        sheets = read_sheets(browser.print_to_pdf(**PAPERS["A4"]))
+        faults += [f"Figures, in inches: {fault}" for fault in check_inches(sheets)]
 
     sys.exit("\n".join(faults) or None)
 

@@ -113,8 +113,8 @@ src/views/drawings.stet, caught by weakest_link.tests
 + {caption(step, :width)}
 
 src/views/drawings.stet, caught by weakest_link.tests
-- write_need(tolerance, :step, store.system)
-+ write_need(tolerance, :width, store.system)
+- write_own(tolerance, :step, store.system)
++ write_own(tolerance, :width, store.system)
 
 src/views/drawings.stet, caught by weakest_link.tests
 - class.unknown={door is none}
@@ -169,8 +169,8 @@ src/views/weakest_link.stet, caught by days.tests
 + class="weakest {tone(some(:sound))}"
 
 src/views/traveler_panel.stet, caught by traveler.tests
-- write_need(figure?.ticks() else return "?", gauge, store.system)
-+ write_need(figure?.ticks() else 0, gauge, store.system)
+- write_own(figure else return "?", gauge, store.system)
++ write_own(figure else Figure.whole(0, :kg), gauge, store.system)
 
 src/views/workspace.stet, caught by trips.tests
 - store.trip.date_of(store.days.size - 1)
@@ -277,12 +277,12 @@ src/rules/trip.stet, caught by the proof of Trip.stops
 + card.is_bed_for(day) and card.day < day and card.id != last_id
 
 src/rules/fit.stet, caught by the proof of Verdict.text
-- to_tenths(spare, unit, :down)
-+ to_tenths(spare, unit, :up)
+- to_marks(spare, unit, :down)
++ to_marks(spare, unit, :up)
 
 src/rules/fit.stet, caught by the proof of write_need
-- write_tenths(need_tenths(ticks, gauge, unit), unit)
-+ write_tenths(measured_tenths(ticks, gauge, unit), unit)
+- need_marks(try traveler.need(gauge), gauge, unit)
++ measured_marks(try traveler.need(gauge), gauge, unit)
 
 src/rules/draft.stet, caught by the proof of Draft.enter
 - if @is_swap() { :newcomer } else { :whoever }
@@ -311,7 +311,7 @@ src/rules/draft.stet, caught by suppliers.tests
 + :newcomer => @is_swap()
 
 src/forms/figure_field.stet, caught by suppliers.tests
-- on.change={if @amount is not none { send() }}
+- on.change={if @typed is not none { send() }}
 + on.change={send()}
 
 src/views/evidence.stet, caught by figures.tests
@@ -409,3 +409,29 @@ src/views/part_card.stet, caught by backup_letters.tests
 styles/frame.css, caught by print.py
 - .app .days { display: block }
 + .app .days { display: grid }
+
+# These would misread a quarter, or round a figure that was typed.
+
+src/rules/amount.stet, caught by the proof of write_quarters
+- 3    => "¾"
++ 3    => "½"
+
+src/rules/amount.stet, caught by the proof of read_quarters
+- for quarters in 1..=3 {
++ for quarters in 1..3 {
+
+src/rules/units.stet, caught by numbers.tests
+- if 0 < quarters < 4 { sign }
++ if 0 < quarters < 2 { sign }
+
+src/rules/fit.stet, caught by the proof of write_need
+- if gauge == :step { return write_own(
++ if gauge == :step and system == :metric { return write_own(
+
+src/views/drawings.stet, caught by numbers.tests
+- weight={body}
++ weight={chair}
+
+src/views/drawings.stet, caught by numbers.tests
+- write_own(weight, :load, store.system)
++ write_measured(weight, :load, store.system)

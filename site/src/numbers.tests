@@ -80,6 +80,7 @@ test "the sample reads in quarter inches, and its verdicts are what they were" {
   expect tab.texts(css(".need")) == ["28 in or more", "486 lb or more", "1½ in or less"]
   expect tab.texts(css(".sum"))[..2]
     == ["26 in chair + 2 in clearance", "336 lb chair + 150 lb traveler"]
+  expect tab.texts(css("#day-2 text")) == ["Chair 336 lb", "Traveler 150 lb", "440 lb", "limit"]
   expect verdicts(tab) == sample_verdicts and question_count(tab) == "21"
   for name in ["Days", "Board"] {
     tab.click(name)

@@ -146,7 +146,7 @@ Which two spellings are one supplier is left to Stet's `unicode.name_key`.
 | An unknown never fits | A measurement is unknown if the supplier's figure or the traveler's is missing. Every card needs a width, a step, each of the agent's own spots, and a weight limit unless it's marked as having no lift. | The list of spots for each kind of card |
 | Weight counts both | A limit fits exactly when it's at least the chair plus the traveler. | |
 | Doors and steps | A door fits exactly when it takes the chair plus its clearance, and so is wider than the chair. A step fits exactly when it's within the tolerance. | |
-| A typed number is kept | A decimal or a fraction that's accepted is kept exactly, and written back exactly. Any number below 100,000 is accepted if it's in digits with up to four after a point, or ends in ¼, ½ or ¾. A supplier's figure or the traveler's own is exact when it's written in its own unit. | Which commas and other fractions are accepted, that a figure is written as a decimal, and that each box and view uses those rules |
+| A typed number is kept | A decimal or a fraction that's accepted is kept exactly, and written back exactly. Any number below 100,000 is accepted if it's in digits with up to four after a point, or is ¼, ½ or ¾, alone or after a whole number. A supplier's figure or the traveler's own is exact when it's written in its own unit. | Which commas and other fractions are accepted, that a figure is written as a decimal, and that each box and view uses those rules |
 | Conversion never favors the trip | The units have their exact ratios, and comparisons don't round. The words for a converted figure, a summed need and a margin give the nearest quarter inch, tenth of a centimeter or whole weight that isn't on the trip's side of the truth. So a misfit still reads as one. | The units' symbols, that quarters are written as ¼, ½ and ¾, and that each view passes the right figure and says rightly whether it's a door, a step or a load |
 | A confirmed card | It's confirmed exactly when it's in use, every spot fits and the supplier has agreed to its current terms. A move on the board changes no figure, and reaches Confirmed only if all of them fit. | That the form and the board record the terms that they showed |
 | A confirmation lapses | The terms are just the supplier, the first and last dates, and the stops on each side of a transfer, by card, name and supplier. A card is never confirmed on a yes that was given for other terms. The yes counts again if its own come back, unless it was withdrawn. | How the terms are worded |

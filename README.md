@@ -22,7 +22,9 @@ Drop several at once, and it adds each saved trip and names each file that isn't
 4. Open a card to type in the answers, in the supplier's own units, and tick that they've confirmed.
 5. **Board** shows the cards by stage, and **Figures** lists every measurement.
 
-**Change the chair** shows which cards a new chair would change, before you save it.
+**Change the chair** shows which cards would change their standing, before you save it. A card's
+standing is the worst that's true of it: a misfit, an unknown, an unconfirmed date, or none of those.
+So a card that already has a misfit isn't listed for gaining another.
 
 **Printing** gives the view that's open. No card is cut in two, and Figures prints every row that its
 search and filters leave. Each letter has sheets of its own, which don't show the traveler's name or
@@ -139,32 +141,40 @@ the same one. A backup's title opens its form.
 
 A card saves only facts. Its stage is worked out from those and the current chair each time, so a
 new chair rechecks everything. The rules are in site/src/rules, and the proofs cover calls that return.
-Which two spellings are one supplier is left to Stet's `unicode.name_key`.
+Which two spellings are one supplier is left to Stet's `unicode.name_key`. A "yes" is a supplier's
+confirmation, and its "terms" are what they agreed to.
+
+Two gaps are shared by several rules, and are only tested:
+
+- **That each view, form, button and letter uses the right rule,** and shows and saves its answer.
+- **That a form tells what you entered from what was already there.** That's what keeps Save from
+  carrying an old curb over to a new route, or from recording that a supplier was asked when you
+  entered no date.
 
 | Rule | Proved | Only tested |
 |-|-|-|
-| An unknown never fits | A measurement is unknown if the supplier's figure or the traveler's is missing. Every card needs a width, a step, each of the agent's own spots, and a weight limit unless it's marked as having no lift. | The list of spots for each kind of card |
+| An unknown never fits | A measurement is unknown if the supplier's figure or the traveler's is missing. Every card needs a width, a step, each of the agent's own spots, and a weight limit unless it's marked as having no lift. | The list of spots for each kind of card, and whether each is a door, a step or a load |
 | Weight counts both | A limit fits exactly when it's at least the chair plus the traveler. | |
 | Doors and steps | A door fits exactly when it takes the chair plus its clearance, and so is wider than the chair. A step fits exactly when it's within the tolerance. | |
-| A typed number is kept | A decimal or a fraction that's accepted is kept exactly, and written back exactly. Any number below 100,000 is accepted if it's in digits with up to four after a point, or is ¼, ½ or ¾, alone or after a whole number. A supplier's figure or the traveler's own is exact when it's written in its own unit. | Which commas and other fractions are accepted, that a figure is written as a decimal, and that each box and view uses those rules |
-| Conversion never favors the trip | The units have their exact ratios, and comparisons don't round. The words for a converted figure, a summed need and a margin give the nearest quarter inch, tenth of a centimeter or whole weight that isn't on the trip's side of the truth. So a misfit still reads as one. | The units' symbols, that quarters are written as ¼, ½ and ¾, and that each view passes the right figure and says rightly whether it's a door, a step or a load |
-| A confirmed card | It's confirmed exactly when it's in use, every spot fits and the supplier has agreed to its current terms. A move on the board changes no figure, and reaches Confirmed only if all of them fit. | That the form and the board record the terms that they showed |
+| A typed number is kept | A decimal or a fraction that's accepted is kept exactly, and written back exactly. Any number below 100,000 is accepted if it's in digits with up to four after a point, or is ¼, ½ or ¾, alone or after a whole number. A supplier's figure or the traveler's own is exact when it's written in its own unit. | Which commas and other fractions are accepted, and that a figure is written as a decimal |
+| Conversion never favors the trip | The units have their exact ratios, and comparisons don't round. A converted figure, a summed need and a margin are rounded against the trip, to the next quarter inch, tenth of a centimeter or whole weight. So a misfit still reads as one. | The units' symbols, and that quarters are written as ¼, ½ and ¾ |
+| A confirmed card | It's confirmed exactly when it's in use, every spot fits and the supplier has agreed to its current terms. A move on the board changes no figure, and reaches Confirmed only if all of them fit. | |
 | A confirmation lapses | The terms are just the supplier, the first and last dates, and the stops on each side of a transfer, by card, name and supplier. A card is never confirmed on a yes that was given for other terms. The yes counts again if its own come back, unless it was withdrawn. | How the terms are worded |
-| A booking that's let go | Recording that a supplier was asked withdraws a yes that has lapsed, and leaves one that stands. A withdrawn yes confirms nothing, whatever the plan becomes. | That the letter's button and the form use those rules, and that the form knows whether the yes had lapsed when it opened |
-| Figures stay with their route | A transfer's gate, curb and own spots count only between the cards and suppliers that are recorded with them. Stages, verdicts and questions use only the figures that count. Saving a stop gives it another supplier for this purpose exactly when it loses its answers. A figure that's typed counts on the route that's saved, and none from another route counts along with it. Copying brings no figure but the ramp's. | That new dates and titles leave a route as it was, that putting the cards back restores it, and that the form previews the route that it saves |
-| A confirmed day | It's confirmed exactly when it has stops, all of them are confirmed, a transfer joins each two places, and it has a room for the night or is the last. Its stops are last night's room, its own cards in their order, and the way back to tonight's room. So a confirmed day has a transfer out of the room, between each two places, and after its last outing if a room follows. | |
+| A booking that's let go | On a card in use, recording that the supplier was asked withdraws a yes that's found to have lapsed, and leaves any other. A withdrawn yes confirms nothing, whatever the plan becomes. | Finding that it has lapsed, or had when the form opened |
+| Figures stay with their route | A transfer's gate, curb and own spots count only between the cards and suppliers that are recorded with them. Stages, verdicts and questions use only the figures that count. A stop counts as having another supplier exactly when saving it drops its answers. A figure that's typed counts on the route that's saved. Copying brings no figure but the ramp's. | That new dates and titles leave a route as it was, and that putting the cards back restores it |
+| A confirmed day | It's confirmed exactly when it has stops, all of them are confirmed, a transfer joins each two places, and it has a room for the night or is the last. Its stops are last night's room, its own cards in their order, and the way back to tonight's room. So a confirmed day has a transfer out of last night's room, between each two places, and after its last outing if a room follows. If last night has no room, it needs no transfer to its first place. | |
 | Editing the plan | Saving, moving or deleting a card leaves the others as they were, and in their order. A moved card changes only its day, and lands where it was sent. A new card, or one that's given another day in its form, goes last, or just before the card of that day that it was meant to precede. | That a drag or a gap's button names the right place |
-| The weakest link | It's a misfit whenever the day has one, and otherwise a gap whenever it has one. It's an unconfirmed date only if every measurement fits, and a fit only if the day is confirmed. | The ranking among margins |
-| Answers stay with their supplier | A replaced or erased supplier's answers are dropped, unless it's marked as renamed, and typing the old name back restores those that weren't changed under it. An answer is on the card as soon as it's entered. Whatever name is typed afterward, entering or correcting an answer changes no other, what's entered under a new name is kept under any but the old one, copied figures count only for their ride's supplier, and picking a unit adds or changes no number. A confirmation that's ticked is in the name that's saved. | That the form tells a typed number from a picked unit, which rides it offers to copy, that their own spots come too, and that it shows and saves that card |
+| The weakest link | It's a fit exactly when the day is confirmed. Among the stops and gaps that the day lists, a misfit comes first and then a gap, and it's an unconfirmed date only if every measurement fits. | That a day which isn't confirmed lists all of its stops and gaps, and the ranking among margins |
+| Answers stay with their supplier | A replaced or erased supplier's answers are dropped, unless it's marked as renamed, and typing the old name back restores those that weren't changed under it. An answer is on the card as soon as it's entered, and changes no other. What's entered under a new name is kept under any name but the old one. Copied figures count only for their ride's supplier, and picking a unit adds or changes no number. A confirmation that's ticked is in the name that's saved. | That the form tells a typed number from a picked unit, which rides it offers to copy, and that their own spots come too |
 | Questions | A card in use asks for each missing figure, and for none that was given and still counts. It asks for another way at each misfit, and for dates exactly when they aren't agreed and nothing is known not to fit. Each card or backup with open questions is in exactly one letter, which is its own supplier's. | The letters' words, and that they give away neither the traveler's name nor their own weight |
-| A new chair | The preview counts the days that the trip with that chair has confirmed. It lists just the cards whose standing changes, each as it would then be. So no card starts or stops being a misfit or confirmed without being listed. It also lists each backup whose standing changes. | That the form previews and saves the same chair |
-| Backups change no day | Two trips that differ only in their backups have the same days, link for link, and so the same verdicts, gaps, routes and bookings. Saving a backup changes no card and no other backup. | That each view draws the days from those alone |
+| A new chair | The preview counts the days that the trip with that chair has confirmed. It lists just the cards whose standing changes, each as it would then be. So no card starts or stops being a misfit or confirmed without being listed. It also lists each backup whose standing changes. | |
+| Backups change no day | Two trips that differ only in their backups have the same days, link for link, and so the same verdicts, gaps, routes and bookings. Saving a backup changes no card and no other backup. | |
 | A backup | It has its card's kind, day, nights and route, is judged against the same chair, and is never confirmed. Deleting a card deletes its backups, and no others. | What it starts with, and that its form demands a supplier |
 | Switching | The backup and its card trade places, and the other backups keep their order. Every title, supplier, spot and answer stays together under its own id, and none is lost or added. Switching straight back gives the very same trip. | That the transfers beside it lose and regain their answers with other changes in between, and that it's one step of Undo |
 | The offer of a switch | It's made exactly when the weakest link is a misfit and one of that card's backups fits everywhere. It's the first of those whose tightest fit ranks highest. | The ranking among margins |
 | A backup's questions | With a yes on record, its one question is to cancel those terms, and nobody else is asked to cancel. Otherwise it asks for each missing figure, or for nothing if it has a misfit. It never asks for dates. | The letters' words, and that they mention no backup and no other supplier for that card |
-| A canceled booking | Recording that a backup's supplier was asked removes their yes, by the letter's rule or the form's. A backup with no yes isn't confirmed by being put to use. Each booking that a deletion would lose is in the list to warn of. | That the letter's button and the form use those rules, and that the warning is shown first |
-| Deleting a trip | The page calls its function for that only after a yes. This rests on Stet's experimental model of a page. | That it's the trip which was asked about |
+| A canceled booking | Recording that a backup's supplier was asked removes their yes, on the letter or in the form. A backup with no yes isn't confirmed by being put to use. Each backup's booking that a deletion would lose is in the list to warn of. The booking of a card in use isn't. | That the warning is shown first |
+| Deleting a trip | "Delete this trip" deletes only after you've agreed in a dialog. This rests on Stet's experimental model of a page. | That it's the trip which was asked about |
 
 When a saved trip is read, it's checked at run time that its figures are in range, that no two of
 its cards or backups share an id, and that each backup has its card.

@@ -50,3 +50,64 @@ In a scratch copy, each of these slips left all 217 claims proved, and was caugh
 - Entering a figure counts as entering the date asked (`Draft.has_entered_date_asked`), which drops a
   request to cancel.
 - A day with no room is given no stops (`Day.of`), so its weakest link hides a misfit.
+
+## 2027-01-08, again, at a3ad9fc
+
+**One small bug.** I read the rules, forms and views, and drove the built page in Chromium where the
+review above hadn't been. Apart from that bug, these all held:
+
+- **Earlier entries:** chains of replaced, erased and renamed suppliers. Also 315 random steps, in
+  which 236 saved forms each reopened as they had been shown. Every step was undone and redone exactly.
+- **Saved work:** a page that's returned to by Back after another tab's change, and a new card in one
+  tab with a new backup in another. Also a file with a byte order mark, a deleted trip brought back,
+  and 61 trips.
+- **Odd input:** NUL and broken characters in names, two own spots of one name, years of five and six
+  digits, and a stay that runs past day 365.
+- **The rest:** searching, sorting and filtering Figures while the trip changes, five browser
+  languages, dragging by touch, and Undo during a drag. Also printing in dark mode or with a form open.
+
+### Bug: a route's figures don't come back with a stop's old supplier
+
+**Input.** In the sample, save each of these in turn.
+
+1. Erase Six bridges cruise's supplier. Then give it "Gaivota Cruises" again.
+2. Give Van to the quay a gate of 90 cm and a curb of 1 cm. Both count.
+3. Give the cruise the supplier "Douro Boats". Then give it "Gaivota Cruises" again.
+
+**Right answer.** The van has 90 cm and 1 cm again, as it does if step 1 is left out. README.md says
+that a route's figures count again on "replacing a stop's new supplier with its old one". It makes an
+exception for going back by way of a blank or the renaming tick, but step 3 uses neither, and the
+figures were entered after the blank.
+
+**What it did.** Both boxes are blank, and Rota Livre Vans' letter asks for both again. Repeating step
+3 doesn't bring them back. It's rare, and in this case it errs on the safe side.
+
+- A mended typo does the same. For step 1, save "Douro Boats", then "Gaivota Cruise", and then "Gaivota
+  Cruises" with "It's the same supplier, renamed".
+- It also goes the other way. Leave out step 2, and step 3 brings back the sample's 84 cm and 2 cm,
+  which had stopped counting at step 1.
+
+### More gaps for the owner to decide
+
+Each follows from the rules as they're written, and I saw each one. The likeliest to hurt come first.
+
+1. **A corrected figure doesn't reach a ride that copied it.** Save Van to the airport with another
+   supplier. Give it "Rota Livre Vans" again, and answer "Is it the same vehicle as Van from the
+   airport?" with "Copy its figures". Enter a gate and a curb that fit, and tick the confirmation. Then
+   correct Van from the airport's limit to 200 kg. Day 1 doesn't fit, but day 4 stays Confirmed on the
+   same van's 350 kg.
+2. **One letter can ask a hotel to confirm and to cancel the same words.** Give Garden room a backup
+   from Hotel das Camélias, leave its title, and use it. Question 8 asks them to confirm "Garden room
+   (May 10, 2027 to May 13, 2027)", and question 9 to cancel Garden room for those dates. README.md
+   says to change such a title, but the page doesn't.
+3. **Ticking and unticking the confirmation erases a lapsed booking.** Give Garden room a backup from
+   another hotel, and save the room with 2 nights. Open it, tick the box, untick it and save. Then use
+   the backup. Hotel das Camélias isn't asked to cancel, as it is without those two clicks.
+4. **Figures, filtered to one day, can show only fits on a day that doesn't fit.** Save a chair's width
+   of 74 cm, and filter by day 4. All four rows fit, since Garden room's narrow bathroom door is listed
+   only under day 1. README.md gives this limit, but the table doesn't.
+5. **An opened file can't be told from the trip that it was saved from.** Save a trip as a file, change
+   the chair, and open the file. Both trips have the same name, in Trips and in the question before
+   deleting one, and the one that's now open is checked against the old chair.
+6. **Two trips can't be open in two tabs.** Going to another trip in one tab takes the other tab there
+   too, and closes its form with whatever was typed, though that trip hasn't changed.

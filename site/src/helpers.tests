@@ -147,6 +147,9 @@ pub fn backups(tab: BrowserTab) -> List<Text> {
     .map(pieces => pieces.join(", "))
 }
 
+// The backup that each weakest link offers.
+pub fn offers(tab: BrowserTab) -> List<Text> { tab.texts(css(".weakest .switch-offer strong")) }
+
 // The header of each supplier's letter.
 pub fn letters(tab: BrowserTab) -> List<Text> {
   tab.click(css("[role=tab]:has(.count)"))

@@ -1,8 +1,8 @@
 // Putting a backup to use, and going back.
-import test_tabs { BrowserTab, css, open_tab }
+import test_tabs { css, open_tab }
 import ./helpers {
   add_backup, add_douro, backups, cruise, curb, douro, douro_figures, fill_in, garden, gate,
-  has_letter, lapsed, letter_to, mark_as_asked, question_count, ride_figures, sample_verdicts,
+  has_letter, lapsed, letter_to, mark_as_asked, offers, question_count, ride_figures, sample_verdicts,
   status, unmeasured, use_backup, use_sea_room, vans, verdicts,
 }
 
@@ -105,8 +105,6 @@ test "a card's form closes when another tab switches away from it" {
   use_backup(second, douro)
   expect first.count(css(".form-dialog")) == 0 and backups(first) == backups(second)
 }
-
-fn offers(tab: BrowserTab) -> List<Text> { tab.texts(css(".weakest .switch-offer strong")) }
 
 test "a misfit offers the backup with most to spare, of those that fit everywhere" {
   set_time_limit(120s)

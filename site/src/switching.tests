@@ -2,8 +2,8 @@
 import test_tabs { css, open_tab }
 import ./helpers {
   add_backup, add_douro, backups, cruise, curb, douro, douro_figures, fill_in, garden, gate,
-  has_letter, lapsed, letter_to, mark_as_asked, offers, question_count, ride_figures, sample_verdicts,
-  status, unmeasured, use_backup, use_sea_room, vans, verdicts,
+  has_letter, lapsed, letter_to, mark_as_asked, offers, question_count, ride_figures,
+  sample_verdicts, status, unmeasured, use_backup, use_sea_room, vans, verdicts,
 }
 
 with test_tabs

@@ -1,7 +1,9 @@
 // Finds the one thing that's most likely to spoil a day.
 import ./card { Card }
 import ./day { Day, Link }
+import ./fit { judge, suits }
 import ./part { Finding, Part }
+import ./spots { ExtraSpot }
 import ./trip { Trip }
 
 pub type Risk =
@@ -128,6 +130,10 @@ pub fn weakest_in_day(day: Day) -> Risk? {
   worst(risks)
 }
 
+spec fn fails_at(part: Part, spot: ExtraSpot) -> Bool {
+  judge(part.traveler, spot.gauge, part.figure(:extra(spot))) is :misfit(_)
+}
+
 // If this risk is a card's misfit, returns the best of that card's backups that fit everywhere.
 pub fn backup_to_offer(trip: Trip, risk: Risk) -> Part? {
   claim if risk.severity() != :misfit { result is none }
@@ -138,6 +144,13 @@ pub fn backup_to_offer(trip: Trip, risk: Risk) -> Part? {
   // The page never offers a way out that's unmeasured or too tight, or that's another card's.
   claim if result is some(offered) {
     offered.fits() and risk is :measurement(part, _) and offered.backup_of == part.card.id
+  }
+
+  // Nor one that may have the very fault that the agent found on the card.
+  claim if result is some(offered) and risk is :measurement(part, _) {
+    every spot in part.card.extra_spots {
+      not fails_at(part, spot) or suits(part.traveler, spot.gauge, offered.figure(:extra(spot)))
+    }
   }
 
   :measurement(part, finding) = risk else return none

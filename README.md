@@ -99,6 +99,9 @@ the same one. A backup's title opens its form.
 
 - **It has to name a supplier.** It starts with the card's title and the names of your own spots, and
   no answers. After that they're all its own, and the rules above on suppliers and routes apply.
+- **A new spot of your own on the card** goes to each of its backups that lacks it, not measured, in the
+  same step of Undo. Removing it from one leaves the others alone. Two spots are the same if they have
+  just the same name, and are both widths, steps or limits.
 - **It shares the card's kind, day, nights and place,** so it moves and is deleted with the card.
 - **It's judged against the current chair,** and goes no further than Measured. It never affects a
   day, or another card's route or booking, and "Copy its figures" never copies from it or from its card.
@@ -107,7 +110,8 @@ the same one. A backup's title opens its form.
 - **Its questions go in its own supplier's letter,** which doesn't say that it's a backup. They ask for
   its missing figures, unless it has a misfit, and never for a booking.
 - **A weakest link that's a card's misfit offers a backup** that fits everywhere. Of several, it's the
-  one whose tightest fit has most to spare, in proportion, and on a tie the first listed.
+  one whose tightest fit has most to spare, in proportion, and on a tie the first listed. It never
+  offers one that lacks a spot of your own at which the card is a misfit, but its "Use this one" stays.
 - **"Use this one" trades its place with the card's,** as one step of Undo. Each keeps its title, spots
   and answers. For the transfers beside it the stop has become another card, even with the same
   supplier, and switching back is putting the cards back.
@@ -170,8 +174,9 @@ Two gaps are shared by several rules, and are only tested:
 | A new chair | The preview counts the days that the trip with that chair has confirmed. It lists just the cards whose standing changes, each as it would then be. So no card starts or stops being a misfit or confirmed without being listed. It also lists each backup whose standing changes. | |
 | Backups change no day | Two trips that differ only in their backups have the same days, link for link, and so the same verdicts, gaps, routes and bookings. Saving a backup changes no card and no other backup. | |
 | A backup | It has its card's kind, day, nights and route, is judged against the same chair, and is never confirmed. Deleting a card deletes its backups, and no others. | What it starts with, and that its form demands a supplier |
+| A card's new spot | Saving a card gives its backups just the own spots that it has gained and they lack, with no figure. Nothing else changes on any backup. | That it's one step of Undo |
 | Switching | The backup and its card trade places, and the other backups keep their order. Every title, supplier, spot and answer stays together under its own id, and none is lost or added. Switching straight back gives the very same trip. | That the transfers beside it lose and regain their answers with other changes in between, and that it's one step of Undo |
-| The offer of a switch | It's made exactly when the weakest link is a misfit and one of that card's backups fits everywhere. It's the first of those whose tightest fit ranks highest. | The ranking among margins |
+| The offer of a switch | It's made exactly when the weakest link is a misfit and one of that card's backups fits everywhere, and has each of your own spots that the card fails on. So it fits at those too. It's the first of those whose tightest fit ranks highest. | The ranking among margins |
 | A backup's questions | With a yes on record, its one question is to cancel those terms, and nobody else is asked to cancel. Otherwise it asks for each missing figure, or for nothing if it has a misfit. It never asks for dates. | The letters' words, and that they mention no backup and no other supplier for that card |
 | A canceled booking | Recording that a backup's supplier was asked removes their yes, on the letter or in the form. A backup with no yes isn't confirmed by being put to use. Each backup's booking that a deletion would lose is in the list to warn of. The booking of a card in use isn't. | That the warning is shown first |
 | Deleting a trip | "Delete this trip" deletes only after you've agreed in a dialog. This rests on Stet's experimental model of a page. | That it's the trip which was asked about |

@@ -68,6 +68,27 @@ pub proof fn each_keeps_its_own(card: Card, backup: Backup) {
   claim identical(Backup(backup.as_card(card), backup.of), backup)
 }
 
+// Adds each of these spots that it lacks, not measured.
+pub fn Backup.with_spots(take self, spots: [ExtraSpot]) -> Backup {
+  spec was = old self
+  claim identical(result, Backup {
+    ..was,
+    extra_spots: result.extra_spots,
+    figures: result.figures,
+  })
+
+  claim result.extra_spots == was.extra_spots + spots.filter(spot => not was.extra_spots.has(spot))
+  claim every spot: Spot {
+    is_gained = spot is :extra(own) and spots.has(own) and not was.extra_spots.has(own)
+    result.figures.get(spot) == if is_gained { none } else { was.figures.get(spot) }
+  }
+
+  lacking = spots.filter(spot => not @extra_spots.has(spot))
+  @figures.retain((spot, _) => not (spot is :extra(own) and lacking.has(own)))
+  @extra_spots.extend(lacking)
+  self
+}
+
 // The backups of a card that's switched away from go on to stand beside the one that replaces it.
 pub fn Backup.following(self, leaving: CardId, coming: CardId) -> Backup {
   claim identical(result, Backup { ..self, of: if @of == leaving { coming } else { @of } })

@@ -75,3 +75,29 @@ test "the backup that's offered has most to spare in proportion, and not in its 
 
   expect backup_to_offer(trip, weakest_in_part(trip.part(trip.cards[3])))?.card.id == 8
 }
+
+test "a card's new spot reaches each of its own backups, and no other card's" {
+  var trip = with_backups()
+  ramp = ExtraSpot { label: "Pier", gauge: :width }
+  sill = ExtraSpot { ..ramp, gauge: :step }
+  trip.put_backup(Backup(Card { ..roomy(9, :outing, "Park"), extra_spots: [sill] }, 4))
+  change(edit trip, 4, card => card.extra_spots = [ramp, sill])
+  expect trip.backups.map(backup => backup.extra_spots) == [[ramp, sill], [], [sill, ramp]]
+}
+
+test "the roomiest backup is passed over if it lacks a spot where its card fails" {
+  var trip = with_backups()
+  toilet = ExtraSpot { label: "Toilet", gauge: :width }
+  (width, offered) = each(("74 cm", 9), ("75 cm", 7), ("", 7))
+  change(edit trip, 4, card => {
+    card.extra_spots = [toilet]
+    card.record(:usual(:entrance), figure("60 cm"))
+    if width != "" { card.record(:extra(toilet), figure(width)) }
+  })
+
+  trip.put_backup(Backup { ..trip.backups[0], extra_spots: [] })
+  var park = Card { ..roomy(9, :outing, "Park"), extra_spots: [toilet] }
+  park.record(:extra(toilet), figure("76 cm"))
+  trip.put_backup(Backup(park, 4))
+  expect backup_to_offer(trip, weakest_in_part(trip.part(trip.cards[3])))?.card.id == offered
+}

@@ -55,7 +55,7 @@ pub fn Part.figure(self, spot: Spot) -> Figure? {
   @card.figures.get(spot)
 }
 
-fn Part.finding(self, spot: Spot) -> Finding {
+pub fn Part.finding(self, spot: Spot) -> Finding {
   figure = @figure(spot)
   Finding { spot, figure, verdict: judge(@traveler, spot.gauge(), figure) }
 }

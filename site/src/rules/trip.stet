@@ -126,9 +126,10 @@ spec fn Trip.has_on_day(self, id: CardId?, day: Int) -> Bool {
 }
 
 // Adds a card or replaces it. One that's new to its day goes just before another, or at the end.
+// Its backups get each spot of the agent's own that it has gained.
 pub fn Trip.put(edit self, card: Card, before: CardId? = none) {
   require @backups.all(backup => backup.id != card.id)
-  claim identical(@backups, old @backups)
+  claim identical(@backups, (old self).backups_after(card))
   claim any other in @cards { identical(other, card) }
   claim identical(without(@cards, card.id), without(old @cards, card.id))
 
@@ -148,6 +149,8 @@ pub fn Trip.put(edit self, card: Card, before: CardId? = none) {
 
   claim @details == old @details and @traveler == old @traveler
 
+  @backups = @backups_after(card)
+
   // The form can change a card's day after its place was picked.
   next = if @cards.any(other => other.id == before and other.day == card.day) {
     before
@@ -163,6 +166,25 @@ pub fn Trip.put(edit self, card: Card, before: CardId? = none) {
     @cards.insert(@cards.find_where(other => other.id == next) else @cards.size, card)
     @next_id = max(@next_id, card.id + 1)
   }
+}
+
+fn Trip.backups_after(self, card: Card) -> List<Backup> {
+  claim result.size == @backups.size
+  claim every i, backup in @backups { backup.of == card.id or identical(result[i], backup) }
+
+  // A spot that the card had already isn't handed out again, so a backup can be rid of it.
+  claim every was in @cards {
+    every i, backup in @backups {
+      if was.id == card.id and backup.of == card.id {
+        gained = card.extra_spots.filter(spot => not was.extra_spots.has(spot))
+        identical(result[i], backup.with_spots(gained))
+      }
+    }
+  }
+
+  was = @card(card.id) else return @backups
+  gained = card.extra_spots.filter(spot => not was.extra_spots.has(spot))
+  @backups.map(backup => if backup.of == card.id { backup.with_spots(gained) } else { backup })
 }
 
 // The backups that are still to be canceled, and that deleting this card or backup would lose.

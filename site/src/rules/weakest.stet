@@ -134,11 +134,12 @@ spec fn fails_at(part: Part, spot: ExtraSpot) -> Bool {
   judge(part.traveler, spot.gauge, part.figure(:extra(spot))) is :misfit(_)
 }
 
-// If this risk is a card's misfit, returns the best of that card's backups that fit everywhere.
+// If this risk is a card's misfit, returns the best of that card's backups that fit everywhere. One
+// that lacks an own spot where the card fails is passed over, since nobody has measured it there.
 pub fn backup_to_offer(trip: Trip, risk: Risk) -> Part? {
   claim if risk.severity() != :misfit { result is none }
   claim if risk is :measurement(part, _) and risk.severity() == :misfit {
-    identical(result, roomiest(trip.backups_of(part)))
+    identical(result, roomiest(trip.backups_of(part).filter(it => has_failed_spots(it, part))))
   }
 
   // The page never offers a way out that's unmeasured or too tight, or that's another card's.
@@ -155,7 +156,25 @@ pub fn backup_to_offer(trip: Trip, risk: Risk) -> Part? {
 
   :measurement(part, finding) = risk else return none
   if finding.verdict is not :misfit(_) { return none }
-  roomiest(trip.backups_of(part))
+  best = try roomiest(trip.backups_of(part).filter(it => has_failed_spots(it, part)))
+  prove has_failed_spots(best, part) and best.traveler == part.traveler
+  prove every spot in best.card.extra_spots { best.card.spots().has(:extra(spot)) }
+  prove every spot in best.card.extra_spots {
+    suits(best.traveler, spot.gauge, best.figure(:extra(spot)))
+  }
+
+  best
+}
+
+fn has_failed_spots(backup: Part, in_use: Part) -> Bool {
+  claim result
+    == every spot in in_use.card.extra_spots {
+      not fails_at(in_use, spot) or backup.card.extra_spots.has(spot)
+    }
+
+  in_use.card.extra_spots.all(spot => {
+    backup.card.extra_spots.has(spot) or in_use.finding(:extra(spot)).verdict is not :misfit(_)
+  })
 }
 
 fn tightest_fit(part: Part) -> i128 { weakest_in_part(part).ease() }

@@ -4,6 +4,7 @@ import test_tabs { BrowserTab, css, in_row }
 pub const gate = "Narrowest door or gate"
 pub const curb = "Highest step or curb"
 pub const renamed = "It's the same supplier, renamed"
+pub const correct_too = "It's the same vehicle, so correct these too"
 
 pub const vans = [
   "Van from the airport",
@@ -67,6 +68,9 @@ pub fn ride_figures(tab: BrowserTab, title: Str) -> Text {
   tab.click("Cancel")
   figures.map(it => if it == "" { "-" } else { it }).join(" ")
 }
+
+// The rides that the open form offers to correct.
+pub fn named_rides(tab: BrowserTab) -> List<Text> { tab.texts(css(".correction li")) }
 
 // Returns how many questions the page says that a supplier's letter has, and its text.
 pub fn letter_to(tab: BrowserTab, supplier: Str) -> (Text, Text) {

@@ -81,6 +81,19 @@ and the no-lift tick describe the vehicle, and stay.
 - **"Copy its figures"** brings the vehicle's answers and the names of your own spots. It's offered
   from a ride that has an answer about its vehicle.
 
+## Correcting a vehicle
+
+A vehicle's answers are the ramp's width, its limit and the no-lift tick. The page can't know which
+rides share a vehicle, so it asks.
+
+- **When you change them on a ride that had any,** its form names each other ride from that supplier
+  whose three answers are what this one's were. Figures go by size, so 800 mm is the same as 80 cm.
+- **A tick, which starts off, gives those rides the new answers too,** in the same step of Undo. That
+  includes an answer that you've erased. Nothing else on them changes.
+- **Nothing is offered** if you replace or erase the supplier, or the ride names none. If you rename
+  them, the form names their rides under either name.
+- **Backups** neither give nor take a correction.
+
 ## Changing a booking
 
 - **A confirmation lapses** if the card's dates or supplier change. A transfer's also lapses if a stop
@@ -167,7 +180,8 @@ Two gaps are shared by several rules, and are only tested:
 | A booking that's let go | On a card in use, recording that the supplier was asked withdraws a yes that's found to have lapsed, and leaves any other. A withdrawn yes confirms nothing, whatever the plan becomes. | Finding that it has lapsed, or had when the form opened |
 | Figures stay with their route | A transfer's gate, curb and own spots count only between the cards and suppliers that are recorded with them. Stages, verdicts and questions use only the figures that count. A stop counts as having another supplier exactly when saving it drops its answers. A figure that's typed counts on the route that's saved. Copying brings no figure but the ramp's. | That new dates and titles leave a route as it was, and that putting the cards back restores it |
 | A confirmed day | It's confirmed exactly when it has stops, all of them are confirmed, a transfer joins each two places, and it has a room for the night or is the last. Its stops are last night's room, its own cards in their order, and the way back to tonight's room. So a confirmed day has a transfer out of last night's room, between each two places, and after its last outing if a room follows. If last night has no room, it needs no transfer to its first place. | |
-| Editing the plan | Saving, moving or deleting a card leaves the others as they were, and in their order. A moved card changes only its day, and lands where it was sent. A new card, or one that's given another day in its form, goes last, or just before the card of that day that it was meant to precede. | That a drag or a gap's button names the right place |
+| A correction | Rides are named only for changed answers on a ride in use that had some, and whose supplier isn't replaced. Each of that supplier's other rides that had the same three is then named. With the tick, the named rides get the three new answers, and nothing else changes. Without it, nothing does. Only a ride that had the same answers, and has the supplier's old or new name, is ever corrected. | Telling whether a ride had any answers, that figures go by size, that a ride with no supplier is never named, that the tick starts off, and that it's one step of Undo |
+| Editing the plan | Apart from a correction, saving, moving or deleting a card leaves the other cards as they were, and in their order. A moved card changes only its day, and lands where it was sent. A new card, or one that's given another day in its form, goes last, or just before the card of that day that it was meant to precede. | That a drag or a gap's button names the right place |
 | The weakest link | It's a fit exactly when the day is confirmed. Among the stops and gaps that the day lists, a misfit comes first and then a gap, and it's an unconfirmed date only if every measurement fits. | That a day which isn't confirmed lists all of its stops and gaps, and the ranking among margins |
 | Answers stay with their supplier | A replaced or erased supplier's answers are dropped, unless it's marked as renamed, and typing the old name back restores those that weren't changed under it. An answer is on the card as soon as it's entered, and changes no other. What's entered under a new name is kept under any name but the old one. Copied figures count only for their ride's supplier, and picking a unit adds or changes no number. A confirmation that's ticked is in the name that's saved. | That the form tells a typed number from a picked unit, which rides it offers to copy, and that their own spots come too |
 | Questions | A card in use asks for each missing figure, and for none that was given and still counts. It asks for another way at each misfit, and for dates exactly when they aren't agreed and nothing is known not to fit. Each card or backup with open questions is in exactly one letter, which is its own supplier's. | The letters' words, and that they give away neither the traveler's name nor their own weight |

@@ -109,3 +109,40 @@ test "a backup neither gives nor takes a correction" {
   tab.click("Save")
   expect ride_figures(tab, spare) == "- - 80 350"
 }
+
+test "a figure in another unit is the same answer, but the same number in another unit isn't" {
+  set_time_limit(120s)
+  tab = open_tab("/")
+  tab.click("Van to the quay")
+  for (field, text) in [(width, "800"), ("{width}, unit", "mm")] { tab.type(field, text) }
+  expect named_rides(tab).is_empty()
+  tab.click("Save")
+
+  tab.click(first_van)
+  tab.type("{limit}, unit", "lb")
+  expect named_rides(tab) == other_vans
+  tab.click(correct_too)
+  tab.click("Save")
+  expect status(tab, "Van to the quay") == "Measured, {limit}: 62 kg over the limit"
+}
+
+test "an outing that needs no lift isn't a ride, and neither gives nor takes a correction" {
+  set_time_limit(120s)
+  tab = open_tab("/")
+  no_ramp = "They say that no ramp or lift is needed"
+  no_lift = "They say that no lift is needed"
+  ticks = [("Fado dinner", no_lift), ("Taxi back from dinner", no_ramp)]
+  for (title, tick) in ticks {
+    tab.click(title)
+    tab.type("Supplier", "Taberna Tours")
+    tab.click(tick)
+    tab.click("Save")
+  }
+
+  for (title, tick) in ticks {
+    tab.click(title)
+    tab.click(tick)
+    expect named_rides(tab).is_empty()
+    tab.click("Cancel")
+  }
+}

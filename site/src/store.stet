@@ -6,7 +6,9 @@ import extra/undo
 import ./editor
 import ./rules/backup { Backup }
 import ./rules/card { Card, CardId, DayIndex }
+import ./rules/correction { correct_other_rides }
 import ./rules/day { days_of }
+import ./rules/draft { Draft }
 import ./rules/questions
 import ./rules/shelf { Shelf }
 import ./rules/traveler { Traveler }
@@ -61,8 +63,14 @@ pub fn step_forward() {
 
 pub fn set_traveler(traveler: Traveler) { change_trip(it => it = it.with_traveler(traveler)) }
 
-pub fn put_card(card: Card, before: CardId? = none) {
-  change_trip(it => it.put(card, before: before))
+pub fn put_card(card: Card) { change_trip(it => it.put(card)) }
+
+// `card` is the one that the draft's form shows.
+pub fn save_card(draft: Draft, card: Card, before: CardId?) {
+  change_trip(it => {
+    correct_other_rides(edit it, draft)
+    it.put(card, before: before)
+  })
 }
 
 pub fn put_backup(backup: Backup) { change_trip(it => it.put_backup(backup)) }

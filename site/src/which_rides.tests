@@ -33,7 +33,7 @@ fn draw_answers(edit rng: random.Rng) -> Answers {
   }
 }
 
-fn rides_to_name(rides: [Ride], changed: Int, answers: Answers) -> List<Int> {
+fn alike_rides(rides: [Ride], changed: Int, answers: Answers) -> List<Int> {
   was = rides[changed]
   var named = List<Int>()
   if was.supplier == "" or was.answers == no_answers or was.answers == answers { return named }
@@ -78,7 +78,7 @@ test "a correction reaches just the rides that had the same answers, and only if
   tab.visit("/")
   for _ in 0..10 {
     (changed, answers) = (rng.below(rides.size), draw_answers(edit rng))
-    named = rides_to_name(rides, changed, answers)
+    named = alike_rides(rides, changed, answers)
     tab.click("Ride {changed}")
     enter(tab, answers)
     expect named_rides(tab) == named.map(id => "Ride {id} (day 1)")

@@ -70,6 +70,16 @@
   color: var(--tone);
 }
 
+.correction {
+  flex-direction: column;
+  flex-wrap: nowrap;
+  align-items: start;
+  padding-block: .625rem;
+
+  ul { margin: 0; overflow-wrap: anywhere }
+  li { margin: 0 }
+}
+
 .progress {
   display: grid;
   grid-template-columns: repeat(4, 1fr);

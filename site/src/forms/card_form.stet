@@ -40,7 +40,7 @@ pub view CardForm(original: Card, before: CardId? = none, in_use: Part? = none) 
       // The field's own check misses a few kinds of white space.
       some(_) if @card.supplier.is_empty() => return
       some(id) => store.put_backup(Backup(@card, id))
-      none => store.put_card(@card, before)
+      none => store.save_card(@draft, @card, before)
     }
 
     editor.close()

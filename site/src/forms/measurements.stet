@@ -1,5 +1,6 @@
 // The part of a card's form that takes the supplier's figures.
 import ../rules/card { Card, is_same_supplier }
+import ../rules/correction { rides_to_name }
 import ../rules/doubts { is_oddly_wide }
 import ../rules/draft { Draft }
 import ../rules/part { Finding, Part }
@@ -31,6 +32,7 @@ pub view Measurements(edit draft: Draft, edit new_spot: ExtraSpot, part: Part) {
       />
       "They say that no {if part.card.is_place() { "lift" } else { "ramp or lift" }} is needed"
     </label>
+    <Correction draft={edit @draft}/>
     <SpotAdder draft={edit @draft} spot={edit @new_spot}/>
   </section>
 }
@@ -54,8 +56,23 @@ fn can_lend_figures(ride: Card, part: Part) -> Bool {
   card = part.card
   are_transfers = ride.id != card.id and not ride.is_place() and not card.is_place()
   share_supplier = not ride.supplier.is_empty() and is_same_supplier(ride.supplier, card.supplier)
-  knows_vehicle = ride.has_no_lift or ride.figures.any((spot, _) => spot.is_on_vehicle())
-  are_transfers and share_supplier and knows_vehicle
+  are_transfers and share_supplier and ride.knows_vehicle()
+}
+
+view Correction(edit draft: Draft) {
+  live rides = rides_to_name(store.trip, @draft).sorted_by(ride => ride.day)
+
+  if @rides.is_empty() { return }
+  <div class="offer correction tone-open">
+    <p role="status">"These rides from the same supplier still have the old answers:"</p>
+    <ul>
+      for ride in @rides { <li>"{ride.title} (day {ride.day + 1})"</li> }
+    </ul>
+    <label>
+      <input type="checkbox" checked={edit @draft.corrects_others}/>
+      "It's the same vehicle, so correct these too"
+    </label>
+  </div>
 }
 
 view Row(edit draft: Draft, part: Part, finding: Finding) {

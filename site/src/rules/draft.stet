@@ -35,6 +35,8 @@ pub type Draft {
   entries: List<Entry> = [],
   // The agent vouches for one name, so that her word doesn't pass to the next that she types.
   pub renamed_to: Text? = none,
+  // Whether she has ticked that the rides which the form names share this one's vehicle.
+  pub corrects_others: Bool = false,
 }
 
 pub fn Draft.new(original: Card) -> Draft {

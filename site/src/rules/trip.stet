@@ -187,6 +187,13 @@ fn Trip.backups_after(self, card: Card) -> List<Backup> {
   @backups.map(backup => if backup.of == card.id { backup.with_spots(gained) } else { backup })
 }
 
+// Gives each of these rides the vehicle's answers that `source` has.
+pub fn Trip.give_vehicle(edit self, rides: [Card], source: Card) {
+  @cards = @cards.map(card => {
+    if has_id(rides, card.id) { card.with_vehicle_of(source) } else { card }
+  })
+}
+
 // The backups that are still to be canceled, and that deleting this card or backup would lose.
 pub fn Trip.booked_backups(self, id: CardId) -> List<Backup> {
   @backups.filter(backup => backup.agreed is not none and (backup.id == id or backup.of == id))

@@ -167,10 +167,9 @@ pub fn backup_to_offer(trip: Trip, risk: Risk) -> Part? {
 }
 
 fn has_failed_spots(backup: Part, in_use: Part) -> Bool {
-  claim result
-    == every spot in in_use.card.extra_spots {
-      not fails_at(in_use, spot) or backup.card.extra_spots.has(spot)
-    }
+  claim result == every spot in in_use.card.extra_spots {
+    not fails_at(in_use, spot) or backup.card.extra_spots.has(spot)
+  }
 
   in_use.card.extra_spots.all(spot => {
     backup.card.extra_spots.has(spot) or in_use.finding(:extra(spot)).verdict is not :misfit(_)

@@ -1,0 +1,91 @@
+// A card's booking goes with the card or its supplier only after a warning.
+import test_tabs { BrowserTab, css, open_tab }
+import ./helpers {
+  cruise, fill_in, has_letter, mark_as_asked, renamed, tick_confirmation, use_sea_room,
+}
+
+with test_tabs
+
+const hotel = "Hotel das Camélias"
+const booking = "Garden room for May 10, 2027 to May 13, 2027"
+const warning = "{hotel} may still hold the booking of {booking}, which is still to be canceled."
+
+fn delete(tab: BrowserTab, title: Str) {
+  tab.click(title)
+  tab.click("Delete")
+}
+
+test "deleting a card warns of its booking as it was agreed, even once that's withdrawn" {
+  set_time_limit(120s)
+  tab = open_tab("/")
+  stored = tab.stored(:local, "trips")
+  delete(tab, "Garden room")
+  expect tab.is_visible(warning)
+  tab.click("Keep it")
+  tab.click("Cancel")
+  expect tab.stored(:local, "trips") == stored
+
+  fill_in(tab, "Garden room", [("Nights", "2")])
+  if each(true, false) { mark_as_asked(tab, hotel) }
+  delete(tab, "Garden room")
+  expect tab.is_visible(warning)
+  tab.click("Delete anyway")
+  expect tab.count(css(".part")) == 9 and not has_letter(tab, hotel)
+
+  delete(tab, "Fado dinner")
+  expect tab.count(css(".part")) == 8 and tab.count(css("dialog")) == 0
+}
+
+test "one question gives the bookings of a card and of its backup" {
+  set_time_limit(120s)
+  tab = open_tab("/")
+  use_sea_room(tab)
+  tick_confirmation(tab, "Sea room")
+  delete(tab, "Sea room")
+  own = warning.replace(hotel, "Hotel Miramar").replace("Garden room", "Sea room")
+  expect tab.is_visible("{own} {warning}")
+  tab.click("Delete anyway")
+  expect tab.count(css(".part")) == 9 and tab.count(css("dialog, .backup")) == 0
+}
+
+test "a booking that's unticked but not saved is still warned of" {
+  set_time_limit(120s)
+  tab = open_tab("/")
+  tab.click("Garden room")
+  tab.click(css("#agreed"))
+  if each(true, false) { tab.click("Delete") } else { tab.type("Supplier", "Hotel Miramar") }
+  expect tab.is_visible(warning)
+}
+
+test "the form warns of the booking while its supplier is replaced or erased" {
+  set_time_limit(120s)
+  tab = open_tab("/")
+  tab.click("Garden room")
+  expect not tab.is_visible(warning)
+  for name in ["", "Hotel Miramar"] {
+    tab.type("Supplier", name)
+    expect tab.is_visible(warning)
+  }
+
+  tab.click(renamed)
+  expect not tab.is_visible(warning)
+  tab.click(renamed)
+  tab.type("Title", "Sea room")
+  tab.type("Nights", "2")
+  expect tab.is_visible(warning)
+  tab.type("Supplier", hotel)
+  expect not tab.is_visible(warning)
+
+  tab.type("Supplier", "Hotel Miramar")
+  tab.click("Save")
+  expect not has_letter(tab, hotel)
+}
+
+test "a card with no yes on record gives no warning for a new supplier" {
+  set_time_limit(120s)
+  tab = open_tab("/")
+  tab.click(cruise)
+  tab.type("Supplier", "Douro Boats")
+  expect tab.has_text(css(".form-dialog"), "Saving drops the answers from Gaivota Cruises.")
+  expect not tab.has_text(css(".form-dialog"), "may still hold")
+}

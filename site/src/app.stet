@@ -7,6 +7,7 @@ import ./forms/card_form { CardForm }
 import ./forms/traveler_form { TravelerForm }
 import ./forms/trip_file { OpenFileForm }
 import ./forms/trip_form { NewTripForm, TripForm }
+import ./rules/trip { Trip }
 import ./store
 import ./views/day_index { DayIndex }
 import ./views/top_bar { TopBar }
@@ -15,6 +16,11 @@ import ./views/workspace { Workspace }
 
 // No handler deletes a trip unless the agent has just said yes.
 claim before store.delete_trip() { dialog.confirm returned true }
+
+// Nor a card, unless it has just found that no booking would go with it.
+claim before store.remove_card(removed) {
+  Trip.booked_backups(id: removed) returned [] or dialog.confirm returned true
+}
 
 type Shortcut = undo | redo
 

@@ -63,7 +63,13 @@ fn Sheet.saved(self, name: Name) -> Sheet {
 // A name, and whether the agent says that it's the old supplier's new one.
 type Choice = (Name, Bool)
 
-data Model { saved_name: Name, name: Name, renamed_to: Name?, sheets: Map<Choice, Sheet> }
+data Model {
+  saved_name: Name,
+  has_saved_yes: Bool,
+  name: Name,
+  renamed_to: Name?,
+  sheets: Map<Choice, Sheet>,
+}
 
 fn Model.new(name: Name, saved: Sheet) -> Model {
   var sheets = Map<Choice, Sheet>()
@@ -73,7 +79,13 @@ fn Model.new(name: Name, saved: Sheet) -> Model {
     }
   }
 
-  Model { saved_name: name, name, renamed_to: none, sheets }
+  Model {
+    saved_name: name,
+    has_saved_yes: saved.agreed_by is not none,
+    name,
+    renamed_to: none,
+    sheets,
+  }
 }
 
 fn is_still(saved_name: Name, choice: Choice) -> Bool {
@@ -139,6 +151,11 @@ fn check_form(tab: BrowserTab, model: Model) {
   expect tab.value("What they claim") == sheet.claimed
   expect tab.value("Asked on") == sheet.asked_on
   expect tab.is_checked(css("#agreed")) == sheet.is_agreed(model.name)
+
+  // Whatever has become of a yes, it doesn't go with its supplier unless the agent is warned.
+  warning = "{model.saved_name.typed} may still hold the booking of {title} for May 10, 2027"
+  expect tab.has_text(css(".form-dialog"), warning)
+    == (model.has_saved_yes and not is_still(model.saved_name, model.choice()))
 }
 
 fn saved_card(tab: BrowserTab) -> Card? {

@@ -211,6 +211,12 @@ pub fn Trip.remove(edit self, id: CardId) {
       or (old self).booked_backups(id).any(it => identical(it, backup))
   }
 
+  claim every card in old @cards {
+    card.agreed is none
+      or @cards.any(it => identical(it, card))
+      or (old self).booked_backups(id).any(it => it.id == card.id)
+  }
+
   @backups.retain(backup => backup.id != id and backup.of != id)
   position = @cards.find_where(card => card.id == id) else return
   _ = @cards.remove(position)

@@ -104,6 +104,11 @@ rides share a vehicle, so it asks.
   that card meanwhile, on the letter, the board or the form. Then only Undo or a new yes confirms it.
 - **In the form,** entering the date asked counts if the confirmation had lapsed when you opened it,
   or has when you save. Erasing the date doesn't count.
+- **Deleting a card that has a yes on record warns you first,** even if the yes has lapsed or been
+  withdrawn. The warning names the supplier, and gives the booking as they agreed to it. You're asked
+  once, for the card and its backups together.
+- **Replacing or erasing its supplier** shows that warning in the form, before Save. Renaming doesn't.
+  No letter asks them to cancel, after this or after deleting, so write to them yourself.
 
 ## Backups
 
@@ -192,7 +197,8 @@ Two gaps are shared by several rules, and are only tested:
 | Switching | The backup and its card trade places, and the other backups keep their order. Every title, supplier, spot and answer stays together under its own id, and none is lost or added. Switching straight back gives the very same trip. | That the transfers beside it lose and regain their answers with other changes in between, and that it's one step of Undo |
 | The offer of a switch | It's made exactly when the weakest link is a misfit and one of that card's backups fits everywhere, and has each of your own spots that the card fails on. So it fits at those too. It's the first of those whose tightest fit ranks highest. | The ranking among margins |
 | A backup's questions | With a yes on record, its one question is to cancel those terms, and nobody else is asked to cancel. Otherwise it asks for each missing figure, or for nothing if it has a misfit. It never asks for dates. | The letters' words, and that they mention no backup and no other supplier for that card |
-| A canceled booking | Recording that a backup's supplier was asked removes their yes, on the letter or in the form. A backup with no yes isn't confirmed by being put to use. Each backup's booking that a deletion would lose is in the list to warn of. The booking of a card in use isn't. | That the warning is shown first |
+| A canceled booking | Recording that a backup's supplier was asked removes their yes, on the letter or in the form. A backup with no yes isn't confirmed by being put to use. | |
+| A dropped booking | Each yes that deleting a card or backup would lose is in the list to warn of, with its supplier, title and terms. No handler deletes one unless that list was empty or you've agreed in a dialog, which rests on Stet's experimental model of a page. A form has a booking to warn of exactly when the supplier of a card with a yes is replaced or erased. | That the dialog and the form show those bookings, and that the list has no others |
 | Deleting a trip | "Delete this trip" deletes only after you've agreed in a dialog. This rests on Stet's experimental model of a page. | That it's the trip which was asked about |
 
 When a saved trip is read, it's checked at run time that its figures are in range, that no two of

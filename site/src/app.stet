@@ -19,7 +19,7 @@ claim before store.delete_trip() { dialog.confirm returned true }
 
 // Nor a card, unless it has just found that no booking would go with it.
 claim before store.remove_card(removed) {
-  Trip.booked_backups(id: removed) returned [] or dialog.confirm returned true
+  Trip.bookings_lost_with(id: removed) returned [] or dialog.confirm returned true
 }
 
 type Shortcut = undo | redo

@@ -136,11 +136,11 @@ test "deleting a backup that's still to be canceled, or its card, warns first" {
   expect backups(tab).is_empty() and tab.count(css(".part")) == cards_left
 }
 
-test "there's no warning for another card, or once they've been asked to cancel" {
+test "there's no warning for another card that has no yes, or once they've been asked to cancel" {
   set_time_limit(120s)
   tab = open_tab("/")
   use_sea_room(tab)
-  tab.click("Van to the quay")
+  tab.click("Van to the airport")
   tab.click("Delete")
   mark_as_asked(tab, hotel)
   tab.click("Sea room")

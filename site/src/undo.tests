@@ -10,6 +10,7 @@ fn delete(tab: BrowserTab, title: Str) {
 test "deleting a transfer leaves a gap, which Undo closes again" {
   tab = open_tab("/")
   delete(tab, "Van to the quay")
+  tab.click("Delete anyway")
   gap: List<Text> = ["No transfer from Garden room to Six bridges cruise"]
   expect tab.texts(css("#day-2 .gap-words")) == gap
   tab.click("Undo")
@@ -25,6 +26,7 @@ test "deleting a transfer leaves a gap, which Undo closes again" {
 test "the keys undo nothing behind an open form" {
   tab = open_tab("/")
   delete(tab, "Van to the quay")
+  tab.click("Delete anyway")
   tab.click("Garden room")
   tab.press_in("Cancel", "ctrl+z")
   tab.click("Cancel")

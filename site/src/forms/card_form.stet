@@ -5,7 +5,7 @@ import widgets/dialog
 import widgets/toasts
 import ../editor
 import ../rules/backup { Backup }
-import ../rules/card { Card, CardId }
+import ../rules/card { Booking, Card, CardId }
 import ../rules/draft { Draft }
 import ../rules/part { Part, Stage }
 import ../rules/spots { ExtraSpot }
@@ -49,12 +49,12 @@ pub view CardForm(original: Card, before: CardId? = none, in_use: Part? = none) 
   action delete() {
     skip if running
 
-    warnings = store.trip.booked_backups(original.id).filter_map(booking_warning)
-    if not warnings.is_empty() {
+    bookings = store.trip.bookings_lost_with(original.id)
+    if not bookings.is_empty() {
       seen = copy store.trip
       is_sure = await dialog.confirm(
         "Delete {original.title}?",
-        detail: warnings.join(" "),
+        detail: bookings.map(booking_warning).join(" "),
         accept: "Delete anyway",
         decline: "Keep it",
         is_destructive: true,
@@ -86,10 +86,10 @@ pub view CardForm(original: Card, before: CardId? = none, in_use: Part? = none) 
   </FormDialog>
 }
 
-fn booking_warning(backup: Backup) -> Text? {
-  supplier: Text = if backup.supplier.is_empty() { "Its supplier" } else { backup.supplier }
-  booking = "{backup.title} for {terms_text(try backup.agreed)}"
-  "{supplier} may still hold the booking of {booking}, which is still to be canceled."
+fn booking_warning(booking: Booking) -> Text {
+  supplier: Text = if booking.supplier.is_empty() { "Its supplier" } else { booking.supplier }
+  booked = "{booking.title} for {terms_text(booking.terms)}"
+  "{supplier} may still hold the booking of {booked}, which is still to be canceled."
 }
 
 fn preview(take trip: Trip, draft: Draft, before: CardId?) -> Part {
@@ -136,6 +136,10 @@ view Description(edit draft: Draft, part: Part) {
       </combobox.Combobox>
     </label>
     <SupplierChange draft={edit @draft}/>
+    // A backup's is in `Cancellation`.
+    if not part.is_backup() and @draft.dropped_booking() is some(booking) {
+      <p class="offer tone-bad" role="alert">{booking_warning(booking)}</p>
+    }
   </div>
   <div class="field-row">
     if not part.is_backup() { <Timing draft={edit @draft}/> }

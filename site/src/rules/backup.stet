@@ -1,7 +1,7 @@
 // Another supplier for a card, or another room or vehicle from the same one. A backup has no kind,
 // day or nights of its own, so it can't fall out of step with its card.
 import time { Date }
-import ./card { Card, CardId, Terms }
+import ./card { Booking, Card, CardId, Terms }
 import ./route { Route, Venue }
 import ./spots { ExtraSpot, Spot }
 import ./units { Figure }
@@ -66,6 +66,10 @@ pub fn Backup.as_card(self, in_use: Card) -> Card {
 pub proof fn each_keeps_its_own(card: Card, backup: Backup) {
   claim identical(Backup(card, backup.of).as_card(card), card)
   claim identical(Backup(backup.as_card(card), backup.of), backup)
+}
+
+pub fn Backup.booking(self) -> Booking? {
+  Booking { supplier: @supplier, title: @title, terms: try @agreed }
 }
 
 // Adds each of these spots that it lacks, not measured.

@@ -28,6 +28,9 @@ pub data Terms {
   is_withdrawn: Bool = false,
 }
 
+// What a supplier may still be holding, even if their yes has lapsed or been withdrawn.
+pub data Booking { supplier: Text, title: Text, terms: Terms }
+
 pub data Card is Json {
   key id: CardId,
   kind: Kind,
@@ -87,6 +90,10 @@ pub fn Card.is_bed_for(self, night: Int) -> Bool { @day <= night < @last_day() }
 
 pub fn Card.shares_a_night_with(self, other: Card) -> Bool {
   max(@day, other.day) < min(@last_day(), other.last_day())
+}
+
+pub fn Card.booking(self) -> Booking? {
+  Booking { supplier: @supplier, title: @title, terms: try @agreed }
 }
 
 pub fn Card.withdraw_yes(edit self) {

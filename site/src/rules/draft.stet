@@ -5,7 +5,7 @@ part proofs/draft
 
 import time { Date }
 import unicode
-import ./card { Card, DayIndex, Nights, Terms, is_same_supplier }
+import ./card { Booking, Card, DayIndex, Nights, Terms, is_same_supplier }
 import ./part { Part }
 import ./spots { ExtraSpot, Spot }
 import ./units { Figure, Unit }
@@ -335,6 +335,24 @@ fn Draft.has_entered_date_asked(self) -> Bool {
 
 fn Draft.has_entered_yes(self) -> Bool {
   @entries.any(entry => entry.answer is :agreed(_) and @is_for(entry.owner))
+}
+
+// The booking that would go with the supplier who's being replaced or erased.
+pub fn Draft.dropped_booking(self) -> Booking? {
+  claim (result is not none) == (@is_swap() and @original.agreed is not none)
+
+  // Unless the agent changes the tick herself, the yes on record is either kept or warned of.
+  claim if @original.agreed is some(terms) and not @has_entered_yes() {
+    @card().agreed == terms
+      or result == Booking { supplier: @original.supplier, title: @original.title, terms }
+  }
+
+  spec sheet = @sheet(@naming())
+  proof if @entries.all(entry => not sheet.counts(entry, :agreed)) {
+    last_entry_counts(sheet, @entries, -1, :agreed)
+  }
+
+  if @is_swap() { @original.booking() } else { none }
 }
 
 // Entering the date asked withdraws a yes that has lapsed. The page can't tell which plan the

@@ -2,7 +2,7 @@
 import json { Json }
 import time { Date }
 import ./backup { Backup }
-import ./card { Card, CardId, DayIndex, End, Terms, max_days }
+import ./card { Booking, Card, CardId, DayIndex, End, Terms, max_days }
 import ./part { Part }
 import ./route { Route }
 import ./spots { Kind, Spot }
@@ -194,9 +194,11 @@ pub fn Trip.give_vehicle(edit self, rides: [Card], source: Card) {
   })
 }
 
-// The backups that are still to be canceled, and that deleting this card or backup would lose.
-pub fn Trip.booked_backups(self, id: CardId) -> List<Backup> {
-  @backups.filter(backup => backup.agreed is not none and (backup.id == id or backup.of == id))
+// The bookings that deleting this card or backup would drop.
+pub fn Trip.bookings_lost_with(self, id: CardId) -> List<Booking> {
+  doomed = @backups.filter(backup => backup.id == id or backup.of == id)
+  @cards.filter(card => card.id == id).filter_map(card => card.booking())
+    + doomed.filter_map(backup => backup.booking())
 }
 
 // Deletes a backup, or a card with all of its backups.
@@ -204,17 +206,18 @@ pub fn Trip.remove(edit self, id: CardId) {
   claim identical(@cards, without(old @cards, id))
   claim identical(@backups, (old @backups).filter(backup => backup.id != id and backup.of != id))
 
-  // No booking that's still to be canceled goes without being among those that the page warns of.
-  claim every backup in old @backups {
-    backup.agreed is none
-      or @backups.any(it => identical(it, backup))
-      or (old self).booked_backups(id).any(it => identical(it, backup))
+  // No yes goes without being among the bookings that the page warns of.
+  spec warned_of = (old self).bookings_lost_with(id)
+  claim every card in old @cards {
+    if card.agreed is some(terms) and not @cards.any(it => identical(it, card)) {
+      warned_of.has(Booking { supplier: card.supplier, title: card.title, terms })
+    }
   }
 
-  claim every card in old @cards {
-    card.agreed is none
-      or @cards.any(it => identical(it, card))
-      or (old self).booked_backups(id).any(it => it.id == card.id)
+  claim every backup in old @backups {
+    if backup.agreed is some(terms) and not @backups.any(it => identical(it, backup)) {
+      warned_of.has(Booking { supplier: backup.supplier, title: backup.title, terms })
+    }
   }
 
   @backups.retain(backup => backup.id != id and backup.of != id)

@@ -23,6 +23,15 @@ pub fn fill_in(tab: BrowserTab, title: Str, fields: [(Str, Str)]) {
   tab.click("Save")
 }
 
+// Sees that the open form can't be saved with its title, and closes it.
+pub fn expect_refusal(tab: BrowserTab) {
+  stored = tab.stored(:local, "trips")
+  tab.click("Save")
+  expect tab.stored(:local, "trips") == stored
+  expect tab.has_text(css(".form-dialog"), "The title has to tell them apart.")
+  tab.click("Cancel")
+}
+
 pub fn rename_supplier(tab: BrowserTab, title: Str, name: Str) {
   tab.click(title)
   tab.type("Supplier", name)

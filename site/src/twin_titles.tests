@@ -1,9 +1,11 @@
 // Among a card and its backups, two from one supplier need titles that tell them apart.
 import json
+import random
 import test_tabs { BrowserTab, css, open_blank_tab, open_tab }
 import ./helpers { add_backup, backups, expect_refusal, fill_in, garden, renamed }
 import ./rules/backup { Backup }
 import ./rules/card { Card }
+import ./rules/examples { agreed_trip, roomy }
 import ./rules/shelf { Shelf }
 import ./sample { sample_trip }
 
@@ -72,4 +74,50 @@ test "a trip that was saved with two alike opens with both, and either can be re
   expect_refused(tab, form, [("What they claim", "Roomy")])
   fill_in(tab, form, [("Title", "Room 12")])
   expect tab.count(css(".form-dialog")) == 0
+}
+
+// A room as its hotel would read it in a letter.
+fn as_read(room: (Text, Text)) -> Text { "{room.0.trim()} at {room.1}".lower_ascii() }
+
+test "whatever is saved or switched, no hotel has two of a card's rooms by one name" {
+  set_time_limit(120s)
+  var rng = random.new(each(0..4))
+  trip = agreed_trip([Card { ..roomy(1, :room, "Attic"), supplier: "Alfa" }])
+  tab = open_blank_tab()
+  tab.store(:local, "trips", json.encode(Shelf { open: trip }))
+  tab.visit("/")
+
+  // The room in use comes first, and then its backups.
+  var rooms: List<(Text, Text)> = [("Attic", "Alfa")]
+  for _ in 0..16 {
+    position = rng.below(rooms.size + 1)
+    row = ".backup:nth-child({position})"
+    if 0 < position < rooms.size and rng.chance(0.3) {
+      tab.click(css("{row} .link"))
+      rooms.swap(0, position)
+      continue
+    }
+
+    room: (Text, Text) =
+      (["Attic", "ATTIC ", "Suite"][rng.below(3)], ["Alfa", "alfa", "Bravo"][rng.below(3)])
+    var wanted = copy rooms
+    if position == rooms.size {
+      tab.click(css(".add-backup"))
+      wanted.push(room)
+    } else {
+      tab.click(css(if position == 0 { ".part .open-card" } else { "{row} .open-card" }))
+      wanted[position] = room
+    }
+
+    tab.type("Supplier", room.1)
+    tab.type("Title", room.0)
+    if Set.of(wanted.map(as_read)).size < wanted.size {
+      expect_refusal(tab)
+    } else {
+      tab.click("Save")
+      rooms = wanted
+    }
+
+    expect tab.texts(css(".open-card")) == rooms.map(it => "{it.0.trim()}")
+  }
 }

@@ -120,6 +120,8 @@ the same one. A backup's title opens its form.
 - **A new spot of your own on the card** goes to each of its backups that lacks it, not measured, in the
   same step of Undo. Removing it from one leaves the others alone. Two spots are the same if they have
   just the same name, and are both widths, steps or limits.
+- **Among a card and its backups, two from one supplier need different titles,** by more than capitals.
+  Neither's form can be saved otherwise.
 - **It shares the card's kind, day, nights and place,** so it moves and is deleted with the card.
 - **It's judged against the current chair,** and goes no further than Measured. It never affects a
   day, or another card's route or booking, and "Copy its figures" never copies from it or from its card.
@@ -156,7 +158,9 @@ the same one. A backup's title opens its form.
 - **An earlier version drops the backups when it saves,** or can't read the trip at all. So reload any
   tab that still has one open.
 - **A backup's letter quotes its title,** which starts as its card's. Change one that names the card's
-  supplier, or that wouldn't tell two rooms in one hotel apart.
+  supplier.
+- **An older trip can have a card and a backup with one supplier and one title.** It opens with both,
+  and their letter can't tell them apart until you retitle one.
 - **A firm that drives to a stop and is also a backup for it** learns who's in use there, as any driver does.
 
 ## Its rules
@@ -192,7 +196,7 @@ Two gaps are shared by several rules, and are only tested:
 | Questions | A card in use asks for each missing figure, and for none that was given and still counts. It asks for another way at each misfit, and for dates exactly when they aren't agreed and nothing is known not to fit. Each card or backup with open questions is in exactly one letter, which is its own supplier's. | The letters' words, and that they give away neither the traveler's name nor their own weight |
 | A new chair | The preview counts the days that the trip with that chair has confirmed. It lists just the cards whose standing changes, each as it would then be. So no card starts or stops being a misfit or confirmed without being listed. It also lists each backup whose standing changes. | |
 | Backups change no day | Two trips that differ only in their backups have the same days, link for link, and so the same verdicts, gaps, routes and bookings. Saving a backup changes no card and no other backup. | |
-| A backup | It has its card's kind, day, nights and route, is judged against the same chair, and is never confirmed. Deleting a card deletes its backups, and no others. | What it starts with, and that its form demands a supplier |
+| A backup | It has its card's kind, day, nights and route, is judged against the same chair, and is never confirmed. Deleting a card deletes its backups, and no others. | What it starts with, that its form demands a supplier, and that two from one supplier need different titles |
 | A card's new spot | Saving a card gives its backups just the own spots that it has gained and they lack, with no figure. Nothing else changes on any backup. | That it's one step of Undo |
 | Switching | The backup and its card trade places, and the other backups keep their order. Every title, supplier, spot and answer stays together under its own id, and none is lost or added. Switching straight back gives the very same trip. | That the transfers beside it lose and regain their answers with other changes in between, and that it's one step of Undo |
 | The offer of a switch | It's made exactly when the weakest link is a misfit and one of that card's backups fits everywhere, and has each of your own spots that the card fails on. So it fits at those too. It's the first of those whose tightest fit ranks highest. | The ranking among margins |

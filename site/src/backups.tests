@@ -110,11 +110,12 @@ test "a backup is offered another ride's figures, and never its own card's" {
   set_time_limit(120s)
   tab = open_tab("/")
   tab.click("Add backup for Van from the airport")
+  tab.type("Title", "Spare van")
   tab.type("Supplier", "Rota Livre Vans")
   expect tab.has_text(css(".measurements .offer"), "Is it the same vehicle as Van to the quay?")
   tab.click("Copy its figures")
   tab.click("Save")
-  expect ride_figures(tab, "Van from the airport (backup from Rota Livre Vans)") == "- - 80 350"
+  expect ride_figures(tab, "Spare van (backup from Rota Livre Vans)") == "- - 80 350"
 }
 
 test "a backup moves with its card, goes in its file, and is deleted and brought back with it" {

@@ -4,7 +4,8 @@ import json
 import random
 import test_tabs { BrowserTab, css, open_blank_tab }
 import ./helpers {
-  curb, fill_in, gate, mark_as_asked, rename_supplier, set_first_day, tick_confirmation, use_backup,
+  curb, expect_refusal, fill_in, gate, mark_as_asked, rename_supplier, set_first_day,
+  tick_confirmation, use_backup,
 }
 import ./rules/backup { Backup }
 import ./rules/card { Card }
@@ -84,6 +85,11 @@ fn Model.booking(self) -> Booking {
 
 fn Model.shown_figures(self) -> List<Text> {
   if @measured_between == @route() { @street_figures } else { ["", "", ""] }
+}
+
+fn Model.has_twin(self, who: Who) -> Bool {
+  (stop, backup) = (@stops[@position(who)], @backups[Int(who)])
+  stop.supplier != "" and stop.supplier == backup.supplier and stop.title == backup.title
 }
 
 // Gives a card the other day in its open form, which puts it last there.
@@ -185,6 +191,11 @@ fn take_step(tab: BrowserTab, edit model: Model, edit past: List<Model>, step: S
     else => {
       (earlier, stored) = (copy model, tab.stored(:local, "trips"))
       change_plan(tab, edit model, step, serial)
+      if step is :send(who) | :swap(who, _) | :retitle(who) and model.has_twin(who) {
+        expect_refusal(tab)
+        model = earlier
+      }
+
       if tab.stored(:local, "trips") != stored { past.push(earlier) }
     }
   }
@@ -227,7 +238,7 @@ fn way_back(model: Model, step: Step) -> Step? {
   }
 }
 
-fn open_trip() -> (BrowserTab, Model) {
+fn open_trip(twin: Who?) -> (BrowserTab, Model) {
   driveway = ExtraSpot { label: "Driveway", gauge: :width }
   var van = Card { ..roomy(2, :transfer, "Van"), supplier: "Vans", extra_spots: [driveway] }
   van.figures[:extra(driveway)] = figure("100 cm")
@@ -237,29 +248,40 @@ fn open_trip() -> (BrowserTab, Model) {
     Card { ..roomy(3, :transfer, "ferry"), supplier: "Alfa" },
   ]
 
-  // Each backup has its card's own title and supplier, so only the card tells them apart.
-  var trip = agreed_trip(cards, days: 2)
-  for card in [cards[0], cards[2]] {
-    trip.put_backup(Backup(Card { ..card, id: card.id + 3 }, card.id))
-  }
-
-  tab = open_blank_tab()
-  tab.store(:local, "trips", json.encode(Shelf { open: trip }))
-  tab.visit("/")
   stops = Who.all.map(who => Stop {
     who,
     title: cards[Int(who)].title,
     supplier: cards[Int(who)].supplier,
   })
 
-  model = Model { stops, backups: stops.map(stop => Stop { ..stop, is_second: true }) }
+  // Each backup has its card's own supplier. The twin has its title too, as it can in an older
+  // trip, so only the card tells those apart.
+  backups = stops.map(stop => Stop {
+    ..stop,
+    is_second: true,
+    title: if stop.who == twin { stop.title } else { "Other {stop.title}" },
+  })
+
+  var trip = agreed_trip(cards, days: 2)
+  for who in [Who.museum, :ferry] {
+    card = cards[Int(who)]
+    trip.put_backup(
+      Backup(Card { ..card, id: card.id + 3, title: backups[Int(who)].title }, card.id)
+    )
+  }
+
+  tab = open_blank_tab()
+  tab.store(:local, "trips", json.encode(Shelf { open: trip }))
+  tab.visit("/")
+  model = Model { stops, backups }
   (tab, Model { ..model, measured_between: model.route(), yes: model.booking() })
 }
 
 test "a van has just the answers that are about the plan as it stands" {
   set_time_limit(120s)
-  var rng = random.new(each(0..12))
-  var (tab, model) = open_trip()
+  seed = each(0..12)
+  var rng = random.new(seed)
+  var (tab, model) = open_trip([none, some(Who.museum), some(:ferry)][seed % 3])
   var past = List<Model>(), ways_back = List<Step>()
   for serial in 1..=25 {
     var step = draw_step(edit rng)
@@ -284,7 +306,7 @@ test "whatever is done between a change and its way back, only the right answers
     :van_form(:asked_on, false),
     :van_form(:street_figure(1, "0"), false),
   )
-  var (tab, model) = open_trip()
+  var (tab, model) = open_trip(if change is :switch(who) { who } else { none })
   var past = List<Model>()
 
   // The van has to be last on its day, since that's where it's put back.

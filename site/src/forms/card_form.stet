@@ -27,6 +27,7 @@ pub view CardForm(original: Card, before: CardId? = none, in_use: Part? = none) 
   }
 
   live card = @part.card
+  live has_twin = store.trip.has_twin(@part)
   live is_new = store.trip.card(original.id) is none and store.trip.backup(original.id) is none
   live noun: Text = if in_use is some(other) {
     "backup for {other.card.title}"
@@ -35,6 +36,7 @@ pub view CardForm(original: Card, before: CardId? = none, in_use: Part? = none) 
   }
 
   fn save() {
+    if @has_twin { return Window.focus("card-title") }
     @draft.add_spot(@new_spot)
     match @part.backup_of {
       // The field's own check misses a few kinds of white space.
@@ -75,7 +77,7 @@ pub view CardForm(original: Card, before: CardId? = none, in_use: Part? = none) 
     on.save={save()}
   >
     <Progress part={@part}/>
-    <Description draft={edit @draft} part={@part}/>
+    <Description draft={edit @draft} part={@part} has_twin={@has_twin}/>
     <Measurements draft={edit @draft} new_spot={edit @new_spot} part={@part}/>
     <Agreement draft={edit @draft} part={@part}/>
     view other_buttons() {
@@ -114,12 +116,21 @@ view Progress(part: Part) {
   </ol>
 }
 
-view Description(edit draft: Draft, part: Part) {
+view Description(edit draft: Draft, part: Part, has_twin: Bool) {
   live suppliers = store.trip.suppliers()
     .filter(name => name != @draft.supplier and text_search.contains(name, @draft.supplier))
 
   <div class="field-row">
-    <label>"Title" <input required pattern={`.*\S.*`} value={edit @draft.title}/></label>
+    <label>
+      "Title"
+      <input
+        id="card-title"
+        required
+        pattern={`.*\S.*`}
+        aria-invalid={has_twin}
+        value={edit @draft.title}
+      />
+    </label>
     <label>
       "Supplier"
       <combobox.Combobox
@@ -135,6 +146,12 @@ view Description(edit draft: Draft, part: Part) {
         view row(name) { {name} }
       </combobox.Combobox>
     </label>
+    if has_twin {
+      <p class="offer tone-bad" role="alert">
+        "Among this card and its backups, another from {part.card.supplier} has this title. "
+        "The title has to tell them apart."
+      </p>
+    }
     <SupplierChange draft={edit @draft}/>
     // A backup's is in `Cancellation`.
     if not part.is_backup() and @draft.dropped_booking() is some(booking) {

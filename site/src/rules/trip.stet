@@ -1,8 +1,9 @@
 // A trip's cards, and the order in which the traveler meets them.
 import json { Json }
 import time { Date }
+import unicode
 import ./backup { Backup }
-import ./card { Booking, Card, CardId, DayIndex, End, Terms, max_days }
+import ./card { Booking, Card, CardId, DayIndex, End, Terms, is_same_supplier, max_days }
 import ./part { Part }
 import ./route { Route }
 import ./spots { Kind, Spot }
@@ -509,6 +510,19 @@ pub fn Trip.put_backup(edit self, backup: Backup) {
     @backups.push(backup)
     @next_id = max(@next_id, backup.id + 1)
   }
+}
+
+// Whether another among a card and its backups has this one's supplier and title, so that a letter
+// couldn't tell them apart. Older trips may have such twins, so it's the form that refuses them.
+pub fn Trip.has_twin(self, part: Part) -> Bool {
+  card = part.card
+  in_use = @card(part.backup_of else card.id) else return false
+  backups = @backups.filter(backup => backup.of == in_use.id).map(backup => backup.as_card(in_use))
+  not card.supplier.is_empty() and ([in_use] + backups).any(other => {
+    other.id != card.id
+      and is_same_supplier(other.supplier, card.supplier)
+      and unicode.name_key(other.title) == unicode.name_key(card.title)
+  })
 }
 
 // A card's backups, in the order that they're listed.

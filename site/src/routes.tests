@@ -1,8 +1,8 @@
 // A transfer's gate, its curb and the agent's own spots count only on the route they're for.
 import test_tabs { css, open_tab }
 import ./helpers {
-  confirm_day_one_at_miramar, curb, fill_in, gate, letter_to, rename_supplier, ride_figures,
-  set_first_day, status, unmeasured, vans,
+  confirm_day_one_at_miramar, cruise, curb, fill_in, gate, letter_to, question_count,
+  rename_supplier, ride_figures, set_first_day, status, unmeasured, vans,
 }
 
 with test_tabs
@@ -85,6 +85,28 @@ test "a route's figures count again when the old hotel is named again, or on Und
   }
 
   expect status(tab, "Van from the airport").starts_with("Confirmed")
+}
+
+test "a stop's old supplier brings its route back, however they had regained their name" {
+  set_time_limit(120s)
+  tab = open_tab("/")
+  van = "Van to the quay"
+  if each(true, false) {
+    for name in ["", "Gaivota Cruises"] { fill_in(tab, cruise, [("Supplier", name)]) }
+  } else {
+    for name in ["Douro Boats", "Gaivota Cruise"] { fill_in(tab, cruise, [("Supplier", name)]) }
+    rename_supplier(tab, cruise, "Gaivota Cruises")
+  }
+
+  is_measured_afresh = each(true, false)
+  if is_measured_afresh { fill_in(tab, van, [(gate, "90"), (curb, "1")]) }
+  for name in ["Douro Boats", "Gaivota Cruises"] { fill_in(tab, cruise, [("Supplier", name)]) }
+  if is_measured_afresh {
+    expect ride_figures(tab, van) == "90 1 80 350" and status(tab, van).starts_with("Confirmed")
+    expect question_count(tab) == "26"
+  } else {
+    expect status(tab, van) == unmeasured and question_count(tab) == "28"
+  }
 }
 
 test "one figure for a new route replaces all of the old route's, but one for the ramp doesn't" {

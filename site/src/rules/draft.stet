@@ -241,6 +241,7 @@ pub fn Draft.card(self) -> Card {
 
   // The transfers beside it get a new route just when it loses its answers.
   claim (result.venue.number != @original.venue.number) == @is_swap()
+  claim not @is_swap() or result.venue == @original.venue.replaced(@original.supplier, @supplier)
   claim @is_swap() or result.measured_for == @original.measured_for
 
   blank = Card { id: @original.id, kind: @original.kind, day: @day }
@@ -285,6 +286,16 @@ pub fn Draft.card(self) -> Card {
   }
 
   card
+}
+
+// Replacing a stop's supplier and putting the old one straight back gives the transfers beside it
+// the route that they had, whatever happened to the stop earlier.
+pub proof fn going_back_restores_routes(away: Draft, back: Draft) {
+  require away.is_swap() and back.is_swap() and identical(back.original, away.card())
+  require is_same_supplier(back.supplier, away.original.supplier)
+  require unicode.name_key(back.supplier) != ""
+
+  claim back.card().as_waypoint() == away.original.as_waypoint()
 }
 
 // Whether the agent typed this spot's number herself, and didn't just copy it or pick its unit.

@@ -74,7 +74,8 @@ and the no-lift tick describe the vehicle, and stay.
   supplier leave it as it was. A stop can be another transfer.
 - **On a changed route,** its figures are not measured, and the letter asks for them again.
 - **They count again** on Undo, or if you put the cards back. That includes replacing a stop's new
-  supplier with its old one, but not by way of a saved blank or the renaming tick.
+  supplier with its old one, whatever happened before the old one was replaced. It doesn't include
+  going back by way of a saved blank or the renaming tick.
 - **What you enter** is for the route that the card has when you save. One figure for a new route
   replaces all of the old route's, and erasing a spot's figure erases it for both. Picking a unit
   doesn't enter a number.
@@ -187,7 +188,7 @@ Two gaps are shared by several rules, and are only tested:
 | A confirmed card | It's confirmed exactly when it's in use, every spot fits and the supplier has agreed to its current terms. A move on the board changes no figure, and reaches Confirmed only if all of them fit. | |
 | A confirmation lapses | The terms are just the supplier, the first and last dates, and the stops on each side of a transfer, by card, name and supplier. A card is never confirmed on a yes that was given for other terms. The yes counts again if its own come back, unless it was withdrawn. | How the terms are worded |
 | A booking that's let go | On a card in use, recording that the supplier was asked withdraws a yes that's found to have lapsed, and leaves any other. A withdrawn yes confirms nothing, whatever the plan becomes. | Finding that it has lapsed, or had when the form opened |
-| Figures stay with their route | A transfer's gate, curb and own spots count only between the cards and suppliers that are recorded with them. Stages, verdicts and questions use only the figures that count. A stop counts as having another supplier exactly when saving it drops its answers. A figure that's typed counts on the route that's saved. Copying brings no figure but the ramp's. | That new dates and titles leave a route as it was, and that putting the cards back restores it |
+| Figures stay with their route | A transfer's gate, curb and own spots count only between the cards and suppliers that are recorded with them. Stages, verdicts and questions use only the figures that count. A stop counts as having another supplier exactly when saving it drops its answers. Replacing a stop's supplier and putting the old one straight back gives the same route again, whatever came before. A figure that's typed counts on the route that's saved. Copying brings no figure but the ramp's. | That new dates and titles leave a route as it was, and that any other way of putting the cards back restores it |
 | A confirmed day | It's confirmed exactly when it has stops, all of them are confirmed, a transfer joins each two places, and it has a room for the night or is the last. Its stops are last night's room, its own cards in their order, and the way back to tonight's room. So a confirmed day has a transfer out of last night's room, between each two places, and after its last outing if a room follows. If last night has no room, it needs no transfer to its first place. | |
 | A correction | Rides are named only for changed answers on a ride in use that had some, and whose supplier isn't replaced. Each of that supplier's other rides that had the same three is then named. With the tick, the named rides get the three new answers, and nothing else changes. Without it, nothing does. Only a ride that had the same answers, and has the supplier's old or new name, is ever corrected. | Telling whether a ride had any answers, that figures go by size, that a ride with no supplier is never named, that the tick starts off, and that it's one step of Undo |
 | Editing the plan | Apart from a correction, saving, moving or deleting a card leaves the other cards as they were, and in their order. A moved card changes only its day, and lands where it was sent. A new card, or one that's given another day in its form, goes last, or just before the card of that day that it was meant to precede. | That a drag or a gap's button names the right place |

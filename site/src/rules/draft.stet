@@ -241,7 +241,11 @@ pub fn Draft.card(self) -> Card {
 
   // The transfers beside it get a new route just when it loses its answers.
   claim (result.venue.number != @original.venue.number) == @is_swap()
-  claim not @is_swap() or result.venue == @original.venue.replaced(@original.supplier, @supplier)
+  claim if @is_swap() {
+    @original.venue.replaced(@original.supplier, @supplier) returns _
+      and result.venue == @original.venue.replaced(@original.supplier, @supplier)
+  }
+
   claim @is_swap() or result.measured_for == @original.measured_for
 
   blank = Card { id: @original.id, kind: @original.kind, day: @day }
@@ -296,6 +300,12 @@ pub proof fn going_back_restores_routes(away: Draft, back: Draft) {
   require unicode.name_key(back.supplier) != ""
 
   claim back.card().as_waypoint() == away.original.as_waypoint()
+
+  // Only the number that they left with has their name, before and after they come back.
+  spec name = unicode.name_key(back.supplier)
+  spec number = away.original.venue.number
+  prove every i, it in back.original.venue.left_as { (it == name) == (i == number) }
+  prove every i, it in back.card().venue.left_as { (it == name) == (i == number) }
 }
 
 // Whether the agent typed this spot's number herself, and didn't just copy it or pick its unit.

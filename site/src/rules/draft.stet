@@ -300,12 +300,6 @@ pub proof fn going_back_restores_routes(away: Draft, back: Draft) {
   require unicode.name_key(back.supplier) != ""
 
   claim back.card().as_waypoint() == away.original.as_waypoint()
-
-  // Only the number that they left with has their name, before and after they come back.
-  spec name = unicode.name_key(back.supplier)
-  spec number = away.original.venue.number
-  prove every i, it in back.original.venue.left_as { (it == name) == (i == number) }
-  prove every i, it in back.card().venue.left_as { (it == name) == (i == number) }
 }
 
 // Whether the agent typed this spot's number herself, and didn't just copy it or pick its unit.

@@ -89,3 +89,15 @@ test "a card with no yes on record gives no warning for a new supplier" {
   expect tab.has_text(css(".form-dialog"), "Saving drops the answers from Gaivota Cruises.")
   expect not tab.has_text(css(".form-dialog"), "may still hold")
 }
+
+test "the warning is in sight above Save, and isn't covered by the list of suppliers" {
+  set_time_limit(120s)
+  tab = open_tab("/")
+  tab.resize(each(360, 1280), 740)
+  tab.click("Garden room")
+  tab.type("Supplier", "")
+  list = tab.bounding_box(css("[role=listbox]"))
+  (shown, save) = (tab.bounding_box(css("p", text: warning)), tab.bounding_box("Save"))
+  expect list.y + list.height <= shown.y and shown.y + shown.height <= save.y
+  expect save.y + save.height <= 740
+}

@@ -81,6 +81,10 @@ pub view CardForm(original: Card, before: CardId? = none, in_use: Part? = none) 
     <Measurements draft={edit @draft} new_spot={edit @new_spot} part={@part}/>
     <Agreement draft={edit @draft} part={@part}/>
     view other_buttons() {
+      // Under the supplier's box, its list would cover this. A backup's is in `Cancellation`.
+      if in_use is none and @draft.dropped_booking() is some(booking) {
+        <p class="offer tone-bad" role="alert">{booking_warning(booking)}</p>
+      }
       if not @is_new {
         <button type="button" class="ghost danger" on.click={delete()}>"Delete"</button>
       }
@@ -153,10 +157,6 @@ view Description(edit draft: Draft, part: Part, has_twin: Bool) {
       </p>
     }
     <SupplierChange draft={edit @draft}/>
-    // A backup's is in `Cancellation`.
-    if not part.is_backup() and @draft.dropped_booking() is some(booking) {
-      <p class="offer tone-bad" role="alert">{booking_warning(booking)}</p>
-    }
   </div>
   <div class="field-row">
     if not part.is_backup() { <Timing draft={edit @draft}/> }

@@ -147,9 +147,24 @@ the same one. A backup's title opens its form.
 
 ## Limits
 
-- **A new title keeps a card's answers,** since the page can't tell it from a mended typo. So another
-  room or vehicle from the same supplier needs a backup or a new card.
-- **Figures lists a room under its check-in day** alone.
+- **A new title keeps a card's answers,** since the page can't tell it from a mended typo. The card
+  stays confirmed, and the form doesn't warn you. So another room or vehicle from the same supplier
+  needs a backup or a new card.
+- **A day after a night with no room can be confirmed with no way to get there.** The day before has a
+  gap, but no transfer to the next day's first place is demanded until you add the room.
+- **A new chair's preview leaves out a new misfit on a card that already has one.**
+- **Ticking and then unticking the confirmation erases a lapsed booking,** once you save. Then nothing
+  warns you of it, and its supplier is never asked to cancel.
+- **A request to cancel can read "Last asked" before you've sent it.** That's the date of the
+  supplier's earlier questions.
+- **Figures lists a room under its check-in day** alone. So filtered to a later day, it can show only
+  fits though the room doesn't fit.
+- **An opened file has the same name as the trip that it was saved from,** in Trips and in the question
+  before deleting one. It has the chair that it was saved with, so rename one to tell them apart.
+- **Two trips can't be open in two tabs.** Going to another trip in one tab takes the other there too,
+  and closes its form with whatever was typed.
+- **The warning about damaged storage goes at the first save.** The text that couldn't be read stays in
+  the browser's storage under the key `trips.unread`, but the page doesn't say so.
 - **A close fit can look like a miss,** since its figure and the need are rounded apart. A 4 cm step
   reads "1¾ in" beside a 4 cm tolerance's "1½ in or less". Go by the margin, which is "0 in to spare".
 - **"1.000" reads as one,** and not as a thousand.

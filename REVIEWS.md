@@ -1,5 +1,7 @@
 # Reviews
 
+Each tells of the page as it was at that commit. The gaps that still stand are under Limits in README.md.
+
 ## 2027-01-08, at 9caf683
 
 **No bug found.** I read the rules, forms and views, and drove the built page in Chromium with real

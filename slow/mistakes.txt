@@ -337,12 +337,12 @@ src/rules/draft.stet, caught by the proof of Draft.change_unit
 + and entry.owner is not :newcomer
 
 src/rules/draft.stet, caught by routes.tests
-- @original.venue.replaced(@original.supplier, @supplier)
-+ @original.venue.replaced(@original.supplier, "")
+-       @original.venue.replaced(@original.supplier, @supplier)
++       @original.venue.replaced(@original.supplier, "")
 
-src/forms/measurements.stet, caught by cards.tests
-- ride.figures.any((spot, _) => spot.is_on_vehicle())
-+ not ride.figures.is_empty()
+src/rules/card.stet, caught by cards.tests
+- @figures.any((spot, _) => spot.is_on_vehicle())
++ not @figures.is_empty()
 
 src/rules/trip.stet, caught by old_trips.tests
 - trip.measured_as_planned()
@@ -353,8 +353,8 @@ src/rules/trip.stet, caught by old_trips.tests
 + card.supplier
 
 src/rules/card.stet, caught by the proof of Trip.terms
-- supplier: @supplier,
-+ supplier: "",
+-     supplier: @supplier,
++     supplier: "",
 
 src/rules/trip.stet, caught by confirmations.tests
 - @put(@part(card).asked(today))
@@ -435,3 +435,25 @@ src/views/drawings.stet, caught by numbers.tests
 src/views/drawings.stet, caught by numbers.tests
 - write_own(weight, :load, store.system)
 + write_measured(weight, :load, store.system)
+
+# These would misdirect a correction, drop a booking unannounced, or let two rooms share a name.
+
+src/rules/correction.stet, caught by which_rides.tests
+- and not ride.supplier.is_empty()
++ and ride.id >= 0
+
+src/rules/correction.stet, caught by corrections.tests
+- figure.ticks()
++ figure.amount.parts
+
+src/rules/draft.stet, caught by corrections.tests
+- pub corrects_others: Bool = false
++ pub corrects_others: Bool = true
+
+src/forms/card_form.stet, caught by the proof of site/src/app.stet
+- if not bookings.is_empty() {
++ if bookings.size > 1 {
+
+src/rules/trip.stet, caught by twin_titles.tests
+- unicode.name_key(other.title) == unicode.name_key(card.title)
++ unicode.trim(other.title) == unicode.trim(card.title)

@@ -1,9 +1,9 @@
 // What a backup's supplier is asked, and what they're not told.
 import test_tabs { css, open_tab }
-import ./helpers {
-  add_backup, add_douro, backups, cruise, curb, douro, fill_in, gate, has_letter, letter_to,
-  letters, mark_as_asked, question_count, verdicts,
-}
+import ./helpers/porto { add_douro, cruise, douro }
+import ./helpers/readings { backups, has_letter, letter_to, letters, question_count, verdicts }
+import ./helpers/steps { add_backup, fill_in, mark_as_asked }
+import ./helpers/words { curb, gate }
 
 with test_tabs
 

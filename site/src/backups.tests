@@ -1,9 +1,9 @@
 // Adding, changing and deleting backups, and where they show.
 import test_tabs { css, open_tab, wait }
-import ./helpers {
-  add_backup, add_douro, backups, cruise, curb, douro, fill_in, gate, open_file, rename_supplier,
-  ride_figures, sample_verdicts, status, verdicts,
-}
+import ./helpers/porto { add_douro, cruise, douro, sample_verdicts }
+import ./helpers/readings { backups, ride_figures, status, verdicts }
+import ./helpers/steps { add_backup, fill_in, open_file, rename_supplier }
+import ./helpers/words { curb, gate }
 
 with test_tabs
 

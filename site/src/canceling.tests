@@ -1,10 +1,11 @@
 // A supplier who was switched away from is asked to cancel, and their yes then confirms nothing.
 import test_tabs { BrowserTab, css, open_tab }
-import ./helpers {
-  add_backup, backups, fill_in, garden, has_letter, lapsed, letter_to, mark_as_asked,
-  question_count, rename_supplier, sample_verdicts, set_first_day, status, unmeasured, use_backup,
-  use_sea_room, vans, verdicts,
+import ./helpers/porto { garden, sample_verdicts, use_sea_room, vans }
+import ./helpers/readings { backups, has_letter, letter_to, question_count, status, verdicts }
+import ./helpers/steps {
+  add_backup, fill_in, mark_as_asked, rename_supplier, set_first_day, use_backup,
 }
+import ./helpers/words { lapsed, unmeasured }
 
 with test_tabs
 

@@ -3,10 +3,11 @@
 import json
 import random
 import test_tabs { BrowserTab, css, open_blank_tab }
-import ./helpers {
-  curb, expect_refusal, fill_in, gate, mark_as_asked, rename_supplier, set_first_day,
-  tick_confirmation, use_backup,
+import ./helpers/checks { expect_refusal }
+import ./helpers/steps {
+  fill_in, mark_as_asked, rename_supplier, set_first_day, tick_confirmation, use_backup,
 }
+import ./helpers/words { curb, gate }
 import ./rules/backup { Backup }
 import ./rules/card { Card }
 import ./rules/examples { agreed_trip, figure, roomy }

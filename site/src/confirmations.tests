@@ -1,14 +1,14 @@
 // A supplier's yes counts only for the plan that it was given for.
 import test_tabs { css, open_tab, wait }
-import ./helpers {
-  fill_in, lapse_the_van_to_the_quay, lapsed, letter_to, mark_as_asked, rename_supplier,
-  set_first_day, status, tick_confirmation, verdicts,
-}
+import ./helpers/checks { expect_new_boat_needs_new_yes }
+import ./helpers/readings { letter_to, status, verdicts }
+import ./helpers/steps { fill_in, mark_as_asked, rename_supplier, set_first_day, tick_confirmation }
+import ./helpers/words { lapsed }
 
 with test_tabs
 
 test "a driver's yes doesn't outlive the outing's supplier" {
-  lapse_the_van_to_the_quay(open_tab("/"))
+  expect_new_boat_needs_new_yes(open_tab("/"))
 }
 
 test "a driver's yes lapses when the outing's supplier is only renamed" {

@@ -1,9 +1,9 @@
 // A correction to one ride's vehicle is offered to the other rides that had the same answers.
-import test_tabs { BrowserTab, css, open_tab }
-import ./helpers {
-  add_backup, correct_too, fill_in, gate, named_rides, question_count, renamed, ride_figures,
-  status, vans, verdicts,
-}
+import test_tabs { BrowserTab, open_tab }
+import ./helpers/porto { vans }
+import ./helpers/readings { named_rides, question_count, ride_figures, status, verdicts }
+import ./helpers/steps { add_backup, fill_in }
+import ./helpers/words { correct_too, gate, renamed }
 
 with test_tabs
 

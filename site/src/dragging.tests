@@ -1,5 +1,6 @@
 import test_tabs { BrowserTab, css, open_tab, wait }
-import ./helpers { curb, fill_in, gate }
+import ./helpers/steps { fill_in }
+import ./helpers/words { curb, gate }
 
 with test_tabs
 

@@ -1,8 +1,9 @@
 // A card's booking goes with the card or its supplier only after a warning.
 import test_tabs { BrowserTab, css, open_tab }
-import ./helpers {
-  cruise, fill_in, has_letter, mark_as_asked, renamed, tick_confirmation, use_sea_room,
-}
+import ./helpers/porto { cruise, use_sea_room }
+import ./helpers/readings { has_letter }
+import ./helpers/steps { fill_in, mark_as_asked, tick_confirmation }
+import ./helpers/words { renamed }
 
 with test_tabs
 

@@ -1,6 +1,8 @@
 // How a figure is typed, and how it's written wherever the page shows it.
 import test_tabs { BrowserTab, css, in_row, open_tab, wait }
-import ./helpers { cruise, fill_in, letter_to, question_count, sample_verdicts, status, verdicts }
+import ./helpers/porto { cruise, sample_verdicts }
+import ./helpers/readings { letter_to, question_count, status, verdicts }
+import ./helpers/steps { fill_in }
 
 with test_tabs
 

@@ -1,9 +1,9 @@
 // Trips that earlier versions saved. They have no backups, and the first didn't record routes.
 import test_tabs { BrowserTab, css, open_blank_tab, open_tab }
-import ./helpers {
-  confirm_day_one_at_miramar, fill_in, lapse_the_van_to_the_quay, lapsed, open_file,
-  rename_supplier, status, verdicts,
-}
+import ./helpers/checks { expect_new_boat_needs_new_yes, expect_new_hotel_needs_new_routes }
+import ./helpers/readings { status, verdicts }
+import ./helpers/steps { fill_in, open_file, rename_supplier }
+import ./helpers/words { lapsed }
 
 with test_tabs
 
@@ -34,11 +34,11 @@ test "an old trip opens with every card and every day as they were" {
 }
 
 test "an old trip's figures are for the routes that it was saved with" {
-  confirm_day_one_at_miramar(open_old_sample(each(false, true)))
+  expect_new_hotel_needs_new_routes(open_old_sample(each(false, true)))
 }
 
 test "an old trip's confirmations are for the suppliers that it was saved with" {
-  lapse_the_van_to_the_quay(open_old_sample(each(false, true)))
+  expect_new_boat_needs_new_yes(open_old_sample(each(false, true)))
 }
 
 test "an old yes that had lapsed stays so, until its hotel is back" {

@@ -1,6 +1,8 @@
 // A backup is held to the agent's own spots on its card.
 import test_tabs { BrowserTab, css, open_tab }
-import ./helpers { add_douro, backups, cruise, douro, fill_in, letter_to, offers, question_count }
+import ./helpers/porto { add_douro, cruise, douro }
+import ./helpers/readings { backups, letter_to, offers, question_count }
+import ./helpers/steps { fill_in }
 
 with test_tabs
 

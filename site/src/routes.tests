@@ -1,14 +1,15 @@
 // A transfer's gate, its curb and the agent's own spots count only on the route they're for.
 import test_tabs { css, open_tab }
-import ./helpers {
-  confirm_day_one_at_miramar, cruise, curb, fill_in, gate, letter_to, question_count,
-  rename_supplier, ride_figures, set_first_day, status, unmeasured, vans,
-}
+import ./helpers/checks { expect_new_hotel_needs_new_routes }
+import ./helpers/porto { cruise, vans }
+import ./helpers/readings { letter_to, question_count, ride_figures, status }
+import ./helpers/steps { fill_in, rename_supplier, set_first_day }
+import ./helpers/words { curb, gate, unmeasured }
 
 with test_tabs
 
 test "the curb at the old hotel doesn't confirm a day at the new one" {
-  confirm_day_one_at_miramar(open_tab("/"))
+  expect_new_hotel_needs_new_routes(open_tab("/"))
 }
 
 test "a renamed hotel and new dates leave the routes as they were" {

@@ -1,6 +1,7 @@
 import json
 import test_tabs { BrowserTab, css, in_row, open_tab }
-import ./helpers { curb, fill_in, gate }
+import ./helpers/steps { fill_in }
+import ./helpers/words { curb, gate }
 import ./rules/examples { change }
 import ./rules/shelf { Shelf }
 import ./sample { sample_trip }

@@ -1,10 +1,13 @@
 // Putting a backup to use, and going back.
 import test_tabs { css, open_tab }
-import ./helpers {
-  add_backup, add_douro, backups, cruise, curb, douro, douro_figures, fill_in, garden, gate,
-  has_letter, lapsed, letter_to, mark_as_asked, offers, question_count, ride_figures,
-  sample_verdicts, status, unmeasured, use_backup, use_sea_room, vans, verdicts,
+import ./helpers/porto {
+  add_douro, cruise, douro, douro_figures, garden, sample_verdicts, use_sea_room, vans,
 }
+import ./helpers/readings {
+  backups, has_letter, letter_to, offers, question_count, ride_figures, status, verdicts,
+}
+import ./helpers/steps { add_backup, fill_in, mark_as_asked, use_backup }
+import ./helpers/words { curb, gate, lapsed, unmeasured }
 
 with test_tabs
 

@@ -1,6 +1,6 @@
 import json
 import test_tabs { BrowserTab, css, open_tab, role }
-import ./helpers { open_file }
+import ./helpers/steps { open_file }
 import ./rules/shelf { Shelf }
 import ./sample { sample_trip }
 

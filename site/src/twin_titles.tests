@@ -2,7 +2,11 @@
 import json
 import random
 import test_tabs { BrowserTab, css, open_blank_tab, open_tab }
-import ./helpers { add_backup, backups, expect_refusal, fill_in, garden, renamed }
+import ./helpers/checks { expect_refusal }
+import ./helpers/porto { garden }
+import ./helpers/readings { backups }
+import ./helpers/steps { add_backup, fill_in }
+import ./helpers/words { renamed }
 import ./rules/backup { Backup }
 import ./rules/card { Card }
 import ./rules/examples { agreed_trip, roomy }

@@ -2,8 +2,9 @@
 // After each Save, the whole stored trip has to be the one that the model has.
 import json
 import random
-import test_tabs { BrowserTab, css, open_blank_tab }
-import ./helpers { correct_too, named_rides }
+import test_tabs { BrowserTab, open_blank_tab }
+import ./helpers/readings { named_rides }
+import ./helpers/words { correct_too }
 import ./rules/backup { Backup }
 import ./rules/card { Card }
 import ./rules/examples { agreed_trip, figure, roomy }

@@ -1,0 +1,46 @@
+// What the agent does, on any trip. A step expects nothing.
+import test_tabs { BrowserTab, css, in_row }
+import ./words { renamed }
+
+// Opens a card, types in these fields in this order, and saves it.
+pub fn fill_in(tab: BrowserTab, title: Str, fields: [(Str, Str)]) {
+  tab.click(title)
+  for (field, text) in fields { tab.type(field, text) }
+  tab.click("Save")
+}
+
+pub fn rename_supplier(tab: BrowserTab, title: Str, name: Str) {
+  tab.click(title)
+  tab.type("Supplier", name)
+  tab.click(renamed)
+  tab.click("Save")
+}
+
+pub fn tick_confirmation(tab: BrowserTab, title: Str) {
+  tab.click(title)
+  tab.click(css("#agreed"))
+  tab.click("Save")
+}
+
+pub fn add_backup(tab: BrowserTab, card: Str, title: Str, supplier: Str, figures: [(Str, Str)]) {
+  fill_in(tab, "Add backup for {card}", [("Title", title), ("Supplier", supplier)] + figures)
+}
+
+pub fn use_backup(tab: BrowserTab, backup: Str) { tab.click("Use this one: {backup}") }
+
+pub fn mark_as_asked(tab: BrowserTab, supplier: Str) {
+  tab.click(css("[role=tab]:has(.count)"))
+  tab.click(in_row(supplier, "Mark as asked today"))
+  tab.click("Days")
+}
+
+pub fn set_first_day(tab: BrowserTab, date: Str) {
+  fill_in(tab, "Edit trip", [("First day", date)])
+}
+
+pub fn open_file(tab: BrowserTab, bytes: [u8]) {
+  tab.click("Trips")
+  tab.click("Open a file")
+  tab.add_file("trip.json", "application/json", bytes)
+  tab.drop_files(css(".drop-zone"), ["trip.json"])
+}

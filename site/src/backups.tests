@@ -2,8 +2,8 @@
 import test_tabs { css, open_tab, wait }
 import ./helpers/porto { add_douro, cruise, douro, sample_verdicts }
 import ./helpers/readings { backups, ride_figures, status, verdicts }
-import ./helpers/steps { add_backup, fill_in, open_file, rename_supplier }
-import ./helpers/words { curb, gate }
+import ./helpers/steps { add_backup, delete, fill_in, open_file, rename_supplier }
+import ./helpers/words { curb, gate, no_lift }
 
 with test_tabs
 
@@ -20,7 +20,7 @@ test "the board has only the cards in use, each with its number of backups" {
   set_time_limit(120s)
   tab = open_tab("/")
   add_douro(tab)
-  for hotel in ["Miramar", "Ribeira"] { add_backup(tab, "Garden room", "Suite", hotel, []) }
+  for name in ["Miramar", "Ribeira"] { add_backup(tab, "Garden room", "Suite", name, []) }
   tab.click("Board")
   expect tab.count(css(".part")) == 10 and not tab.has_text(css(".board"), "River cruise")
   expect tab.texts(css("#lane-measured .backup-count")) == ["1 backup"]
@@ -48,7 +48,7 @@ test "a backup starts with the card's title and own spots, and from then on they
   tab.type("Something else to measure", "Balcony")
   tab.click("Add")
   tab.type("Balcony", "90")
-  tab.click("They say that no lift is needed")
+  tab.click(no_lift)
   tab.click("Save")
 
   tab.click("Add backup for Garden room")
@@ -133,8 +133,7 @@ test "a backup moves with its card, goes in its file, and is deleted and brought
   open_file(colleague, tab.downloads()[0].body)
   expect colleague.count(css("#day-4 .backup")) == 1 and backups(colleague) == shown
 
-  tab.click(cruise)
-  tab.click("Delete")
+  delete(tab, cruise)
   expect backups(tab).is_empty() and tab.count(css(".part")) == 9
   tab.click("Undo")
   expect backups(tab) == shown and tab.count(css(".part")) == 10
@@ -145,8 +144,7 @@ test "deleting a backup leaves its card and the other backups" {
   tab = open_tab("/")
   add_douro(tab)
   add_backup(tab, cruise, "Ferry", "Ribeira Boats", [])
-  tab.click(douro)
-  tab.click("Delete")
+  delete(tab, douro)
   expect backups(tab) == ["Ferry, Ribeira Boats, Suggested, Entrance: not measured"]
   expect tab.count(css(".part")) == 10
 }
@@ -156,8 +154,7 @@ test "a backup's form closes when another tab deletes its card" {
   (first, second) = (open_tab("/"), open_tab("/"))
   add_douro(first)
   first.click(douro)
-  second.click(cruise)
-  second.click("Delete")
+  delete(second, cruise)
   expect first.count(css(".form-dialog")) == 0 and backups(first).is_empty()
 }
 

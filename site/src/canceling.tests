@@ -1,24 +1,23 @@
 // A supplier who was switched away from is asked to cancel, and their yes then confirms nothing.
 import test_tabs { BrowserTab, css, open_tab }
-import ./helpers/porto { garden, sample_verdicts, use_sea_room, vans }
+import ./helpers/porto { garden, hotel, sample_verdicts, use_sea_room, vans }
 import ./helpers/readings { backups, has_letter, letter_to, question_count, status, verdicts }
 import ./helpers/steps {
-  add_backup, fill_in, mark_as_asked, rename_supplier, set_first_day, use_backup,
+  add_backup, delete, fill_in, mark_as_asked, rename_supplier, set_first_day, use_backup,
 }
 import ./helpers/words { lapsed, unmeasured }
 
 with test_tabs
 
-const hotel = "Hotel das Camélias"
 const stay = "May 10, 2027 to May 13, 2027"
 
 fn to_cancel(tab: BrowserTab) -> List<Text> { tab.texts(css(".to-cancel")) }
 
 fn expect_request(tab: BrowserTab, supplier: Str) {
   expect to_cancel(tab) == ["Still to be canceled: {stay}"]
-  (count, letter) = letter_to(tab, supplier)
-  expect count == "1 question"
-  expect letter
+  letter = letter_to(tab, supplier)
+  expect letter.count == "1 question"
+  expect letter.text
     == [
       "Dear {supplier}, I'm planning a trip for a client who uses a wheelchair. Garden room ({stay})",
       "1. Our plans have changed. Can you cancel Garden room for {stay}? Thank you.",
@@ -92,7 +91,7 @@ test "a driver is asked to cancel the journey that they agreed to" {
   add_backup(tab, "Van from the airport", "Cab", "Andorinha Taxis", [])
   use_backup(tab, "Cab (backup from Andorinha Taxis)")
   use_sea_room(tab)
-  expect letter_to(tab, "Rota Livre Vans").1
+  expect letter_to(tab, "Rota Livre Vans").text
     .contains("Can you cancel Van from the airport for May 10, 2027, to Hotel das Camélias?")
 }
 
@@ -127,8 +126,7 @@ test "deleting a backup that's still to be canceled, or its card, warns first" {
   use_sea_room(tab)
   stored = tab.stored(:local, "trips")
   (doomed, cards_left) = each((garden, 10), ("Sea room", 9))
-  tab.click(doomed)
-  tab.click("Delete")
+  delete(tab, doomed)
   expect tab.is_visible(deletion_warning)
   tab.click("Keep it")
   expect tab.stored(:local, "trips") == stored
@@ -141,11 +139,9 @@ test "there's no warning for another card that has no yes, or once they've been 
   set_time_limit(120s)
   tab = open_tab("/")
   use_sea_room(tab)
-  tab.click("Van to the airport")
-  tab.click("Delete")
+  delete(tab, "Van to the airport")
   mark_as_asked(tab, hotel)
-  tab.click("Sea room")
-  tab.click("Delete")
+  delete(tab, "Sea room")
   expect tab.count(css(".part")) == 8
 }
 
@@ -153,8 +149,7 @@ test "nothing is deleted if another tab switches back while the warning shows" {
   set_time_limit(120s)
   (first, second) = (open_tab("/"), open_tab("/"))
   use_sea_room(first)
-  first.click(garden)
-  first.click("Delete")
+  delete(first, garden)
   expect first.is_visible(deletion_warning)
   use_backup(second, garden)
   first.click("Delete anyway")

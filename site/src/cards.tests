@@ -1,12 +1,12 @@
 import test_tabs { BrowserTab, css, open_tab, role }
+import ./helpers/readings { verdicts }
+import ./helpers/words { no_lift, no_ramp }
 
 with test_tabs
 
 fn stage_in_form(tab: BrowserTab) -> Text {
   tab.texts(css(".progress [aria-current=true]")).join("")
 }
-
-fn verdicts(tab: BrowserTab) -> List<Text> { tab.texts(css(".day .verdict")) }
 
 test "a gap is filled by a transfer, which moves through all four stages" {
   tab = open_tab("/")
@@ -20,7 +20,7 @@ test "a gap is filled by a transfer, which moves through all four stages" {
   tab.type("Highest step or curb", "0")
   expect tab.texts(css("output"))
     == ["9 cm to spare", "4 cm to spare", "not measured", "not measured"]
-  tab.click("They say that no ramp or lift is needed")
+  tab.click(no_ramp)
   expect stage_in_form(tab) == "Measured"
   tab.click(
     "The supplier has confirmed May 12, 2027, from Tile museum (Casa do Azulejo Azul) to Fado dinner (Taberna da Viela)"
@@ -228,7 +228,7 @@ test "figures are offered only from one ride to another, with the same named sup
   tab.type("Ramp or lift width", "90")
   tab.click("Save")
   tab.click("Garden room")
-  tab.click("They say that no lift is needed")
+  tab.click(no_lift)
   tab.click("Save")
 
   // A gate says nothing of the vehicle, so this ride has nothing to lend.

@@ -38,7 +38,7 @@ test "a booking that the hotel was asked to change doesn't come back with the pl
   is_marked = each(true, false)
   fill_in(tab, "Garden room", [("Nights", "2")])
   if is_marked { mark_as_asked(tab, "Hotel das Camélias") }
-  expect letter_to(tab, "Hotel das Camélias").1.contains("Our plans have changed.")
+  expect letter_to(tab, "Hotel das Camélias").text.contains("Our plans have changed.")
   tab.reload()
   fill_in(tab, "Garden room", [("Nights", "3")])
   if is_marked {

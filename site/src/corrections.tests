@@ -3,7 +3,7 @@ import test_tabs { BrowserTab, open_tab }
 import ./helpers/porto { vans }
 import ./helpers/readings { named_rides, question_count, ride_figures, status, verdicts }
 import ./helpers/steps { add_backup, fill_in }
-import ./helpers/words { correct_too, gate, renamed }
+import ./helpers/words { correct_too, gate, no_lift, no_ramp, renamed }
 
 with test_tabs
 
@@ -129,8 +129,6 @@ test "a figure in another unit is the same answer, but the same number in anothe
 test "an outing that needs no lift isn't a ride, and neither gives nor takes a correction" {
   set_time_limit(120s)
   tab = open_tab("/")
-  no_ramp = "They say that no ramp or lift is needed"
-  no_lift = "They say that no lift is needed"
   ticks = [("Fado dinner", no_lift), ("Taxi back from dinner", no_ramp)]
   for (title, tick) in ticks {
     tab.click(title)

@@ -1,10 +1,12 @@
 import test_tabs { css, open_tab }
+import ./helpers/readings { verdicts }
+import ./helpers/steps { delete }
 
 with test_tabs
 
 test "each day of the sample says where it stands" {
   tab = open_tab("/")
-  expect tab.texts(css(".day .verdict")) == ["Confirmed", "Doesn't fit", "Has a gap", "Needs dates"]
+  expect verdicts(tab) == ["Confirmed", "Doesn't fit", "Has a gap", "Needs dates"]
   expect tab.texts(css(".gap-words")) == ["No transfer from Tile museum to Fado dinner"]
   expect tab.has_text(css("#day-2"), "Tuesday, May 11, 2027")
 }
@@ -92,8 +94,7 @@ test "a room that's only passed through shows whether it's confirmed" {
 
 test "a missing way back is added at the end of the day" {
   tab = open_tab("/")
-  tab.click("Taxi back from the quay")
-  tab.click("Delete")
+  delete(tab, "Taxi back from the quay")
   expect tab.texts(css("#day-2 .gap-words"))
     == ["No transfer from Six bridges cruise to Garden room"]
   tab.click(css("#day-2 .gap button"))

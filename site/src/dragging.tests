@@ -1,4 +1,5 @@
 import test_tabs { BrowserTab, css, open_tab, wait }
+import ./helpers/readings { verdicts }
 import ./helpers/steps { fill_in }
 import ./helpers/words { curb, gate }
 
@@ -24,8 +25,7 @@ test "a card that's dragged to another day rechecks both days" {
   carry(tab, "#day-2 .part.tone-bad", "#day-4 .planned")
   tab.pointer_up()
   expect tab.texts(css("#day-4 .part h3")).sorted() == ["Six bridges cruise", "Van to the airport"]
-  expect tab.texts(css(".day .verdict"))
-    == ["Confirmed", "Needs answers", "Has a gap", "Doesn't fit"]
+  expect verdicts(tab) == ["Confirmed", "Needs answers", "Has a gap", "Doesn't fit"]
   expect tab.texts(css("#day-2 .part-risk"))[0] == "Narrowest door or gate: not measured"
   expect tab.count(css("dialog")) == 0
   wait(500ms)

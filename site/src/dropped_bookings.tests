@@ -1,20 +1,14 @@
 // A card's booking goes with the card or its supplier only after a warning.
-import test_tabs { BrowserTab, css, open_tab }
-import ./helpers/porto { cruise, use_sea_room }
+import test_tabs { css, open_tab }
+import ./helpers/porto { cruise, hotel, use_sea_room }
 import ./helpers/readings { has_letter }
-import ./helpers/steps { fill_in, mark_as_asked, tick_confirmation }
+import ./helpers/steps { delete, fill_in, mark_as_asked, tick_confirmation }
 import ./helpers/words { renamed }
 
 with test_tabs
 
-const hotel = "Hotel das Camélias"
 const booking = "Garden room for May 10, 2027 to May 13, 2027"
 const warning = "{hotel} may still hold the booking of {booking}, which is still to be canceled."
-
-fn delete(tab: BrowserTab, title: Str) {
-  tab.click(title)
-  tab.click("Delete")
-}
 
 test "deleting a card warns of its booking as it was agreed, even once that's withdrawn" {
   set_time_limit(120s)

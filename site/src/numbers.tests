@@ -2,7 +2,7 @@
 import test_tabs { BrowserTab, css, in_row, open_tab, wait }
 import ./helpers/porto { cruise, sample_verdicts }
 import ./helpers/readings { letter_to, question_count, status, verdicts }
-import ./helpers/steps { fill_in }
+import ./helpers/steps { fill_in, show_questions }
 
 with test_tabs
 
@@ -74,7 +74,7 @@ test "a step tolerance keeps its digits in the panel, the drawing and the letter
   change_chair(tab, [("Step tolerance", "0.625"), ("Step tolerance, unit", "in")])
   expect tab.texts(css(".need"))[2] == "0.625 in or less"
   expect tab.texts(css("#day-1 text"))[1] == "Chair takes 0.625 in"
-  expect letter_to(tab, "Andorinha Taxis").1.contains("higher than 1.5 cm (0.625 in).")
+  expect letter_to(tab, "Andorinha Taxis").text.contains("higher than 1.5 cm (0.625 in).")
 }
 
 test "the sample reads in quarter inches, and its verdicts are what they were" {
@@ -121,7 +121,7 @@ test "a limit is in whole kilograms, unless it was typed in them" {
   fill_in(tab, cruise, [("Lift limit", "199.3"), ("Lift limit, unit", "kg")])
   expect status(tab, cruise) == "Measured, Lift limit: 21 kg over the limit"
   expect in_figures(tab, cruise, "Lift limit") == "199.3 kg, 21 kg over the limit"
-  expect letter_to(tab, "Gaivota Cruises").1.contains("You gave 199.3 kg for the lift")
+  expect letter_to(tab, "Gaivota Cruises").text.contains("You gave 199.3 kg for the lift")
 }
 
 test "the load is rounded up in each unit, from the exact sum" {
@@ -129,8 +129,10 @@ test "the load is rounded up in each unit, from the exact sum" {
   change_chair(tab, [("Traveler's weight", "68.7")])
   expect tab.texts(css(".need"))[1] == "221 kg or more"
   expect tab.texts(css(".sum"))[1] == "152 kg chair + 68.7 kg traveler"
-  (_, letter) = letter_to(tab, "Andorinha Taxis")
-  for need in ["71 cm (28 in)", "4 cm (1½ in)", "221 kg (487 lb)"] { expect letter.contains(need) }
+  letter = letter_to(tab, "Andorinha Taxis")
+  for need in ["71 cm (28 in)", "4 cm (1½ in)", "221 kg (487 lb)"] {
+    expect letter.text.contains(need)
+  }
 }
 
 test "a figure in tenths of an inch is shown and kept as it was typed" {
@@ -155,7 +157,7 @@ test "a search finds a margin in quarters, and an email carries them" {
   tab.type(css(".evidence input[type=search]"), "3½ in")
   wait(1s)
   expect tab.texts(css("tbody .verdict")).count(it => it == "3½ in to spare") == 5
-  tab.click(css("[role=tab]:has(.count)"))
+  show_questions(tab)
   link = tab.attribute(in_row("Gaivota Cruises", "Email"), "href") else ""
   expect link.contains("1%C2%BD%20in")
 }

@@ -1,7 +1,7 @@
 // Trips that earlier versions saved. They have no backups, and the first didn't record routes.
 import test_tabs { BrowserTab, css, open_blank_tab, open_tab }
 import ./helpers/checks { expect_new_boat_needs_new_yes, expect_new_hotel_needs_new_routes }
-import ./helpers/readings { status, verdicts }
+import ./helpers/readings { question_count, status, verdicts }
 import ./helpers/steps { fill_in, open_file, rename_supplier }
 import ./helpers/words { lapsed }
 
@@ -30,7 +30,7 @@ test "an old trip opens with every card and every day as they were" {
     "Confirmed", "Confirmed", "Confirmed", "Measured", "Suggested", "Confirmed", "Asked",
     "Suggested", "Suggested", "Measured",
   ]
-  expect tab.texts(css(".count")) == ["21"] and tab.count(css(".backup")) == 0
+  expect question_count(tab) == "21" and tab.count(css(".backup")) == 0
 }
 
 test "an old trip's figures are for the routes that it was saved with" {

@@ -28,8 +28,8 @@ test "a card's new spot goes to its backup, which isn't offered until that's mea
   add_toilet(tab, cruise, "50")
   expect weakest_link(tab) == ["Toilet door: 21 cm too narrow"] and offers(tab).is_empty()
   expect backups(tab) == [unmeasured_toilet]
-  (count, letter) = letter_to(tab, "Douro Boats")
-  expect count == "1 question" and letter.contains("clear width of “Toilet door”?")
+  letter = letter_to(tab, "Douro Boats")
+  expect letter.count == "1 question" and letter.text.contains("clear width of “Toilet door”?")
   expect question_count(tab) == "23"
 
   tab.click("Undo")

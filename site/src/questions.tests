@@ -1,20 +1,13 @@
-import test_tabs { BrowserTab, css, in_row, open_blank_tab, open_tab }
+import test_tabs { css, in_row, open_blank_tab, open_tab }
+import ./helpers/readings { copied_letter, letter_headers, question_count }
+import ./helpers/steps { show_questions }
 
 with test_tabs
 
-fn show_questions(tab: BrowserTab) { tab.click(css("[role=tab]:has(.count)")) }
-
-fn letter_to(tab: BrowserTab, supplier: Str) -> Text {
-  show_questions(tab)
-  tab.click(in_row(supplier, "Copy"))
-  tab.copied() else panic("nothing was copied")
-}
-
 test "each supplier who owes an answer has a letter, so the confirmed hotel has none" {
   tab = open_tab("/")
-  show_questions(tab)
-  expect tab.texts(css(".count")) == ["21"]
-  expect tab.texts(css(".inquiry header > *")).chunks(3).map(row => row.join(", ")) == [
+  expect question_count(tab) == "21"
+  expect letter_headers(tab) == [
     "Gaivota Cruises, 1 question, Last asked Jan 4",
     "Andorinha Taxis, 10 questions, Not asked yet",
     "Casa do Azulejo Azul, 3 questions, Last asked Jan 4",
@@ -25,7 +18,7 @@ test "each supplier who owes an answer has a letter, so the confirmed hotel has 
 
 test "a letter asks only for what's missing, and doesn't name the traveler" {
   tab = open_tab("/")
-  expect letter_to(tab, "Casa do Azulejo Azul") == """
+  expect copied_letter(tab, "Casa do Azulejo Azul") == """
     Dear Casa do Azulejo Azul,
 
     I'm planning a trip for a client who uses a wheelchair.
@@ -44,8 +37,9 @@ test "a letter asks only for what's missing, and doesn't name the traveler" {
 
 test "a misfit is quoted in the supplier's own unit, in the email too" {
   tab = open_tab("/")
-  expect letter_to(tab, "Gaivota Cruises")
+  expect copied_letter(tab, "Gaivota Cruises")
     .contains("1. You gave 440 lb for the lift, which won't do.")
+  show_questions(tab)
   link = tab.attribute(in_row("Gaivota Cruises", "Email"), "href") else ""
   expect link.starts_with("mailto:?subject=Measurements%20") and link.contains("440%20lb")
 }
@@ -81,7 +75,7 @@ test "when the trip moves, the hotel is asked again, over the agent's name" {
   tab.type("First day", "2027-05-17")
   tab.type("Sign letters as", "Ines")
   tab.click("Save")
-  expect letter_to(tab, "Hotel das Camélias").ends_with("""
+  expect copied_letter(tab, "Hotel das Camélias").ends_with("""
     Garden room (May 17, 2027 to May 20, 2027)
     1. Our plans have changed. Can you confirm it as given here?
 
@@ -92,7 +86,7 @@ test "when the trip moves, the hotel is asked again, over the agent's name" {
 
 test "a letter has all of its supplier's cards, and is shown just as it's copied" {
   tab = open_tab("/")
-  letter = letter_to(tab, "Andorinha Taxis")
+  letter = copied_letter(tab, "Andorinha Taxis")
   expect letter.ends_with("""
     5. Can you confirm this booking as given here?
 
@@ -105,6 +99,7 @@ test "a letter has all of its supplier's cards, and is shown just as it's copied
 
     Thank you.
     """)
+  show_questions(tab)
   expect tab.texts(css(".letter"))[1] == letter.words().list().join(" ")
   expect tab.texts(css(".inquiry:nth-child(2) .answers button"))
     == ["Taxi back from the quay", "Taxi back from dinner"]
@@ -144,5 +139,5 @@ test "asking records the agent's own date, and confirms nothing" {
   show_questions(tab)
   tab.click(in_row("Rota Livre Vans", "Mark as asked today"))
   expect tab.texts(css(".inquiry .verdict")).last() == "Last asked Feb 28"
-  expect tab.texts(css(".count")) == ["21"] and tab.is_visible("1 of 4 days confirmed")
+  expect question_count(tab) == "21" and tab.is_visible("1 of 4 days confirmed")
 }

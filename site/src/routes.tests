@@ -4,7 +4,7 @@ import ./helpers/checks { expect_new_hotel_needs_new_routes }
 import ./helpers/porto { cruise, vans }
 import ./helpers/readings { letter_to, question_count, ride_figures, status }
 import ./helpers/steps { fill_in, rename_supplier, set_first_day }
-import ./helpers/words { curb, gate, unmeasured }
+import ./helpers/words { curb, gate, no_ramp, unmeasured }
 
 with test_tabs
 
@@ -24,7 +24,7 @@ test "a renamed hotel and new dates leave the routes as they were" {
     expect status(tab, van).starts_with("Measured") and ride_figures(tab, van) == "84 2 80 350"
   }
 
-  expect letter_to(tab, "Rota Livre Vans").0 == "4 questions"
+  expect letter_to(tab, "Rota Livre Vans").count == "4 questions"
 }
 
 test "a route's figures count again once the cards are put back" {
@@ -48,7 +48,7 @@ test "a copied ride brings the vehicle's figures, and not the route's" {
   tab.click("Save")
   expect ride_figures(tab, "Taxi back from the quay") == "- - 80 350"
   expect status(tab, "Taxi back from the quay") == unmeasured
-  expect letter_to(tab, "Rota Livre Vans").0 == "4 questions"
+  expect letter_to(tab, "Rota Livre Vans").count == "4 questions"
 }
 
 test "the agent's own spot stays on a new route, and is measured nowhere" {
@@ -71,9 +71,9 @@ test "the agent's own spot stays on a new route, and is measured nowhere" {
 test "a letter doesn't quote the old route's curb" {
   tab = open_tab("/")
   fill_in(tab, "Van from the airport", [(curb, "17")])
-  expect letter_to(tab, "Rota Livre Vans").1.contains("You gave 17 cm")
+  expect letter_to(tab, "Rota Livre Vans").text.contains("You gave 17 cm")
   fill_in(tab, "Garden room", [("Supplier", "Hotel Miramar")])
-  expect not letter_to(tab, "Rota Livre Vans").1.contains("You gave")
+  expect not letter_to(tab, "Rota Livre Vans").text.contains("You gave")
 }
 
 test "a route's figures count again when the old hotel is named again, or on Undo" {
@@ -163,7 +163,7 @@ test "a ride that needs no ramp lends that answer, once" {
   tab = open_tab("/")
   tab.click("Taxi back from the quay")
   tab.type(gate, "90")
-  tab.click("They say that no ramp or lift is needed")
+  tab.click(no_ramp)
   tab.click("Save")
   tab.click("Taxi back from dinner")
   tab.click("Copy its figures")

@@ -1,22 +1,19 @@
 import json
-import test_tabs { BrowserTab, css, in_row, open_tab }
-import ./helpers/steps { fill_in }
-import ./helpers/words { curb, gate }
+import test_tabs { BrowserTab, css, open_tab }
+import ./helpers/readings { copied_letter, letter_headers, verdicts }
+import ./helpers/steps { fill_in, show_questions }
+import ./helpers/words { curb, gate, no_lift, renamed }
 import ./rules/examples { change }
 import ./rules/shelf { Shelf }
 import ./sample { sample_trip }
 
 with test_tabs
 
-const renamed = "It's the same supplier, renamed"
-
 fn swap(tab: BrowserTab, title: Str, supplier: Str) {
   tab.click(title)
   tab.type("Supplier", supplier)
   tab.click("Save")
 }
-
-fn verdicts(tab: BrowserTab) -> List<Text> { tab.texts(css(".day-index .verdict")) }
 
 fn room_status(tab: BrowserTab) -> Text {
   "{tab.texts(css("#day-1 .stage"))[1]}, {tab.texts(css("#day-1 .part-risk"))[1]}"
@@ -32,23 +29,14 @@ fn room_figures(tab: BrowserTab) -> Text {
     .join(" ")
 }
 
-// Returns what the page says of a supplier's letter, and then its text.
-fn letter_to(tab: BrowserTab, supplier: Str) -> (Text, Text) {
-  tab.click(css("[role=tab]:has(.count)"))
-  tab.click(in_row(supplier, "Copy"))
-  position = tab.texts(css(".inquiry h2")).find(supplier) else panic("they have no letter")
-  heading = tab.texts(css(".inquiry header > span")).chunks(2).list()[position].join(", ")
-  (heading, tab.copied() else panic("nothing was copied"))
-}
-
 test "a new hotel starts from nothing, and one Undo brings the old one back" {
   tab = open_tab("/")
   swap(tab, "Garden room", "Hotel Miramar")
   expect room_status(tab) == "Suggested, Entrance: not measured"
   expect verdicts(tab) == ["Needs answers", "Doesn't fit", "Has a gap", "Needs answers"]
 
-  (heading, letter) = letter_to(tab, "Hotel Miramar")
-  expect heading == "8 questions, Not asked yet"
+  expect letter_headers(tab).has("Hotel Miramar, 8 questions, Not asked yet")
+  letter = copied_letter(tab, "Hotel Miramar")
   expect letter.contains("Garden room (May 10, 2027 to May 13, 2027)")
   expect letter.contains("8. Can you confirm this booking as given here?")
   tab.click("Undo")
@@ -81,7 +69,8 @@ test "what's typed before or after the new name is kept, even if it equals the o
   tab.click("Save")
 
   expect room_status(tab) == "Asked, Bathroom door: not measured"
-  expect letter_to(tab, "Hotel Miramar").0 == "6 questions, Not asked yet"
+  expect letter_headers(tab).has("Hotel Miramar, 6 questions, Not asked yet")
+  show_questions(tab)
   tab.click("Open Garden room")
   expect room_figures(tab) == "120 90 - - - - -"
 }
@@ -94,18 +83,18 @@ test "a new boat isn't told of the old one's lift, or quoted in its words" {
   // The van comes first, so it would be the weakest link until its new route is measured.
   fill_in(tab, "Van to the quay", [(gate, "84"), (curb, "2")])
   expect verdicts(tab)[1] == "Needs answers" and tab.count(css("#day-2 q")) == 0
-  (heading, letter) = letter_to(tab, "Douro Boats")
-  expect heading == "6 questions, Not asked yet" and not letter.contains("440")
+  expect letter_headers(tab).has("Douro Boats, 6 questions, Not asked yet")
+  expect not copied_letter(tab, "Douro Boats").contains("440")
 }
 
 test "a new boat is asked about its lift, though the old one needed none" {
   tab = open_tab("/")
   tab.click("Six bridges cruise")
-  tab.click("They say that no lift is needed")
+  tab.click(no_lift)
   tab.click("Save")
   swap(tab, "Six bridges cruise", "Douro Boats")
-  (heading, letter) = letter_to(tab, "Douro Boats")
-  expect heading == "6 questions, Not asked yet"
+  expect letter_headers(tab).has("Douro Boats, 6 questions, Not asked yet")
+  letter = copied_letter(tab, "Douro Boats")
   expect letter.contains("4. What is the measured clear width of the lift's door?")
   expect letter.contains("5. What is the weight limit of the lift?")
 }
@@ -121,7 +110,8 @@ test "a hotel that's only renamed keeps its answers, and has to confirm again" {
   expect room_figures(tab) == "120 85 760 2 0 80 630"
   tab.click("Save")
   expect room_status(tab) == "Measured, The plan changed, so confirm it again"
-  expect letter_to(tab, "Hotel Camélias").0 == "1 question, Last asked Jan 4"
+  expect letter_headers(tab).has("Hotel Camélias, 1 question, Last asked Jan 4")
+  show_questions(tab)
   tab.click("Open Garden room")
   expect room_figures(tab) == "120 85 760 2 0 80 630"
 }
@@ -227,7 +217,7 @@ test "the agent's own spot stays, and has to be measured again" {
   tab.type("Terrace door", "90")
   tab.click("Save")
   swap(tab, "Garden room", "Hotel Miramar")
-  expect letter_to(tab, "Hotel Miramar").1
+  expect copied_letter(tab, "Hotel Miramar")
     .contains("8. What is the measured clear width of “Terrace door”?")
 }
 

@@ -26,10 +26,10 @@ test "a backup trades places with its card, and switching back puts the cards ba
   tab.click("Cancel")
   expect status(tab, "Van to the quay") == unmeasured and verdicts(tab)[1] == "Needs answers"
   expect question_count(tab) == "24" and not has_letter(tab, "Gaivota Cruises")
-  expect letter_to(tab, "Douro Boats").0 == "1 question"
-  (count, letter) = letter_to(tab, "Rota Livre Vans")
-  expect count == "4 questions" and letter.contains("to River cruise (Douro Boats)")
-  expect not letter.contains("Gaivota")
+  expect letter_to(tab, "Douro Boats").count == "1 question"
+  letter = letter_to(tab, "Rota Livre Vans")
+  expect letter.count == "4 questions" and letter.text.contains("to River cruise (Douro Boats)")
+  expect not letter.text.contains("Gaivota")
 
   tab.reload()
   use_backup(tab, gaivota)
@@ -60,10 +60,10 @@ test "another room in the same hotel has none of its answers, and is another sto
   use_backup(tab, "Room 12 (backup from Hotel das Camélias)")
   expect status(tab, "Room 12") == "Asked, Entrance: not measured"
   for van in vans { expect status(tab, van) == unmeasured }
-  (count, letter) = letter_to(tab, "Hotel das Camélias")
-  expect count == "9 questions" and letter.contains("Doors and ramps must be")
-  expect letter.contains("8. Can you confirm this booking as given here? Garden room (")
-  expect letter.contains("9. Our plans have changed. Can you cancel Garden room for May 10")
+  letter = letter_to(tab, "Hotel das Camélias")
+  expect letter.count == "9 questions" and letter.text.contains("Doors and ramps must be")
+  expect letter.text.contains("8. Can you confirm this booking as given here? Garden room (")
+  expect letter.text.contains("9. Our plans have changed. Can you cancel Garden room for May 10")
   fill_in(tab, "Van from the airport", [(gate, "84"), (curb, "2")])
   expect status(tab, "Van from the airport") == lapsed
 }

@@ -1,4 +1,5 @@
 import test_tabs { BrowserTab, css, open_tab }
+import ./helpers/readings { verdicts }
 
 with test_tabs
 
@@ -31,7 +32,7 @@ test "a wider chair is previewed, and then rechecks every day" {
   tab.click("Save and recheck")
   expect tab.is_visible("Rechecked 10 cards.")
   tab.reload()
-  expect tab.texts(css(".day .verdict")) == List.filled(4, "Doesn't fit")
+  expect verdicts(tab) == List.filled(4, "Doesn't fit")
   expect tab.texts(css("#day-1 .stage")) == ["Confirmed", "Measured"]
   expect tab.has_text(css("#day-4 .bed"), "which isn't confirmed")
 }

@@ -1,6 +1,8 @@
 import json
 import test_tabs { BrowserTab, css, open_tab, role }
+import ./helpers/readings { question_count, verdicts }
 import ./helpers/steps { open_file }
+import ./helpers/words { no_lift }
 import ./rules/shelf { Shelf }
 import ./sample { sample_trip }
 
@@ -28,16 +30,16 @@ test "a new trip goes from nothing to confirmed" {
 
   tab.click("Save and recheck")
   expect tab.is_visible("Jun 30, 2027 to Jul 1, 2027")
-  expect tab.texts(css(".day .verdict")) == ["Has a gap", "Nothing planned"]
+  expect verdicts(tab) == ["Has a gap", "Nothing planned"]
 
   tab.click("Add the room")
   tab.type("Title", "Room 4")
   for door in ["Entrance", "Room door", "Bathroom door"] { tab.type(door, "67") }
   for step in ["Highest step", "Shower lip"] { tab.type(step, "2") }
-  tab.click("They say that no lift is needed")
+  tab.click(no_lift)
   tab.click("The supplier has confirmed June 30, 2027 to July 1, 2027")
   tab.click("Save")
-  expect tab.texts(css(".day .verdict")) == ["Confirmed", "Confirmed"]
+  expect verdicts(tab) == ["Confirmed", "Confirmed"]
 }
 
 test "each trip keeps its own traveler" {
@@ -58,7 +60,7 @@ test "moving the trip warns first, and then nothing is confirmed" {
   expect tab.is_visible("On new dates, 4 cards will have to be confirmed again.")
   tab.click("Save")
   expect tab.texts(css("#day-1 .stage")) == ["Measured", "Measured"]
-  expect tab.texts(css(".count")) == ["25"]
+  expect question_count(tab) == "25"
 }
 
 test "shortening a trip hides no card" {
@@ -110,8 +112,7 @@ test "a saved file opens in another browser, beside the trip that's there" {
 
   colleague = open_tab("/", browser: "colleague")
   open_file(colleague, tab.downloads()[0].body)
-  expect colleague.texts(css(".day .verdict"))
-    == ["Confirmed", "Doesn't fit", "Has a gap", "Confirmed"]
+  expect verdicts(colleague) == ["Confirmed", "Doesn't fit", "Has a gap", "Confirmed"]
   colleague.click("Trips")
   expect colleague.is_visible("Go to Four days in Porto")
 }

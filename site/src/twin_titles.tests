@@ -3,7 +3,7 @@ import json
 import random
 import test_tabs { BrowserTab, css, open_blank_tab, open_tab }
 import ./helpers/checks { expect_refusal }
-import ./helpers/porto { garden }
+import ./helpers/porto { garden, hotel }
 import ./helpers/readings { backups }
 import ./helpers/steps { add_backup, fill_in }
 import ./helpers/words { renamed }
@@ -15,7 +15,6 @@ import ./sample { sample_trip }
 
 with test_tabs
 
-const hotel = "Hotel das Camélias"
 const add_to_room = "Add backup for Garden room"
 
 fn expect_refused(tab: BrowserTab, form: Str, fields: [(Str, Str)]) {

@@ -1,11 +1,7 @@
-import test_tabs { BrowserTab, css, open_tab }
+import test_tabs { css, open_tab }
+import ./helpers/steps { delete }
 
 with test_tabs
-
-fn delete(tab: BrowserTab, title: Str) {
-  tab.click(title)
-  tab.click("Delete")
-}
 
 test "deleting a transfer leaves a gap, which Undo closes again" {
   tab = open_tab("/")

@@ -4,7 +4,7 @@ import json
 import random
 import test_tabs { BrowserTab, open_blank_tab }
 import ./helpers/readings { named_rides }
-import ./helpers/words { correct_too }
+import ./helpers/words { correct_too, no_ramp }
 import ./rules/backup { Backup }
 import ./rules/card { Card }
 import ./rules/examples { agreed_trip, figure, roomy }
@@ -13,7 +13,6 @@ import ./rules/trip { Trip }
 
 with test_tabs
 
-const no_lift = "They say that no ramp or lift is needed"
 const suppliers: List<Text> = ["Alfa", "Alfa", "Alfa", "ALFA", "Bravo", "", ""]
 
 // The figures are in centimeters and kilograms, and blank if they're not known.
@@ -63,10 +62,10 @@ fn trip_of(rides: [Ride]) -> Trip {
 }
 
 fn enter(tab: BrowserTab, answers: Answers) {
-  if tab.is_checked(no_lift) { tab.click(no_lift) }
+  if tab.is_checked(no_ramp) { tab.click(no_ramp) }
   tab.type("Ramp or lift width", answers.width)
   tab.type("Ramp or lift limit", answers.limit)
-  if answers.has_no_lift { tab.click(no_lift) }
+  if answers.has_no_lift { tab.click(no_ramp) }
 }
 
 test "a correction reaches just the rides that had the same answers, and only if it's ticked" {

@@ -3,6 +3,7 @@
 import json
 import random
 import test_tabs { BrowserTab, css, open_blank_tab }
+import ./helpers/words { no_ramp, renamed }
 import ./rules/card { Card }
 import ./rules/shelf { Shelf }
 import ./rules/spots { UsualSpot }
@@ -11,8 +12,6 @@ import ./sample { sample_trip }
 with test_tabs
 
 const title = "Van from the airport"
-const renamed = "It's the same supplier, renamed"
-const no_lift = "They say that no ramp or lift is needed"
 
 // The last two are hidden while no lift is needed.
 const van_spots = [UsualSpot.gate, :curb, :ramp_width, :ramp_limit]
@@ -119,7 +118,7 @@ fn enter(tab: BrowserTab, edit model: Model, answer: Answer) {
       model.enter((it, _) => it.figures[position] = number)
     }
     :no_lift => {
-      tab.click(no_lift)
+      tab.click(no_ramp)
       model.enter((it, _) => it.has_no_lift = not shown.has_no_lift)
     }
     :claimed => {
@@ -147,7 +146,7 @@ fn check_form(tab: BrowserTab, model: Model) {
     expect tab.value(van_spots[position].label) == sheet.figures[position]
   }
 
-  expect tab.is_checked(no_lift) == sheet.has_no_lift
+  expect tab.is_checked(no_ramp) == sheet.has_no_lift
   expect tab.value("What they claim") == sheet.claimed
   expect tab.value("Asked on") == sheet.asked_on
   expect tab.is_checked(css("#agreed")) == sheet.is_agreed(model.name)

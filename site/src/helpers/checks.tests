@@ -18,10 +18,10 @@ pub fn expect_refusal(tab: BrowserTab) {
 pub fn expect_new_hotel_needs_new_routes(tab: BrowserTab) {
   fill_in(tab, "Garden room", [("Supplier", "Hotel Miramar")])
   for van in vans { expect status(tab, van) == unmeasured }
-  (count, letter) = letter_to(tab, "Rota Livre Vans")
-  expect count == "12 questions"
+  letter = letter_to(tab, "Rota Livre Vans")
+  expect letter.count == "12 questions"
   for words in ["narrowest door, gate or aisle", "highest step or curb", "Can you confirm"] {
-    expect letter.split_text(words).list().size == 5
+    expect letter.text.split_text(words).list().size == 5
   }
 
   fill_in(tab, "Garden room", [
@@ -40,9 +40,9 @@ pub fn expect_new_hotel_needs_new_routes(tab: BrowserTab) {
 pub fn expect_new_boat_needs_new_yes(tab: BrowserTab) {
   fill_in(tab, "Six bridges cruise", [("Supplier", "Lisbon Ferries")])
   expect status(tab, "Van to the quay") == unmeasured
-  (count, letter) = letter_to(tab, "Rota Livre Vans")
-  expect count == "4 questions"
-  expect letter.contains("from Hotel das Camélias to Six bridges cruise (Lisbon Ferries)")
+  letter = letter_to(tab, "Rota Livre Vans")
+  expect letter.count == "4 questions"
+  expect letter.text.contains("from Hotel das Camélias to Six bridges cruise (Lisbon Ferries)")
   fill_in(tab, "Van to the quay", [(gate, "84"), (curb, "2")])
   expect status(tab, "Van to the quay") == lapsed
 }

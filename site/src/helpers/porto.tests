@@ -2,6 +2,7 @@
 import test_tabs { BrowserTab }
 import ./steps { add_backup, use_backup }
 
+pub const hotel = "Hotel das Camélias"
 pub const cruise = "Six bridges cruise"
 
 pub const vans = [

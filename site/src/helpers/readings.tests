@@ -1,8 +1,15 @@
 // What the page shows, on any trip. A reading changes nothing, and leaves the test to judge it.
-import test_tabs { BrowserTab, css }
+// One that has to go to Questions comes back to Days.
+import test_tabs { BrowserTab, css, in_row }
+import ./steps { show_questions }
 import ./words { curb, gate }
 
-pub fn verdicts(tab: BrowserTab) -> List<Text> { tab.texts(css(".day-index .verdict")) }
+// Where each day stands, as both its heading in Days and the index say.
+pub fn verdicts(tab: BrowserTab) -> List<Text> {
+  shown = tab.texts(css(".day .verdict"))
+  if shown != tab.texts(css(".day-index .verdict")) { panic("the days and their index disagree") }
+  shown
+}
 
 // A card's stage and its weakest point.
 pub fn status(tab: BrowserTab, title: Str) -> Text {
@@ -34,23 +41,33 @@ pub fn offers(tab: BrowserTab) -> List<Text> { tab.texts(css(".weakest .switch-o
 pub fn question_count(tab: BrowserTab) -> Text { tab.texts(css(".count")).join("") }
 
 // The header of each supplier's letter.
-pub fn letters(tab: BrowserTab) -> List<Text> {
-  tab.click(css("[role=tab]:has(.count)"))
+pub fn letter_headers(tab: BrowserTab) -> List<Text> {
+  show_questions(tab)
   headers = tab.texts(css(".inquiry header > *")).chunks(3).map(pieces => pieces.join(", "))
   tab.click("Days")
   headers
 }
 
 pub fn has_letter(tab: BrowserTab, supplier: Str) -> Bool {
-  letters(tab).any(header => header.starts_with("{supplier},"))
+  letter_headers(tab).any(header => header.starts_with("{supplier},"))
 }
 
-// Returns how many questions the page says that a supplier's letter has, and its text.
-pub fn letter_to(tab: BrowserTab, supplier: Str) -> (Text, Text) {
-  tab.click(css("[role=tab]:has(.count)"))
+// A letter as the page shows it. `count` is such as "3 questions", and `text` is on one line.
+pub data Letter { count: Text, text: Text }
+
+pub fn letter_to(tab: BrowserTab, supplier: Str) -> Letter {
+  show_questions(tab)
   position = tab.texts(css(".inquiry h2")).find(supplier) else panic("they have no letter")
   count = tab.texts(css(".inquiry header .muted"))[position]
-  letter = tab.texts(css(".letter"))[position]
+  text = tab.texts(css(".letter"))[position]
   tab.click("Days")
-  (count, letter)
+  Letter { count, text }
+}
+
+// What a letter's Copy button puts on the clipboard, with its line breaks.
+pub fn copied_letter(tab: BrowserTab, supplier: Str) -> Text {
+  show_questions(tab)
+  tab.click(in_row(supplier, "Copy"))
+  tab.click("Days")
+  tab.copied() else panic("nothing was copied")
 }

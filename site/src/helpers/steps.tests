@@ -22,14 +22,23 @@ pub fn tick_confirmation(tab: BrowserTab, title: Str) {
   tab.click("Save")
 }
 
+// If a booking would go too, this leaves the page's question open.
+pub fn delete(tab: BrowserTab, title: Str) {
+  tab.click(title)
+  tab.click("Delete")
+}
+
 pub fn add_backup(tab: BrowserTab, card: Str, title: Str, supplier: Str, figures: [(Str, Str)]) {
   fill_in(tab, "Add backup for {card}", [("Title", title), ("Supplier", supplier)] + figures)
 }
 
 pub fn use_backup(tab: BrowserTab, backup: Str) { tab.click("Use this one: {backup}") }
 
+// The tab's label has the number of questions in it, so it can't be clicked by name.
+pub fn show_questions(tab: BrowserTab) { tab.click(css("[role=tab]:has(.count)")) }
+
 pub fn mark_as_asked(tab: BrowserTab, supplier: Str) {
-  tab.click(css("[role=tab]:has(.count)"))
+  show_questions(tab)
   tab.click(in_row(supplier, "Mark as asked today"))
   tab.click("Days")
 }

@@ -3,6 +3,8 @@
 // These are labels in a card's form.
 pub const gate = "Narrowest door or gate"
 pub const curb = "Highest step or curb"
+pub const no_lift = "They say that no lift is needed"
+pub const no_ramp = "They say that no ramp or lift is needed"
 pub const renamed = "It's the same supplier, renamed"
 pub const correct_too = "It's the same vehicle, so correct these too"
 

@@ -1,8 +1,7 @@
-import json
 import test_tabs { css, open_tab }
+import ./helpers/steps { open_trip }
 import ./rules/card { Card }
 import ./rules/examples { agreed_trip, roomy }
-import ./rules/shelf { Shelf }
 
 with test_tabs
 
@@ -58,8 +57,7 @@ test "a month's trip of 120 cards is rechecked in full" {
     cards.push(roomy(id, if id % 4 == 2 { :outing } else { :transfer }, "Card {id}", day: id / 4))
   }
 
-  tab = open_tab("/")
-  tab.store(:local, "trips", json.encode(Shelf { open: agreed_trip(cards) }))
+  tab = open_trip(agreed_trip(cards))
   expect tab.is_visible("30 of 30 days confirmed")
   tab.click("Change the chair")
   tab.type("Traveler's weight", "253")

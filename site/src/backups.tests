@@ -1,8 +1,8 @@
 // Adding, changing and deleting backups, and where they show.
-import test_tabs { css, open_tab, wait }
+import test_tabs { css, open_tab }
 import ./helpers/porto { add_douro, cruise, douro, sample_verdicts }
-import ./helpers/readings { backups, ride_figures, status, verdicts }
-import ./helpers/steps { add_backup, delete, fill_in, open_file, rename_supplier }
+import ./helpers/readings { backups, figure_rows, ride_figures, status, verdicts }
+import ./helpers/steps { add_backup, delete, fill_in, open_file, rename_supplier, search_figures }
 import ./helpers/words { curb, gate, no_lift }
 
 with test_tabs
@@ -165,9 +165,8 @@ test "Figures lists a backup's measurements after its card's, and marks them" {
   tab.click("Figures")
   tab.set_printing(true)
   expect tab.count(css("tbody tr")) == 46 + 5
-  tab.type(css(".evidence input[type=search]"), "cruise")
-  wait(1s)
-  rows = tab.texts(css("tbody tr > *")).chunks(6).map(row => row.join(", "))
+  search_figures(tab, "cruise")
+  rows = figure_rows(tab).map(row => row.join(", "))
   expect rows.size == 10 and rows[..5].all(row => row.starts_with("{cruise}, 2,"))
   expect rows[5] == "{douro}, 2, Entrance, Unknown, 71 cm or more, not measured"
   expect rows[8] == "{douro}, 2, Lift door, 80 cm, 71 cm or more, 9 cm to spare"

@@ -1,17 +1,15 @@
 // Changes the plan around one van in any order, beside a model of where the van really goes. After
 // each step, the van's form has to show just the answers that are about the plan as it then stands.
-import json
 import random
-import test_tabs { BrowserTab, css, open_blank_tab }
+import test_tabs { BrowserTab, css }
 import ./helpers/checks { expect_refusal }
 import ./helpers/steps {
-  fill_in, mark_as_asked, rename_supplier, set_first_day, tick_confirmation, use_backup,
+  fill_in, mark_as_asked, open_trip, rename_supplier, set_first_day, tick_confirmation, use_backup,
 }
 import ./helpers/words { curb, gate }
 import ./rules/backup { Backup }
 import ./rules/card { Card }
 import ./rules/examples { agreed_trip, figure, roomy }
-import ./rules/shelf { Shelf }
 import ./rules/spots { ExtraSpot }
 
 with test_tabs
@@ -239,7 +237,7 @@ fn way_back(model: Model, step: Step) -> Step? {
   }
 }
 
-fn open_trip(twin: Who?) -> (BrowserTab, Model) {
+fn open_van_trip(twin: Who?) -> (BrowserTab, Model) {
   driveway = ExtraSpot { label: "Driveway", gauge: :width }
   var van = Card { ..roomy(2, :transfer, "Van"), supplier: "Vans", extra_spots: [driveway] }
   van.figures[:extra(driveway)] = figure("100 cm")
@@ -271,9 +269,7 @@ fn open_trip(twin: Who?) -> (BrowserTab, Model) {
     )
   }
 
-  tab = open_blank_tab()
-  tab.store(:local, "trips", json.encode(Shelf { open: trip }))
-  tab.visit("/")
+  tab = open_trip(trip)
   model = Model { stops, backups }
   (tab, Model { ..model, measured_between: model.route(), yes: model.booking() })
 }
@@ -282,7 +278,7 @@ test "a van has just the answers that are about the plan as it stands" {
   set_time_limit(120s)
   seed = each(0..12)
   var rng = random.new(seed)
-  var (tab, model) = open_trip([none, some(Who.museum), some(:ferry)][seed % 3])
+  var (tab, model) = open_van_trip([none, some(Who.museum), some(:ferry)][seed % 3])
   var past = List<Model>(), ways_back = List<Step>()
   for serial in 1..=25 {
     var step = draw_step(edit rng)
@@ -307,7 +303,7 @@ test "whatever is done between a change and its way back, only the right answers
     :van_form(:asked_on, false),
     :van_form(:street_figure(1, "0"), false),
   )
-  var (tab, model) = open_trip(if change is :switch(who) { who } else { none })
+  var (tab, model) = open_van_trip(if change is :switch(who) { who } else { none })
   var past = List<Model>()
 
   // The van has to be last on its day, since that's where it's put back.

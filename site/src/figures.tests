@@ -1,15 +1,12 @@
-import test_tabs { BrowserTab, css, open_tab, wait }
-
-fn shown_rows(tab: BrowserTab) -> List<List<Text>> {
-  tab.texts(css("tbody tr > *")).chunks(6).map(cells => cells.list())
-}
+import test_tabs { css, open_tab }
+import ./helpers/readings { figure_rows }
+import ./helpers/steps { search_figures }
 
 test "the table has each of a card's figures beside what's needed" with test_tabs {
   tab = open_tab("/")
   tab.click("Figures")
-  tab.type(css(".evidence input[type=search]"), "cruise")
-  wait(1s)
-  expect tab.texts(css("tbody tr > *")).chunks(6).map(row => row[1..].join(", ")) == [
+  search_figures(tab, "cruise")
+  expect figure_rows(tab).map(row => row[1..].join(", ")) == [
     "2, Entrance, 91.4 cm (36 in), 71 cm or more, 20.4 cm to spare",
     "2, Narrowest passage, 81.2 cm (32 in), 71 cm or more, 10.2 cm to spare",
     "2, Highest step, 2.6 cm (1 in), 4 cm or less, 1.4 cm to spare",
@@ -34,8 +31,7 @@ test "the table follows the agent's units, and doesn't color an unknown as a fit
   tab = open_tab("/")
   tab.click("in · lb")
   tab.click("Figures")
-  tab.type(css(".evidence input[type=search]"), "Tile")
-  wait(1s)
+  search_figures(tab, "Tile")
   expect tab.texts(css("tbody .tone-good")) == ["27 in to spare", "¼ in to spare", "7¼ in to spare"]
   expect tab.texts(css("tbody .tone-open")) == ["not measured", "not measured"]
 }
@@ -43,8 +39,7 @@ test "the table follows the agent's units, and doesn't color an unknown as a fit
 test "a search for a misfit's words finds it" with test_tabs {
   tab = open_tab("/")
   tab.click("Figures")
-  tab.type(css(".evidence input[type=search]"), "over the limit")
-  wait(1s)
+  search_figures(tab, "over the limit")
   expect tab.texts(css("tbody .verdict")) == ["21 kg over the limit"]
 }
 
@@ -55,12 +50,11 @@ test "every row is found by the words in any of its cells" with test_tabs {
 
   // Printing lists the rows of every page.
   tab.set_printing(true)
-  rows = shown_rows(tab)
+  rows = figure_rows(tab)
   expect rows.size == 46
   for words in Set.of(rows.flat_map(row => row)) {
-    tab.type(css(".evidence input[type=search]"), words)
-    wait(1s)
-    found = shown_rows(tab)
+    search_figures(tab, words)
+    found = figure_rows(tab)
     for row in rows.filter(it => it.has(words)) { expect found.has(row) }
   }
 }

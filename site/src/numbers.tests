@@ -1,8 +1,8 @@
 // How a figure is typed, and how it's written wherever the page shows it.
-import test_tabs { BrowserTab, css, in_row, open_tab, wait }
+import test_tabs { BrowserTab, css, in_row, open_tab }
 import ./helpers/porto { cruise, sample_verdicts }
 import ./helpers/readings { letter_to, question_count, status, verdicts }
-import ./helpers/steps { fill_in, show_questions }
+import ./helpers/steps { fill_in, search_figures, show_questions }
 
 with test_tabs
 
@@ -17,8 +17,7 @@ fn open_in_inches() -> BrowserTab {
 // What Figures has under Measured and Result, for one of a card's spots.
 fn in_figures(tab: BrowserTab, title: Str, spot: Str) -> Text {
   tab.click("Figures")
-  tab.type(css(".evidence input[type=search]"), title)
-  wait(1s)
+  search_figures(tab, title)
   cells = tab.texts(css("tbody tr > *"))
   tab.click("Days")
   at = cells.find(spot) else panic("there's no such row")
@@ -154,8 +153,7 @@ test "a figure in tenths of an inch is shown and kept as it was typed" {
 test "a search finds a margin in quarters, and an email carries them" {
   tab = open_in_inches()
   tab.click("Figures")
-  tab.type(css(".evidence input[type=search]"), "3½ in")
-  wait(1s)
+  search_figures(tab, "3½ in")
   expect tab.texts(css("tbody .verdict")).count(it => it == "3½ in to spare") == 5
   show_questions(tab)
   link = tab.attribute(in_row("Gaivota Cruises", "Email"), "href") else ""

@@ -1,8 +1,8 @@
 // Trips that earlier versions saved. They have no backups, and the first didn't record routes.
-import test_tabs { BrowserTab, css, open_blank_tab, open_tab }
+import test_tabs { BrowserTab, css, open_tab }
 import ./helpers/checks { expect_new_boat_needs_new_yes, expect_new_hotel_needs_new_routes }
 import ./helpers/readings { question_count, status, verdicts }
-import ./helpers/steps { fill_in, open_file, rename_supplier }
+import ./helpers/steps { fill_in, open_file, open_with_storage, rename_supplier }
 import ./helpers/words { lapsed }
 
 with test_tabs
@@ -12,12 +12,8 @@ const old_sample: [u8] = embed "golden/sample_v1.json"
 const sample_before_backups: [u8] = embed "golden/sample_v2.json"
 
 fn open_old_sample(is_from_file: Bool, saved: [u8] = old_sample) -> BrowserTab {
-  tab = open_blank_tab()
-  if not is_from_file {
-    tab.store(:local, "trips", "\{\"open\":{saved.utf8_lossy()},\"others\":[]}")
-  }
-
-  tab.visit("/")
+  shelf = "\{\"open\":{saved.utf8_lossy()},\"others\":[]}"
+  tab = if is_from_file { open_tab("/") } else { open_with_storage(shelf) }
   if is_from_file { open_file(tab, saved) }
   expect tab.count(css(".welcome")) == 0 and tab.count(css("[role=alert]")) == 0
   tab

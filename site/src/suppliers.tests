@@ -1,10 +1,8 @@
-import json
 import test_tabs { BrowserTab, css, open_tab }
 import ./helpers/readings { copied_letter, letter_headers, verdicts }
-import ./helpers/steps { fill_in, show_questions }
+import ./helpers/steps { fill_in, open_trip, show_questions }
 import ./helpers/words { curb, gate, no_lift, renamed }
 import ./rules/examples { change }
-import ./rules/shelf { Shelf }
 import ./sample { sample_trip }
 
 with test_tabs
@@ -253,9 +251,7 @@ test "picking a unit beside a blank doesn't erase what another supplier gave" {
 test "a saved card keeps its answers, even if it was confirmed under another name" {
   var trip = sample_trip()
   change(edit trip, 2, card => card.supplier = "Hotel Camélias")
-  tab = open_tab("/")
-  tab.store(:local, "trips", json.encode(Shelf { open: trip }))
-  tab.reload()
+  tab = open_trip(trip)
   tab.click("Garden room")
   tab.click("Save")
   expect room_status(tab) == "Measured, The plan changed, so confirm it again"

@@ -1,7 +1,7 @@
 import json
 import test_tabs { BrowserTab, css, open_tab, role }
 import ./helpers/readings { question_count, verdicts }
-import ./helpers/steps { open_file }
+import ./helpers/steps { open_file, open_with_storage }
 import ./helpers/words { no_lift }
 import ./rules/shelf { Shelf }
 import ./sample { sample_trip }
@@ -96,9 +96,7 @@ test "deleting the last trip leaves an empty one" {
 }
 
 test "damaged storage is reported" {
-  tab = open_tab("/")
-  tab.store(:local, "trips", "not a trip")
-  tab.reload()
+  tab = open_with_storage("not a trip")
   expect tab.is_visible("The trips in this browser couldn't be read, so this is the sample.")
 }
 

@@ -1,16 +1,14 @@
 // Among a card and its backups, two from one supplier need titles that tell them apart.
-import json
 import random
-import test_tabs { BrowserTab, css, open_blank_tab, open_tab }
+import test_tabs { BrowserTab, css, open_tab }
 import ./helpers/checks { expect_refusal }
 import ./helpers/porto { garden, hotel }
 import ./helpers/readings { backups }
-import ./helpers/steps { add_backup, fill_in }
+import ./helpers/steps { add_backup, fill_in, open_trip }
 import ./helpers/words { renamed }
 import ./rules/backup { Backup }
 import ./rules/card { Card }
 import ./rules/examples { agreed_trip, roomy }
-import ./rules/shelf { Shelf }
 import ./sample { sample_trip }
 
 with test_tabs
@@ -64,9 +62,7 @@ test "a trip that was saved with two alike opens with both, and either can be re
   set_time_limit(120s)
   var trip = sample_trip()
   trip.put_backup(Backup(Card { ..trip.blank_backup(trip.cards[1]), supplier: hotel }, 2))
-  tab = open_blank_tab()
-  tab.store(:local, "trips", json.encode(Shelf { open: trip }))
-  tab.visit("/")
+  tab = open_trip(trip)
   expect backups(tab) == ["Garden room, {hotel}, Suggested, Entrance: not measured"]
   expect tab.texts(css("#day-1 .part h3"))[1] == "Garden room"
 
@@ -86,9 +82,7 @@ test "whatever is saved or switched, no hotel has two of a card's rooms by one n
   set_time_limit(120s)
   var rng = random.new(each(0..4))
   trip = agreed_trip([Card { ..roomy(1, :room, "Attic"), supplier: "Alfa" }])
-  tab = open_blank_tab()
-  tab.store(:local, "trips", json.encode(Shelf { open: trip }))
-  tab.visit("/")
+  tab = open_trip(trip)
 
   // The room in use comes first, and then its backups.
   var rooms: List<(Text, Text)> = [("Attic", "Alfa")]

@@ -2,8 +2,9 @@
 // After each Save, the whole stored trip has to be the one that the model has.
 import json
 import random
-import test_tabs { BrowserTab, open_blank_tab }
+import test_tabs { BrowserTab }
 import ./helpers/readings { named_rides }
+import ./helpers/steps { open_trip }
 import ./helpers/words { correct_too, no_ramp }
 import ./rules/backup { Backup }
 import ./rules/card { Card }
@@ -73,9 +74,7 @@ test "a correction reaches just the rides that had the same answers, and only if
   var rng = random.new(each(0..6))
   var rides: List<Ride> =
     suppliers.map(name => Ride { supplier: name, answers: draw_answers(edit rng) })
-  tab = open_blank_tab()
-  tab.store(:local, "trips", json.encode(Shelf { open: trip_of(rides) }))
-  tab.visit("/")
+  tab = open_trip(trip_of(rides))
   for _ in 0..10 {
     (changed, answers) = (rng.below(rides.size), draw_answers(edit rng))
     named = alike_rides(rides, changed, answers)

@@ -2,7 +2,8 @@
 // name that the card could be saved with. The form and the saved card have to match that one sheet.
 import json
 import random
-import test_tabs { BrowserTab, css, open_blank_tab }
+import test_tabs { BrowserTab, css }
+import ./helpers/steps { open_trip }
 import ./helpers/words { no_ramp, renamed }
 import ./rules/card { Card }
 import ./rules/shelf { Shelf }
@@ -238,9 +239,7 @@ fn open_form(opening: Opening) -> (BrowserTab, Model) {
   for id in 2..=9 { trip.remove(id) }
   trip = trip.measured_as_planned()
   trip.agree(1)
-  tab = open_blank_tab()
-  tab.store(:local, "trips", json.encode(Shelf { open: trip }))
-  tab.visit("/")
+  tab = open_trip(trip)
   tab.click(title)
   var model = Model(:rota, Sheet {
     figures: rota_figures,

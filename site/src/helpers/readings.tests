@@ -25,6 +25,11 @@ pub fn ride_figures(tab: BrowserTab, title: Str) -> Text {
   figures.map(it => if it == "" { "-" } else { it }).join(" ")
 }
 
+// The cells of each row that Figures shows.
+pub fn figure_rows(tab: BrowserTab) -> List<List<Text>> {
+  tab.texts(css("tbody tr > *")).chunks(6).map(cells => cells.list())
+}
+
 // The rides that the open form offers to correct.
 pub fn named_rides(tab: BrowserTab) -> List<Text> { tab.texts(css(".correction li")) }
 

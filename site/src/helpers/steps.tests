@@ -1,6 +1,20 @@
 // What the agent does, on any trip. A step expects nothing.
-import test_tabs { BrowserTab, css, in_row }
+import json
+import test_tabs { BrowserTab, css, in_row, open_blank_tab, wait }
 import ./words { renamed }
+import ../rules/shelf { Shelf }
+import ../rules/trip { Trip }
+
+// Opens the page in a browser that has kept just this trip.
+pub fn open_trip(trip: Trip) -> BrowserTab { open_with_storage(json.encode(Shelf { open: trip })) }
+
+// Opens the page in a browser that has kept this text, which may be old or damaged.
+pub fn open_with_storage(text: Str) -> BrowserTab {
+  tab = open_blank_tab()
+  tab.store(:local, "trips", text)
+  tab.visit("/")
+  tab
+}
 
 // Opens a card, types in these fields in this order, and saves it.
 pub fn fill_in(tab: BrowserTab, title: Str, fields: [(Str, Str)]) {
@@ -52,4 +66,10 @@ pub fn open_file(tab: BrowserTab, bytes: [u8]) {
   tab.click("Open a file")
   tab.add_file("trip.json", "application/json", bytes)
   tab.drop_files(css(".drop-zone"), ["trip.json"])
+}
+
+// Figures has to be open. Its search waits for a pause in the typing.
+pub fn search_figures(tab: BrowserTab, words: Str) {
+  tab.type(css(".evidence input[type=search]"), words)
+  wait(1s)
 }

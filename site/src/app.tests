@@ -1,5 +1,5 @@
 import test_tabs { css, open_tab }
-import ./helpers/steps { open_trip }
+import ./helpers/steps { change_chair, open_trip }
 import ./rules/card { Card }
 import ./rules/examples { agreed_trip, roomy }
 
@@ -38,8 +38,7 @@ test "every view fits a phone" {
 test "a toast doesn't cover the Save button" {
   tab = open_tab("/")
   tab.resize(each(390, 1280), 700)
-  tab.click("Change the chair")
-  tab.click("Save and recheck")
+  change_chair(tab, [])
   tab.click("Garden room")
   toast = tab.bounding_box(css(".toast"))
   expect toast.y + toast.height < tab.bounding_box("Save").y

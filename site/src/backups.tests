@@ -2,7 +2,9 @@
 import test_tabs { css, open_tab }
 import ./helpers/porto { add_douro, cruise, douro, sample_verdicts }
 import ./helpers/readings { backups, figure_rows, ride_figures, status, verdicts }
-import ./helpers/steps { add_backup, delete, fill_in, open_file, rename_supplier, search_figures }
+import ./helpers/steps {
+  add_backup, delete, fill_in, open_file, rename_supplier, save_as_file, search_figures,
+}
 import ./helpers/words { curb, gate, no_lift }
 
 with test_tabs
@@ -127,10 +129,8 @@ test "a backup moves with its card, goes in its file, and is deleted and brought
   tab.reload()
   expect tab.count(css("#day-4 .backup")) == 1 and backups(tab) == shown
 
-  tab.click("Trips")
-  tab.click("Save as a file")
   colleague = open_tab("/", browser: "colleague")
-  open_file(colleague, tab.downloads()[0].body)
+  open_file(colleague, save_as_file(tab))
   expect colleague.count(css("#day-4 .backup")) == 1 and backups(colleague) == shown
 
   delete(tab, cruise)

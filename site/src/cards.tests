@@ -1,5 +1,6 @@
 import test_tabs { BrowserTab, css, open_tab, role }
 import ./helpers/readings { verdicts }
+import ./helpers/steps { add_own_spot, fill_in, tick_confirmation }
 import ./helpers/words { no_lift, no_ramp }
 
 with test_tabs
@@ -37,9 +38,7 @@ test "a gap is filled by a transfer, which moves through all four stages" {
 
 test "the last date confirms its day" {
   tab = open_tab("/")
-  tab.click("Van to the airport")
-  tab.click(css("#agreed"))
-  tab.click("Save")
+  tick_confirmation(tab, "Van to the airport")
   expect verdicts(tab)[3] == "Confirmed"
 }
 
@@ -53,9 +52,7 @@ test "a supplier's yes doesn't confirm what doesn't fit" {
 
 test "erasing a figure takes the day's confirmation away" {
   tab = open_tab("/")
-  tab.click("Garden room")
-  tab.type("Shower lip", "")
-  tab.click("Save")
+  fill_in(tab, "Garden room", [("Shower lip", "")])
   expect verdicts(tab) == ["Needs answers", "Doesn't fit", "Has a gap", "Needs answers"]
 }
 
@@ -71,10 +68,7 @@ test "a shorter stay has to be confirmed again, and leaves a night with no room"
 
 test "a card needs a title, and one that's canceled leaves nothing behind" {
   tab = open_tab("/")
-  tab.click("Add outing to day 4")
-  tab.type("Title", each("", "  "))
-  tab.type("Entrance", "90")
-  tab.click("Save")
+  fill_in(tab, "Add outing to day 4", [("Title", each("", "  ")), ("Entrance", "90")])
   tab.click("Cancel")
   expect tab.texts(css("#day-4 .part h3")) == ["Van to the airport"]
   tab.click("Add outing to day 4")
@@ -118,11 +112,7 @@ test "a second ride in the same van can copy its ramp, but not its confirmation"
 
 test "a copied ride brings the agent's own spots, which have to be measured again" {
   tab = open_tab("/")
-  tab.click("Van from the airport")
-  tab.type("Something else to measure", "Floor space")
-  tab.click("Add")
-  tab.type("Floor space", "60")
-  tab.click("Save")
+  add_own_spot(tab, "Van from the airport", "Floor space", "60")
   tab.click("Taxi back from the quay")
   tab.type("Supplier", "Rota Livre Vans")
   tab.click("Copy its figures")
@@ -145,18 +135,13 @@ test "the form shows that a new supplier has none of the old one's answers" {
 
 test "a card that's given another day goes at the end of it" {
   tab = open_tab("/")
-  tab.click("Tile museum")
-  tab.type("Day", "Day 4 · Thu, May 13")
-  tab.click("Save")
+  fill_in(tab, "Tile museum", [("Day", "Day 4 · Thu, May 13")])
   expect tab.texts(css("#day-4 .part h3")) == ["Van to the airport", "Tile museum"]
 }
 
 test "a card that's begun in one day's gap goes at the end of another day" {
   tab = open_tab("/")
-  tab.click("Add the transfer")
-  tab.type("Title", "Flight home")
-  tab.type("Day", "Day 4 · Thu, May 13")
-  tab.click("Save")
+  fill_in(tab, "Add the transfer", [("Title", "Flight home"), ("Day", "Day 4 · Thu, May 13")])
   expect tab.texts(css("#day-4 .part h3")) == ["Van to the airport", "Flight home"]
 }
 
@@ -223,18 +208,13 @@ test "a spot of the agent's own is checked as what she picked" {
 
 test "figures are offered only from one ride to another, with the same named supplier" {
   tab = open_tab("/")
-  tab.click("Add transfer to day 4")
-  tab.type("Title", "Shuttle")
-  tab.type("Ramp or lift width", "90")
-  tab.click("Save")
+  fill_in(tab, "Add transfer to day 4", [("Title", "Shuttle"), ("Ramp or lift width", "90")])
   tab.click("Garden room")
   tab.click(no_lift)
   tab.click("Save")
 
   // A gate says nothing of the vehicle, so this ride has nothing to lend.
-  tab.click("Taxi back from dinner")
-  tab.type("Narrowest door or gate", "90")
-  tab.click("Save")
+  fill_in(tab, "Taxi back from dinner", [("Narrowest door or gate", "90")])
 
   tab.click("Add transfer to day 4")
   for supplier in ["", "Andorinha Taxis", "Hotel das Camélias", "Rota Livre Vans"] {

@@ -1,6 +1,6 @@
 import test_tabs { css, open_tab }
 import ./helpers/readings { verdicts }
-import ./helpers/steps { delete }
+import ./helpers/steps { delete, fill_in, tick_confirmation }
 
 with test_tabs
 
@@ -38,9 +38,7 @@ test "inches and pounds are rounded against the trip, and outlast a reload" {
 
 test "two rooms for one night are pointed out" {
   tab = open_tab("/")
-  tab.click("Add room to day 1")
-  tab.type("Title", "Attic")
-  tab.click("Save")
+  fill_in(tab, "Add room to day 1", [("Title", "Attic")])
 
   // Both are beds for the night, so the route goes to the attic and then back.
   expect tab.texts(css("#day-1 .gap-words"))
@@ -85,9 +83,7 @@ test "a room that's only passed through shows whether it's confirmed" {
   tab = open_tab("/")
   expect tab.texts(css("#day-2 .bed.tone-good"))
     == ["Wake up in Garden room", "Back to Garden room"]
-  tab.click("Garden room")
-  tab.click(css("#agreed"))
-  tab.click("Save")
+  tick_confirmation(tab, "Garden room")
   expect tab.texts(css("#day-4 .bed.tone-near"))
     == ["Wake up in Garden room, which isn't confirmed"]
 }
@@ -106,9 +102,7 @@ test "a missing way back is added at the end of the day" {
 
 test "on the day of check-in, a missing way back isn't added before the check-in" {
   tab = open_tab("/")
-  tab.click("Add outing to day 1")
-  tab.type("Title", "Concert")
-  tab.click("Save")
+  fill_in(tab, "Add outing to day 1", [("Title", "Concert")])
   tab.click(css("#day-1 .route > .gap button"))
   tab.type("Title", "Tram back")
   tab.click("Save")

@@ -114,9 +114,7 @@ test "a late yes doesn't overwrite a figure that another tab has corrected" {
   tab = open_board()
   drag_to_lane(tab, "Van to the airport", "confirmed")
   other = open_tab("/")
-  other.click("Van to the airport")
-  other.type("Ramp or lift limit", "200")
-  other.click("Save")
+  fill_in(other, "Van to the airport", [("Ramp or lift limit", "200")])
   tab.click("They have")
   expect tab.texts(css("#lane-measured .part-risk")).last()
     == "Ramp or lift limit: 20 kg over the limit"

@@ -2,7 +2,7 @@
 import test_tabs { BrowserTab, css, in_row, open_tab }
 import ./helpers/porto { cruise, sample_verdicts }
 import ./helpers/readings { letter_to, question_count, status, verdicts }
-import ./helpers/steps { fill_in, search_figures, show_questions }
+import ./helpers/steps { change_chair, fill_in, save_as_file, search_figures, show_questions }
 
 with test_tabs
 
@@ -22,12 +22,6 @@ fn in_figures(tab: BrowserTab, title: Str, spot: Str) -> Text {
   tab.click("Days")
   at = cells.find(spot) else panic("there's no such row")
   "{cells[at + 1]}, {cells[at + 3]}"
-}
-
-fn change_chair(tab: BrowserTab, fields: [(Str, Str)]) {
-  tab.click("Change the chair")
-  for (field, text) in fields { tab.type(field, text) }
-  tab.click("Save and recheck")
 }
 
 test "a figure's box takes ¼, ½ and ¾, which are shown as decimals" {
@@ -145,9 +139,7 @@ test "a figure in tenths of an inch is shown and kept as it was typed" {
   tab.click(dinner)
   expect tab.value("Entrance") == "31.3" and tab.value("Entrance, unit") == "inch"
   tab.click("Save")
-  tab.click("Trips")
-  tab.click("Save as a file")
-  expect tab.downloads()[0].body.contains(`{"amount":"31.3","unit":"inch"}`)
+  expect save_as_file(tab).contains(`{"amount":"31.3","unit":"inch"}`)
 }
 
 test "a search finds a margin in quarters, and an email carries them" {

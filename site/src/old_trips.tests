@@ -2,7 +2,7 @@
 import test_tabs { BrowserTab, css, open_tab }
 import ./helpers/checks { expect_new_boat_needs_new_yes, expect_new_hotel_needs_new_routes }
 import ./helpers/readings { question_count, status, verdicts }
-import ./helpers/steps { fill_in, open_file, open_with_storage, rename_supplier }
+import ./helpers/steps { fill_in, open_file, open_with_storage, rename_supplier, save_as_file }
 import ./helpers/words { lapsed }
 
 with test_tabs
@@ -48,9 +48,7 @@ test "an old yes that had lapsed stays so, until its hotel is back" {
 test "a file that's saved now isn't taken for an old one, whose figures would count" {
   tab = open_old_sample(false)
   fill_in(tab, "Garden room", [("Supplier", "Hotel Miramar")])
-  tab.click("Trips")
-  tab.click("Save as a file")
   colleague = open_tab("/", browser: "colleague")
-  open_file(colleague, tab.downloads()[0].body)
+  open_file(colleague, save_as_file(tab))
   expect status(colleague, "Van from the airport") == "Asked, Narrowest door or gate: not measured"
 }

@@ -2,21 +2,13 @@
 import test_tabs { BrowserTab, css, open_tab }
 import ./helpers/porto { add_douro, cruise, douro }
 import ./helpers/readings { backups, letter_to, offers, question_count }
-import ./helpers/steps { fill_in }
+import ./helpers/steps { add_own_spot, fill_in }
 
 with test_tabs
 
 const toilet = "Toilet door"
 const unmeasured_toilet = "River cruise, Douro Boats, Asked, Toilet door: not measured"
 const fitting = "River cruise, Douro Boats, Measured, Lift door: 9 cm to spare"
-
-fn add_toilet(tab: BrowserTab, title: Str, width: Str) {
-  tab.click(title)
-  tab.type("Something else to measure", toilet)
-  tab.click("Add")
-  tab.type(toilet, width)
-  tab.click("Save")
-}
 
 fn weakest_link(tab: BrowserTab) -> List<Text> { tab.texts(css("#day-2 .weakest h3")) }
 
@@ -25,7 +17,7 @@ test "a card's new spot goes to its backup, which isn't offered until that's mea
   tab = open_tab("/")
   add_douro(tab)
   stored = tab.stored(:local, "trips")
-  add_toilet(tab, cruise, "50")
+  add_own_spot(tab, cruise, toilet, "50")
   expect weakest_link(tab) == ["Toilet door: 21 cm too narrow"] and offers(tab).is_empty()
   expect backups(tab) == [unmeasured_toilet]
   letter = letter_to(tab, "Douro Boats")
@@ -43,7 +35,7 @@ test "a backup that has lost the spot isn't offered while its card fails there" 
   set_time_limit(120s)
   tab = open_tab("/")
   add_douro(tab)
-  add_toilet(tab, cruise, "68")
+  add_own_spot(tab, cruise, toilet, "68")
   tab.click(douro)
   tab.click("Remove {toilet}")
   tab.click("Save")
@@ -74,9 +66,9 @@ test "a backup's spot doesn't go to its card, and keeps its figure when the card
   set_time_limit(120s)
   tab = open_tab("/")
   add_douro(tab)
-  add_toilet(tab, douro, "75")
+  add_own_spot(tab, douro, toilet, "75")
   expect question_count(tab) == "21"
-  add_toilet(tab, cruise, "50")
+  add_own_spot(tab, cruise, toilet, "50")
   expect backups(tab) == ["River cruise, Douro Boats, Measured, Toilet door: 4 cm to spare"]
   expect offers(tab) == [douro]
 }

@@ -1,6 +1,6 @@
 import test_tabs { css, in_row, open_blank_tab, open_tab }
 import ./helpers/readings { copied_letter, letter_headers, question_count }
-import ./helpers/steps { show_questions }
+import ./helpers/steps { change_chair, fill_in, mark_as_asked, show_questions }
 
 with test_tabs
 
@@ -46,35 +46,24 @@ test "a misfit is quoted in the supplier's own unit, in the email too" {
 
 test "marking a letter as asked moves all its cards, and no others" {
   tab = open_tab("/")
-  show_questions(tab)
-  tab.click(in_row("Andorinha Taxis", "Mark as asked today"))
-  expect tab.count(css(".inquiry .tone-open")) == 1
-  tab.click("Days")
+  mark_as_asked(tab, "Andorinha Taxis")
   expect tab.texts(css("#day-2 .stage")) == ["Confirmed", "Measured", "Asked"]
   expect tab.texts(css("#day-3 .stage")) == ["Confirmed", "Asked", "Suggested", "Asked"]
+  show_questions(tab)
+  expect tab.count(css(".inquiry .tone-open")) == 1
 }
 
 test "a supplier was last asked on the latest of their cards' dates" {
   tab = open_tab("/")
-  for (title, date) in [
-    ("Taxi back from the quay", "2027-01-07"),
-    ("Taxi back from dinner", "2027-01-05"),
-  ] {
-    tab.click(title)
-    tab.type("Asked on", date)
-    tab.click("Save")
-  }
-
+  fill_in(tab, "Taxi back from the quay", [("Asked on", "2027-01-07")])
+  fill_in(tab, "Taxi back from dinner", [("Asked on", "2027-01-05")])
   show_questions(tab)
   expect tab.texts(css(".inquiry .verdict"))[1] == "Last asked Jan 7"
 }
 
 test "when the trip moves, the hotel is asked again, over the agent's name" {
   tab = open_tab("/")
-  tab.click("Edit trip")
-  tab.type("First day", "2027-05-17")
-  tab.type("Sign letters as", "Ines")
-  tab.click("Save")
+  fill_in(tab, "Edit trip", [("First day", "2027-05-17"), ("Sign letters as", "Ines")])
   expect copied_letter(tab, "Hotel das Camélias").ends_with("""
     Garden room (May 17, 2027 to May 20, 2027)
     1. Our plans have changed. Can you confirm it as given here?
@@ -107,26 +96,20 @@ test "a letter has all of its supplier's cards, and is shown just as it's copied
 
 test "no letter changes with the traveler's name, or with their share of the weight" {
   tab = open_tab("/")
-  tab.click("Fado dinner")
-  tab.type("Supplier", "")
-  tab.click("Save")
+  fill_in(tab, "Fado dinner", [("Supplier", "")])
   show_questions(tab)
   letters = tab.texts(css(".letter"))
   expect letters.size == 5 and letters[3].starts_with("Hello")
 
-  tab.click("Change the chair")
-  tab.type("Traveler's name", "Ada Quill")
-  tab.type("Chair's weight", "120")
-  tab.type("Traveler's weight", "100")
-  tab.click("Save and recheck")
+  change_chair(tab, [
+    ("Traveler's name", "Ada Quill"), ("Chair's weight", "120"), ("Traveler's weight", "100"),
+  ])
   expect tab.is_visible("120 kg chair + 100 kg traveler") and tab.texts(css(".letter")) == letters
 }
 
 test "a supplier counts as asked only once all of their cards are" {
   tab = open_tab("/")
-  tab.click("Taxi back from dinner")
-  tab.type("Asked on", "2027-01-05")
-  tab.click("Save")
+  fill_in(tab, "Taxi back from dinner", [("Asked on", "2027-01-05")])
   show_questions(tab)
   expect tab.texts(css(".inquiry .verdict"))[1] == "Not asked yet"
 }

@@ -3,7 +3,7 @@ import test_tabs { css, open_tab }
 import ./helpers/checks { expect_new_hotel_needs_new_routes }
 import ./helpers/porto { cruise, vans }
 import ./helpers/readings { letter_to, question_count, ride_figures, status }
-import ./helpers/steps { fill_in, rename_supplier, set_first_day }
+import ./helpers/steps { add_own_spot, fill_in, rename_supplier, set_first_day }
 import ./helpers/words { curb, gate, no_ramp, unmeasured }
 
 with test_tabs
@@ -53,11 +53,7 @@ test "a copied ride brings the vehicle's figures, and not the route's" {
 
 test "the agent's own spot stays on a new route, and is measured nowhere" {
   tab = open_tab("/")
-  tab.click("Van from the airport")
-  tab.type("Something else to measure", "Driveway")
-  tab.click("Add")
-  tab.type("Driveway", "90")
-  tab.click("Save")
+  add_own_spot(tab, "Van from the airport", "Driveway", "90")
   fill_in(tab, "Garden room", [("Supplier", "Hotel Miramar")])
 
   tab.click("Van from the airport")

@@ -1,17 +1,11 @@
 import test_tabs { BrowserTab, css, open_tab }
 import ./helpers/readings { copied_letter, letter_headers, verdicts }
-import ./helpers/steps { fill_in, open_trip, show_questions }
+import ./helpers/steps { add_own_spot, fill_in, open_trip, show_questions, tick_confirmation }
 import ./helpers/words { curb, gate, no_lift, renamed }
 import ./rules/examples { change }
 import ./sample { sample_trip }
 
 with test_tabs
-
-fn swap(tab: BrowserTab, title: Str, supplier: Str) {
-  tab.click(title)
-  tab.type("Supplier", supplier)
-  tab.click("Save")
-}
 
 fn room_status(tab: BrowserTab) -> Text {
   "{tab.texts(css("#day-1 .stage"))[1]}, {tab.texts(css("#day-1 .part-risk"))[1]}"
@@ -29,7 +23,7 @@ fn room_figures(tab: BrowserTab) -> Text {
 
 test "a new hotel starts from nothing, and one Undo brings the old one back" {
   tab = open_tab("/")
-  swap(tab, "Garden room", "Hotel Miramar")
+  fill_in(tab, "Garden room", [("Supplier", "Hotel Miramar")])
   expect room_status(tab) == "Suggested, Entrance: not measured"
   expect verdicts(tab) == ["Needs answers", "Doesn't fit", "Has a gap", "Needs answers"]
 
@@ -43,13 +37,8 @@ test "a new hotel starts from nothing, and one Undo brings the old one back" {
 
 test "a new hotel's booking doesn't confirm it on the old one's figures" {
   tab = open_tab("/")
-  swap(tab, "Garden room", "Hotel Miramar")
-  for title in ["Garden room", "Van from the airport"] {
-    tab.click(title)
-    tab.click(css("#agreed"))
-    tab.click("Save")
-  }
-
+  fill_in(tab, "Garden room", [("Supplier", "Hotel Miramar")])
+  for title in ["Garden room", "Van from the airport"] { tick_confirmation(tab, title) }
   expect verdicts(tab)[0] == "Needs answers"
   tab.reload()
   expect verdicts(tab)[0] == "Needs answers"
@@ -76,7 +65,7 @@ test "what's typed before or after the new name is kept, even if it equals the o
 test "a new boat isn't told of the old one's lift, or quoted in its words" {
   tab = open_tab("/")
   expect tab.texts(css("#day-2 q")) == ["Our lift takes any wheelchair"]
-  swap(tab, "Six bridges cruise", "Douro Boats")
+  fill_in(tab, "Six bridges cruise", [("Supplier", "Douro Boats")])
 
   // The van comes first, so it would be the weakest link until its new route is measured.
   fill_in(tab, "Van to the quay", [(gate, "84"), (curb, "2")])
@@ -90,7 +79,7 @@ test "a new boat is asked about its lift, though the old one needed none" {
   tab.click("Six bridges cruise")
   tab.click(no_lift)
   tab.click("Save")
-  swap(tab, "Six bridges cruise", "Douro Boats")
+  fill_in(tab, "Six bridges cruise", [("Supplier", "Douro Boats")])
   expect letter_headers(tab).has("Douro Boats, 6 questions, Not asked yet")
   letter = copied_letter(tab, "Douro Boats")
   expect letter.contains("4. What is the measured clear width of the lift's door?")
@@ -150,29 +139,24 @@ test "saying that one name is a renaming says nothing of the next, or of none" {
 
 test "a new title keeps the answers, and so do new capitals" {
   tab = open_tab("/")
-  tab.click("Garden room")
-  tab.type("Title", "Room 12")
-  tab.click("Save")
+  fill_in(tab, "Garden room", [("Title", "Room 12")])
   expect room_status(tab) == "Confirmed, Bathroom door: 5 cm to spare"
-  swap(tab, "Room 12", " HOTEL DAS CAMÉLIAS")
+  fill_in(tab, "Room 12", [("Supplier", " HOTEL DAS CAMÉLIAS")])
   expect room_status(tab) == "Measured, The plan changed, so confirm it again"
 }
 
 test "figures can't reach a new hotel by way of no supplier" {
   tab = open_tab("/")
-  swap(tab, "Garden room", "")
-  swap(tab, "Garden room", "Hotel Miramar")
+  fill_in(tab, "Garden room", [("Supplier", "")])
+  fill_in(tab, "Garden room", [("Supplier", "Hotel Miramar")])
   tab.click("Garden room")
   expect room_figures(tab) == "- - - - - - -"
 }
 
 test "a card that had no supplier keeps its figures when it's given one" {
   tab = open_tab("/")
-  tab.click("Add outing to day 4")
-  tab.type("Title", "Market")
-  tab.type("Entrance", "90")
-  tab.click("Save")
-  swap(tab, "Market", "Mercado Velho")
+  fill_in(tab, "Add outing to day 4", [("Title", "Market"), ("Entrance", "90")])
+  fill_in(tab, "Market", [("Supplier", "Mercado Velho")])
   tab.click("Market")
   expect tab.value("Entrance") == "90"
 }
@@ -209,12 +193,8 @@ test "figures that were copied from one firm's van don't go to another firm" {
 
 test "the agent's own spot stays, and has to be measured again" {
   tab = open_tab("/")
-  tab.click("Garden room")
-  tab.type("Something else to measure", "Terrace door")
-  tab.click("Add")
-  tab.type("Terrace door", "90")
-  tab.click("Save")
-  swap(tab, "Garden room", "Hotel Miramar")
+  add_own_spot(tab, "Garden room", "Terrace door", "90")
+  fill_in(tab, "Garden room", [("Supplier", "Hotel Miramar")])
   expect copied_letter(tab, "Hotel Miramar")
     .contains("8. What is the measured clear width of “Terrace door”?")
 }
@@ -252,8 +232,7 @@ test "a saved card keeps its answers, even if it was confirmed under another nam
   var trip = sample_trip()
   change(edit trip, 2, card => card.supplier = "Hotel Camélias")
   tab = open_trip(trip)
-  tab.click("Garden room")
-  tab.click("Save")
+  fill_in(tab, "Garden room", [])
   expect room_status(tab) == "Measured, The plan changed, so confirm it again"
   expect tab.is_disabled("Undo")
 }

@@ -6,7 +6,7 @@ import ./helpers/porto {
 import ./helpers/readings {
   backups, has_letter, letter_to, offers, question_count, ride_figures, status, verdicts,
 }
-import ./helpers/steps { add_backup, fill_in, mark_as_asked, use_backup }
+import ./helpers/steps { add_backup, change_chair, fill_in, mark_as_asked, use_backup }
 import ./helpers/words { curb, gate, lapsed, unmeasured }
 
 with test_tabs
@@ -133,9 +133,7 @@ test "a backup that the new chair doesn't fit isn't offered" {
   set_time_limit(120s)
   tab = open_tab("/")
   add_douro(tab)
-  tab.click("Change the chair")
-  tab.type("Chair's width", "76")
-  tab.click("Save and recheck")
+  change_chair(tab, [("Chair's width", "76")])
   expect offers(tab).is_empty()
   tab.click("Undo")
   expect offers(tab) == [douro]

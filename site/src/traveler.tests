@@ -1,5 +1,6 @@
 import test_tabs { BrowserTab, css, open_tab }
 import ./helpers/readings { verdicts }
+import ./helpers/steps { change_chair }
 
 with test_tabs
 
@@ -47,9 +48,8 @@ test "a lighter chair clears the cruise's lift" {
 }
 
 test "a step that's too high is drawn above the chair's tolerance" {
-  tab = open_form()
-  tab.type("Step tolerance", "1.5")
-  tab.click("Save and recheck")
+  tab = open_tab("/")
+  change_chair(tab, [("Step tolerance", "1.5")])
   expect tab.texts(css("#day-1 text")) == ["Step 2 cm", "Chair takes 1.5 cm"]
   expect tab.attribute(css("#day-1 .riser"), "height")?.to_float() == 50.0
   expect tab.attribute(css("#day-1 .limit"), "y1")?.to_float() == -37.5
@@ -67,9 +67,8 @@ test "a weight that's blank or zero lets no lift pass" {
 }
 
 test "a figure that can't be read stops the form from being saved" {
-  tab = open_form()
-  tab.type("Chair's width", "about 70")
-  tab.click("Save and recheck")
+  tab = open_tab("/")
+  change_chair(tab, [("Chair's width", "about 70")])
   expect tab.value("Chair's width") == "about 70"
   tab.click("Cancel")
   expect tab.texts(css(".need")) == first_needs
@@ -95,19 +94,15 @@ test "inches that are typed as centimeters are questioned" {
 }
 
 test "each field sets its own figure, and a chair may take no step at all" {
-  tab = open_form()
-  tab.type("Clearance", "8")
-  tab.type("Step tolerance", "0")
-  tab.type("Chair's weight", "")
-  tab.click("Save and recheck")
+  tab = open_tab("/")
+  change_chair(tab, [("Clearance", "8"), ("Step tolerance", "0"), ("Chair's weight", "")])
   expect tab.texts(css(".need")) == ["74 cm or more", "Not recorded", "0 cm or less"]
   expect tab.texts(css(".sum"))[..2] == ["66 cm chair + 8 cm clearance", "? chair + 68 kg traveler"]
 }
 
 test "going back to the old chair is previewed, and restores what was confirmed" {
-  tab = open_form()
-  tab.type("Chair's width", "90")
-  tab.click("Save and recheck")
+  tab = open_tab("/")
+  change_chair(tab, [("Chair's width", "90")])
   expect tab.is_visible("0 of 4 days confirmed")
   tab.click("Change the chair")
   tab.type("Chair's width", "66")

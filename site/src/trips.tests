@@ -1,7 +1,7 @@
 import json
 import test_tabs { BrowserTab, css, open_tab, role }
 import ./helpers/readings { question_count, verdicts }
-import ./helpers/steps { open_file, open_with_storage }
+import ./helpers/steps { fill_in, open_file, open_with_storage, save_as_file, tick_confirmation }
 import ./helpers/words { no_lift }
 import ./rules/shelf { Shelf }
 import ./sample { sample_trip }
@@ -65,9 +65,7 @@ test "moving the trip warns first, and then nothing is confirmed" {
 
 test "shortening a trip hides no card" {
   tab = open_tab("/")
-  tab.click("Edit trip")
-  tab.type("Number of days", "1")
-  tab.click("Save")
+  fill_in(tab, "Edit trip", [("Number of days", "1")])
   expect tab.count(css(".part")) == 10 and tab.is_visible("May 10, 2027 to May 13, 2027")
 }
 
@@ -102,14 +100,10 @@ test "damaged storage is reported" {
 
 test "a saved file opens in another browser, beside the trip that's there" {
   tab = open_tab("/")
-  tab.click("Van to the airport")
-  tab.click(css("#agreed"))
-  tab.click("Save")
-  tab.click("Trips")
-  tab.click("Save as a file")
+  tick_confirmation(tab, "Van to the airport")
 
   colleague = open_tab("/", browser: "colleague")
-  open_file(colleague, tab.downloads()[0].body)
+  open_file(colleague, save_as_file(tab))
   expect verdicts(colleague) == ["Confirmed", "Doesn't fit", "Has a gap", "Confirmed"]
   colleague.click("Trips")
   expect colleague.is_visible("Go to Four days in Porto")

@@ -15,7 +15,7 @@ with test_tabs
 
 const add_to_room = "Add backup for Garden room"
 
-fn expect_refused(tab: BrowserTab, form: Str, fields: [(Str, Str)]) {
+fn expect_refused_with(tab: BrowserTab, form: Str, fields: [(Str, Str)]) {
   tab.click(form)
   for (field, text) in fields { tab.type(field, text) }
   expect_refusal(tab)
@@ -26,11 +26,13 @@ fn backup_titles(tab: BrowserTab) -> List<Text> { tab.texts(css(".backup .open-c
 test "a backup from the card's own hotel needs another title, which the card then can't take" {
   set_time_limit(120s)
   tab = open_tab("/")
-  expect_refused(tab, add_to_room, [("Supplier", hotel)])
-  expect_refused(tab, add_to_room, [("Title", "garden room "), ("Supplier", "hotel das camélias")])
+  expect_refused_with(tab, add_to_room, [("Supplier", hotel)])
+  expect_refused_with(tab, add_to_room, [
+    ("Title", "garden room "), ("Supplier", "hotel das camélias"),
+  ])
   add_backup(tab, "Garden room", "Room 12", hotel, [])
-  expect_refused(tab, "Garden room", [("Title", "Room 12")])
-  expect_refused(tab, add_to_room, [("Title", "Room 12"), ("Supplier", hotel)])
+  expect_refused_with(tab, "Garden room", [("Title", "Room 12")])
+  expect_refused_with(tab, add_to_room, [("Title", "Room 12"), ("Supplier", hotel)])
   fill_in(tab, add_to_room, [("Supplier", "Hotel Miramar")])
   expect backup_titles(tab) == ["Room 12", "Garden room"]
 }
@@ -39,7 +41,7 @@ test "a new supplier or a renaming can't make two alike, and a new title mends i
   set_time_limit(120s)
   tab = open_tab("/")
   add_backup(tab, "Garden room", "Garden room", "Hotel Miramar", [])
-  expect_refused(tab, "Garden room (backup from Hotel Miramar)", [("Supplier", hotel)])
+  expect_refused_with(tab, "Garden room (backup from Hotel Miramar)", [("Supplier", hotel)])
   tab.click("Garden room")
   tab.type("Supplier", "Hotel Miramar")
   tab.click(renamed)
@@ -70,7 +72,7 @@ test "a trip that was saved with two alike opens with both, and either can be re
   add_backup(tab, "Garden room", "Suite", hotel, [])
   expect backup_titles(tab) == ["Garden room", "Suite"]
   form = each("Garden room", garden)
-  expect_refused(tab, form, [("What they claim", "Roomy")])
+  expect_refused_with(tab, form, [("What they claim", "Roomy")])
   fill_in(tab, form, [("Title", "Room 12")])
   expect tab.count(css(".form-dialog")) == 0
 }

@@ -1,5 +1,5 @@
 import test_tabs { css, open_tab }
-import ./helpers/steps { delete }
+import ./helpers/steps { delete, fill_in }
 
 with test_tabs
 
@@ -31,8 +31,7 @@ test "the keys undo nothing behind an open form" {
 
 test "saving a card unchanged isn't a step to undo" {
   tab = open_tab("/")
-  tab.click("Garden room")
-  tab.click("Save")
+  fill_in(tab, "Garden room", [])
   expect tab.is_disabled("Undo")
 }
 
@@ -40,9 +39,7 @@ test "neither Undo nor an open form can erase another tab's work" {
   (first, second) = (open_tab("/"), open_tab("/"))
   delete(first, "Fado dinner")
   first.click("Garden room")
-  second.click("Garden room")
-  second.type("Room door", "60")
-  second.click("Save")
+  fill_in(second, "Garden room", [("Room door", "60")])
   expect first.is_visible("The trip was changed in another tab, so the form was closed.")
   expect first.is_disabled("Undo")
   expect first.texts(css("#day-1 .weakest h3")) == ["Room door: 11 cm too narrow"]

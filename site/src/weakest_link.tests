@@ -1,4 +1,5 @@
 import test_tabs { BrowserTab, css, open_tab }
+import ./helpers/steps { change_chair, fill_in }
 
 with test_tabs
 
@@ -46,9 +47,7 @@ test "a door and a step are rounded against the trip, in the drawing and below i
   // The door is 29.92 in, and the need is 27.95.
   expect tab.texts(css("#day-1 text")) == ["29¾ in"]
   expect tab.texts(css("#day-1 .comparison dd")) == ["29¾ in (760 mm)", "28 in or more"]
-  tab.click("Change the chair")
-  tab.type("Step tolerance", "1.5")
-  tab.click("Save and recheck")
+  change_chair(tab, [("Step tolerance", "1.5")])
 
   // The step is 0.79 in, and the tolerance is 0.59.
   expect tab.texts(css("#day-1 text")) == ["Step 1 in", "Chair takes ½ in"]
@@ -58,8 +57,6 @@ test "a door and a step are rounded against the trip, in the drawing and below i
 test "a door that hasn't been measured is only outlined" {
   tab = open_tab("/")
   expect tab.count(css("#day-1 .obstacle.unknown")) == 0
-  tab.click("Garden room")
-  tab.type("Room door", "")
-  tab.click("Save")
+  fill_in(tab, "Garden room", [("Room door", "")])
   expect tab.count(css("#day-1 .obstacle.unknown")) == 1
 }

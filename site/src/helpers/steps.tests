@@ -16,17 +16,32 @@ pub fn open_with_storage(text: Str) -> BrowserTab {
   tab
 }
 
-// Opens a card, types in these fields in this order, and saves it.
-pub fn fill_in(tab: BrowserTab, title: Str, fields: [(Str, Str)]) {
-  tab.click(title)
+// Opens a form by a card's title or a button, types in these fields in this order, and saves it.
+pub fn fill_in(tab: BrowserTab, form: Str, fields: [(Str, Str)]) {
+  tab.click(form)
   for (field, text) in fields { tab.type(field, text) }
   tab.click("Save")
+}
+
+pub fn change_chair(tab: BrowserTab, fields: [(Str, Str)]) {
+  tab.click("Change the chair")
+  for (field, text) in fields { tab.type(field, text) }
+  tab.click("Save and recheck")
 }
 
 pub fn rename_supplier(tab: BrowserTab, title: Str, name: Str) {
   tab.click(title)
   tab.type("Supplier", name)
   tab.click(renamed)
+  tab.click("Save")
+}
+
+// Gives a card or a backup a width of the agent's own, with its figure.
+pub fn add_own_spot(tab: BrowserTab, title: Str, spot: Str, width: Str) {
+  tab.click(title)
+  tab.type("Something else to measure", spot)
+  tab.click("Add")
+  tab.type(spot, width)
   tab.click("Save")
 }
 
@@ -59,6 +74,13 @@ pub fn mark_as_asked(tab: BrowserTab, supplier: Str) {
 
 pub fn set_first_day(tab: BrowserTab, date: Str) {
   fill_in(tab, "Edit trip", [("First day", date)])
+}
+
+// Saves the open trip as a file, and returns what's in that.
+pub fn save_as_file(tab: BrowserTab) -> List<u8> {
+  tab.click("Trips")
+  tab.click("Save as a file")
+  (tab.downloads().last() else panic("nothing was saved")).body
 }
 
 pub fn open_file(tab: BrowserTab, bytes: [u8]) {

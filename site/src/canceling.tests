@@ -1,9 +1,10 @@
 // A supplier who was switched away from is asked to cancel, and their yes then confirms nothing.
-import test_tabs { BrowserTab, css, open_tab }
+import test_tabs { BrowserTab, css, in_row, open_tab }
 import ./helpers/porto { garden, hotel, sample_verdicts, use_sea_room, vans }
 import ./helpers/readings { backups, has_letter, letter_to, question_count, status, verdicts }
 import ./helpers/steps {
-  add_backup, delete, fill_in, mark_as_asked, rename_supplier, set_first_day, use_backup,
+  add_backup, delete, fill_in, mark_as_asked, rename_supplier, set_first_day, show_questions,
+  use_backup,
 }
 import ./helpers/words { lapsed, unmeasured }
 
@@ -12,6 +13,16 @@ with test_tabs
 const stay = "May 10, 2027 to May 13, 2027"
 
 fn to_cancel(tab: BrowserTab) -> List<Text> { tab.texts(css(".to-cancel")) }
+
+fn email_subject(tab: BrowserTab, supplier: Str) -> Text {
+  show_questions(tab)
+  link = tab.attribute(in_row(supplier, "Email"), "href") else panic("there's no link")
+  tab.click("Days")
+  (link.cut('&').0.strip_prefix("mailto:?subject=") else panic("it has no subject")).replace(
+    "%20",
+    " ",
+  )
+}
 
 fn expect_request(tab: BrowserTab, supplier: Str) {
   expect to_cancel(tab) == ["Still to be canceled: {stay}"]
@@ -93,6 +104,25 @@ test "a driver is asked to cancel the journey that they agreed to" {
   use_sea_room(tab)
   expect letter_to(tab, "Rota Livre Vans").text
     .contains("Can you cancel Van from the airport for May 10, 2027, to Hotel das Camélias?")
+}
+
+test "a letter is only about canceling until it has other questions too" {
+  set_time_limit(120s)
+  tab = open_tab("/")
+  add_backup(tab, "Garden room", "Sea room", "Hotel Miramar", [])
+  use_backup(tab, "Sea room (backup from Hotel Miramar)")
+  expect tab.is_visible("Switched to Sea room.")
+  expect email_subject(tab, hotel) == "Canceling a booking"
+
+  add_backup(tab, "Sea room", "Room 12", hotel, [])
+  letter = letter_to(tab, hotel)
+  for need in ["71 cm (28 in)", "4 cm (1½ in)", "220 kg (486 lb)"] {
+    expect letter.text.contains(need)
+  }
+
+  expect letter.count == "8 questions"
+  expect letter.text.contains(" 1. Our plans have changed. Can you cancel Garden room for {stay}?")
+  expect email_subject(tab, hotel) == "Measurements for a guest who uses a wheelchair"
 }
 
 test "a renamed supplier is still to be asked to cancel" {

@@ -1,8 +1,10 @@
 // A correction to one ride's vehicle is offered to the other rides that had the same answers.
 import test_tabs { BrowserTab, open_tab }
 import ./helpers/porto { vans }
-import ./helpers/readings { named_rides, question_count, ride_figures, status, verdicts }
-import ./helpers/steps { add_backup, fill_in }
+import ./helpers/readings {
+  backups, figure_rows, named_rides, question_count, ride_figures, status, verdicts,
+}
+import ./helpers/steps { add_backup, fill_in, rename_supplier, search_figures }
 import ./helpers/words { correct_too, gate, no_lift, no_ramp, renamed }
 
 with test_tabs
@@ -88,6 +90,46 @@ test "a tick does nothing once the supplier is replaced, but holds if they're on
   expect named_rides(tab) == if is_renamed { other_vans } else { [] }
   tab.click("Save")
   expect ride_figures(tab, "Van to the quay").ends_with(if is_renamed { "200" } else { "350" })
+}
+
+test "a supplier who's being renamed has their rides named under either name, in the trip's order" {
+  set_time_limit(120s)
+  tab = open_tab("/")
+  rename_supplier(tab, "Van to the museum", "Rota Vans")
+  lower_the_limit(tab)
+  expect named_rides(tab) == [other_vans[0], other_vans[2]]
+  tab.type("Supplier", "Rota Vans")
+  tab.click(renamed)
+  expect named_rides(tab) == other_vans
+  tab.click(correct_too)
+  tab.click("Save")
+  for van in vans {
+    expect status(tab, van) == "Measured, {limit}: 20 kg over the limit"
+  }
+
+  expect question_count(tab) == "24"
+}
+
+test "a new spot that's saved with a correction goes to the backup, and not to the other rides" {
+  set_time_limit(120s)
+  tab = open_tab("/")
+  add_backup(tab, first_van, "Cab", "Andorinha Taxis", [])
+  lower_the_limit(tab)
+  tab.click(correct_too)
+  tab.type("Something else to measure", "Driveway")
+  tab.click("Save")
+  tab.click("Figures")
+  search_figures(tab, "Driveway")
+  expect figure_rows(tab).map(row => "{row[0]}, {row[2]}, {row[5]}") == [
+    "{first_van}, Driveway, not measured",
+    "Cab (backup from Andorinha Taxis), Driveway, not measured",
+  ]
+  expect question_count(tab) == "30"
+
+  tab.click("Days")
+  tab.click("Undo")
+  expect verdicts(tab)[0] == "Confirmed" and question_count(tab) == "25"
+  expect backups(tab) == ["Cab, Andorinha Taxis, Suggested, {gate}: not measured"]
 }
 
 test "a backup neither gives nor takes a correction" {

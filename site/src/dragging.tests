@@ -93,6 +93,13 @@ test "a card can't be dragged past its facts, and the page says why" {
   expect tab.texts(css(".lane-count")) == ["3", "1", "2", "4"] and tab.is_disabled("Undo")
 }
 
+test "a card with figures can't be dragged back to Suggested" {
+  tab = open_board()
+  drag_to_lane(tab, "Tile museum", "suggested")
+  expect tab.is_visible("Tile museum already has figures. Open it and erase them to move it back.")
+  expect tab.texts(css(".lane-count")) == ["3", "1", "2", "4"] and tab.is_disabled("Undo")
+}
+
 test "a card that fits is confirmed only on the supplier's word" {
   tab = open_board()
   drag_to_lane(tab, "Van to the airport", "confirmed")

@@ -31,6 +31,34 @@ test "deleting a card warns of its booking as it was agreed, even once that's wi
   expect tab.count(css(".part")) == 8 and tab.count(css("dialog")) == 0
 }
 
+test "a booking is warned of even if its card names no supplier" {
+  set_time_limit(120s)
+  tab = open_tab("/")
+  fill_in(tab, "Fado dinner", [("Supplier", "")])
+  tick_confirmation(tab, "Fado dinner")
+  delete(tab, "Fado dinner")
+  expect tab.is_visible(
+    "Its supplier may still hold the booking of Fado dinner for May 12, 2027, which is still to be canceled."
+  )
+  tab.click("Delete anyway")
+  expect tab.is_visible("Deleted Fado dinner. Undo brings it back.")
+}
+
+test "the warning has the card's new title and its supplier's new name, but the agreed dates" {
+  set_time_limit(120s)
+  tab = open_tab("/")
+  tab.click("Garden room")
+  tab.type("Title", "Room 12")
+  tab.type("Nights", "2")
+  tab.type("Supplier", "Hotel Camélias")
+  tab.click(renamed)
+  tab.click("Save")
+  delete(tab, "Room 12")
+  expect tab.is_visible(
+    "Hotel Camélias may still hold the booking of Room 12 for May 10, 2027 to May 13, 2027, which is still to be canceled."
+  )
+}
+
 test "one question gives the bookings of a card and of its backup" {
   set_time_limit(120s)
   tab = open_tab("/")

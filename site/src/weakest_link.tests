@@ -1,5 +1,7 @@
 import test_tabs { BrowserTab, css, open_tab }
-import ./helpers/steps { change_chair, fill_in }
+import ./helpers/readings { status, verdicts }
+import ./helpers/steps { change_chair, delete, fill_in }
+import ./helpers/words { unmeasured }
 
 with test_tabs
 
@@ -59,4 +61,24 @@ test "a door that hasn't been measured is only outlined" {
   expect tab.count(css("#day-1 .obstacle.unknown")) == 0
   fill_in(tab, "Garden room", [("Room door", "")])
   expect tab.count(css("#day-1 .obstacle.unknown")) == 1
+}
+
+test "a night with no room is its day's weakest link" {
+  tab = open_tab("/")
+  delete(tab, "Garden room")
+  tab.click("Delete anyway")
+  expect tab.texts(css("#day-1 .weakest h3, #day-1 .reason"))
+    == ["No room for the night", "The trip goes on tomorrow, and no room covers tonight."]
+
+  // The last van no longer leaves from that room, so its gate and curb have to be measured again.
+  expect verdicts(tab) == ["Has a gap", "Doesn't fit", "Has a gap", "Needs answers"]
+  expect status(tab, "Van to the airport") == unmeasured
+}
+
+test "two rooms for one night are their day's weakest link" {
+  tab = open_tab("/")
+  fill_in(tab, "Add room to day 1", [("Title", "Attic")])
+  expect tab.texts(css("#day-1 .weakest h3, #day-1 .reason"))
+    == ["Two rooms share a night", "Shorten or delete either Garden room or Attic."]
+  expect verdicts(tab) == ["Has a gap", "Doesn't fit", "Has a gap", "Needs dates"]
 }

@@ -40,7 +40,7 @@ src/app.stet, caught by undo.tests
 - :redo => store.step_forward()
 + :redo => store.step_back()
 
-src/rules/trip.stet, caught by questions.tests
+src/rules/trip/editing.stet, caught by questions.tests
 - @put(@part(card).asked(today))
 + @put(Card { ..card, asked_on: today, agreed: @terms(card) })
 
@@ -264,15 +264,15 @@ src/views/evidence.stet, caught by print.py
 
 # These are in the rules, where a claim has to be refused.
 
-src/rules/trip.stet, caught by the proof of Trip.terms
+src/rules/trip/terms.stet, caught by the proof of Trip.terms
 - last_date: @date_of(card.last_day())
 + last_date: @date_of(card.day)
 
-src/rules/trip.stet, caught by the proof of Trip.ends
+src/rules/trip/stops.stet, caught by the proof of Trip.ends
 - stops.get(position + 1)?.card)
 + stops.last()?.card)
 
-src/rules/trip.stet, caught by the proof of Trip.stops
+src/rules/trip/stops.stet, caught by the proof of Trip.stops
 - card.is_bed_for(day) and card.id != last_id
 + card.is_bed_for(day) and card.day < day and card.id != last_id
 
@@ -318,7 +318,7 @@ src/views/evidence.stet, caught by figures.tests
 - also_shows: ["margin"]
 + also_shows: []
 
-src/rules/trip.stet, caught by the proof of Trip.put
+src/rules/trip/editing.stet, caught by the proof of Trip.put
 - other.id == before and other.day == card.day
 + other.id == before
 
@@ -344,11 +344,11 @@ src/rules/card.stet, caught by cards.tests
 - @figures.any((spot, _) => spot.is_on_vehicle())
 + not @figures.is_empty()
 
-src/rules/trip.stet, caught by old_trips.tests
+src/rules/trip/versions.stet, caught by old_trips.tests
 - trip.measured_as_planned()
 + trip
 
-src/rules/trip.stet, caught by old_trips.tests
+src/rules/trip/versions.stet, caught by old_trips.tests
 - if end.name == card.title { "" } else { end.name }
 + card.supplier
 
@@ -356,7 +356,7 @@ src/rules/card.stet, caught by the proof of Trip.terms
 -     supplier: @supplier,
 +     supplier: "",
 
-src/rules/trip.stet, caught by confirmations.tests
+src/rules/trip/editing.stet, caught by confirmations.tests
 - @put(@part(card).asked(today))
 + @put(Card { ..card, asked_on: today })
 
@@ -374,7 +374,7 @@ src/rules/backup.stet, caught by the proof of each_keeps_its_own
 - has_no_lift: @has_no_lift,
 + has_no_lift: in_use.has_no_lift,
 
-src/rules/trip.stet, caught by the proof of Trip.switched_to
+src/rules/trip/backups.stet, caught by the proof of Trip.switched_to
 - { Backup(card, id) }
 + { Backup(Card { ..card, agreed: none }, id) }
 
@@ -454,6 +454,6 @@ src/forms/card_form.stet, caught by the proof of site/src/app.stet
 - if not bookings.is_empty() {
 + if bookings.size > 1 {
 
-src/rules/trip.stet, caught by twin_titles.tests
+src/rules/trip/backups.stet, caught by twin_titles.tests
 - unicode.name_key(other.title) == unicode.name_key(card.title)
 + unicode.trim(other.title) == unicode.trim(card.title)

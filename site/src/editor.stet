@@ -19,9 +19,8 @@ pub var form: Form? = none
 pub fn open(next: Form) { @form = next }
 
 pub fn edit_card(part: Part) {
-  id = part.backup_of else return open(:card(part.card, none))
-  in_use = store.trip.card(id) else panic("a backup is deleted with its card")
-  open(:backup(part.card, store.trip.part(in_use)))
+  backup = store.trip.backup(part.card.id) else return open(:card(part.card, none))
+  open(:backup(part.card, store.trip.part(store.trip.card_of(backup))))
 }
 
 pub fn add_card(kind: Kind, day: DayIndex, before: CardId? = none) {

@@ -3,6 +3,11 @@ part of trip
 
 pub fn Trip.backup(self, id: CardId) -> Backup? { @backups.first_where(backup => backup.id == id) }
 
+// The card in use that one of this trip's backups stands beside.
+pub fn Trip.card_of(self, backup: Backup) -> Card {
+  @card(backup.of) else panic("a backup is deleted with its card")
+}
+
 // A card's backups, in the order that they're listed.
 pub fn Trip.backups_of(self, in_use: Part) -> List<Part> {
   @backups.filter(backup => backup.of == in_use.card.id).map(backup => in_use.for_backup(backup))
@@ -129,7 +134,7 @@ pub fn Trip.switched_to(self, id: CardId) -> Trip {
   claim every offer: Backup { result.holds(offer) == @holds(offer) }
 
   chosen = @backup(id) else return self
-  card = @card(chosen.of) else panic("a backup is deleted with its card")
+  card = @card_of(chosen)
   Trip {
     ..self,
     cards: @cards.map(other => if other.id == card.id { chosen.as_card(card) } else { other }),

@@ -142,7 +142,6 @@ pub fn Trip.mark_as_asked(edit self, id: CardId, today: Date) {
   if @card(id) is some(card) {
     @put(@part(card).asked(today))
   } else if @backup(id) is some(backup) {
-    in_use = @card(backup.of) else panic("a backup is deleted with its card")
-    @put_backup(Backup(@part(in_use).for_backup(backup).asked(today), backup.of))
+    @put_backup(Backup(@part(@card_of(backup)).for_backup(backup).asked(today), backup.of))
   }
 }

@@ -176,13 +176,13 @@ src/views/workspace.stet, caught by trips.tests
 - store.trip.date_of(store.days.size - 1)
 + store.trip.date_of(store.trip.details.planned_days - 1)
 
-src/forms/card_form.stet, caught by cards.tests
-- trip.put(card, before: before)
-+ if trip.card(card.id) is none { trip.put(card, before: before) }
+src/rules/save.stet, caught by cards.tests
+- as_planned(trip, draft.card(), before)
++ if trip.card(draft.original.id) is none { as_planned(trip, draft.card(), before) } else { trip.part(draft.card()) }
 
 src/forms/card_form.stet, caught by cards.tests
-- has_changes={@card != original or not @new_spot.label.is_blank()}
-+ has_changes={@card.title != original.title}
+- has_changes={@part.card != original or not @new_spot.label.is_blank()}
++ has_changes={@part.card.title != original.title}
 
 src/forms/card_form.stet, caught by cards.tests
 - if part.has_lapsed() {
@@ -360,8 +360,8 @@ src/rules/trip/editing.stet, caught by confirmations.tests
 - @put(@part(card).asked(today))
 + @put(Card { ..card, asked_on: today })
 
-src/forms/card_form.stet, caught by confirmations.tests
-- trip.part(draft.original).has_lapsed()
+src/rules/save.stet, caught by confirmations.tests
+- opened.has_lapsed()
 + false
 
 src/forms/trip_file.stet, caught by trips.tests
@@ -386,9 +386,9 @@ src/rules/part.stet, caught by rules/switching.tests
 - if @is_backup() { @card.agreed } else { none }
 + if @card.agreed?.is_withdrawn == false and @is_backup() { @card.agreed } else { none }
 
-src/forms/card_form.stet, caught by canceling.tests
-- draft.settle_yes(draft.settle_figures(part), false)
-+ draft.settle_figures(part)
+src/rules/save.stet, caught by canceling.tests
+- settle_yes(draft, settle_figures(draft, edited), opened.has_lapsed())
++ if edited.is_backup() { settle_figures(draft, edited) } else { settle_yes(draft, settle_figures(draft, edited), opened.has_lapsed()) }
 
 src/views/letter.stet, caught by canceling.tests
 - part.to_cancel() else part.terms
@@ -398,9 +398,9 @@ src/forms/card_form.stet, caught by canceling.tests
 - if not is_sure or store.trip != seen { return }
 + if not is_sure and store.trip == seen { return }
 
-src/forms/card_form.stet, caught by backups.tests
-- some(_) if @card.supplier.is_empty() => return
-+ some(_) if @card.title.is_empty() => return
+src/rules/save.stet, caught by backups.tests
+- part.is_backup() and part.card.supplier.is_empty()
++ part.is_backup() and part.card.title.is_empty()
 
 src/views/part_card.stet, caught by backup_letters.tests
 - {full_title(part)}" on.click={editor.edit_card(part)}>
@@ -454,6 +454,6 @@ src/forms/card_form.stet, caught by the proof of site/src/app.stet
 - if not bookings.is_empty() {
 + if bookings.size > 1 {
 
-src/rules/trip/backups.stet, caught by twin_titles.tests
+src/rules/save.stet, caught by twin_titles.tests
 - unicode.name_key(other.title) == unicode.name_key(card.title)
 + unicode.trim(other.title) == unicode.trim(card.title)

@@ -60,7 +60,6 @@ view OpenForm() {
     :file => <OpenFileForm/>
     :trip => <TripForm/>
     :traveler => <TravelerForm/>
-    :card(card, before) => <CardForm key={card.id} original={card} before={before}/>
-    :backup(card, in_use) => <CardForm key={card.id} original={card} in_use={in_use}/>
+    :card(card, role) => <CardForm key={card.id} original={card} role={role}/>
   }
 }

@@ -54,6 +54,7 @@ test "a backup starts with the card's title and own spots, and from then on they
   tab.click("Save")
 
   tab.click("Add backup for Garden room")
+  expect tab.texts(css(".form-dialog h2")) == ["New backup for Garden room"]
   expect ["Title", "Supplier", "What they claim", "Asked on"].map(field => tab.value(field))
     == ["Garden room", "", "", ""]
   expect tab.texts(css("output")) == List.filled(8, "not measured")

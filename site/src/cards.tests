@@ -12,6 +12,7 @@ fn stage_in_form(tab: BrowserTab) -> Text {
 test "a gap is filled by a transfer, which moves through all four stages" {
   tab = open_tab("/")
   tab.click("Add the transfer")
+  expect tab.texts(css(".form-dialog h2")) == ["New transfer"]
   tab.type("Title", "Roll to dinner")
   expect stage_in_form(tab) == "Suggested"
   tab.type("Asked on", "2027-01-08")

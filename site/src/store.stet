@@ -4,12 +4,11 @@ import storage
 import time { Date }
 import extra/undo
 import ./editor
-import ./rules/backup { Backup }
 import ./rules/card { Card, CardId, DayIndex }
-import ./rules/correction { correct_other_rides }
 import ./rules/day { days_of }
 import ./rules/draft { Draft }
 import ./rules/questions
+import ./rules/save { Role, save_draft }
 import ./rules/shelf { Shelf }
 import ./rules/traveler { Traveler }
 import ./rules/trip { Details, StartDate, Trip }
@@ -65,15 +64,7 @@ pub fn set_traveler(traveler: Traveler) { change_trip(it => it = it.with_travele
 
 pub fn put_card(card: Card) { change_trip(it => it.put(card)) }
 
-// `card` is the one that the draft's form shows.
-pub fn save_card(draft: Draft, card: Card, before: CardId?) {
-  change_trip(it => {
-    correct_other_rides(edit it, draft)
-    it.put(card, before: before)
-  })
-}
-
-pub fn put_backup(backup: Backup) { change_trip(it => it.put_backup(backup)) }
+pub fn save_card(draft: Draft, role: Role) { change_trip(it => save_draft(edit it, draft, role)) }
 
 pub fn use_backup(id: CardId) { change_trip(it => it = it.switched_to(id)) }
 

@@ -4,47 +4,32 @@ import widgets/combobox
 import widgets/dialog
 import widgets/toasts
 import ../editor
-import ../rules/backup { Backup }
-import ../rules/card { Booking, Card, CardId }
+import ../rules/card { Booking, Card }
 import ../rules/draft { Draft }
 import ../rules/part { Part, Stage }
+import ../rules/save { Role, has_twin, lacks_supplier, preview }
 import ../rules/spots { ExtraSpot }
-import ../rules/trip { Trip }
 import ../rules/weakest { weakest_in_part }
 import ../store
-import ../views/wording { short_date, terms_text, tone }
+import ../views/wording { new_title, short_date, terms_text, tone }
 import ./form_dialog { FormDialog }
 import ./measurements { Measurements }
 
-// `in_use` is given for a backup, and is the card that it stands beside.
-pub view CardForm(original: Card, before: CardId? = none, in_use: Part? = none) {
+pub view CardForm(original: Card, role: Role) {
   var draft = Draft(original)
   var new_spot = ExtraSpot { label: "", gauge: :width }
 
-  live part = match in_use {
-    some(other) => preview_backup(other, @draft)
-    none => preview(store.trip, @draft, before)
-  }
-
-  live card = @part.card
-  live has_twin = store.trip.has_twin(@part)
+  live part = preview(store.trip, @draft, role)
+  live is_twin = has_twin(store.trip, @part)
   live is_new = store.trip.card(original.id) is none and store.trip.backup(original.id) is none
-  live noun: Text = if in_use is some(other) {
-    "backup for {other.card.title}"
-  } else {
-    original.kind.name
-  }
 
   fn save() {
-    if @has_twin { return Window.focus("card-title") }
+    if @is_twin { return Window.focus("card-title") }
     @draft.add_spot(@new_spot)
-    match @part.backup_of {
-      // The field's own check misses a few kinds of white space.
-      some(_) if @card.supplier.is_empty() => return
-      some(id) => store.put_backup(Backup(@card, id))
-      none => store.save_card(@draft, @card, before)
-    }
 
+    // The field's own check misses a few kinds of white space.
+    if lacks_supplier(@part) { return }
+    store.save_card(@draft, role)
     editor.close()
   }
 
@@ -72,17 +57,17 @@ pub view CardForm(original: Card, before: CardId? = none, in_use: Part? = none) 
   }
 
   <FormDialog
-    title={if @is_new { "New {@noun}" } else { original.title }}
-    has_changes={@card != original or not @new_spot.label.is_blank()}
+    title={if @is_new { new_title(original.kind, role) } else { original.title }}
+    has_changes={@part.card != original or not @new_spot.label.is_blank()}
     on.save={save()}
   >
     <Progress part={@part}/>
-    <Description draft={edit @draft} part={@part} has_twin={@has_twin}/>
+    <Description draft={edit @draft} part={@part} is_twin={@is_twin}/>
     <Measurements draft={edit @draft} new_spot={edit @new_spot} part={@part}/>
     <Agreement draft={edit @draft} part={@part}/>
     view other_buttons() {
       // Under the supplier's box, its list would cover this. A backup's is in `Cancellation`.
-      if in_use is none and @draft.dropped_booking() is some(booking) {
+      if not @part.is_backup() and @draft.dropped_booking() is some(booking) {
         <p class="offer tone-bad" role="alert">{booking_warning(booking)}</p>
       }
       if not @is_new {
@@ -98,18 +83,6 @@ fn booking_warning(booking: Booking) -> Text {
   "{supplier} may still hold the booking of {booked}, which is still to be canceled."
 }
 
-fn preview(take trip: Trip, draft: Draft, before: CardId?) -> Part {
-  had_lapsed = trip.part(draft.original).has_lapsed()
-  card = draft.card()
-  trip.put(card, before: before)
-  draft.settle_yes(draft.settle_figures(trip.part(card)), had_lapsed)
-}
-
-fn preview_backup(in_use: Part, draft: Draft) -> Part {
-  part = in_use.for_backup(Backup(draft.card(), in_use.card.id))
-  draft.settle_yes(draft.settle_figures(part), false)
-}
-
 view Progress(part: Part) {
   <ol class="progress {tone(weakest_in_part(part).severity())}" aria-label="Stage">
     for stage in Stage.all {
@@ -120,7 +93,7 @@ view Progress(part: Part) {
   </ol>
 }
 
-view Description(edit draft: Draft, part: Part, has_twin: Bool) {
+view Description(edit draft: Draft, part: Part, is_twin: Bool) {
   live suppliers = store.trip.suppliers()
     .filter(name => name != @draft.supplier and text_search.contains(name, @draft.supplier))
 
@@ -131,7 +104,7 @@ view Description(edit draft: Draft, part: Part, has_twin: Bool) {
         id="card-title"
         required
         pattern={`.*\S.*`}
-        aria-invalid={has_twin}
+        aria-invalid={is_twin}
         value={edit @draft.title}
       />
     </label>
@@ -150,7 +123,7 @@ view Description(edit draft: Draft, part: Part, has_twin: Bool) {
         view row(name) { {name} }
       </combobox.Combobox>
     </label>
-    if has_twin {
+    if is_twin {
       <p class="offer tone-bad" role="alert">
         "Among this card and its backups, another from {part.card.supplier} has this title. "
         "The title has to tell them apart."

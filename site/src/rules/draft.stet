@@ -6,7 +6,6 @@ part proofs/draft
 import time { Date }
 import unicode
 import ./card { Booking, Card, DayIndex, Nights, Terms, is_same_supplier }
-import ./part { Part }
 import ./spots { ExtraSpot, Spot }
 import ./units { Figure, Unit }
 
@@ -206,8 +205,8 @@ spec fn Draft.answer(self, naming: Naming, topic: Topic) -> Answer {
   @sheet(naming).answer_after(@entries, topic)
 }
 
-// The card with the answers of the supplier that it now names. The form shows it, and Save stores
-// it, once `settle_figures` and `settle_yes` have held it up against the rest of the plan.
+// The card with the answers of the supplier that it now names. save.stet holds it up against the
+// rest of the plan, before the form shows it or Save stores it.
 pub fn Draft.card(self) -> Card {
   claim every topic: Topic { answer_in(result, topic) == @answer(@naming(), topic) }
 
@@ -303,7 +302,7 @@ pub proof fn going_back_restores_routes(away: Draft, back: Draft) {
 }
 
 // Whether the agent typed this spot's number herself, and didn't just copy it or pick its unit.
-fn Draft.has_typed(self, spot: Spot) -> Bool {
+internal fn Draft.has_typed(self, spot: Spot) -> Bool {
   @entries.any(entry => {
     entry.answer is :figure(other, _)
       and other == spot
@@ -312,43 +311,11 @@ fn Draft.has_typed(self, spot: Spot) -> Bool {
   })
 }
 
-// Says which route the figures are for. `part` is `@card()` in its place in the trip.
-pub fn Draft.settle_figures(self, take part: Part) -> Part {
-  claim identical(result, Part { ..old part, card: result.card })
-  claim identical(result.card, Card {
-    ..old part.card,
-    figures: result.card.figures,
-    measured_for: result.card.measured_for,
-  })
-
-  // What she typed is for the route that the card has now. No other figure starts to count.
-  claim every spot: Spot {
-    result.figure(spot)
-      == if @has_typed(spot) { (old part).card.figures.get(spot) } else { (old part).figure(spot) }
-  }
-
-  // The old route's figures are kept until she enters one for the new route.
-  spec has_new_figure = any spot, _ in old part.card.figures {
-    (old part).card.is_on_route(spot) and @has_typed(spot)
-  }
-
-  claim has_new_figure or identical(result.card, old part.card)
-
-  card = copy part.card
-  if card.measured_for != part.route
-      and card.figures.any((spot, _) => card.is_on_route(spot) and @has_typed(spot)) {
-    part.card.figures.retain((spot, _) => not card.is_on_route(spot) or @has_typed(spot))
-    part.card.measured_for = part.route
-  }
-
-  part
-}
-
-fn Draft.has_entered_date_asked(self) -> Bool {
+internal fn Draft.has_entered_date_asked(self) -> Bool {
   @entries.any(entry => entry.answer is :asked_on(_) and @is_for(entry.owner))
 }
 
-fn Draft.has_entered_yes(self) -> Bool {
+internal fn Draft.has_entered_yes(self) -> Bool {
   @entries.any(entry => entry.answer is :agreed(_) and @is_for(entry.owner))
 }
 
@@ -368,33 +335,6 @@ pub fn Draft.dropped_booking(self) -> Booking? {
   }
 
   if @is_swap() { @original.booking() } else { none }
-}
-
-// Entering the date asked withdraws a yes that has lapsed. The page can't tell which plan the
-// supplier was asked about, so it also withdraws one that `had_lapsed` when the form was opened.
-// On a backup it drops any yes, since that supplier was asked to cancel.
-pub fn Draft.settle_yes(self, take part: Part, had_lapsed: Bool) -> Part {
-  spec was = old part
-  claim identical(result, Part { ..was, card: Card { ..was.card, agreed: result.card.agreed } })
-
-  spec is_old_and_lapsed = had_lapsed and was.card.agreed is not none and not @has_entered_yes()
-  spec was_asked = @has_entered_date_asked() and was.card.asked_on is not none
-  claim if was_asked and was.is_backup() {
-    result.card.agreed is none
-  } else if was_asked and (was.has_lapsed() or is_old_and_lapsed) {
-    result.card.agreed?.is_withdrawn == true
-  } else {
-    result.card.agreed == was.card.agreed
-  }
-
-  is_asked = @has_entered_date_asked() and part.card.asked_on is not none
-  if is_asked and part.is_backup() {
-    part.card.agreed = none
-  } else if is_asked and (part.has_lapsed() or (had_lapsed and not @has_entered_yes())) {
-    part.card.withdraw_yes()
-  }
-
-  part
 }
 
 pub fn Draft.enter(edit self, answer: Answer) {

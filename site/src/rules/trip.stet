@@ -3,9 +3,8 @@ part trip/editing, trip/stops, trip/terms, trip/backups, trip/versions, proofs/t
 
 import json { Json }
 import time { Date }
-import unicode
 import ./backup { Backup }
-import ./card { Booking, Card, CardId, DayIndex, End, Terms, is_same_supplier, max_days }
+import ./card { Booking, Card, CardId, DayIndex, End, Terms, max_days }
 import ./part { Part }
 import ./route { Route }
 import ./spots { Kind, Spot }

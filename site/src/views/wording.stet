@@ -5,6 +5,7 @@ import time { Date }
 import ../rules/card { End, Terms }
 import ../rules/fit { write_measured, write_need }
 import ../rules/part { Finding, Part }
+import ../rules/save { Role }
 import ../rules/spots { Kind }
 import ../rules/traveler { Gauge, Traveler }
 import ../rules/units { System }
@@ -43,6 +44,14 @@ pub fn full_title(part: Part) -> Text {
   if not part.is_backup() { return part.card.title }
   if part.card.supplier.is_empty() { return "{part.card.title} (backup)" }
   "{part.card.title} (backup from {part.card.supplier})"
+}
+
+// The heading of the form for a new card or backup.
+pub fn new_title(kind: Kind, role: Role) -> Text {
+  match role {
+    :in_use(_) => "New {kind.name}"
+    :backup_of(in_use) => "New backup for {in_use.card.title}"
+  }
 }
 
 pub fn verdict_text(finding: Finding, system: System) -> Text {

@@ -87,19 +87,6 @@ fn Trip.backups_after(self, card: Card) -> List<Backup> {
   @backups.map(backup => if backup.of == card.id { backup.with_spots(gained) } else { backup })
 }
 
-// Whether another among a card and its backups has this one's supplier and title, so that a letter
-// couldn't tell them apart. Older trips may have such twins, so it's the form that refuses them.
-pub fn Trip.has_twin(self, part: Part) -> Bool {
-  card = part.card
-  in_use = @card(part.backup_of else card.id) else return false
-  backups = @backups.filter(backup => backup.of == in_use.id).map(backup => backup.as_card(in_use))
-  not card.supplier.is_empty() and ([in_use] + backups).any(other => {
-    other.id != card.id
-      and is_same_supplier(other.supplier, card.supplier)
-      and unicode.name_key(other.title) == unicode.name_key(card.title)
-  })
-}
-
 // Whether some card or backup has just this id, title, supplier, spots and answers.
 spec fn Trip.holds(self, offer: Backup) -> Bool {
   @cards.any(card => identical(Backup(card, offer.of), offer))

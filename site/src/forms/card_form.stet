@@ -204,15 +204,15 @@ view Agreement(edit draft: Draft, part: Part) {
 
 // Says what Save will do about a booking that the backup's supplier may still hold.
 view Cancellation(draft: Draft, part: Part) {
-  booking = terms_text(draft.original.agreed else return)
+  agreed = terms_text(draft.original.agreed else return)
 
   <small class="warning" role="status">
     if part.to_cancel() is not none {
-      "Their booking for {booking} is still to be canceled. Enter the date once you've asked them."
-    } else if draft.is_swap() {
-      "Saving drops the request to cancel {booking}, so write to {draft.original.supplier} first."
+      "Their booking for {agreed} is still to be canceled. Enter the date once you've asked them."
+    } else if draft.dropped_booking() is some(booking) {
+      "Saving drops the request to cancel {agreed}, so write to {booking.supplier} first."
     } else {
-      "Saving records that you've asked them to cancel {booking}."
+      "Saving records that you've asked them to cancel {agreed}."
     }
   </small>
 }

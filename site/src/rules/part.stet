@@ -97,8 +97,8 @@ pub fn Part.to_cancel(self) -> Terms? {
 
 // Returns the card once its supplier has been asked about the plan as it now stands. A backup's
 // supplier has then been asked to cancel any booking, so its yes goes.
-pub fn Part.asked(self, today: Date) -> Card {
-  claim identical(result, Card { ..@card, asked_on: today, agreed: result.agreed })
+pub fn Part.asked(self, date: Date) -> Card {
+  claim identical(result, Card { ..@card, asked_on: date, agreed: result.agreed })
   claim if @is_backup() {
     result.agreed is none
   } else if @has_lapsed() {
@@ -107,7 +107,7 @@ pub fn Part.asked(self, today: Date) -> Card {
     result.agreed == @card.agreed
   }
 
-  var card = Card { ..@card, asked_on: today }
+  var card = Card { ..@card, asked_on: date }
   if @has_lapsed() { card.withdraw_yes() }
   if @is_backup() { card.agreed = none }
   card

@@ -76,9 +76,8 @@ fn settle_figures(draft: Draft, take part: Part) -> Part {
   part
 }
 
-// Entering the date asked withdraws a yes that has lapsed. The page can't tell which plan the
+// Entering the date asked does to a yes what `Part.asked` does. The page can't tell which plan the
 // supplier was asked about, so it also withdraws one that `had_lapsed` when the form was opened.
-// On a backup it drops any yes, since that supplier was asked to cancel.
 fn settle_yes(draft: Draft, take part: Part, had_lapsed: Bool) -> Part {
   spec was = old part
   claim identical(result, Part { ..was, card: Card { ..was.card, agreed: result.card.agreed } })
@@ -94,11 +93,9 @@ fn settle_yes(draft: Draft, take part: Part, had_lapsed: Bool) -> Part {
     result.card.agreed == was.card.agreed
   }
 
-  is_asked = draft.has_entered_date_asked() and part.card.asked_on is not none
-  if is_asked and part.is_backup() {
-    part.card.agreed = none
-  } else if is_asked and (part.has_lapsed() or (had_lapsed and not draft.has_entered_yes())) {
-    part.card.withdraw_yes()
+  if draft.has_entered_date_asked() and part.card.asked_on is some(date) {
+    part.card = part.asked(date)
+    if had_lapsed and not draft.has_entered_yes() { part.card.withdraw_yes() }
   }
 
   part

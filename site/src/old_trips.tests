@@ -1,7 +1,7 @@
-// Trips that earlier versions saved. They have no backups, and the first didn't record routes.
+// Trips that earlier versions saved. The first didn't record routes, and the second had no backups.
 import test_tabs { BrowserTab, css, open_tab }
 import ./helpers/checks { expect_new_boat_needs_new_yes, expect_new_hotel_needs_new_routes }
-import ./helpers/readings { question_count, status, verdicts }
+import ./helpers/readings { question_count, ride_figures, status, verdicts }
 import ./helpers/steps { fill_in, open_file, open_with_storage, rename_supplier, save_as_file }
 import ./helpers/words { lapsed }
 
@@ -10,6 +10,9 @@ with test_tabs
 // The sample, just as that version of the page saved it as a file.
 const old_sample: [u8] = embed "golden/sample_v1.json"
 const sample_before_backups: [u8] = embed "golden/sample_v2.json"
+
+// The sample after a new boat, a new curb on the way to it, and a backup whose hotel was replaced.
+const sample_with_backup: [u8] = embed "golden/sample_with_backup.json"
 
 fn open_old_sample(is_from_file: Bool, saved: [u8] = old_sample) -> BrowserTab {
   shelf = "\{\"open\":{saved.utf8_lossy()},\"others\":[]}"
@@ -51,4 +54,10 @@ test "a file that's saved now isn't taken for an old one, whose figures would co
   colleague = open_tab("/", browser: "colleague")
   open_file(colleague, save_as_file(tab))
   expect status(colleague, "Van from the airport") == "Asked, Narrowest door or gate: not measured"
+}
+
+test "a trip in today's layout is saved again byte for byte" {
+  tab = open_old_sample(each(false, true), sample_with_backup)
+  expect ride_figures(tab, "Van to the quay") == "- 1 80 350"
+  expect save_as_file(tab) == sample_with_backup
 }

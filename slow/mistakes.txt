@@ -329,16 +329,16 @@ src/rules/part.stet, caught by the proof of Part.figure
 + and @card.measured_for.from != @route.from { return none }
 
 src/rules/card.stet, caught by the proof of figure_is_for_one_route
-- venue: @venue.number }
-+ venue: 0 }
+- supplier_number: @numbering.number }
++ supplier_number: 0 }
 
 src/rules/draft.stet, caught by the proof of Draft.change_unit
 - and entry.owner is not :only(_)
 + and entry.owner is not :newcomer
 
 src/rules/draft.stet, caught by routes.tests
--       @original.venue.replaced(@original.supplier, @supplier)
-+       @original.venue.replaced(@original.supplier, "")
+-       @original.numbering.replaced(@original.supplier, @supplier)
++       @original.numbering.replaced(@original.supplier, "")
 
 src/rules/card.stet, caught by cards.tests
 - @figures.any((spot, _) => spot.is_on_vehicle())

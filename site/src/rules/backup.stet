@@ -1,8 +1,9 @@
 // Another supplier for a card, or another room or vehicle from the same one. A backup has no kind,
 // day or nights of its own, so it can't fall out of step with its card.
+import json { Json }
 import time { Date }
 import ./card { Booking, Card, CardId, Terms }
-import ./route { Route, Venue }
+import ./route { Route, SupplierNumbering }
 import ./spots { ExtraSpot, Spot }
 import ./units { Figure }
 
@@ -12,7 +13,7 @@ pub data Backup {
   of: CardId,
   title: Text,
   supplier: Text,
-  venue: Venue = Venue {},
+  numbering: SupplierNumbering = SupplierNumbering {},
   claimed: Text = "",
   has_no_lift: Bool = false,
   extra_spots: List<ExtraSpot> = [],
@@ -22,13 +23,15 @@ pub data Backup {
   agreed: Terms? = none,
 }
 
+pub Backup is Json { numbering as "venue" }
+
 pub fn Backup.new(card: Card, of: CardId) -> Backup {
   Backup {
     id: card.id,
     of,
     title: card.title,
     supplier: card.supplier,
-    venue: card.venue,
+    numbering: card.numbering,
     claimed: card.claimed,
     has_no_lift: card.has_no_lift,
     extra_spots: card.extra_spots,
@@ -50,7 +53,7 @@ pub fn Backup.as_card(self, in_use: Card) -> Card {
     nights: in_use.nights,
     title: @title,
     supplier: @supplier,
-    venue: @venue,
+    numbering: @numbering,
     claimed: @claimed,
     has_no_lift: @has_no_lift,
     extra_spots: @extra_spots,

@@ -3,7 +3,7 @@
 import json { Json }
 import time { Date }
 import unicode
-import ./route { Route, Venue, Waypoint }
+import ./route { Route, SupplierNumbering, Waypoint }
 import ./spots { ExtraSpot, Kind, Spot, usual_spots }
 import ./units { Figure }
 
@@ -31,13 +31,13 @@ pub data Terms {
 // What a supplier may still be holding, even if their yes has lapsed or been withdrawn.
 pub data Booking { supplier: Text, title: Text, terms: Terms }
 
-pub data Card is Json {
+pub data Card {
   key id: CardId,
   kind: Kind,
   day: DayIndex,
   title: Text = "",
   supplier: Text = "",
-  venue: Venue = Venue {},
+  numbering: SupplierNumbering = SupplierNumbering {},
   // Only a room has nights.
   nights: Nights = 1,
   // The supplier's own words, such as "fully accessible". No rule reads them.
@@ -51,6 +51,9 @@ pub data Card is Json {
   asked_on: Date? = none,
   agreed: Terms? = none,
 }
+
+// Saved trips still have the name that this field first had.
+pub Card is Json { numbering as "venue" }
 
 // Names that share a letter are one supplier.
 pub fn is_same_supplier(a: Str, b: Str) -> Bool { unicode.name_key(a) == unicode.name_key(b) }
@@ -76,7 +79,9 @@ pub fn Card.as_end(self) -> End {
   }
 }
 
-pub fn Card.as_waypoint(self) -> Waypoint { Waypoint { id: @id, venue: @venue.number } }
+pub fn Card.as_waypoint(self) -> Waypoint {
+  Waypoint { id: @id, supplier_number: @numbering.number }
+}
 
 pub fn Card.is_on_route(self, spot: Spot) -> Bool { not @is_place() and not spot.is_on_vehicle() }
 

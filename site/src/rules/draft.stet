@@ -239,10 +239,10 @@ pub fn Draft.card(self) -> Card {
   claim result.day == @day and result.nights == @nights and result.extra_spots == @extra_spots
 
   // The transfers beside it get a new route just when it loses its answers.
-  claim (result.venue.number != @original.venue.number) == @is_swap()
+  claim (result.numbering.number != @original.numbering.number) == @is_swap()
   claim if @is_swap() {
-    @original.venue.replaced(@original.supplier, @supplier) returns _
-      and result.venue == @original.venue.replaced(@original.supplier, @supplier)
+    @original.numbering.replaced(@original.supplier, @supplier) returns _
+      and result.numbering == @original.numbering.replaced(@original.supplier, @supplier)
   }
 
   claim @is_swap() or result.measured_for == @original.measured_for
@@ -252,10 +252,10 @@ pub fn Draft.card(self) -> Card {
     ..if @is_swap() { blank } else { @original },
     title: unicode.trim(@title),
     supplier: unicode.trim(@supplier),
-    venue: if @is_swap() {
-      @original.venue.replaced(@original.supplier, @supplier)
+    numbering: if @is_swap() {
+      @original.numbering.replaced(@original.supplier, @supplier)
     } else {
-      @original.venue
+      @original.numbering
     },
     day: @day,
     nights: @nights,

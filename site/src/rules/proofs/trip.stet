@@ -61,7 +61,7 @@ pub proof fn figure_is_for_one_route(before: Trip, measured: Card, after: Trip, 
 // Which card is there, and which of its suppliers it has.
 spec fn place_at(stops: [Stop], position: Int) -> (CardId, Size)? {
   if not 0 <= position < stops.size { return none }
-  (stops[position].card.id, stops[position].card.venue.number)
+  (stops[position].card.id, stops[position].card.numbering.number)
 }
 
 // Switching back leaves every card, route and yes as it was.

@@ -57,8 +57,8 @@ src/store.stet, caught by dragging.tests
 + it.move(id, day, none)
 
 src/store.stet, caught by trips.tests
-- it.switch_to(position)
-+ it.switch_to(min(position, 0))
+- it.go_to(position)
++ it.go_to(min(position, 0))
 
 src/views/trip_menu.stet, caught by trips.tests
 - if is_sure and store.trip == doomed
@@ -285,7 +285,7 @@ src/rules/fit.stet, caught by the proof of write_need
 + measured_marks(try traveler.need(gauge), gauge, unit)
 
 src/rules/draft.stet, caught by the proof of Draft.enter
-- if @is_swap() { :newcomer } else { :whoever }
+- if @replaces_supplier() { :newcomer } else { :whoever }
 + :whoever
 
 src/rules/draft.stet, caught by the proof of Draft.copy_figures
@@ -308,7 +308,7 @@ src/rules/recheck.stet, caught by the proof of recheck
 
 src/rules/draft.stet, caught by suppliers.tests
 - :newcomer => @has_lost_name()
-+ :newcomer => @is_swap()
++ :newcomer => @replaces_supplier()
 
 src/forms/figure_field.stet, caught by suppliers.tests
 - on.change={if @typed is not none { send() }}
@@ -374,7 +374,7 @@ src/rules/backup.stet, caught by the proof of each_keeps_its_own
 - has_no_lift: @has_no_lift,
 + has_no_lift: in_use.has_no_lift,
 
-src/rules/trip/backups.stet, caught by the proof of Trip.switched_to
+src/rules/trip/backups.stet, caught by the proof of Trip.switched_to_backup
 - { Backup(card, id) }
 + { Backup(Card { ..card, agreed: none }, id) }
 

@@ -49,7 +49,7 @@ type Entry = nothing | street_figure(Int, Text) | ramp_figure | unit | asked_on
 
 type Step =
   | send(Who)
-  | swap(Who, Text)
+  | replace_supplier(Who, Text)
   | switch(Who)
   | rename(Who)
   | retitle(Who)
@@ -129,7 +129,7 @@ fn change_plan(tab: BrowserTab, edit model: Model, step: Step, serial: Int) {
       send(tab, edit model, who)
       tab.click("Save")
     }
-    :swap(who, name) => {
+    :replace_supplier(who, name) => {
       edit stop = model.stops[model.position(who)]
       fill_in(tab, stop.title, [("Supplier", name)])
       if stop.supplier != "" and stop.supplier != name {
@@ -190,7 +190,7 @@ fn take_step(tab: BrowserTab, edit model: Model, edit past: List<Model>, step: S
     else => {
       (earlier, stored) = (copy model, tab.stored(:local, "trips"))
       change_plan(tab, edit model, step, serial)
-      if step is :send(who) | :swap(who, _) | :retitle(who) and model.has_twin(who) {
+      if step is :send(who) | :replace_supplier(who, _) | :retitle(who) and model.has_twin(who) {
         expect_refusal(tab)
         model = earlier
       }
@@ -210,7 +210,7 @@ fn draw_step(edit rng: random.Rng) -> Step {
   who = [Who.museum, :ferry][rng.below(2)]
   match rng.below(27) {
     0..=1 => :send(who)
-    2..=4 => :swap(who, ["Alfa", "Bravo", ""][rng.below(3)])
+    2..=4 => :replace_supplier(who, ["Alfa", "Bravo", ""][rng.below(3)])
     5 => :rename(who)
     6 => :retitle(who)
     7 => :move_dates
@@ -230,7 +230,7 @@ fn draw_step(edit rng: random.Rng) -> Step {
 // The step that would put the cards back, or come near to it.
 fn way_back(model: Model, step: Step) -> Step? {
   match step {
-    :swap(who, _) => :swap(who, model.stops[model.position(who)].supplier)
+    :replace_supplier(who, _) => :replace_supplier(who, model.stops[model.position(who)].supplier)
     :send(_) | :switch(_) | :retitle(_) | :move_dates => step
     :van_form(_, true) => :van_form(:nothing, true)
     else => none
@@ -295,8 +295,12 @@ test "a van has just the answers that are about the plan as it stands" {
 // Drawn steps seldom do all three of these in a row.
 test "whatever is done between a change and its way back, only the right answers return" {
   set_time_limit(120s)
-  change: Step =
-    each(:move_dates, :swap(:museum, "Bravo"), :switch(:museum), :van_form(:nothing, true))
+  change: Step = each(
+    :move_dates,
+    :replace_supplier(:museum, "Bravo"),
+    :switch(:museum),
+    :van_form(:nothing, true),
+  )
   between: Step = each(
     :reload,
     :mark_letter,

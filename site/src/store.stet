@@ -66,7 +66,7 @@ pub fn put_card(card: Card) { change_trip(it => it.put(card)) }
 
 pub fn save_card(draft: Draft, role: Role) { change_trip(it => save_draft(edit it, draft, role)) }
 
-pub fn use_backup(id: CardId) { change_trip(it => it = it.switched_to(id)) }
+pub fn use_backup(id: CardId) { change_trip(it => it = it.switched_to_backup(id)) }
 
 pub fn remove_card(id: CardId) { change_trip(it => it.remove(id)) }
 
@@ -98,7 +98,7 @@ pub fn blank_trip(details: Details) -> Trip {
 
 pub fn add_trip(trip: Trip) { change_shelf(it => it.add(trip)) }
 
-pub fn switch_to(position: Size) { change_shelf(it => it.switch_to(position)) }
+pub fn go_to_trip(position: Size) { change_shelf(it => it.go_to(position)) }
 
 pub fn delete_trip() {
   blank = blank_trip(blank_details("Untitled trip"))

@@ -211,7 +211,7 @@ fn take_step(tab: BrowserTab, edit model: Model, step: Step) {
 // Each walk begins with one of these, since drawn steps seldom reach them by themselves.
 table Opening   | steps: List<Step> {
   as_it_is      | []
-  swapped       | [:name(:cabs)]
+  replaced      | [:name(:cabs)]
   renamed       | [:name(:cabs), :renamed]
   other_units   | [:pick_units, :name(:cabs)]
   copied        | [:name(:cabs), :enter(:figure(0, false)), :save, :name(:rota), :copy_figures]

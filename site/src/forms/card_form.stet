@@ -161,11 +161,11 @@ view Timing(edit draft: Draft) {
 }
 
 view SupplierChange(edit draft: Draft) {
-  if not @draft.is_swap() and not @draft.is_renamed() { return }
+  if not @draft.replaces_supplier() and not @draft.is_renamed() { return }
 
-  <div class="offer {if @draft.is_swap() { "tone-open" } else { "tone-near" }}">
+  <div class="offer {if @draft.replaces_supplier() { "tone-open" } else { "tone-near" }}">
     <p role="status">
-      if @draft.is_swap() {
+      if @draft.replaces_supplier() {
         "Saving drops the answers from {@draft.original.supplier}. What you enter now is kept."
       } else {
         "Saving keeps the answers from {@draft.original.supplier}, but not an earlier confirmation."

@@ -27,7 +27,7 @@ pub fn rides_to_name(trip: Trip, draft: Draft) -> List<Card> {
   spec is_correction = trip.cards.any(card => card.id == draft.original.id)
     and draft.original.kind == :transfer
     and draft.original.knows_vehicle()
-    and not draft.is_swap()
+    and not draft.replaces_supplier()
     and not have_like_vehicles(draft.original, draft.card())
 
   claim is_correction or result.is_empty()
@@ -45,7 +45,7 @@ pub fn rides_to_name(trip: Trip, draft: Draft) -> List<Card> {
   }
 
   was = draft.original
-  if was.is_place() or trip.card(was.id) is none or draft.is_swap() { return [] }
+  if was.is_place() or trip.card(was.id) is none or draft.replaces_supplier() { return [] }
   if not was.knows_vehicle() or have_like_vehicles(was, draft.card()) { return [] }
   trip.cards.filter(card => was_alike(card, draft))
 }

@@ -67,7 +67,7 @@ pub fn Draft.is_renamed(self) -> Bool {
 }
 
 // Whether the card had a supplier, and now has another or none.
-pub fn Draft.is_swap(self) -> Bool {
+pub fn Draft.replaces_supplier(self) -> Bool {
   spec name = unicode.name_key(@supplier)
   spec is_vouched_for = @renamed_to is some(vouched) and unicode.name_key(vouched) == name
   claim if @original.supplier.is_empty() or unicode.name_key(@original.supplier) == name {
@@ -84,7 +84,7 @@ fn Draft.is_for(self, owner: Owner) -> Bool {
     :whoever => true
     :newcomer => @has_lost_name()
     :only(name) => name == unicode.name_key(@supplier)
-      or (name == unicode.name_key(@original.supplier) and not @is_swap())
+      or (name == unicode.name_key(@original.supplier) and not @replaces_supplier())
   }
 }
 
@@ -148,7 +148,7 @@ data Sheet {
   name: Text,
   key: Text,
   has_new_name: Bool,
-  is_swap: Bool,
+  replaces_supplier: Bool,
   original_key: Text,
 }
 
@@ -163,7 +163,7 @@ spec fn sheet_for(original: Card, naming: Naming) -> Sheet {
     name,
     key,
     has_new_name,
-    is_swap: has_new_name and not is_renamed,
+    replaces_supplier: has_new_name and not is_renamed,
     original_key,
   }
 }
@@ -172,7 +172,7 @@ spec fn Draft.sheet(self, naming: Naming) -> Sheet { sheet_for(@original, naming
 
 // Whether the sheet is this supplier's, under their own name or a new one.
 spec fn Sheet.is_of(self, key: Text) -> Bool {
-  key == @key or (key == @original_key and not @is_swap)
+  key == @key or (key == @original_key and not @replaces_supplier)
 }
 
 spec fn Sheet.counts(self, entry: Entry, topic: Topic) -> Bool {
@@ -190,7 +190,7 @@ spec fn Sheet.signed(self, answer: Answer) -> Answer {
 }
 
 spec fn Sheet.first_answer(self, topic: Topic) -> Answer {
-  answer_in(if @is_swap { Card { id: 0, kind: :room, day: 0 } } else { @original }, topic)
+  answer_in(if @replaces_supplier { Card { id: 0, kind: :room, day: 0 } } else { @original }, topic)
 }
 
 spec fn Sheet.answer_after(self, entries: [Entry], topic: Topic) -> Answer {
@@ -211,18 +211,21 @@ pub fn Draft.card(self) -> Card {
   claim every topic: Topic { answer_in(result, topic) == @answer(@naming(), topic) }
 
   // A new supplier is never credited with another's answer.
-  claim if @is_swap() {
+  claim if @replaces_supplier() {
     every spot, figure in result.figures { @was_given(:figure(spot, figure)) }
   }
 
-  claim if @is_swap() and result.has_no_lift { @was_given(:no_lift(true)) }
-  claim if @is_swap() and result.claimed != "" { @was_given(:claimed(result.claimed)) }
-  claim if @is_swap() and result.asked_on is not none { @was_given(:asked_on(result.asked_on)) }
-  claim if @is_swap() and result.agreed is some(terms) {
+  claim if @replaces_supplier() and result.has_no_lift { @was_given(:no_lift(true)) }
+  claim if @replaces_supplier() and result.claimed != "" { @was_given(:claimed(result.claimed)) }
+  claim if @replaces_supplier() and result.asked_on is not none {
+    @was_given(:asked_on(result.asked_on))
+  }
+
+  claim if @replaces_supplier() and result.agreed is some(terms) {
     terms.supplier == result.supplier and any entry in @entries { entry.answer is :agreed(some(_)) }
   }
 
-  // The old supplier loses nothing to a swap that's called off, and gains nothing from it.
+  // The old supplier loses nothing to a replacement that's called off, and gains nothing from it.
   claim if not @has_lost_name() and @entries.all(entry => entry.owner == :newcomer) {
     have_same_answers(result, @original)
   }
@@ -239,20 +242,20 @@ pub fn Draft.card(self) -> Card {
   claim result.day == @day and result.nights == @nights and result.extra_spots == @extra_spots
 
   // The transfers beside it get a new route just when it loses its answers.
-  claim (result.numbering.number != @original.numbering.number) == @is_swap()
-  claim if @is_swap() {
+  claim (result.numbering.number != @original.numbering.number) == @replaces_supplier()
+  claim if @replaces_supplier() {
     @original.numbering.replaced(@original.supplier, @supplier) returns _
       and result.numbering == @original.numbering.replaced(@original.supplier, @supplier)
   }
 
-  claim @is_swap() or result.measured_for == @original.measured_for
+  claim @replaces_supplier() or result.measured_for == @original.measured_for
 
   blank = Card { id: @original.id, kind: @original.kind, day: @day }
   var card = Card {
-    ..if @is_swap() { blank } else { @original },
+    ..if @replaces_supplier() { blank } else { @original },
     title: unicode.trim(@title),
     supplier: unicode.trim(@supplier),
-    numbering: if @is_swap() {
+    numbering: if @replaces_supplier() {
       @original.numbering.replaced(@original.supplier, @supplier)
     } else {
       @original.numbering
@@ -263,7 +266,7 @@ pub fn Draft.card(self) -> Card {
   }
 
   spec sheet = @sheet(@naming())
-  prove sheet.is_swap == @is_swap() and sheet.has_new_name == @has_lost_name()
+  prove sheet.replaces_supplier == @replaces_supplier() and sheet.has_new_name == @has_lost_name()
   for at, entry in @entries {
     invariant card.supplier == sheet.name
     invariant every topic: Topic {
@@ -294,7 +297,9 @@ pub fn Draft.card(self) -> Card {
 // Replacing a stop's supplier and putting the old one straight back gives the transfers beside it
 // the route that they had, whatever happened to the stop earlier.
 pub proof fn going_back_restores_routes(away: Draft, back: Draft) {
-  require away.is_swap() and back.is_swap() and identical(back.original, away.card())
+  require away.replaces_supplier()
+    and back.replaces_supplier()
+    and identical(back.original, away.card())
   require is_same_supplier(back.supplier, away.original.supplier)
   require unicode.name_key(back.supplier) != ""
 
@@ -321,7 +326,7 @@ internal fn Draft.has_entered_yes(self) -> Bool {
 
 // The booking that would go with the supplier who's being replaced or erased.
 pub fn Draft.dropped_booking(self) -> Booking? {
-  claim (result is not none) == (@is_swap() and @original.agreed is not none)
+  claim (result is not none) == (@replaces_supplier() and @original.agreed is not none)
 
   // Unless the agent changes the tick herself, the yes on record is either kept or warned of.
   claim if @original.agreed is some(terms) and not @has_entered_yes() {
@@ -334,7 +339,7 @@ pub fn Draft.dropped_booking(self) -> Booking? {
     last_entry_counts(sheet, @entries, -1, :agreed)
   }
 
-  if @is_swap() { @original.booking() } else { none }
+  if @replaces_supplier() { @original.booking() } else { none }
 }
 
 pub fn Draft.enter(edit self, answer: Answer) {
@@ -344,7 +349,7 @@ pub fn Draft.enter(edit self, answer: Answer) {
   claim identical(self, Draft { ..old self, entries: @entries, renamed_to: @renamed_to })
 
   // A tick for a name that was typed earlier can't hand a newcomer's answer to the old supplier.
-  claim @renamed_to == if (old self).is_swap() { none } else { old @renamed_to }
+  claim @renamed_to == if (old self).replaces_supplier() { none } else { old @renamed_to }
 
   // Only going back to the old supplier's own name can drop what the agent has entered.
   claim every naming: Naming {
@@ -356,16 +361,17 @@ pub fn Draft.enter(edit self, answer: Answer) {
   claim every naming: Naming {
     every topic: Topic {
       @answer(naming, topic)
-        == if topic != answer.topic() or (@is_swap() and not @sheet(naming).has_new_name) {
-          (old self).answer(naming, topic)
-        } else {
-          @sheet(naming).signed(answer)
-        }
+        == if topic != answer.topic()
+            or (@replaces_supplier() and not @sheet(naming).has_new_name) {
+              (old self).answer(naming, topic)
+            } else {
+              @sheet(naming).signed(answer)
+            }
     }
   }
 
-  @entries.push(Entry { answer, owner: if @is_swap() { :newcomer } else { :whoever } })
-  if @is_swap() { @renamed_to = none }
+  @entries.push(Entry { answer, owner: if @replaces_supplier() { :newcomer } else { :whoever } })
+  if @replaces_supplier() { @renamed_to = none }
 }
 
 spec fn in_unit(answer: Answer, unit: Unit) -> Answer {

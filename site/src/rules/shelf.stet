@@ -13,7 +13,7 @@ pub fn Shelf.add(edit self, take trip: Trip) {
   @others.insert(0, replace(edit @open, trip))
 }
 
-pub fn Shelf.switch_to(edit self, position: Size) {
+pub fn Shelf.go_to(edit self, position: Size) {
   if position < @others.size { @add(@others.remove(position)) }
 }
 

@@ -64,7 +64,7 @@ fn offer(who: Int) -> Card {
 fn take_step(edit trip: Trip, edit model: Model, step: Step) {
   match step {
     :use(who) => {
-      trip = trip.switched_to(who)
+      trip = trip.switched_to_backup(who)
       if who < 3 { model.van = who } else { model.room = who }
     }
     :tick(who) => if model.is_in_use(who) {

@@ -26,12 +26,12 @@ pub view TopBar() {
     >
       <Icon name={icons.redo_2}/>
     </button>
-    <UnitSwitch/>
+    <UnitPicker/>
     <TripMenu/>
   </header>
 }
 
-view UnitSwitch() {
+view UnitPicker() {
   <div class="segmented" role="group" aria-label="Units">
     for system in System.all {
       <button aria-pressed={system == store.system} on.click={store.set_system(system)}>

@@ -12,7 +12,7 @@ pub view TripMenu() {
       <Icon name={icons.plus}/>"New trip"
     </menus.MenuItem>
     for position, trip in store.other_trips key position {
-      <menus.MenuItem on.click={store.switch_to(position)}>
+      <menus.MenuItem on.click={store.go_to_trip(position)}>
         <Icon name={icons.arrow_right}/>"Go to {trip.details.title}"
       </menus.MenuItem>
     }

@@ -68,7 +68,7 @@ spec fn place_at(stops: [Stop], position: Int) -> (CardId, Size)? {
 pub proof fn switching_back_restores(trip: Trip, backup: Backup) {
   require any other in trip.backups { identical(other, backup) }
 
-  claim identical(trip.switched_to(backup.id).switched_to(backup.of), trip)
+  claim identical(trip.switched_to_backup(backup.id).switched_to_backup(backup.of), trip)
 }
 
 // A backup with no yes on record is never confirmed by being put to use.
@@ -76,7 +76,7 @@ pub proof fn canceled_for_good(trip: Trip, backup: Backup) {
   require any other in trip.backups { identical(other, backup) }
   require backup.agreed is none
 
-  spec after = trip.switched_to(backup.id)
+  spec after = trip.switched_to_backup(backup.id)
   claim every card in after.cards {
     card.id != backup.id or after.part(card).stage() != :confirmed
   }

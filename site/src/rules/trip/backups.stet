@@ -108,7 +108,7 @@ spec fn have_traded(was: Trip, now: Trip, position: Int, slot: Int) -> Bool {
 
 // The trip once this backup has traded places with its card. Each takes its id along, so to the
 // transfers beside it the stop has become another card.
-pub fn Trip.switched_to(self, id: CardId) -> Trip {
+pub fn Trip.switched_to_backup(self, id: CardId) -> Trip {
   claim identical(result, Trip { ..self, cards: result.cards, backups: result.backups })
   claim if @backups.all(backup => backup.id != id) { identical(result, self) }
   claim every slot, chosen in @backups {

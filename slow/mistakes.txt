@@ -10,7 +10,7 @@ src/rules/part.stet, caught by dragging.tests
 - :measured => moved.card.agreed = none
 + :measured => moved.card.asked_on = none
 
-src/views/evidence.stet, caught by figures.tests
+src/views/figures.stet, caught by figures.tests
 - :misfit(_) => :misfit
 + :misfit(_) => :fits
 
@@ -120,11 +120,11 @@ src/views/drawings.stet, caught by weakest_link.tests
 - class.unknown={door is none}
 + class.unknown={false}
 
-src/views/evidence.stet, caught by figures.tests
+src/views/figures.stet, caught by figures.tests
 - :unknown   => :unknown
 + :unknown   => :fits
 
-src/views/evidence.stet, caught by figures.tests
+src/views/figures.stet, caught by figures.tests
 - rows_of(part, store.system)
 + rows_of(part, :metric)
 
@@ -258,7 +258,7 @@ styles/frame.css, caught by print.py
 - .inquiry { break-before: page }
 + .inquiry { break-before: page; max-height: 90vh; overflow: hidden }
 
-src/views/evidence.stet, caught by print.py
+src/views/figures.stet, caught by print.py
 - @is_printing = true
 + @is_printing = false
 
@@ -314,7 +314,7 @@ src/forms/figure_field.stet, caught by suppliers.tests
 - on.change={if @typed is not none { send() }}
 + on.change={send()}
 
-src/views/evidence.stet, caught by figures.tests
+src/views/figures.stet, caught by figures.tests
 - also_shows: ["margin"]
 + also_shows: []
 

@@ -115,7 +115,7 @@ test "a backup is offered another ride's figures, and never its own card's" {
   tab.click("Add backup for Van from the airport")
   tab.type("Title", "Spare van")
   tab.type("Supplier", "Rota Livre Vans")
-  expect tab.has_text(css(".measurements .offer"), "Is it the same vehicle as Van to the quay?")
+  expect tab.has_text(css(".measurements .notice"), "Is it the same vehicle as Van to the quay?")
   tab.click("Copy its figures")
   tab.click("Save")
   expect ride_figures(tab, "Spare van (backup from Rota Livre Vans)") == "- - 80 350"

@@ -33,7 +33,7 @@ data Stop {
 }
 
 // All that the driver is told.
-data Booking { day: Int, is_a_week_later: Bool, stops: List<(Who, Bool, Text, Text)?> }
+data Journey { day: Int, is_a_week_later: Bool, stops: List<(Who, Bool, Text, Text)?> }
 
 data Model {
   stops: List<Stop>,
@@ -41,7 +41,7 @@ data Model {
   is_a_week_later: Bool = false,
   street_figures: List<Text> = ["100", "0", "100"],
   measured_between: List<(Who, Bool, Int)?> = [],
-  yes: Booking? = none,
+  yes: Journey? = none,
 }
 
 // What's done in the van's form before it's given its day and saved.
@@ -74,8 +74,8 @@ fn Model.route(self) -> List<(Who, Bool, Int)?> {
   @neighbors().map(stop => stop.map(it => (it.who, it.is_second, it.firm)))
 }
 
-fn Model.booking(self) -> Booking {
-  Booking {
+fn Model.journey(self) -> Journey {
+  Journey {
     day: @stops[@position(:van)].day,
     is_a_week_later: @is_a_week_later,
     stops: @neighbors().map(stop => stop.map(it => (it.who, it.is_second, it.title, it.supplier))),
@@ -101,7 +101,7 @@ fn send(tab: BrowserTab, edit model: Model, who: Who) {
 }
 
 fn use_van_form(tab: BrowserTab, edit model: Model, entry: Entry, is_sent: Bool) {
-  stood = model.yes == model.booking()
+  stood = model.yes == model.journey()
   tab.click("Van")
   match entry {
     :nothing => {}
@@ -113,7 +113,7 @@ fn use_van_form(tab: BrowserTab, edit model: Model, entry: Entry, is_sent: Bool)
 
   if is_sent { send(tab, edit model, :van) }
   tab.click("Save")
-  if entry == :asked_on and not (stood and model.yes == model.booking()) { model.yes = none }
+  if entry == :asked_on and not (stood and model.yes == model.journey()) { model.yes = none }
   if entry is :street_figure(position, number) {
     model.street_figures = model.shown_figures()
     model.street_figures[position] = number
@@ -165,9 +165,9 @@ fn change_plan(tab: BrowserTab, edit model: Model, step: Step, serial: Int) {
     :van_form(entry, is_sent) => use_van_form(tab, edit model, entry, is_sent)
     :tick => {
       tick_confirmation(tab, "Van")
-      model.yes = if model.yes == model.booking() { none } else { model.booking() }
+      model.yes = if model.yes == model.journey() { none } else { model.journey() }
     }
-    :mark_letter => if model.yes != model.booking() {
+    :mark_letter => if model.yes != model.journey() {
       mark_as_asked(tab, "Vans")
       model.yes = none
     } else if model.shown_figures().has("") {
@@ -202,7 +202,7 @@ fn take_step(tab: BrowserTab, edit model: Model, edit past: List<Model>, step: S
   tab.click("Van")
   expect street_spots.map(spot => tab.value(spot)) == model.shown_figures()
   expect tab.value("Ramp or lift width") == "100" and tab.value("Ramp or lift limit") == "400"
-  expect tab.is_checked(css("#agreed")) == (model.yes == model.booking())
+  expect tab.is_checked(css("#agreed")) == (model.yes == model.journey())
   tab.click("Cancel")
 }
 
@@ -271,7 +271,7 @@ fn open_van_trip(twin: Who?) -> (BrowserTab, Model) {
 
   tab = open_trip(trip)
   model = Model { stops, backups }
-  (tab, Model { ..model, measured_between: model.route(), yes: model.booking() })
+  (tab, Model { ..model, measured_between: model.route(), yes: model.journey() })
 }
 
 test "a van has just the answers that are about the plan as it stands" {

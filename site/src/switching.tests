@@ -4,7 +4,7 @@ import ./helpers/porto {
   add_douro, cruise, douro, douro_figures, garden, sample_verdicts, use_sea_room, vans,
 }
 import ./helpers/readings {
-  backups, has_letter, letter_to, offers, question_count, ride_figures, status, verdicts,
+  backups, has_letter, letter_to, offered_backups, question_count, ride_figures, status, verdicts,
 }
 import ./helpers/steps { add_backup, change_chair, fill_in, mark_as_asked, use_backup }
 import ./helpers/words { curb, gate, lapsed, unmeasured }
@@ -114,19 +114,19 @@ test "a misfit offers the backup with most to spare, of those that fit everywher
   tab = open_tab("/")
   ribeira = "River cruise (backup from Ribeira Boats)"
   add_douro(tab)
-  expect verdicts(tab)[1] == "Doesn't fit" and offers(tab) == [douro]
+  expect verdicts(tab)[1] == "Doesn't fit" and offered_backups(tab) == [douro]
   add_backup(tab, cruise, "River cruise", "Ribeira Boats", douro_figures)
-  expect offers(tab) == [douro]
+  expect offered_backups(tab) == [douro]
   fill_in(tab, ribeira, [("Lift door", "100")])
-  expect offers(tab) == [ribeira]
+  expect offered_backups(tab) == [ribeira]
   fill_in(tab, ribeira, [("Entrance", "")])
-  expect offers(tab) == [douro]
+  expect offered_backups(tab) == [douro]
   fill_in(tab, ribeira, [("Lift limit", "485"), ("Lift limit, unit", "lb")])
   expect backups(tab)[1] == "River cruise, Ribeira Boats, Asked, Lift limit: 1 kg over the limit"
-  expect offers(tab) == [douro] and not has_letter(tab, "Ribeira Boats")
+  expect offered_backups(tab) == [douro] and not has_letter(tab, "Ribeira Boats")
 
   tab.click(css(".switch-offer button"))
-  expect status(tab, "River cruise").starts_with("Measured") and offers(tab).is_empty()
+  expect status(tab, "River cruise").starts_with("Measured") and offered_backups(tab).is_empty()
 }
 
 test "a backup that the new chair doesn't fit isn't offered" {
@@ -134,20 +134,21 @@ test "a backup that the new chair doesn't fit isn't offered" {
   tab = open_tab("/")
   add_douro(tab)
   change_chair(tab, [("Chair's width", "76")])
-  expect offers(tab).is_empty()
+  expect offered_backups(tab).is_empty()
   tab.click("Undo")
-  expect offers(tab) == [douro]
+  expect offered_backups(tab) == [douro]
 }
 
 test "a room's backup is offered on each day that the room is the weakest link, and a misfit" {
   set_time_limit(120s)
   tab = open_tab("/")
   use_sea_room(tab)
-  expect offers(tab).is_empty()
+  expect offered_backups(tab).is_empty()
 
   // Day 2's lift is a worse misfit than this door.
   fill_in(tab, "Sea room", [("Room door", "70")])
-  expect offers(tab) == [garden, garden, garden] and tab.count(css("#day-2 .switch-offer")) == 0
+  expect offered_backups(tab) == [garden, garden, garden]
+    and tab.count(css("#day-2 .switch-offer")) == 0
 }
 
 test "backups and the offer of one fit a phone, and leave the results in sight in Figures" {
@@ -157,15 +158,13 @@ test "backups and the offer of one fit a phone, and leave the results in sight i
   add_douro(tab)
   use_sea_room(tab)
   tab.click("Figures")
-  (result, table) = (
-    tab.bounding_box(css("tbody tr:first-child > :last-child")),
-    tab.bounding_box(css(".evidence")),
-  )
+  (result, table) =
+    (tab.bounding_box(css("tbody tr:first-child > :last-child")), tab.bounding_box(css(".figures")))
   expect result.x + result.width < table.x + table.width
 
   tab.click("Days")
   add_backup(tab, cruise, "W".repeat(60), "M".repeat(60), douro_figures)
   tab.resize(360, 740)
-  expect tab.count(css(".backup")) == 3 and offers(tab) == [douro]
+  expect tab.count(css(".backup")) == 3 and offered_backups(tab) == [douro]
   expect not tab.overflows_horizontally(css("html"))
 }

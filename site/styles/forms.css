@@ -9,7 +9,7 @@
   form { display: flex; flex-direction: column; gap: 0; max-width: none; max-height: 93dvh }
   h2 { padding: 1.125rem 1.25rem .5rem; font-size: 1.4rem }
   footer { justify-content: end; margin: 0; padding: .75rem 1.25rem; border-top: 1px solid var(--border) }
-  footer .offer { flex-basis: 100%; overflow-wrap: anywhere }
+  footer .notice { flex-basis: 100%; overflow-wrap: anywhere }
   footer .danger { margin-inline-end: auto }
   input:user-invalid { border-color: var(--destructive) }
 }
@@ -53,13 +53,13 @@
 .effect { display: flex; flex-wrap: wrap; justify-content: space-between; gap: 0 1rem }
 
 .field-row .short-field { flex: 0 0 4.5rem }
-.field-row .offer { flex-basis: 100%; overflow-wrap: anywhere }
+.field-row .notice { flex-basis: 100%; overflow-wrap: anywhere }
 .measurements, .agreement { display: grid; align-self: start; gap: .5rem }
 .asked-on { display: flex; align-items: center; gap: .75rem; input { width: auto } }
 
 .spot-adder { display: grid; grid-template-columns: minmax(0, 1fr) auto auto; gap: .5rem }
 
-.offer {
+.notice {
   display: flex;
   flex-wrap: wrap;
   align-items: center;

@@ -32,7 +32,7 @@ h1, h2, h3, p, small, dl { margin: 0 }
 .welcome { margin-bottom: 1rem; padding: .5rem .5rem .5rem 1rem; border: 1px solid color-mix(in srgb, var(--tone) 25%, transparent) }
 .trip-heading { display: flex; flex-wrap: wrap; align-items: baseline; gap: .25rem 1rem }
 
-.evidence { padding: 1rem; border: 1px solid var(--rule); border-radius: 1rem; background: var(--background) }
+.figures { padding: 1rem; border: 1px solid var(--rule); border-radius: 1rem; background: var(--background) }
 
 /* A backup's name is long, and would push the results out of sight. */
 @media screen {

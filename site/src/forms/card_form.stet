@@ -68,7 +68,7 @@ pub view CardForm(original: Card, role: Role) {
     view other_buttons() {
       // Under the supplier's box, its list would cover this. A backup's is in `Cancellation`.
       if not @part.is_backup() and @draft.dropped_booking() is some(booking) {
-        <p class="offer tone-bad" role="alert">{booking_warning(booking)}</p>
+        <p class="notice tone-bad" role="alert">{booking_warning(booking)}</p>
       }
       if not @is_new {
         <button type="button" class="ghost danger" on.click={delete()}>"Delete"</button>
@@ -124,7 +124,7 @@ view Description(edit draft: Draft, part: Part, is_twin: Bool) {
       </combobox.Combobox>
     </label>
     if is_twin {
-      <p class="offer tone-bad" role="alert">
+      <p class="notice tone-bad" role="alert">
         "Among this card and its backups, another from {part.card.supplier} has this title. "
         "The title has to tell them apart."
       </p>
@@ -163,7 +163,7 @@ view Timing(edit draft: Draft) {
 view SupplierChange(edit draft: Draft) {
   if not @draft.replaces_supplier() and not @draft.is_renamed() { return }
 
-  <div class="offer {if @draft.replaces_supplier() { "tone-open" } else { "tone-near" }}">
+  <div class="notice {if @draft.replaces_supplier() { "tone-open" } else { "tone-near" }}">
     <p role="status">
       if @draft.replaces_supplier() {
         "Saving drops the answers from {@draft.original.supplier}. What you enter now is kept."

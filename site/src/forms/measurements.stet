@@ -18,7 +18,7 @@ pub view Measurements(edit draft: Draft, edit new_spot: ExtraSpot, part: Part) {
     <small class="muted">
       "Enter each as the supplier gave it, in their unit. Enter 0 where there's no step."
     </small>
-    <CopyOffer part={part} on.accept={@draft.copy_figures(value)}/>
+    <CopyPrompt part={part} on.accept={@draft.copy_figures(value)}/>
     <div>
       for finding in part.findings() {
         <Row draft={edit @draft} part={part} finding={finding}/>
@@ -37,12 +37,12 @@ pub view Measurements(edit draft: Draft, edit new_spot: ExtraSpot, part: Part) {
   </section>
 }
 
-// Offers to copy the vehicle's answers from another ride with the same supplier.
-view CopyOffer(part: Part, on.accept: Card) {
+// Asks whether to copy the vehicle's answers from another ride with the same supplier.
+view CopyPrompt(part: Part, on.accept: Card) {
   if part.card.figures.all((spot, _) => part.figure(spot) is none)
       and store.trip.cards.first_where(it => can_lend_figures(it, part)) is some(ride)
       and not (ride.has_no_lift and part.card.has_no_lift) {
-    <p class="offer tone-near">
+    <p class="notice tone-near">
       "Is it the same vehicle as {ride.title}?"
       <button type="button" class="small" on.click={on.accept(ride)}>"Copy its figures"</button>
     </p>
@@ -63,7 +63,7 @@ view Correction(edit draft: Draft) {
   live rides = rides_to_name(store.trip, @draft).sorted_by(ride => ride.day)
 
   if @rides.is_empty() { return }
-  <div class="offer correction tone-open">
+  <div class="notice correction tone-open">
     <p role="status">"These rides from the same supplier still have the old answers:"</p>
     <ul>
       for ride in @rides { <li>"{ride.title} (day {ride.day + 1})"</li> }

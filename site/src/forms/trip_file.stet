@@ -1,4 +1,4 @@
-// Saves a trip as a file and opens one, for a backup or to hand it to a colleague.
+// Saves a trip as a file and opens one, to keep a copy or to hand it to a colleague.
 import browser
 import json
 import uploads

@@ -75,7 +75,7 @@ view DetailsForm(
       </label>
     </div>
     if agreed_cards > 0 and @start != original.start {
-      <p class="offer tone-open" role="status">
+      <p class="notice tone-open" role="status">
         "On new dates, {agreed_cards.with_noun("card", "cards")} will have to be confirmed again."
       </p>
     }

@@ -41,7 +41,9 @@ pub fn backups(tab: BrowserTab) -> List<Text> {
 }
 
 // The backup that each weakest link offers.
-pub fn offers(tab: BrowserTab) -> List<Text> { tab.texts(css(".weakest .switch-offer strong")) }
+pub fn offered_backups(tab: BrowserTab) -> List<Text> {
+  tab.texts(css(".weakest .switch-offer strong"))
+}
 
 pub fn question_count(tab: BrowserTab) -> Text { tab.texts(css(".count")).join("") }
 

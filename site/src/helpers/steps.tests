@@ -92,6 +92,6 @@ pub fn open_file(tab: BrowserTab, bytes: [u8]) {
 
 // Figures has to be open. Its search waits for a pause in the typing.
 pub fn search_figures(tab: BrowserTab, words: Str) {
-  tab.type(css(".evidence input[type=search]"), words)
+  tab.type(css(".figures input[type=search]"), words)
   wait(1s)
 }

@@ -13,20 +13,22 @@ import ./trip { Trip }
 // Suppliers 0 to 2 have vans, and 3 to 5 have rooms. Each one's number is also their card's id.
 type Step = use(Int) | tick(Int) | ask(Int) | measure(Int) | move_dates | reload
 
-data Booking { is_later: Bool, to_room: Int? }
-data Said { yes: Booking? = none, is_withdrawn: Bool = false, measured_to: Int? = none }
+// What a supplier is asked to say yes to.
+data Plan { is_later: Bool, to_room: Int? }
+
+data Said { yes: Plan? = none, is_withdrawn: Bool = false, measured_to: Int? = none }
 data Model { van: Int = 0, room: Int = 3, is_later: Bool = false, said: List<Said> }
 
 fn Model.is_in_use(self, who: Int) -> Bool { who == @van or who == @room }
 
-fn Model.booking(self, who: Int) -> Booking {
-  Booking { is_later: @is_later, to_room: if who < 3 { @room } else { none } }
+fn Model.plan(self, who: Int) -> Plan {
+  Plan { is_later: @is_later, to_room: if who < 3 { @room } else { none } }
 }
 
 fn Model.is_measured(self, who: Int) -> Bool { who >= 3 or @said[who].measured_to == @room }
 
 fn Model.is_agreed(self, who: Int) -> Bool {
-  @is_in_use(who) and @said[who].yes == @booking(who) and not @said[who].is_withdrawn
+  @is_in_use(who) and @said[who].yes == @plan(who) and not @said[who].is_withdrawn
 }
 
 fn Model.is_confirmed(self, who: Int) -> Bool { @is_measured(who) and @is_agreed(who) }
@@ -38,15 +40,14 @@ fn Model.questions(self, who: Int) -> List<Text> {
   open
 }
 
-fn cancel(booking: Booking) -> Text { "cancel {booking.is_later} {booking.to_room else -1}" }
+fn cancel(plan: Plan) -> Text { "cancel {plan.is_later} {plan.to_room else -1}" }
 
 fn in_words(question: Question) -> Text {
   match question {
     :measure(_) => "measure"
     :alternative(_, _) => "alternative"
     :dates => "dates"
-    :cancel(terms) =>
-      cancel(Booking { is_later: terms.first_date.day == 10, to_room: terms.to?.id })
+    :cancel(terms) => cancel(Plan { is_later: terms.first_date.day == 10, to_room: terms.to?.id })
   }
 }
 
@@ -55,8 +56,8 @@ fn part_of(trip: Trip, who: Int) -> Part {
 }
 
 // Each has a figure of its own that no step changes. All three rooms are in one hotel.
-fn offer(who: Int) -> Card {
-  var card = roomy(who, if who < 3 { :transfer } else { :room }, "Offer {who}")
+fn first_card(who: Int) -> Card {
+  var card = roomy(who, if who < 3 { :transfer } else { :room }, "Card {who}")
   card.record(:usual(if who < 3 { :ramp_width } else { :entrance }), figure("{90 + who} cm"))
   Card { ..card, supplier: if who < 3 { "Vans {who}" } else { "Hotel" } }
 }
@@ -69,7 +70,7 @@ fn take_step(edit trip: Trip, edit model: Model, step: Step) {
     }
     :tick(who) => if model.is_in_use(who) {
       trip.agree(who)
-      model.said[who] = Said { ..model.said[who], yes: model.booking(who), is_withdrawn: false }
+      model.said[who] = Said { ..model.said[who], yes: model.plan(who), is_withdrawn: false }
     }
     :ask(who) => {
       trip.mark_as_asked(who, date("2027-01-08"))
@@ -104,22 +105,23 @@ fn draw_step(edit rng: random.Rng) -> Step {
 
 test "however they're switched, each supplier has just their own answers and questions" {
   var rng = random.new(each(0..40))
-  var trip = agreed_trip([offer(0), offer(3)])
+  var trip = agreed_trip([first_card(0), first_card(3)])
   for who in [1, 2, 4, 5] {
-    trip.put_backup(Backup(offer(who), if who < 3 { 0 } else { 3 }))
+    trip.put_backup(Backup(first_card(who), if who < 3 { 0 } else { 3 }))
   }
 
   var model = Model { said: List.filled(6, Said {}) }
   for who in [0, 3] {
-    model.said[who] = Said { yes: model.booking(who), measured_to: 3 }
+    model.said[who] = Said { yes: model.plan(who), measured_to: 3 }
   }
 
   for _ in 0..60 {
     take_step(edit trip, edit model, draw_step(edit rng))
     for who in 0..6 {
       part = part_of(trip, who)
-      expect (part.card.title, part.card.supplier) == (offer(who).title, offer(who).supplier)
-      expect part.card.figures == offer(who).figures
+      expect (part.card.title, part.card.supplier)
+        == (first_card(who).title, first_card(who).supplier)
+      expect part.card.figures == first_card(who).figures
       expect part.is_backup() != model.is_in_use(who)
       expect (part.stage() == :confirmed) == model.is_confirmed(who)
       expect questions(part).map(in_words) == model.questions(who)

@@ -81,7 +81,7 @@ view Beds(day: Day, visit: Visit) {
 
 view RouteLink(link: Link, day: Int) {
   if link.stranded_at is some(from) and from.shares_a_night_with(link.part.card) {
-    // No transfer would mend this, so none is offered.
+    // No transfer would mend this, so there's no button to add one.
     <p class="gap tone-open">
       <span class="node"><Icon name={icons.bed_double}/></span>
       <span class="gap-words">"{from.title} and {link.part.card.title} overlap"</span>

@@ -29,11 +29,11 @@ pub view WeakestLink(risk: Risk, day: Int) {
         " has every measurement that it needs. Now its supplier has to say yes."
       </Reason>
     }
-    <Offer risk={risk} day={day}/>
+    <BackupOffer risk={risk} day={day}/>
   </div>
 }
 
-view Offer(risk: Risk, day: Int) {
+view BackupOffer(risk: Risk, day: Int) {
   part = backup_to_offer(store.trip, risk) else return
 
   <p class="switch-offer tone-good">

@@ -6,7 +6,7 @@ import ../editor
 import ../store
 import ./board { Board }
 import ./days { Days }
-import ./evidence { Evidence }
+import ./figures { Figures }
 import ./inquiries { Inquiries }
 
 table Section | label: Str  | icon: icons.Drawing {
@@ -55,14 +55,14 @@ pub view Workspace() {
         :days => <Days/>
         :board => <Board/>
         :questions => <Inquiries/>
-        :figures => <Evidence/>
+        :figures => <Figures/>
       }
     </tabs.Panel>
   </main>
 }
 
 view Welcome() {
-  <p class="offer welcome tone-near">
+  <p class="notice welcome tone-near">
     <span>
       <strong>"“Accessible” isn't a measurement. "</strong>
       "In this sample, open a card or change the chair."

@@ -87,10 +87,10 @@ fn Trip.backups_after(self, card: Card) -> List<Backup> {
   @backups.map(backup => if backup.of == card.id { backup.with_spots(gained) } else { backup })
 }
 
-// Whether some card or backup has just this id, title, supplier, spots and answers.
-spec fn Trip.holds(self, offer: Backup) -> Bool {
-  @cards.any(card => identical(Backup(card, offer.of), offer))
-    or @backups.any(backup => identical(Backup { ..backup, of: offer.of }, offer))
+// Whether some card or backup has just these facts: the id, title, supplier, spots and answers.
+spec fn Trip.holds(self, facts: Backup) -> Bool {
+  @cards.any(card => identical(Backup(card, facts.of), facts))
+    or @backups.any(backup => identical(Backup { ..backup, of: facts.of }, facts))
 }
 
 // The card at `position` and the backup at `slot` have traded places, and nothing else has moved.
@@ -118,7 +118,7 @@ pub fn Trip.switched_to_backup(self, id: CardId) -> Trip {
   }
 
   // No answer is lost, made up, or handed to another supplier or room.
-  claim every offer: Backup { result.holds(offer) == @holds(offer) }
+  claim every facts: Backup { result.holds(facts) == @holds(facts) }
 
   chosen = @backup(id) else return self
   card = @card_of(chosen)

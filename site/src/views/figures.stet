@@ -50,7 +50,7 @@ fn rows_of(part: Part, system: System) -> List<Row> {
   rows
 }
 
-pub view Evidence() {
+pub view Figures() {
   var query = data_table.Query {}
   var is_printing = false
 
@@ -82,7 +82,7 @@ pub view Evidence() {
     }
   }
 
-  <div class="evidence">
+  <div class="figures">
     <data_table.DataTable
       table={@table}
       label="Measurements"

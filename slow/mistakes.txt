@@ -192,21 +192,21 @@ src/forms/figure_field.stet, caught by cards.tests
 - usual_unit(store.system, dimension)
 + usual_unit(:metric, dimension)
 
-src/forms/measurements.stet, caught by cards.tests
-- ride.id != card.id and not ride.is_place() and not card.is_place()
-+ ride.id != card.id and not ride.is_place()
+src/rules/vehicle.stet, caught by cards.tests
+- if card.is_place() or card.figures.any(
++ if card.figures.any(
 
-src/forms/measurements.stet, caught by cards.tests
-- ride.id != card.id and not ride.is_place() and not card.is_place()
-+ ride.id != card.id and not card.is_place()
+src/rules/vehicle.stet, caught by cards.tests
+- and not ride.is_place()
++ and ride.id >= 0
 
-src/forms/measurements.stet, caught by cards.tests
-- not ride.supplier.is_empty() and is_same_supplier(ride.supplier, card.supplier)
-+ is_same_supplier(ride.supplier, card.supplier)
+src/rules/vehicle.stet, caught by cards.tests
+- and not ride.supplier.is_empty()
++ and ride.id >= 0
 
-src/forms/measurements.stet, caught by cards.tests
-- not ride.supplier.is_empty() and is_same_supplier(ride.supplier, card.supplier)
-+ not ride.supplier.is_empty()
+src/rules/vehicle.stet, caught by cards.tests
+- and is_same_supplier(ride.supplier, supplier)
++ and is_same_supplier(supplier, supplier)
 
 src/forms/measurements.stet, caught by cards.tests
 - {need_text(part.traveler, @spot.gauge(), store.system)}
@@ -340,9 +340,9 @@ src/rules/draft.stet, caught by routes.tests
 -       @original.numbering.replaced(@original.supplier, @supplier)
 +       @original.numbering.replaced(@original.supplier, "")
 
-src/rules/card.stet, caught by cards.tests
-- @figures.any((spot, _) => spot.is_on_vehicle())
-+ not @figures.is_empty()
+src/rules/vehicle.stet, caught by cards.tests
+- ride.figures.any((spot, _) => spot.is_on_vehicle())
++ not ride.figures.is_empty()
 
 src/rules/trip/versions.stet, caught by old_trips.tests
 - trip.measured_as_planned()
@@ -438,11 +438,11 @@ src/views/drawings.stet, caught by numbers.tests
 
 # These would misdirect a correction, drop a booking unannounced, or let two rooms share a name.
 
-src/rules/correction.stet, caught by which_rides.tests
+src/rules/vehicle.stet, caught by which_rides.tests
 - and not ride.supplier.is_empty()
 + and ride.id >= 0
 
-src/rules/correction.stet, caught by corrections.tests
+src/rules/vehicle.stet, caught by corrections.tests
 - figure.ticks()
 + figure.amount.parts
 

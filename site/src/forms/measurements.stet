@@ -1,11 +1,12 @@
 // The part of a card's form that takes the supplier's figures.
-import ../rules/card { Card, is_same_supplier }
+import ../rules/card { Card }
 import ../rules/correction { rides_to_name }
 import ../rules/doubts { is_oddly_wide }
 import ../rules/draft { Draft }
 import ../rules/part { Finding, Part }
 import ../rules/spots { ExtraSpot }
 import ../rules/units { Figure }
+import ../rules/vehicle { ride_to_copy }
 import ../rules/weakest { Risk }
 import ../store
 import ../views/wording { need_text, tone, verdict_text }
@@ -39,24 +40,12 @@ pub view Measurements(edit draft: Draft, edit new_spot: ExtraSpot, part: Part) {
 
 // Asks whether to copy the vehicle's answers from another ride with the same supplier.
 view CopyPrompt(part: Part, on.accept: Card) {
-  if part.card.figures.all((spot, _) => part.figure(spot) is none)
-      and store.trip.cards.first_where(it => can_lend_figures(it, part)) is some(ride)
-      and not (ride.has_no_lift and part.card.has_no_lift) {
-    <p class="notice tone-near">
-      "Is it the same vehicle as {ride.title}?"
-      <button type="button" class="small" on.click={on.accept(ride)}>"Copy its figures"</button>
-    </p>
-  }
-}
+  ride = ride_to_copy(store.trip.cards, part) else return
 
-fn can_lend_figures(ride: Card, part: Part) -> Bool {
-  // A backup from its card's own supplier is for another vehicle.
-  if part.backup_of == ride.id { return false }
-
-  card = part.card
-  are_transfers = ride.id != card.id and not ride.is_place() and not card.is_place()
-  share_supplier = not ride.supplier.is_empty() and is_same_supplier(ride.supplier, card.supplier)
-  are_transfers and share_supplier and ride.knows_vehicle()
+  <p class="notice tone-near">
+    "Is it the same vehicle as {ride.title}?"
+    <button type="button" class="small" on.click={on.accept(ride)}>"Copy its figures"</button>
+  </p>
 }
 
 view Correction(edit draft: Draft) {

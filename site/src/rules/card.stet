@@ -112,25 +112,3 @@ pub fn Card.record(edit self, spot: Spot, figure: Figure?) {
     none => _ = @figures.swap_remove(spot)
   }
 }
-
-pub fn Card.knows_vehicle(self) -> Bool {
-  @has_no_lift or @figures.any((spot, _) => spot.is_on_vehicle())
-}
-
-// This ride, with the other's ramp width, limit and no-lift tick.
-pub fn Card.with_vehicle_of(take self, other: Card) -> Card {
-  claim identical(result, Card {
-    ..old self,
-    figures: result.figures,
-    has_no_lift: other.has_no_lift,
-  })
-
-  claim every spot: Spot {
-    result.figures.get(spot)
-      == if spot.is_on_vehicle() { other.figures.get(spot) } else { (old @figures).get(spot) }
-  }
-
-  @record(:usual(:ramp_width), other.figures.get(:usual(:ramp_width)))
-  @record(:usual(:ramp_limit), other.figures.get(:usual(:ramp_limit)))
-  Card { ..self, has_no_lift: other.has_no_lift }
-}

@@ -2,31 +2,14 @@
 // names the others that had the same answers, and the agent says whether they're corrected too.
 import ./card { Card, is_same_supplier }
 import ./draft { Draft }
-import ./spots { Spot }
 import ./trip { Trip }
-import ./units { Dimension }
-
-// A ramp of 800 mm is one of 80 cm.
-fn size_at(card: Card, spot: Spot) -> (Dimension, Int)? {
-  card.figures.get(spot).map(figure => (figure.unit.dimension, figure.ticks()))
-}
-
-fn have_like_vehicles(a: Card, b: Card) -> Bool {
-  claim result
-    == (a.has_no_lift == b.has_no_lift and every spot: Spot {
-      not spot.is_on_vehicle() or size_at(a, spot) == size_at(b, spot)
-    })
-
-  a.has_no_lift == b.has_no_lift
-    and size_at(a, :usual(:ramp_width)) == size_at(b, :usual(:ramp_width))
-    and size_at(a, :usual(:ramp_limit)) == size_at(b, :usual(:ramp_limit))
-}
+import ./vehicle { have_like_vehicles, is_other_ride_from, knows_vehicle, with_vehicle_of }
 
 // The rides that the form names.
 pub fn rides_to_name(trip: Trip, draft: Draft) -> List<Card> {
   spec is_correction = trip.cards.any(card => card.id == draft.original.id)
     and draft.original.kind == :transfer
-    and draft.original.knows_vehicle()
+    and knows_vehicle(draft.original)
     and not draft.replaces_supplier()
     and not have_like_vehicles(draft.original, draft.card())
 
@@ -46,19 +29,16 @@ pub fn rides_to_name(trip: Trip, draft: Draft) -> List<Card> {
 
   was = draft.original
   if was.is_place() or trip.card(was.id) is none or draft.replaces_supplier() { return [] }
-  if not was.knows_vehicle() or have_like_vehicles(was, draft.card()) { return [] }
+  if not knows_vehicle(was) or have_like_vehicles(was, draft.card()) { return [] }
   trip.cards.filter(card => was_alike(card, draft))
 }
 
 // A supplier who's being renamed may have rides under either name.
 fn was_alike(ride: Card, draft: Draft) -> Bool {
   was = draft.original
-  ride.id != was.id
-    and not ride.is_place()
-    and have_like_vehicles(ride, was)
-    and not ride.supplier.is_empty()
-    and (is_same_supplier(ride.supplier, was.supplier)
-      or is_same_supplier(ride.supplier, draft.supplier))
+  have_like_vehicles(ride, was)
+    and (is_other_ride_from(ride, was.supplier, was.id)
+      or is_other_ride_from(ride, draft.supplier, was.id))
 }
 
 // Gives the draft's vehicle to the rides that its form names, if the agent has ticked that.
@@ -68,7 +48,7 @@ pub fn correct_other_rides(edit trip: Trip, draft: Draft) {
   claim identical(trip.backups, was.backups) and trip.cards.size == was.cards.size
   claim every i, card in was.cards {
     if draft.corrects_others and rides_to_name(was, draft).any(ride => ride.id == card.id) {
-      identical(trip.cards[i], card.with_vehicle_of(draft.card()))
+      identical(trip.cards[i], with_vehicle_of(card, draft.card()))
     } else {
       identical(trip.cards[i], card)
     }

@@ -28,8 +28,12 @@ table spots_on_the_level(kind: Kind) -> List<UsualSpot> {
   :outing   => [:entrance, :passage, :highest_step]
 }
 
+// These describe a transfer's vehicle, and any other spot on it describes the route. The page can't
+// tell that one of the agent's own doesn't.
+pub const vehicle_spots: List<UsualSpot> = [:ramp_width, :ramp_limit]
+
 table spots_of_a_lift(kind: Kind) -> List<UsualSpot> {
-  :transfer        => [:ramp_width, :ramp_limit]
+  :transfer        => vehicle_spots
   :room or :outing => [:lift_door, :lift_limit]
 }
 
@@ -57,9 +61,11 @@ pub fn Spot.gauge(self) -> Gauge {
   }
 }
 
-// On a transfer, any other spot describes the route. The page can't tell that one of the agent's
-// own doesn't.
-pub fn Spot.is_on_vehicle(self) -> Bool { self is :usual(:ramp_width) | :usual(:ramp_limit) }
+pub fn Spot.is_on_vehicle(self) -> Bool {
+  claim result == (self is :usual(:ramp_width) | :usual(:ramp_limit))
+
+  self is :usual(spot) and vehicle_spots.has(spot)
+}
 
 // What the spot is called in the middle of a question.
 pub fn Spot.subject(self) -> Text {

@@ -9,6 +9,7 @@ import ./part { Part }
 import ./route { Route }
 import ./spots { Kind, Spot }
 import ./traveler { Traveler }
+import ./vehicle { with_vehicle_of }
 
 // The bounds catch a year that's only half typed.
 pub type StartDate = Date where 2000 <= it.year <= 2999, "Give a year from 2000 to 2999."

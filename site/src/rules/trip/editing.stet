@@ -115,7 +115,7 @@ pub fn Trip.bookings_lost_with(self, id: CardId) -> List<Booking> {
 // Gives each of these rides the vehicle's answers that `source` has.
 pub fn Trip.give_vehicle(edit self, rides: [Card], source: Card) {
   @cards = @cards.map(card => {
-    if has_id(rides, card.id) { card.with_vehicle_of(source) } else { card }
+    if has_id(rides, card.id) { with_vehicle_of(card, source) } else { card }
   })
 }
 

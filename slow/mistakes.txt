@@ -277,12 +277,12 @@ src/rules/trip/stops.stet, caught by the proof of Trip.stops
 + card.is_bed_for(day) and card.day < day and card.id != last_id
 
 src/rules/fit.stet, caught by the proof of Verdict.text
-- to_marks(spare, unit, :down)
-+ to_marks(spare, unit, :up)
+- write_rounded(spare, unit, :down)
++ write_rounded(spare, unit, :up)
 
 src/rules/fit.stet, caught by the proof of write_need
-- need_marks(try traveler.need(gauge), gauge, unit)
-+ measured_marks(try traveler.need(gauge), gauge, unit)
+- gauge.dimension), own_rounding(gauge))
++ gauge.dimension), measured_rounding(gauge))
 
 src/rules/draft.stet, caught by the proof of Draft.enter
 - if @replaces_supplier() { :newcomer } else { :whoever }

@@ -177,7 +177,7 @@ pub TypedAmount is Shown {
 }
 
 pub TypedAmount is FromText {
-  misfit = "Type a number such as 82, 81.5 or 31 7/8."
+  misfit = Amount.misfit
 
   fn read(text: Str) -> TypedAmount? {
     claim if result is some(typed) { parts_meant(text.trim()) == typed.amount.parts }

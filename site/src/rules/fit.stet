@@ -58,21 +58,13 @@ pub proof fn never_wedged(traveler: Traveler, door: Figure) {
 }
 
 // A door or a limit is never shown as more than it is, nor a step as less.
-fn measured_marks(ticks: Int, gauge: Gauge, unit: Unit) -> Int {
-  to_marks(ticks, unit, if gauge == :step { :up } else { :down })
+fn measured_rounding(gauge: Gauge) -> Rounding {
+  if gauge == :step { :up } else { :down }
 }
 
 // The traveler is never shown as narrower, lighter or better at steps than they are.
-fn need_marks(ticks: Int, gauge: Gauge, unit: Unit) -> Int {
-  to_marks(ticks, unit, if gauge == :step { :down } else { :up })
-}
-
-// Someone who compares the rounded figures by eye is never led to think that a misfit fits.
-pub proof fn rounding_never_flatters(measured: Int, need: Int, gauge: Gauge, unit: Unit) {
-  spec shown = measured_marks(measured, gauge, unit)
-  spec wanted = need_marks(need, gauge, unit)
-  claim if gauge == :step and measured > need { shown > wanted }
-  claim if gauge != :step and measured < need { shown < wanted }
+fn own_rounding(gauge: Gauge) -> Rounding {
+  if gauge == :step { :down } else { :up }
 }
 
 // The text is in this unit, and gives the nearest round number on that side of the true size.
@@ -93,31 +85,34 @@ spec fn precision(unit: Unit) -> Int {
   if unit == :inch { one / 4 } else if unit == :cm { one / 10 } else { one }
 }
 
-pub fn write_measured(figure: Figure, gauge: Gauge, system: System) -> Text {
-  spec shown_in = usual_unit(system, figure.unit.dimension)
-  claim if figure.unit == shown_in {
-    is_as_typed(result, figure)
-  } else {
-    is_rounded(result, figure.ticks(), shown_in, if gauge == :step { :up } else { :down })
-  }
+// The text is this figure in the agent's units, and is rounded only if it had to be converted.
+spec fn is_written(text: [u8], figure: Figure, system: System, rounding: Rounding) -> Bool {
+  shown_in = usual_unit(system, figure.unit.dimension)
+  if figure.unit == shown_in { return is_as_typed(text, figure) }
+  is_rounded(text, figure.ticks(), shown_in, rounding)
+}
 
+fn write_figure(figure: Figure, system: System, rounding: Rounding) -> Text {
   unit = usual_unit(system, figure.unit.dimension)
-  if figure.unit == unit { return figure.text() }
-  write_marks(measured_marks(figure.ticks(), gauge, unit), unit)
+  if figure.unit == unit { figure.text() } else { write_rounded(figure.ticks(), unit, rounding) }
+}
+
+fn write_rounded(ticks: Int, unit: Unit, rounding: Rounding) -> Text {
+  write_marks(to_marks(ticks, unit, rounding), unit)
+}
+
+// Writes a figure that a supplier gave.
+pub fn write_measured(figure: Figure, gauge: Gauge, system: System) -> Text {
+  claim is_written(result, figure, system, if gauge == :step { :up } else { :down })
+
+  write_figure(figure, system, measured_rounding(gauge))
 }
 
 // Writes one of the traveler's own figures.
 pub fn write_own(figure: Figure, gauge: Gauge, system: System) -> Text {
-  spec shown_in = usual_unit(system, figure.unit.dimension)
-  claim if figure.unit == shown_in {
-    is_as_typed(result, figure)
-  } else {
-    is_rounded(result, figure.ticks(), shown_in, if gauge == :step { :down } else { :up })
-  }
+  claim is_written(result, figure, system, if gauge == :step { :down } else { :up })
 
-  unit = usual_unit(system, figure.unit.dimension)
-  if figure.unit == unit { return figure.text() }
-  write_marks(need_marks(figure.ticks(), gauge, unit), unit)
+  write_figure(figure, system, own_rounding(gauge))
 }
 
 // A width or a load is a sum, so it's always rounded. A step's need is the tolerance itself.
@@ -135,11 +130,11 @@ pub fn write_need(traveler: Traveler, gauge: Gauge, system: System) -> Text? {
   }
 
   if gauge == :step { return write_own(try traveler.step_tolerance, gauge, system) }
-  unit = usual_unit(system, gauge.dimension)
-  write_marks(need_marks(try traveler.need(gauge), gauge, unit), unit)
+  write_rounded(try traveler.need(gauge), usual_unit(system, gauge.dimension), own_rounding(gauge))
 }
 
-// The same holds of the very words that the page shows, in either system.
+// Someone who compares a figure with the need by eye, in the very words that the page shows, is
+// never led to think that a misfit fits.
 pub proof fn misfit_never_reads_as_fit(
   traveler: Traveler,
   gauge: Gauge,
@@ -174,8 +169,8 @@ pub fn Verdict.text(self, gauge: Gauge, system: System) -> Text {
 
   unit = usual_unit(system, gauge.dimension)
   match self {
-    :fits(spare) => "{write_marks(to_marks(spare, unit, :down), unit)} to spare"
-    :misfit(shortfall) => "{write_marks(to_marks(shortfall, unit, :up), unit)} {fault(gauge)}"
+    :fits(spare) => "{write_rounded(spare, unit, :down)} to spare"
+    :misfit(shortfall) => "{write_rounded(shortfall, unit, :up)} {fault(gauge)}"
     :unknown => "not known"
   }
 }

@@ -12,8 +12,8 @@ spec fn Recheck.lists(self, card: Card) -> Bool {
   any part in @changed_parts { identical(part.card, card) }
 }
 
-pub fn recheck(trip: Trip, traveler: Traveler) -> Recheck {
-  spec saved = trip.with_traveler(traveler)
+pub fn recheck(trip: Trip, new_chair: Traveler) -> Recheck {
+  spec saved = trip.with_traveler(new_chair)
   claim result.confirmed_days == days_of(saved).count(day => day.is_confirmed())
 
   // It lists just the cards whose standing would change, each as it would then be.
@@ -39,7 +39,7 @@ pub fn recheck(trip: Trip, traveler: Traveler) -> Recheck {
 
   // The same goes for backups.
   claim every part in result.changed_backups {
-    part.is_backup() and part.traveler == traveler and has_changed(part, trip.traveler)
+    part.is_backup() and part.traveler == new_chair and has_changed(part, trip.traveler)
   }
 
   claim every card in trip.cards {
@@ -51,54 +51,68 @@ pub fn recheck(trip: Trip, traveler: Traveler) -> Recheck {
     }
   }
 
-  tried = trip.with_traveler(traveler)
+  tried = trip.with_traveler(new_chair)
   parts = tried.parts()
+  changed_parts = changed_cards(parts, trip.traveler)
+  prove identical(tried, saved)
+  prove every part in parts { identical(part, saved.part(part.card)) }
+  prove every part in parts {
+    identical(Part { ..part, traveler: trip.traveler }, trip.part(part.card))
+  }
+
+  prove every part in parts {
+    weakest_in_part(part).severity() == weakest_in_part(trip.part(part.card)).severity()
+      or changed_parts.any(it => identical(it, part))
+  }
+
+  prove every part in parts {
+    was = trip.part(part.card)
+    changed_parts.any(it => identical(it, part))
+      or (part.has_misfit() == was.has_misfit()
+        and (part.stage() == :confirmed) == (was.stage() == :confirmed))
+  }
+
   Recheck {
-    changed_parts: changed(parts, trip),
+    changed_parts,
     changed_backups: changed_backups(tried, parts, trip.traveler),
     confirmed_days: days_of(tried).count(day => day.is_confirmed()),
   }
 }
 
-fn changed(parts: [Part], trip: Trip) -> List<Part> {
-  claim every part in result {
-    parts.any(it => identical(it, part))
-      and weakest_in_part(part).severity() != weakest_in_part(trip.part(part.card)).severity()
-  }
-
+fn changed_cards(parts: [Part], old_chair: Traveler) -> List<Part> {
+  claim every part in result { parts.any(it => identical(it, part)) }
   claim every part in parts {
-    stand_alike(part, trip.part(part.card)) or result.any(it => identical(it, part))
+    was = Part { ..part, traveler: old_chair }
+    result.any(it => identical(it, part))
+      == (weakest_in_part(part).severity() != weakest_in_part(was).severity())
   }
 
-  parts.filter(part => not stand_alike(part, trip.part(part.card)))
+  parts.filter(part => has_changed(part, old_chair))
 }
 
-fn changed_backups(tried: Trip, parts: [Part], traveler: Traveler) -> List<Part> {
+fn changed_backups(tried: Trip, parts: [Part], old_chair: Traveler) -> List<Part> {
   proved require every part in parts { part.traveler == tried.traveler }
   claim every part in result {
-    part.is_backup() and part.traveler == tried.traveler and has_changed(part, traveler)
+    part.is_backup() and part.traveler == tried.traveler and has_changed(part, old_chair)
   }
 
   claim every in_use in parts {
     every backup in tried.backups {
       part = in_use.for_backup(backup)
-      if backup.of == in_use.card.id and has_changed(part, traveler) {
+      if backup.of == in_use.card.id and has_changed(part, old_chair) {
         any it in result { identical(it, part) }
       }
     }
   }
 
-  tried.with_backups(parts).filter(part => part.is_backup() and has_changed(part, traveler))
+  tried.with_backups(parts).filter(part => part.is_backup() and has_changed(part, old_chair))
 }
 
-// Whether its standing was different with the old chair.
-fn has_changed(part: Part, traveler: Traveler) -> Bool {
-  spec was = Part { ..part, traveler }
+// Whether a card or a backup had another standing with the old chair.
+fn has_changed(part: Part, old_chair: Traveler) -> Bool {
+  spec was = Part { ..part, traveler: old_chair }
   claim result == (weakest_in_part(part).severity() != weakest_in_part(was).severity())
 
-  not stand_alike(part, Part { ..part, traveler })
-}
-
-fn stand_alike(a: Part, b: Part) -> Bool {
-  weakest_in_part(a).severity() == weakest_in_part(b).severity()
+  before = Part { ..part, traveler: old_chair }
+  weakest_in_part(part).severity() != weakest_in_part(before).severity()
 }

@@ -54,6 +54,9 @@ pub fn recheck(trip: Trip, new_chair: Traveler) -> Recheck {
   tried = trip.with_traveler(new_chair)
   parts = tried.parts()
   changed_parts = changed_cards(parts, trip.traveler)
+
+  // The claims compare with the trip as it stands. These steps show that each part was just that
+  // with the old chair.
   prove identical(tried, saved)
   prove every part in parts { identical(part, saved.part(part.card)) }
   prove every part in parts {

@@ -1,13 +1,9 @@
-import test_tabs { BrowserTab, css, open_tab, role }
-import ./helpers/readings { verdicts }
+import test_tabs { css, open_tab, role }
+import ./helpers/readings { stage_in_form, verdicts }
 import ./helpers/steps { add_own_spot, fill_in, tick_confirmation }
 import ./helpers/words { no_lift, no_ramp }
 
 with test_tabs
-
-fn stage_in_form(tab: BrowserTab) -> Text {
-  tab.texts(css(".progress [aria-current=true]")).join("")
-}
 
 test "a gap is filled by a transfer, which moves through all four stages" {
   tab = open_tab("/")

@@ -17,6 +17,10 @@ pub fn status(tab: BrowserTab, title: Str) -> Text {
   "{tab.texts(css(".part .stage"))[position]}, {tab.texts(css(".part .part-risk"))[position]}"
 }
 
+pub fn stage_in_form(tab: BrowserTab) -> Text {
+  tab.texts(css(".progress [aria-current=true]")).join("")
+}
+
 // The figures in a transfer's form, with a dash for each blank.
 pub fn ride_figures(tab: BrowserTab, title: Str) -> Text {
   tab.click(title)
